@@ -1,0 +1,23 @@
+fn before(first: Int, then: Int) -> Rule<Int> { Rule { first, then } }
+
+fn numbers(count: Size) -> List<Int> { List.filled_by(count, n => n) }
+
+test "a plan says what's wrong with its tests or its rules" {
+  expect Plan.new(numbers(64)) succeeds
+  expect Plan.new(numbers(65)) fails :too_many_tests(65)
+  expect Plan.new([7, 8, 7]) fails :repeated_test(2)
+  expect Plan.new([7, 8], [before(7, 8), before(9, 8)]) fails :rule_with_unknown_test(1)
+  expect Plan.new([7, 8], [before(7, 9)]) fails :rule_with_unknown_test(0)
+  expect Plan.new([7, 8], [before(8, 8)]) fails :test_behind_cycle(1)
+  expect Plan.new([7, 8, 9], [before(8, 9), before(9, 8)]) fails :test_behind_cycle(1)
+}
+
+test "a rule may be repeated, and may go against the order of the list" {
+  plan = Plan.new([7, 8, 9], [before(9, 7), before(8, 7), before(9, 7)])
+  expect plan.precedence.needs == [0b110, 0, 0]
+}
+
+test "a refused plan has a message" {
+  expect "{PlanError.too_many_tests(65)}" == "there are 65 tests, and a plan can have at most 64"
+  expect "{PlanError.test_behind_cycle(1)}" == "a cycle in the rules blocks the test at position 1"
+}
