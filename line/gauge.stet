@@ -1,0 +1,68 @@
+// Estimates one test's cost and rejection rate from its recent batches.
+
+// A batch is sized to take no longer than this. So slow tests are shared evenly among the workers,
+// and little time is lost when the router has misjudged one.
+const batch_nanos = 1e6
+
+// A rejection rate is taken from at least this many candidates, however old they are. A slow test
+// sees only one or two in a batch, and a few batches of those say little about its rate.
+const min_evidence = 256.0
+
+// What a test did with some candidates.
+pub data Tally { tested: Int = 0, rejected: Int = 0, nanos: Int = 0 }
+
+pub type Gauge {
+  pub readonly total: Tally = Tally {},
+  cost: FadingMean = FadingMean {},
+  rejections: FadingMean = FadingMean {},
+}
+
+// A mean in which earlier samples count for less.
+type FadingMean { sum: F64 = 0.0, count: F64 = 0.0 }
+
+fn FadingMean.add(edit self, sum: Int, count: Int, keep: F64) {
+  @sum = @sum * keep + F64(sum)
+  @count = @count * keep + F64(count)
+}
+
+pub fn Gauge.new() -> Gauge { Gauge {} }
+
+// Adds a batch's results. `keep`, from 0 to 1, is how much of their weight the earlier ones retain.
+pub fn Gauge.record(edit self, batch: Tally, keep: F64) {
+  @total.tested += batch.tested
+  @total.rejected += batch.rejected
+  @total.nanos += batch.nanos
+  @cost.add(batch.nanos, batch.tested, keep)
+
+  keep_for_evidence = min_evidence / max(@rejections.count, min_evidence)
+  @rejections.add(batch.rejected, batch.tested, max(keep, keep_for_evidence))
+}
+
+// Returns the expected nanoseconds of testing for each candidate that's rejected.
+//
+// The estimate is hopeful where there's little to go on. A test that has never run costs nothing,
+// and every test is credited with one extra rejection. So a test has to show that it's a poor
+// choice, and of those that reject nobody, the cheaper come first.
+pub fn Gauge.cost_per_rejection(self) -> F64 {
+  @nanos_per_candidate() * (@rejections.count + 1.0) / (@rejections.sum + 1.0)
+}
+
+// Returns how many candidates make a full batch for this test. That starts at one and grows with
+// what has been measured, since a single candidate may take minutes.
+pub fn Gauge.batch_size(self, limit: Int) -> Int {
+  require limit >= 1
+
+  max(1, @candidates_within(batch_nanos, min(limit, 2 * @total.tested + 1)))
+}
+
+// Returns how many candidates this test should get through in `nanos`, up to `limit`.
+pub fn Gauge.candidates_within(self, nanos: F64, limit: Int) -> Int {
+  require limit >= 0
+
+  cost = @nanos_per_candidate()
+  if cost > 0.0 { (nanos / cost).to_int_clamped(0, limit) } else { limit }
+}
+
+fn Gauge.nanos_per_candidate(self) -> F64 {
+  if @cost.count > 0.0 { @cost.sum / @cost.count } else { 0.0 }
+}

@@ -1,0 +1,54 @@
+// Decides which test comes next, from what has been measured so far.
+
+import ./gauge { Gauge, Tally }
+import ./precedence { Mask, Precedence, TestId }
+
+// A measurement loses half of its weight once the line has run this many batches for each test.
+const memory_in_batches = 4
+
+pub type Policy {
+  pub readonly precedence: Precedence,
+  pub readonly gauges: List<Gauge>,
+  // Each gauge's cost per rejection, which is read far more often than it changes.
+  pub readonly scores: List<F64>,
+  batches_measured: Int = 0,
+  // The value of `batches_measured` at each test's latest batch.
+  last_measured: List<Int>,
+}
+  where gauges.size == precedence.needs.size,
+    scores.size == gauges.size,
+    last_measured.size == gauges.size
+
+pub fn Policy.new(take precedence: Precedence) -> Policy {
+  count = precedence.needs.size
+  Policy {
+    precedence,
+    gauges: List.filled(count, Gauge.new()),
+    scores: List.filled(count, 0.0),
+    last_measured: List.filled(count, 0),
+  }
+}
+
+// Returns the eligible test with the lowest cost per rejection, and the first of those if there's a
+// tie. Returns none if every test has been passed.
+pub fn Policy.best_test(self, passed: Mask) -> TestId? {
+  var best: TestId? = none
+  for test, score in @scores {
+    if not @precedence.is_eligible(test, passed) { continue }
+    if best is some(rival) and not (score < @scores[rival]) { continue }
+    best = test
+  }
+
+  best
+}
+
+pub fn Policy.record(edit self, test: TestId, batch: Tally) {
+  // Fading by age lets a test that's seldom run be judged mostly on its latest batch.
+  @batches_measured += 1
+  age = @batches_measured - @last_measured[test]
+  memory = memory_in_batches * @gauges.size
+  @last_measured[test] = @batches_measured
+
+  @gauges[test].record(batch, F64(memory) / F64(memory + age))
+  @scores[test] = @gauges[test].cost_per_rejection()
+}
