@@ -1,0 +1,41 @@
+// The candidates that are waiting for one test. Thinned parcels are repacked as they arrive.
+
+import ./parcel { Parcel }
+import ./precedence { Mask }
+
+// `size` counts candidates, and not parcels.
+pub type Queue { parcels: Deque<Parcel> = Deque(), pub readonly size: Size = 0 }
+
+pub fn Queue.new() -> Queue { Queue {} }
+
+// Adds a parcel's members. They join the last parcel if that has come the same way, and wouldn't
+// grow past `batch_size`, which would only have it split again.
+pub fn Queue.push(edit self, take parcel: Parcel, batch_size: Int) {
+  require parcel.members.size > 0
+
+  @size += parcel.members.size
+  if edit @parcels.last() is some(last)
+      and last.route == parcel.route
+      and last.members.size + parcel.members.size <= batch_size {
+    last.merge(parcel)
+  } else {
+    @parcels.push_back(parcel)
+  }
+}
+
+// Returns the tests that the first parcel has passed, or none if the queue is empty.
+pub fn Queue.first_mask(self) -> Mask? { @parcels.first()?.passed }
+
+// Removes the first parcel, or just `limit` of its members if it has more.
+pub fn Queue.pop(edit self, limit: Size) -> Parcel {
+  require limit > 0, @size > 0
+
+  parcel = if @parcels[0].members.size > limit {
+    @parcels[0].split_off(limit)
+  } else {
+    @parcels.remove(0)
+  }
+
+  @size -= parcel.members.size
+  parcel
+}
