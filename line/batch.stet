@@ -1,0 +1,27 @@
+// A piece of work for one worker.
+
+import ./parcel { Parcel }
+import ./precedence { TestId }
+
+// Parcels that are about to take one test. A copy would have them take it twice, so it's unique.
+pub unique type Batch {
+  pub readonly test: TestId,
+  pub readonly parcels: List<Parcel> = [],
+  pub readonly size: Size = 0,
+}
+
+// What's left of a batch after its test. Some of the parcels may be empty.
+pub unique data Sifted { test: TestId, parcels: List<Parcel>, tested: Size }
+
+pub fn Batch.new(test: TestId) -> Batch { Batch { test } }
+
+pub fn Batch.add(edit self, take parcel: Parcel) {
+  @size += parcel.members.size
+  @parcels.push(parcel)
+}
+
+pub fn Batch.sift<E>(take self, passes: fn(Int) -> Bool fails E) -> Sifted fails E {
+  var parcels = take @parcels
+  for edit parcel in parcels { parcel.sift(@test, passes) }
+  Sifted { test: @test, parcels, tested: @size }
+}

@@ -1,0 +1,127 @@
+// Steers candidates among the tests' queues. It has no threads and no clock: workers ask it for a
+// batch, and give back what's left with the time that it took.
+//
+// A line whose stages feed each other deadlocks when each waits for room in the next one's queue.
+// So here the queues share one capacity, and a candidate holds its place in that from when it's
+// admitted until it's rejected or survives. A batch that comes back always has room.
+
+import ./batch { Batch, Sifted }
+import ./gauge { Tally }
+import ./parcel { Parcel }
+import ./policy { Policy }
+import ./precedence { Precedence, TestId }
+import ./queue { Queue }
+
+pub data Limits {
+  // The most candidates in a batch.
+  batch_size: Size,
+  // The most candidates in all of the queues and the workers' batches together.
+  capacity: Size,
+} where 1 <= batch_size <= capacity
+
+// What a worker should do. It's only told to wait while another worker has a batch.
+pub type Turn = run(Batch) | wait | finished
+
+pub type Router {
+  limits: Limits,
+  pub readonly policy: Policy,
+  candidate_count: Size,
+  // The candidates at positions below this have entered the line.
+  admitted: Size = 0,
+  queues: List<Queue>,
+  // How many candidates are in batches that haven't come back.
+  with_workers: Size = 0,
+  // How many candidates have been rejected or have survived.
+  decided: Size = 0,
+  pub readonly survivors: List<Parcel> = [],
+}
+
+pub fn Router.new(take precedence: Precedence, candidate_count: Size, limits: Limits) -> Router {
+  queues = List.filled(precedence.needs.size, Queue.new())
+  Router { limits, policy: Policy.new(precedence), candidate_count, queues }
+}
+
+// A thin batch is a last resort, for when there's no full one and no more candidates can come in.
+pub fn Router.next(edit self) -> Turn {
+  loop {
+    full = @full_queue()
+    if full is none and @can_admit(@limits.batch_size) {
+      @steer(@admit(@limits.batch_size))
+      continue
+    }
+
+    test = (full else @longest_queue())
+      else return if @with_workers > 0 { :wait } else { :finished }
+    batch = @pack(test)
+    if batch.size > 0 {
+      @with_workers += batch.size
+      return :run(batch)
+    }
+  }
+}
+
+// Takes back a batch that came from `next`.
+pub fn Router.give_back(edit self, take sifted: Sifted, nanos: Int) {
+  rejected = sifted.tested - sifted.parcels.sum(parcel => parcel.members.size)
+  @policy.record(sifted.test, Tally { tested: sifted.tested, rejected, nanos })
+  @with_workers -= sifted.tested
+  @decided += rejected
+  for parcel in take sifted.parcels {
+    if parcel.members.size > 0 { @steer(parcel) }
+  }
+}
+
+fn Router.can_admit(self, count: Size) -> Bool {
+  @admitted < @candidate_count and @admitted - @decided + count <= @limits.capacity
+}
+
+// Lets in the next `count` candidates, or as many as are left.
+fn Router.admit(edit self, count: Size) -> Parcel {
+  parcel = Parcel.new(@admitted, min(count, @candidate_count - @admitted))
+  @admitted += parcel.members.size
+  parcel
+}
+
+// Puts a parcel in the queue for its best test, or with the survivors if it has passed them all.
+fn Router.steer(edit self, take parcel: Parcel) {
+  if @policy.best_test(parcel.passed) is some(test) {
+    @queues[test].push(parcel, @limits.batch_size)
+  } else {
+    @decided += parcel.members.size
+    @survivors.push(parcel)
+  }
+}
+
+// Fills a batch from a test's queue. Measurements may have changed while a parcel waited, so one
+// that now has a better test is moved to that queue. The batch is empty if all of them were.
+fn Router.pack(edit self, test: TestId) -> Batch {
+  full_size = @batch_size(test)
+  var batch = Batch.new(test)
+  while batch.size < full_size and @queues[test].first_mask() is some(passed) {
+    if @policy.best_test(passed) == test {
+      batch.add(@queues[test].pop(full_size - batch.size))
+    } else {
+      @steer(@queues[test].pop(@limits.batch_size))
+    }
+  }
+
+  batch
+}
+
+fn Router.batch_size(self, test: TestId) -> Size {
+  @policy.gauges[test].batch_size(@limits.batch_size)
+}
+
+fn Router.full_queue(self) -> TestId? {
+  for test, queue in @queues {
+    if queue.size > 0 and queue.size >= @batch_size(test) { return test }
+  }
+
+  none
+}
+
+// Returns none if every queue is empty.
+fn Router.longest_queue(self) -> TestId? {
+  test = try @queues.find_max_by(queue => queue.size)
+  if @queues[test].size > 0 { test } else { none }
+}
