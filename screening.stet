@@ -3,7 +3,12 @@
 
 pub module
 
+import clock { FineClock }
+import cores
+import tasks
 import ./line/precedence { Mask, Precedence, Unreachable, bit }
+import ./line/router { Limits, Router }
+import ./line/workers
 
 pub const max_tests = precedence.max_tests
 
@@ -51,4 +56,71 @@ pub fn Plan.new<Test: Copy + Owned + Equal>(tests: [Test], rules: [Rule<Test>] =
     tests: copy tests,
     precedence: Precedence.new(needs) catch Unreachable { test } { fail :test_behind_cycle(test) },
   }
+}
+
+pub type Count = Size where it >= 1
+
+pub data Options {
+  // The most threads to use. There's never more than one for each core, which is the default.
+  workers: Count? = none,
+  // The most candidates in a batch. A slow test gets fewer, so that a batch takes about 1 ms.
+  batch_size: Count = 2048,
+  // The most candidates in the queues and with the workers, all together. The default leaves room
+  // for a batch in each queue and two for each worker. Less is safe, but makes thinner batches.
+  capacity: Count? = none,
+}
+
+// A candidate that passed every test. `index` is its position among the candidates.
+pub data Survivor { index: Int }
+
+// What one test did over a whole run. `nanos` is the time that it took on all workers together.
+pub data Usage<Test: Copy + Owned> { test: Test, tested: Int, rejected: Int, nanos: Int }
+
+pub data Outcome<Test: Copy + Owned> {
+  // These are in the candidates' order.
+  survivors: List<Survivor>,
+  // These are in the plan's order.
+  usage: List<Usage<Test>>,
+}
+
+// Finds the candidates that pass every test. `passes` gives one test to one candidate, and is
+// called from several threads at once. Its verdict shouldn't depend on when it's asked.
+//
+// If `passes` fails, the run stops and fails in the same way. If the caller is canceled or reaches
+// its deadline, the run fails with the reason.
+pub fn Plan.screen<Test: Copy + Owned, Candidate, E: Copy>(
+  self,
+  candidates: [Candidate],
+  options: Options = Options {},
+  passes: concurrent fn(Test, Candidate) -> Bool fails E,
+) -> Outcome<Test> fails E | tasks.CancelReason uses tasks, FineClock {
+  worker_count = min(options.workers else cores.count(), cores.count())
+  limits = options.limits(@tests.size, worker_count, candidates.size)
+  router = Router.new(@precedence, candidates.size, limits)
+  tests = @tests[..]
+  @outcome(workers.run(router, worker_count, (test, at) => passes(tests[test], candidates[at])))
+}
+
+fn Options.limits(self, test_count: Size, worker_count: Count, candidate_count: Size) -> Limits {
+  // The line has no use for more room than all of the candidates would take.
+  enough = max(candidate_count, 1)
+  batch_size = min(@batch_size, min(@capacity else enough, enough))
+  usual = Int(min(i128(batch_size) * (test_count + 2 * worker_count), enough))
+  Limits { batch_size, capacity: @capacity else usual }
+}
+
+fn Plan.outcome(self, router: Router) -> Outcome<Test> {
+  var survivors = List<Survivor>()
+  for parcel in router.survivors {
+    for index in parcel.members { survivors.push(Survivor { index }) }
+  }
+
+  survivors.sort_by_int(survivor => survivor.index)
+
+  usage = List.filled_by(@tests.size, at => {
+    total = router.policy.gauges[at].total
+    Usage { test: @tests[at], tested: total.tested, rejected: total.rejected, nanos: total.nanos }
+  })
+
+  Outcome { survivors, usage }
 }

@@ -72,7 +72,8 @@ pub fn Router.give_back(edit self, take sifted: Sifted, nanos: Int) {
 }
 
 fn Router.can_admit(self, count: Size) -> Bool {
-  @admitted < @candidate_count and @admitted - @decided + count <= @limits.capacity
+  waiting = @candidate_count - @admitted
+  waiting > 0 and @admitted - @decided + min(count, waiting) <= @limits.capacity
 }
 
 // Lets in the next `count` candidates, or as many as are left.

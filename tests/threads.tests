@@ -1,0 +1,112 @@
+// Whole runs, with several workers that the simulator interleaves.
+
+import screening { Options, Outcome, Plan, Rule }
+import sim
+import tasks
+
+// A candidate fails test n if it's a multiple of n.
+fn passes(divisor: Int, candidate: Int) -> Bool { candidate % divisor != 0 }
+
+fn numbers(count: Size) -> List<Int> { List.filled_by(count, n => n) }
+
+fn indexes(outcome: Outcome<Int>) -> List<Int> { outcome.survivors.map(survivor => survivor.index) }
+
+// The plain version gives each candidate the tests in the order that they're listed.
+fn plain_survivors(divisors: [Int], candidates: [Int]) -> List<Int> {
+  numbers(candidates.size).filter(at => divisors.all(divisor => passes(divisor, candidates[at])))
+}
+
+locked port Calls = CallLog { add, all }
+
+type CallLog { calls: List<(Int, Int)> = [] }
+
+fn CallLog.add(edit self, divisor: Int, candidate: Int) { @calls.push((divisor, candidate)) }
+
+fn CallLog.all(self) -> List<(Int, Int)> { @calls }
+
+fn tests_taken(candidate: Int) -> List<Int> {
+  Calls.all().filter(call => call.1 == candidate).map(call => call.0)
+}
+
+test "racing workers keep every rule, even with room for one candidate" with Calls = CallLog {} {
+  plan = Plan.new([2, 3, 5], [Rule { first: 5, then: 2 }])
+  options = Options { batch_size: 3, capacity: each(1, 4, 30) }
+  outcome = simulate(only: [], () => plan.screen(numbers(24), options, (divisor, candidate) => {
+    Calls.add(divisor, candidate)
+    _ = tasks.sleep(1ms * Sim.below(3))
+    passes(divisor, candidate)
+  }))
+
+  expect indexes(outcome) == [1, 7, 11, 13, 17, 19, 23]
+  for candidate in 0..24 {
+    taken = tests_taken(candidate)
+    expect Set.of(taken).size == taken.size
+    expect taken[..taken.size - 1].all(divisor => passes(divisor, candidate))
+    if taken.find(2) is some(at) { expect taken[..at].has(5) }
+  }
+
+  for usage in outcome.usage {
+    calls = Calls.all().filter(call => call.0 == usage.test)
+    expect usage.tested == calls.size
+    expect usage.rejected == calls.count(call => not passes(call.0, call.1))
+  }
+}
+
+test "any options give the plain version's survivors" (candidates: List<Int>, options: Options) {
+  outcome = Plan.new([7, 2, 3]).screen(candidates, options, passes)
+  expect indexes(outcome) == plain_survivors([7, 2, 3], candidates)
+}
+
+test "with no tests everyone survives, and with no candidates nobody does" {
+  expect indexes(Plan<Int>.new([]).screen(numbers(5000), passes: passes)) == numbers(5000)
+  expect Plan.new([2]).screen(numbers(0), passes: passes).survivors == []
+}
+
+test "a plan with 64 tests uses every bit of the mask" {
+  divisors = List.filled_by(64, n => 100 - n)
+  outcome = Plan.new(divisors).screen(numbers(300), passes: passes)
+  expect indexes(outcome) == plain_survivors(divisors, numbers(300))
+}
+
+test "workers share a slow test, unless they're limited to one" {
+  sim.set_max_delay(0ms)
+  workers = each(1, 4)
+  start = Clock.monotonic()
+  _ = Plan.new([2]).screen(numbers(40), Options { workers }, (_, _) => tasks.sleep(1s) is :woke)
+  expect (Clock.monotonic() - start).seconds() == 40 / workers
+}
+
+test "two tasks can each screen a collection at once" {
+  plan = Plan.new([2, 3])
+  outcomes = simulate(only: [], () => tasks.map([6, 12], count => {
+    plan.screen(numbers(count), Options { batch_size: 2 }, (divisor, candidate) => {
+      _ = tasks.sleep(1ms)
+      passes(divisor, candidate)
+    })
+  }))
+
+  expect outcomes.map(indexes) == [[1, 5], [1, 5, 7, 11]]
+}
+
+data Unreadable { candidate: Int }
+
+test "a test's failure ends the run, and wakes the workers that are waiting" {
+  options = Options { batch_size: 2, capacity: each(1, 8) }
+  simulate(only: [], () => {
+    expect Plan.new([2, 3]).screen(numbers(30), options, (divisor, candidate) => {
+      _ = tasks.sleep(1ms)
+      if candidate == 13 { fail Unreadable { candidate } }
+      passes(divisor, candidate)
+    }) fails Unreadable { candidate: 13 }
+  })
+}
+
+test "a run that reaches its deadline fails, even if that's in its last test" {
+  count = each(1, 100)
+  _ = tasks.within(500ms, () => {
+    expect Plan.new([2]).screen(
+      numbers(count),
+      passes: (_, _) => tasks.sleep(1s) is :woke,
+    ) fails tasks.CancelReason.timed_out
+  })
+}
