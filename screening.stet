@@ -68,6 +68,9 @@ pub data Options {
   // The most candidates in the queues and with the workers, all together. The default leaves room
   // for a batch in each queue and two for each worker. Less is safe, but makes thinner batches.
   capacity: Count? = none,
+  // One batch in this many is exploratory, and those take about that share of the time at most.
+  // None turns exploration off.
+  explore_every: Count? = 16,
 }
 
 // A candidate that passed every test. `index` is its position among the candidates.
@@ -81,6 +84,9 @@ pub data Outcome<Test: Copy + Owned> {
   survivors: List<Survivor>,
   // These are in the plan's order.
   usage: List<Usage<Test>>,
+  // How many batches were run, and how many of those were exploratory.
+  batches: Int,
+  exploratory_batches: Int,
 }
 
 // Finds the candidates that pass every test. `passes` gives one test to one candidate, and is
@@ -96,7 +102,7 @@ pub fn Plan.screen<Test: Copy + Owned, Candidate, E: Copy>(
 ) -> Outcome<Test> fails E | tasks.CancelReason uses tasks, FineClock {
   worker_count = min(options.workers else cores.count(), cores.count())
   limits = options.limits(@tests.size, worker_count, candidates.size)
-  router = Router.new(@precedence, candidates.size, limits)
+  router = Router.new(@precedence, candidates.size, limits, options.explore_every)
   tests = @tests[..]
   @outcome(workers.run(router, worker_count, (test, at) => passes(tests[test], candidates[at])))
 }
@@ -122,5 +128,10 @@ fn Plan.outcome(self, router: Router) -> Outcome<Test> {
     Usage { test: @tests[at], tested: total.tested, rejected: total.rejected, nanos: total.nanos }
   })
 
-  Outcome { survivors, usage }
+  Outcome {
+    survivors,
+    usage,
+    batches: router.explorer.batches,
+    exploratory_batches: router.explorer.exploratory_batches,
+  }
 }

@@ -6,6 +6,8 @@ import ./precedence { TestId }
 // Parcels that are about to take one test. A copy would have them take it twice, so it's unique.
 pub unique type Batch {
   pub readonly test: TestId,
+  // An exploratory batch's test is eligible, but needn't be the best.
+  pub readonly is_exploratory: Bool,
   pub readonly parcels: List<Parcel> = [],
   pub readonly size: Size = 0,
 }
@@ -13,7 +15,7 @@ pub unique type Batch {
 // What's left of a batch after its test. Some of the parcels may be empty.
 pub unique data Sifted { test: TestId, parcels: List<Parcel>, tested: Size }
 
-pub fn Batch.new(test: TestId) -> Batch { Batch { test } }
+pub fn Batch.new(test: TestId, is_exploratory: Bool) -> Batch { Batch { test, is_exploratory } }
 
 pub fn Batch.add(edit self, take parcel: Parcel) {
   @size += parcel.members.size

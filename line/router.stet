@@ -6,6 +6,7 @@
 // admitted until it's rejected or survives. A batch that comes back always has room.
 
 import ./batch { Batch, Sifted }
+import ./explorer { Explorer, Period }
 import ./gauge { Tally }
 import ./parcel { Parcel }
 import ./policy { Policy }
@@ -25,6 +26,7 @@ pub type Turn = run(Batch) | wait | finished
 pub type Router {
   limits: Limits,
   pub readonly policy: Policy,
+  pub readonly explorer: Explorer,
   candidate_count: Size,
   // The candidates at positions below this have entered the line.
   admitted: Size = 0,
@@ -36,13 +38,42 @@ pub type Router {
   pub readonly survivors: List<Parcel> = [],
 }
 
-pub fn Router.new(take precedence: Precedence, candidate_count: Size, limits: Limits) -> Router {
+pub fn Router.new(
+  take precedence: Precedence,
+  candidate_count: Size,
+  limits: Limits,
+  explore_every: Period?,
+) -> Router {
+  explorer = Explorer.new(explore_every, precedence.needs.size)
   queues = List.filled(precedence.needs.size, Queue.new())
-  Router { limits, policy: Policy.new(precedence), candidate_count, queues }
+  Router { limits, policy: Policy.new(precedence), explorer, candidate_count, queues }
 }
 
-// A thin batch is a last resort, for when there's no full one and no more candidates can come in.
 pub fn Router.next(edit self) -> Turn {
+  sample = if @explorer.is_due() { @exploratory_batch() } else { none }
+  batch = (sample else @ordinary_batch()) else {
+    return if @with_workers > 0 { :wait } else { :finished }
+  }
+
+  @explorer.count_batch(batch.test, batch.is_exploratory)
+  @with_workers += batch.size
+  :run(batch)
+}
+
+// Takes back a batch that came from `next`.
+pub fn Router.give_back(edit self, take sifted: Sifted, nanos: Int) {
+  rejected = sifted.tested - sifted.parcels.sum(parcel => parcel.members.size)
+  @policy.record(sifted.test, Tally { tested: sifted.tested, rejected, nanos })
+  @explorer.count_time(nanos)
+  @with_workers -= sifted.tested
+  @decided += rejected
+  for parcel in take sifted.parcels {
+    if parcel.members.size > 0 { @steer(parcel) }
+  }
+}
+
+// Returns none if the queues are empty and no candidate can come in. A thin batch is a last resort.
+fn Router.ordinary_batch(edit self) -> Batch? {
   loop {
     full = @full_queue()
     if full is none and @can_admit(@limits.batch_size) {
@@ -50,25 +81,38 @@ pub fn Router.next(edit self) -> Turn {
       continue
     }
 
-    test = (full else @longest_queue())
-      else return if @with_workers > 0 { :wait } else { :finished }
-    batch = @pack(test)
-    if batch.size > 0 {
-      @with_workers += batch.size
-      return :run(batch)
-    }
+    batch = @pack(try (full else @longest_queue()))
+    if batch.size > 0 { return batch }
   }
 }
 
-// Takes back a batch that came from `next`.
-pub fn Router.give_back(edit self, take sifted: Sifted, nanos: Int) {
-  rejected = sifted.tested - sifted.parcels.sum(parcel => parcel.members.size)
-  @policy.record(sifted.test, Tally { tested: sifted.tested, rejected, nanos })
-  @with_workers -= sifted.tested
-  @decided += rejected
-  for parcel in take sifted.parcels {
-    if parcel.members.size > 0 { @steer(parcel) }
+// Returns a sample for the first test in line that can afford one and has candidates to draw on.
+fn Router.exploratory_batch(edit self) -> Batch? {
+  for place in 0..@queues.size {
+    test = @explorer.in_line(place)
+    size = @policy.gauges[test].candidates_within(@explorer.savings(test), @batch_size(test))
+    if size > 0 and take @draw_sample(test, size) is some(parcel) {
+      var batch = Batch.new(test, is_exploratory: true)
+      batch.add(parcel)
+      return batch
+    }
   }
+
+  none
+}
+
+// Takes up to `size` candidates that are eligible for a test. New ones are preferred, because an
+// earlier test may already have removed those that this one would reject.
+fn Router.draw_sample(edit self, test: TestId, size: Size) -> Parcel? {
+  if @policy.precedence.is_eligible(test, 0) and @can_admit(size) { return @admit(size) }
+
+  for at in 0..@queues.size {
+    if @queues[at].first_mask() is some(passed) and @policy.precedence.is_eligible(test, passed) {
+      return @queues[at].pop(size)
+    }
+  }
+
+  none
 }
 
 fn Router.can_admit(self, count: Size) -> Bool {
@@ -97,7 +141,7 @@ fn Router.steer(edit self, take parcel: Parcel) {
 // that now has a better test is moved to that queue. The batch is empty if all of them were.
 fn Router.pack(edit self, test: TestId) -> Batch {
   full_size = @batch_size(test)
-  var batch = Batch.new(test)
+  var batch = Batch.new(test, is_exploratory: false)
   while batch.size < full_size and @queues[test].first_mask() is some(passed) {
     if @policy.best_test(passed) == test {
       batch.add(@queues[test].pop(full_size - batch.size))

@@ -5,8 +5,15 @@ type Nibble = Int where 0 <= it < 16
 type Needs = List<Nibble> where it.size <= 4
 type Candidates = List<Nibble> where it.size <= 60
 type Small = Int where 0 <= it < 6
+type Often = Int where 1 <= it <= 4
 
-data World { needs: Needs, candidates: Candidates, extra_batch: Small, extra_capacity: Small }
+data World {
+  needs: Needs,
+  candidates: Candidates,
+  extra_batch: Small,
+  extra_capacity: Small,
+  explore_every: Often?,
+}
 
 // One worker asks for a batch, or one of those that have a batch gives it back after some time.
 type Step = ask | give_back(Small, u32)
@@ -24,11 +31,17 @@ fn World.router(self) -> Router {
   needs = List.filled_by(@needs.size, test => Mask(@prerequisites(test).sum(other => 1 << other)))
   batch_size = 1 + @extra_batch
   limits = Limits { batch_size, capacity: batch_size + @extra_capacity }
-  Router.new(Precedence.new(needs), @candidates.size, limits)
+  Router.new(Precedence.new(needs), @candidates.size, limits, @explore_every)
 }
 
 // Plays the workers, and keeps its own record of the tests that each candidate has taken.
-type Referee { world: World, router: Router, taken: List<List<Int>>, out: List<Sifted> = [] }
+type Referee {
+  world: World,
+  router: Router,
+  taken: List<List<Int>>,
+  out: List<Sifted> = [],
+  batches: Int = 0,
+}
 
 fn Referee.may_take(self, candidate: Int, test: Int) -> Bool {
   taken = @taken[candidate]
@@ -53,13 +66,18 @@ fn Referee.ask(edit self) -> Bool {
 
 fn Referee.run(edit self, take batch: Batch) {
   expect 1 <= batch.size <= @router.limits.batch_size
+  @batches += 1
+  if batch.is_exploratory {
+    expect @world.explore_every is some(period) and @batches % period == 0
+  }
+
   test = batch.test
   scores = @router.policy.scores
   for parcel in batch.parcels {
     for candidate in parcel.members {
       expect @may_take(candidate, test)
       for other, score in scores {
-        expect not @may_take(candidate, other) or scores[test] <= score
+        expect batch.is_exploratory or not @may_take(candidate, other) or scores[test] <= score
       }
 
       @taken[candidate].push(test)
@@ -114,7 +132,7 @@ test "every rule holds, however the workers interleave and whatever they measure
 
 test "thinned batches are repacked into full ones" {
   limits = Limits { batch_size: 100, capacity: 400 }
-  var router = Router.new(Precedence.new([0, 0b01]), 100_000, limits), sizes = List<Int>()
+  var router = Router.new(Precedence.new([0, 0b01]), 100_000, limits, none), sizes = List<Int>()
   while take router.next() is :run(batch) {
     if batch.test == 1 { sizes.push(batch.size) }
     router.give_back(batch.sift(candidate => candidate % 30 == 0), 1000)

@@ -1,0 +1,129 @@
+// Compares the time spent on testing with that of the best fixed order. The clock only moves by the
+// tests' stated costs, so these runs are exact and repeatable.
+
+import clock { FineClock }
+import random
+import screening { Options, Outcome, Plan, Rule }
+
+port Lab {
+  spend(nanos: Int)
+}
+
+locked type FakeLab { now: Int = 0 }
+
+FakeLab is Lab {
+  fn spend(edit self, nanos: Int) { @now += nanos }
+}
+
+FakeLab is FineClock {
+  fn nanos(self) -> Int { @now }
+}
+
+// What a test costs for each candidate, and how many in a thousand it rejects.
+data Assay { nanos: Int, rejects: Int }
+
+// A candidate is the set of tests that it would fail, and the part of the collection that it's in.
+data Candidate { faults: Int, part: Int }
+
+// Each part has its own costs and strictness for the same tests.
+data Collection { parts: List<List<Assay>>, candidates: List<Candidate> }
+
+fn assay(nanos: Int, rejects: Int) -> Assay { Assay { nanos, rejects } }
+
+fn Collection.new(parts: List<List<Assay>>, part_size: Size) -> Collection {
+  var rng = random.new(1), candidates = List<Candidate>()
+  for part, assays in parts {
+    for _ in 0..part_size {
+      var faults = 0
+      for test, assay in assays { faults |= Int(rng.below(1000) < assay.rejects) << test }
+      candidates.push(Candidate { faults, part })
+    }
+  }
+
+  Collection { parts, candidates }
+}
+
+fn Candidate.passes(self, test: Int) -> Bool { (@faults >> test) % 2 == 0 }
+
+fn Collection.screen(self, rules: [Rule<Int>] = [], explore_every: Size? = 16) -> Outcome<Int> {
+  plan = Plan.new(List.filled_by(@parts[0].size, test => test), rules)
+  options = Options { workers: 1, batch_size: 128, explore_every }
+  with Lab, FineClock = FakeLab {} {
+    plan.screen(@candidates, options, (test, candidate) => {
+      Lab.spend(@parts[candidate.part][test].nanos)
+      candidate.passes(test)
+    })
+  }
+}
+
+// Returns an outcome's time as a percentage of what these orders, one for each part, would take.
+fn Collection.percent_of(self, outcome: Outcome<Int>, orders: List<List<Int>>) -> Int {
+  var nanos = 0
+  for candidate in @candidates {
+    for test in orders[candidate.part] {
+      nanos += @parts[candidate.part][test].nanos
+      if not candidate.passes(test) { break }
+    }
+  }
+
+  100 * outcome.usage.sum(usage => usage.nanos) / nanos
+}
+
+test "a steady collection costs little more than in the best order" {
+  assays = [assay(2000, 900), assay(10, 5), assay(300, 500), assay(40, 600), assay(100, 800)]
+  collection = Collection.new([assays.list()], 50_000)
+  outcome = collection.screen()
+  expect collection.percent_of(outcome, [[3, 4, 2, 1, 0]]) <= 110
+  expect outcome.exploratory_batches == outcome.batches / 16
+}
+
+test "tests that are slow enough for batches of one are ordered as well" {
+  assays = [assay(9_000_000, 700), assay(1_000_000, 50), assay(2_000_000, 600)]
+  collection = Collection.new([assays.list()], 5000)
+  expect collection.percent_of(collection.screen(), [[2, 0, 1]]) <= 110
+}
+
+test "neither the start nor exploration wastes time on a test that's a million times slower" {
+  assays = [assay(10_000_000, 500), assay(10, 990), assay(10, 980)]
+  collection = Collection.new([assays.list()], 100_000)
+  expect collection.percent_of(collection.screen(), [[1, 2, 0]]) <= 110
+}
+
+test "exploration finds a test that has become the best, though no candidate was reaching it" {
+  collection = Collection.new(
+    [[assay(100, 1000), assay(500, 100)], [assay(100, 1000), assay(10, 1000)]],
+    50_000,
+  )
+
+  expect collection.percent_of(collection.screen(), [[0, 1], [1, 0]]) <= 125
+
+  unexplored = collection.screen(explore_every: none)
+  expect unexplored.exploratory_batches == 0
+  expect collection.percent_of(unexplored, [[0, 1], [1, 0]]) >= 180
+}
+
+test "exploration also reaches a test that has a prerequisite" {
+  collection = Collection.new(
+    [
+      [assay(1, 100), assay(100, 1000), assay(500, 100)],
+      [assay(1, 100), assay(100, 1000), assay(10, 1000)],
+    ],
+    50_000,
+  )
+
+  outcome = collection.screen([Rule { first: 0, then: 2 }])
+  expect collection.percent_of(outcome, [[0, 1, 2], [0, 2, 1]]) <= 125
+}
+
+test "the order follows strictness that changes partway through" {
+  collection =
+    Collection.new([[assay(100, 950), assay(100, 50)], [assay(100, 50), assay(100, 950)]], 50_000)
+
+  expect collection.percent_of(collection.screen(), [[0, 1], [1, 0]]) <= 110
+}
+
+test "a cheap test comes first, even if a costly one would have rejected the same candidates" {
+  var collection = Collection.new([[assay(100, 900), assay(10, 0)]], 50_000)
+  for edit candidate in collection.candidates { candidate.faults *= 0b11 }
+  expect collection.percent_of(collection.screen(), [[1, 0]]) <= 115
+}
