@@ -73,8 +73,12 @@ pub data Options {
   explore_every: Count? = 16,
 }
 
-// A candidate that passed every test. `index` is its position among the candidates.
-pub data Survivor { index: Int }
+// A candidate that passed every test. `index` is its position among the candidates, and `route` is
+// the position in the outcome's `routes` of the order in which it took the tests.
+pub data Survivor { index: Int, route: Int }
+
+// The order that the router preferred once `decided` candidates had been rejected or had survived.
+pub data Preference<Test: Copy + Owned> { decided: Int, order: List<Test> }
 
 // What one test did over a whole run. `nanos` is the time that it took on all workers together.
 pub data Usage<Test: Copy + Owned> { test: Test, tested: Int, rejected: Int, nanos: Int }
@@ -82,6 +86,11 @@ pub data Usage<Test: Copy + Owned> { test: Test, tested: Int, rejected: Int, nan
 pub data Outcome<Test: Copy + Owned> {
   // These are in the candidates' order.
   survivors: List<Survivor>,
+  // Each order of the tests that some survivor took, listed once.
+  routes: List<List<Test>>,
+  // The changes in the router's preferred order, which is sampled after every thousandth of the
+  // candidates. The last is what it preferred at the end.
+  history: List<Preference<Test>>,
   // These are in the plan's order.
   usage: List<Usage<Test>>,
   // How many batches were run, and how many of those were exploratory.
@@ -116,9 +125,10 @@ fn Options.limits(self, test_count: Size, worker_count: Count, candidate_count: 
 }
 
 fn Plan.outcome(self, router: Router) -> Outcome<Test> {
-  var survivors = List<Survivor>()
+  var survivors = List<Survivor>(), route_numbers = Map<List<u8>, Int>()
   for parcel in router.survivors {
-    for index in parcel.members { survivors.push(Survivor { index }) }
+    route = route_numbers.get_or_insert(parcel.route, route_numbers.size)
+    for index in parcel.members { survivors.push(Survivor { index, route }) }
   }
 
   survivors.sort_by_int(survivor => survivor.index)
@@ -130,8 +140,15 @@ fn Plan.outcome(self, router: Router) -> Outcome<Test> {
 
   Outcome {
     survivors,
+    routes: route_numbers.map((route, _) => @tests_in(route)),
+    history: router.history.entries.map(entry => Preference {
+      decided: entry.decided,
+      order: @tests_in(entry.order),
+    }),
     usage,
     batches: router.explorer.batches,
     exploratory_batches: router.explorer.exploratory_batches,
   }
 }
+
+fn Plan.tests_in(self, order: [u8]) -> List<Test> { order.map(test => @tests[test]) }

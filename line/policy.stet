@@ -1,7 +1,7 @@
 // Decides which test comes next, from what has been measured so far.
 
 import ./gauge { Gauge, Tally }
-import ./precedence { Mask, Precedence, TestId }
+import ./precedence { Mask, Precedence, TestId, bit }
 
 // A measurement loses half of its weight once the line has run this many batches for each test.
 const memory_in_batches = 4
@@ -40,6 +40,17 @@ pub fn Policy.best_test(self, passed: Mask) -> TestId? {
   }
 
   best
+}
+
+// Returns the order in which a new candidate would take the tests, if no measurement changed.
+pub fn Policy.preferred_order(self) -> List<u8> {
+  var order = List<u8>(), passed: Mask = 0
+  while @best_test(passed) is some(test) {
+    order.push(u8(test))
+    passed |= bit(test)
+  }
+
+  order
 }
 
 pub fn Policy.record(edit self, test: TestId, batch: Tally) {

@@ -24,6 +24,7 @@ test "the best test waits for its prerequisite" {
   expect policy.best_test(0b000) == 1
   expect policy.best_test(0b010) == 0
   expect policy.best_test(0b001) == 2
+  expect policy.preferred_order() == [1, 0, 2]
 }
 
 test "tests that have never run come first, in the plan's order" {

@@ -8,6 +8,7 @@
 import ./batch { Batch, Sifted }
 import ./explorer { Explorer, Period }
 import ./gauge { Tally }
+import ./history { History }
 import ./parcel { Parcel }
 import ./policy { Policy }
 import ./precedence { Precedence, TestId }
@@ -27,6 +28,7 @@ pub type Router {
   limits: Limits,
   pub readonly policy: Policy,
   pub readonly explorer: Explorer,
+  pub readonly history: History,
   candidate_count: Size,
   // The candidates at positions below this have entered the line.
   admitted: Size = 0,
@@ -45,8 +47,9 @@ pub fn Router.new(
   explore_every: Period?,
 ) -> Router {
   explorer = Explorer.new(explore_every, precedence.needs.size)
+  history = History.new(candidate_count)
   queues = List.filled(precedence.needs.size, Queue.new())
-  Router { limits, policy: Policy.new(precedence), explorer, candidate_count, queues }
+  Router { limits, policy: Policy.new(precedence), explorer, history, candidate_count, queues }
 }
 
 pub fn Router.next(edit self) -> Turn {
@@ -70,6 +73,8 @@ pub fn Router.give_back(edit self, take sifted: Sifted, nanos: Int) {
   for parcel in take sifted.parcels {
     if parcel.members.size > 0 { @steer(parcel) }
   }
+
+  @history.observe(@decided, @policy)
 }
 
 // Returns none if the queues are empty and no candidate can come in. A thin batch is a last resort.

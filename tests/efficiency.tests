@@ -119,7 +119,13 @@ test "the order follows strictness that changes partway through" {
   collection =
     Collection.new([[assay(100, 950), assay(100, 50)], [assay(100, 50), assay(100, 950)]], 50_000)
 
-  expect collection.percent_of(collection.screen(), [[0, 1], [1, 0]]) <= 110
+  outcome = collection.screen()
+  expect collection.percent_of(outcome, [[0, 1], [1, 0]]) <= 110
+
+  // The history ends with one change of order, soon after the second part began.
+  [before, after] = outcome.history.last_items(2) else panic("the order never changed")
+  expect before.order == [0, 1] and before.decided < 1000
+  expect after.order == [1, 0] and 50_000 < after.decided < 53_000
 }
 
 test "a cheap test comes first, even if a costly one would have rejected the same candidates" {

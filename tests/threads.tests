@@ -30,7 +30,7 @@ fn tests_taken(candidate: Int) -> List<Int> {
 
 test "racing workers keep every rule, even with room for one candidate" with Calls = CallLog {} {
   plan = Plan.new([2, 3, 5], [Rule { first: 5, then: 2 }])
-  options = Options { batch_size: 3, capacity: each(1, 4, 30) }
+  options = Options { batch_size: 3, capacity: each(1, 4, 30), explore_every: 3 }
   outcome = simulate(only: [], () => plan.screen(numbers(24), options, (divisor, candidate) => {
     Calls.add(divisor, candidate)
     _ = tasks.sleep(1ms * Sim.below(3))
@@ -45,6 +45,11 @@ test "racing workers keep every rule, even with room for one candidate" with Cal
     if taken.find(2) is some(at) { expect taken[..at].has(5) }
   }
 
+  for survivor in outcome.survivors {
+    expect outcome.routes[survivor.route] == tests_taken(survivor.index)
+  }
+
+  expect Set.of(outcome.routes).size == outcome.routes.size
   for usage in outcome.usage {
     calls = Calls.all().filter(call => call.0 == usage.test)
     expect usage.tested == calls.size
