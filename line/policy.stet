@@ -11,6 +11,8 @@ pub type Policy {
   pub readonly gauges: List<Gauge>,
   // Each gauge's cost per rejection, which is read far more often than it changes.
   pub readonly scores: List<F64>,
+  // Every test, from the lowest score up. Tests that are tied keep their places.
+  ranking: List<TestId>,
   batches_measured: Int = 0,
   // The value of `batches_measured` at each test's latest batch.
   last_measured: List<Int>,
@@ -25,21 +27,19 @@ pub fn Policy.new(take precedence: Precedence) -> Policy {
     precedence,
     gauges: List.filled(count, Gauge.new()),
     scores: List.filled(count, 0.0),
+    ranking: List.filled_by(count, test => test),
     last_measured: List.filled(count, 0),
   }
 }
 
-// Returns the eligible test with the lowest cost per rejection, and the first of those if there's a
-// tie. Returns none if every test has been passed.
+// Returns the eligible test with the lowest cost per rejection, or none if every test has been
+// passed.
 pub fn Policy.best_test(self, passed: Mask) -> TestId? {
-  var best: TestId? = none
-  for test, score in @scores {
-    if not @precedence.is_eligible(test, passed) { continue }
-    if best is some(rival) and not (score < @scores[rival]) { continue }
-    best = test
+  for test in @ranking {
+    if @precedence.is_eligible(test, passed) { return test }
   }
 
-  best
+  none
 }
 
 // Returns the order in which a new candidate would take the tests, if no measurement changed.
@@ -62,4 +62,5 @@ pub fn Policy.record(edit self, test: TestId, batch: Tally) {
 
   @gauges[test].record(batch, F64(memory) / F64(memory + age))
   @scores[test] = @gauges[test].cost_per_rejection()
+  @ranking.sort_by(ranked => @scores[ranked])
 }
