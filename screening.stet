@@ -8,6 +8,7 @@ import cores
 import tasks
 import ./line/precedence { Mask, Precedence, Unreachable, bit }
 import ./line/router { Limits, Router }
+import ./line/survivors
 import ./line/workers
 
 pub const max_tests = precedence.max_tests
@@ -75,7 +76,7 @@ pub data Options {
 
 // A candidate that passed every test. `index` is its position among the candidates, and `route` is
 // the position in the outcome's `routes` of the order in which it took the tests.
-pub data Survivor { index: Int, route: Int }
+pub type Survivor = survivors.Survivor
 
 // The order that the router preferred once `decided` candidates had been rejected or had survived.
 pub data Preference<Test: Copy + Owned> { decided: Int, order: List<Test> }
@@ -125,22 +126,15 @@ fn Options.limits(self, test_count: Size, worker_count: Count, candidate_count: 
 }
 
 fn Plan.outcome(self, router: Router) -> Outcome<Test> {
-  var survivors = List<Survivor>(), route_numbers = Map<List<u8>, Int>()
-  for parcel in router.survivors {
-    route = route_numbers.get_or_insert(parcel.route, route_numbers.size)
-    for index in parcel.members { survivors.push(Survivor { index, route }) }
-  }
-
-  survivors.sort_by_int(survivor => survivor.index)
-
+  (in_order, routes) = survivors.collect(router.survivors, router.candidate_count)
   usage = List.filled_by(@tests.size, at => {
     total = router.policy.gauges[at].total
     Usage { test: @tests[at], tested: total.tested, rejected: total.rejected, nanos: total.nanos }
   })
 
   Outcome {
-    survivors,
-    routes: route_numbers.map((route, _) => @tests_in(route)),
+    survivors: in_order,
+    routes: routes.map(route => @tests_in(route)),
     history: router.history.entries.map(entry => Preference {
       decided: entry.decided,
       order: @tests_in(entry.order),

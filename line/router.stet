@@ -29,7 +29,7 @@ pub type Router {
   pub readonly policy: Policy,
   pub readonly explorer: Explorer,
   pub readonly history: History,
-  candidate_count: Size,
+  pub readonly candidate_count: Size,
   // The candidates at positions below this have entered the line.
   admitted: Size = 0,
   queues: List<Queue>,
