@@ -1,0 +1,62 @@
+// Runs the line on real threads and the real clock, which the other tests only simulate.
+
+import screening { Options, Outcome, Plan, Rule }
+
+// A candidate fails test n if it's a multiple of n.
+const divisors: List<Int> = [13, 11, 7, 5, 3, 2]
+const product = 30_030
+
+locked port Register = TestsTaken { enter, of }
+
+type TestsTaken { lists: List<List<Int>> }
+
+fn TestsTaken.enter(edit self, candidate: Int, divisor: Int) { @lists[candidate].push(divisor) }
+
+fn TestsTaken.of(self, candidate: Int) -> List<Int> { @lists[candidate] }
+
+data Broken { rule: Text }
+
+fn check(holds: Bool, rule: Str) {
+  if not holds { fail Broken { rule } }
+}
+
+fn plan() -> Plan<Int> { Plan.new(divisors, [Rule { first: 7, then: 2 }]) }
+
+fn check_survivors(outcome: Outcome<Int>, candidates: [Int]) {
+  expected = candidates.filter(candidate => candidate.gcd(product) == 1)
+  check(outcome.survivors.map(survivor => survivor.index) == expected, "the survivors are exact")
+}
+
+fn screen_millions() {
+  candidates = List.filled_by(10_000_000, n => n)
+  outcome = plan().screen(candidates, passes: (divisor, candidate) => candidate % divisor != 0)
+  check_survivors(outcome, candidates)
+}
+
+// Small queues keep the workers waiting for each other, so a lost wakeup would hang this.
+fn screen_in_tight_queues(capacity: Int) {
+  candidates = List.filled_by(20_000, n => n)
+  options = Options { batch_size: 4, capacity, explore_every: 3 }
+  with Register = TestsTaken { lists: List.filled(candidates.size, []) } {
+    outcome = plan().screen(candidates, options, (divisor, candidate) => {
+      Register.enter(candidate, divisor)
+      candidate % divisor != 0
+    })
+
+    check_survivors(outcome, candidates)
+    for candidate in candidates {
+      taken = Register.of(candidate)
+      check(Set.of(taken).size == taken.size, "nobody takes a test twice")
+      if taken.find(2) is some(at) { check(taken[..at].has(7), "prerequisites come first") }
+    }
+
+    for survivor in outcome.survivors {
+      check(outcome.routes[survivor.route] == Register.of(survivor.index), "routes are true")
+    }
+  }
+}
+
+fn main() {
+  screen_millions()
+  for capacity in [1, 2, 5, 16, 100] { screen_in_tight_queues(capacity) }
+}
