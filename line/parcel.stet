@@ -49,3 +49,6 @@ pub fn Parcel.merge(edit self, take other: Parcel) {
 
   @members.extend(other.members)
 }
+
+// Frees the room that rejected members have left.
+pub fn Parcel.shrink(edit self) { @members.shrink_to_fit() }

@@ -138,6 +138,7 @@ fn Router.steer(edit self, take parcel: Parcel) {
     @queues[test].push(parcel, @limits.batch_size)
   } else {
     @decided += parcel.members.size
+    parcel.shrink()
     @survivors.push(parcel)
   }
 }
