@@ -1,7 +1,7 @@
 // Decides which test comes next, from what has been measured so far.
 
 import ./gauge { Gauge, Tally }
-import ./precedence { Mask, Precedence, TestId, bit }
+import ./precedence { Mask, Precedence, TestId, bit, has }
 
 // A measurement loses half of its weight once the line has run this many batches for each test.
 const memory_in_batches = 4
@@ -10,7 +10,7 @@ pub type Policy {
   pub readonly precedence: Precedence,
   pub readonly gauges: List<Gauge>,
   // Each gauge's cost per rejection, which is read far more often than it changes.
-  pub readonly scores: List<F64>,
+  pub readonly scores: List<Score>,
   // Every test, from the lowest score up. Tests that are tied keep their places.
   ranking: List<TestId>,
   batches_measured: Int = 0,
@@ -20,6 +20,21 @@ pub type Policy {
   where gauges.size == precedence.needs.size,
     scores.size == gauges.size,
     last_measured.size == gauges.size
+  claim every test in @ranking { test < @scores.size }
+  claim every test in 0..@scores.size { @ranking.has(test) }
+  claim every a in 0..@ranking.size {
+    every b in a..@ranking.size { @scores[@ranking[a]] <= @scores[@ranking[b]] }
+  }
+
+// The range rules out NaN, which couldn't be ranked.
+pub type Score = F64 where it >= 0.0
+
+// Says that a candidate may take this test, and that none it may take has a lower score.
+pub spec fn Policy.is_best(self, test: TestId, passed: Mask) -> Bool {
+  @precedence.is_eligible(test, passed) and every other in 0..@scores.size {
+    if @precedence.is_eligible(other, passed) { @scores[test] <= @scores[other] }
+  }
+}
 
 pub fn Policy.new(take precedence: Precedence) -> Policy {
   count = precedence.needs.size
@@ -35,6 +50,9 @@ pub fn Policy.new(take precedence: Precedence) -> Policy {
 // Returns the eligible test with the lowest cost per rejection, or none if every test has been
 // passed.
 pub fn Policy.best_test(self, passed: Mask) -> TestId? {
+  claim if result is some(test) { @is_best(test, passed) }
+  claim (result is none) == every test in 0..@scores.size { has(passed, test) }
+
   for test in @ranking {
     if @precedence.is_eligible(test, passed) { return test }
   }

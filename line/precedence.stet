@@ -12,9 +12,21 @@ pub fn bit(test: TestId) -> Mask { u64(1) << test }
 
 pub fn has(mask: Mask, test: TestId) -> Bool { (mask & bit(test)) != 0 }
 
-// The tests of a line, and what each of them needs a candidate to have passed first. It has no
-// cycles.
+// The tests of a line, and what each of them needs a candidate to have passed first.
 pub type Precedence { pub readonly needs: List<Mask> } where needs.size <= max_tests
+  // There's no dead end: a candidate only runs out of tests to take by passing them all.
+  claim every passed: Mask {
+    if is_exhausted(@needs, passed) {
+      every test in 0..@needs.size { has(passed, test) }
+    }
+  }
+
+// Says that every test whose prerequisites have been passed has been passed too.
+pub spec fn is_exhausted(needs: [Mask], passed: Mask) -> Bool {
+  every test in 0..min(needs.size, max_tests) {
+    if (needs[test] & ~passed) == 0 { has(passed, test) }
+  }
+}
 
 // No candidate could ever take this test, as it's in a cycle or comes after one.
 pub data Unreachable { test: TestId }
@@ -25,7 +37,15 @@ pub fn Precedence.new(take needs: List<Mask>) -> Precedence fails Unreachable {
   // Each round passes at least one more test, if there's any that can be reached.
   var passed: Mask = 0
   for _ in 0..needs.size {
+    invariant every other: Mask {
+      if is_exhausted(needs, other) { (passed & ~other) == 0 }
+    }
+
     for test, needed in needs {
+      invariant every other: Mask {
+        if is_exhausted(needs, other) { (passed & ~other) == 0 }
+      }
+
       if (needed & ~passed) == 0 { passed |= bit(test) }
     }
   }
@@ -38,5 +58,12 @@ pub fn Precedence.new(take needs: List<Mask>) -> Precedence fails Unreachable {
 }
 
 pub fn Precedence.is_eligible(self, test: TestId, passed: Mask) -> Bool {
+  claim if result { not has(passed, test) }
+  claim if result {
+    every other in 0..64 {
+      if has(@needs[test], other) { has(passed, other) }
+    }
+  }
+
   test < @needs.size and not has(passed, test) and (@needs[test] & ~passed) == 0
 }
