@@ -1,7 +1,7 @@
 // A piece of work for one worker.
 
 import ./parcel { Parcel }
-import ./precedence { TestId }
+import ./precedence { TestId, has }
 
 // Parcels that are about to take one test. A copy would have them take it twice, so it's unique.
 pub unique type Batch {
@@ -11,13 +11,19 @@ pub unique type Batch {
   pub readonly parcels: List<Parcel> = [],
   pub readonly size: Size = 0,
 }
+  // Nobody in it has passed its test before.
+  claim every parcel in @parcels { not has(parcel.passed, @test) }
+  claim @size == @parcels.sum(parcel => parcel.members.size)
 
 // What's left of a batch after its test. Some of the parcels may be empty.
 pub unique data Sifted { test: TestId, parcels: List<Parcel>, tested: Size }
+  where parcels.sum(parcel => parcel.members.size) <= tested
 
 pub fn Batch.new(test: TestId, is_exploratory: Bool) -> Batch { Batch { test, is_exploratory } }
 
 pub fn Batch.add(edit self, take parcel: Parcel) {
+  proved require not has(parcel.passed, @test)
+
   @size += parcel.members.size
   @parcels.push(parcel)
 }

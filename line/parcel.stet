@@ -1,6 +1,6 @@
 // Candidates on their way through the line.
 
-import ./precedence { Mask, TestId, bit, has }
+import ./precedence { Mask, TestId, bit, has, max_tests }
 
 // Candidates that have passed the same tests in the same order, and so share one mask and one
 // route. Each member is a position in the caller's collection, as candidates are never moved.
@@ -9,6 +9,11 @@ pub type Parcel {
   pub readonly route: List<u8>,
   pub readonly members: List<Int>,
 }
+  // The mask has just the tests on the route, and none of them is there twice.
+  claim every test in 0..max_tests { has(@passed, test) == @route.has(u8(test)) }
+  claim every a in 0..@route.size {
+    every b in 0..a { @route[a] != @route[b] }
+  }
 
 // Returns the `count` candidates that begin at `first`, who have taken no tests.
 pub fn Parcel.new(first: Int, count: Size) -> Parcel {
@@ -17,7 +22,7 @@ pub fn Parcel.new(first: Int, count: Size) -> Parcel {
 
 // Gives each member the test, and keeps those that pass it.
 pub fn Parcel.sift<E>(edit self, test: TestId, passes: fn(Int) -> Bool fails E) fails E {
-  require not has(@passed, test)
+  proved require not has(@passed, test)
 
   kept = move_passing_to_front(edit @members, passes)
   @members.truncate(kept)

@@ -5,6 +5,7 @@ import ./precedence { Mask }
 
 // `size` counts candidates, and not parcels.
 pub type Queue { parcels: Deque<Parcel> = Deque(), pub readonly size: Size = 0 }
+  claim every parcel in @parcels { parcel.members.size > 0 }
 
 pub fn Queue.new() -> Queue { Queue {} }
 
@@ -12,6 +13,8 @@ pub fn Queue.new() -> Queue { Queue {} }
 // grow past `batch_size`, which would only have it split again.
 pub fn Queue.push(edit self, take parcel: Parcel, batch_size: Int) {
   require parcel.members.size > 0
+
+  claim @size == old @size + old parcel.members.size
 
   @size += parcel.members.size
   if edit @parcels.last() is some(last)
@@ -29,6 +32,10 @@ pub fn Queue.first_mask(self) -> Mask? { @parcels.first()?.passed }
 // Removes the first parcel, or just `limit` of its members if it has more.
 pub fn Queue.pop(edit self, limit: Size) -> Parcel {
   require limit > 0, @size > 0
+
+  claim result.passed == (old self).first_mask()
+  claim 1 <= result.members.size <= limit
+  claim @size == old @size - result.members.size
 
   parcel = if @parcels[0].members.size > limit {
     @parcels[0].split_off(limit)

@@ -11,7 +11,7 @@ import ./gauge { Tally }
 import ./history { History }
 import ./parcel { Parcel }
 import ./policy { Policy }
-import ./precedence { Precedence, TestId }
+import ./precedence { Precedence, TestId, has }
 import ./queue { Queue }
 
 pub data Limits {
@@ -39,6 +39,24 @@ pub type Router {
   decided: Size = 0,
   pub readonly survivors: List<Parcel> = [],
 }
+  claim every parcel in @survivors {
+    every test in 0..@policy.scores.size { has(parcel.passed, test) }
+  }
+  claim every pub method {
+    if (old self).is_balanced() { @is_balanced() }
+  }
+
+// Says that every candidate who came in is accounted for, and that the line isn't overfull.
+pub spec fn Router.is_balanced(self) -> Bool { @in_hand() == 0 and @is_within_bounds() }
+
+spec fn Router.is_within_bounds(self) -> Bool {
+  @admitted <= @candidate_count and @admitted - @decided <= @limits.capacity
+}
+
+spec fn Router.queued(self) -> Int { @queues.sum(queue => queue.size) }
+
+// How many candidates the router is moving from one place to another, partway through a call.
+spec fn Router.in_hand(self) -> Int { @admitted - @decided - @queued() - @with_workers }
 
 pub fn Router.new(
   take precedence: Precedence,
@@ -46,6 +64,8 @@ pub fn Router.new(
   limits: Limits,
   explore_every: Period?,
 ) -> Router {
+  claim result.is_balanced()
+
   explorer = Explorer.new(explore_every, precedence.needs.size)
   history = History.new(candidate_count)
   queues = List.filled(precedence.needs.size, Queue.new())
@@ -53,6 +73,15 @@ pub fn Router.new(
 }
 
 pub fn Router.next(edit self) -> Turn {
+  claim if result is :run(batch) { @may_run(batch) }
+  claim if result is :run(batch) and batch.is_exploratory { (old @explorer).is_due() }
+  claim @explorer.batches == old @explorer.batches + Int(result is :run(_))
+
+  // There's no deadlock. If no worker has a batch, there's one to run, or everyone is decided.
+  claim if result is :wait { @with_workers > 0 }
+  claim if result is :finished and (old self).is_balanced() { @decided == @candidate_count }
+  claim if (old self).is_balanced() { @queued() + @with_workers <= @limits.capacity }
+
   sample = if @explorer.is_due() { @exploratory_batch() } else { none }
   batch = (sample else @ordinary_batch()) else {
     return if @with_workers > 0 { :wait } else { :finished }
@@ -63,6 +92,13 @@ pub fn Router.next(edit self) -> Turn {
   :run(batch)
 }
 
+spec fn Router.may_run(self, batch: Batch) -> Bool {
+  1 <= batch.size <= @limits.batch_size and every parcel in batch.parcels {
+    @policy.precedence.is_eligible(batch.test, parcel.passed)
+      and (batch.is_exploratory or @policy.is_best(batch.test, parcel.passed))
+  }
+}
+
 // Takes back a batch that came from `next`.
 pub fn Router.give_back(edit self, take sifted: Sifted, nanos: Int) {
   rejected = sifted.tested - sifted.parcels.sum(parcel => parcel.members.size)
@@ -70,7 +106,12 @@ pub fn Router.give_back(edit self, take sifted: Sifted, nanos: Int) {
   @explorer.count_time(nanos)
   @with_workers -= sifted.tested
   @decided += rejected
-  for parcel in take sifted.parcels {
+  spec returned = sifted.parcels
+  for at, parcel in take sifted.parcels {
+    invariant if (old self).is_balanced() {
+      @is_within_bounds() and @in_hand() == returned[at..].sum(each => each.members.size)
+    }
+
     if parcel.members.size > 0 { @steer(parcel) }
   }
 
@@ -79,7 +120,15 @@ pub fn Router.give_back(edit self, take sifted: Sifted, nanos: Int) {
 
 // Returns none if the queues are empty and no candidate can come in. A thin batch is a last resort.
 fn Router.ordinary_batch(edit self) -> Batch? {
+  claim if result is some(batch) { @may_run(batch) and not batch.is_exploratory }
+  claim if result is none { @queued() == 0 and not @can_admit(@limits.batch_size) }
+  claim @in_hand() == (old self).in_hand() + (result?.size else 0)
+  claim if (old self).is_within_bounds() { @is_within_bounds() }
+
   loop {
+    invariant @in_hand() == (old self).in_hand()
+    invariant if (old self).is_within_bounds() { @is_within_bounds() }
+
     full = @full_queue()
     if full is none and @can_admit(@limits.batch_size) {
       @steer(@admit(@limits.batch_size))
@@ -93,6 +142,10 @@ fn Router.ordinary_batch(edit self) -> Batch? {
 
 // Returns a sample for the first test in line that can afford one and has candidates to draw on.
 fn Router.exploratory_batch(edit self) -> Batch? {
+  claim if result is some(batch) { @may_run(batch) }
+  claim @in_hand() == (old self).in_hand() + (result?.size else 0)
+  claim if (old self).is_within_bounds() { @is_within_bounds() }
+
   for place in 0..@queues.size {
     test = @explorer.in_line(place)
     size = @policy.gauges[test].candidates_within(@explorer.savings(test), @batch_size(test))
@@ -109,6 +162,17 @@ fn Router.exploratory_batch(edit self) -> Batch? {
 // Takes up to `size` candidates that are eligible for a test. New ones are preferred, because an
 // earlier test may already have removed those that this one would reject.
 fn Router.draw_sample(edit self, test: TestId, size: Size) -> Parcel? {
+  require size > 0
+
+  claim if result is some(parcel) {
+    @policy.precedence.is_eligible(test, parcel.passed) and 1 <= parcel.members.size <= size
+  } else {
+    identical(self, old self)
+  }
+
+  claim @in_hand() == (old self).in_hand() + (result?.members.size else 0)
+  claim if (old self).is_within_bounds() { @is_within_bounds() }
+
   if @policy.precedence.is_eligible(test, 0) and @can_admit(size) { return @admit(size) }
 
   for at in 0..@queues.size {
@@ -134,6 +198,9 @@ fn Router.admit(edit self, count: Size) -> Parcel {
 
 // Puts a parcel in the queue for its best test, or with the survivors if it has passed them all.
 fn Router.steer(edit self, take parcel: Parcel) {
+  claim @in_hand() == (old self).in_hand() - old parcel.members.size
+  claim @decided >= old @decided
+
   if @policy.best_test(parcel.passed) is some(test) {
     @queues[test].push(parcel, @limits.batch_size)
   } else {
@@ -146,9 +213,18 @@ fn Router.steer(edit self, take parcel: Parcel) {
 // Fills a batch from a test's queue. Measurements may have changed while a parcel waited, so one
 // that now has a better test is moved to that queue. The batch is empty if all of them were.
 fn Router.pack(edit self, test: TestId) -> Batch {
+  claim not result.is_exploratory and (result.size == 0 or @may_run(result))
+  claim @in_hand() == (old self).in_hand() + result.size
+  claim @decided >= old @decided
+
   full_size = @batch_size(test)
   var batch = Batch.new(test, is_exploratory: false)
   while batch.size < full_size and @queues[test].first_mask() is some(passed) {
+    invariant batch.size <= full_size
+    invariant every parcel in batch.parcels { @policy.is_best(test, parcel.passed) }
+    invariant @in_hand() == (old self).in_hand() + batch.size
+    invariant @decided >= old @decided
+
     if @policy.best_test(passed) == test {
       batch.add(@queues[test].pop(full_size - batch.size))
     } else {
