@@ -9,7 +9,7 @@ import ./precedence { TestId }
 
 pub type Explorer {
   // The share is one batch in this many, and none turns exploration off.
-  period: Period?,
+  pub readonly period: Period?,
   pub readonly batches: Size = 0,
   pub readonly exploratory_batches: Size = 0,
   // The tests' turns begin with this one, modulo their number.

@@ -24,6 +24,8 @@ pub fn Parcel.new(first: Int, count: Size) -> Parcel {
 pub fn Parcel.sift<E>(edit self, test: TestId, passes: fn(Int) -> Bool fails E) fails E {
   proved require not has(@passed, test)
 
+  claim if succeeds { @route == old @route + [u8(test)] }
+
   kept = move_passing_to_front(edit @members, passes)
   @members.truncate(kept)
   @passed |= bit(test)
@@ -46,11 +48,16 @@ fn move_passing_to_front<E>(edit members: [Int], passes: fn(Int) -> Bool fails E
 pub fn Parcel.split_off(edit self, count: Size) -> Parcel {
   require count <= @members.size
 
+  claim @members + result.members == old @members and result.members.size == count
+  claim result.route == old @route and @route == old @route
+
   Parcel { passed: @passed, route: @route, members: @members.split_off(@members.size - count) }
 }
 
 pub fn Parcel.merge(edit self, take other: Parcel) {
-  require other.route == @route
+  proved require other.route == @route
+
+  claim @members == old @members + old other.members and @route == old @route
 
   @members.extend(other.members)
 }

@@ -58,12 +58,10 @@ pub fn Precedence.new(take needs: List<Mask>) -> Precedence fails Unreachable {
 }
 
 pub fn Precedence.is_eligible(self, test: TestId, passed: Mask) -> Bool {
-  claim if result { not has(passed, test) }
-  claim if result {
-    every other in 0..64 {
+  claim result
+    == (test < @needs.size and not has(passed, test) and every other in 0..64 {
       if has(@needs[test], other) { has(passed, other) }
-    }
-  }
+    })
 
   test < @needs.size and not has(passed, test) and (@needs[test] & ~passed) == 0
 }

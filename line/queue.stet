@@ -6,6 +6,7 @@ import ./precedence { Mask }
 // `size` counts candidates, and not parcels.
 pub type Queue { parcels: Deque<Parcel> = Deque(), pub readonly size: Size = 0 }
   claim every parcel in @parcels { parcel.members.size > 0 }
+  claim @size == @parcels.map(parcel => parcel.members.size).sum()
 
 pub fn Queue.new() -> Queue { Queue {} }
 

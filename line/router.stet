@@ -74,10 +74,14 @@ pub fn Router.new(
 
 pub fn Router.next(edit self) -> Turn {
   claim if result is :run(batch) { @may_run(batch) }
-  claim if result is :run(batch) and batch.is_exploratory { (old @explorer).is_due() }
+  claim if result is :run(batch) and batch.is_exploratory {
+    old @explorer.period is some(period) and @explorer.batches % period == 0
+  }
+
   claim @explorer.batches == old @explorer.batches + Int(result is :run(_))
 
   // There's no deadlock. If no worker has a batch, there's one to run, or everyone is decided.
+  claim @with_workers == old @with_workers + if result is :run(batch) { batch.size } else { 0 }
   claim if result is :wait { @with_workers > 0 }
   claim if result is :finished and (old self).is_balanced() { @decided == @candidate_count }
   claim if (old self).is_balanced() { @queued() + @with_workers <= @limits.capacity }
@@ -101,6 +105,8 @@ spec fn Router.may_run(self, batch: Batch) -> Bool {
 
 // Takes back a batch that came from `next`.
 pub fn Router.give_back(edit self, take sifted: Sifted, nanos: Int) {
+  claim @with_workers == old @with_workers - old sifted.tested
+
   rejected = sifted.tested - sifted.parcels.sum(parcel => parcel.members.size)
   @policy.record(sifted.test, Tally { tested: sifted.tested, rejected, nanos })
   @explorer.count_time(nanos)
