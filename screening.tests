@@ -21,3 +21,12 @@ test "a refused plan has a message" {
   expect "{PlanError.too_many_tests(65)}" == "there are 65 tests, and a plan can have at most 64"
   expect "{PlanError.test_behind_cycle(1)}" == "a cycle in the rules blocks the test at position 1"
 }
+
+test "the capacity is the caller's, or else a batch for each test and two for each worker" {
+  many = 1_000_000
+  expect Options {}.limits(5, 4, many) == Limits { batch_size: 2048, capacity: 13 * 2048 }
+  expect Options { capacity: 5000 }.limits(5, 4, many)
+    == Limits { batch_size: 2048, capacity: 5000 }
+  expect Options { capacity: 7 }.limits(5, 4, many) == Limits { batch_size: 7, capacity: 7 }
+  expect Options { batch_size: 1 << 56 }.limits(64, 256, 9) == Limits { batch_size: 9, capacity: 9 }
+}

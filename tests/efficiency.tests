@@ -133,3 +133,8 @@ test "a cheap test comes first, even if a costly one would have rejected the sam
   for edit candidate in collection.candidates { candidate.faults *= 0b11 }
   expect collection.percent_of(collection.screen(), [[1, 0]]) <= 115
 }
+
+test "a test that no candidate needs gets no more than its share of the time" {
+  collection = Collection.new([[assay(10, 1000), assay(2000, 500)]], 100_000)
+  expect collection.percent_of(collection.screen(), [[0, 1]]) <= 107
+}

@@ -115,3 +115,15 @@ test "a run that reaches its deadline fails, even if that's in its last test" {
     ) fails tasks.CancelReason.timed_out
   })
 }
+
+test "after a failure, the other workers don't finish the collection" with Calls = CallLog {} {
+  simulate(only: [], () => {
+    expect Plan.new([2]).screen(numbers(2000), Options { batch_size: 2 }, (divisor, candidate) => {
+      Calls.add(divisor, candidate)
+      if candidate == 13 { fail Unreadable { candidate } }
+      passes(divisor, candidate)
+    }) fails Unreadable { candidate: 13 }
+  })
+
+  expect Calls.all().size < 1000
+}
