@@ -14,3 +14,13 @@
 5. The line never holds more candidates than its capacity, and never deadlocks.
 6. A run that's cut short fails. It never passes off some of the survivors as all of them.
 7. A survivor's history is the order in which it really took the tests.
+
+## Other rules that a user would notice
+- A test that has never run counts as the best, so each gets an early trial. Its first batch has one candidate, and later ones grow from there.
+- Cost is elapsed time, so it includes a test's waits, and time when its thread wasn't running.
+- Every test is credited with one extra rejection, so of those that reject nobody, the cheaper come first.
+- A test skips its exploratory turn until it has earned the time for one candidate. If no test can take a turn, that batch is routed as usual.
+- The survivors are the same in every run, but the routes, the history and the usage depend on timing.
+- A capacity below the batch size lowers the batch size.
+- With no tests, every candidate survives. With no tests or no candidates, the history is empty.
+- After a failure or a cancel, the other workers finish the batches that they have, and start no more.
