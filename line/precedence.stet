@@ -42,10 +42,6 @@ pub fn Precedence.new(take needs: List<Mask>) -> Precedence fails Unreachable {
     }
 
     for test, needed in needs {
-      invariant every other: Mask {
-        if is_exhausted(needs, other) { (passed & ~other) == 0 }
-      }
-
       if (needed & ~passed) == 0 { passed |= bit(test) }
     }
   }

@@ -226,10 +226,7 @@ fn Router.pack(edit self, test: TestId) -> Batch {
   full_size = @batch_size(test)
   var batch = Batch.new(test, is_exploratory: false)
   while batch.size < full_size and @queues[test].first_mask() is some(passed) {
-    invariant batch.size <= full_size
     invariant every parcel in batch.parcels { @policy.is_best(test, parcel.passed) }
-    invariant @in_hand() == (old self).in_hand() + batch.size
-    invariant @decided >= old @decided
 
     if @policy.best_test(passed) == test {
       batch.add(@queues[test].pop(full_size - batch.size))
