@@ -113,8 +113,7 @@ pub fn Plan.screen<Test: Copy + Owned, Candidate, E: Copy>(
   worker_count = min(options.workers else cores.count(), cores.count())
   limits = options.limits(@tests.size, worker_count, candidates.size)
   router = Router.new(@precedence, candidates.size, limits, options.explore_every)
-  tests = @tests[..]
-  @outcome(workers.run(router, worker_count, (test, at) => passes(tests[test], candidates[at])))
+  @outcome(workers.run(router, worker_count, @tests, candidates, passes))
 }
 
 fn Options.limits(self, test_count: Size, worker_count: Count, candidate_count: Size) -> Limits {

@@ -28,8 +28,13 @@ pub fn Batch.add(edit self, take parcel: Parcel) {
   @parcels.push(parcel)
 }
 
-pub fn Batch.sift<E>(take self, passes: fn(Int) -> Bool fails E) -> Sifted fails E {
+pub fn Batch.sift<Candidate, E>(
+  take self,
+  candidates: [Candidate],
+  edit scratch: List<u16>,
+  passes: fn(Candidate) -> Bool fails E,
+) -> Sifted fails E {
   var parcels = take @parcels
-  for edit parcel in parcels { parcel.sift(@test, passes) }
+  for edit parcel in parcels { parcel.sift(@test, candidates, edit scratch, passes) }
   Sifted { test: @test, parcels, tested: @size }
 }

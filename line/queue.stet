@@ -1,4 +1,5 @@
-// The candidates that are waiting for one test. Thinned parcels are repacked as they arrive.
+// The candidates that are waiting for one test. Thinned parcels gather here until they fill a
+// batch.
 
 import ./parcel { Parcel }
 import ./precedence { Mask }
@@ -10,21 +11,13 @@ pub type Queue { parcels: Deque<Parcel> = Deque(), pub readonly size: Size = 0 }
 
 pub fn Queue.new() -> Queue { Queue {} }
 
-// Adds a parcel's members. They join the last parcel if that has come the same way, and wouldn't
-// grow past `batch_size`, which would only have it split again.
-pub fn Queue.push(edit self, take parcel: Parcel, batch_size: Int) {
+pub fn Queue.push(edit self, take parcel: Parcel) {
   require parcel.members.size > 0
 
   claim @size == old @size + old parcel.members.size
 
   @size += parcel.members.size
-  if edit @parcels.last() is some(last)
-      and last.route == parcel.route
-      and last.members.size + parcel.members.size <= batch_size {
-    last.merge(parcel)
-  } else {
-    @parcels.push_back(parcel)
-  }
+  @parcels.push_back(parcel)
 }
 
 // Returns the tests that the first parcel has passed, or none if the queue is empty.

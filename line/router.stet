@@ -9,7 +9,7 @@ import ./batch { Batch, Sifted }
 import ./explorer { Explorer, Period }
 import ./gauge { Tally }
 import ./history { History }
-import ./parcel { Parcel }
+import ./parcel { Parcel, max_span }
 import ./policy { Policy }
 import ./precedence { Precedence, TestId, has }
 import ./queue { Queue }
@@ -195,9 +195,9 @@ fn Router.can_admit(self, count: Size) -> Bool {
   waiting > 0 and @admitted - @decided + min(count, waiting) <= @limits.capacity
 }
 
-// Lets in the next `count` candidates, or as many as are left.
+// Lets in the next `count` candidates, or as many as are left or fit in a parcel.
 fn Router.admit(edit self, count: Size) -> Parcel {
-  parcel = Parcel.new(@admitted, min(count, @candidate_count - @admitted))
+  parcel = Parcel.new(@admitted, min(min(count, max_span), @candidate_count - @admitted))
   @admitted += parcel.members.size
   parcel
 }
@@ -208,7 +208,7 @@ fn Router.steer(edit self, take parcel: Parcel) {
   claim @decided >= old @decided
 
   if @policy.best_test(parcel.passed) is some(test) {
-    @queues[test].push(parcel, @limits.batch_size)
+    @queues[test].push(parcel)
   } else {
     @decided += parcel.members.size
     parcel.shrink()

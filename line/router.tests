@@ -1,3 +1,4 @@
+import ./helpers { numbers, positions }
 import ./precedence { Mask }
 
 // A generated line has up to four tests. A candidate is the set of those that it would fail.
@@ -74,7 +75,7 @@ fn Referee.run(edit self, take batch: Batch) {
   test = batch.test
   scores = @router.policy.scores
   for parcel in batch.parcels {
-    for candidate in parcel.members {
+    for candidate in positions(parcel) {
       expect @may_take(candidate, test)
       for other, score in scores {
         expect batch.is_exploratory or not @may_take(candidate, other) or scores[test] <= score
@@ -84,7 +85,12 @@ fn Referee.run(edit self, take batch: Batch) {
     }
   }
 
-  sifted = batch.sift(candidate => not includes(@world.candidates[candidate], test))
+  var scratch = List<u16>()
+  sifted = batch.sift(
+    numbers(@taken.size),
+    edit scratch,
+    candidate => not includes(@world.candidates[candidate], test),
+  )
   @out.push(sifted)
 }
 
@@ -120,9 +126,9 @@ test "every rule holds, however the workers interleave and whatever they measure
 
   var survivors = List<Int>()
   for parcel in referee.router.survivors {
-    survivors.extend(parcel.members)
+    survivors.extend(positions(parcel))
     expect parcel.route.size == world.needs.size
-    expect parcel.members.all(member => referee.taken[member] == parcel.route.map(Int))
+    expect positions(parcel).all(member => referee.taken[member] == parcel.route.map(Int))
   }
 
   everyone = List.filled_by(world.candidates.size, n => n)
@@ -133,9 +139,11 @@ test "every rule holds, however the workers interleave and whatever they measure
 test "thinned batches are repacked into full ones" {
   limits = Limits { batch_size: 100, capacity: 400 }
   var router = Router.new(Precedence.new([0, 0b01]), 100_000, limits, none), sizes = List<Int>()
+  var scratch = List<u16>()
+  candidates = numbers(100_000)
   while take router.next() is :run(batch) {
     if batch.test == 1 { sizes.push(batch.size) }
-    router.give_back(batch.sift(candidate => candidate % 30 == 0), 1000)
+    router.give_back(batch.sift(candidates, edit scratch, candidate => candidate % 30 == 0), 1000)
   }
 
   // The first few are small because the test is new, and the last has what's left.

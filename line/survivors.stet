@@ -13,7 +13,10 @@ pub fn collect(parcels: [Parcel], candidate_count: Size) -> (List<Survivor>, Lis
   var route_numbers = Map<List<u8>, Int>()
   for parcel in parcels {
     route = route_numbers.get_or_insert(parcel.route, route_numbers.size)
-    for index in parcel.members { survivors[ranks.of(index)] = Survivor { index, route } }
+    for member in parcel.members {
+      index = parcel.origin + member
+      survivors[ranks.of(index)] = Survivor { index, route }
+    }
   }
 
   (survivors, route_numbers.keys())
@@ -26,7 +29,10 @@ type Ranks { words: List<u64>, survivors_before: List<Int>, count: Size }
 fn Ranks.new(parcels: [Parcel], candidate_count: Size) -> Ranks {
   var words = List<u64>.filled(candidate_count.ceil_div(64), 0)
   for parcel in parcels {
-    for index in parcel.members { words[index >> 6] |= u64(1) << (index & 63) }
+    for member in parcel.members {
+      index = parcel.origin + member
+      words[index >> 6] |= u64(1) << (index & 63)
+    }
   }
 
   var survivors_before = List<Int>(), count = 0

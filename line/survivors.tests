@@ -1,3 +1,5 @@
+import ./helpers { sift }
+
 type Fate = Int where 0 <= it < 4
 
 test "survivors come out in order, each with its own route" (pattern: List<Fate>, repeats: Fate) {
@@ -6,7 +8,7 @@ test "survivors come out in order, each with its own route" (pattern: List<Fate>
   var parcels = List<Parcel>()
   for test in [2, 0, 1] {
     var parcel = Parcel.new(0, fates.size)
-    parcel.sift(test, index => fates[index] == test)
+    sift(edit parcel, test, index => fates[index] == test)
     parcels.push(parcel.split_off(parcel.members.size / 2))
     parcels.push(parcel)
   }

@@ -5,7 +5,6 @@ import clock { FineClock }
 import cores
 import tasks
 import ./batch { Sifted }
-import ./precedence { TestId }
 import ./router { Router, Turn }
 
 port Line {
@@ -29,11 +28,13 @@ SharedRouter is Line {
   }
 }
 
-// Returns the router once it has finished. `passes` is given a test and a candidate's position.
-pub fn run<E: Copy>(
+// Returns the router once it has finished.
+pub fn run<Test, Candidate, E: Copy>(
   take router: Router,
   worker_count: Size,
-  passes: concurrent fn(TestId, Int) -> Bool fails E,
+  tests: [Test],
+  candidates: [Candidate],
+  passes: concurrent fn(Test, Candidate) -> Bool fails E,
 ) -> Router fails E | tasks.CancelReason {
   require worker_count >= 1
 
@@ -43,18 +44,23 @@ pub fn run<E: Copy>(
   // Unlike cores.each, a map can be called from any task. If it can't have the cores, the workers
   // run one after another. The first then does everything, and never has to wait.
   with Line = edit shared {
-    _ = cores.map(List.filled(worker_count, ()), _ => work(changed, passes))
+    _ = cores.map(List.filled(worker_count, ()), _ => work(changed, tests, candidates, passes))
   }
 
   take shared.router
 }
 
-fn work<E: Copy>(changed: tasks.Notify, passes: concurrent fn(TestId, Int) -> Bool fails E)
-    fails E | tasks.CancelReason {
+fn work<Test, Candidate, E: Copy>(
+  changed: tasks.Notify,
+  tests: [Test],
+  candidates: [Candidate],
+  passes: concurrent fn(Test, Candidate) -> Bool fails E,
+) fails E | tasks.CancelReason {
+  var scratch = List<u16>()
   while take changed.wait_for_item(next_turn) is :ok(:run(batch)) {
-    test = batch.test
+    test = tests[batch.test]
     start = FineClock.nanos()
-    sifted = batch.sift(candidate => passes(test, candidate))
+    sifted = batch.sift(candidates, edit scratch, candidate => passes(test, candidate))
     Line.give_back(sifted, FineClock.nanos() - start)
 
     // A cancel, such as the one for another worker's failure, only arrives at a wait.

@@ -67,6 +67,12 @@ test "with no tests everyone survives, and with no candidates nobody does" {
   expect Plan.new([2]).screen(numbers(0), passes: passes).survivors == []
 }
 
+test "a batch may be larger than a parcel" {
+  candidates = numbers(300_000)
+  outcome = Plan.new([7, 2]).screen(candidates, Options { batch_size: 200_000 }, passes)
+  expect indexes(outcome) == plain_survivors([7, 2], candidates)
+}
+
 test "a plan with 64 tests uses every bit of the mask" {
   divisors = List.filled_by(64, n => 100 - n)
   outcome = Plan.new(divisors).screen(numbers(300), passes: passes)

@@ -1,0 +1,22 @@
+// In these tests, a candidate is its own position.
+
+import ./parcel { Parcel }
+import ./precedence { TestId, has }
+
+pub fn numbers(count: Size) -> List<Int> { List.filled_by(count, n => n) }
+
+pub fn positions(parcel: Parcel) -> List<Int> {
+  parcel.members.map(member => parcel.origin + member)
+}
+
+pub fn sift(edit parcel: Parcel, test: TestId, passes: fn(Int) -> Bool) {
+  require not has(parcel.passed, test)
+
+  var scratch = List<u16>()
+  parcel.sift(
+    test,
+    numbers((positions(parcel).last() else parcel.origin) + 1),
+    edit scratch,
+    passes,
+  )
+}
