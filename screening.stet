@@ -6,6 +6,7 @@ pub module
 import clock { FineClock }
 import cores
 import tasks
+import ./line/explorer { Explorer }
 import ./line/precedence { Mask, Precedence, Unreachable, bit }
 import ./line/router { Limits, Router }
 import ./line/survivors
@@ -112,8 +113,10 @@ pub fn Plan.screen<Test: Copy + Owned, Candidate, E: Copy>(
 ) -> Outcome<Test> fails E | tasks.CancelReason uses tasks, FineClock {
   worker_count = min(options.workers else cores.count(), cores.count())
   limits = options.limits(@tests.size, worker_count, candidates.size)
-  router = Router.new(@precedence, candidates.size, limits, options.explore_every)
-  @outcome(workers.run(router, worker_count, @tests, candidates, passes))
+  router = Router.new(@precedence, candidates.size, limits)
+  (finished, explorers) =
+    workers.run(router, worker_count, options.explore_every, @tests, candidates, passes)
+  @outcome(finished, explorers)
 }
 
 fn Options.limits(self, test_count: Size, worker_count: Count, candidate_count: Size) -> Limits {
@@ -124,7 +127,7 @@ fn Options.limits(self, test_count: Size, worker_count: Count, candidate_count: 
   Limits { batch_size, capacity: @capacity else usual }
 }
 
-fn Plan.outcome(self, router: Router) -> Outcome<Test> {
+fn Plan.outcome(self, router: Router, explorers: [Explorer]) -> Outcome<Test> {
   (in_order, routes) = survivors.collect(router.survivors, router.candidate_count)
   usage = List.filled_by(@tests.size, at => {
     total = router.policy.gauges[at].total
@@ -139,8 +142,8 @@ fn Plan.outcome(self, router: Router) -> Outcome<Test> {
       order: @tests_in(entry.order),
     }),
     usage,
-    batches: router.explorer.batches,
-    exploratory_batches: router.explorer.exploratory_batches,
+    batches: explorers.sum(explorer => explorer.batches),
+    exploratory_batches: explorers.sum(explorer => explorer.exploratory_batches),
   }
 }
 

@@ -1,9 +1,10 @@
 import ./gauge { Tally }
+import ./policy { Measurement }
 import ./precedence { Precedence }
 
 fn preferring(test: Int) -> Policy {
   var policy = Policy.new(Precedence.new([0, 0]))
-  policy.record(1 - test, Tally { tested: 1, rejected: 0, nanos: 1 })
+  policy.record([Measurement { test: 1 - test, tally: Tally { tested: 1, rejected: 0, nanos: 1 } }])
   policy
 }
 

@@ -1,6 +1,7 @@
 // Decides which test comes next, from what has been measured so far.
 
 import ./gauge { Gauge, Tally }
+import ./parcel { Parcel }
 import ./precedence { Mask, Precedence, TestId, bit, has }
 
 // A measurement loses half of its weight once the line has run this many batches for each test.
@@ -25,6 +26,9 @@ pub type Policy {
   claim every a in 0..@ranking.size {
     every b in a..@ranking.size { @scores[@ranking[a]] <= @scores[@ranking[b]] }
   }
+
+// What a test did in one batch.
+pub data Measurement { test: TestId, tally: Tally }
 
 // The range rules out NaN, which couldn't be ranked.
 pub type Score = F64 where it >= 0.0
@@ -60,6 +64,24 @@ pub fn Policy.best_test(self, passed: Mask) -> TestId? {
   none
 }
 
+// Returns the best test of those that some parcel may take.
+pub fn Policy.best_test_for_any(self, parcels: [Parcel]) -> TestId? {
+  tested claim if result is some(test) {
+    every parcel in parcels {
+      if @precedence.is_eligible(test, parcel.passed) { @is_best(test, parcel.passed) }
+    }
+  }
+
+  var passed_by_all = ~Mask(0)
+  for parcel in parcels { passed_by_all &= parcel.passed }
+  for test in @ranking {
+    if has(passed_by_all, test) { continue }
+    if parcels.any(parcel => @precedence.is_eligible(test, parcel.passed)) { return test }
+  }
+
+  none
+}
+
 // Returns the order in which a new candidate would take the tests, if no measurement changed.
 pub fn Policy.preferred_order(self) -> List<u8> {
   var order = List<u8>(), passed: Mask = 0
@@ -71,14 +93,17 @@ pub fn Policy.preferred_order(self) -> List<u8> {
   order
 }
 
-pub fn Policy.record(edit self, test: TestId, batch: Tally) {
-  // Fading by age lets a test that's seldom run be judged mostly on its latest batch.
-  @batches_measured += 1
-  age = @batches_measured - @last_measured[test]
+pub fn Policy.record(edit self, measurements: [Measurement]) {
   memory = memory_in_batches * @gauges.size
-  @last_measured[test] = @batches_measured
+  for Measurement { test, tally } in measurements {
+    // Fading by age lets a test that's seldom run be judged mostly on its latest batch.
+    @batches_measured += 1
+    age = @batches_measured - @last_measured[test]
+    @last_measured[test] = @batches_measured
 
-  @gauges[test].record(batch, F64(memory) / F64(memory + age))
-  @scores[test] = @gauges[test].cost_per_rejection()
+    @gauges[test].record(tally, F64(memory) / F64(memory + age))
+    @scores[test] = @gauges[test].cost_per_rejection()
+  }
+
   @ranking.sort_by(ranked => @scores[ranked])
 }

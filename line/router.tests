@@ -1,4 +1,7 @@
+import ./batch { Batch, Sifted }
+import ./explorer { Explorer }
 import ./helpers { numbers, positions }
+import ./policy { Score }
 import ./precedence { Mask }
 
 // A generated line has up to four tests. A candidate is the set of those that it would fail.
@@ -16,8 +19,8 @@ data World {
   explore_every: Often?,
 }
 
-// One worker asks for a batch, or one of those that have a batch gives it back after some time.
-type Step = ask | give_back(Small, u32)
+// One worker asks for a trip, or one of those that are on a trip runs a batch in some time.
+type Step = ask | advance(Small, u32)
 
 fn includes(set: Int, test: Int) -> Bool { (set >> test) % 2 == 1 }
 
@@ -32,7 +35,7 @@ fn World.router(self) -> Router {
   needs = List.filled_by(@needs.size, test => Mask(@prerequisites(test).sum(other => 1 << other)))
   batch_size = 1 + @extra_batch
   limits = Limits { batch_size, capacity: batch_size + @extra_capacity }
-  Router.new(Precedence.new(needs), @candidates.size, limits, @explore_every)
+  Router.new(Precedence.new(needs), @candidates.size, limits)
 }
 
 // Plays the workers, and keeps its own record of the tests that each candidate has taken.
@@ -40,8 +43,10 @@ type Referee {
   world: World,
   router: Router,
   taken: List<List<Int>>,
-  out: List<Sifted> = [],
+  explorer: Explorer,
+  out: List<Trip> = [],
   batches: Int = 0,
+  exploratory_batches: Int = 0,
 }
 
 fn Referee.may_take(self, candidate: Int, test: Int) -> Bool {
@@ -54,7 +59,10 @@ fn Referee.may_take(self, candidate: Int, test: Int) -> Bool {
 // Returns false once the router says that it has finished.
 fn Referee.ask(edit self) -> Bool {
   match take @router.next() {
-    :run(batch) => @run(batch)
+    :run(trip) => {
+      expect trip.policy.scores == @router.policy.scores
+      @out.push(trip)
+    }
     :wait => expect @out.size > 0
     :finished => {
       expect @out.size == 0
@@ -65,15 +73,28 @@ fn Referee.ask(edit self) -> Bool {
   true
 }
 
-fn Referee.run(edit self, take batch: Batch) {
+// Runs a trip's next batch, or else gives it back to the router.
+fn Referee.advance(edit self, take trip: Trip, nanos: Int) {
+  if take trip.next(edit @explorer) is some(batch) {
+    sifted = @run(batch, trip.policy.scores)
+    trip.give_back(sifted, nanos, edit @explorer)
+    @out.push(trip)
+  } else {
+    report = trip.end()
+    expect report.measurements.size > 0
+    @router.give_back(report)
+  }
+}
+
+fn Referee.run(edit self, take batch: Batch, scores: [Score]) -> Sifted {
   expect 1 <= batch.size <= @router.limits.batch_size
   @batches += 1
   if batch.is_exploratory {
-    expect @world.explore_every is some(period) and @batches % period == 0
+    @exploratory_batches += 1
+    expect @world.explore_every is some(period) and @exploratory_batches <= @batches / period
   }
 
   test = batch.test
-  scores = @router.policy.scores
   for parcel in batch.parcels {
     for candidate in positions(parcel) {
       expect @may_take(candidate, test)
@@ -86,24 +107,21 @@ fn Referee.run(edit self, take batch: Batch) {
   }
 
   var scratch = List<u16>()
-  sifted = batch.sift(
+  batch.sift(
     numbers(@taken.size),
     edit scratch,
     candidate => not includes(@world.candidates[candidate], test),
   )
-  @out.push(sifted)
 }
 
 fn Referee.take_step(edit self, step: Step) -> Bool {
   var is_running = true
   match step {
     :ask => is_running = @ask()
-    :give_back(worker, nanos) => if @out.size > 0 {
-      @router.give_back(@out.remove(worker % @out.size), nanos)
-    }
+    :advance(worker, nanos) => if @out.size > 0 { @advance(@out.remove(worker % @out.size), nanos) }
   }
 
-  in_line = @router.queues.sum(queue => queue.size) + @out.sum(sifted => sifted.tested)
+  in_line = @router.queues.sum(queue => queue.size) + @out.sum(trip => trip.load)
   expect in_line <= @router.limits.capacity
   is_running
 }
@@ -113,15 +131,16 @@ test "every rule holds, however the workers interleave and whatever they measure
   steps: List<Step>,
 ) {
   taken = List.filled(world.candidates.size, List<Int>())
-  var referee = Referee { world, router: world.router(), taken }
+  explorer = Explorer.new(world.explore_every, world.needs.size)
+  var referee = Referee { world, router: world.router(), taken, explorer }
 
-  // Each round finishes a batch, and no candidate needs more than four.
+  // Each round runs a batch or ends a trip that ran one, and no candidate needs more than four.
   var rounds = 0
   while referee.take_step(:ask) {
     for step in steps { _ = referee.take_step(step) }
-    _ = referee.take_step(:give_back(0, 1000))
+    _ = referee.take_step(:advance(0, 1000))
     rounds += 1
-    expect rounds <= 4 * world.candidates.size
+    expect rounds <= 2 * 4 * world.candidates.size
   }
 
   var survivors = List<Int>()
@@ -138,12 +157,18 @@ test "every rule holds, however the workers interleave and whatever they measure
 
 test "thinned batches are repacked into full ones" {
   limits = Limits { batch_size: 100, capacity: 400 }
-  var router = Router.new(Precedence.new([0, 0b01]), 100_000, limits, none), sizes = List<Int>()
-  var scratch = List<u16>()
+  var router = Router.new(Precedence.new([0, 0b01]), 100_000, limits), sizes = List<Int>()
+  var explorer = Explorer.new(none, 2), scratch = List<u16>()
   candidates = numbers(100_000)
-  while take router.next() is :run(batch) {
-    if batch.test == 1 { sizes.push(batch.size) }
-    router.give_back(batch.sift(candidates, edit scratch, candidate => candidate % 30 == 0), 1000)
+  while take router.next() is :run(given) {
+    var trip = given
+    while take trip.next(edit explorer) is some(batch) {
+      if batch.test == 1 { sizes.push(batch.size) }
+      sifted = batch.sift(candidates, edit scratch, candidate => candidate % 30 == 0)
+      trip.give_back(sifted, 1000, edit explorer)
+    }
+
+    router.give_back(trip.end())
   }
 
   // The first few are small because the test is new, and the last has what's left.

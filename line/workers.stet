@@ -1,15 +1,16 @@
-// Runs a router's batches on several cores. A worker takes the router's lock twice for each batch,
+// Runs a router's batches on several cores. A worker takes the router's lock twice for each trip,
 // and never holds it during a test.
 
 import clock { FineClock }
 import cores
 import tasks
-import ./batch { Sifted }
+import ./explorer { Explorer, Period }
 import ./router { Router, Turn }
+import ./trip { Report, Trip }
 
 port Line {
   next() -> Turn
-  give_back(take sifted: Sifted, nanos: Int)
+  give_back(take report: Report)
 }
 
 // `changed` is woken whenever a worker that was told to wait might get another answer.
@@ -22,20 +23,21 @@ SharedRouter is Line {
     turn
   }
 
-  fn give_back(edit self, take sifted: Sifted, nanos: Int) {
-    @router.give_back(sifted, nanos)
+  fn give_back(edit self, take report: Report) {
+    @router.give_back(report)
     if replace(edit @has_waiters, false) { @changed.wake_all() }
   }
 }
 
-// Returns the router once it has finished.
+// Returns the router once it has finished, and each worker's explorer.
 pub fn run<Test, Candidate, E: Copy>(
   take router: Router,
   worker_count: Size,
+  explore_every: Period?,
   tests: [Test],
   candidates: [Candidate],
   passes: concurrent fn(Test, Candidate) -> Bool fails E,
-) -> Router fails E | tasks.CancelReason {
+) -> (Router, List<Explorer>) fails E | tasks.CancelReason {
   require worker_count >= 1
 
   changed = tasks.Notify.new()
@@ -43,32 +45,52 @@ pub fn run<Test, Candidate, E: Copy>(
 
   // Unlike cores.each, a map can be called from any task. If it can't have the cores, the workers
   // run one after another. The first then does everything, and never has to wait.
-  with Line = edit shared {
-    _ = cores.map(List.filled(worker_count, ()), _ => work(changed, tests, candidates, passes))
+  explorers = with Line = edit shared {
+    cores.map(
+      List.filled(worker_count, ()),
+      _ => work(changed, explore_every, tests, candidates, passes),
+    )
   }
 
-  take shared.router
+  (take shared.router, explorers)
 }
 
 fn work<Test, Candidate, E: Copy>(
   changed: tasks.Notify,
+  explore_every: Period?,
   tests: [Test],
   candidates: [Candidate],
   passes: concurrent fn(Test, Candidate) -> Bool fails E,
-) fails E | tasks.CancelReason {
-  var scratch = List<u16>()
-  while take changed.wait_for_item(next_turn) is :ok(:run(batch)) {
-    test = tests[batch.test]
-    start = FineClock.nanos()
-    sifted = batch.sift(candidates, edit scratch, candidate => passes(test, candidate))
-    Line.give_back(sifted, FineClock.nanos() - start)
-
-    // A cancel, such as the one for another worker's failure, only arrives at a wait.
-    if not tasks.yield_now() { break }
+) -> Explorer fails E | tasks.CancelReason {
+  var explorer = Explorer.new(explore_every, tests.size), scratch = List<u16>()
+  while take changed.wait_for_item(next_turn) is :ok(:run(trip)) {
+    Line.give_back(travel(trip, edit explorer, edit scratch, tests, candidates, passes))
   }
 
   // Even if every batch was run, a cancel may have interrupted a test and spoiled its verdict.
   if tasks.cancel_reason() is some(reason) { fail reason }
+  explorer
+}
+
+fn travel<Test, Candidate, E: Copy>(
+  take trip: Trip,
+  edit explorer: Explorer,
+  edit scratch: List<u16>,
+  tests: [Test],
+  candidates: [Candidate],
+  passes: concurrent fn(Test, Candidate) -> Bool fails E,
+) -> Report fails E | tasks.CancelReason {
+  while take trip.next(edit explorer) is some(batch) {
+    test = tests[batch.test]
+    start = FineClock.nanos()
+    sifted = batch.sift(candidates, edit scratch, candidate => passes(test, candidate))
+    trip.give_back(sifted, FineClock.nanos() - start, edit explorer)
+
+    // A cancel, such as the one for another worker's failure, only arrives at a wait.
+    if not tasks.yield_now() and tasks.cancel_reason() is some(reason) { fail reason }
+  }
+
+  trip.end()
 }
 
 fn next_turn() -> Turn? {

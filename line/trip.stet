@@ -1,0 +1,181 @@
+// Steers one load of candidates from test to test, while a worker has it.
+//
+// A quick test gets through a batch in microseconds. Going back to the router each time would have
+// the workers queueing for its lock, and the candidates moving from one core's cache to another's.
+// So the router sends a copy of its policy along, and the worker carries on by that for a while.
+
+import ./batch { Batch, Sifted }
+import ./explorer { Explorer }
+import ./gauge { Tally }
+import ./parcel { Parcel }
+import ./policy { Measurement, Policy }
+import ./precedence { TestId, has }
+
+// A trip starts no more batches after this long, so that its policy is never far out of date.
+const trip_nanos = 5_000_000
+
+// A load that's down to fewer candidates than this, and isn't a full batch, goes back for
+// repacking.
+const thin_load = 64
+
+pub unique type Trip {
+  pub readonly policy: Policy,
+  pub readonly batch_size: Size,
+  // Whether every candidate has entered the line, so that no fresh ones will follow.
+  is_closing: Bool,
+  // How many candidates set out.
+  pub readonly load: Size,
+  // Those that have tests left to take.
+  pub readonly parcels: List<Parcel>,
+  survivors: List<Parcel> = [],
+  rejected: Size = 0,
+  measurements: List<Measurement> = [],
+  nanos: Int = 0,
+} where batch_size >= 1
+
+// What a worker brings back to the router.
+pub unique data Report {
+  load: Size,
+  rejected: Size,
+  survivors: List<Parcel>,
+  unfinished: List<Parcel>,
+  measurements: List<Measurement>,
+}
+  where load
+    == rejected
+      + survivors.sum(parcel => parcel.members.size)
+      + unfinished.sum(parcel => parcel.members.size)
+
+pub fn Trip.new(
+  take policy: Policy,
+  batch_size: Size,
+  is_closing: Bool,
+  take parcels: List<Parcel>,
+) -> Trip {
+  require batch_size >= 1
+
+  Trip { policy, batch_size, is_closing, load: parcels.sum(parcel => parcel.members.size), parcels }
+}
+
+// Returns none once it's time to go back to the router.
+pub fn Trip.next(edit self, edit explorer: Explorer) -> Batch? {
+  tested claim if result is some(batch) { @may_run(batch) }
+
+  if @nanos >= trip_nanos { return none }
+  @exploratory_batch(edit explorer) else @ordinary_batch()
+}
+
+spec fn Trip.may_run(self, batch: Batch) -> Bool {
+  every parcel in batch.parcels {
+    @policy.precedence.is_eligible(batch.test, parcel.passed)
+      and (batch.is_exploratory or @policy.is_best(batch.test, parcel.passed))
+  }
+}
+
+// Takes back a batch that came from `next`.
+pub fn Trip.give_back(edit self, take sifted: Sifted, nanos: Int, edit explorer: Explorer) {
+  rejected = sifted.tested - sifted.parcels.sum(parcel => parcel.members.size)
+  tally = Tally { tested: sifted.tested, rejected, nanos }
+  @measurements.push(Measurement { test: sifted.test, tally })
+  @rejected += rejected
+  @nanos += nanos
+  explorer.count_batch(nanos, @policy.gauges)
+  for parcel in take sifted.parcels {
+    if parcel.members.is_empty() { continue }
+    if @policy.best_test(parcel.passed) is none {
+      @survivors.push(parcel)
+    } else {
+      @parcels.push(parcel)
+    }
+  }
+}
+
+pub fn Trip.end(take self) -> Report {
+  for edit parcel in @parcels { parcel.shrink() }
+  for edit parcel in @survivors { parcel.shrink() }
+  Report {
+    load: @load,
+    rejected: @rejected,
+    survivors: take @survivors,
+    unfinished: take @parcels,
+    measurements: take @measurements,
+  }
+}
+
+// Batches the parcels that may take the best test that any of them may. So those that are behind
+// catch up, and then they all go on together.
+fn Trip.ordinary_batch(edit self) -> Batch? {
+  tested claim if result is some(batch) { @may_run(batch) and not batch.is_exploratory }
+
+  test = try @policy.best_test_for_any(@parcels)
+  full_size = @policy.gauges[test].batch_size(@batch_size)
+  var left = 0, takers = 0
+  for parcel in @parcels {
+    left += parcel.members.size
+    if @policy.precedence.is_eligible(test, parcel.passed) { takers += parcel.members.size }
+  }
+
+  // The router shares out a load that's too much for a slow test, and repacks one that has thinned.
+  is_thinned = @measurements.size > 0 and left < min(full_size, thin_load)
+  if takers > full_size or is_thinned { return none }
+
+  var batch = Batch.new(test, is_exploratory: false)
+  for at in reverse 0..@parcels.size {
+    if @policy.precedence.is_eligible(test, @parcels[at].passed) {
+      batch.add(@parcels.swap_remove(at))
+    }
+  }
+
+  batch
+}
+
+// A test whose turn has come waits for candidates that have only just become eligible for it,
+// because another test may remove those that this one would reject. If the turn would be lost that
+// way, any eligible candidates will do, and failing those it passes to the next test.
+fn Trip.exploratory_batch(edit self, edit explorer: Explorer) -> Batch? {
+  tested claim if result is some(batch) { @may_run(batch) }
+
+  for turn in 0..explorer.waiting.size {
+    test = explorer.waiting[turn]
+    if take @sample(test, explorer, only_fresh: true) is some(batch) {
+      explorer.take_turn(turn, test)
+      return batch
+    }
+  }
+
+  if explorer.waiting.is_empty() or not (@is_closing or explorer.is_backed_up()) { return none }
+  for place in 0..@policy.gauges.size {
+    test = (explorer.waiting[0] + place) % @policy.gauges.size
+    if take @sample(test, explorer, only_fresh: false) is some(batch) {
+      explorer.take_turn(0, test)
+      return batch
+    }
+  }
+
+  none
+}
+
+// Returns none if the test has no candidates to draw on, or can't afford any.
+fn Trip.sample(edit self, test: TestId, explorer: Explorer, only_fresh: Bool) -> Batch? {
+  tested claim if result is some(batch) { @may_run(batch) }
+
+  at = try @parcels.find_where(parcel => {
+    @policy.precedence.is_eligible(test, parcel.passed)
+      and (not only_fresh or @is_fresh(parcel, test))
+  })
+
+  gauge = @policy.gauges[test]
+  size = explorer.sample_size(test, gauge, gauge.batch_size(@batch_size))
+  if size == 0 { return none }
+
+  var batch = Batch.new(test, is_exploratory: true)
+  is_split = @parcels[at].members.size > size
+  batch.add(if is_split { @parcels[at].split_off(size) } else { @parcels.swap_remove(at) })
+  batch
+}
+
+// Says whether a parcel has taken no other test since the last of this one's prerequisites.
+fn Trip.is_fresh(self, parcel: Parcel, test: TestId) -> Bool {
+  last = parcel.route.last() else return true
+  has(@policy.precedence.needs[test], last)
+}

@@ -1,0 +1,69 @@
+import ./helpers { numbers }
+import ./precedence { Mask, Precedence }
+
+// Sets out with 1,000 candidates. Test n has been measured at `costs[n]`, and rejecting half.
+fn set_out(costs: [Int], take needs: List<Mask>) -> Trip {
+  var policy = Policy.new(Precedence.new(needs))
+  for test, cost in costs {
+    policy.record([
+      Measurement { test, tally: Tally { tested: 1000, rejected: 500, nanos: 1000 * cost } },
+    ])
+  }
+
+  Trip.new(policy, 1000, false, [Parcel.new(0, 1000)])
+}
+
+// Returns each batch's test and size. Every batch takes `nanos`, and passes those below
+// `pass_below`.
+fn Trip.play(edit self, edit explorer: Explorer, nanos: Int, pass_below: Int) -> List<(Int, Int)> {
+  var batches = List<(Int, Int)>(), scratch = List<u16>()
+  while take @next(edit explorer) is some(batch) {
+    batches.push((batch.test, batch.size))
+    @give_back(batch.sift(numbers(1000), edit scratch, n => n < pass_below), nanos, edit explorer)
+  }
+
+  batches
+}
+
+fn unexplored(costs: [Int], nanos: Int, pass_below: Int) -> List<(Int, Int)> {
+  var trip = set_out(costs, List.filled(costs.size, 0)), explorer = Explorer.new(none, costs.size)
+  trip.play(edit explorer, nanos, pass_below)
+}
+
+test "a load goes through quick tests in one trip, from the best to the worst" {
+  expect unexplored([3, 1, 2], 1000, 500) == [(1, 1000), (2, 500), (0, 500)]
+}
+
+test "a trip ends when its load is thin, or too much for a slow test, or its time is up" {
+  expect unexplored([3, 1, 2], 1000, 63) == [(1, 1000)]
+  expect unexplored([10_000, 1, 2], 1000, 500) == [(1, 1000), (2, 500)]
+  expect unexplored([3, 1, 2], 5_000_000, 500) == [(1, 1000)]
+}
+
+test "a sample is drawn as soon as it's eligible, and then rejoins the load" {
+  var trip = set_out([1, 2, 3], [0, 0, 0b001]), explorer = Explorer.new(10, 3)
+  for _ in 0..30 { explorer.count_batch(300, trip.policy.gauges) }
+  for test in 0..2 { explorer.take_turn(0, test) }
+  expect explorer.waiting == [2]
+
+  expect trip.play(edit explorer, 0, 1000) == [(0, 1000), (2, 100), (1, 1000), (2, 900)]
+}
+
+test "a turn waits for fresh candidates, unless it would be lost" {
+  var trip = set_out([1, 2, 3], [0, 0, 0]), explorer = Explorer.new(10, 3), scratch = List<u16>()
+  first = trip.next(edit explorer) else panic("a trip has a batch")
+  trip.give_back(first.sift(numbers(1000), edit scratch, _ => true), 1_000_000, edit explorer)
+
+  for _ in 0..20 { explorer.count_batch(0, trip.policy.gauges) }
+  expect explorer.waiting == [0, 1] and trip.exploratory_batch(edit explorer) is none
+
+  if each(true, false) {
+    trip.is_closing = true
+  } else {
+    for _ in 0..10 { explorer.count_batch(0, trip.policy.gauges) }
+  }
+
+  // Everyone has passed test 0, so its turn goes to the next.
+  expect trip.exploratory_batch(edit explorer)?.test == 1
+  expect explorer.waiting[0] == 1
+}
