@@ -128,7 +128,7 @@ fn Options.limits(self, test_count: Size, worker_count: Count, candidate_count: 
 }
 
 fn Plan.outcome(self, router: Router, explorers: [Explorer]) -> Outcome<Test> {
-  (in_order, routes) = survivors.collect(router.survivors, router.candidate_count)
+  (in_order, routes) = survivors.collect(router.survivors)
   usage = List.filled_by(@tests.size, at => {
     total = router.policy.gauges[at].total
     Usage { test: @tests[at], tested: total.tested, rejected: total.rejected, nanos: total.nanos }

@@ -11,6 +11,7 @@ import ./parcel { Parcel, max_span }
 import ./policy { Policy }
 import ./precedence { Precedence, TestId, has }
 import ./queue { Queue }
+import ./survivors { Cleared }
 import ./trip { Report, Trip }
 
 pub data Limits {
@@ -35,7 +36,7 @@ pub type Router {
   with_workers: Size = 0,
   // How many candidates have been rejected or have survived.
   decided: Size = 0,
-  pub readonly survivors: List<Parcel> = [],
+  pub readonly survivors: List<Cleared> = [],
 }
   tested claim every parcel in @survivors {
     every test in 0..@policy.scores.size { has(parcel.passed, test) }
@@ -91,7 +92,7 @@ pub fn Router.give_back(edit self, take report: Report) {
   Report { load, rejected, survivors, unfinished, measurements } = take report
   @policy.record(measurements)
   @with_workers -= load
-  @decided += rejected + survivors.sum(parcel => parcel.members.size)
+  @decided += rejected + survivors.sum(parcel => parcel.count)
   @survivors.append(survivors)
   spec returned = unfinished
   for at, parcel in take unfinished {
@@ -153,8 +154,7 @@ fn Router.steer(edit self, take parcel: Parcel) {
     @queues[test].push(parcel)
   } else {
     @decided += parcel.members.size
-    parcel.shrink()
-    @survivors.push(parcel)
+    @survivors.push(Cleared.new(parcel))
   }
 }
 

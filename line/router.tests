@@ -3,6 +3,7 @@ import ./explorer { Explorer }
 import ./helpers { numbers, positions }
 import ./policy { Score }
 import ./precedence { Mask }
+import ./survivors { collect }
 
 // A generated line has up to four tests. A candidate is the set of those that it would fail.
 type Nibble = Int where 0 <= it < 16
@@ -143,15 +144,12 @@ test "every rule holds, however the workers interleave and whatever they measure
     expect rounds <= 2 * 4 * world.candidates.size
   }
 
-  var survivors = List<Int>()
-  for parcel in referee.router.survivors {
-    survivors.extend(positions(parcel))
-    expect parcel.route.size == world.needs.size
-    expect positions(parcel).all(member => referee.taken[member] == parcel.route.map(Int))
-  }
+  (survivors, routes) = collect(referee.router.survivors)
+  expect routes.all(route => route.size == world.needs.size)
+  expect survivors.all(survivor => referee.taken[survivor.index] == routes[survivor.route].map(Int))
 
   everyone = List.filled_by(world.candidates.size, n => n)
-  expect survivors.sorted()
+  expect survivors.map(survivor => survivor.index)
     == everyone.filter(n => world.candidates[n] % (1 << world.needs.size) == 0)
 }
 

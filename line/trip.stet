@@ -10,6 +10,7 @@ import ./gauge { Tally }
 import ./parcel { Parcel }
 import ./policy { Measurement, Policy }
 import ./precedence { TestId, has }
+import ./survivors { Cleared }
 
 // A trip starts no more batches after this long, so that its policy is never far out of date.
 const trip_nanos = 5_000_000
@@ -27,7 +28,7 @@ pub unique type Trip {
   pub readonly load: Size,
   // Those that have tests left to take.
   pub readonly parcels: List<Parcel>,
-  survivors: List<Parcel> = [],
+  survivors: List<Cleared> = [],
   rejected: Size = 0,
   measurements: List<Measurement> = [],
   nanos: Int = 0,
@@ -37,13 +38,13 @@ pub unique type Trip {
 pub unique data Report {
   load: Size,
   rejected: Size,
-  survivors: List<Parcel>,
+  survivors: List<Cleared>,
   unfinished: List<Parcel>,
   measurements: List<Measurement>,
 }
   where load
     == rejected
-      + survivors.sum(parcel => parcel.members.size)
+      + survivors.sum(parcel => parcel.count)
       + unfinished.sum(parcel => parcel.members.size)
 
 pub fn Trip.new(
@@ -83,7 +84,7 @@ pub fn Trip.give_back(edit self, take sifted: Sifted, nanos: Int, edit explorer:
   for parcel in take sifted.parcels {
     if parcel.members.is_empty() { continue }
     if @policy.best_test(parcel.passed) is none {
-      @survivors.push(parcel)
+      @survivors.push(Cleared.new(parcel))
     } else {
       @parcels.push(parcel)
     }
@@ -92,7 +93,6 @@ pub fn Trip.give_back(edit self, take sifted: Sifted, nanos: Int, edit explorer:
 
 pub fn Trip.end(take self) -> Report {
   for edit parcel in @parcels { parcel.shrink() }
-  for edit parcel in @survivors { parcel.shrink() }
   Report {
     load: @load,
     rejected: @rejected,
