@@ -21,6 +21,6 @@
 - Every test is credited with one extra rejection, so of those that reject nobody, the cheaper come first.
 - A test skips its exploratory turn until it has earned the time for one candidate. If no test can take a turn, that batch is routed as usual.
 - The survivors are the same in every run, but the routes, the history and the usage depend on timing.
-- A capacity below the batch size lowers the batch size.
+- If the capacity or the collection is too small to give every worker a batch, the batch size is lowered.
 - With no tests, every candidate survives. With no tests or no candidates, the history is empty.
 - After a failure or a cancel, the other workers finish the batches that they have, and start no more.

@@ -46,7 +46,7 @@ To change these, pass a `screening.Options` after the candidates.
 | Option | Default | What it sets |
 |-|-|-|
 | `workers` | One for each core | The most threads to use |
-| `batch_size` | 2048 | The most candidates in a batch |
+| `batch_size` | 16,384 | The most candidates in a batch |
 | `capacity` | A batch for each test, and two for each worker | The most candidates in all of the queues and batches together |
 | `explore_every` | 16 | One batch in this many is exploratory. `none` turns that off |
 

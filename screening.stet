@@ -66,7 +66,7 @@ pub data Options {
   // The most threads to use. There's never more than one for each core, which is the default.
   workers: Count? = none,
   // The most candidates in a batch. A slow test gets fewer, so that a batch takes about 1 ms.
-  batch_size: Count = 2048,
+  batch_size: Count = 16_384,
   // The most candidates in the queues and with the workers, all together. The default leaves room
   // for a batch in each queue and two for each worker. Less is safe, but makes thinner batches.
   capacity: Count? = none,
@@ -122,7 +122,10 @@ pub fn Plan.screen<Test: Copy + Owned, Candidate, E: Copy>(
 fn Options.limits(self, test_count: Size, worker_count: Count, candidate_count: Size) -> Limits {
   // The line has no use for more room than all of the candidates would take.
   enough = max(candidate_count, 1)
-  batch_size = min(@batch_size, min(@capacity else enough, enough))
+  room = min(@capacity else enough, enough)
+
+  // One batch mustn't fill the line, and leave the other workers idle.
+  batch_size = min(@batch_size, max(room / worker_count, 1))
   usual = Int(min(i128(batch_size) * (test_count + 2 * worker_count), enough))
   Limits { batch_size, capacity: @capacity else usual }
 }

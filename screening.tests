@@ -24,9 +24,15 @@ test "a refused plan has a message" {
 
 test "the capacity is the caller's, or else a batch for each test and two for each worker" {
   many = 1_000_000
-  expect Options {}.limits(5, 4, many) == Limits { batch_size: 2048, capacity: 13 * 2048 }
-  expect Options { capacity: 5000 }.limits(5, 4, many)
-    == Limits { batch_size: 2048, capacity: 5000 }
-  expect Options { capacity: 7 }.limits(5, 4, many) == Limits { batch_size: 7, capacity: 7 }
-  expect Options { batch_size: 1 << 56 }.limits(64, 256, 9) == Limits { batch_size: 9, capacity: 9 }
+  expect Options {}.limits(5, 4, many) == Limits { batch_size: 16_384, capacity: 13 * 16_384 }
+  expect Options { capacity: 70_000 }.limits(5, 4, many)
+    == Limits { batch_size: 16_384, capacity: 70_000 }
+  expect Options { batch_size: 1 << 56 }.limits(64, 1, 9) == Limits { batch_size: 9, capacity: 9 }
+}
+
+test "batches shrink until there's room, and there are candidates, for every worker" {
+  expect Options { capacity: 5000 }.limits(5, 4, 1_000_000)
+    == Limits { batch_size: 1250, capacity: 5000 }
+  expect Options { capacity: 7 }.limits(5, 1, 1_000_000) == Limits { batch_size: 7, capacity: 7 }
+  expect Options { batch_size: 1 << 56 }.limits(64, 256, 9) == Limits { batch_size: 1, capacity: 9 }
 }
