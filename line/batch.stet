@@ -1,7 +1,12 @@
 // A piece of work for one worker.
 
+import hint
 import ./parcel { Parcel }
 import ./precedence { TestId, has }
+
+// A loop's last few candidates can't be run side by side, and take several times as long as the
+// others. So parcels that average fewer members than this are tested in one loop.
+const thin_parcel = 128
 
 // Parcels that are about to take one test. A copy would have them take it twice, so it's unique.
 pub unique type Batch {
@@ -35,6 +40,34 @@ pub fn Batch.sift<Candidate, E>(
   passes: fn(Candidate) -> Bool fails E,
 ) -> Sifted fails E {
   var parcels = take @parcels
-  for edit parcel in parcels { parcel.sift(@test, candidates, edit scratch, passes) }
+  if parcels.size > 1 and @size / parcels.size < thin_parcel {
+    verdicts = test_together(parcels, candidates, passes)
+    var start = 0
+    for edit parcel in parcels {
+      end = start + parcel.members.size
+      parcel.apply(@test, verdicts[start..end])
+      start = end
+    }
+  } else {
+    for edit parcel in parcels { parcel.sift(@test, candidates, edit scratch, passes) }
+  }
+
   Sifted { test: @test, parcels, tested: @size }
+}
+
+// Returns the verdict on each member of each parcel, in order.
+fn test_together<Candidate, E>(
+  parcels: [Parcel],
+  candidates: [Candidate],
+  passes: fn(Candidate) -> Bool fails E,
+) -> List<Bool> fails E {
+  hint.no_inline()
+  var positions = List<Int>()
+  for parcel in parcels {
+    for member in parcel.members { positions.push(parcel.origin + member) }
+  }
+
+  var verdicts = List.filled(positions.size, false)
+  for at, position in positions { verdicts[at] = passes(candidates[position]) }
+  verdicts
 }

@@ -73,6 +73,24 @@ fn copy_passing<Candidate, E>(
   kept
 }
 
+// Like `sift`, for a test that has been given already. There's a verdict for each member.
+pub fn Parcel.apply(edit self, test: TestId, verdicts: [Bool]) {
+  require verdicts.size == @members.size
+  proved require not has(@passed, test)
+
+  tested claim @route == old @route + [u8(test)]
+
+  var kept = 0
+  for at, verdict in verdicts {
+    @members[kept] = @members[at]
+    kept += Int(verdict)
+  }
+
+  @members.truncate(kept)
+  @passed |= bit(test)
+  @route.push(u8(test))
+}
+
 // Moves the last `count` members to a parcel of their own.
 pub fn Parcel.split_off(edit self, count: Size) -> Parcel {
   require count <= @members.size
