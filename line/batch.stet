@@ -21,7 +21,7 @@ pub unique type Batch {
   claim @size == @parcels.sum(parcel => parcel.members.size)
 
 // What's left of a batch after its test. Some of the parcels may be empty.
-pub unique data Sifted { test: TestId, parcels: List<Parcel>, tested: Size }
+pub unique data Sifted { test: TestId, is_exploratory: Bool, parcels: List<Parcel>, tested: Size }
   where parcels.sum(parcel => parcel.members.size) <= tested
 
 pub fn Batch.new(test: TestId, is_exploratory: Bool) -> Batch { Batch { test, is_exploratory } }
@@ -52,7 +52,7 @@ pub fn Batch.sift<Candidate, E>(
     for edit parcel in parcels { parcel.sift(@test, candidates, edit scratch, passes) }
   }
 
-  Sifted { test: @test, parcels, tested: @size }
+  Sifted { test: @test, is_exploratory: @is_exploratory, parcels, tested: @size }
 }
 
 // Returns the verdict on each member of each parcel, in order.

@@ -5,8 +5,11 @@
 // take most of the run's time, so each also has to save up for its sample: together they earn the
 // same share of the time that has been spent on testing.
 
-import ./gauge { Gauge }
-import ./precedence { TestId }
+import ./gauge { Gauge, Tally }
+import ./precedence { Mask, TestId, bit, has }
+
+// Most samples only confirm the estimate, so they're no larger than this until one doesn't.
+const small_sample = 256
 
 pub type Explorer {
   // The share is one batch in this many, and none turns exploration off.
@@ -15,6 +18,8 @@ pub type Explorer {
   pub readonly exploratory_batches: Size = 0,
   // The tests whose turn has come, and which are waiting for suitable candidates.
   pub readonly waiting: List<TestId> = [],
+  // The tests whose last sample did far better than their estimate.
+  promising: Mask = 0,
   // The tests' turns begin with this one, modulo their number.
   first_in_line: Size = 0,
   nanos_spent: Int = 0,
@@ -41,7 +46,10 @@ pub fn Explorer.is_backed_up(self) -> Bool { @waiting.size == @saving_since.size
 pub fn Explorer.sample_size(self, test: TestId, gauge: Gauge, limit: Size) -> Size {
   period = @period else return 0
   savings = F64(@nanos_spent - @saving_since[test]) / F64(period) / F64(@saving_since.size)
-  gauge.candidates_within(savings, limit)
+  gauge.candidates_within(
+    savings,
+    if has(@promising, test) { limit } else { min(limit, small_sample) },
+  )
 }
 
 // Spends the turn at this position in `waiting` on a test, which needn't be the one that had it.
@@ -51,6 +59,12 @@ pub fn Explorer.take_turn(edit self, at: Size, test: TestId) {
   @waiting.remove(at)
   @exploratory_batches += 1
   @saving_since[test] = @nanos_spent
+}
+
+// A test whose sample cost less than half of its estimate for each rejection gets a full one next.
+pub fn Explorer.judge_sample(edit self, test: TestId, sample: Tally, estimate: F64) {
+  is_promising = 2.0 * F64(sample.nanos) < estimate * F64(sample.rejected)
+  @promising = if is_promising { @promising | bit(test) } else { @promising & ~bit(test) }
 }
 
 // Counts a batch of either kind, once it has been run.

@@ -80,6 +80,10 @@ pub fn Trip.give_back(edit self, take sifted: Sifted, nanos: Int, edit explorer:
   @measurements.push(Measurement { test: sifted.test, tally })
   @rejected += rejected
   @nanos += nanos
+  if sifted.is_exploratory {
+    explorer.judge_sample(sifted.test, tally, @policy.scores[sifted.test])
+  }
+
   explorer.count_batch(nanos, @policy.gauges)
   for parcel in take sifted.parcels {
     if parcel.members.is_empty() { continue }

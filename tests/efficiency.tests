@@ -45,9 +45,14 @@ fn Collection.new(parts: List<List<Assay>>, part_size: Size) -> Collection {
 
 fn Candidate.passes(self, test: Int) -> Bool { (@faults >> test) % 2 == 0 }
 
-fn Collection.screen(self, rules: [Rule<Int>] = [], explore_every: Size? = 16) -> Outcome<Int> {
+fn Collection.screen(
+  self,
+  rules: [Rule<Int>] = [],
+  explore_every: Size? = 16,
+  batch_size: Size = 128,
+) -> Outcome<Int> {
   plan = Plan.new(List.filled_by(@parts[0].size, test => test), rules)
-  options = Options { workers: 1, batch_size: 128, explore_every }
+  options = Options { workers: 1, batch_size, explore_every }
   with Lab, FineClock = FakeLab {} {
     plan.screen(@candidates, options, (test, candidate) => {
       Lab.spend(@parts[candidate.part][test].nanos)
@@ -132,6 +137,20 @@ test "a cheap test comes first, even if a costly one would have rejected the sam
   var collection = Collection.new([[assay(100, 900), assay(10, 0)]], 50_000)
   for edit candidate in collection.candidates { candidate.faults *= 0b11 }
   expect collection.percent_of(collection.screen(), [[1, 0]]) <= 115
+}
+
+test "with large batches too, a cheap test that starts to reject overtakes a costly one" {
+  // In the second part both reject the same candidates, so only a sample can show the change.
+  var collection =
+    Collection.new([[assay(100, 900), assay(10, 0)], [assay(100, 900), assay(10, 0)]], 800_000)
+  for edit candidate in collection.candidates {
+    if candidate.part == 1 { candidate.faults *= 0b11 }
+  }
+
+  outcome = collection.screen(batch_size: 8192)
+  [before, after] = outcome.history.last_items(2) else panic("the order never changed")
+  expect before.order == [0, 1] and before.decided < 800_000
+  expect after.order == [1, 0] and 800_000 < after.decided < 1_200_000
 }
 
 test "a test that no candidate needs gets no more than its share of the time" {
