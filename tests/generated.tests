@@ -1,0 +1,72 @@
+// Compares whole runs with a plain loop, on generated plans that are large enough for long trips.
+
+import clock { FineClock }
+import random
+import screening { Options, Plan, Rule }
+
+port Lab {
+  enter(test: Int, candidate: Int, nanos: Int)
+  taken_by(candidate: Int) -> List<Int>
+}
+
+locked type FakeLab { taken: List<List<Int>>, now: Int = 0 }
+
+FakeLab is Lab {
+  fn enter(edit self, test: Int, candidate: Int, nanos: Int) {
+    @taken[candidate].push(test)
+    @now += nanos
+  }
+
+  fn taken_by(self, candidate: Int) -> List<Int> { @taken[candidate] }
+}
+
+FakeLab is FineClock {
+  fn nanos(self) -> Int { @now }
+}
+
+// A test rejects the multiples of its divisor.
+data Assay { divisor: Int, nanos: Int }
+
+fn numbers(count: Size) -> List<Int> { List.filled_by(count, n => n) }
+
+fn one_of(edit rng: random.Rng, choices: [Int]) -> Int { choices[rng.below(choices.size)] }
+
+test "generated plans find a plain loop's survivors, by the routes that they report" (seed: u32) {
+  var rng = random.new(seed), rules = List<Rule<Int>>()
+  assays = List.filled_by(one_of(edit rng, [1, 4, 12, 64]), _ => Assay {
+    divisor: rng.between(2, 200),
+    nanos: one_of(edit rng, [2, 3, 5, 9, 20, 500, 10_000]),
+  })
+
+  for then in 1..assays.size {
+    if rng.below(4) == 0 { rules.push(Rule { first: rng.below(then), then }) }
+  }
+
+  candidates = numbers(rng.below(2000))
+  options = Options {
+    batch_size: one_of(edit rng, [70, 300, 16_384]),
+    explore_every: one_of(edit rng, [1, 3, 16]),
+  }
+
+  with Lab, FineClock = FakeLab { taken: List.filled(candidates.size, []) } {
+    outcome = Plan.new(numbers(assays.size), rules)
+      .screen(candidates, options, (test, candidate) => {
+        Lab.enter(test, candidate, assays[test].nanos)
+        candidate % assays[test].divisor != 0
+      })
+
+    expected = candidates.filter(candidate => assays.all(assay => candidate % assay.divisor != 0))
+    expect outcome.survivors.map(survivor => survivor.index) == expected
+    expect outcome.survivors.all(
+      survivor => outcome.routes[survivor.route] == Lab.taken_by(survivor.index)
+    )
+    for candidate in candidates {
+      taken = Lab.taken_by(candidate)
+      expect Set.of(taken).size == taken.size
+      expect taken[..taken.size - 1].all(test => candidate % assays[test].divisor != 0)
+      for rule in rules {
+        if taken.find(rule.then) is some(at) { expect taken[..at].has(rule.first) }
+      }
+    }
+  }
+}
