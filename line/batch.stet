@@ -52,6 +52,7 @@ pub fn Batch.sift<Candidate, E>(
     for edit parcel in parcels { parcel.sift(@test, candidates, edit scratch, passes) }
   }
 
+  // allow(slow-guard): it adds up parcels, and not candidates.
   Sifted { test: @test, is_exploratory: @is_exploratory, parcels, tested: @size }
 }
 

@@ -27,7 +27,7 @@ pub type Explorer {
   saving_since: List<Int>,
 }
   // There's at most one turn in each period, and every exploratory batch uses one up.
-  tested claim if @period is some(period) {
+  claim if @period is some(period) {
     @exploratory_batches + @waiting.size <= @batches / period
   } else {
     @exploratory_batches + @waiting.size == 0
@@ -79,7 +79,7 @@ pub fn Explorer.count_batch(edit self, nanos: Int, gauges: [Gauge]) {
 // Moves along the line to the first test that isn't waiting already, and can afford a sample.
 fn Explorer.next_in_line(edit self, gauges: [Gauge]) -> TestId? {
   for place in 0..gauges.size {
-    test = (@first_in_line + place) % gauges.size
+    test = TestId((@first_in_line + place) % gauges.size)
     if not @waiting.has(test) and @sample_size(test, gauges[test], 1) > 0 {
       @first_in_line = test + 1
       return test

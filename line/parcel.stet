@@ -18,8 +18,8 @@ pub type Parcel {
   pub readonly members: List<u16>,
 }
   // The mask has just the tests on the route, and none of them is there twice.
-  tested claim every test in 0..max_tests { has(@passed, test) == @route.has(u8(test)) }
-  tested claim every a in 0..@route.size {
+  claim every test in 0..max_tests { has(@passed, test) == @route.has(u8(test)) }
+  claim every a in 0..@route.size {
     every b in 0..a { @route[a] != @route[b] }
   }
 
@@ -40,7 +40,7 @@ pub fn Parcel.sift<Candidate, E>(
 ) fails E {
   proved require not has(@passed, test)
 
-  tested claim if succeeds { @route == old @route + [u8(test)] }
+  claim if succeeds { @route == old @route + [u8(test)] }
 
   scratch.grow_to(@members.size, 0)
   kept = copy_passing(@members, edit scratch[..@members.size], candidates[@origin..], passes)
@@ -78,7 +78,7 @@ pub fn Parcel.apply(edit self, test: TestId, verdicts: [Bool]) {
   require verdicts.size == @members.size
   proved require not has(@passed, test)
 
-  tested claim @route == old @route + [u8(test)]
+  claim @route == old @route + [u8(test)]
 
   var kept = 0
   for at, verdict in verdicts {
@@ -95,9 +95,9 @@ pub fn Parcel.apply(edit self, test: TestId, verdicts: [Bool]) {
 pub fn Parcel.split_off(edit self, count: Size) -> Parcel {
   require count <= @members.size
 
-  tested claim @members + result.members == old @members and result.members.size == count
-  tested claim result.route == old @route and @route == old @route
-  tested claim result.origin == old @origin and @origin == old @origin
+  claim @members + result.members == old @members and result.members.size == count
+  claim result.route == old @route and @route == old @route
+  claim result.origin == old @origin and @origin == old @origin
 
   members = @members.split_off(@members.size - count)
   Parcel { passed: @passed, route: @route, origin: @origin, members }

@@ -66,15 +66,24 @@ pub fn Policy.best_test(self, passed: Mask) -> TestId? {
 
 // Returns the best test of those that some parcel may take.
 pub fn Policy.best_test_for_any(self, parcels: [Parcel]) -> TestId? {
-  tested claim if result is some(test) {
+  claim if result is some(test) {
     every parcel in parcels {
       if @precedence.is_eligible(test, parcel.passed) { @is_best(test, parcel.passed) }
     }
   }
 
   var passed_by_all = ~Mask(0)
-  for parcel in parcels { passed_by_all &= parcel.passed }
-  for test in @ranking {
+  for at, parcel in parcels {
+    invariant every seen in parcels[..at] { (passed_by_all & ~seen.passed) == 0 }
+
+    passed_by_all &= parcel.passed
+  }
+
+  for place, test in @ranking {
+    invariant every better in @ranking[..place] {
+      every parcel in parcels { not @precedence.is_eligible(better, parcel.passed) }
+    }
+
     if has(passed_by_all, test) { continue }
     if parcels.any(parcel => @precedence.is_eligible(test, parcel.passed)) { return test }
   }

@@ -38,7 +38,7 @@ pub type Router {
   decided: Size = 0,
   pub readonly survivors: List<Cleared> = [],
 }
-  tested claim every parcel in @survivors {
+  claim every parcel in @survivors {
     every test in 0..@policy.scores.size { has(parcel.passed, test) }
   }
   claim every pub method {
@@ -58,7 +58,7 @@ spec fn Router.queued(self) -> Int { @queues.sum(queue => queue.size) }
 spec fn Router.in_hand(self) -> Int { @admitted - @decided - @queued() - @with_workers }
 
 pub fn Router.new(take precedence: Precedence, candidate_count: Size, limits: Limits) -> Router {
-  tested claim result.is_balanced()
+  claim result.is_balanced()
 
   history = History.new(candidate_count)
   queues = List.filled(precedence.needs.size, Queue.new())
@@ -66,15 +66,15 @@ pub fn Router.new(take precedence: Precedence, candidate_count: Size, limits: Li
 }
 
 pub fn Router.next(edit self) -> Turn {
-  tested claim if result is :run(trip) {
+  claim if result is :run(trip) {
     1 <= trip.load <= @limits.batch_size and identical(trip.policy, @policy)
   }
 
   // There's no deadlock. If no worker has a batch, there's one to run, or everyone is decided.
-  tested claim @with_workers == old @with_workers + if result is :run(trip) { trip.load } else { 0 }
-  tested claim if result is :wait { @with_workers > 0 }
-  tested claim if result is :finished and (old self).is_balanced() { @decided == @candidate_count }
-  tested claim if (old self).is_balanced() { @queued() + @with_workers <= @limits.capacity }
+  claim @with_workers == old @with_workers + if result is :run(trip) { trip.load } else { 0 }
+  claim if result is :wait { @with_workers > 0 }
+  claim if result is :finished and (old self).is_balanced() { @decided == @candidate_count }
+  claim if (old self).is_balanced() { @queued() + @with_workers <= @limits.capacity }
 
   parcels = @next_load() else {
     return if @with_workers > 0 { :wait } else { :finished }
@@ -87,7 +87,11 @@ pub fn Router.next(edit self) -> Turn {
 
 // Takes back what's left of a trip that came from `next`.
 pub fn Router.give_back(edit self, take report: Report) {
-  tested claim @with_workers == old @with_workers - old report.load
+  require every parcel in report.survivors {
+    every test in 0..@policy.scores.size { has(parcel.passed, test) }
+  }
+
+  claim @with_workers == old @with_workers - old report.load
 
   Report { load, rejected, survivors, unfinished, measurements } = take report
   @policy.record(measurements)
@@ -108,15 +112,15 @@ pub fn Router.give_back(edit self, take report: Report) {
 
 // Returns none if the queues are empty and no candidate can come in. A thin batch is a last resort.
 fn Router.next_load(edit self) -> List<Parcel>? {
-  tested claim if result is some(parcels) {
+  claim if result is some(parcels) {
     1 <= parcels.sum(parcel => parcel.members.size) <= @limits.batch_size
   }
 
-  tested claim if result is none { @queued() == 0 and not @can_admit(@limits.batch_size) }
-  tested claim @in_hand()
+  claim if result is none { @queued() == 0 and not @can_admit(@limits.batch_size) }
+  claim @in_hand()
     == (old self).in_hand()
       + if result is some(parcels) { parcels.sum(parcel => parcel.members.size) } else { 0 }
-  tested claim if (old self).is_within_bounds() { @is_within_bounds() }
+  claim if (old self).is_within_bounds() { @is_within_bounds() }
 
   loop {
     invariant @in_hand() == (old self).in_hand()
@@ -147,8 +151,8 @@ fn Router.admit(edit self, count: Size) -> Parcel {
 
 // Puts a parcel in the queue for its best test, or with the survivors if it has passed them all.
 fn Router.steer(edit self, take parcel: Parcel) {
-  tested claim @in_hand() == (old self).in_hand() - old parcel.members.size
-  tested claim @decided >= old @decided
+  claim @in_hand() == (old self).in_hand() - old parcel.members.size
+  claim @decided >= old @decided
 
   if @policy.best_test(parcel.passed) is some(test) {
     @queues[test].push(parcel)
@@ -161,9 +165,9 @@ fn Router.steer(edit self, take parcel: Parcel) {
 // Fills a batch from a test's queue. Measurements may have changed while a parcel waited, so one
 // that now has a better test is moved to that queue. The batch is empty if all of them were.
 fn Router.pack(edit self, test: TestId) -> List<Parcel> {
-  tested claim result.size <= result.sum(parcel => parcel.members.size) <= @limits.batch_size
-  tested claim @in_hand() == (old self).in_hand() + result.sum(parcel => parcel.members.size)
-  tested claim @decided >= old @decided
+  claim result.size <= result.sum(parcel => parcel.members.size) <= @limits.batch_size
+  claim @in_hand() == (old self).in_hand() + result.sum(parcel => parcel.members.size)
+  claim @decided >= old @decided
 
   full_size = @batch_size(test)
   var parcels = List<Parcel>(), size = 0

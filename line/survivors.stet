@@ -22,7 +22,7 @@ pub type Cleared {
 pub fn Cleared.new(parcel: Parcel) -> Cleared {
   require parcel.members.size > 0
 
-  tested claim result.passed == parcel.passed and result.count == parcel.members.size
+  claim result.passed == parcel.passed and result.count == parcel.members.size
 
   members = parcel.members[..]
   Cleared {

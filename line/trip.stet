@@ -9,7 +9,7 @@ import ./explorer { Explorer }
 import ./gauge { Tally }
 import ./parcel { Parcel }
 import ./policy { Measurement, Policy }
-import ./precedence { TestId, has }
+import ./precedence { Precedence, TestId, has }
 import ./survivors { Cleared }
 
 // A trip starts no more batches after this long, so that its policy is never far out of date.
@@ -33,6 +33,9 @@ pub unique type Trip {
   measurements: List<Measurement> = [],
   nanos: Int = 0,
 } where batch_size >= 1
+  claim every parcel in @survivors {
+    every test in 0..@policy.scores.size { has(parcel.passed, test) }
+  }
 
 // What a worker brings back to the router.
 pub unique data Report {
@@ -60,14 +63,14 @@ pub fn Trip.new(
 
 // Returns none once it's time to go back to the router.
 pub fn Trip.next(edit self, edit explorer: Explorer) -> Batch? {
-  tested claim if result is some(batch) { @may_run(batch) }
+  claim if result is some(batch) { @may_run(batch) }
 
   if @nanos >= trip_nanos { return none }
   @exploratory_batch(edit explorer) else @ordinary_batch()
 }
 
 spec fn Trip.may_run(self, batch: Batch) -> Bool {
-  every parcel in batch.parcels {
+  batch.size <= @batch_size and every parcel in batch.parcels {
     @policy.precedence.is_eligible(batch.test, parcel.passed)
       and (batch.is_exploratory or @policy.is_best(batch.test, parcel.passed))
   }
@@ -97,6 +100,8 @@ pub fn Trip.give_back(edit self, take sifted: Sifted, nanos: Int, edit explorer:
 
 pub fn Trip.end(take self) -> Report {
   for edit parcel in @parcels { parcel.shrink() }
+
+  // allow(slow-guard): it adds up parcels, and not candidates.
   Report {
     load: @load,
     rejected: @rejected,
@@ -109,35 +114,42 @@ pub fn Trip.end(take self) -> Report {
 // Batches the parcels that may take the best test that any of them may. So those that are behind
 // catch up, and then they all go on together.
 fn Trip.ordinary_batch(edit self) -> Batch? {
-  tested claim if result is some(batch) { @may_run(batch) and not batch.is_exploratory }
+  claim if result is some(batch) { @may_run(batch) and not batch.is_exploratory }
 
   test = try @policy.best_test_for_any(@parcels)
   full_size = @policy.gauges[test].batch_size(@batch_size)
-  var left = 0, takers = 0
-  for parcel in @parcels {
-    left += parcel.members.size
-    if @policy.precedence.is_eligible(test, parcel.passed) { takers += parcel.members.size }
-  }
+  left = @parcels.sum(parcel => parcel.members.size)
+  takers = count_takers(@parcels, @policy.precedence, test)
 
   // The router shares out a load that's too much for a slow test, and repacks one that has thinned.
   is_thinned = @measurements.size > 0 and left < min(full_size, thin_load)
   if takers > full_size or is_thinned { return none }
 
   var batch = Batch.new(test, is_exploratory: false)
-  for at in reverse 0..@parcels.size {
-    if @policy.precedence.is_eligible(test, @parcels[at].passed) {
-      batch.add(@parcels.swap_remove(at))
+  for parcel in take @parcels.take() {
+    if @policy.precedence.is_eligible(test, parcel.passed) {
+      batch.add(parcel)
+    } else {
+      @parcels.push(parcel)
     }
   }
 
   batch
 }
 
+fn count_takers(parcels: [Parcel], precedence: Precedence, test: TestId) -> Int {
+  parcels.sum(parcel => if precedence.is_eligible(test, parcel.passed) {
+    parcel.members.size
+  } else {
+    0
+  })
+}
+
 // A test whose turn has come waits for candidates that have only just become eligible for it,
 // because another test may remove those that this one would reject. If the turn would be lost that
 // way, any eligible candidates will do, and failing those it passes to the next test.
 fn Trip.exploratory_batch(edit self, edit explorer: Explorer) -> Batch? {
-  tested claim if result is some(batch) { @may_run(batch) }
+  claim if result is some(batch) { @may_run(batch) }
 
   for turn in 0..explorer.waiting.size {
     test = explorer.waiting[turn]
@@ -161,7 +173,7 @@ fn Trip.exploratory_batch(edit self, edit explorer: Explorer) -> Batch? {
 
 // Returns none if the test has no candidates to draw on, or can't afford any.
 fn Trip.sample(edit self, test: TestId, explorer: Explorer, only_fresh: Bool) -> Batch? {
-  tested claim if result is some(batch) { @may_run(batch) }
+  claim if result is some(batch) { @may_run(batch) }
 
   at = try @parcels.find_where(parcel => {
     @policy.precedence.is_eligible(test, parcel.passed)
