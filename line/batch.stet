@@ -1,6 +1,5 @@
 // A piece of work for one worker.
 
-import hint
 import ./parcel { Parcel }
 import ./precedence { TestId, has }
 
@@ -62,7 +61,6 @@ fn test_together<Candidate, E>(
   candidates: [Candidate],
   passes: fn(Candidate) -> Bool fails E,
 ) -> List<Bool> fails E {
-  hint.no_inline()
   var positions = List<Int>()
   for parcel in parcels {
     for member in parcel.members { positions.push(parcel.origin + member) }

@@ -1,6 +1,5 @@
 // Candidates on their way through the line.
 
-import hint
 import ./precedence { Mask, TestId, bit, has, max_tests }
 
 // A parcel's members are all within this many positions, so that a u16 tells them apart. A larger
@@ -63,7 +62,6 @@ fn copy_passing<Candidate, E>(
 ) -> Size fails E {
   require passing.size == members.size
 
-  hint.no_inline()
   var kept = 0
   for member in members {
     passing[kept] = member
