@@ -64,6 +64,9 @@ pub fn Trip.new(
 // Returns none once it's time to go back to the router.
 pub fn Trip.next(edit self, edit explorer: Explorer) -> Batch? {
   claim if result is some(batch) { @may_run(batch) }
+  claim explorer.exploratory_batches
+    == old explorer.exploratory_batches + Int(result?.is_exploratory else false)
+  claim identical(@policy, old @policy)
 
   if @nanos >= trip_nanos { return none }
   @exploratory_batch(edit explorer) else @ordinary_batch()
@@ -78,6 +81,9 @@ spec fn Trip.may_run(self, batch: Batch) -> Bool {
 
 // Takes back a batch that came from `next`.
 pub fn Trip.give_back(edit self, take sifted: Sifted, nanos: Int, edit explorer: Explorer) {
+  claim explorer.batches == old explorer.batches + 1
+  claim identical(@policy, old @policy)
+
   rejected = sifted.tested - sifted.parcels.sum(parcel => parcel.members.size)
   tally = Tally { tested: sifted.tested, rejected, nanos }
   @measurements.push(Measurement { test: sifted.test, tally })
