@@ -5,12 +5,13 @@
 - **Does each candidate need a mask of its own?** Here, candidates that have passed the same tests in the same order travel in one parcel and share its mask, so routing costs nothing for each candidate. A batch may hold parcels with different masks.
 - **What is the "history of the chosen orders"?** It could be each survivor's own order, or how the router's preference changed over the run. The result has both.
 - **What does a "required ordering" require?** It's read as pairs: no candidate takes one test until it has passed the other. The router still goes by each test's own cost per rejection, as SPEC.md says, so it doesn't hurry through a lenient test to reach a strict one behind it.
+- **How fresh is "currently"?** A worker runs several batches in a row by one copy of the router's estimates, which can be about 5 ms of testing old. Asking the router before every batch made quick tests up to three times slower.
 
 ## Rules that must always hold
 1. The survivors are exactly the candidates that pass every test, each listed once.
 2. Nobody takes a test twice, and nobody takes another after failing one.
 3. Nobody takes a test before passing those that are required first.
-4. Apart from a fixed share of exploratory batches, candidates go to their eligible test with the lowest measured cost per rejection.
+4. Apart from a fixed share of exploratory batches, candidates go to their eligible test with the lowest cost per rejection, as measured when their trip left the router. A trip starts no batch after 5 ms of testing.
 5. The line never holds more candidates than its capacity, and never deadlocks.
 6. A run that's cut short fails. It never passes off some of the survivors as all of them.
 7. A survivor's history is the order in which it really took the tests.
@@ -20,6 +21,8 @@
 - Cost is elapsed time, so it includes a test's waits, and time when its thread wasn't running.
 - Every test is credited with one extra rejection, so of those that reject nobody, the cheaper come first.
 - A test skips its exploratory turn until it has earned the time for one candidate. If no test can take a turn, that batch is routed as usual.
+- Each worker has its own exploratory turns. A turn waits for candidates that have just become eligible for its test, so a few may be unused at the end of a run.
+- An exploratory batch has at most 256 candidates, unless that test's last one cost less than half of its estimate for each rejection.
 - The survivors are the same in every run, but the routes, the history and the usage depend on timing.
 - If the capacity or the collection is too small to give every worker a batch, the batch size is lowered.
 - With no tests, every candidate survives. With no tests or no candidates, the history is empty.
