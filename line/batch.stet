@@ -1,6 +1,6 @@
 // A piece of work for one worker.
 
-import ./parcel { Parcel }
+import ./parcel { Parcel, ask, head_count, is_passing }
 import ./precedence { TestId, has }
 
 // A loop's last few candidates can't be run side by side, and take several times as long as the
@@ -38,21 +38,100 @@ pub fn Batch.sift<Candidate, E>(
   edit scratch: List<u16>,
   passes: fn(Candidate) -> Bool fails E,
 ) -> Sifted fails E {
+  claim if succeeds {
+    result.test == @test and result.is_exploratory == @is_exploratory and result.tested == @size
+  }
+
+  // Every member takes the test once, and each parcel keeps exactly those that pass.
+  claim if succeeds { ask.calls.size == @size } except [passes]
+  claim if succeeds { all_follow(result.parcels, @parcels, @test) }
+  claim if succeeds {
+    all_have_those_passing(result.parcels, @parcels, candidates, passes)
+  }
+
   var parcels = take @parcels
   if parcels.size > 1 and @size / parcels.size < thin_parcel {
-    verdicts = test_together(parcels, candidates, passes)
-    var start = 0
-    for edit parcel in parcels {
-      end = start + parcel.members.size
-      parcel.apply(@test, verdicts[start..end])
-      start = end
-    }
+    sift_together(edit parcels, @test, candidates, passes)
   } else {
-    for edit parcel in parcels { parcel.sift(@test, candidates, edit scratch, passes) }
+    sift_each(edit parcels, @test, candidates, edit scratch, passes)
   }
 
   // allow(slow-guard): it adds up parcels, and not candidates.
   Sifted { test: @test, is_exploratory: @is_exploratory, parcels, tested: @size }
+}
+
+pub spec fn all_follow(after: [Parcel], before: [Parcel], test: TestId) -> Bool {
+  after.size == before.size and every at in 0..after.size { after[at].follows(before[at], test) }
+}
+
+pub spec fn all_have_those_passing<Candidate, E>(
+  after: [Parcel],
+  before: [Parcel],
+  candidates: [Candidate],
+  passes: fn(Candidate) -> Bool fails E,
+) -> Bool {
+  after.size == before.size
+    and every at in 0..after.size { after[at].has_those_passing(before[at], candidates, passes) }
+}
+
+fn sift_each<Candidate, E>(
+  edit parcels: [Parcel],
+  test: TestId,
+  candidates: [Candidate],
+  edit scratch: List<u16>,
+  passes: fn(Candidate) -> Bool fails E,
+) fails E {
+  proved require every parcel in parcels { not has(parcel.passed, test) }
+
+  claim if succeeds { ask.calls.size == head_count(old parcels) } except [passes]
+  claim if succeeds { all_follow(parcels, old parcels, test) }
+  claim if succeeds {
+    all_have_those_passing(parcels, old parcels, candidates, passes)
+  }
+
+  spec given = parcels
+  for at, edit parcel in parcels {
+    invariant ask.calls.size == head_count(given[..at])
+    invariant every later in at..given.size { identical(parcels[later], given[later]) }
+    invariant every done in 0..at { parcels[done].follows(given[done], test) }
+    invariant every done in 0..at {
+      parcels[done].has_those_passing(given[done], candidates, passes)
+    }
+
+    parcel.sift(test, candidates, edit scratch, passes)
+  }
+}
+
+fn sift_together<Candidate, E>(
+  edit parcels: [Parcel],
+  test: TestId,
+  candidates: [Candidate],
+  passes: fn(Candidate) -> Bool fails E,
+) fails E {
+  proved require every parcel in parcels { not has(parcel.passed, test) }
+
+  claim if succeeds { ask.calls.size == head_count(old parcels) } except [passes]
+  claim if succeeds { all_follow(parcels, old parcels, test) }
+  claim if succeeds {
+    all_have_those_passing(parcels, old parcels, candidates, passes)
+  }
+
+  spec given = parcels
+  verdicts = test_together(parcels, candidates, passes)
+  var start = 0
+  for at, edit parcel in parcels {
+    invariant start == head_count(given[..at])
+    invariant every later in at..given.size { identical(parcels[later], given[later]) }
+    invariant every done in 0..at { parcels[done].follows(given[done], test) }
+    invariant every done in 0..at {
+      parcels[done].has_those_passing(given[done], candidates, passes)
+    }
+
+    end = start + parcel.members.size
+    parcel.apply(test, verdicts[start..end])
+    prove parcel.has_those_passing(given[at], candidates, passes)
+    start = end
+  }
 }
 
 // Returns the verdict on each member of each parcel, in order.
@@ -61,12 +140,29 @@ fn test_together<Candidate, E>(
   candidates: [Candidate],
   passes: fn(Candidate) -> Bool fails E,
 ) -> List<Bool> fails E {
+  claim if succeeds { ask.calls.size == head_count(parcels) } except [passes]
+  claim if succeeds {
+    every at, parcel in parcels {
+      every n, member in parcel.members {
+        result.get(head_count(parcels[..at]) + n)
+          == is_passing(parcel.origin + member, candidates, passes)
+      }
+    }
+  }
+
   var positions = List<Int>()
-  for parcel in parcels {
+  for at, parcel in parcels {
+    invariant positions.size == head_count(parcels[..at])
+    invariant every done in 0..at {
+      every n, member in parcels[done].members {
+        positions.get(head_count(parcels[..done]) + n) == parcels[done].origin + member
+      }
+    }
+
     for member in parcel.members { positions.push(parcel.origin + member) }
   }
 
   var verdicts = List.filled(positions.size, false)
-  for at, position in positions { verdicts[at] = passes(candidates[position]) }
+  for at, position in positions { verdicts[at] = ask(candidates[position], passes) }
   verdicts
 }

@@ -6,6 +6,11 @@ import ./precedence { Mask, TestId, bit, has, max_tests }
 // batch just has several parcels.
 pub const max_span = 1 << 16
 
+// The positions from `start` up to `end`.
+pub spec data Stretch { start: Int, end: Int }
+
+pub spec fn Stretch.has(self, position: Int) -> Bool { @start <= position < @end }
+
 // Neighboring candidates that have passed the same tests in the same order, and so share one mask
 // and one route. Parcels are split but never mixed, so each has a stretch of the collection to
 // itself.
@@ -15,18 +20,76 @@ pub type Parcel {
   pub readonly origin: Size,
   // Candidates are never moved, so these are their positions, counted from `origin`, in order.
   pub readonly members: List<u16>,
+  pub readonly stretch: ProofOnly<Stretch>,
 }
+  claim is_ascending(@members)
+  claim @stretch.start <= @stretch.end
+  claim every member in @members { @stretch.has(@origin + member) }
   // The mask has just the tests on the route, and none of them is there twice.
   claim every test in 0..max_tests { has(@passed, test) == @route.has(u8(test)) }
   claim every a in 0..@route.size {
     every b in 0..a { @route[a] != @route[b] }
   }
 
+pub spec fn is_ascending(members: [u16]) -> Bool {
+  every later in 0..members.size {
+    every earlier in 0..later { members[earlier] < members[later] }
+  }
+}
+
+// Says that the candidate at this position in the collection is a member.
+pub spec fn Parcel.holds(self, position: Int) -> Bool {
+  any member in @members { @origin + member == position }
+}
+
+pub spec fn head_count(parcels: [Parcel]) -> Int { parcels.sum(parcel => parcel.members.size) }
+
+// Says that this is `before` with one more test behind it, and doesn't say who passed.
+pub spec fn Parcel.follows(self, before: Parcel, test: TestId) -> Bool {
+  @route == before.route + [u8(test)]
+    and @origin == before.origin
+    and @stretch == before.stretch
+    and @members.size <= before.members.size
+    and every member in @members { before.members.has(member) }
+}
+
+// Says that of the members that it had `before`, it has exactly those that pass.
+pub spec fn Parcel.has_those_passing<Candidate, E>(
+  self,
+  before: Parcel,
+  candidates: [Candidate],
+  passes: fn(Candidate) -> Bool fails E,
+) -> Bool {
+  opaque
+
+  every member in before.members {
+    @members.has(member) == is_passing(before.origin + member, candidates, passes)
+  }
+}
+
+// Says that there's a candidate at this position, and that `passes` returns true for it.
+pub spec fn is_passing<Candidate, E>(
+  position: Int,
+  candidates: [Candidate],
+  passes: fn(Candidate) -> Bool fails E,
+) -> Bool {
+  opaque
+
+  0 <= position < candidates.size and (passes(candidates[position]) catch _ { false })
+}
+
 // Returns the `count` candidates that begin at `origin`, who have taken no tests.
 pub fn Parcel.new(origin: Size, count: Size) -> Parcel {
   require count <= max_span
 
-  Parcel { passed: 0, route: [], origin, members: List.filled_by(count, n => u16(n)) }
+  members = List.filled_by(count, n => u16(n))
+  Parcel {
+    passed: 0,
+    route: [],
+    origin,
+    members,
+    stretch: proof_only(Stretch { start: origin, end: origin + count }),
+  }
 }
 
 // Gives each member the test, and keeps those that pass it.
@@ -39,7 +102,9 @@ pub fn Parcel.sift<Candidate, E>(
 ) fails E {
   proved require not has(@passed, test)
 
-  claim if succeeds { @route == old @route + [u8(test)] }
+  claim if succeeds { @follows(old self, test) }
+  claim if succeeds { ask.calls.size == old @members.size } except [passes]
+  claim if succeeds { @has_those_passing(old self, candidates, passes) }
 
   scratch.grow_to(@members.size, 0)
   kept = copy_passing(@members, edit scratch[..@members.size], candidates[@origin..], passes)
@@ -61,14 +126,43 @@ fn copy_passing<Candidate, E>(
   passes: fn(Candidate) -> Bool fails E,
 ) -> Size fails E {
   require passing.size == members.size
+  proved require is_ascending(members)
+
+  claim if succeeds {
+    every member in members {
+      passing[..result].has(member) == is_passing(member, candidates, passes)
+    }
+  }
+
+  // These hold even if `passes` has effects, which a claim that calls it doesn't cover.
+  claim if succeeds { ask.calls.size == members.size } except [passes]
+  claim if succeeds { result <= members.size }
+  claim if succeeds { is_ascending(passing[..result]) }
+  claim if succeeds {
+    every member in passing[..result] { members.has(member) }
+  }
 
   var kept = 0
-  for member in members {
+  for at, member in members {
+    invariant 0 <= kept <= at
+    invariant every done in 0..at {
+      passing[..kept].has(members[done]) == is_passing(members[done], candidates, passes)
+    }
+
+    invariant every each in passing[..kept] { members[..at].has(each) }
+    invariant is_ascending(passing[..kept])
+
     passing[kept] = member
-    kept += Int(passes(candidates[member]))
+    kept += Int(ask(candidates[member], passes))
   }
 
   kept
+}
+
+// Gives one candidate the test. Claims can count a function's calls, but not a closure's.
+pub inline fn ask<Candidate, E>(candidate: Candidate, passes: fn(Candidate) -> Bool fails E) -> Bool
+    fails E {
+  passes(candidate)
 }
 
 // Like `sift`, for a test that has been given already. There's a verdict for each member.
@@ -76,10 +170,17 @@ pub fn Parcel.apply(edit self, test: TestId, verdicts: [Bool]) {
   require verdicts.size == @members.size
   proved require not has(@passed, test)
 
-  claim @route == old @route + [u8(test)]
+  claim @follows(old self, test)
+  claim every at, member in old @members { @members.has(member) == verdicts[at] }
 
   var kept = 0
   for at, verdict in verdicts {
+    invariant 0 <= kept <= at and @members.size == verdicts.size
+    invariant @members[at..] == (old @members)[at..]
+    invariant every done in 0..at { @members[..kept].has((old @members)[done]) == verdicts[done] }
+    invariant every each in @members[..kept] { (old @members)[..at].has(each) }
+    invariant is_ascending(@members[..kept])
+
     @members[kept] = @members[at]
     kept += Int(verdict)
   }
@@ -98,7 +199,16 @@ pub fn Parcel.split_off(edit self, count: Size) -> Parcel {
   claim result.origin == old @origin and @origin == old @origin
 
   members = @members.split_off(@members.size - count)
-  Parcel { passed: @passed, route: @route, origin: @origin, members }
+  spec whole = @stretch
+  spec cut = if count > 0 { @origin + members[0] } else { whole.end }
+  @stretch = proof_only(Stretch { ..whole, end: cut })
+  Parcel {
+    passed: @passed,
+    route: @route,
+    origin: @origin,
+    members,
+    stretch: proof_only(Stretch { ..whole, start: cut }),
+  }
 }
 
 // Frees the room that rejected members have left.
