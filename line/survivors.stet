@@ -1,7 +1,7 @@
 // Keeps the candidates that came through, and lists them in their original order.
 
 import parallel
-import ./parcel { Parcel }
+import ./parcel { Parcel, is_ascending }
 import ./precedence { Mask }
 
 // A candidate that passed every test. `index` is its position among the candidates, and `route` is
@@ -17,12 +17,39 @@ pub type Cleared {
   // The first member's position, which the first bit stands for.
   first: Size,
   words: List<u64>,
+  // The parcel that this was made from.
+  pub readonly source: ProofOnly<Parcel>,
+}
+  claim @passed == @source.passed and @route == @source.route and @count == @source.members.size
+  claim @source.members.size > 0 and @first == @source.origin + @source.members[0]
+  claim is_bitmap_of(@words, @source.members)
+
+// Says that there's a bit for each member, counted from the first, and that no other bit is set.
+spec fn is_bitmap_of(words: [u64], members: [u16]) -> Bool {
+  opaque
+
+  members.size > 0
+    and members[members.size - 1] - members[0] < 64 * words.size
+    and marks(words, members, members[0])
+}
+
+spec fn marks(words: [u64], members: [u16], first: Int) -> Bool {
+  every at in 0..words.size {
+    every bit in 0..64 {
+      has_bit(words[at], bit) == is_among(first + 64 * at + bit, members)
+    }
+  }
+}
+
+spec fn is_among(number: Int, members: [u16]) -> Bool {
+  any member in members { member == number }
 }
 
 pub fn Cleared.new(parcel: Parcel) -> Cleared {
   require parcel.members.size > 0
 
   claim result.passed == parcel.passed and result.count == parcel.members.size
+  claim identical(result.source, parcel)
 
   members = parcel.members[..]
   Cleared {
@@ -31,16 +58,23 @@ pub fn Cleared.new(parcel: Parcel) -> Cleared {
     count: members.size,
     first: parcel.origin + members[0],
     words: bitmap(members),
+    source: proof_only(parcel),
   }
 }
 
 fn bitmap(members: [u16]) -> List<u64> {
   require members.size > 0
+  proved require is_ascending(members)
+
+  claim is_bitmap_of(result, members)
 
   first = Int(members[0])
   var words = List<u64>.filled((members[members.size - 1] - first) / 64 + 1, 0)
-  for member in members {
+  for done, member in members {
+    invariant marks(words, members[..done], first)
+
     offset = member - first
+    proof set_bit_if(words[offset >> 6], offset & 63, true)
     words[offset >> 6] |= u64(1) << (offset & 63)
   }
 
@@ -69,14 +103,57 @@ pub fn collect(parcels: [Cleared]) -> (List<Survivor>, List<List<u8>>) {
 }
 
 fn Cleared.list(self, route: Int, edit survivors: [Survivor]) {
+  spec members = @source.members
+
+  claim if survivors.size == @count {
+    every n in 0..@count {
+      survivors[n].index == @source.origin + members[n] and survivors[n].route == route
+    }
+  }
+
   var count = 0
   for at, word in @words {
+    invariant 0 <= count <= members.size and count <= survivors.size
+    invariant every n in 0..members.size { (n < count) == (members[n] < members[0] + 64 * at) }
+    invariant every n in 0..count {
+      survivors[n].index == @source.origin + members[n] and survivors[n].route == route
+    }
+
+    spec base = members[0] + 64 * at
     start = @first + 64 * at
     var left = word
     while left != 0 {
+      invariant 0 <= count <= members.size and count <= survivors.size
+      invariant every n in 0..count { members[n] < base + 64 }
+      invariant every n in count..members.size { members[n] >= base }
+      invariant every bit in 0..64 { has_bit(left, bit) == is_among(base + bit, members[count..]) }
+      invariant every n in 0..count {
+        survivors[n].index == @source.origin + members[n] and survivors[n].route == route
+      }
+
+      // The lowest bit that's left stands for the next member.
+      proof lowest_bit(left)
+      prove count < members.size and members[count] <= base + left.trailing_zeros()
+      prove has_bit(left, members[count] - base)
+      prove members[count] == base + left.trailing_zeros()
       survivors[count] = Survivor { index: start + left.trailing_zeros(), route }
       count += 1
       left &= left - 1
     }
+  }
+}
+
+proof fn lowest_bit(word: u64) {
+  require word != 0
+
+  spec lowest = word.trailing_zeros()
+
+  claim has_bit(word, lowest)
+  claim every bit in 0..64 {
+    if has_bit(word, bit) { bit >= lowest }
+  }
+
+  claim every bit in 0..64 {
+    has_bit(word & (word - 1), bit) == (has_bit(word, bit) and bit != lowest)
   }
 }
