@@ -1,5 +1,7 @@
 // Keeps the candidates that came through, and lists them in their original order.
 
+part proofs/survivors
+
 import parallel
 import ./parcel { Parcel, is_ascending }
 import ./precedence { Mask }
@@ -81,25 +83,101 @@ fn bitmap(members: [u16]) -> List<u64> {
   words
 }
 
+// Says that no two of the parcels' stretches overlap.
+pub spec fn are_apart(parcels: [Cleared]) -> Bool {
+  every a in 0..parcels.size {
+    every b in 0..parcels.size {
+      a == b
+        or parcels[a].source.stretch.end <= parcels[b].source.stretch.start
+        or parcels[b].source.stretch.end <= parcels[a].source.stretch.start
+    }
+  }
+}
+
+// Says that the survivors are in the candidates' order, with nobody twice.
+pub spec fn is_in_order(survivors: [Survivor]) -> Bool {
+  every later in 0..survivors.size {
+    every earlier in 0..later { survivors[earlier].index < survivors[later].index }
+  }
+}
+
 // Returns the parcels' members in order, and each of their routes once.
 pub fn collect(parcels: [Cleared]) -> (List<Survivor>, List<List<u8>>) {
-  // No two parcels' stretches overlap, so putting them in order puts their members in order.
+  // Everyone who's listed is a member of some parcel, and has that parcel's route.
+  claim every survivor in result.0 {
+    any parcel in parcels {
+      parcel.source.holds(survivor.index) and result.1.get(survivor.route) == parcel.source.route
+    }
+  }
+
+  // Every member is listed.
+  claim every parcel in parcels {
+    every member in parcel.source.members {
+      any survivor in result.0 { survivor.index == parcel.source.origin + member }
+    }
+  }
+
+  claim if are_apart(parcels) { is_in_order(result.0) }
+  claim result.1.all_distinct(route => route)
+
   var order = List.filled_by(parcels.size, at => at)
+  spec unsorted = order
   order.sort_by_int(at => parcels[at].first)
+  proof permutation_distinct(order, unsorted, at => at)
+  prove every at in order { 0 <= at < parcels.size }
+  prove every at in 0..parcels.size { unsorted[at] == at and order.has(at) }
+
   var route_numbers = Map<List<u8>, Int>(), routes = List<Int>(), bounds: List<Int> = [0]
   for place, at in order {
+    invariant routes.size == place and bounds.size == place + 1 and bounds[0] == 0
+    invariant every number, entry in route_numbers.entry_list() { entry.value == number }
+    invariant every done in 0..place {
+      bounds[done + 1] == bounds[done] + parcels[order[done]].count
+    }
+
+    invariant every done in 0..place {
+      0 <= routes[done] < route_numbers.size
+        and route_numbers.entry_list()[routes[done]].key == parcels[order[done]].route
+    }
+
     parcel = parcels[at]
     routes.push(route_numbers.get_or_insert(parcel.route, route_numbers.size))
     bounds.push(bounds[place] + parcel.count)
   }
 
-  var survivors = List.filled(bounds[parcels.size], Survivor { index: 0, route: 0 })
-  parallel.parts(
-    edit survivors,
-    bounds,
-    (place, edit part) => parcels[order[place]].list(routes[place], edit part),
-  )
+  survivors = list_all(parcels, order, routes, bounds)
+  proof listed_are_members(survivors, parcels, order, routes, bounds)
+  proof members_are_listed(survivors, parcels, order, routes, bounds)
+  proof if are_apart(parcels) {
+    prove every place in 1..order.size {
+      order[place - 1] != order[place]
+        and parcels[order[place - 1]].first <= parcels[order[place]].first
+    }
+
+    listed_in_order(survivors, parcels, order, routes, bounds)
+  }
+
   (survivors, route_numbers.keys())
+}
+
+// Lists the parcel at each place in `order` between that place's bounds, on every core.
+fn list_all(parcels: [Cleared], order: [Int], routes: [Int], bounds: [Int]) -> List<Survivor> {
+  proved require is_layout(parcels, order, routes, bounds)
+
+  claim is_listing(result, parcels, order, routes, bounds)
+
+  proof bounds_rise(parcels, order, routes, bounds)
+  var survivors = List.filled(bounds[order.size], Survivor { index: 0, route: 0 })
+  parallel.parts(edit survivors, bounds, (place, edit part) => {
+    invariant survivors.size == bounds[order.size] and 0 <= place <= order.size
+    invariant every done in 0..place {
+      parcels[order[done]].is_listed_at(survivors, bounds[done], routes[done])
+    }
+
+    parcels[order[place]].list(routes[place], edit part)
+  })
+
+  survivors
 }
 
 fn Cleared.list(self, route: Int, edit survivors: [Survivor]) {
@@ -140,20 +218,5 @@ fn Cleared.list(self, route: Int, edit survivors: [Survivor]) {
       count += 1
       left &= left - 1
     }
-  }
-}
-
-proof fn lowest_bit(word: u64) {
-  require word != 0
-
-  spec lowest = word.trailing_zeros()
-
-  claim has_bit(word, lowest)
-  claim every bit in 0..64 {
-    if has_bit(word, bit) { bit >= lowest }
-  }
-
-  claim every bit in 0..64 {
-    has_bit(word & (word - 1), bit) == (has_bit(word, bit) and bit != lowest)
   }
 }
