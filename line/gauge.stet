@@ -25,10 +25,31 @@ fn FadingMean.add(edit self, sum: Int, count: Int, keep: F64) {
   @count = @count * keep + F64(count)
 }
 
+spec fn FadingMean.has_added(self, before: FadingMean, sum: Int, count: Int, keep: F64) -> Bool {
+  identical(@sum, before.sum * keep + F64(sum))
+    and identical(@count, before.count * keep + F64(count))
+}
+
 pub fn Gauge.new() -> Gauge { Gauge {} }
 
 // Adds a batch's results. `keep`, from 0 to 1, is how much of their weight the earlier ones retain.
 pub fn Gauge.record(edit self, batch: Tally, keep: F64) {
+  // With a `keep` of 1, an estimate would never get over its past.
+  proved require 0.0 <= keep < 1.0
+
+  claim @total.tested == old @total.tested + batch.tested
+  claim @total.rejected == old @total.rejected + batch.rejected
+  claim @total.nanos == old @total.nanos + batch.nanos
+
+  // What goes into the totals goes into the estimate too.
+  claim @cost.has_added(old @cost, batch.nanos, batch.tested, keep)
+  claim @rejections.has_added(
+    old @rejections,
+    batch.rejected,
+    batch.tested,
+    max(keep, 256.0 / max(old @rejections.count, 256.0)),
+  )
+
   @total.tested += batch.tested
   @total.rejected += batch.rejected
   @total.nanos += batch.nanos

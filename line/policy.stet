@@ -21,11 +21,14 @@ pub type Policy {
   where gauges.size == precedence.needs.size,
     scores.size == gauges.size,
     last_measured.size == gauges.size
+  // No score is ever behind its gauge.
+  claim every test, gauge in @gauges { @scores[test] == gauge.cost_per_rejection() }
   claim every test in @ranking { test < @scores.size }
   claim every test in 0..@scores.size { @ranking.has(test) }
   claim every a in 0..@ranking.size {
     every b in a..@ranking.size { @scores[@ranking[a]] <= @scores[@ranking[b]] }
   }
+  claim every batch in @last_measured { 0 <= batch <= @batches_measured }
 
 // What a test did in one batch.
 pub data Measurement { test: TestId, tally: Tally }
@@ -102,17 +105,47 @@ pub fn Policy.preferred_order(self) -> List<u8> {
   order
 }
 
+// Says that each measurement has gone to its own test's gauge, once, since they were `before`.
+pub spec fn has_recorded(gauges: [Gauge], before: [Gauge], measurements: [Measurement]) -> Bool {
+  gauges.size == before.size and every test, gauge in gauges {
+    was = before[test].total
+    gauge.total.tested == was.tested + measurements.sum(each => each.tally_for(test).tested)
+      and gauge.total.rejected
+        == was.rejected + measurements.sum(each => each.tally_for(test).rejected)
+      and gauge.total.nanos == was.nanos + measurements.sum(each => each.tally_for(test).nanos)
+  }
+}
+
+spec fn Measurement.tally_for(self, test: Int) -> Tally {
+  if @test == test { @tally } else { Tally {} }
+}
+
 pub fn Policy.record(edit self, measurements: [Measurement]) {
+  claim has_recorded(@gauges, old @gauges, measurements)
+  claim identical(@precedence, old @precedence)
+
   memory = memory_in_batches * @gauges.size
-  for Measurement { test, tally } in measurements {
+  for at, Measurement { test, tally } in measurements {
+    invariant has_recorded(@gauges, old @gauges, measurements[..at])
+    invariant @scores.size == @gauges.size
+      and every each, gauge in @gauges { @scores[each] == gauge.cost_per_rejection() }
+    invariant every batch in @last_measured { 0 <= batch <= @batches_measured }
+
     // Fading by age lets a test that's seldom run be judged mostly on its latest batch.
     @batches_measured += 1
     age = @batches_measured - @last_measured[test]
     @last_measured[test] = @batches_measured
 
-    @gauges[test].record(tally, F64(memory) / F64(memory + age))
+    @gauges[test].record(tally, weight_left(memory, age))
     @scores[test] = @gauges[test].cost_per_rejection()
   }
 
   @ranking.sort_by(ranked => @scores[ranked])
+}
+
+// Returns how much of its weight a measurement keeps after `age` batches.
+fn weight_left(memory: Int, age: Int) -> F64 {
+  claim if 1 <= memory <= 1_000_000 and age >= 1 { 0.0 <= result < 1.0 }
+
+  F64(memory) / F64(memory + age)
 }

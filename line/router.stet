@@ -8,7 +8,7 @@
 
 import ./history { History }
 import ./parcel { Parcel, max_span }
-import ./policy { Policy }
+import ./policy { Policy, has_recorded }
 import ./precedence { Precedence, TestId, has }
 import ./queue { Queue }
 import ./survivors { Cleared }
@@ -70,6 +70,8 @@ pub fn Router.next(edit self) -> Turn {
     1 <= trip.load <= @limits.batch_size and identical(trip.policy, @policy)
   }
 
+  claim identical(@policy, old @policy)
+
   // There's no deadlock. If no worker has a batch, there's one to run, or everyone is decided.
   claim @with_workers == old @with_workers + if result is :run(trip) { trip.load } else { 0 }
   claim if result is :wait { @with_workers > 0 }
@@ -92,6 +94,7 @@ pub fn Router.give_back(edit self, take report: Report) {
   }
 
   claim @with_workers == old @with_workers - old report.load
+  claim has_recorded(@policy.gauges, old @policy.gauges, report.measurements)
 
   Report { load, rejected, survivors, unfinished, measurements } = take report
   @policy.record(measurements)

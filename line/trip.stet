@@ -7,7 +7,7 @@
 import ./batch { Batch, Sifted }
 import ./explorer { Explorer }
 import ./gauge { Tally }
-import ./parcel { Parcel }
+import ./parcel { Parcel, head_count }
 import ./policy { Measurement, Policy }
 import ./precedence { Precedence, TestId, has }
 import ./survivors { Cleared }
@@ -30,9 +30,10 @@ pub unique type Trip {
   pub readonly parcels: List<Parcel>,
   survivors: List<Cleared> = [],
   rejected: Size = 0,
-  measurements: List<Measurement> = [],
+  pub readonly measurements: List<Measurement> = [],
   nanos: Int = 0,
 } where batch_size >= 1
+  claim @nanos == @measurements.sum(each => each.tally.nanos)
   claim every parcel in @survivors {
     every test in 0..@policy.scores.size { has(parcel.passed, test) }
   }
@@ -66,7 +67,10 @@ pub fn Trip.next(edit self, edit explorer: Explorer) -> Batch? {
   claim if result is some(batch) { @may_run(batch) }
   claim explorer.exploratory_batches
     == old explorer.exploratory_batches + Int(result?.is_exploratory else false)
-  claim identical(@policy, old @policy)
+  claim identical(@policy, old @policy) and @measurements == old @measurements
+
+  // A trip starts no batch after 5 ms of testing.
+  claim if @measurements.sum(each => each.tally.nanos) >= 5_000_000 { result is none }
 
   if @nanos >= trip_nanos { return none }
   @exploratory_batch(edit explorer) else @ordinary_batch()
@@ -83,6 +87,15 @@ spec fn Trip.may_run(self, batch: Batch) -> Bool {
 pub fn Trip.give_back(edit self, take sifted: Sifted, nanos: Int, edit explorer: Explorer) {
   claim explorer.batches == old explorer.batches + 1
   claim identical(@policy, old @policy)
+
+  // The batch is measured as it was run.
+  claim @measurements.size == old @measurements.size + 1
+    and (old @measurements).is_prefix_of(@measurements)
+  claim @measurements.last() is some(Measurement { test, tally })
+    and test == sifted.test
+    and tally.tested == sifted.tested
+    and tally.rejected == sifted.tested - head_count(sifted.parcels)
+    and tally.nanos == nanos
 
   rejected = sifted.tested - sifted.parcels.sum(parcel => parcel.members.size)
   tally = Tally { tested: sifted.tested, rejected, nanos }
@@ -105,6 +118,8 @@ pub fn Trip.give_back(edit self, take sifted: Sifted, nanos: Int, edit explorer:
 }
 
 pub fn Trip.end(take self) -> Report {
+  claim result.measurements == @measurements and result.load == @load
+
   for edit parcel in @parcels { parcel.shrink() }
 
   // allow(slow-guard): it adds up parcels, and not candidates.

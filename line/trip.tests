@@ -40,6 +40,11 @@ test "a trip ends when its load is thin, or too much for a slow test, or its tim
   expect unexplored([3, 1, 2], 5_000_000, 500) == [(1, 1000)]
 }
 
+test "a trip's time adds up over its batches, and ends it at exactly 5 ms" {
+  expect unexplored([3, 1, 2], 2_499_999, 500).size == 3
+  expect unexplored([3, 1, 2], 2_500_000, 500).size == 2
+}
+
 test "a sample is drawn as soon as it's eligible, and then rejoins the load" {
   var trip = set_out([1, 2, 3], [0, 0, 0b001]), explorer = Explorer.new(10, 3)
   for _ in 0..30 { explorer.count_batch(300, trip.policy.gauges) }

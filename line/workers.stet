@@ -4,6 +4,7 @@
 import clock { FineClock }
 import cores
 import tasks
+import ./batch { Batch }
 import ./explorer { Explorer, Period }
 import ./router { Router, Turn }
 import ./trip { Report, Trip }
@@ -81,16 +82,39 @@ fn travel<Test, Candidate, E: Copy>(
   passes: concurrent fn(Test, Candidate) -> Bool fails E,
 ) -> Report fails E | tasks.CancelReason {
   while take trip.next(edit explorer) is some(batch) {
-    test = tests[batch.test]
-    start = FineClock.nanos()
-    sifted = batch.sift(candidates, edit scratch, candidate => passes(test, candidate))
-    trip.give_back(sifted, FineClock.nanos() - start, edit explorer)
+    run_batch(batch, edit trip, edit explorer, edit scratch, tests, candidates, passes)
 
     // A cancel, such as the one for another worker's failure, only arrives at a wait.
     if not tasks.yield_now() and tasks.cancel_reason() is some(reason) { fail reason }
   }
 
   trip.end()
+}
+
+// Gives a batch its test, and hands what's left back to its trip.
+pub fn run_batch<Test, Candidate, E: Copy>(
+  take batch: Batch,
+  edit trip: Trip,
+  edit explorer: Explorer,
+  edit scratch: List<u16>,
+  tests: [Test],
+  candidates: [Candidate],
+  passes: concurrent fn(Test, Candidate) -> Bool fails E,
+) fails E {
+  // The trip is told the time between a reading of the clock before the test, and one after it.
+  claim before Batch.sift(_, _, _, _) { FineClock.nanos.calls.size == 1 } except [passes]
+  claim before Trip.give_back(_, _, nanos, _) {
+    FineClock.nanos.calls.size == 2
+      and FineClock.nanos.calls[0].result is some(began)
+      and FineClock.nanos.calls[1].result is some(ended)
+      and nanos == ended - began
+      and after Batch.sift returned _ { FineClock.nanos called }
+  } except [passes]
+
+  test = tests[batch.test]
+  start = FineClock.nanos()
+  sifted = batch.sift(candidates, edit scratch, candidate => passes(test, candidate))
+  trip.give_back(sifted, FineClock.nanos() - start, edit explorer)
 }
 
 fn next_turn() -> Turn? {
