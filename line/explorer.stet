@@ -32,10 +32,50 @@ pub type Explorer {
   } else {
     @exploratory_batches + @waiting.size == 0
   }
+  // No test can save up more than one turn.
+  claim @waiting.all_distinct(test => test) and every test in @waiting { test < @test_count() }
+  // A turn that nobody could take is never made up for later.
+  claim every pub method { @continues(old self) }
 
 pub type Period = Size where it >= 1
 
+pub spec fn Explorer.test_count(self) -> Int { @saving_since.size }
+
+// How many periods have ended without giving any test a turn.
+spec fn Explorer.lost_turns(self) -> Int {
+  periods = if @period is some(period) { @batches / period } else { 0 }
+  periods - @exploratory_batches - @waiting.size
+}
+
+// Says that this could be a later state of the same explorer.
+pub spec fn Explorer.continues(self, earlier: Explorer) -> Bool {
+  @period == earlier.period
+    and @test_count() == earlier.test_count()
+    and @lost_turns() >= earlier.lost_turns()
+}
+
+// However long a worker has gone without exploring, any part of its run explores at most once for
+// each period that ends in it, and once more for each test.
+pub proof fn bursts_are_bounded(earlier: Explorer, later: Explorer, period: Period) {
+  require later.continues(earlier), earlier.period == period
+
+  claim later.exploratory_batches - earlier.exploratory_batches
+    <= later.batches / period - earlier.batches / period + earlier.test_count()
+
+  pigeonhole_in_range(earlier.waiting, test => test, 0, earlier.test_count())
+}
+
+// Says that a test has earned the time for one candidate, since it last had a sample.
+pub spec fn Explorer.can_afford(self, test: Int, gauge: Gauge) -> Bool {
+  0 <= test < @test_count()
+    and @period is some(period)
+    and @nanos_spent.checked_sub(@saving_since[test]) is some(spent)
+    and gauge.is_one_within(F64(spent) / F64(period) / F64(@saving_since.size))
+}
+
 pub fn Explorer.new(period: Period?, test_count: Size) -> Explorer {
+  claim result.period == period and result.test_count() == test_count and result.batches == 0
+
   Explorer { period, saving_since: List.filled(test_count, 0) }
 }
 
@@ -44,6 +84,8 @@ pub fn Explorer.is_backed_up(self) -> Bool { @waiting.size == @saving_since.size
 
 // Returns how many candidates a test can afford to sample, up to `limit`.
 pub fn Explorer.sample_size(self, test: TestId, gauge: Gauge, limit: Size) -> Size {
+  claim result <= limit and (result > 0) == (limit > 0 and @can_afford(test, gauge))
+
   period = @period else return 0
   savings = F64(@nanos_spent - @saving_since[test]) / F64(period) / F64(@saving_since.size)
   gauge.candidates_within(
@@ -55,6 +97,9 @@ pub fn Explorer.sample_size(self, test: TestId, gauge: Gauge, limit: Size) -> Si
 // Spends the turn at this position in `waiting` on a test, which needn't be the one that had it.
 pub fn Explorer.take_turn(edit self, at: Size, test: TestId) {
   require at < @waiting.size
+
+  claim @waiting == (old @waiting).without(at)
+    and @exploratory_batches == old @exploratory_batches + 1
 
   @waiting.remove(at)
   @exploratory_batches += 1
@@ -69,6 +114,18 @@ pub fn Explorer.judge_sample(edit self, test: TestId, sample: Tally, estimate: F
 
 // Counts a batch of either kind, once it has been run.
 pub fn Explorer.count_batch(edit self, nanos: Int, gauges: [Gauge]) {
+  claim @batches == old @batches + 1 and @nanos_spent == old @nanos_spent + nanos
+
+  // A turn comes at the end of every period, unless no test could take it, and at no other time.
+  spec is_due = old @period is some(period) and (old @batches + 1) % period == 0
+  claim (old @waiting).is_prefix_of(@waiting)
+  claim @waiting.size
+    == old @waiting.size + Int(
+      is_due and any test, gauge in gauges {
+        not (any each in old @waiting { each == test }) and @can_afford(test, gauge)
+      }
+    )
+
   @batches += 1
   @nanos_spent += nanos
   if @period is some(period) and @batches % period == 0 and @next_in_line(gauges) is some(test) {
@@ -78,7 +135,25 @@ pub fn Explorer.count_batch(edit self, nanos: Int, gauges: [Gauge]) {
 
 // Moves along the line to the first test that isn't waiting already, and can afford a sample.
 fn Explorer.next_in_line(edit self, gauges: [Gauge]) -> TestId? {
+  claim if result is some(test) {
+    test < gauges.size and @wants_turn(test, gauges) and @first_in_line == test + 1
+  }
+
+  // No test that wants a turn is passed over.
+  claim every other in 0..gauges.size {
+    if @wants_turn(other, gauges) {
+      result is some(test)
+        and places_after(old @first_in_line, test, gauges.size)
+          <= places_after(old @first_in_line, other, gauges.size)
+    }
+  }
+
   for place in 0..gauges.size {
+    invariant every other in 0..gauges.size {
+      if @wants_turn(other, gauges) { places_after(@first_in_line, other, gauges.size) >= place }
+    }
+
+    proof one_test_at_each_place(@first_in_line, place, gauges.size)
     test = TestId((@first_in_line + place) % gauges.size)
     if not @waiting.has(test) and @sample_size(test, gauges[test], 1) > 0 {
       @first_in_line = test + 1
@@ -87,4 +162,26 @@ fn Explorer.next_in_line(edit self, gauges: [Gauge]) -> TestId? {
   }
 
   none
+}
+
+spec fn Explorer.wants_turn(self, test: Int, gauges: [Gauge]) -> Bool {
+  gauges.get(test) is some(gauge)
+    and @can_afford(test, gauge)
+    and every each in @waiting { each != test }
+}
+
+// How far `test` is from `first`, going round a circle of `count` tests.
+pub spec fn places_after(first: Int, test: Int, count: Int) -> Int {
+  require count > 0
+
+  start = first % count
+  if test >= start { test - start } else { test + count - start }
+}
+
+pub proof fn one_test_at_each_place(first: Int, place: Int, count: Int) {
+  require first >= 0, 0 <= place < count
+
+  claim every test in 0..count {
+    (places_after(first, test, count) == place) == (test == (first + place) % count)
+  }
 }

@@ -73,6 +73,8 @@ pub fn Gauge.cost_per_rejection(self) -> F64 {
 pub fn Gauge.batch_size(self, limit: Int) -> Int {
   require limit >= 1
 
+  claim 1 <= result <= limit
+
   max(1, @candidates_within(batch_nanos, min(limit, 2 * @total.tested + 1)))
 }
 
@@ -80,8 +82,18 @@ pub fn Gauge.batch_size(self, limit: Int) -> Int {
 pub fn Gauge.candidates_within(self, nanos: F64, limit: Int) -> Int {
   require limit >= 0
 
+  claim 0 <= result <= limit and (result > 0) == (limit > 0 and @is_one_within(nanos))
+
   cost = @nanos_per_candidate()
   if cost > 0.0 { (nanos / cost).to_int_clamped(0, limit) } else { limit }
+}
+
+// Says that one candidate is expected to take no longer than this.
+pub spec fn Gauge.is_one_within(self, nanos: F64) -> Bool {
+  opaque
+
+  cost = @nanos_per_candidate()
+  if cost > 0.0 { nanos / cost >= 1.0 }
 }
 
 fn Gauge.nanos_per_candidate(self) -> F64 {

@@ -5,7 +5,7 @@
 // So the router sends a copy of its policy along, and the worker carries on by that for a while.
 
 import ./batch { Batch, Sifted }
-import ./explorer { Explorer }
+import ./explorer { Explorer, one_test_at_each_place, places_after }
 import ./gauge { Tally }
 import ./parcel { Parcel, head_count }
 import ./policy { Measurement, Policy }
@@ -72,6 +72,11 @@ pub fn Trip.next(edit self, edit explorer: Explorer) -> Batch? {
   // A trip starts no batch after 5 ms of testing.
   claim if @measurements.sum(each => each.tally.nanos) >= 5_000_000 { result is none }
 
+  // Until then, a turn to explore is taken as soon as it can be.
+  claim if @nanos < trip_nanos and (old self).owes_sample(old explorer) {
+    result is some(batch) and batch.is_exploratory
+  }
+
   if @nanos >= trip_nanos { return none }
   @exploratory_batch(edit explorer) else @ordinary_batch()
 }
@@ -83,9 +88,29 @@ spec fn Trip.may_run(self, batch: Batch) -> Bool {
   }
 }
 
+spec fn Trip.owes_sample(self, explorer: Explorer) -> Bool {
+  is_last_chance =
+    explorer.waiting.size > 0 and (@is_closing or explorer.waiting.size == explorer.test_count())
+  (any test in explorer.waiting { @can_sample(test, explorer, only_fresh: true) })
+    or (is_last_chance
+      and any test in 0..@policy.gauges.size { @can_sample(test, explorer, only_fresh: false) })
+}
+
+spec fn Trip.can_sample(self, test: TestId, explorer: Explorer, only_fresh: Bool) -> Bool {
+  opaque
+
+  @policy.gauges.get(test) is some(gauge)
+    and explorer.can_afford(test, gauge)
+    and any parcel in @parcels {
+      @policy.precedence.is_eligible(test, parcel.passed)
+        and (not only_fresh or @is_fresh(parcel, test))
+    }
+}
+
 // Takes back a batch that came from `next`.
 pub fn Trip.give_back(edit self, take sifted: Sifted, nanos: Int, edit explorer: Explorer) {
   claim explorer.batches == old explorer.batches + 1
+  claim before Explorer.count_batch(_, counted, _) { counted == nanos }
   claim identical(@policy, old @policy)
 
   // The batch is measured as it was run.
@@ -170,9 +195,16 @@ fn count_takers(parcels: [Parcel], precedence: Precedence, test: TestId) -> Int 
 // because another test may remove those that this one would reject. If the turn would be lost that
 // way, any eligible candidates will do, and failing those it passes to the next test.
 fn Trip.exploratory_batch(edit self, edit explorer: Explorer) -> Batch? {
-  claim if result is some(batch) { @may_run(batch) }
+  claim if result is some(batch) { @may_run(batch) and batch.is_exploratory }
+  claim if result is none { identical(self, old self) and not @owes_sample(old explorer) }
+  claim explorer.exploratory_batches == old explorer.exploratory_batches + Int(result is not none)
 
   for turn in 0..explorer.waiting.size {
+    invariant identical(self, old self) and identical(explorer, old explorer)
+    invariant every test in explorer.waiting[..turn] {
+      not @can_sample(test, explorer, only_fresh: true)
+    }
+
     test = explorer.waiting[turn]
     if take @sample(test, explorer, only_fresh: true) is some(batch) {
       explorer.take_turn(turn, test)
@@ -182,6 +214,14 @@ fn Trip.exploratory_batch(edit self, edit explorer: Explorer) -> Batch? {
 
   if explorer.waiting.is_empty() or not (@is_closing or explorer.is_backed_up()) { return none }
   for place in 0..@policy.gauges.size {
+    invariant identical(self, old self) and identical(explorer, old explorer)
+    invariant every test in 0..@policy.gauges.size {
+      if @can_sample(test, explorer, only_fresh: false) {
+        places_after(explorer.waiting[0], test, @policy.gauges.size) >= place
+      }
+    }
+
+    proof one_test_at_each_place(explorer.waiting[0], place, @policy.gauges.size)
     test = (explorer.waiting[0] + place) % @policy.gauges.size
     if take @sample(test, explorer, only_fresh: false) is some(batch) {
       explorer.take_turn(0, test)
@@ -194,7 +234,10 @@ fn Trip.exploratory_batch(edit self, edit explorer: Explorer) -> Batch? {
 
 // Returns none if the test has no candidates to draw on, or can't afford any.
 fn Trip.sample(edit self, test: TestId, explorer: Explorer, only_fresh: Bool) -> Batch? {
-  claim if result is some(batch) { @may_run(batch) }
+  claim if result is some(batch) { @may_run(batch) and batch.is_exploratory }
+  claim if result is none {
+    identical(self, old self) and not @can_sample(test, explorer, only_fresh)
+  }
 
   at = try @parcels.find_where(parcel => {
     @policy.precedence.is_eligible(test, parcel.passed)
