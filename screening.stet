@@ -7,7 +7,7 @@ import clock { FineClock }
 import cores
 import tasks
 import ./line/explorer { Explorer }
-import ./line/precedence { Mask, Precedence, Unreachable, bit }
+import ./line/precedence { Mask, Precedence, Unreachable, bit, has }
 import ./line/router { Limits, Router }
 import ./line/survivors
 import ./line/workers
@@ -17,6 +17,7 @@ pub const max_tests = precedence.max_tests
 // The tests that a candidate has to pass, and the order that some of them have to come in. A Test
 // is whatever you name your tests by, such as a variant or a Text.
 pub type Plan<Test: Copy + Owned> { pub readonly tests: List<Test>, precedence: Precedence }
+  claim @precedence.needs.size == @tests.size
 
 // Requires that no candidate takes `then` until it has passed `first`.
 pub data Rule<Test: Copy + Owned> { first: Test, then: Test }
@@ -42,6 +43,23 @@ PlanError is Shown {
 
 pub fn Plan.new<Test: Copy + Owned + Equal>(tests: [Test], rules: [Rule<Test>] = []) -> Plan<Test>
     fails PlanError {
+  claim if succeeds {
+    identical(result.tests, tests) and are_needs_of(result.precedence.needs, tests, rules)
+  }
+
+  // A plan is only refused for a fault that it really has.
+  claim if fails :too_many_tests(count) { count == tests.size and count > 64 }
+  claim if fails :repeated_test(at) { 0 <= at < tests.size and tests[..at].has(tests[at]) }
+  claim if fails :rule_with_unknown_test(at) {
+    rules.get(at) is some(rule) and not (tests.has(rule.first) and tests.has(rule.then))
+  }
+
+  claim if fails :test_behind_cycle(at) {
+    any reached: Mask {
+      0 <= at < tests.size and is_dead_end(reached, tests, rules) and not has(reached, at)
+    }
+  }
+
   if tests.size > max_tests { fail :too_many_tests(tests.size) }
   for at, test in tests {
     if tests[..at].has(test) { fail :repeated_test(at) }
@@ -49,6 +67,8 @@ pub fn Plan.new<Test: Copy + Owned + Equal>(tests: [Test], rules: [Rule<Test>] =
 
   var needs = List<Mask>.filled(tests.size, 0)
   for at, rule in rules {
+    invariant are_needs_of(needs, tests, rules[..at])
+
     first = tests.find(rule.first) else fail :rule_with_unknown_test(at)
     then = tests.find(rule.then) else fail :rule_with_unknown_test(at)
     needs[then] |= bit(first)
@@ -57,6 +77,46 @@ pub fn Plan.new<Test: Copy + Owned + Equal>(tests: [Test], rules: [Rule<Test>] =
   Plan {
     tests: copy tests,
     precedence: Precedence.new(needs) catch Unreachable { test } { fail :test_behind_cycle(test) },
+  }
+}
+
+// Says that each test needs those that the rules put before it, and no others.
+spec fn are_needs_of<Test: Copy + Owned + Equal>(
+  needs: [Mask],
+  tests: [Test],
+  rules: [Rule<Test>],
+) -> Bool {
+  needs.size == tests.size
+    and tests.size <= max_tests
+    and (every rule in rules {
+      tests.find(rule.first) is some(first)
+        and tests.find(rule.then) is some(then)
+        and has(needs[then], first)
+    })
+    and every then, needed in needs {
+      every first in 0..max_tests {
+        if has(needed, first) {
+          any rule in rules {
+            tests.find(rule.first) == first and tests.find(rule.then) == then
+          }
+        }
+      }
+    }
+}
+
+// Says that each test outside `reached` has to come after another that's outside it too, which
+// takes a cycle.
+spec fn is_dead_end<Test: Copy + Owned + Equal>(
+  reached: Mask,
+  tests: [Test],
+  rules: [Rule<Test>],
+) -> Bool {
+  tests.size <= max_tests and every then in 0..tests.size {
+    has(reached, then) or any rule in rules {
+      tests.find(rule.then) == then
+        and tests.find(rule.first) is some(first)
+        and not has(reached, first)
+    }
   }
 }
 
@@ -111,15 +171,49 @@ pub fn Plan.screen<Test: Copy + Owned, Candidate, E: Copy>(
   options: Options = Options {},
   passes: concurrent fn(Test, Candidate) -> Bool fails E,
 ) -> Outcome<Test> fails E | tasks.CancelReason uses tasks, FineClock {
+  // The workers are given the caller's plan, collection and options.
+  claim before workers.run<Test, Candidate>(router, count, period, tests, screened, _) {
+    @is_set_up(router, options, candidates.size)
+      and (if options.workers is some(most) { count <= most })
+      and period == options.explore_every
+      and identical(tests, @tests)
+      and identical(screened, candidates)
+  } except [passes]
+
   worker_count = min(options.workers else cores.count(), cores.count())
-  limits = options.limits(@tests.size, worker_count, candidates.size)
-  router = Router.new(@precedence, candidates.size, limits)
+  router = @router(options, worker_count, candidates.size)
   (finished, explorers) =
     workers.run(router, worker_count, options.explore_every, @tests, candidates, passes)
   @outcome(finished, explorers)
 }
 
+fn Plan.router(self, options: Options, worker_count: Count, candidate_count: Size) -> Router {
+  claim @is_set_up(result, options, candidate_count)
+
+  limits = options.limits(@tests.size, worker_count, candidate_count)
+  Router.new(@precedence, candidate_count, limits)
+}
+
+spec fn Plan.is_set_up(self, router: Router, options: Options, candidate_count: Int) -> Bool {
+  router.is_balanced()
+    and router.policy.precedence.needs == @precedence.needs
+    and router.candidate_count == candidate_count
+    and router.limits.batch_size <= options.batch_size
+    and if options.capacity is some(capacity) { router.limits.capacity == capacity }
+}
+
 fn Options.limits(self, test_count: Size, worker_count: Count, candidate_count: Size) -> Limits {
+  claim never panics
+  claim result.capacity
+    == (@capacity
+      else min(result.batch_size * (test_count + 2 * worker_count), max(candidate_count, 1)))
+
+  // The batch size is only lowered if some worker would otherwise go without a batch.
+  claim result.batch_size <= @batch_size
+  claim if @batch_size * worker_count <= min(candidate_count, @capacity else candidate_count) {
+    result.batch_size == @batch_size
+  }
+
   // The line has no use for more room than all of the candidates would take.
   enough = max(candidate_count, 1)
   room = min(@capacity else enough, enough)

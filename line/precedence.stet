@@ -34,14 +34,29 @@ pub data Unreachable { test: TestId }
 pub fn Precedence.new(take needs: List<Mask>) -> Precedence fails Unreachable {
   require needs.size <= max_tests
 
+  claim if succeeds { result.needs == needs }
+
+  // It only refuses a test that some candidate could run out of tests without taking.
+  claim if fails Unreachable { test } {
+    test < needs.size and any stuck: Mask { is_exhausted(needs, stuck) and not has(stuck, test) }
+  }
+
   // Each round passes at least one more test, if there's any that can be reached.
   var passed: Mask = 0
-  for _ in 0..needs.size {
+  for round in 0..needs.size {
+    invariant is_exhausted(needs, passed) or count_passed(passed, needs.size) >= round
     invariant every other: Mask {
       if is_exhausted(needs, other) { (passed & ~other) == 0 }
     }
 
+    spec before = passed
     for test, needed in needs {
+      invariant (before & ~passed) == 0
+      invariant if is_exhausted(needs, before) { passed == before }
+      invariant count_passed(passed, needs.size) > count_passed(before, needs.size)
+        or (passed == before and is_exhausted(needs[..test], passed))
+
+      proof passing_one_more(passed, test, needs.size)
       if (needed & ~passed) == 0 { passed |= bit(test) }
     }
   }
@@ -51,6 +66,29 @@ pub fn Precedence.new(take needs: List<Mask>) -> Precedence fails Unreachable {
   }
 
   Precedence { needs }
+}
+
+// How many of the first `count` tests are in the mask.
+spec fn count_passed(passed: Mask, count: Int) -> Int {
+  require 0 <= count <= max_tests
+
+  claim 0 <= result <= count
+  claim if result == count {
+    every test in 0..count { has(passed, test) }
+  }
+
+  if count == 0 {
+    0
+  } else {
+    count_passed(passed, count - 1) + Int(has(passed, count - 1))
+  }
+}
+
+proof fn passing_one_more(passed: Mask, test: TestId, count: Int) {
+  require 0 <= count <= max_tests
+
+  claim count_passed(passed | bit(test), count)
+    == count_passed(passed, count) + Int(test < count and not has(passed, test))
 }
 
 pub fn Precedence.is_eligible(self, test: TestId, passed: Mask) -> Bool {

@@ -25,7 +25,7 @@ pub data Limits {
 pub type Turn = run(Trip) | wait | finished
 
 pub type Router {
-  limits: Limits,
+  pub readonly limits: Limits,
   pub readonly policy: Policy,
   pub readonly history: History,
   pub readonly candidate_count: Size,
@@ -44,6 +44,14 @@ pub type Router {
   claim every pub method {
     if (old self).is_balanced() { @is_balanced() }
   }
+  claim every pub method { @has_settings_of(old self) }
+
+// Says that it has the same rules, limits and collection.
+pub spec fn Router.has_settings_of(self, other: Router) -> Bool {
+  identical(@policy.precedence, other.policy.precedence)
+    and @limits == other.limits
+    and @candidate_count == other.candidate_count
+}
 
 // Says that every candidate who came in is accounted for, and that the line isn't overfull.
 pub spec fn Router.is_balanced(self) -> Bool { @in_hand() == 0 and @is_within_bounds() }
@@ -59,6 +67,8 @@ spec fn Router.in_hand(self) -> Int { @admitted - @decided - @queued() - @with_w
 
 pub fn Router.new(take precedence: Precedence, candidate_count: Size, limits: Limits) -> Router {
   claim result.is_balanced()
+  claim identical(result.policy.precedence, precedence)
+  claim result.limits == limits and result.candidate_count == candidate_count
 
   history = History.new(candidate_count)
   queues = List.filled(precedence.needs.size, Queue.new())

@@ -16,6 +16,7 @@ port Line {
 
 // `changed` is woken whenever a worker that was told to wait might get another answer.
 locked type SharedRouter { router: Router, changed: tasks.Notify, has_waiters: Bool = false }
+  claim @router.is_balanced()
 
 SharedRouter is Line {
   fn next(edit self) -> Turn {
@@ -40,6 +41,13 @@ pub fn run<Test, Candidate, E: Copy>(
   passes: concurrent fn(Test, Candidate) -> Bool fails E,
 ) -> (Router, List<Explorer>) fails E | tasks.CancelReason {
   require worker_count >= 1
+  proved require router.is_balanced()
+
+  claim before Explorer.new(period, test_count) {
+    period == explore_every and test_count == tests.size
+  } except [passes]
+
+  claim if succeeds { result.1.size == worker_count }
 
   changed = tasks.Notify.new()
   var shared = SharedRouter { router, changed }
