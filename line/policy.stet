@@ -59,6 +59,7 @@ pub fn Policy.new(take precedence: Precedence) -> Policy {
 pub fn Policy.best_test(self, passed: Mask) -> TestId? {
   claim if result is some(test) { @is_best(test, passed) }
   claim (result is none) == every test in 0..@scores.size { has(passed, test) }
+  claim result == @ranking.first_where(test => @precedence.is_eligible(test, passed))
 
   for test in @ranking {
     if @precedence.is_eligible(test, passed) { return test }
@@ -73,6 +74,12 @@ pub fn Policy.best_test_for_any(self, parcels: [Parcel]) -> TestId? {
     every parcel in parcels {
       if @precedence.is_eligible(test, parcel.passed) { @is_best(test, parcel.passed) }
     }
+  }
+
+  claim if result is some(test) {
+    any parcel in parcels { @best_test(parcel.passed) == test }
+  } else {
+    every parcel in parcels { @best_test(parcel.passed) is none }
   }
 
   var passed_by_all = ~Mask(0)
@@ -98,6 +105,8 @@ pub fn Policy.best_test_for_any(self, parcels: [Parcel]) -> TestId? {
 pub fn Policy.preferred_order(self) -> List<u8> {
   var order = List<u8>(), passed: Mask = 0
   while @best_test(passed) is some(test) {
+    decreases u64.max_value() - passed
+
     order.push(u8(test))
     passed |= bit(test)
   }

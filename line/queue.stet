@@ -15,13 +15,18 @@ pub fn Queue.push(edit self, take parcel: Parcel) {
   require parcel.members.size > 0
 
   claim @size == old @size + old parcel.members.size
+  claim @first_mask() == ((old self).first_mask() else parcel.passed)
 
   @size += parcel.members.size
   @parcels.push_back(parcel)
 }
 
 // Returns the tests that the first parcel has passed, or none if the queue is empty.
-pub fn Queue.first_mask(self) -> Mask? { @parcels.first()?.passed }
+pub fn Queue.first_mask(self) -> Mask? {
+  claim (result is none) == (@size == 0)
+
+  @parcels.first()?.passed
+}
 
 // Removes the first parcel, or just `limit` of its members if it has more.
 pub fn Queue.pop(edit self, limit: Size) -> Parcel {

@@ -12,7 +12,7 @@ import ./policy { Policy, has_recorded }
 import ./precedence { Precedence, TestId, has }
 import ./queue { Queue }
 import ./survivors { Cleared }
-import ./trip { Report, Trip }
+import ./trip { Report, Trip, is_batch_for }
 
 pub data Limits {
   // The most candidates in a batch.
@@ -76,6 +76,7 @@ pub fn Router.new(take precedence: Precedence, candidate_count: Size, limits: Li
 }
 
 pub fn Router.next(edit self) -> Turn {
+  claim terminates
   claim if result is :run(trip) {
     1 <= trip.load <= @limits.batch_size and identical(trip.policy, @policy)
   }
@@ -84,6 +85,7 @@ pub fn Router.next(edit self) -> Turn {
 
   // There's no deadlock. If no worker has a batch, there's one to run, or everyone is decided.
   claim @with_workers == old @with_workers + if result is :run(trip) { trip.load } else { 0 }
+  claim if result is :run(trip) { trip.is_ready() }
   claim if result is :wait { @with_workers > 0 }
   claim if result is :finished and (old self).is_balanced() { @decided == @candidate_count }
   claim if (old self).is_balanced() { @queued() + @with_workers <= @limits.capacity }
@@ -103,6 +105,7 @@ pub fn Router.give_back(edit self, take report: Report) {
     every test in 0..@policy.scores.size { has(parcel.passed, test) }
   }
 
+  claim terminates
   claim @with_workers == old @with_workers - old report.load
   claim has_recorded(@policy.gauges, old @policy.gauges, report.measurements)
 
@@ -129,6 +132,11 @@ fn Router.next_load(edit self) -> List<Parcel>? {
     1 <= parcels.sum(parcel => parcel.members.size) <= @limits.batch_size
   }
 
+  claim terminates
+  claim if result is some(parcels) {
+    any test in 0..@policy.gauges.size { is_batch_for(test, parcels, @policy, @limits.batch_size) }
+  }
+
   claim if result is none { @queued() == 0 and not @can_admit(@limits.batch_size) }
   claim @in_hand()
     == (old self).in_hand()
@@ -138,6 +146,7 @@ fn Router.next_load(edit self) -> List<Parcel>? {
   loop {
     invariant @in_hand() == (old self).in_hand()
     invariant if (old self).is_within_bounds() { @is_within_bounds() }
+    decreases (max(@candidate_count - @admitted, 0), @stale_queues())
 
     full = @full_queue()
     if full is none and @can_admit(@limits.batch_size) {
@@ -166,6 +175,11 @@ fn Router.admit(edit self, count: Size) -> Parcel {
 fn Router.steer(edit self, take parcel: Parcel) {
   claim @in_hand() == (old self).in_hand() - old parcel.members.size
   claim @decided >= old @decided
+  claim @queues.size == old @queues.size and every test in 0..@queues.size {
+    @is_stale(test) == (old self).is_stale(test)
+      and (@policy.best_test(parcel.passed) == test
+        or identical(@queues[test], (old @queues)[test]))
+  }
 
   if @policy.best_test(parcel.passed) is some(test) {
     @queues[test].push(parcel)
@@ -181,10 +195,23 @@ fn Router.pack(edit self, test: TestId) -> List<Parcel> {
   claim result.size <= result.sum(parcel => parcel.members.size) <= @limits.batch_size
   claim @in_hand() == (old self).in_hand() + result.sum(parcel => parcel.members.size)
   claim @decided >= old @decided
+  claim terminates
+  claim is_batch_for(test, result, @policy, @limits.batch_size)
+  claim if result.size == 0 and (old @queues)[test].size > 0 {
+    @stale_queues() < (old self).stale_queues()
+  }
 
   full_size = @batch_size(test)
   var parcels = List<Parcel>(), size = 0
   while size < full_size and @queues[test].first_mask() is some(passed) {
+    invariant @queues.size == old @queues.size
+    invariant every other in 0..@queues.size {
+      other == test or @is_stale(other) == (old self).is_stale(other)
+    }
+
+    invariant parcels.size > 0 or (old self).is_stale(test) or identical(@queues, old @queues)
+    decreases @queues.get(test)?.size else 0
+
     if @policy.best_test(passed) == test {
       parcel = @queues[test].pop(full_size - size)
       size += parcel.members.size
@@ -194,7 +221,29 @@ fn Router.pack(edit self, test: TestId) -> List<Parcel> {
     }
   }
 
+  proof if parcels.size == 0 {
+    sum_differs_at(
+      range_list(0, @queues.size),
+      test,
+      each => Int(@is_stale(each)),
+      each => Int((old self).is_stale(each)),
+    )
+  }
+
   parcels
+}
+
+// Says that the first parcel in a test's queue now has a better test.
+spec fn Router.is_stale(self, test: Int) -> Bool {
+  @queues.get(test) is some(queue)
+    and queue.first_mask() is some(passed)
+    and @policy.best_test(passed) != test
+}
+
+spec fn Router.stale_queues(self) -> Int {
+  claim result >= 0
+
+  range_list(0, @queues.size).sum(each => Int(@is_stale(each)))
 }
 
 fn Router.batch_size(self, test: TestId) -> Size {

@@ -33,6 +33,7 @@ pub unique type Trip {
   pub readonly measurements: List<Measurement> = [],
   nanos: Int = 0,
 } where batch_size >= 1
+  claim every parcel in @parcels { parcel.members.size > 0 }
   claim @nanos == @measurements.sum(each => each.tally.nanos)
   claim every parcel in @survivors {
     every test in 0..@policy.scores.size { has(parcel.passed, test) }
@@ -58,8 +59,30 @@ pub fn Trip.new(
   take parcels: List<Parcel>,
 ) -> Trip {
   require batch_size >= 1
+  proved require every parcel in parcels { parcel.members.size > 0 }
 
   Trip { policy, batch_size, is_closing, load: parcels.sum(parcel => parcel.members.size), parcels }
+}
+
+// Says that the trip hasn't begun, and that its load is one batch for everyone's best test.
+pub spec fn Trip.is_ready(self) -> Bool {
+  @measurements.size == 0
+    and @parcels.size > 0
+    and any test in 0..@policy.gauges.size { is_batch_for(test, @parcels, @policy, @batch_size) }
+}
+
+pub spec fn is_batch_for(
+  test: TestId,
+  parcels: [Parcel],
+  policy: Policy,
+  batch_size: Size,
+) -> Bool {
+  test < policy.gauges.size
+    and batch_size >= 1
+    and head_count(parcels) <= policy.gauges[test].batch_size(batch_size)
+    and every parcel in parcels {
+      parcel.members.size > 0 and policy.best_test(parcel.passed) == test
+    }
 }
 
 // Returns none once it's time to go back to the router.
@@ -68,6 +91,9 @@ pub fn Trip.next(edit self, edit explorer: Explorer) -> Batch? {
   claim explorer.exploratory_batches
     == old explorer.exploratory_batches + Int(result?.is_exploratory else false)
   claim identical(@policy, old @policy) and @measurements == old @measurements
+
+  // No trip comes back without having run a batch.
+  claim if (old self).is_ready() { result is not none }
 
   // A trip starts no batch after 5 ms of testing.
   claim if @measurements.sum(each => each.tally.nanos) >= 5_000_000 { result is none }
@@ -82,7 +108,7 @@ pub fn Trip.next(edit self, edit explorer: Explorer) -> Batch? {
 }
 
 spec fn Trip.may_run(self, batch: Batch) -> Bool {
-  batch.size <= @batch_size and every parcel in batch.parcels {
+  1 <= batch.size <= @batch_size and every parcel in batch.parcels {
     @policy.precedence.is_eligible(batch.test, parcel.passed)
       and (batch.is_exploratory or @policy.is_best(batch.test, parcel.passed))
   }
@@ -161,6 +187,7 @@ pub fn Trip.end(take self) -> Report {
 // catch up, and then they all go on together.
 fn Trip.ordinary_batch(edit self) -> Batch? {
   claim if result is some(batch) { @may_run(batch) and not batch.is_exploratory }
+  claim if (old self).is_ready() { result is not none }
 
   test = try @policy.best_test_for_any(@parcels)
   full_size = @policy.gauges[test].batch_size(@batch_size)
@@ -172,7 +199,15 @@ fn Trip.ordinary_batch(edit self) -> Batch? {
   if takers > full_size or is_thinned { return none }
 
   var batch = Batch.new(test, is_exploratory: false)
-  for parcel in take @parcels.take() {
+  spec given = @parcels
+  for at, parcel in take @parcels.take() {
+    invariant batch.size
+      == given[..at].sum(each => if @policy.precedence.is_eligible(test, each.passed) {
+        each.members.size
+      } else {
+        0
+      })
+
     if @policy.precedence.is_eligible(test, parcel.passed) {
       batch.add(parcel)
     } else {
@@ -184,6 +219,11 @@ fn Trip.ordinary_batch(edit self) -> Batch? {
 }
 
 fn count_takers(parcels: [Parcel], precedence: Precedence, test: TestId) -> Int {
+  claim result <= head_count(parcels)
+  claim every parcel in parcels {
+    if precedence.is_eligible(test, parcel.passed) { result >= parcel.members.size }
+  }
+
   parcels.sum(parcel => if precedence.is_eligible(test, parcel.passed) {
     parcel.members.size
   } else {
