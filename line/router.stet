@@ -33,7 +33,7 @@ pub type Router {
   admitted: Size = 0,
   queues: List<Queue>,
   // How many candidates are on trips that haven't come back.
-  with_workers: Size = 0,
+  pub readonly with_workers: Size = 0,
   // How many candidates have been rejected or have survived.
   decided: Size = 0,
   pub readonly survivors: List<Cleared> = [],
@@ -74,6 +74,9 @@ pub fn Router.new(take precedence: Precedence, candidate_count: Size, limits: Li
   queues = List.filled(precedence.needs.size, Queue.new())
   Router { limits, policy: Policy.new(precedence), history, candidate_count, queues }
 }
+
+// Says whether every candidate has been rejected or has survived.
+pub fn Router.is_finished(self) -> Bool { @decided == @candidate_count }
 
 pub fn Router.next(edit self) -> Turn {
   claim terminates

@@ -6,6 +6,7 @@ import cores
 import tasks
 import ./batch { Batch }
 import ./explorer { Explorer, Period }
+import ./policy { has_recorded }
 import ./router { Router, Turn }
 import ./trip { Report, Trip }
 
@@ -17,18 +18,32 @@ port Line {
 // `changed` is woken whenever a worker that was told to wait might get another answer.
 locked type SharedRouter { router: Router, changed: tasks.Notify, has_waiters: Bool = false }
   claim @router.is_balanced()
+  // While anyone waits, some trip has yet to come back.
+  claim if @has_waiters { @router.with_workers > 0 }
 
 SharedRouter is Line {
   fn next(edit self) -> Turn {
+    claim @has_waiters == (old @has_waiters or result is :wait)
+
     turn = @router.next()
     if turn is :wait { @has_waiters = true }
     turn
   }
 
   fn give_back(edit self, take report: Report) {
+    claim has_recorded(@router.policy.gauges, old @router.policy.gauges, report.measurements)
+    claim if old @has_waiters { wake(@changed) called }
+
     @router.give_back(report)
-    if replace(edit @has_waiters, false) { @changed.wake_all() }
+    if replace(edit @has_waiters, false) { wake(@changed) }
   }
+}
+
+// Claims can name the calls of these two, but not those of `tasks`.
+fn wake(changed: tasks.Notify) { changed.wake_all() }
+
+fn fail_if_canceled() fails tasks.CancelReason {
+  if tasks.cancel_reason() is some(reason) { fail reason }
 }
 
 // Returns the router once it has finished, and each worker's explorer.
@@ -47,7 +62,7 @@ pub fn run<Test, Candidate, E: Copy>(
     period == explore_every and test_count == tests.size
   } except [passes]
 
-  claim if succeeds { result.1.size == worker_count }
+  claim if succeeds { result.0.is_finished() and result.1.size == worker_count }
 
   changed = tasks.Notify.new()
   var shared = SharedRouter { router, changed }
@@ -61,6 +76,8 @@ pub fn run<Test, Candidate, E: Copy>(
     )
   }
 
+  // A proof can't see that the workers' waits only end early for a cancel.
+  if not shared.router.is_finished() { panic("the workers stopped with candidates undecided") }
   (take shared.router, explorers)
 }
 
@@ -71,14 +88,30 @@ fn work<Test, Candidate, E: Copy>(
   candidates: [Candidate],
   passes: concurrent fn(Test, Candidate) -> Bool fails E,
 ) -> Explorer fails E | tasks.CancelReason {
+  // A worker gives each trip back before it asks for another, and so before it can be told to wait.
+  claim before Line.next() { has_returned_every_trip() } except [passes]
+  claim if succeeds {
+    after travel returned _ { Line.give_back called }
+  } except [passes]
+
+  // A worker that was cut short fails.
+  claim if succeeds { fail_if_canceled returned _ } except [passes]
+  claim if succeeds {
+    after Line.give_back returned _ { fail_if_canceled returned _ }
+  } except [passes]
+
   var explorer = Explorer.new(explore_every, tests.size), scratch = List<u16>()
   while take changed.wait_for_item(next_turn) is :ok(:run(trip)) {
     Line.give_back(travel(trip, edit explorer, edit scratch, tests, candidates, passes))
   }
 
   // Even if every batch was run, a cancel may have interrupted a test and spoiled its verdict.
-  if tasks.cancel_reason() is some(reason) { fail reason }
+  fail_if_canceled()
   explorer
+}
+
+spec fn has_returned_every_trip() -> Bool {
+  after Line.next() returned :run(_) { Line.give_back called }
 }
 
 fn travel<Test, Candidate, E: Copy>(
@@ -89,11 +122,15 @@ fn travel<Test, Candidate, E: Copy>(
   candidates: [Candidate],
   passes: concurrent fn(Test, Candidate) -> Bool fails E,
 ) -> Report fails E | tasks.CancelReason {
+  claim if succeeds and trip.is_ready() { result.measurements.size > 0 }
+
   while take trip.next(edit explorer) is some(batch) {
+    invariant identical(trip, old trip) or trip.measurements.size > 0
+
     run_batch(batch, edit trip, edit explorer, edit scratch, tests, candidates, passes)
 
     // A cancel, such as the one for another worker's failure, only arrives at a wait.
-    if not tasks.yield_now() and tasks.cancel_reason() is some(reason) { fail reason }
+    if not tasks.yield_now() { fail_if_canceled() }
   }
 
   trip.end()

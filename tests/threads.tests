@@ -87,6 +87,20 @@ test "workers share a slow test, unless they're limited to one" {
   expect (Clock.monotonic() - start).seconds() == 40 / workers
 }
 
+test "workers that were told to wait are woken to share what the last trip brings back" {
+  // Only the last 40 candidates pass the quick test, which one of them holds up for a second.
+  sim.set_max_delay(0ms)
+  plan = Plan.new([1, 2], [Rule { first: 1, then: 2 }])
+  options = Options { workers: 4, batch_size: 100, explore_every: none }
+  start = Clock.monotonic()
+  _ = plan.screen(numbers(2000), options, (test, candidate) => {
+    if test == 2 or candidate == 1999 { _ = tasks.sleep(1s) }
+    candidate >= 1960
+  })
+
+  expect (Clock.monotonic() - start).seconds() == 1 + 40 / 4
+}
+
 test "two tasks can each screen a collection at once" {
   plan = Plan.new([2, 3])
   outcomes = simulate(only: [], () => tasks.map([6, 12], count => {
