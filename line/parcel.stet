@@ -1,5 +1,6 @@
 // Candidates on their way through the line.
 
+import ./ledger { Quantity, in_parcel, in_untested }
 import ./precedence { Mask, TestId, bit, has, max_tests }
 
 // A parcel's members are all within this many positions, so that a u16 tells them apart. A larger
@@ -81,6 +82,13 @@ pub spec fn is_passing<Candidate, E>(
 // Returns the `count` candidates that begin at `origin`, who have taken no tests.
 pub fn Parcel.new(origin: Size, count: Size) -> Parcel {
   require count <= max_span
+
+  claim every quantity: Quantity {
+    in_parcel(quantity, result)
+      == in_untested(quantity, Stretch { start: origin, end: origin + count })
+  } by {
+    ledger.untested_parcel(quantity, result)
+  }
 
   members = List.filled_by(count, n => u16(n))
   Parcel {
@@ -197,6 +205,11 @@ pub fn Parcel.split_off(edit self, count: Size) -> Parcel {
   claim @members + result.members == old @members and result.members.size == count
   claim result.route == old @route and @route == old @route
   claim result.origin == old @origin and @origin == old @origin
+  claim every quantity: Quantity {
+    in_parcel(quantity, self) + in_parcel(quantity, result) == in_parcel(quantity, old self)
+  } by {
+    ledger.split_parcel(quantity, old self, self, result)
+  }
 
   members = @members.split_off(@members.size - count)
   spec whole = @stretch
@@ -212,4 +225,8 @@ pub fn Parcel.split_off(edit self, count: Size) -> Parcel {
 }
 
 // Frees the room that rejected members have left.
-pub fn Parcel.shrink(edit self) { @members.shrink_to_fit() }
+pub fn Parcel.shrink(edit self) {
+  claim identical(self, old self)
+
+  @members.shrink_to_fit()
+}

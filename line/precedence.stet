@@ -69,10 +69,10 @@ pub fn Precedence.new(take needs: List<Mask>) -> Precedence fails Unreachable {
 }
 
 // How many of the first `count` tests are in the mask.
-spec fn count_passed(passed: Mask, count: Int) -> Int {
+pub spec fn count_passed(passed: Mask, count: Int) -> Int {
   require 0 <= count <= max_tests
 
-  claim 0 <= result <= count
+  claim 0 <= result <= count and (passed != 0 or result == 0)
   claim if result == count {
     every test in 0..count { has(passed, test) }
   }
@@ -84,7 +84,7 @@ spec fn count_passed(passed: Mask, count: Int) -> Int {
   }
 }
 
-proof fn passing_one_more(passed: Mask, test: TestId, count: Int) {
+pub proof fn passing_one_more(passed: Mask, test: TestId, count: Int) {
   require 0 <= count <= max_tests
 
   claim count_passed(passed | bit(test), count)

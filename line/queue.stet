@@ -1,6 +1,7 @@
 // The candidates that are waiting for one test. Thinned parcels gather here until they fill a
 // batch.
 
+import ./ledger { Quantity, in_parcel, in_parcels }
 import ./parcel { Parcel }
 import ./precedence { Mask }
 
@@ -9,6 +10,12 @@ pub type Queue { parcels: Deque<Parcel> = Deque(), pub readonly size: Size = 0 }
   claim every parcel in @parcels { parcel.members.size > 0 }
   claim @size == @parcels.map(parcel => parcel.members.size).sum()
 
+pub spec fn Queue.amount(self, quantity: Quantity) -> Int {
+  claim result >= 0 and (@size > 0 or result == 0)
+
+  in_parcels(quantity, @parcels.items())
+}
+
 pub fn Queue.new() -> Queue { Queue {} }
 
 pub fn Queue.push(edit self, take parcel: Parcel) {
@@ -16,6 +23,9 @@ pub fn Queue.push(edit self, take parcel: Parcel) {
 
   claim @size == old @size + old parcel.members.size
   claim @first_mask() == ((old self).first_mask() else parcel.passed)
+  claim every quantity: Quantity {
+    @amount(quantity) == (old self).amount(quantity) + in_parcel(quantity, parcel)
+  }
 
   @size += parcel.members.size
   @parcels.push_back(parcel)
@@ -35,6 +45,9 @@ pub fn Queue.pop(edit self, limit: Size) -> Parcel {
   claim result.passed == (old self).first_mask()
   claim 1 <= result.members.size <= limit
   claim @size == old @size - result.members.size
+  claim every quantity: Quantity {
+    @amount(quantity) == (old self).amount(quantity) - in_parcel(quantity, result)
+  }
 
   parcel = if @parcels[0].members.size > limit {
     @parcels[0].split_off(limit)

@@ -7,7 +7,8 @@
 // admitted until it's rejected or survives. A batch that comes back always has room.
 
 import ./history { History }
-import ./parcel { Parcel, max_span }
+import ./ledger { Quantity, in_cleared, in_parcel, in_parcels, in_untested }
+import ./parcel { Parcel, Stretch, max_span }
 import ./policy { Policy, has_recorded }
 import ./precedence { Precedence, TestId, has }
 import ./queue { Queue }
@@ -65,10 +66,25 @@ spec fn Router.queued(self) -> Int { @queues.sum(queue => queue.size) }
 // How many candidates the router is moving from one place to another, partway through a call.
 spec fn Router.in_hand(self) -> Int { @admitted - @decided - @queued() - @with_workers }
 
+// This covers everyone who hasn't been rejected, and isn't on a trip.
+pub spec fn Router.amount(self, quantity: Quantity) -> Int {
+  opaque
+
+  claim result >= 0
+
+  in_untested(quantity, Stretch { start: @admitted, end: @candidate_count })
+    + @queues.sum(queue => queue.amount(quantity))
+    + in_cleared(quantity, @survivors)
+}
+
 pub fn Router.new(take precedence: Precedence, candidate_count: Size, limits: Limits) -> Router {
   claim result.is_balanced()
   claim identical(result.policy.precedence, precedence)
   claim result.limits == limits and result.candidate_count == candidate_count
+  claim result.with_workers == 0
+  claim every quantity: Quantity {
+    result.amount(quantity) == in_untested(quantity, Stretch { start: 0, end: candidate_count })
+  }
 
   history = History.new(candidate_count)
   queues = List.filled(precedence.needs.size, Queue.new())
@@ -93,6 +109,17 @@ pub fn Router.next(edit self) -> Turn {
   claim if result is :finished and (old self).is_balanced() { @decided == @candidate_count }
   claim if (old self).is_balanced() { @queued() + @with_workers <= @limits.capacity }
 
+  // A trip has just the candidates that left the router, and at the end only survivors are left.
+  claim every quantity: Quantity {
+    @amount(quantity)
+      == (old self).amount(quantity) - if result is :run(trip) { trip.amount(quantity) } else { 0 }
+  }
+
+  claim if result is :finished and (old self).is_balanced() {
+    @with_workers == 0
+      and every quantity: Quantity { @amount(quantity) == in_cleared(quantity, @survivors) }
+  }
+
   parcels = @next_load() else {
     return if @with_workers > 0 { :wait } else { :finished }
   }
@@ -111,14 +138,21 @@ pub fn Router.give_back(edit self, take report: Report) {
   claim terminates
   claim @with_workers == old @with_workers - old report.load
   claim has_recorded(@policy.gauges, old @policy.gauges, report.measurements)
+  claim every quantity: Quantity {
+    @amount(quantity) == (old self).amount(quantity) + report.amount(quantity)
+  }
 
   Report { load, rejected, survivors, unfinished, measurements } = take report
   @policy.record(measurements)
   @with_workers -= load
   @decided += rejected + survivors.sum(parcel => parcel.count)
   @survivors.append(survivors)
-  spec returned = unfinished
+  spec (returned, before) = (unfinished, self)
   for at, parcel in take unfinished {
+    invariant every quantity: Quantity {
+      @amount(quantity) == before.amount(quantity) + in_parcels(quantity, returned[..at])
+    }
+
     invariant if (old self).is_balanced() {
       @is_within_bounds() and @in_hand() == returned[at..].sum(each => each.members.size)
     }
@@ -145,8 +179,14 @@ fn Router.next_load(edit self) -> List<Parcel>? {
     == (old self).in_hand()
       + if result is some(parcels) { parcels.sum(parcel => parcel.members.size) } else { 0 }
   claim if (old self).is_within_bounds() { @is_within_bounds() }
+  claim every quantity: Quantity {
+    @amount(quantity)
+      == (old self).amount(quantity)
+        - if result is some(parcels) { in_parcels(quantity, parcels) } else { 0 }
+  }
 
   loop {
+    invariant every quantity: Quantity { @amount(quantity) == (old self).amount(quantity) }
     invariant @in_hand() == (old self).in_hand()
     invariant if (old self).is_within_bounds() { @is_within_bounds() }
     decreases (max(@candidate_count - @admitted, 0), @stale_queues())
@@ -169,6 +209,10 @@ fn Router.can_admit(self, count: Size) -> Bool {
 
 // Lets in the next `count` candidates, or as many as are left or fit in a parcel.
 fn Router.admit(edit self, count: Size) -> Parcel {
+  claim every quantity: Quantity {
+    @amount(quantity) == (old self).amount(quantity) - in_parcel(quantity, result)
+  }
+
   parcel = Parcel.new(@admitted, min(min(count, max_span), @candidate_count - @admitted))
   @admitted += parcel.members.size
   parcel
@@ -177,6 +221,10 @@ fn Router.admit(edit self, count: Size) -> Parcel {
 // Puts a parcel in the queue for its best test, or with the survivors if it has passed them all.
 fn Router.steer(edit self, take parcel: Parcel) {
   claim @in_hand() == (old self).in_hand() - old parcel.members.size
+  claim every quantity: Quantity {
+    @amount(quantity) == (old self).amount(quantity) + in_parcel(quantity, parcel)
+  }
+
   claim @decided >= old @decided
   claim @queues.size == old @queues.size and every test in 0..@queues.size {
     @is_stale(test) == (old self).is_stale(test)
@@ -199,6 +247,10 @@ fn Router.pack(edit self, test: TestId) -> List<Parcel> {
   claim @in_hand() == (old self).in_hand() + result.sum(parcel => parcel.members.size)
   claim @decided >= old @decided
   claim terminates
+  claim every quantity: Quantity {
+    @amount(quantity) == (old self).amount(quantity) - in_parcels(quantity, result)
+  }
+
   claim is_batch_for(test, result, @policy, @limits.batch_size)
   claim if result.size == 0 and (old @queues)[test].size > 0 {
     @stale_queues() < (old self).stale_queues()
@@ -207,6 +259,10 @@ fn Router.pack(edit self, test: TestId) -> List<Parcel> {
   full_size = @batch_size(test)
   var parcels = List<Parcel>(), size = 0
   while size < full_size and @queues[test].first_mask() is some(passed) {
+    invariant every quantity: Quantity {
+      @amount(quantity) == (old self).amount(quantity) - in_parcels(quantity, parcels)
+    }
+
     invariant @queues.size == old @queues.size
     invariant every other in 0..@queues.size {
       other == test or @is_stale(other) == (old self).is_stale(other)

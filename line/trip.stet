@@ -7,6 +7,7 @@
 import ./batch { Batch, Sifted }
 import ./explorer { Explorer, one_test_at_each_place, places_after }
 import ./gauge { Tally }
+import ./ledger { Quantity, in_cleared, in_parcels }
 import ./parcel { Parcel, head_count }
 import ./policy { Measurement, Policy }
 import ./precedence { Precedence, TestId, has }
@@ -51,6 +52,15 @@ pub unique data Report {
     == rejected
       + survivors.sum(parcel => parcel.count)
       + unfinished.sum(parcel => parcel.members.size)
+
+// This leaves out a batch that's being tested.
+pub spec fn Trip.amount(self, quantity: Quantity) -> Int {
+  in_parcels(quantity, @parcels) + in_cleared(quantity, @survivors)
+}
+
+pub spec fn Report.amount(self, quantity: Quantity) -> Int {
+  in_parcels(quantity, @unfinished) + in_cleared(quantity, @survivors)
+}
 
 pub fn Trip.new(
   take policy: Policy,

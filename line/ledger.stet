@@ -1,0 +1,99 @@
+// What proofs add up over parcels, to show that no candidate is lost, copied or mixed up with
+// another. Nothing here runs.
+//
+// Only a sift changes these amounts. Whatever else handles parcels claims to conserve every one.
+
+import ./parcel { Parcel, Stretch }
+import ./precedence { count_passed, max_tests }
+import ./survivors { Cleared }
+
+pub type TestCount = Int where 0 <= it <= max_tests
+
+pub spec type Quantity =
+  // The parcels whose stretches have this position.
+  | covering(Int)
+  // The parcels that have this candidate as a member.
+  | holding(Int)
+  // Those of them whose route isn't this one.
+  | off_route(Int, List<u8>)
+  // The tests that members have yet to take, in a plan with this many.
+  | tests_left(TestCount)
+
+pub spec fn in_parcel(quantity: Quantity, parcel: Parcel) -> Int {
+  opaque
+
+  claim result >= 0
+
+  match quantity {
+    :covering(position) => Int(parcel.stretch.has(position))
+    :holding(position) => Int(parcel.holds(position))
+    :off_route(position, route) => Int(parcel.holds(position) and parcel.route != route)
+    :tests_left(count) => parcel.members.size * (count - count_passed(parcel.passed, count))
+  }
+}
+
+pub spec fn in_parcels(quantity: Quantity, parcels: [Parcel]) -> Int {
+  claim result >= 0
+
+  parcels.sum(parcel => in_parcel(quantity, parcel))
+}
+
+pub spec fn in_cleared(quantity: Quantity, parcels: [Cleared]) -> Int {
+  claim result >= 0
+
+  parcels.sum(parcel => in_parcel(quantity, parcel.source))
+}
+
+// The amount for a stretch's candidates, if they're all there and have taken no tests.
+pub spec fn in_untested(quantity: Quantity, stretch: Stretch) -> Int {
+  claim result >= 0
+
+  match quantity {
+    :covering(position) | :holding(position) => Int(stretch.has(position))
+    :off_route(position, route) => Int(stretch.has(position) and route.size > 0)
+    :tests_left(count) => max(stretch.end - stretch.start, 0) * count
+  }
+}
+
+// Says that the amount is what it was, except that an empty parcel's stretch may have been dropped.
+pub spec fn is_kept(quantity: Quantity, amount: Int, before: Int) -> Bool {
+  if quantity is :covering(_) { amount <= before } else { amount == before }
+}
+
+pub proof fn untested_parcel(quantity: Quantity, parcel: Parcel) {
+  require parcel.passed == 0 and parcel.route.size == 0
+  require parcel.stretch
+    == Stretch { start: parcel.origin, end: parcel.origin + parcel.members.size }
+  require every n, member in parcel.members { member == n }
+
+  claim in_parcel(quantity, parcel) == in_untested(quantity, parcel.stretch)
+
+  prove every position in parcel.stretch.start..parcel.stretch.end {
+    parcel.origin + parcel.members[position - parcel.origin] == position and parcel.holds(position)
+  }
+
+  cases quantity
+}
+
+pub proof fn empty_parcel(parcel: Parcel) {
+  require parcel.members.size == 0
+
+  claim every quantity: Quantity { is_kept(quantity, 0, in_parcel(quantity, parcel)) }
+}
+
+pub proof fn split_parcel(quantity: Quantity, whole: Parcel, front: Parcel, back: Parcel) {
+  require front.members + back.members == whole.members
+  require front.origin == whole.origin and back.origin == whole.origin
+  require front.passed == whole.passed and back.passed == whole.passed
+  require front.route == whole.route and back.route == whole.route
+  require front.stretch.start == whole.stretch.start and back.stretch.end == whole.stretch.end
+  require front.stretch.end == back.stretch.start
+
+  claim in_parcel(quantity, front) + in_parcel(quantity, back) == in_parcel(quantity, whole)
+
+  prove every member in whole.members { front.members.has(member) or back.members.has(member) }
+  prove every member in front.members { whole.members.has(member) }
+  prove every member in back.members { whole.members.has(member) }
+
+  cases quantity
+}
