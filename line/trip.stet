@@ -7,7 +7,7 @@
 import ./batch { Batch, Sifted }
 import ./explorer { Explorer, one_test_at_each_place, places_after }
 import ./gauge { Tally }
-import ./ledger { Quantity, in_cleared, in_parcels }
+import ./ledger { Quantity, in_cleared, in_parcels, is_kept }
 import ./parcel { Parcel, head_count }
 import ./policy { Measurement, Policy }
 import ./precedence { Precedence, TestId, has }
@@ -58,6 +58,10 @@ pub spec fn Trip.amount(self, quantity: Quantity) -> Int {
   in_parcels(quantity, @parcels) + in_cleared(quantity, @survivors)
 }
 
+spec fn in_batch(quantity: Quantity, batch: Batch?) -> Int {
+  if batch is some(given) { in_parcels(quantity, given.parcels) } else { 0 }
+}
+
 pub spec fn Report.amount(self, quantity: Quantity) -> Int {
   in_parcels(quantity, @unfinished) + in_cleared(quantity, @survivors)
 }
@@ -101,6 +105,9 @@ pub fn Trip.next(edit self, edit explorer: Explorer) -> Batch? {
   claim explorer.exploratory_batches
     == old explorer.exploratory_batches + Int(result?.is_exploratory else false)
   claim identical(@policy, old @policy) and @measurements == old @measurements
+  claim every quantity: Quantity {
+    @amount(quantity) == (old self).amount(quantity) - in_batch(quantity, result)
+  }
 
   // No trip comes back without having run a batch.
   claim if (old self).is_ready() { result is not none }
@@ -149,6 +156,14 @@ pub fn Trip.give_back(edit self, take sifted: Sifted, nanos: Int, edit explorer:
   claim before Explorer.count_batch(_, counted, _) { counted == nanos }
   claim identical(@policy, old @policy)
 
+  claim every quantity: Quantity {
+    is_kept(
+      quantity,
+      @amount(quantity),
+      (old self).amount(quantity) + in_parcels(quantity, sifted.parcels),
+    )
+  }
+
   // The batch is measured as it was run.
   claim @measurements.size == old @measurements.size + 1
     and (old @measurements).is_prefix_of(@measurements)
@@ -168,7 +183,17 @@ pub fn Trip.give_back(edit self, take sifted: Sifted, nanos: Int, edit explorer:
   }
 
   explorer.count_batch(nanos, @policy.gauges)
-  for parcel in take sifted.parcels {
+  spec returned = sifted.parcels
+  for at, parcel in take sifted.parcels {
+    invariant every quantity: Quantity {
+      is_kept(
+        quantity,
+        @amount(quantity),
+        (old self).amount(quantity) + in_parcels(quantity, returned[..at]),
+      )
+    }
+
+    proof if parcel.members.is_empty() { ledger.empty_parcel(parcel) }
     if parcel.members.is_empty() { continue }
     if @policy.best_test(parcel.passed) is none {
       @survivors.push(Cleared.new(parcel))
@@ -180,8 +205,14 @@ pub fn Trip.give_back(edit self, take sifted: Sifted, nanos: Int, edit explorer:
 
 pub fn Trip.end(take self) -> Report {
   claim result.measurements == @measurements and result.load == @load
+  claim every quantity: Quantity { result.amount(quantity) == @amount(quantity) }
 
-  for edit parcel in @parcels { parcel.shrink() }
+  spec unfinished = @parcels
+  for edit parcel in @parcels {
+    invariant identical(@parcels, unfinished)
+
+    parcel.shrink()
+  }
 
   // allow(slow-guard): it adds up parcels, and not candidates.
   Report {
@@ -197,6 +228,10 @@ pub fn Trip.end(take self) -> Report {
 // catch up, and then they all go on together.
 fn Trip.ordinary_batch(edit self) -> Batch? {
   claim if result is some(batch) { @may_run(batch) and not batch.is_exploratory }
+  claim every quantity: Quantity {
+    @amount(quantity) == (old self).amount(quantity) - in_batch(quantity, result)
+  }
+
   claim if (old self).is_ready() { result is not none }
 
   test = try @policy.best_test_for_any(@parcels)
@@ -211,6 +246,11 @@ fn Trip.ordinary_batch(edit self) -> Batch? {
   var batch = Batch.new(test, is_exploratory: false)
   spec given = @parcels
   for at, parcel in take @parcels.take() {
+    invariant every quantity: Quantity {
+      in_parcels(quantity, @parcels) + in_parcels(quantity, batch.parcels)
+        == in_parcels(quantity, given[..at])
+    }
+
     invariant batch.size
       == given[..at].sum(each => if @policy.precedence.is_eligible(test, each.passed) {
         each.members.size
@@ -248,6 +288,9 @@ fn Trip.exploratory_batch(edit self, edit explorer: Explorer) -> Batch? {
   claim if result is some(batch) { @may_run(batch) and batch.is_exploratory }
   claim if result is none { identical(self, old self) and not @owes_sample(old explorer) }
   claim explorer.exploratory_batches == old explorer.exploratory_batches + Int(result is not none)
+  claim every quantity: Quantity {
+    @amount(quantity) == (old self).amount(quantity) - in_batch(quantity, result)
+  }
 
   for turn in 0..explorer.waiting.size {
     invariant identical(self, old self) and identical(explorer, old explorer)
@@ -287,6 +330,10 @@ fn Trip.sample(edit self, test: TestId, explorer: Explorer, only_fresh: Bool) ->
   claim if result is some(batch) { @may_run(batch) and batch.is_exploratory }
   claim if result is none {
     identical(self, old self) and not @can_sample(test, explorer, only_fresh)
+  }
+
+  claim every quantity: Quantity {
+    @amount(quantity) == (old self).amount(quantity) - in_batch(quantity, result)
   }
 
   at = try @parcels.find_where(parcel => {
