@@ -4,8 +4,10 @@
 import clock { FineClock }
 import cores
 import tasks
-import ./batch { Batch }
+import ./batch { Batch, all_follow }
 import ./explorer { Explorer, Period }
+import ./ledger { Quantity, in_parcels, is_kept }
+import ./parcel { Parcel }
 import ./policy { has_recorded }
 import ./router { Router, Turn }
 import ./trip { Report, Trip }
@@ -127,7 +129,7 @@ fn travel<Test, Candidate, E: Copy>(
   while take trip.next(edit explorer) is some(batch) {
     invariant identical(trip, old trip) or trip.measurements.size > 0
 
-    run_batch(batch, edit trip, edit explorer, edit scratch, tests, candidates, passes)
+    _ = run_batch(batch, edit trip, edit explorer, edit scratch, tests, candidates, passes)
 
     // A cancel, such as the one for another worker's failure, only arrives at a wait.
     if not tasks.yield_now() { fail_if_canceled() }
@@ -136,7 +138,7 @@ fn travel<Test, Candidate, E: Copy>(
   trip.end()
 }
 
-// Gives a batch its test, and hands what's left back to its trip.
+// Gives a batch its test, and hands what's left back to its trip. Proofs are shown what that was.
 pub fn run_batch<Test, Candidate, E: Copy>(
   take batch: Batch,
   edit trip: Trip,
@@ -145,7 +147,30 @@ pub fn run_batch<Test, Candidate, E: Copy>(
   tests: [Test],
   candidates: [Candidate],
   passes: concurrent fn(Test, Candidate) -> Bool fails E,
-) fails E {
+) -> ProofOnly<List<Parcel>> fails E {
+  claim if succeeds { all_follow(result, batch.parcels, batch.test) }
+  claim if succeeds {
+    result.size == batch.parcels.size and every at, parcel in batch.parcels {
+      every member in parcel.members {
+        result[at].members.has(member)
+          == is_passed(batch.test, parcel.origin + member, tests, candidates, passes)
+      }
+    }
+  }
+
+  claim if succeeds {
+    every quantity: Quantity {
+      is_kept(
+        quantity,
+        trip.amount(quantity),
+        (old trip).amount(quantity) + in_parcels(quantity, result),
+      )
+    }
+  }
+
+  claim if succeeds { trip.measurements.size == old trip.measurements.size + 1 }
+  claim trip.load == old trip.load and identical(trip.policy, old trip.policy)
+
   // The trip is told the time between a reading of the clock before the test, and one after it.
   claim before Batch.sift(_, _, _, _) { FineClock.nanos.calls.size == 1 } except [passes]
   claim before Trip.give_back(_, _, nanos, _) {
@@ -159,7 +184,22 @@ pub fn run_batch<Test, Candidate, E: Copy>(
   test = tests[batch.test]
   start = FineClock.nanos()
   sifted = batch.sift(candidates, edit scratch, candidate => passes(test, candidate))
+  spec left = sifted.parcels
   trip.give_back(sifted, FineClock.nanos() - start, edit explorer)
+  proof_only(left)
+}
+
+// Says that the candidate at this position passes the test at that one.
+pub spec fn is_passed<Test, Candidate, E>(
+  test: Int,
+  position: Int,
+  tests: [Test],
+  candidates: [Candidate],
+  passes: fn(Test, Candidate) -> Bool fails E,
+) -> Bool {
+  0 <= test < tests.size
+    and 0 <= position < candidates.size
+    and (passes(tests[test], candidates[position]) catch _ { false })
 }
 
 fn next_turn() -> Turn? {
