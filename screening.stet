@@ -195,9 +195,8 @@ fn Plan.router(self, options: Options, worker_count: Count, candidate_count: Siz
 }
 
 spec fn Plan.is_set_up(self, router: Router, options: Options, candidate_count: Int) -> Bool {
-  router.is_balanced()
+  router.is_new(candidate_count)
     and router.policy.precedence.needs == @precedence.needs
-    and router.candidate_count == candidate_count
     and router.limits.batch_size <= options.batch_size
     and if options.capacity is some(capacity) { router.limits.capacity == capacity }
 }

@@ -77,14 +77,20 @@ pub spec fn Router.amount(self, quantity: Quantity) -> Int {
     + in_cleared(quantity, @survivors)
 }
 
+// Says that it has a whole collection of this size ahead of it.
+pub spec fn Router.is_new(self, candidate_count: Int) -> Bool {
+  @is_balanced()
+    and @with_workers == 0
+    and @candidate_count == candidate_count
+    and every quantity: Quantity {
+      @amount(quantity) == in_untested(quantity, Stretch { start: 0, end: candidate_count })
+    }
+}
+
 pub fn Router.new(take precedence: Precedence, candidate_count: Size, limits: Limits) -> Router {
-  claim result.is_balanced()
+  claim result.is_new(candidate_count)
   claim identical(result.policy.precedence, precedence)
-  claim result.limits == limits and result.candidate_count == candidate_count
-  claim result.with_workers == 0
-  claim every quantity: Quantity {
-    result.amount(quantity) == in_untested(quantity, Stretch { start: 0, end: candidate_count })
-  }
+  claim result.limits == limits
 
   history = History.new(candidate_count)
   queues = List.filled(precedence.needs.size, Queue.new())

@@ -1,0 +1,225 @@
+// Plays any number of workers on one thread, so that a proof can follow a whole run. A proof can't
+// follow the router across its lock, but as the lock lets in one worker at a time, every real run
+// is some order of these steps.
+
+import /line/batch { Batch }
+import /line/explorer { Explorer }
+import /line/ledger { Quantity, in_cleared, in_parcels, is_kept }
+import /line/parcel { Parcel }
+import /line/precedence { Mask, has, max_tests }
+import /line/router { Router }
+import /line/trip { Trip }
+import /line/workers
+import ./sifting
+
+// A candidate is the list of the tests that it would fail, which can stand for any verdicts.
+pub type Faults = List<Int>
+
+pub fn passes(test: Int, candidate: Faults) -> Bool { not candidate.has(test) }
+
+// Either a worker asks for a trip, or one of those that have a trip moves it on. That worker's
+// explorer may be in any state.
+pub type Step = ask | advance(Size, Explorer)
+
+// What has really happened to the candidate at one position, noted outside the line.
+pub data Witness { position: Int, taken: List<u8>, is_rejected: Bool }
+
+pub unique type Rehearsal {
+  pub readonly tests: List<Int>,
+  pub readonly candidates: List<Faults>,
+  pub readonly router: Router,
+  pub readonly witness: Witness,
+  trips: List<Trip> = [],
+  scratch: List<u16> = [],
+  pub readonly batches_run: Size = 0,
+  pub readonly trips_ended: Size = 0,
+}
+  claim every method {
+    @tests == old @tests
+      and identical(@candidates, old @candidates)
+      and @witness.position == old @witness.position
+      and @router.has_settings_of(old @router)
+  }
+
+// Says that no test is taken twice, before its prerequisites, or after one that was failed.
+pub spec fn is_fair(taken: [u8], needs: [Mask], tests: [Int], candidate: Faults) -> Bool {
+  every at, test in taken {
+    test < needs.size
+      and (every earlier in taken[..at] {
+        earlier != test and earlier < tests.size and passes(tests[earlier], candidate)
+      })
+      and every first in 0..max_tests {
+        if has(needs[test], first) { taken[..at].has(u8(first)) }
+      }
+  }
+}
+
+// Holds between steps.
+pub spec fn Rehearsal.is_sound(self) -> Bool {
+  @is_in_step()
+    and @is_witness_true()
+    and @is_ledger_true([])
+    and @trips_ended + @trips_begun() <= @batches_run
+    and every trip in @trips { trip.is_ready() or trip.measurements.size > 0 }
+}
+
+spec fn Rehearsal.trips_begun(self) -> Int { @trips.sum(trip => Int(trip.measurements.size > 0)) }
+
+// Says that the trips are those that the router is waiting for.
+spec fn Rehearsal.is_in_step(self) -> Bool {
+  @router.is_balanced()
+    and @router.policy.scores.size == @tests.size
+    and @router.with_workers == @trips.sum(trip => trip.load)
+    and every trip in @trips {
+      trip.load > 0 and identical(trip.policy.precedence, @router.policy.precedence)
+    }
+}
+
+pub spec fn Rehearsal.is_witness_true(self) -> Bool {
+  candidate = @candidates.get(@witness.position) else return @witness.is_rejected
+  is_fair(@witness.taken, @router.policy.precedence.needs, @tests, candidate)
+    and @witness.is_rejected
+      == any test in @witness.taken { test < @tests.size and not passes(@tests[test], candidate) }
+}
+
+spec fn Rehearsal.amount(self, quantity: Quantity) -> Int {
+  opaque
+
+  claim result >= 0
+
+  @router.amount(quantity) + @trips.sum(trip => trip.amount(quantity))
+}
+
+// Says that the line agrees with the witness. `tested` is the parcels of a batch that's being run.
+spec fn Rehearsal.is_ledger_true(self, tested: [Parcel]) -> Bool {
+  @has_no_overlap(tested) and @has_witness(tested) and @is_within_work(tested)
+}
+
+spec fn Rehearsal.total(self, quantity: Quantity, tested: [Parcel]) -> Int {
+  @amount(quantity) + in_parcels(quantity, tested)
+}
+
+spec fn Rehearsal.has_no_overlap(self, tested: [Parcel]) -> Bool {
+  every position: Int { @total(:covering(position), tested) <= 1 }
+}
+
+spec fn Rehearsal.has_witness(self, tested: [Parcel]) -> Bool {
+  is_in = not @witness.is_rejected
+  @total(:holding(@witness.position), tested) == Int(is_in) and every route: List<u8> {
+    @total(:off_route(@witness.position, route), tested) == Int(is_in and route != @witness.taken)
+  }
+}
+
+spec fn Rehearsal.is_within_work(self, tested: [Parcel]) -> Bool {
+  @tests.size <= max_tests
+    and @batches_run + @total(:tests_left(@tests.size), tested) <= @candidates.size * @tests.size
+}
+
+pub fn Rehearsal.new(
+  take router: Router,
+  tests: [Int],
+  candidates: [Faults],
+  position: Int,
+) -> Rehearsal {
+  proved require router.is_new(candidates.size) and router.policy.scores.size == tests.size
+
+  claim result.is_sound()
+
+  // A position outside the collection counts as rejected from the start.
+  witness = Witness { position, taken: [], is_rejected: not (0 <= position < candidates.size) }
+  Rehearsal { tests: copy tests, candidates: copy candidates, router, witness }
+}
+
+pub type Progress = going | finished | deadlocked
+
+pub fn Rehearsal.ask(edit self) -> Progress {
+  proved require @is_sound()
+
+  claim @is_sound() and result is not :deadlocked
+  claim if result is :finished { @has_only_survivors() }
+
+  match take @router.next() {
+    :run(trip) => {
+      @trips.push(trip)
+      prove every quantity: Quantity { @amount(quantity) == (old self).amount(quantity) }
+      :going
+    }
+    :wait => if @trips.is_empty() { :deadlocked } else { :going }
+    :finished => :finished
+  }
+}
+
+pub spec fn Rehearsal.has_only_survivors(self) -> Bool {
+  every quantity: Quantity { @amount(quantity) == in_cleared(quantity, @router.survivors) }
+}
+
+// Runs a trip's next batch, or else gives it back to the router.
+pub fn Rehearsal.advance(edit self, at: Size, take explorer: Explorer) {
+  proved require @is_sound()
+
+  claim @is_sound()
+
+  if at >= @trips.size { return }
+  if take @trips[at].next(edit explorer) is some(batch) {
+    prove every quantity: Quantity {
+      @total(quantity, batch.parcels) == (old self).amount(quantity)
+    }
+
+    @run(at, batch, edit explorer)
+  } else {
+    @router.give_back(@trips.remove(at).end())
+    @trips_ended += 1
+    prove every quantity: Quantity { @amount(quantity) == (old self).amount(quantity) }
+  }
+}
+
+fn Rehearsal.run(edit self, at: Size, take batch: Batch, edit explorer: Explorer) {
+  proved require at < @trips.size and batch.size > 0
+  proved require @is_in_step() and @is_witness_true() and @is_ledger_true(batch.parcels)
+  proved require every parcel in batch.parcels {
+    @router.policy.precedence.is_eligible(batch.test, parcel.passed)
+  }
+
+  claim @is_in_step()
+  claim @is_witness_true()
+  claim @is_ledger_true([])
+  claim @batches_run == old @batches_run + 1 and @trips_begun() <= (old self).trips_begun() + 1
+  claim @trips.size == old @trips.size and @trips[at].measurements.size > 0
+  claim every other, trip in @trips { other == at or identical(trip, (old @trips)[other]) }
+
+  (test, position) = (batch.test, @witness.position)
+  is_present = includes(batch.parcels, position)
+  spec (before, taken) = (batch.parcels, @witness.taken)
+  prove before.size > 0 and test < @tests.size
+
+  after = workers.run_batch(
+    batch,
+    edit @trips[at],
+    edit explorer,
+    edit @scratch,
+    @tests,
+    @candidates,
+    passes,
+  )
+  @batches_run += 1
+  verdict = @candidates.get(position) is some(candidate) and passes(@tests[test], candidate)
+  if is_present {
+    @witness.taken.push(u8(test))
+    @witness.is_rejected = not verdict
+  }
+
+  prove every quantity: Quantity {
+    is_kept(quantity, @amount(quantity), (old self).total(quantity, after))
+  }
+
+  proof sifting.stretches_stay(after, before, test)
+  proof sifting.tests_left_fall(after, before, test, @tests.size)
+  proof sifting.candidate_is_sifted(after, before, test, position, taken, verdict)
+  prove if is_present { not old @witness.is_rejected }
+}
+
+fn includes(parcels: [Parcel], position: Int) -> Bool {
+  claim result == any parcel in parcels { parcel.holds(position) }
+
+  parcels.any(parcel => parcel.members.any(member => parcel.origin + member == position))
+}
