@@ -19,6 +19,9 @@ pub const max_tests = precedence.max_tests
 pub type Plan<Test: Copy + Owned> { pub readonly tests: List<Test>, precedence: Precedence }
   claim @precedence.needs.size == @tests.size
 
+// Each test's prerequisites, which `Plan.new` claims to be just those in the rules.
+internal spec fn Plan.needs(self) -> [Mask] { @precedence.needs }
+
 // Requires that no candidate takes `then` until it has passed `first`.
 pub data Rule<Test: Copy + Owned> { first: Test, then: Test }
 
@@ -45,6 +48,10 @@ pub fn Plan.new<Test: Copy + Owned + Equal>(tests: [Test], rules: [Rule<Test>] =
     fails PlanError {
   claim if succeeds {
     identical(result.tests, tests) and are_needs_of(result.precedence.needs, tests, rules)
+  }
+
+  claim if succeeds {
+    every at, test in tests { not tests[..at].has(test) }
   }
 
   // A plan is only refused for a fault that it really has.
@@ -180,6 +187,13 @@ pub fn Plan.screen<Test: Copy + Owned, Candidate, E: Copy>(
       and identical(screened, candidates)
   } except [passes]
 
+  // The outcome is that of a router that has decided every candidate.
+  claim if succeeds {
+    any workers.run<Test, Candidate>(_, _, _, _, _, _) returned ended {
+      ended.0.is_finished() and @is_outcome_of(result, ended.0)
+    }
+  } except [passes]
+
   worker_count = min(options.workers else cores.count(), cores.count())
   router = @router(options, worker_count, candidates.size)
   (finished, explorers) =
@@ -187,7 +201,12 @@ pub fn Plan.screen<Test: Copy + Owned, Candidate, E: Copy>(
   @outcome(finished, explorers)
 }
 
-fn Plan.router(self, options: Options, worker_count: Count, candidate_count: Size) -> Router {
+internal fn Plan.router(
+  self,
+  options: Options,
+  worker_count: Count,
+  candidate_count: Size,
+) -> Router {
   claim @is_set_up(result, options, candidate_count)
 
   limits = options.limits(@tests.size, worker_count, candidate_count)
@@ -223,7 +242,28 @@ fn Options.limits(self, test_count: Size, worker_count: Count, candidate_count: 
   Limits { batch_size, capacity: @capacity else usual }
 }
 
-fn Plan.outcome(self, router: Router, explorers: [Explorer]) -> Outcome<Test> {
+// Says that the outcome has the router's survivors and their routes, in the plan's own terms.
+spec fn Plan.is_outcome_of(self, outcome: Outcome<Test>, router: Router) -> Bool {
+  (every survivor in outcome.survivors {
+    any parcel in router.survivors {
+      parcel.source.holds(survivor.index)
+        and outcome.routes.get(survivor.route) is some(route)
+        and @names(route, parcel.source.route)
+    }
+  })
+    and survivors.has_every_member(outcome.survivors, router.survivors)
+    and if survivors.are_apart(router.survivors) { survivors.is_in_order(outcome.survivors) }
+}
+
+// Says that these are the tests at those positions in the plan.
+internal spec fn Plan.names(self, tests: [Test], order: [u8]) -> Bool {
+  tests.size == order.size
+    and every at, test in order { test < @tests.size and identical(tests[at], @tests[test]) }
+}
+
+internal fn Plan.outcome(self, router: Router, explorers: [Explorer]) -> Outcome<Test> {
+  claim @is_outcome_of(result, router)
+
   (in_order, routes) = survivors.collect(router.survivors)
   usage = List.filled_by(@tests.size, at => {
     total = router.policy.gauges[at].total
@@ -243,4 +283,8 @@ fn Plan.outcome(self, router: Router, explorers: [Explorer]) -> Outcome<Test> {
   }
 }
 
-fn Plan.tests_in(self, order: [u8]) -> List<Test> { order.map(test => @tests[test]) }
+fn Plan.tests_in(self, order: [u8]) -> List<Test> {
+  claim @names(result, order)
+
+  order.map(test => @tests[test])
+}

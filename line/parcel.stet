@@ -24,7 +24,7 @@ pub type Parcel {
   pub readonly stretch: ProofOnly<Stretch>,
 }
   claim is_ascending(@members)
-  claim @stretch.start <= @stretch.end
+  claim 0 <= @stretch.start <= @stretch.end <= @origin + max_span
   claim every member in @members { @stretch.has(@origin + member) }
   // The mask has just the tests on the route, and none of them is there twice.
   claim every test in 0..max_tests { has(@passed, test) == @route.has(u8(test)) }

@@ -101,6 +101,14 @@ pub spec fn is_in_order(survivors: [Survivor]) -> Bool {
   }
 }
 
+pub spec fn has_every_member(survivors: [Survivor], parcels: [Cleared]) -> Bool {
+  every parcel in parcels {
+    every member in parcel.source.members {
+      any survivor in survivors { survivor.index == parcel.source.origin + member }
+    }
+  }
+}
+
 // Returns the parcels' members in order, and each of their routes once.
 pub fn collect(parcels: [Cleared]) -> (List<Survivor>, List<List<u8>>) {
   // Everyone who's listed is a member of some parcel, and has that parcel's route.
@@ -110,13 +118,7 @@ pub fn collect(parcels: [Cleared]) -> (List<Survivor>, List<List<u8>>) {
     }
   }
 
-  // Every member is listed.
-  claim every parcel in parcels {
-    every member in parcel.source.members {
-      any survivor in result.0 { survivor.index == parcel.source.origin + member }
-    }
-  }
-
+  claim has_every_member(result.0, parcels)
   claim if are_apart(parcels) { is_in_order(result.0) }
   claim result.1.all_distinct(route => route)
 

@@ -8,6 +8,7 @@ import /line/ledger { Quantity, in_cleared, in_parcels, is_kept }
 import /line/parcel { Parcel }
 import /line/precedence { Mask, has, max_tests }
 import /line/router { Router }
+import /line/survivors { Cleared, are_apart }
 import /line/trip { Trip }
 import /line/workers
 import ./sifting
@@ -222,4 +223,55 @@ fn includes(parcels: [Parcel], position: Int) -> Bool {
   claim result == any parcel in parcels { parcel.holds(position) }
 
   parcels.any(parcel => parcel.members.any(member => parcel.origin + member == position))
+}
+
+// At the end, the witness is among the survivors just if it would pass every test.
+pub proof fn at_the_end(line: Rehearsal) {
+  require line.is_sound(), line.has_only_survivors()
+
+  spec witness = line.witness
+  spec cleared = line.router.survivors
+
+  claim are_apart(cleared)
+  claim every parcel in cleared {
+    if parcel.source.holds(witness.position) { parcel.source.route == witness.taken }
+  }
+
+  claim (any parcel in cleared { parcel.source.holds(witness.position) })
+    == (line.candidates.get(witness.position) is some(candidate)
+      and every test in line.tests { passes(test, candidate) })
+
+  parcels = cleared.map(parcel => parcel.source)
+  prove every quantity: Quantity { line.total(quantity, []) == in_parcels(quantity, parcels) }
+  prove every position: Int { in_parcels(:covering(position), parcels) <= 1 }
+  no_overlap(cleared, parcels)
+  sifting.parts_of_total(:holding(witness.position), parcels)
+  sifting.parts_of_total(:off_route(witness.position, witness.taken), parcels)
+  if parcels.first_where(parcel => parcel.holds(witness.position)) is some(found) {
+    prove found.route == witness.taken and not witness.is_rejected
+    prove every test in 0..line.tests.size {
+      has(found.passed, test) and witness.taken.has(u8(test))
+    }
+  } else {
+    sifting.absent(parcels, witness.position)
+    prove witness.is_rejected
+  }
+}
+
+proof fn no_overlap(cleared: [Cleared], parcels: [Parcel]) {
+  require parcels.size == cleared.size
+    and every at, parcel in cleared { identical(parcels[at], parcel.source) }
+  require every position: Int { in_parcels(:covering(position), parcels) <= 1 }
+
+  claim are_apart(cleared)
+
+  // If two stretches overlapped, one of them would have the other's start.
+  prove every a in 0..parcels.size {
+    every b in 0..parcels.size {
+      a == b or not parcels[b].stretch.has(parcels[a].stretch.start)
+    }
+  } by {
+    prove parcels[a].stretch.has(parcels[a].stretch.start)
+    sifting.parts_of_total(:covering(parcels[a].stretch.start), parcels)
+  }
 }

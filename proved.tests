@@ -1,0 +1,46 @@
+// The claims in proved.stet say nothing of a rehearsal that panics, and little of one that doesn't
+// finish. These show that they're about something.
+
+import ./line/explorer { Explorer }
+import ./screening { Rule }
+
+type Few = Int where 0 <= it < 4
+type Candidates = List<List<Few>> where it.size <= 12
+type Workers = List<Few> where it.size <= 8
+
+// In each round, every worker that's listed asks for a trip and moves one on, as does worker 0.
+fn rounds(count: Size, workers: [Few]) -> List<Step> {
+  var steps = List<Step>()
+  for _ in 0..count {
+    for worker in workers + [0] {
+      steps.push(:ask)
+      steps.push(:advance(worker, Explorer.new(none, 3)))
+    }
+  }
+
+  steps
+}
+
+fn chain() -> Plan<Int> {
+  Plan.new([1, 2, 3], [Rule { first: 3, then: 1 }, Rule { first: 1, then: 2 }])
+}
+
+test "a rehearsal tells the watched candidate's story" {
+  candidates: List<Faults> = [[], [1, 2], [0]]
+  story = rehearse(chain(), candidates, Options {}, 2, rounds(20, [1]), watched: 1)
+  expect story.taken == [2, 0]
+
+  outcome = story.outcome else panic("it didn't finish")
+  expect outcome.survivors.map(survivor => survivor.index) == [0, 2]
+  expect outcome.routes == [[3, 1, 2]]
+}
+
+test "a rehearsal finishes, given a step for each batch and trip that it may need" (
+  faults: Candidates,
+  options: Options,
+  workers: Workers,
+) {
+  candidates = faults.map(failed => failed.map(test => Int(test)))
+  steps = rounds(2 * 3 * candidates.size + 1, workers)
+  expect rehearse(chain(), candidates, options, 4, steps, watched: 0).outcome is not none
+}
