@@ -100,6 +100,8 @@ pub fn Explorer.take_turn(edit self, at: Size, test: TestId) {
 
   claim @waiting == (old @waiting).without(at)
     and @exploratory_batches == old @exploratory_batches + 1
+  claim test < @test_count()
+    and @saving_since == (old @saving_since).with_item_at(test, @nanos_spent)
 
   @waiting.remove(at)
   @exploratory_batches += 1
@@ -108,6 +110,8 @@ pub fn Explorer.take_turn(edit self, at: Size, test: TestId) {
 
 // A test whose sample cost less than half of its estimate for each rejection gets a full one next.
 pub fn Explorer.judge_sample(edit self, test: TestId, sample: Tally, estimate: F64) {
+  claim identical(self, Explorer { ..old self, promising: @promising })
+
   is_promising = 2.0 * F64(sample.nanos) < estimate * F64(sample.rejected)
   @promising = if is_promising { @promising | bit(test) } else { @promising & ~bit(test) }
 }

@@ -106,6 +106,10 @@ pub fn Router.next(edit self) -> Turn {
     1 <= trip.load <= @limits.batch_size and identical(trip.policy, @policy)
   }
 
+  claim if result is :run(trip) {
+    trip.batch_size == @limits.batch_size and trip.is_closing == (@admitted == @candidate_count)
+  }
+
   claim identical(@policy, old @policy)
 
   // There's no deadlock. If no worker has a batch, there's one to run, or everyone is decided.

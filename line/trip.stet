@@ -24,7 +24,7 @@ pub unique type Trip {
   pub readonly policy: Policy,
   pub readonly batch_size: Size,
   // Whether every candidate has entered the line, so that no fresh ones will follow.
-  is_closing: Bool,
+  pub readonly is_closing: Bool,
   // How many candidates set out.
   pub readonly load: Size,
   // Those that have tests left to take.
@@ -153,7 +153,10 @@ spec fn Trip.can_sample(self, test: TestId, explorer: Explorer, only_fresh: Bool
 // Takes back a batch that came from `next`.
 pub fn Trip.give_back(edit self, take sifted: Sifted, nanos: Int, edit explorer: Explorer) {
   claim explorer.batches == old explorer.batches + 1
-  claim before Explorer.count_batch(_, counted, _) { counted == nanos }
+  claim before Explorer.count_batch(_, counted, gauges) {
+    counted == nanos and identical(gauges, old @policy.gauges)
+  }
+
   claim identical(@policy, old @policy)
 
   claim every quantity: Quantity {
