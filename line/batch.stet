@@ -116,38 +116,15 @@ fn sift_together<Candidate, E>(
     all_have_those_passing(parcels, old parcels, candidates, passes)
   }
 
-  spec given = parcels
-  verdicts = test_together(parcels, candidates, passes)
-  var start = 0
-  for at, edit parcel in parcels {
-    invariant start == head_count(given[..at])
-    invariant every later in at..given.size { identical(parcels[later], given[later]) }
-    invariant every done in 0..at { parcels[done].follows(given[done], test) }
-    invariant every done in 0..at {
-      parcels[done].has_those_passing(given[done], candidates, passes)
-    }
-
-    end = start + parcel.members.size
-    parcel.apply(test, verdicts[start..end])
-    prove parcel.has_those_passing(given[at], candidates, passes)
-    start = end
-  }
+  verdicts = test_together(positions_of(parcels), candidates, passes)
+  apply_all(edit parcels, test, verdicts)
 }
 
-// Returns the verdict on each member of each parcel, in order.
-fn test_together<Candidate, E>(
-  parcels: [Parcel],
-  candidates: [Candidate],
-  passes: fn(Candidate) -> Bool fails E,
-) -> List<Bool> fails E {
-  claim if succeeds { ask.calls.size == head_count(parcels) } except [passes]
-  claim if succeeds {
-    every at, parcel in parcels {
-      every n, member in parcel.members {
-        result.get(head_count(parcels[..at]) + n)
-          == is_passing(parcel.origin + member, candidates, passes)
-      }
-    }
+// Returns the position of each member of each parcel, in order.
+fn positions_of(parcels: [Parcel]) -> List<Int> {
+  claim result.size == head_count(parcels)
+  claim every at, parcel in parcels {
+    every n, member in parcel.members { result.get(slot(parcels, at, n)) == parcel.origin + member }
   }
 
   var positions = List<Int>()
@@ -155,14 +132,71 @@ fn test_together<Candidate, E>(
     invariant positions.size == head_count(parcels[..at])
     invariant every done in 0..at {
       every n, member in parcels[done].members {
-        positions.get(head_count(parcels[..done]) + n) == parcels[done].origin + member
+        positions.get(slot(parcels, done, n)) == parcels[done].origin + member
       }
     }
 
     for member in parcel.members { positions.push(parcel.origin + member) }
   }
 
+  positions
+}
+
+// Where member `n` of the parcel at `at` comes, among the members of them all.
+spec fn slot(parcels: [Parcel], at: Int, n: Int) -> Int {
+  require 0 <= at <= parcels.size
+
+  head_count(parcels[..at]) + n
+}
+
+fn test_together<Candidate, E>(
+  positions: [Int],
+  candidates: [Candidate],
+  passes: fn(Candidate) -> Bool fails E,
+) -> List<Bool> fails E {
+  claim if succeeds { ask.calls.size == positions.size } except [passes]
+  claim if succeeds { result.size == positions.size }
+  claim if succeeds {
+    every at, position in positions { result.get(at) == is_passing(position, candidates, passes) }
+  }
+
   var verdicts = List.filled(positions.size, false)
-  for at, position in positions { verdicts[at] = ask(candidates[position], passes) }
+  for at, position in positions {
+    invariant every done in 0..at {
+      verdicts[done] == is_passing(positions[done], candidates, passes)
+    }
+
+    verdicts[at] = ask(candidates[position], passes)
+  }
+
   verdicts
+}
+
+// Shares out a verdict for each member of each parcel.
+fn apply_all(edit parcels: [Parcel], test: TestId, verdicts: [Bool]) {
+  proved require every parcel in parcels { not has(parcel.passed, test) }
+
+  claim all_follow(parcels, old parcels, test)
+  claim every at, parcel in old parcels {
+    every n, member in parcel.members {
+      verdicts.get(slot(old parcels, at, n)) == parcels[at].members.has(member)
+    }
+  }
+
+  spec given = parcels
+  var start = 0
+  for at, edit parcel in parcels {
+    invariant start == head_count(given[..at])
+    invariant every later in at..given.size { identical(parcels[later], given[later]) }
+    invariant every done in 0..at { parcels[done].follows(given[done], test) }
+    invariant every done in 0..at {
+      every n, member in given[done].members {
+        verdicts.get(slot(given, done, n)) == parcels[done].members.has(member)
+      }
+    }
+
+    end = start + parcel.members.size
+    parcel.apply(test, verdicts[start..end])
+    start = end
+  }
 }

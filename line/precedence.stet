@@ -51,7 +51,10 @@ pub fn Precedence.new(take needs: List<Mask>) -> Precedence fails Unreachable {
 
     spec before = passed
     for test, needed in needs {
-      invariant (before & ~passed) == 0
+      invariant every other: Mask {
+        if is_exhausted(needs, other) { (passed & ~other) == 0 }
+      }
+
       invariant if is_exhausted(needs, before) { passed == before }
       invariant count_passed(passed, needs.size) > count_passed(before, needs.size)
         or (passed == before and is_exhausted(needs[..test], passed))
