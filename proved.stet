@@ -60,6 +60,7 @@ pub fn rehearse(
   )
   var progress = rehearsal.Progress.going
   for step in steps {
+    // After every step, the line agrees with what has happened to the watched candidate.
     invariant line.is_sound() and progress is :going
     invariant line.tests == plan.tests
       and identical(line.candidates, candidates)

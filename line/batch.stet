@@ -92,11 +92,6 @@ fn sift_each<Candidate, E>(
   spec given = parcels
   for at, edit parcel in parcels {
     invariant ask.calls.size == head_count(given[..at])
-    invariant every later in at..given.size { identical(parcels[later], given[later]) }
-    invariant every done in 0..at { parcels[done].follows(given[done], test) }
-    invariant every done in 0..at {
-      parcels[done].has_those_passing(given[done], candidates, passes)
-    }
 
     parcel.sift(test, candidates, edit scratch, passes)
   }
@@ -130,11 +125,6 @@ fn positions_of(parcels: [Parcel]) -> List<Int> {
   var positions = List<Int>()
   for at, parcel in parcels {
     invariant positions.size == head_count(parcels[..at])
-    invariant every done in 0..at {
-      every n, member in parcels[done].members {
-        positions.get(slot(parcels, done, n)) == parcels[done].origin + member
-      }
-    }
 
     for member in parcel.members { positions.push(parcel.origin + member) }
   }
@@ -161,13 +151,7 @@ fn test_together<Candidate, E>(
   }
 
   var verdicts = List.filled(positions.size, false)
-  for at, position in positions {
-    invariant every done in 0..at {
-      verdicts[done] == is_passing(positions[done], candidates, passes)
-    }
-
-    verdicts[at] = ask(candidates[position], passes)
-  }
+  for at, position in positions { verdicts[at] = ask(candidates[position], passes) }
 
   verdicts
 }
@@ -187,13 +171,6 @@ fn apply_all(edit parcels: [Parcel], test: TestId, verdicts: [Bool]) {
   var start = 0
   for at, edit parcel in parcels {
     invariant start == head_count(given[..at])
-    invariant every later in at..given.size { identical(parcels[later], given[later]) }
-    invariant every done in 0..at { parcels[done].follows(given[done], test) }
-    invariant every done in 0..at {
-      every n, member in given[done].members {
-        verdicts.get(slot(given, done, n)) == parcels[done].members.has(member)
-      }
-    }
 
     end = start + parcel.members.size
     parcel.apply(test, verdicts[start..end])

@@ -60,40 +60,8 @@ pub spec fn is_kept(quantity: Quantity, amount: Int, before: Int) -> Bool {
   if quantity is :covering(_) { amount <= before } else { amount == before }
 }
 
-pub proof fn untested_parcel(quantity: Quantity, parcel: Parcel) {
-  require parcel.passed == 0 and parcel.route.size == 0
-  require parcel.stretch
-    == Stretch { start: parcel.origin, end: parcel.origin + parcel.members.size }
-  require every n, member in parcel.members { member == n }
-
-  claim in_parcel(quantity, parcel) == in_untested(quantity, parcel.stretch)
-
-  prove every position in parcel.stretch.start..parcel.stretch.end {
-    parcel.origin + parcel.members[position - parcel.origin] == position and parcel.holds(position)
-  }
-
-  cases quantity
-}
-
 pub proof fn empty_parcel(parcel: Parcel) {
   require parcel.members.size == 0
 
   claim every quantity: Quantity { is_kept(quantity, 0, in_parcel(quantity, parcel)) }
-}
-
-pub proof fn split_parcel(quantity: Quantity, whole: Parcel, front: Parcel, back: Parcel) {
-  require front.members + back.members == whole.members
-  require front.origin == whole.origin and back.origin == whole.origin
-  require front.passed == whole.passed and back.passed == whole.passed
-  require front.route == whole.route and back.route == whole.route
-  require front.stretch.start == whole.stretch.start and back.stretch.end == whole.stretch.end
-  require front.stretch.end == back.stretch.start
-
-  claim in_parcel(quantity, front) + in_parcel(quantity, back) == in_parcel(quantity, whole)
-
-  prove every member in whole.members { front.members.has(member) or back.members.has(member) }
-  prove every member in front.members { whole.members.has(member) }
-  prove every member in back.members { whole.members.has(member) }
-
-  cases quantity
 }

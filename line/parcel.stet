@@ -86,8 +86,6 @@ pub fn Parcel.new(origin: Size, count: Size) -> Parcel {
   claim every quantity: Quantity {
     in_parcel(quantity, result)
       == in_untested(quantity, Stretch { start: origin, end: origin + count })
-  } by {
-    ledger.untested_parcel(quantity, result)
   }
 
   members = List.filled_by(count, n => u16(n))
@@ -152,13 +150,12 @@ fn copy_passing<Candidate, E>(
 
   var kept = 0
   for at, member in members {
-    invariant 0 <= kept <= at
-    invariant every done in 0..at {
+    // Of the members that have been asked, just those that passed are kept.
+    invariant 0 <= kept <= at and every done in 0..at {
       passing[..kept].has(members[done]) == is_passing(members[done], candidates, passes)
     }
 
     invariant every each in passing[..kept] { members[..at].has(each) }
-    invariant is_ascending(passing[..kept])
 
     passing[kept] = member
     kept += Int(ask(candidates[member], passes))
@@ -183,9 +180,7 @@ pub fn Parcel.apply(edit self, test: TestId, verdicts: [Bool]) {
 
   var kept = 0
   for at, verdict in verdicts {
-    invariant 0 <= kept <= at and @members.size == verdicts.size
     invariant @members[at..] == (old @members)[at..]
-    invariant every done in 0..at { @members[..kept].has((old @members)[done]) == verdicts[done] }
     invariant every each in @members[..kept] { (old @members)[..at].has(each) }
     invariant is_ascending(@members[..kept])
 
@@ -207,8 +202,6 @@ pub fn Parcel.split_off(edit self, count: Size) -> Parcel {
   claim result.origin == old @origin and @origin == old @origin
   claim every quantity: Quantity {
     in_parcel(quantity, self) + in_parcel(quantity, result) == in_parcel(quantity, old self)
-  } by {
-    ledger.split_parcel(quantity, old self, self, result)
   }
 
   members = @members.split_off(@members.size - count)

@@ -136,9 +136,6 @@ pub fn Policy.record(edit self, measurements: [Measurement]) {
   memory = memory_in_batches * @gauges.size
   for at, Measurement { test, tally } in measurements {
     invariant has_recorded(@gauges, old @gauges, measurements[..at])
-    invariant @scores.size == @gauges.size
-      and every each, gauge in @gauges { @scores[each] == gauge.cost_per_rejection() }
-    invariant every batch in @last_measured { 0 <= batch <= @batches_measured }
 
     // Fading by age lets a test that's seldom run be judged mostly on its latest batch.
     @batches_measured += 1

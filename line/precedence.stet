@@ -45,9 +45,6 @@ pub fn Precedence.new(take needs: List<Mask>) -> Precedence fails Unreachable {
   var passed: Mask = 0
   for round in 0..needs.size {
     invariant is_exhausted(needs, passed) or count_passed(passed, needs.size) >= round
-    invariant every other: Mask {
-      if is_exhausted(needs, other) { (passed & ~other) == 0 }
-    }
 
     spec before = passed
     for test, needed in needs {

@@ -290,15 +290,6 @@ fn Router.pack(edit self, test: TestId) -> List<Parcel> {
     }
   }
 
-  proof if parcels.size == 0 {
-    sum_differs_at(
-      range_list(0, @queues.size),
-      test,
-      each => Int(@is_stale(each)),
-      each => Int((old self).is_stale(each)),
-    )
-  }
-
   parcels
 }
 

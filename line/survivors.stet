@@ -72,11 +72,8 @@ fn bitmap(members: [u16]) -> List<u64> {
 
   first = Int(members[0])
   var words = List<u64>.filled((members[members.size - 1] - first) / 64 + 1, 0)
-  for done, member in members {
-    invariant marks(words, members[..done], first)
-
+  for member in members {
     offset = member - first
-    proof set_bit_if(words[offset >> 6], offset & 63, true)
     words[offset >> 6] |= u64(1) << (offset & 63)
   }
 
@@ -171,7 +168,6 @@ fn list_all(parcels: [Cleared], order: [Int], routes: [Int], bounds: [Int]) -> L
   proof bounds_rise(parcels, order, routes, bounds)
   var survivors = List.filled(bounds[order.size], Survivor { index: 0, route: 0 })
   parallel.parts(edit survivors, bounds, (place, edit part) => {
-    invariant survivors.size == bounds[order.size] and 0 <= place <= order.size
     invariant every done in 0..place {
       parcels[order[done]].is_listed_at(survivors, bounds[done], routes[done])
     }
@@ -203,7 +199,6 @@ fn Cleared.list(self, route: Int, edit survivors: [Survivor]) {
     start = @first + 64 * at
     var left = word
     while left != 0 {
-      invariant 0 <= count <= members.size and count <= survivors.size
       invariant every n in 0..count { members[n] < base + 64 }
       invariant every n in count..members.size { members[n] >= base }
       invariant every bit in 0..64 { has_bit(left, bit) == is_among(base + bit, members[count..]) }
@@ -213,7 +208,6 @@ fn Cleared.list(self, route: Int, edit survivors: [Survivor]) {
 
       // The lowest bit that's left stands for the next member.
       proof lowest_bit(left)
-      prove count < members.size and members[count] <= base + left.trailing_zeros()
       prove has_bit(left, members[count] - base)
       prove members[count] == base + left.trailing_zeros()
       survivors[count] = Survivor { index: start + left.trailing_zeros(), route }

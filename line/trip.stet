@@ -210,12 +210,7 @@ pub fn Trip.end(take self) -> Report {
   claim result.measurements == @measurements and result.load == @load
   claim every quantity: Quantity { result.amount(quantity) == @amount(quantity) }
 
-  spec unfinished = @parcels
-  for edit parcel in @parcels {
-    invariant identical(@parcels, unfinished)
-
-    parcel.shrink()
-  }
+  for edit parcel in @parcels { parcel.shrink() }
 
   // allow(slow-guard): it adds up parcels, and not candidates.
   Report {

@@ -127,8 +127,6 @@ fn travel<Test, Candidate, E: Copy>(
   claim if succeeds and trip.is_ready() { result.measurements.size > 0 }
 
   while take trip.next(edit explorer) is some(batch) {
-    invariant identical(trip, old trip) or trip.measurements.size > 0
-
     _ = run_batch(batch, edit trip, edit explorer, edit scratch, tests, candidates, passes)
 
     // A cancel, such as the one for another worker's failure, only arrives at a wait.

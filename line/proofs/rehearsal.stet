@@ -242,7 +242,6 @@ pub proof fn at_the_end(line: Rehearsal) {
       and every test in line.tests { passes(test, candidate) })
 
   parcels = cleared.map(parcel => parcel.source)
-  prove every quantity: Quantity { line.total(quantity, []) == in_parcels(quantity, parcels) }
   prove every position: Int { in_parcels(:covering(position), parcels) <= 1 }
   no_overlap(cleared, parcels)
   sifting.parts_of_total(:holding(witness.position), parcels)
@@ -271,7 +270,6 @@ proof fn no_overlap(cleared: [Cleared], parcels: [Parcel]) {
       a == b or not parcels[b].stretch.has(parcels[a].stretch.start)
     }
   } by {
-    prove parcels[a].stretch.has(parcels[a].stretch.start)
     sifting.parts_of_total(:covering(parcels[a].stretch.start), parcels)
   }
 }

@@ -69,11 +69,7 @@ pub proof fn only_at(parcels: [Parcel], position: Int, at: Int) {
   claim have_candidate(parcels, position, parcels[at].holds(position), parcels[at].route)
 
   last = parcels.size - 1
-  if at == last {
-    absent(parcels[..last], position)
-  } else {
-    only_at(parcels[..last], position, at)
-  }
+  if at < last { only_at(parcels[..last], position, at) }
 }
 
 // A total is no less than any one of its parts, or any two.
@@ -125,8 +121,5 @@ pub proof fn candidate_is_sifted(
     parts_of_total(:holding(position), before)
     only_at(before, position, at)
     only_at(after, position, at)
-  } else {
-    absent(before, position)
-    absent(after, position)
   }
 }

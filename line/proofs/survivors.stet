@@ -98,13 +98,6 @@ proof fn members_are_listed(
       any survivor in survivors { survivor.index == parcels[at].source.origin + member }
     }
   }
-
-  prove every place, at in order {
-    every n, member in parcels[at].source.members {
-      0 <= bounds[place] + n < survivors.size
-        and survivors[bounds[place] + n].index == parcels[at].source.origin + member
-    }
-  }
 }
 
 proof fn listed_in_order(
