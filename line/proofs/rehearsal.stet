@@ -138,6 +138,7 @@ pub fn Rehearsal.ask(edit self) -> Progress {
 
   claim @is_sound() and result is not :deadlocked
   claim if result is :finished { @has_only_survivors() }
+  claim if result is :going { @trips.size > 0 }
 
   match take @router.next() {
     :run(trip) => {
@@ -159,6 +160,8 @@ pub fn Rehearsal.advance(edit self, at: Size, take explorer: Explorer) {
   proved require @is_sound()
 
   claim @is_sound()
+  claim @batches_run + @trips_ended
+    == old @batches_run + old @trips_ended + Int(at < old @trips.size)
 
   if at >= @trips.size { return }
   if take @trips[at].next(edit explorer) is some(batch) {
