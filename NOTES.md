@@ -6,6 +6,7 @@
 - **What is the "history of the chosen orders"?** It could be each survivor's own order, or how the router's preference changed over the run. The result has both.
 - **What does a "required ordering" require?** It's read as pairs: no candidate takes one test until it has passed the other. The router still goes by each test's own cost per rejection, as SPEC.md says, so it doesn't hurry through a lenient test to reach a strict one behind it.
 - **How fresh is "currently"?** A worker runs several batches in a row by one copy of the router's estimates, which can be about 5 ms of testing old. Asking the router before every batch made quick tests up to three times slower.
+- **Must the "fixed share" of exploratory batches be evenly spaced?** It's read as no. A turn comes after every Nth batch, but waits for fresh candidates, and those mostly come at the start of a trip. So a worker may explore several times in a row there, on the turns that it has saved. Spacing them out would lose most turns on long trips, or sample candidates that other tests had already thinned.
 
 ## Rules that must always hold
 1. The survivors are exactly the candidates that pass every test, each listed once.
@@ -15,6 +16,7 @@
 5. The line never holds more candidates than its capacity, and never deadlocks.
 6. A run that's cut short fails. It never passes off some of the survivors as all of them.
 7. A survivor's history is the order in which it really took the tests.
+8. A worker gets an exploratory turn only after every Nth batch, and always does if a test can take it. No test saves up more than one turn.
 
 ## Other rules that a user would notice
 - A test that has never run counts as the best, so each gets an early trial. Its first batch has one candidate, and later ones grow from there.

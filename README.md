@@ -84,15 +84,34 @@ The next are from bench/main.stet. The plain loop has one core, and is given the
 One worker can beat the plain loop because the compiler runs several of a batch's candidates side by side, if a test's loop has the same length for each. These benchmarks' tests are like that, and others gain less.
 
 ## What's proved
-These hold for each call of the router or a trip that returns.
-- A batch only has parcels that haven't passed its test, and have passed all of that test's prerequisites. No route has a test twice.
-- Unless a batch is exploratory, its test has the lowest cost per rejection of those that its parcels may take, by the router's estimates when its trip set out. At most one in `explore_every` of a worker's batches is exploratory.
-- A parcel is only put with the survivors once its mask has every test, and no accepted plan can leave a parcel with no test to take before that.
-- The queues and the workers never hold more candidates than the capacity.
-- The router only tells a worker to wait while another is on a trip, and only says that it has finished when the numbers rejected and surviving add up to the collection's size. That a batch or a trip accounts for all of its candidates is checked each time one comes back.
+No proof here rules out a panic, or a `passes` that never returns.
+
+**Of a whole run.** proved.stet plays any number of workers on one thread, taking their steps in any order. It calls the real router, trips, sifts and listing. For any plan, options, verdicts and timings:
+- The survivors are exactly the candidates that pass every test, each listed once and in order.
+- Each survivor's route is the order in which it really took the tests.
+- No candidate takes a test twice, or before its prerequisites, or after failing another.
+- A worker is only told to wait while another is on a trip. Every trip runs a batch, and there's at most one batch for each candidate and test, so nothing goes round forever.
+
+**Of each call,** on real threads too:
+- A batch makes one call of `passes` for each of its candidates. If `passes` has no side effects, the batch keeps exactly those that pass.
+- A plan's prerequisites are just those in your rules, and a plan is only refused for a fault that it has. The router starts with those prerequisites and your `capacity`, and they never change. Each worker gets your `explore_every`, and `workers` and `batch_size` are never exceeded.
+- The queues and the workers never hold more candidates than the capacity, and every call of the router ends.
+- Unless a batch is exploratory, its test has the lowest cost per rejection of those that its candidates may take, by the router's estimates when its trip set out.
+- A trip starts no batch once its batches have taken 5 ms by the clock. When it comes back, each batch's time and counts go into its own test's estimate, once, and the router's scores are those estimates.
+- A worker gets an exploratory turn after every `explore_every` batches, and at no other time, provided that some test which isn't already waiting has earned the time for one candidate. A trip that has time left takes a turn as soon as it has fresh candidates for a waiting test that can afford one. If every test is waiting, or every candidate has entered the line, any eligible candidates and any test that can afford one will do.
+- At most one in `explore_every` of a worker's batches is exploratory. Turns can be saved up and spent in a row, but only one for each test. So no part of a run has more exploratory batches than its own turns, plus the number of tests.
+- A worker gives each trip back before it asks for another, and a trip that comes back wakes the workers if any was told to wait.
+
+**Where the proofs stop.** A proof can't follow the router across its lock. So it's only tested that the threads in line/workers.stet take the same steps as proved.stet does, and that a wake reaches them. Generic code is proved for the types and closures that this package gives it. In proved.stet a test is a number, and a candidate is the list of those that it would fail, which stands for any `passes` whose verdicts don't change.
+
+## What's checked on every run
+A run panics if one of these is false.
+- Each batch and trip that comes back accounts for all of its candidates, and a trip's survivors have every test in their masks.
+- Every candidate has been rejected or has survived, before `screen` returns an outcome.
 
 ## What's only tested
-- That the survivors are exactly those that pass every test, and that no candidate takes one twice. The proofs are about parcels and counts. That a parcel keeps the right members, and that the result lists them, is tested against a plain loop and a log of every call.
-- That a run ends: the router's own loops finish, each trip runs at least one batch, and a waiting worker is woken. Simulated and real threads try this with capacities down to one candidate.
-- That the rules and the options reach the router as given, that the estimates follow real costs and rates, and that testing takes little longer than in the best order.
-- The history, and stopping at a failure or a deadline.
+- Whole runs on simulated and real threads, against a plain loop and a log of every call, with capacities down to one candidate.
+- The formula for cost per rejection, how quickly the estimates follow real costs and rates, and that testing takes little longer than in the best order.
+- That batches are repacked until they're full, that a slow test's are smaller, and that every worker gets a share.
+- The order of the exploratory turns, the sizes of the samples, and their share of the time.
+- The history, the usage, and stopping at a failure or a deadline.
