@@ -113,5 +113,5 @@ A run panics if one of these is false.
 - Whole runs on simulated and real threads, against a plain loop and a log of every call, with capacities down to one candidate.
 - The formula for cost per rejection, how quickly the estimates follow real costs and rates, and that testing takes little longer than in the best order.
 - That batches are repacked until they're full, that a slow test's are smaller, and that every worker gets a share.
-- The order of the exploratory turns, the sizes of the samples, and their share of the time.
+- The order of the exploratory turns, which candidates count as fresh, the sizes of the samples, and their share of the time.
 - The history, the usage, and stopping at a failure or a deadline.
