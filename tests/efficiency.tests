@@ -157,3 +157,12 @@ test "a test that no candidate needs gets no more than its share of the time" {
   collection = Collection.new([[assay(10, 1000), assay(2000, 500)]], 100_000)
   expect collection.percent_of(collection.screen(), [[0, 1]]) <= 107
 }
+
+test "samples keep to their share of the time, even if they cost far more than the estimate" {
+  // Test 0 rejects the heavy compounds, which take test 1 a hundred times as long as the others.
+  var collection = Collection.new([[assay(10, 500), assay(1000, 500)]], 1_000_000)
+  collection.parts.push([assay(10, 500), assay(100_000, 500)])
+  for edit candidate in collection.candidates { candidate.part = Int(not candidate.passes(0)) }
+
+  expect collection.percent_of(collection.screen(), [[0, 1], [0, 1]]) <= 107
+}
