@@ -22,7 +22,9 @@ pub type Explorer {
   promising: Mask = 0,
   // The tests' turns begin with this one, modulo their number.
   first_in_line: Size = 0,
-  nanos_spent: Int = 0,
+  // The time that all of the batches have taken, and that each test's samples have.
+  pub readonly nanos_spent: Int = 0,
+  pub readonly nanos_sampled: List<Int>,
   // The value of `nanos_spent` when each test last had a sample.
   saving_since: List<Int>,
 }
@@ -65,6 +67,14 @@ pub proof fn bursts_are_bounded(earlier: Explorer, later: Explorer, period: Peri
   pigeonhole_in_range(earlier.waiting, test => test, 0, earlier.test_count())
 }
 
+// Says that a test's samples have taken no more than its share of the time, by the clock.
+pub spec fn Explorer.is_within_share(self, test: Int) -> Bool {
+  0 <= test < @test_count()
+    and @period is some(period)
+    and @nanos_sampled.get(test) is some(sampled)
+    and sampled <= @nanos_spent / period / @test_count()
+}
+
 // Says that a test has earned the time for one candidate, since it last had a sample.
 pub spec fn Explorer.can_afford(self, test: Int, gauge: Gauge) -> Bool {
   0 <= test < @test_count()
@@ -76,7 +86,11 @@ pub spec fn Explorer.can_afford(self, test: Int, gauge: Gauge) -> Bool {
 pub fn Explorer.new(period: Period?, test_count: Size) -> Explorer {
   claim result.period == period and result.test_count() == test_count and result.batches == 0
 
-  Explorer { period, saving_since: List.filled(test_count, 0) }
+  Explorer {
+    period,
+    nanos_sampled: List.filled(test_count, 0),
+    saving_since: List.filled(test_count, 0),
+  }
 }
 
 // Says whether every test is waiting, so that the next turn would be lost.
@@ -85,6 +99,7 @@ pub fn Explorer.is_backed_up(self) -> Bool { @waiting.size == @saving_since.size
 // Returns how many candidates a test can afford to sample, up to `limit`.
 pub fn Explorer.sample_size(self, test: TestId, gauge: Gauge, limit: Size) -> Size {
   claim result <= limit and (result > 0) == (limit > 0 and @can_afford(test, gauge))
+  claim if result > 0 { @is_within_share(test) }
 
   period = @period else return 0
   savings = F64(@nanos_spent - @saving_since[test]) / F64(period) / F64(@saving_since.size)
@@ -107,6 +122,9 @@ pub fn Explorer.take_turn(edit self, at: Size, test: TestId) {
   @exploratory_batches += 1
   @saving_since[test] = @nanos_spent
 }
+
+// Charges a test for the time that its sample really took.
+pub fn Explorer.charge(edit self, test: TestId, nanos: Int) { @nanos_sampled[test] += nanos }
 
 // A test whose sample cost less than half of its estimate for each rejection gets a full one next.
 pub fn Explorer.judge_sample(edit self, test: TestId, sample: Tally, estimate: F64) {

@@ -120,6 +120,11 @@ pub fn Trip.next(edit self, edit explorer: Explorer) -> Batch? {
     result is some(batch) and batch.is_exploratory
   }
 
+  // However wrong its estimate, a test that has had more than its share of the time gets no sample.
+  claim if result is some(batch) and batch.is_exploratory { explorer.is_within_share(batch.test) }
+  claim explorer.nanos_spent == old explorer.nanos_spent
+    and explorer.nanos_sampled == old explorer.nanos_sampled
+
   if @nanos >= trip_nanos { return none }
   @exploratory_batch(edit explorer) else @ordinary_batch()
 }
@@ -167,6 +172,13 @@ pub fn Trip.give_back(edit self, take sifted: Sifted, nanos: Int, edit explorer:
     )
   }
 
+  // A sample's time counts against its own test's share.
+  claim explorer.nanos_spent == old explorer.nanos_spent + nanos
+  claim every test, sampled in old explorer.nanos_sampled {
+    explorer.nanos_sampled.get(test) is some(total)
+      and total == sampled + if sifted.is_exploratory and test == sifted.test { nanos } else { 0 }
+  }
+
   // The batch is measured as it was run.
   claim @measurements.size == old @measurements.size + 1
     and (old @measurements).is_prefix_of(@measurements)
@@ -182,6 +194,7 @@ pub fn Trip.give_back(edit self, take sifted: Sifted, nanos: Int, edit explorer:
   @rejected += rejected
   @nanos += nanos
   if sifted.is_exploratory {
+    explorer.charge(sifted.test, nanos)
     explorer.judge_sample(sifted.test, tally, @policy.scores[sifted.test])
   }
 
@@ -284,6 +297,7 @@ fn count_takers(parcels: [Parcel], precedence: Precedence, test: TestId) -> Int 
 // way, any eligible candidates will do, and failing those it passes to the next test.
 fn Trip.exploratory_batch(edit self, edit explorer: Explorer) -> Batch? {
   claim if result is some(batch) { @may_run(batch) and batch.is_exploratory }
+  claim if result is some(batch) { explorer.is_within_share(batch.test) }
   claim if result is none { identical(self, old self) and not @owes_sample(old explorer) }
   claim explorer.exploratory_batches == old explorer.exploratory_batches + Int(result is not none)
   claim every quantity: Quantity {
@@ -326,6 +340,7 @@ fn Trip.exploratory_batch(edit self, edit explorer: Explorer) -> Batch? {
 // Returns none if the test has no candidates to draw on, or can't afford any.
 fn Trip.sample(edit self, test: TestId, explorer: Explorer, only_fresh: Bool) -> Batch? {
   claim if result is some(batch) { @may_run(batch) and batch.is_exploratory }
+  claim if result is some(batch) { explorer.is_within_share(batch.test) }
   claim if result is none {
     identical(self, old self) and not @can_sample(test, explorer, only_fresh)
   }
