@@ -17,12 +17,13 @@
 6. A run that's cut short fails. It never passes off some of the survivors as all of them.
 7. A survivor's history is the order in which it really took the tests.
 8. A worker gets an exploratory turn only after every Nth batch, and always does if a test can take it. No test saves up more than one turn.
+9. The tests share an Nth of a worker's testing time equally, for their samples. A test that's over its share gets no sample.
 
 ## Other rules that a user would notice
 - A test that has never run counts as the best, so each gets an early trial. Its first batch has one candidate, and later ones grow from there.
 - Cost is elapsed time, so it includes a test's waits, and time when its thread wasn't running.
 - Every test is credited with one extra rejection, so of those that reject nobody, the cheaper come first.
-- A test skips its exploratory turn until it has earned the time for one candidate. If no test can take a turn, that batch is routed as usual.
+- A test skips its exploratory turn until it has earned the time for one candidate, beyond what its samples have really taken. So after a sample that was far slower than expected, it may go a long time without one. If no test can take a turn, that batch is routed as usual.
 - Each worker has its own exploratory turns. A turn waits for candidates that have just become eligible for its test, so a few may be unused at the end of a run.
 - An exploratory batch has at most 256 candidates, unless that test's last one cost less than half of its estimate for each rejection.
 - The survivors are the same in every run, but the routes, the history and the usage depend on timing.

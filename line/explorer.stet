@@ -3,7 +3,8 @@
 //
 // The tests take turns at a fixed share of the batches. That alone would let one very slow test
 // take most of the run's time, so each also has to save up for its sample: together they earn the
-// same share of the time that has been spent on testing.
+// same share of the time that has been spent on testing. A sample may cost far more than expected,
+// as it has candidates that other tests would have removed. Its test then has a debt to work off.
 
 import ./gauge { Gauge, Tally }
 import ./precedence { Mask, TestId, bit, has }
@@ -25,8 +26,6 @@ pub type Explorer {
   // The time that all of the batches have taken, and that each test's samples have.
   pub readonly nanos_spent: Int = 0,
   pub readonly nanos_sampled: List<Int>,
-  // The value of `nanos_spent` when each test last had a sample.
-  saving_since: List<Int>,
 }
   // There's at most one turn in each period, and every exploratory batch uses one up.
   claim if @period is some(period) {
@@ -41,7 +40,7 @@ pub type Explorer {
 
 pub type Period = Size where it >= 1
 
-pub spec fn Explorer.test_count(self) -> Int { @saving_since.size }
+pub spec fn Explorer.test_count(self) -> Int { @nanos_sampled.size }
 
 // How many periods have ended without giving any test a turn.
 spec fn Explorer.lost_turns(self) -> Int {
@@ -69,32 +68,28 @@ pub proof fn bursts_are_bounded(earlier: Explorer, later: Explorer, period: Peri
 
 // Says that a test's samples have taken no more than its share of the time, by the clock.
 pub spec fn Explorer.is_within_share(self, test: Int) -> Bool {
-  0 <= test < @test_count()
-    and @period is some(period)
+  @period is some(period)
     and @nanos_sampled.get(test) is some(sampled)
     and sampled <= @nanos_spent / period / @test_count()
 }
 
-// Says that a test has earned the time for one candidate, since it last had a sample.
+// Says that a test has earned the time for one candidate, beyond what its samples have taken.
 pub spec fn Explorer.can_afford(self, test: Int, gauge: Gauge) -> Bool {
-  0 <= test < @test_count()
-    and @period is some(period)
-    and @nanos_spent.checked_sub(@saving_since[test]) is some(spent)
-    and gauge.is_one_within(F64(spent) / F64(period) / F64(@saving_since.size))
+  @period is some(period)
+    and @nanos_sampled.get(test) is some(sampled)
+    and (@nanos_spent / period / @test_count()).checked_sub(sampled) is some(savings)
+    and savings >= 0
+    and gauge.is_one_within(F64(savings))
 }
 
 pub fn Explorer.new(period: Period?, test_count: Size) -> Explorer {
   claim result.period == period and result.test_count() == test_count and result.batches == 0
 
-  Explorer {
-    period,
-    nanos_sampled: List.filled(test_count, 0),
-    saving_since: List.filled(test_count, 0),
-  }
+  Explorer { period, nanos_sampled: List.filled(test_count, 0) }
 }
 
 // Says whether every test is waiting, so that the next turn would be lost.
-pub fn Explorer.is_backed_up(self) -> Bool { @waiting.size == @saving_since.size }
+pub fn Explorer.is_backed_up(self) -> Bool { @waiting.size == @nanos_sampled.size }
 
 // Returns how many candidates a test can afford to sample, up to `limit`.
 pub fn Explorer.sample_size(self, test: TestId, gauge: Gauge, limit: Size) -> Size {
@@ -102,25 +97,24 @@ pub fn Explorer.sample_size(self, test: TestId, gauge: Gauge, limit: Size) -> Si
   claim if result > 0 { @is_within_share(test) }
 
   period = @period else return 0
-  savings = F64(@nanos_spent - @saving_since[test]) / F64(period) / F64(@saving_since.size)
+  savings = @nanos_spent / period / @nanos_sampled.size - @nanos_sampled[test]
+  if savings < 0 { return 0 }
+
   gauge.candidates_within(
-    savings,
+    F64(savings),
     if has(@promising, test) { limit } else { min(limit, small_sample) },
   )
 }
 
-// Spends the turn at this position in `waiting` on a test, which needn't be the one that had it.
-pub fn Explorer.take_turn(edit self, at: Size, test: TestId) {
+// Spends the turn at this position in `waiting`.
+pub fn Explorer.take_turn(edit self, at: Size) {
   require at < @waiting.size
 
   claim @waiting == (old @waiting).without(at)
     and @exploratory_batches == old @exploratory_batches + 1
-  claim test < @test_count()
-    and @saving_since == (old @saving_since).with_item_at(test, @nanos_spent)
 
   @waiting.remove(at)
   @exploratory_batches += 1
-  @saving_since[test] = @nanos_spent
 }
 
 // Charges a test for the time that its sample really took.

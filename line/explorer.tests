@@ -11,7 +11,7 @@ test "turns go round the tests, and pass over one that can't afford a candidate 
     explorer.count_batch(100, gauges)
     if explorer.waiting.first() is some(test) {
       turns.push((batch, test))
-      explorer.take_turn(0, test)
+      explorer.take_turn(0)
     }
   }
 
@@ -25,7 +25,7 @@ test "a long wait saves up only one turn for each test" {
   for _ in 0..400 { explorer.count_batch(100, gauges) }
   expect explorer.waiting == [0, 1]
 
-  for test in 0..2 { explorer.take_turn(0, test) }
+  for _ in 0..2 { explorer.take_turn(0) }
   for _ in 0..3 { explorer.count_batch(100, gauges) }
   expect explorer.waiting == []
 }

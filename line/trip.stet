@@ -312,7 +312,7 @@ fn Trip.exploratory_batch(edit self, edit explorer: Explorer) -> Batch? {
 
     test = explorer.waiting[turn]
     if take @sample(test, explorer, only_fresh: true) is some(batch) {
-      explorer.take_turn(turn, test)
+      explorer.take_turn(turn)
       return batch
     }
   }
@@ -329,7 +329,7 @@ fn Trip.exploratory_batch(edit self, edit explorer: Explorer) -> Batch? {
     proof one_test_at_each_place(explorer.waiting[0], place, @policy.gauges.size)
     test = (explorer.waiting[0] + place) % @policy.gauges.size
     if take @sample(test, explorer, only_fresh: false) is some(batch) {
-      explorer.take_turn(0, test)
+      explorer.take_turn(0)
       return batch
     }
   }

@@ -48,7 +48,7 @@ test "a trip's time adds up over its batches, and ends it at exactly 5 ms" {
 test "a sample is drawn as soon as it's eligible, and then rejoins the load" {
   var trip = set_out([1, 2, 3], [0, 0, 0b001]), explorer = Explorer.new(10, 3)
   for _ in 0..30 { explorer.count_batch(300, trip.policy.gauges) }
-  for test in 0..2 { explorer.take_turn(0, test) }
+  for _ in 0..2 { explorer.take_turn(0) }
   expect explorer.waiting == [2]
 
   expect trip.play(edit explorer, 0, 1000) == [(0, 1000), (2, 100), (1, 1000), (2, 900)]
