@@ -1,0 +1,47 @@
+// Checks that workers get batches that are worth running. Each batch has its own overhead, so a run
+// of tiny ones is slow even though its tests take no longer.
+
+import clock { FineClock }
+import screening { Count, Options, Plan, Rule }
+
+port Lab {
+  spend(nanos: Int)
+}
+
+locked type FakeLab { now: Int = 0 }
+
+FakeLab is Lab {
+  fn spend(edit self, nanos: Int) { @now += nanos }
+}
+
+FakeLab is FineClock {
+  // Like a real clock, it takes time to read, which makes a small batch's candidates look costly.
+  fn nanos(edit self) -> Int {
+    @now += 40
+    @now
+  }
+}
+
+fn numbers(count: Size) -> List<Int> { List.filled_by(count, n => n) }
+
+// Test n takes `costs[n]` nanoseconds, and rejects about one candidate in a hundred.
+fn mean_batch_size(costs: [Int], rules: [Rule<Int>], explore_every: Count) -> Int {
+  plan = Plan.new(numbers(costs.size), rules)
+  options = Options { workers: 1, batch_size: 4096, explore_every }
+  outcome = with Lab, FineClock = FakeLab {} {
+    plan.screen(numbers(20_000), options, (test, candidate) => {
+      Lab.spend(costs[test])
+      candidate % (100 + test) != 0
+    })
+  }
+
+  outcome.usage.sum(usage => usage.tested) / outcome.batches
+}
+
+test "frequent exploration doesn't cut the batches to shreds" {
+  after_the_first = List.filled_by(15, n => Rule { first: 0, then: n + 1 })
+  expect mean_batch_size(List.filled(16, 2), after_the_first, explore_every: 1) >= 64
+
+  chain = List.filled_by(63, n => Rule { first: n, then: n + 1 })
+  expect mean_batch_size(List.filled(64, 2), chain, explore_every: 1) >= 64
+}
