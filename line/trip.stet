@@ -125,6 +125,8 @@ pub fn Trip.next(edit self, edit explorer: Explorer) -> Batch? {
   claim explorer.nanos_spent == old explorer.nanos_spent
     and explorer.nanos_sampled == old explorer.nanos_sampled
 
+  claim if result is some(batch) { @has_cut_no_shred(batch, old @parcels) }
+
   if @nanos >= trip_nanos { return none }
   @exploratory_batch(edit explorer) else @ordinary_batch()
 }
@@ -134,6 +136,14 @@ spec fn Trip.may_run(self, batch: Batch) -> Bool {
     @policy.precedence.is_eligible(batch.test, parcel.passed)
       and (batch.is_exploratory or @policy.is_best(batch.test, parcel.passed))
   }
+}
+
+// Parcels are never joined again. So this says that if one was cut to make the batch, that has 256
+// candidates, or 20 microseconds of work, or as many as its test may have.
+spec fn Trip.has_cut_no_shred(self, batch: Batch, before: [Parcel]) -> Bool {
+  @parcels.size + batch.parcels.size == before.size
+    or (@policy.gauges.get(batch.test) is some(gauge)
+      and batch.size >= gauge.candidates_within(20_000.0, min(256, gauge.batch_size(@batch_size))))
 }
 
 spec fn Trip.owes_sample(self, explorer: Explorer) -> Bool {
@@ -239,6 +249,7 @@ pub fn Trip.end(take self) -> Report {
 // catch up, and then they all go on together.
 fn Trip.ordinary_batch(edit self) -> Batch? {
   claim if result is some(batch) { @may_run(batch) and not batch.is_exploratory }
+  claim if result is some(batch) { @parcels.size + batch.parcels.size == old @parcels.size }
   claim every quantity: Quantity {
     @amount(quantity) == (old self).amount(quantity) - in_batch(quantity, result)
   }
@@ -298,6 +309,7 @@ fn count_takers(parcels: [Parcel], precedence: Precedence, test: TestId) -> Int 
 fn Trip.exploratory_batch(edit self, edit explorer: Explorer) -> Batch? {
   claim if result is some(batch) { @may_run(batch) and batch.is_exploratory }
   claim if result is some(batch) { explorer.is_within_share(batch.test) }
+  claim if result is some(batch) { @has_cut_no_shred(batch, old @parcels) }
   claim if result is none { identical(self, old self) and not @owes_sample(old explorer) }
   claim explorer.exploratory_batches == old explorer.exploratory_batches + Int(result is not none)
   claim every quantity: Quantity {
@@ -341,6 +353,7 @@ fn Trip.exploratory_batch(edit self, edit explorer: Explorer) -> Batch? {
 fn Trip.sample(edit self, test: TestId, explorer: Explorer, only_fresh: Bool) -> Batch? {
   claim if result is some(batch) { @may_run(batch) and batch.is_exploratory }
   claim if result is some(batch) { explorer.is_within_share(batch.test) }
+  claim if result is some(batch) { @has_cut_no_shred(batch, old @parcels) }
   claim if result is none {
     identical(self, old self) and not @can_sample(test, explorer, only_fresh)
   }
