@@ -25,7 +25,7 @@
 - Every test is credited with one extra rejection, so of those that reject nobody, the cheaper come first.
 - A test skips its exploratory turn until it has earned the time for one candidate, beyond what its samples have really taken. So after a sample that was far slower than expected, it may go a long time without one. If no test can take a turn, that batch is routed as usual.
 - Each worker has its own exploratory turns. A turn waits for candidates that have just become eligible for its test, so a few may be unused at the end of a run.
-- An exploratory batch has at most 256 candidates, unless that test's last one cost less than half of its estimate for each rejection.
+- An exploratory batch has at most 256 candidates, unless that test's last one cost less than half of its estimate for each rejection. A lack of savings doesn't make it smaller than 20 microseconds of work.
 - The survivors are the same in every run, but the routes, the history and the usage depend on timing.
 - If the capacity or the collection is too small to give every worker a batch, the batch size is lowered.
 - With no tests, every candidate survives. With no tests or no candidates, the history is empty.

@@ -12,6 +12,10 @@ import ./precedence { Mask, TestId, bit, has }
 // Most samples only confirm the estimate, so they're no larger than this until one doesn't.
 const small_sample = 256
 
+// A sample's parcel stays apart for the rest of its way, and many tiny ones would swamp a worker.
+// So a test that can afford a sample at all may spend this long on a small one, partly on credit.
+const worthwhile_nanos = 20_000.0
+
 pub type Explorer {
   // The share is one batch in this many, and none turns exploration off.
   pub readonly period: Period?,
@@ -91,19 +95,19 @@ pub fn Explorer.new(period: Period?, test_count: Size) -> Explorer {
 // Says whether every test is waiting, so that the next turn would be lost.
 pub fn Explorer.is_backed_up(self) -> Bool { @waiting.size == @nanos_sampled.size }
 
-// Returns how many candidates a test can afford to sample, up to `limit`.
+// Returns how many candidates a test should sample, up to `limit`, or 0 if it can't afford one.
 pub fn Explorer.sample_size(self, test: TestId, gauge: Gauge, limit: Size) -> Size {
   claim result <= limit and (result > 0) == (limit > 0 and @can_afford(test, gauge))
   claim if result > 0 { @is_within_share(test) }
 
   period = @period else return 0
   savings = @nanos_spent / period / @nanos_sampled.size - @nanos_sampled[test]
-  if savings < 0 { return 0 }
+  small = min(limit, small_sample)
+  most = if has(@promising, test) { limit } else { small }
+  affordable = gauge.candidates_within(F64(savings), most)
+  if savings < 0 or affordable == 0 { return 0 }
 
-  gauge.candidates_within(
-    F64(savings),
-    if has(@promising, test) { limit } else { min(limit, small_sample) },
-  )
+  max(affordable, gauge.candidates_within(worthwhile_nanos, small))
 }
 
 // Spends the turn at this position in `waiting`.

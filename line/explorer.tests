@@ -42,3 +42,16 @@ test "a sample is small, unless the last one cost less than half of the estimate
   explorer.judge_sample(0, Tally { tested: 256, rejected: 10, nanos: 500 }, 100.0)
   expect explorer.sample_size(0, gauge, 5000) == 256
 }
+
+test "a sample is as large as its savings allow, but never too short to be worthwhile" {
+  gauge = costing(1000)
+  var explorer = Explorer.new(2, 1)
+  explorer.count_batch(200_000, [gauge])
+  expect explorer.sample_size(0, gauge, 5000) == 100
+
+  explorer.charge(0, 99_000)
+  expect explorer.sample_size(0, gauge, 5000) == 20
+
+  explorer.charge(0, 1)
+  expect explorer.sample_size(0, gauge, 5000) == 0
+}

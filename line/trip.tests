@@ -51,7 +51,7 @@ test "a sample is drawn as soon as it's eligible, and then rejoins the load" {
   for _ in 0..2 { explorer.take_turn(0) }
   expect explorer.waiting == [2]
 
-  expect trip.play(edit explorer, 0, 1000) == [(0, 1000), (2, 100), (1, 1000), (2, 900)]
+  expect trip.play(edit explorer, 0, 1000) == [(0, 1000), (2, 256), (1, 1000), (2, 744)]
 }
 
 test "a turn waits for fresh candidates, unless it would be lost" {
