@@ -166,3 +166,20 @@ test "samples keep to their share of the time, even if they cost far more than t
 
   expect collection.percent_of(collection.screen(), [[0, 1], [0, 1]]) <= 107
 }
+
+test "the history shows the order that most candidates took, even if it never lasted for long" {
+  // Test 0 looks good after each small sample, and loses its place again after one full batch.
+  collection = Collection.new([[assay(10, 0), assay(10, 990), assay(10_000, 500)]], 500_000)
+  outcome = collection.screen([Rule { first: 0, then: 1 }], batch_size: 16_384)
+
+  takers = outcome.survivors.count(survivor => outcome.routes[survivor.route] == [0, 1, 2])
+  expect takers > outcome.survivors.size / 2
+
+  var shown = 0
+  for at in 1..outcome.history.size {
+    (entry, next) = (outcome.history[at - 1], outcome.history[at])
+    if entry.order == [0, 1, 2] { shown += next.decided - entry.decided }
+  }
+
+  expect shown > collection.candidates.size / 2
+}
