@@ -46,6 +46,8 @@ type Referee {
   taken: List<List<Int>>,
   explorer: Explorer,
   out: List<Trip> = [],
+  // For each candidate in the order that they were decided, the order chosen for its last trip.
+  chosen: List<List<u8>> = [],
   batches: Int = 0,
   exploratory_batches: Int = 0,
 }
@@ -81,9 +83,11 @@ fn Referee.advance(edit self, take trip: Trip, nanos: Int) {
     trip.give_back(sifted, nanos, edit @explorer)
     @out.push(trip)
   } else {
+    order = trip.policy.preferred_order()
     report = trip.end()
     expect report.measurements.size > 0
     @router.give_back(report)
+    @chosen.grow_to(@router.decided, order)
   }
 }
 
@@ -142,6 +146,12 @@ test "every rule holds, however the workers interleave and whatever they measure
     _ = referee.take_step(:advance(0, 1000))
     rounds += 1
     expect rounds <= 2 * 4 * world.candidates.size
+  }
+
+  // With fewer than a thousand candidates, the history has to be right for every one.
+  for decided, order in referee.chosen {
+    expect referee.router.history.entries.last_where(entry => entry.decided <= decided)?.order
+      == order
   }
 
   (survivors, routes) = collect(referee.router.survivors)
