@@ -27,6 +27,7 @@
 - Each worker has its own exploratory turns. A turn waits for candidates that have just become eligible for its test, so a few may be unused at the end of a run.
 - An exploratory batch has at most 256 candidates, unless that test's last one cost less than half of its estimate for each rejection. A lack of savings doesn't make it smaller than 20 microseconds of work.
 - The survivors are the same in every run, but the routes, the history and the usage depend on timing.
+- The history samples the order that a trip set out with, when that trip comes back. So it starts with the order from before any measurement, and with several workers it may go back and forth around a change.
 - If the capacity or the collection is too small to give every worker a batch, the batch size is lowered.
 - With no tests, every candidate survives. With no tests or no candidates, the history is empty.
 - After a failure or a cancel, the other workers finish the batches that they have, and start no more.

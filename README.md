@@ -37,7 +37,7 @@ fn main() {
 |-|-|
 | `survivors` | Each survivor's position and route, in the candidates' order |
 | `routes` | Each order of the tests that some survivor took |
-| `history` | The changes in the router's preferred order, sampled after each thousandth of the candidates |
+| `history` | The changes in the router's preferred order, sampled for each thousandth of the candidates |
 | `usage` | How many candidates each test saw and rejected, and the time that it took |
 | `batches`, `exploratory_batches` | How many were run |
 

@@ -146,7 +146,8 @@ pub data Options {
 // the position in the outcome's `routes` of the order in which it took the tests.
 pub type Survivor = survivors.Survivor
 
-// The order that the router preferred once `decided` candidates had been rejected or had survived.
+// The order that the router had chosen for the next candidates to be rejected or to survive, once
+// `decided` had been.
 pub data Preference<Test: Copy + Owned> { decided: Int, order: List<Test> }
 
 // What one test did over a whole run. `nanos` is the time that it took on all workers together.
@@ -157,7 +158,7 @@ pub data Outcome<Test: Copy + Owned> {
   survivors: List<Survivor>,
   // Each order of the tests that some survivor took, listed once.
   routes: List<List<Test>>,
-  // The changes in the router's preferred order, which is sampled after every thousandth of the
+  // The changes in the router's preferred order, which is sampled for every thousandth of the
   // candidates. The last is what it preferred at the end.
   history: List<Preference<Test>>,
   // These are in the plan's order.

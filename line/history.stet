@@ -6,22 +6,27 @@ import ./policy { Policy }
 // many times in a run, which keeps the history's size and cost from growing with the collection.
 const samples_in_a_run = 1000
 
-// The order that was preferred once `decided` candidates had been rejected or had survived.
+// The order that was in use once `decided` candidates had been rejected or had survived.
 pub data Entry { decided: Size, order: List<u8> }
 
 pub type History {
   pub readonly entries: List<Entry> = [],
   candidate_count: Size,
-  next_sample: Size = 1,
+  next_sample: Size = 0,
 }
 
 pub fn History.new(candidate_count: Size) -> History { History { candidate_count } }
 
-// Adds an entry if a sample is due and the order has changed. One is always due at the end.
-pub fn History.observe(edit self, decided: Size, policy: Policy) {
-  if decided < @next_sample { return }
-  @next_sample = min(decided + @candidate_count.ceil_div(samples_in_a_run), @candidate_count)
+// Samples the policy that a trip went by, if it decided the first candidate of some thousandth.
+// `before` and `after` are how many had been decided without that trip, and with it.
+pub fn History.observe(edit self, before: Size, after: Size, policy: Policy) {
+  if after <= @next_sample { return }
+  @next_sample = after.round_up(@candidate_count.ceil_div(samples_in_a_run))
+  @add(before, policy)
+}
 
+// Adds an entry, if the order has changed.
+pub fn History.add(edit self, decided: Size, policy: Policy) {
   order = policy.preferred_order()
   if @entries.last() is some(last) and last.order == order { return }
   @entries.push(Entry { decided, order })

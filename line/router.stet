@@ -152,9 +152,10 @@ pub fn Router.give_back(edit self, take report: Report) {
     @amount(quantity) == (old self).amount(quantity) + report.amount(quantity)
   }
 
-  Report { load, rejected, survivors, unfinished, measurements } = take report
+  Report { policy, load, rejected, survivors, unfinished, measurements } = take report
   @policy.record(measurements)
   @with_workers -= load
+  decided_before = @decided
   @decided += rejected + survivors.sum(parcel => parcel.count)
   @survivors.append(survivors)
   spec (returned, before) = (unfinished, self)
@@ -170,7 +171,9 @@ pub fn Router.give_back(edit self, take report: Report) {
     @steer(parcel)
   }
 
-  @history.observe(@decided, @policy)
+  // The trip's own measurements may have overturned the order that it was given.
+  @history.observe(decided_before, @decided, policy)
+  if @is_finished() { @history.add(@decided, @policy) }
 }
 
 // Returns none if the queues are empty and no candidate can come in. A thin batch is a last resort.

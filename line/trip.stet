@@ -42,6 +42,8 @@ pub unique type Trip {
 
 // What a worker brings back to the router.
 pub unique data Report {
+  // The policy that the trip went by.
+  policy: Policy,
   load: Size,
   rejected: Size,
   survivors: List<Cleared>,
@@ -237,6 +239,7 @@ pub fn Trip.end(take self) -> Report {
 
   // allow(slow-guard): it adds up parcels, and not candidates.
   Report {
+    policy: take @policy,
     load: @load,
     rejected: @rejected,
     survivors: take @survivors,
