@@ -106,6 +106,7 @@ pub fn Trip.next(edit self, edit explorer: Explorer) -> Batch? {
   claim if result is some(batch) { @may_run(batch) }
   claim explorer.exploratory_batches
     == old explorer.exploratory_batches + Int(result?.is_exploratory else false)
+  claim explorer.batches == old explorer.batches and explorer.continues(old explorer)
   claim identical(@policy, old @policy) and @measurements == old @measurements
   claim every quantity: Quantity {
     @amount(quantity) == (old self).amount(quantity) - in_batch(quantity, result)
@@ -169,7 +170,8 @@ spec fn Trip.can_sample(self, test: TestId, explorer: Explorer, only_fresh: Bool
 
 // Takes back a batch that came from `next`.
 pub fn Trip.give_back(edit self, take sifted: Sifted, nanos: Int, edit explorer: Explorer) {
-  claim explorer.batches == old explorer.batches + 1
+  claim explorer.batches == old explorer.batches + 1 and explorer.continues(old explorer)
+  claim explorer.exploratory_batches == old explorer.exploratory_batches
   claim before Explorer.count_batch(_, counted, gauges) {
     counted == nanos and identical(gauges, old @policy.gauges)
   }

@@ -126,6 +126,13 @@ fn travel<Test, Candidate, E: Copy>(
 ) -> Report fails E | tasks.CancelReason {
   claim if succeeds and trip.is_ready() { result.measurements.size > 0 }
 
+  // The explorer only earns turns from batches that were really run.
+  claim if succeeds {
+    explorer.continues(old explorer)
+      and explorer.batches - old explorer.batches
+        == result.measurements.size - trip.measurements.size
+  }
+
   while take trip.next(edit explorer) is some(batch) {
     _ = run_batch(batch, edit trip, edit explorer, edit scratch, tests, candidates, passes)
 
@@ -167,6 +174,10 @@ pub fn run_batch<Test, Candidate, E: Copy>(
   }
 
   claim if succeeds { trip.measurements.size == old trip.measurements.size + 1 }
+  claim if succeeds {
+    explorer.batches == old explorer.batches + 1 and explorer.continues(old explorer)
+  }
+
   claim trip.load == old trip.load and identical(trip.policy, old trip.policy)
 
   // The trip is told the time between a reading of the clock before the test, and one after it.
