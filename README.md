@@ -31,7 +31,7 @@ fn main() {
 }
 ```
 
-`Plan.new` fails for a repeated test, a rule that names an unknown one, a cycle, or more than 64 tests. `passes` is called from several threads at once. It may wait or fail, and its failure ends the run. So does a cancel or a deadline. Call `screen` from main's own task, since anywhere else it runs on one core.
+`Plan.new` fails for a repeated test, a rule that names an unknown one, a cycle, or more than 64 tests. `passes` is called from several threads at once. It may wait or fail, and its failure ends the run. So does a cancel or a deadline, once the batches in progress have ended. Call `screen` from main's own task, since anywhere else it runs on one core.
 
 | The outcome has | Which is |
 |-|-|
@@ -57,10 +57,16 @@ demo/main.stet is a longer example, and bench/main.stet and campaign/main.stet t
 - Each test has a queue, where thinned parcels are repacked into full batches. A slow test's batches are smaller, so that each takes about a millisecond.
 - A worker takes its batch on a *trip* from test to test, by a copy of the router's estimates, so the candidates stay in one core's cache. What's left goes back to the queues once it's thin, too much for a slow test, or 5 ms old.
 - The queues share one capacity, and a candidate keeps its place in that until it's rejected or survives. So a batch that comes back never waits for room.
-- Old measurements fade, so the order follows a collection that changes partway through. The tests take turns at the exploratory batches, whose sizes keep them within about the same share of the time. A test's samples are small until one does much better than its estimate.
-- Survivors are kept as bitmaps until the end. So a run needs little memory beyond its outcome, which takes 16 bytes for each survivor.
+- Old measurements fade, so the order follows a collection that changes partway through. The tests take turns at the exploratory batches, and pay for them out of the same share of the time. One whose sample was slower than expected waits until it has made that up. A test's samples are small until one does much better than its estimate.
+- Survivors are kept as bitmaps until the end. So a run needs little memory beyond its outcome, which takes 16 bytes for each survivor. A survivor that came through in a batch of one needs about 130 more until then.
 
-A test has one cost and one rejection rate, wherever it comes in the order. So the order may not be the best if tests reject much the same candidates, or if a strict test has a costly prerequisite.
+## Where it's slow
+A test has one cost and one rejection rate, wherever it comes in the order, and a batch is never interrupted. None of these affects the survivors.
+- **One test rejects the candidates that another is slowest on.** The second then looks cheap, and keeps being tried first. Add a `Rule` to keep it behind.
+- **A strict test has a lenient prerequisite,** even a cheap one. The prerequisite is ranked by its own rejections, so both come late. Make the two into one test.
+- **Tests reject much the same candidates.** Whichever comes second looks lenient, and may stay there though it's the cheaper. Add a `Rule` to put it first.
+- **A quick test suddenly becomes slow,** as it may in a sorted collection. The batch that meets the change was sized for the old cost, so it holds up its worker, and any deadline. Lower `batch_size`, or shuffle the collection.
+- **`explore_every` is 1.** Nearly every batch is then a small sample, which makes a plan of many quick tests up to ten times slower.
 
 ## Speed
 campaign/main.stet screens ten collections of 20 million compounds with each of three plans. These are the totals on four cores. Its peak is about 950 MB, of which one collection and its survivors are 890.
@@ -93,13 +99,15 @@ No proof here rules out a panic, or a `passes` that never returns.
 - A worker is only told to wait while another is on a trip. Every trip runs a batch, and there's at most one batch for each candidate and test, so nothing goes round forever.
 
 **Of each call,** on real threads too:
-- A batch makes one call of `passes` for each of its candidates. If `passes` has no side effects, the batch keeps exactly those that pass.
+- A batch makes as many calls of `ask`, its one-line wrapper for `passes`, as it has candidates. If `passes` has no side effects, the batch keeps exactly those that pass.
 - A plan's prerequisites are just those in your rules, and a plan is only refused for a fault that it has. The router starts with those prerequisites and your `capacity`, and they never change. Each worker gets your `explore_every`, and `workers` and `batch_size` are never exceeded.
 - The queues and the workers never hold more candidates than the capacity, and every call of the router ends.
 - Unless a batch is exploratory, its test has the lowest cost per rejection of those that its candidates may take, by the router's estimates when its trip set out.
 - A trip starts no batch once its batches have taken 5 ms by the clock. When it comes back, each batch's time and counts go into its own test's estimate, once, and the router's scores are those estimates.
 - A worker gets an exploratory turn after every `explore_every` batches, and at no other time, provided that some test which isn't already waiting has earned the time for one candidate. A trip that has time left takes a turn as soon as it has fresh candidates for a waiting test that can afford one. If every test is waiting, or every candidate has entered the line, any eligible candidates and any test that can afford one will do.
 - At most one in `explore_every` of a worker's batches is exploratory. Turns can be saved up and spent in a row, but only one for each test. So no part of a run has more exploratory batches than its own turns, plus the number of tests.
+- A worker gives a test no sample while that test's samples have taken more than its share of the worker's testing time, by the clock. The tests share one part in `explore_every` equally. Nothing limits how far a single sample may go over.
+- A trip only cuts a parcel for a batch that has 256 candidates, or about 20 microseconds of work by its test's estimate, or that's a full batch for that test.
 - A worker gives each trip back before it asks for another, and a trip that comes back wakes the workers if any was told to wait.
 
 **Where the proofs stop.** A proof can't follow the router across its lock. So it's only tested that the threads in line/workers.stet take the same steps as proved.stet does, and that a wake reaches them. Generic code is proved for the types and closures that this package gives it. In proved.stet a test is a number, and a candidate is the list of those that it would fail, which stands for any `passes` whose verdicts don't change.
@@ -111,7 +119,8 @@ A run panics if one of these is false.
 
 ## What's only tested
 - Whole runs on simulated and real threads, against a plain loop and a log of every call, with capacities down to one candidate.
+- That `ask` calls `passes` once, and that nothing else calls it, since a claim can't count a closure's calls. "No test twice" rests on this.
 - The formula for cost per rejection, how quickly the estimates follow real costs and rates, and that testing takes little longer than in the best order.
 - That batches are repacked until they're full, that a slow test's are smaller, and that every worker gets a share.
-- The order of the exploratory turns, which candidates count as fresh, the sizes of the samples, and their share of the time.
+- The order of the exploratory turns, which candidates count as fresh, and how large a sample may be.
 - The history, the usage, and stopping at a failure or a deadline.

@@ -137,8 +137,8 @@ pub data Options {
   // The most candidates in the queues and with the workers, all together. The default leaves room
   // for a batch in each queue and two for each worker. Less is safe, but makes thinner batches.
   capacity: Count? = none,
-  // One batch in this many is exploratory, and those take about that share of the time at most.
-  // None turns exploration off.
+  // One batch in this many is exploratory, and those take about that share of the time at most,
+  // apart from each test's latest. None turns exploration off.
   explore_every: Count? = 16,
 }
 

@@ -63,7 +63,7 @@ pub fn Gauge.record(edit self, batch: Tally, keep: F64) {
 //
 // The estimate is hopeful where there's little to go on. A test that has never run costs nothing,
 // and every test is credited with one extra rejection. So a test has to show that it's a poor
-// choice, and of those that reject nobody, the cheaper come first.
+// choice, and has to show it again as that evidence fades.
 pub fn Gauge.cost_per_rejection(self) -> F64 {
   @nanos_per_candidate() * (@rejections.count + 1.0) / (@rejections.sum + 1.0)
 }
