@@ -120,7 +120,7 @@ A run panics if one of these is false.
 ## What's only tested
 - Whole runs on simulated and real threads, against a plain loop and a log of every call, with capacities down to one candidate.
 - That `ask` calls `passes` once, and that nothing else calls it, since a claim can't count a closure's calls. "No test twice" rests on this.
-- The formula for cost per rejection, how quickly the estimates follow real costs and rates, and that testing takes little longer than in the best order.
+- The formulas for cost per rejection and for how many candidates fit in a given time, how quickly the estimates follow real costs and rates, and that testing takes little longer than in the best order.
 - That batches are repacked until they're full, that a slow test's are smaller, and that every worker gets a share.
 - The order of the exploratory turns, which candidates count as fresh, and how large a sample may be.
 - The history, the usage, and stopping at a failure or a deadline.
