@@ -96,6 +96,9 @@ pub spec fn Gauge.is_one_within(self, nanos: F64) -> Bool {
   if cost > 0.0 { nanos / cost >= 1.0 }
 }
 
-fn Gauge.nanos_per_candidate(self) -> F64 {
+// Returns the chance that a candidate is rejected, with the same credit as `cost_per_rejection`.
+pub fn Gauge.rejection_rate(self) -> F64 { (@rejections.sum + 1.0) / (@rejections.count + 1.0) }
+
+pub fn Gauge.nanos_per_candidate(self) -> F64 {
   if @cost.count > 0.0 { @cost.sum / @cost.count } else { 0.0 }
 }

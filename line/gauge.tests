@@ -39,3 +39,9 @@ test "batches start at one candidate, and grow to the limit or to a millisecond"
 test "a test that's too quick for the clock gets full batches" {
   expect measured(9000, 0, 0).batch_size(4096) == 4096
 }
+
+test "the rejection rate has the same credit as the cost per rejection" {
+  expect Gauge.new().rejection_rate() == 1.0
+  expect measured(999, 249, 9990).rejection_rate() == 0.25
+  expect measured(999, 0, 9990).rejection_rate() == 0.001
+}

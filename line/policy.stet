@@ -1,14 +1,19 @@
 // Decides which test comes next, from what has been measured so far.
 
+part look_ahead
+
 import ./gauge { Gauge, Tally }
 import ./parcel { Parcel }
-import ./precedence { Mask, Precedence, TestId, bit, has }
+import ./paths { Paths }
+import ./precedence { Mask, Precedence, TestId, bit, has, max_tests }
 
 // A measurement loses half of its weight once the line has run this many batches for each test.
 const memory_in_batches = 4
 
 pub type Policy {
   pub readonly precedence: Precedence,
+  // This is none unless the policy looks ahead.
+  pub readonly paths: Paths?,
   pub readonly gauges: List<Gauge>,
   // Each gauge's cost per rejection, which is read far more often than it changes.
   pub readonly scores: List<Score>,
@@ -36,6 +41,9 @@ pub data Measurement { test: TestId, tally: Tally }
 // The range rules out NaN, which couldn't be ranked.
 pub type Score = F64 where it >= 0.0
 
+// A candidate's next test, and the cost per rejection that it was chosen for.
+pub data Choice { test: TestId, cost: Score }
+
 // Says that a candidate may take this test, and that none it may take has a lower score.
 pub spec fn Policy.is_best(self, test: TestId, passed: Mask) -> Bool {
   @precedence.is_eligible(test, passed) and every other in 0..@scores.size {
@@ -43,9 +51,10 @@ pub spec fn Policy.is_best(self, test: TestId, passed: Mask) -> Bool {
   }
 }
 
-pub fn Policy.new(take precedence: Precedence) -> Policy {
+pub fn Policy.new(take precedence: Precedence, look_ahead: Bool = false) -> Policy {
   count = precedence.needs.size
   Policy {
+    paths: if look_ahead { Paths.new(precedence.needs) } else { none },
     precedence,
     gauges: List.filled(count, Gauge.new()),
     scores: List.filled(count, 0.0),
@@ -54,9 +63,18 @@ pub fn Policy.new(take precedence: Precedence) -> Policy {
   }
 }
 
-// Returns the eligible test with the lowest cost per rejection, or none if every test has been
+// Returns none if every test has been passed.
+pub fn Policy.choose(self, passed: Mask) -> Choice? {
+  test = try @best_alone(passed)
+  if @paths is some(paths) { return @best_path(paths, passed, test) }
+  Choice { test, cost: @scores[test] }
+}
+
+pub fn Policy.best_test(self, passed: Mask) -> TestId? { @choose(passed)?.test }
+
+// Returns the eligible test whose own cost per rejection is lowest, or none if every test has been
 // passed.
-pub fn Policy.best_test(self, passed: Mask) -> TestId? {
+pub fn Policy.best_alone(self, passed: Mask) -> TestId? {
   claim if result is some(test) { @is_best(test, passed) }
   claim (result is none) == every test in 0..@scores.size { has(passed, test) }
   claim result == @ranking.first_where(test => @precedence.is_eligible(test, passed))
