@@ -86,7 +86,14 @@ pub fn Policy.best_alone(self, passed: Mask) -> TestId? {
   none
 }
 
-// Returns the best test of those that some parcel may take.
+// Says whether one choice has a lower cost than another. The ranking settles a tie.
+pub fn Policy.prefers(self, choice: Choice, other: Choice) -> Bool {
+  if choice.cost != other.cost { return choice.cost < other.cost }
+  choice.test != other.test
+    and @ranking.first_where(test => test == choice.test or test == other.test) == choice.test
+}
+
+// Returns the test with the lowest score, of those that some parcel may take.
 pub fn Policy.best_test_for_any(self, parcels: [Parcel]) -> TestId? {
   claim if result is some(test) {
     every parcel in parcels {

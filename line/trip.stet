@@ -9,8 +9,8 @@ import ./explorer { Explorer, one_test_at_each_place, places_after }
 import ./gauge { Tally }
 import ./ledger { Quantity, in_cleared, in_parcels, is_kept }
 import ./parcel { Parcel, head_count }
-import ./policy { Measurement, Policy }
-import ./precedence { Precedence, TestId, has }
+import ./policy { Choice, Measurement, Policy }
+import ./precedence { Mask, TestId, has }
 import ./survivors { Cleared }
 
 // A trip starts no more batches after this long, so that its policy is never far out of date.
@@ -29,6 +29,7 @@ pub unique type Trip {
   pub readonly load: Size,
   // Those that have tests left to take.
   pub readonly parcels: List<Parcel>,
+  choices: Choices = Map(),
   survivors: List<Cleared> = [],
   rejected: Size = 0,
   pub readonly measurements: List<Measurement> = [],
@@ -39,6 +40,10 @@ pub unique type Trip {
   claim every parcel in @survivors {
     every test in 0..@policy.scores.size { has(parcel.passed, test) }
   }
+
+// Looking ahead can take longer than testing a thin parcel does. So a trip that looks ahead keeps
+// its policy's choice for each mask that it meets.
+type Choices = Map<Mask, Choice?>
 
 // What a worker brings back to the router.
 pub unique data Report {
@@ -225,7 +230,7 @@ pub fn Trip.give_back(edit self, take sifted: Sifted, nanos: Int, edit explorer:
 
     proof if parcel.members.is_empty() { ledger.empty_parcel(parcel) }
     if parcel.members.is_empty() { continue }
-    if @policy.best_test(parcel.passed) is none {
+    if @policy.best_alone(parcel.passed) is none {
       @survivors.push(Cleared.new(parcel))
     } else {
       @parcels.push(parcel)
@@ -250,8 +255,8 @@ pub fn Trip.end(take self) -> Report {
   }
 }
 
-// Batches the parcels that may take the best test that any of them may. So those that are behind
-// catch up, and then they all go on together.
+// Batches the parcels that are bound for the best test that any of them is. So those that are
+// behind catch up, and then they all go on together.
 fn Trip.ordinary_batch(edit self) -> Batch? {
   claim if result is some(batch) { @may_run(batch) and not batch.is_exploratory }
   claim if result is some(batch) { @parcels.size + batch.parcels.size == old @parcels.size }
@@ -261,10 +266,10 @@ fn Trip.ordinary_batch(edit self) -> Batch? {
 
   claim if (old self).is_ready() { result is not none }
 
-  test = try @policy.best_test_for_any(@parcels)
+  test = try @next_test()
   full_size = @policy.gauges[test].batch_size(@batch_size)
   left = @parcels.sum(parcel => parcel.members.size)
-  takers = count_takers(@parcels, @policy.precedence, test)
+  takers = count_takers(@parcels, test, @policy, @choices)
 
   // The router shares out a load that's too much for a slow test, and repacks one that has thinned.
   is_thinned = @measurements.size > 0 and left < min(full_size, thin_load)
@@ -279,13 +284,13 @@ fn Trip.ordinary_batch(edit self) -> Batch? {
     }
 
     invariant batch.size
-      == given[..at].sum(each => if @policy.precedence.is_eligible(test, each.passed) {
+      == given[..at].sum(each => if is_bound_for(test, each.passed, @policy, @choices) {
         each.members.size
       } else {
         0
       })
 
-    if @policy.precedence.is_eligible(test, parcel.passed) {
+    if is_bound_for(test, parcel.passed, @policy, @choices) {
       batch.add(parcel)
     } else {
       @parcels.push(parcel)
@@ -295,13 +300,34 @@ fn Trip.ordinary_batch(edit self) -> Batch? {
   batch
 }
 
-fn count_takers(parcels: [Parcel], precedence: Precedence, test: TestId) -> Int {
-  claim result <= head_count(parcels)
-  claim every parcel in parcels {
-    if precedence.is_eligible(test, parcel.passed) { result >= parcel.members.size }
+fn Trip.next_test(edit self) -> TestId? {
+  if @policy.paths is none { return @policy.best_test_for_any(@parcels) }
+
+  var best: Choice? = none
+  for parcel in @parcels {
+    choice =
+      @choices.get_or_insert_by(parcel.passed, () => @policy.choose(parcel.passed)) else continue
+    if best is some(other) and not @policy.prefers(choice, other) { continue }
+    best = choice
   }
 
-  parcels.sum(parcel => if precedence.is_eligible(test, parcel.passed) {
+  best?.test
+}
+
+// Says whether a parcel's best test is this one, which has to come from `next_test`. Without
+// looking ahead, that's the best for every parcel that may take it.
+fn is_bound_for(test: TestId, passed: Mask, policy: Policy, choices: Choices) -> Bool {
+  policy.precedence.is_eligible(test, passed)
+    and (policy.paths is none or (choices.get(passed) is some(choice) and choice?.test == test))
+}
+
+fn count_takers(parcels: [Parcel], test: TestId, policy: Policy, choices: Choices) -> Int {
+  claim result <= head_count(parcels)
+  claim every parcel in parcels {
+    if is_bound_for(test, parcel.passed, policy, choices) { result >= parcel.members.size }
+  }
+
+  parcels.sum(parcel => if is_bound_for(test, parcel.passed, policy, choices) {
     parcel.members.size
   } else {
     0

@@ -1,4 +1,4 @@
-import ./helpers { numbers }
+import ./helpers { numbers, sift }
 import ./precedence { Mask, Precedence }
 
 // Sets out with 1,000 candidates. Test n has been measured at `costs[n]`, and rejecting half.
@@ -71,4 +71,34 @@ test "a turn waits for fresh candidates, unless it would be lost" {
   // Everyone has passed test 0, so its turn goes to the next.
   expect trip.exploratory_batch(edit explorer)?.test == 1
   expect explorer.waiting[0] == 1
+}
+
+// Sets out with 100 new candidates, and 200 more that have passed one test.
+fn set_out_apart(take policy: Policy, passed: TestId) -> Trip {
+  var ahead = Parcel.new(100, 200)
+  sift(edit ahead, passed, _ => true)
+  Trip.new(policy, 1000, false, [ahead, Parcel.new(0, 100)])
+}
+
+test "looking ahead, a parcel stays out of a batch that it may take, if its best path is elsewhere" {
+  // Test 2 needs tests 0 and 1. The path to it starts with test 0, unless that has been passed.
+  var policy = Policy.new(Precedence.new([0, 0, 0b011, 0]), look_ahead: true)
+  for test, rejected in [100, 0, 900, 200] {
+    policy.record([Measurement { test, tally: Tally { tested: 1000, rejected, nanos: 1000 } }])
+  }
+
+  var trip = set_out_apart(policy, passed: 0), explorer = Explorer.new(none, 4)
+  expect trip.play(edit explorer, 0, 1000)
+    == [(1, 200), (2, 200), (0, 100), (1, 100), (2, 100), (3, 300)]
+}
+
+test "with no rules, tied tests are batched in the same order whether or not a trip looks ahead" {
+  var policy = Policy.new(Precedence.new([0, 0]), look_ahead: each(false, true))
+  for test in 0..2 {
+    policy.record([Measurement { test, tally: Tally { tested: 1000, rejected: 1, nanos: 1000 } }])
+  }
+
+  // Test 1 went ahead while it had yet to be measured, and keeps its place in the tie.
+  var trip = set_out_apart(policy, passed: 1), explorer = Explorer.new(none, 2)
+  expect trip.play(edit explorer, 0, 1000) == [(1, 100), (0, 300)]
 }
