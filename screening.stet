@@ -140,6 +140,9 @@ pub data Options {
   // One batch in this many is exploratory, and those take about that share of the time at most,
   // apart from each test's latest. None turns exploration off.
   explore_every: Count? = 16,
+  // Ranks a prerequisite together with the tests behind it, and not just by its own rejections.
+  // Turn it on if a strict test has to follow a lenient one.
+  look_ahead: Bool = false,
 }
 
 // A candidate that passed every test. `index` is its position among the candidates, and `route` is
@@ -211,12 +214,13 @@ internal fn Plan.router(
   claim @is_set_up(result, options, candidate_count)
 
   limits = options.limits(@tests.size, worker_count, candidate_count)
-  Router.new(@precedence, candidate_count, limits)
+  Router.new(@precedence, candidate_count, limits, options.look_ahead)
 }
 
 spec fn Plan.is_set_up(self, router: Router, options: Options, candidate_count: Int) -> Bool {
   router.is_new(candidate_count)
     and router.policy.precedence.needs == @precedence.needs
+    and router.policy.looks_ahead() == options.look_ahead
     and router.limits.batch_size <= options.batch_size
     and if options.capacity is some(capacity) { router.limits.capacity == capacity }
 }

@@ -13,7 +13,7 @@ const memory_in_batches = 4
 pub type Policy {
   pub readonly precedence: Precedence,
   // This is none unless the policy looks ahead.
-  pub readonly paths: Paths?,
+  paths: Paths?,
   pub readonly gauges: List<Gauge>,
   // Each gauge's cost per rejection, which is read far more often than it changes.
   pub readonly scores: List<Score>,
@@ -62,6 +62,8 @@ pub fn Policy.new(take precedence: Precedence, look_ahead: Bool = false) -> Poli
     last_measured: List.filled(count, 0),
   }
 }
+
+pub fn Policy.looks_ahead(self) -> Bool { @paths is not none }
 
 // Returns none if every test has been passed.
 pub fn Policy.choose(self, passed: Mask) -> Choice? {
@@ -156,7 +158,7 @@ spec fn Measurement.tally_for(self, test: Int) -> Tally {
 
 pub fn Policy.record(edit self, measurements: [Measurement]) {
   claim has_recorded(@gauges, old @gauges, measurements)
-  claim identical(@precedence, old @precedence)
+  claim identical(@precedence, old @precedence) and identical(@paths, old @paths)
 
   memory = memory_in_batches * @gauges.size
   for at, Measurement { test, tally } in measurements {

@@ -47,9 +47,10 @@ pub type Router {
   }
   claim every pub method { @has_settings_of(old self) }
 
-// Says that it has the same rules, limits and collection.
+// Says that it has the same rules, options and collection.
 pub spec fn Router.has_settings_of(self, other: Router) -> Bool {
   identical(@policy.precedence, other.policy.precedence)
+    and @policy.looks_ahead() == other.policy.looks_ahead()
     and @limits == other.limits
     and @candidate_count == other.candidate_count
 }
@@ -87,14 +88,19 @@ pub spec fn Router.is_new(self, candidate_count: Int) -> Bool {
     }
 }
 
-pub fn Router.new(take precedence: Precedence, candidate_count: Size, limits: Limits) -> Router {
+pub fn Router.new(
+  take precedence: Precedence,
+  candidate_count: Size,
+  limits: Limits,
+  look_ahead: Bool,
+) -> Router {
   claim result.is_new(candidate_count)
   claim identical(result.policy.precedence, precedence)
-  claim result.limits == limits
+  claim result.limits == limits and result.policy.looks_ahead() == look_ahead
 
   history = History.new(candidate_count)
   queues = List.filled(precedence.needs.size, Queue.new())
-  Router { limits, policy: Policy.new(precedence), history, candidate_count, queues }
+  Router { limits, policy: Policy.new(precedence, look_ahead), history, candidate_count, queues }
 }
 
 // Says whether every candidate has been rejected or has survived.

@@ -1,7 +1,7 @@
 import ./batch { Batch, Sifted }
 import ./explorer { Explorer }
 import ./helpers { numbers, positions }
-import ./policy { Score }
+import ./model
 import ./precedence { Mask }
 import ./survivors { collect }
 
@@ -32,16 +32,17 @@ fn World.prerequisites(self, test: Int) -> List<Int> {
     .filter(other => other > test and includes(@needs[test], other))
 }
 
-fn World.router(self) -> Router {
+fn World.router(self, look_ahead: Bool) -> Router {
   needs = List.filled_by(@needs.size, test => Mask(@prerequisites(test).sum(other => 1 << other)))
   batch_size = 1 + @extra_batch
   limits = Limits { batch_size, capacity: batch_size + @extra_capacity }
-  Router.new(Precedence.new(needs), @candidates.size, limits)
+  Router.new(Precedence.new(needs), @candidates.size, limits, look_ahead)
 }
 
 // Plays the workers, and keeps its own record of the tests that each candidate has taken.
 type Referee {
   world: World,
+  look_ahead: Bool,
   router: Router,
   taken: List<List<Int>>,
   explorer: Explorer,
@@ -57,6 +58,16 @@ fn Referee.may_take(self, candidate: Int, test: Int) -> Bool {
   not taken.has(test)
     and @world.prerequisites(test).all(needed => taken.has(needed))
     and taken.all(earlier => not includes(@world.candidates[candidate], earlier))
+}
+
+fn Referee.is_best(self, candidate: Int, test: Int, policy: Policy) -> Bool {
+  if @look_ahead {
+    return model.starts_a_best_path(policy, test, @taken[candidate])
+  }
+
+  scores = policy.scores
+  numbers(scores.size)
+    .all(other => not @may_take(candidate, other) or scores[test] <= scores[other])
 }
 
 // Returns false once the router says that it has finished.
@@ -79,7 +90,7 @@ fn Referee.ask(edit self) -> Bool {
 // Runs a trip's next batch, or else gives it back to the router.
 fn Referee.advance(edit self, take trip: Trip, nanos: Int) {
   if take trip.next(edit @explorer) is some(batch) {
-    sifted = @run(batch, trip.policy.scores)
+    sifted = @run(batch, trip.policy)
     trip.give_back(sifted, nanos, edit @explorer)
     @out.push(trip)
   } else {
@@ -91,7 +102,7 @@ fn Referee.advance(edit self, take trip: Trip, nanos: Int) {
   }
 }
 
-fn Referee.run(edit self, take batch: Batch, scores: [Score]) -> Sifted {
+fn Referee.run(edit self, take batch: Batch, policy: Policy) -> Sifted {
   expect 1 <= batch.size <= @router.limits.batch_size
   @batches += 1
   if batch.is_exploratory {
@@ -103,10 +114,7 @@ fn Referee.run(edit self, take batch: Batch, scores: [Score]) -> Sifted {
   for parcel in batch.parcels {
     for candidate in positions(parcel) {
       expect @may_take(candidate, test)
-      for other, score in scores {
-        expect batch.is_exploratory or not @may_take(candidate, other) or scores[test] <= score
-      }
-
+      expect batch.is_exploratory or @is_best(candidate, test, policy)
       @taken[candidate].push(test)
     }
   }
@@ -137,7 +145,8 @@ test "every rule holds, however the workers interleave and whatever they measure
 ) {
   taken = List.filled(world.candidates.size, List<Int>())
   explorer = Explorer.new(world.explore_every, world.needs.size)
-  var referee = Referee { world, router: world.router(), taken, explorer }
+  look_ahead = each(false, true)
+  var referee = Referee { world, look_ahead, router: world.router(look_ahead), taken, explorer }
 
   // Each round runs a batch or ends a trip that ran one, and no candidate needs more than four.
   var rounds = 0
@@ -165,8 +174,8 @@ test "every rule holds, however the workers interleave and whatever they measure
 
 test "thinned batches are repacked into full ones" {
   limits = Limits { batch_size: 100, capacity: 400 }
-  var router = Router.new(Precedence.new([0, 0b01]), 100_000, limits), sizes = List<Int>()
-  var explorer = Explorer.new(none, 2), scratch = List<u16>()
+  var router = Router.new(Precedence.new([0, 0b01]), 100_000, limits, look_ahead: each(false, true))
+  var explorer = Explorer.new(none, 2), scratch = List<u16>(), sizes = List<Int>()
   candidates = numbers(100_000)
   while take router.next() is :run(given) {
     var trip = given

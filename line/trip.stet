@@ -301,7 +301,7 @@ fn Trip.ordinary_batch(edit self) -> Batch? {
 }
 
 fn Trip.next_test(edit self) -> TestId? {
-  if @policy.paths is none { return @policy.best_test_for_any(@parcels) }
+  if not @policy.looks_ahead() { return @policy.best_test_for_any(@parcels) }
 
   var best: Choice? = none
   for parcel in @parcels {
@@ -318,7 +318,7 @@ fn Trip.next_test(edit self) -> TestId? {
 // looking ahead, that's the best for every parcel that may take it.
 fn is_bound_for(test: TestId, passed: Mask, policy: Policy, choices: Choices) -> Bool {
   policy.precedence.is_eligible(test, passed)
-    and (policy.paths is none or (choices.get(passed) is some(choice) and choice?.test == test))
+    and (not policy.looks_ahead() or (choices.get(passed) is some(choice) and choice?.test == test))
 }
 
 fn count_takers(parcels: [Parcel], test: TestId, policy: Policy, choices: Choices) -> Int {

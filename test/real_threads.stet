@@ -27,16 +27,17 @@ fn check_survivors(outcome: Outcome<Int>, candidates: [Int]) {
   check(outcome.survivors.map(survivor => survivor.index) == expected, "the survivors are exact")
 }
 
-fn screen_millions() {
+fn screen_millions(look_ahead: Bool) {
   candidates = List.filled_by(10_000_000, n => n)
-  outcome = plan().screen(candidates, passes: (divisor, candidate) => candidate % divisor != 0)
+  outcome = plan()
+    .screen(candidates, Options { look_ahead }, (divisor, candidate) => candidate % divisor != 0)
   check_survivors(outcome, candidates)
 }
 
 // Small queues keep the workers waiting for each other, so a lost wakeup would hang this.
-fn screen_in_tight_queues(capacity: Int) {
+fn screen_in_tight_queues(capacity: Int, look_ahead: Bool) {
   candidates = List.filled_by(20_000, n => n)
-  options = Options { batch_size: 4, capacity, explore_every: 3 }
+  options = Options { batch_size: 4, capacity, explore_every: 3, look_ahead }
   with Register = TestsTaken { lists: List.filled(candidates.size, []) } {
     outcome = plan().screen(candidates, options, (divisor, candidate) => {
       Register.enter(candidate, divisor)
@@ -57,6 +58,8 @@ fn screen_in_tight_queues(capacity: Int) {
 }
 
 fn main() {
-  screen_millions()
-  for capacity in [1, 2, 5, 16, 100] { screen_in_tight_queues(capacity) }
+  for look_ahead in [false, true] {
+    screen_millions(look_ahead)
+    for capacity in [1, 2, 5, 16, 100] { screen_in_tight_queues(capacity, look_ahead) }
+  }
 }

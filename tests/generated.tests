@@ -46,6 +46,7 @@ test "generated plans find a plain loop's survivors, by the routes that they rep
   options = Options {
     batch_size: one_of(edit rng, [70, 300, 16_384]),
     explore_every: one_of(edit rng, [1, 3, 16]),
+    look_ahead: each(false, true),
   }
 
   with Lab, FineClock = FakeLab { taken: List.filled(candidates.size, []) } {

@@ -25,9 +25,14 @@ FakeLab is FineClock {
 fn numbers(count: Size) -> List<Int> { List.filled_by(count, n => n) }
 
 // Test n takes `costs[n]` nanoseconds, and rejects about one candidate in a hundred.
-fn mean_batch_size(costs: [Int], rules: [Rule<Int>], explore_every: Count) -> Int {
+fn mean_batch_size(
+  costs: [Int],
+  rules: [Rule<Int>],
+  explore_every: Count,
+  look_ahead: Bool,
+) -> Int {
   plan = Plan.new(numbers(costs.size), rules)
-  options = Options { workers: 1, batch_size: 4096, explore_every }
+  options = Options { workers: 1, batch_size: 4096, explore_every, look_ahead }
   outcome = with Lab, FineClock = FakeLab {} {
     plan.screen(numbers(20_000), options, (test, candidate) => {
       Lab.spend(costs[test])
@@ -39,9 +44,15 @@ fn mean_batch_size(costs: [Int], rules: [Rule<Int>], explore_every: Count) -> In
 }
 
 test "frequent exploration doesn't cut the batches to shreds" {
+  look_ahead = each(false, true)
   after_the_first = List.filled_by(15, n => Rule { first: 0, then: n + 1 })
-  expect mean_batch_size(List.filled(16, 2), after_the_first, explore_every: 1) >= 64
+  expect mean_batch_size(
+    List.filled(16, 2),
+    after_the_first,
+    explore_every: 1,
+    look_ahead: look_ahead,
+  ) >= 64
 
   chain = List.filled_by(63, n => Rule { first: n, then: n + 1 })
-  expect mean_batch_size(List.filled(64, 2), chain, explore_every: 1) >= 64
+  expect mean_batch_size(List.filled(64, 2), chain, explore_every: 1, look_ahead: look_ahead) >= 64
 }

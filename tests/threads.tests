@@ -30,7 +30,13 @@ fn tests_taken(candidate: Int) -> List<Int> {
 
 test "racing workers keep every rule, even with room for one candidate" with Calls = CallLog {} {
   plan = Plan.new([2, 3, 5], [Rule { first: 5, then: 2 }])
-  options = Options { batch_size: 3, capacity: each(1, 4, 30), explore_every: 3 }
+  options = Options {
+    batch_size: 3,
+    capacity: each(1, 4, 30),
+    explore_every: 3,
+    look_ahead: each(false, true),
+  }
+
   outcome = simulate(only: [], () => plan.screen(numbers(24), options, (divisor, candidate) => {
     Calls.add(divisor, candidate)
     _ = tasks.sleep(1ms * Sim.below(3))
