@@ -42,11 +42,12 @@ fn in_order(policy: Policy, tests: [Int]) -> List<Int> {
 }
 
 fn cost_per_rejection(policy: Policy, path: [Int]) -> F64 {
-  var nanos = 0.0, surviving = 1.0
+  var nanos = 0.0, rejected = 0.0
   for test in path {
-    nanos += surviving * policy.gauges[test].nanos_per_candidate()
-    surviving *= 1.0 - policy.gauges[test].rejection_rate()
+    reaching = 1.0 - rejected
+    nanos += reaching * policy.gauges[test].nanos_per_candidate()
+    rejected += reaching * policy.gauges[test].rejection_rate()
   }
 
-  nanos / (1.0 - surviving)
+  nanos / rejected
 }

@@ -8,14 +8,16 @@ pub type Paths {
   pub readonly to: List<Mask>,
   // For each test, the tests whose paths it's on.
   pub readonly through: List<Mask>,
-} where to.size <= max_tests, through.size == to.size
+  // For each test, those that have it as a direct prerequisite.
+  pub readonly needed_by: List<Mask>,
+} where to.size <= max_tests, through.size == to.size, needed_by.size == to.size
 
 pub fn Paths.new(needs: [Mask]) -> Paths {
   require needs.size <= max_tests
 
   to = List.filled_by(needs.size, test => path_to(test, needs))
-  through = List.filled_by(needs.size, test => paths_through(test, to))
-  Paths { to, through }
+  through = List.filled_by(needs.size, test => sets_with(test, to))
+  Paths { to, through, needed_by: List.filled_by(needs.size, test => sets_with(test, needs)) }
 }
 
 fn path_to(goal: TestId, needs: [Mask]) -> Mask {
@@ -32,13 +34,14 @@ fn path_to(goal: TestId, needs: [Mask]) -> Mask {
   }
 }
 
-fn paths_through(test: TestId, paths: [Mask]) -> Mask {
-  require paths.size <= max_tests
+// Returns the positions of the sets that have this test.
+fn sets_with(test: TestId, sets: [Mask]) -> Mask {
+  require sets.size <= max_tests
 
-  var goals: Mask = 0
-  for goal, path in paths {
-    if has(path, test) { goals |= bit(goal) }
+  var found: Mask = 0
+  for at, set in sets {
+    if has(set, test) { found |= bit(at) }
   }
 
-  goals
+  found
 }

@@ -3,6 +3,7 @@ test "a path has its test and every prerequisite, however indirect" {
   paths = Paths.new([0b00110, 0b01000, 0b01000, 0, 0])
   expect paths.to == [0b01111, 0b01010, 0b01100, 0b01000, 0b10000]
   expect paths.through == [0b00001, 0b00011, 0b00101, 0b01111, 0b10000]
+  expect paths.needed_by == [0, 0b00001, 0b00001, 0b00110, 0]
 }
 
 test "a chain of 64 tests is one path, whichever way it's listed" {

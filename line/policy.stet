@@ -68,8 +68,8 @@ pub fn Policy.looks_ahead(self) -> Bool { @paths is not none }
 // Returns none if every test has been passed.
 pub fn Policy.choose(self, passed: Mask) -> Choice? {
   test = try @best_alone(passed)
-  if @paths is some(paths) { return @best_path(paths, passed, test) }
-  Choice { test, cost: @scores[test] }
+  alone = Choice { test, cost: @scores[test] }
+  if @paths is some(paths) { @best_path(paths, passed, alone) } else { alone }
 }
 
 pub fn Policy.best_test(self, passed: Mask) -> TestId? { @choose(passed)?.test }
