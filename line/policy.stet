@@ -128,19 +128,6 @@ pub fn Policy.best_test_for_any(self, parcels: [Parcel]) -> TestId? {
   none
 }
 
-// Returns the order in which a new candidate would take the tests, if no measurement changed.
-pub fn Policy.preferred_order(self) -> List<u8> {
-  var order = List<u8>(), passed: Mask = 0
-  while @best_test(passed) is some(test) {
-    decreases u64.max_value() - passed
-
-    order.push(u8(test))
-    passed |= bit(test)
-  }
-
-  order
-}
-
 // Says that each measurement has gone to its own test's gauge, once, since they were `before`.
 pub spec fn has_recorded(gauges: [Gauge], before: [Gauge], measurements: [Measurement]) -> Bool {
   gauges.size == before.size and every test, gauge in gauges {

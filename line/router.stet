@@ -6,6 +6,7 @@
 // So here the queues share one capacity, and a candidate holds its place in that from when it's
 // admitted until it's rejected or survives. A batch that comes back always has room.
 
+import ./choices { Choices }
 import ./history { History }
 import ./ledger { Quantity, in_cleared, in_parcel, in_parcels, in_untested }
 import ./parcel { Parcel, Stretch, max_span }
@@ -28,6 +29,7 @@ pub type Turn = run(Trip) | wait | finished
 pub type Router {
   pub readonly limits: Limits,
   pub readonly policy: Policy,
+  choices: Choices = Choices.new(),
   pub readonly history: History,
   pub readonly candidate_count: Size,
   // The candidates at positions below this have entered the line.
@@ -140,7 +142,7 @@ pub fn Router.next(edit self) -> Turn {
     return if @with_workers > 0 { :wait } else { :finished }
   }
 
-  trip = Trip.new(@policy, @limits.batch_size, @admitted == @candidate_count, parcels)
+  trip = Trip.new(@policy, @choices, @limits.batch_size, @admitted == @candidate_count, parcels)
   @with_workers += trip.load
   :run(trip)
 }
@@ -158,8 +160,9 @@ pub fn Router.give_back(edit self, take report: Report) {
     @amount(quantity) == (old self).amount(quantity) + report.amount(quantity)
   }
 
-  Report { policy, load, rejected, survivors, unfinished, measurements } = take report
+  Report { policy, choices, load, rejected, survivors, unfinished, measurements } = take report
   @policy.record(measurements)
+  @choices = Choices.new()
   @with_workers -= load
   decided_before = @decided
   @decided += rejected + survivors.sum(parcel => parcel.count)
@@ -178,8 +181,8 @@ pub fn Router.give_back(edit self, take report: Report) {
   }
 
   // The trip's own measurements may have overturned the order that it was given.
-  @history.observe(decided_before, @decided, policy)
-  if @is_finished() { @history.add(@decided, @policy) }
+  @history.observe(decided_before, @decided, policy, choices)
+  if @is_finished() { @history.add(@decided, @policy, @choices) }
 }
 
 // Returns none if the queues are empty and no candidate can come in. A thin batch is a last resort.
@@ -251,7 +254,7 @@ fn Router.steer(edit self, take parcel: Parcel) {
         or identical(@queues[test], (old @queues)[test]))
   }
 
-  if @policy.best_test(parcel.passed) is some(test) {
+  if @choices.choose(@policy, parcel.passed)?.test is some(test) {
     @queues[test].push(parcel)
   } else {
     @decided += parcel.members.size
@@ -290,7 +293,7 @@ fn Router.pack(edit self, test: TestId) -> List<Parcel> {
     invariant parcels.size > 0 or (old self).is_stale(test) or identical(@queues, old @queues)
     decreases @queues.get(test)?.size else 0
 
-    if @policy.best_test(passed) == test {
+    if @choices.choose(@policy, passed)?.test == test {
       parcel = @queues[test].pop(full_size - size)
       size += parcel.members.size
       parcels.push(parcel)

@@ -5,6 +5,7 @@
 // So the router sends a copy of its policy along, and the worker carries on by that for a while.
 
 import ./batch { Batch, Sifted }
+import ./choices { Choices }
 import ./explorer { Explorer, one_test_at_each_place, places_after }
 import ./gauge { Tally }
 import ./ledger { Quantity, in_cleared, in_parcels, is_kept }
@@ -22,6 +23,7 @@ const thin_load = 64
 
 pub unique type Trip {
   pub readonly policy: Policy,
+  choices: Choices,
   pub readonly batch_size: Size,
   // Whether every candidate has entered the line, so that no fresh ones will follow.
   pub readonly is_closing: Bool,
@@ -29,7 +31,6 @@ pub unique type Trip {
   pub readonly load: Size,
   // Those that have tests left to take.
   pub readonly parcels: List<Parcel>,
-  choices: Choices = Map(),
   survivors: List<Cleared> = [],
   rejected: Size = 0,
   pub readonly measurements: List<Measurement> = [],
@@ -41,14 +42,11 @@ pub unique type Trip {
     every test in 0..@policy.scores.size { has(parcel.passed, test) }
   }
 
-// Looking ahead can take longer than testing a thin parcel does. So a trip that looks ahead keeps
-// its policy's choice for each mask that it meets.
-type Choices = Map<Mask, Choice?>
-
 // What a worker brings back to the router.
 pub unique data Report {
   // The policy that the trip went by.
   policy: Policy,
+  choices: Choices,
   load: Size,
   rejected: Size,
   survivors: List<Cleared>,
@@ -75,6 +73,7 @@ pub spec fn Report.amount(self, quantity: Quantity) -> Int {
 
 pub fn Trip.new(
   take policy: Policy,
+  take choices: Choices,
   batch_size: Size,
   is_closing: Bool,
   take parcels: List<Parcel>,
@@ -82,7 +81,14 @@ pub fn Trip.new(
   require batch_size >= 1
   proved require every parcel in parcels { parcel.members.size > 0 }
 
-  Trip { policy, batch_size, is_closing, load: parcels.sum(parcel => parcel.members.size), parcels }
+  Trip {
+    policy,
+    choices,
+    batch_size,
+    is_closing,
+    load: parcels.sum(parcel => parcel.members.size),
+    parcels,
+  }
 }
 
 // Says that the trip hasn't begun, and that its load is one batch for everyone's best test.
@@ -247,6 +253,7 @@ pub fn Trip.end(take self) -> Report {
   // allow(slow-guard): it adds up parcels, and not candidates.
   Report {
     policy: take @policy,
+    choices: take @choices,
     load: @load,
     rejected: @rejected,
     survivors: take @survivors,
@@ -305,8 +312,7 @@ fn Trip.next_test(edit self) -> TestId? {
 
   var best: Choice? = none
   for parcel in @parcels {
-    choice =
-      @choices.get_or_insert_by(parcel.passed, () => @policy.choose(parcel.passed)) else continue
+    choice = @choices.choose(@policy, parcel.passed) else continue
     if best is some(other) and not @policy.prefers(choice, other) { continue }
     best = choice
   }
@@ -318,7 +324,7 @@ fn Trip.next_test(edit self) -> TestId? {
 // looking ahead, that's the best for every parcel that may take it.
 fn is_bound_for(test: TestId, passed: Mask, policy: Policy, choices: Choices) -> Bool {
   policy.precedence.is_eligible(test, passed)
-    and (not policy.looks_ahead() or (choices.get(passed) is some(choice) and choice?.test == test))
+    and (not policy.looks_ahead() or choices.best_test(policy, passed) == test)
 }
 
 fn count_takers(parcels: [Parcel], test: TestId, policy: Policy, choices: Choices) -> Int {

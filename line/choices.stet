@@ -1,0 +1,36 @@
+// Keeps a policy's choice for each mask that it has been asked about, until the policy changes.
+//
+// Looking ahead can take longer than testing a thin parcel does, and the router does it while other
+// workers wait. So the router, its trips and the history share the choices that they make. Those of
+// a policy that doesn't look ahead are quicker to make again.
+
+import ./policy { Choice, Policy }
+import ./precedence { Mask, TestId, bit }
+
+pub type Choices { known: Map<Mask, Choice?> = Map() }
+
+pub fn Choices.new() -> Choices { Choices {} }
+
+pub fn Choices.choose(edit self, policy: Policy, passed: Mask) -> Choice? {
+  if not policy.looks_ahead() { return policy.choose(passed) }
+  @known.get_or_insert_by(passed, () => policy.choose(passed))
+}
+
+// Unlike `choose`, this doesn't keep a choice that's new.
+pub fn Choices.best_test(self, policy: Policy, passed: Mask) -> TestId? {
+  if policy.looks_ahead() and @known.get(passed) is some(choice) { return choice?.test }
+  policy.best_test(passed)
+}
+
+// Returns the order in which a new candidate would take the tests, if no measurement changed.
+pub fn Choices.preferred_order(self, policy: Policy) -> List<u8> {
+  var order = List<u8>(), passed: Mask = 0
+  while @best_test(policy, passed) is some(test) {
+    decreases u64.max_value() - passed
+
+    order.push(u8(test))
+    passed |= bit(test)
+  }
+
+  order
+}
