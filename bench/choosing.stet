@@ -1,10 +1,10 @@
-// Shows how much of one worker's time is spent in the tests, with `look_ahead` off and on, for
+// Shows how much of the workers' time is spent in the tests, with `look_ahead` off and on, for
 // plans of 64 quick tests with many rules.
 
 import random
-import screening { Options, Plan, Rule }
+import screening { Count, Options, Plan, Rule }
 
-type Shape = chain | two_chains | layers | tree | funnel | sparse | tangled | dense | every_pair
+pub type Shape = chain | two_chains | layers | tree | funnel | sparse | tangled | dense | every_pair
 
 // Says whether there's a rule between two tests, of which `first` is the lower.
 fn Shape.has_rule(self, first: Int, then: Int, edit rng: random.Rng) -> Bool {
@@ -32,31 +32,44 @@ fn Shape.plan(self) -> Plan<Int> {
   Plan.new(List.filled_by(64, test => test), rules)
 }
 
-// A test takes up to four multiplications, and rejects up to `strictest` candidates in a thousand.
+// A test takes up to 16 multiplications, and rejects up to `strictest` candidates in a thousand.
 fn passes(test: Int, candidate: u64, strictest: Int) -> Bool {
   var state = (candidate ^ (u64(test) *% 0xd6e8_feb8_6659_fd93)) *% 0x9e37_79b9_7f4a_7c15
-  for _ in 0..1 + test * 7 % 4 { state = (state ^ (state >> 29)) *% 0xbf58_476d_1ce4_e5b9 }
+  for _ in 0..1 + test * 7 % 16 { state = (state ^ (state >> 29)) *% 0xbf58_476d_1ce4_e5b9 }
   Int(state.mul_high(1000)) >= strictest * (test * 37 % 64) / 64
 }
 
+pub fn collection(size: Size) -> List<u64> {
+  List.filled_by(size, n => u64(n) *% 0x2545_f491_4f6c_dd1d)
+}
+
+// The rest of the workers' time includes choosing, routing and waiting for each other.
+pub fn Shape.percent_in_tests(
+  self,
+  candidates: [u64],
+  strictest: Int,
+  workers: Count,
+  look_ahead: Bool,
+) -> Int {
+  plan = @plan()
+  options = Options { workers, look_ahead }
+  start = Clock.monotonic()
+  outcome = plan.screen(candidates, options, (test, each) => passes(test, each, strictest))
+  nanos = 1000 * (Clock.monotonic() - start).micros()
+  100 * outcome.usage.sum(usage => usage.nanos) / (workers * nanos)
+}
+
 fn main() {
-  candidates = List.filled_by(4_000_000, n => u64(n) *% 0x2545_f491_4f6c_dd1d)
+  candidates = collection(10_000_000)
   for shape in Shape.all {
-    plan = shape.plan()
-    for strictest in [40, 200, 1000] {
-      var line = "{shape.name}, rejecting up to {strictest / 10}%:"
-      for look_ahead in [false, true] {
-        options = Options { workers: 1, look_ahead }
-        start = Clock.monotonic()
-        outcome = plan.screen(candidates, options, (test, each) => passes(test, each, strictest))
-        micros = (Clock.monotonic() - start).micros()
-        percent = outcome.usage.sum(usage => usage.nanos) / 10 / micros
-        line.add(
-          " {if look_ahead { "on" } else { "off" }} {micros / 1000} ms, {percent}% in tests, {outcome.batches} batches."
+    for strictest in [40, 200, 400, 1000] {
+      for workers in [1, 4] {
+        off = shape.percent_in_tests(candidates, strictest, workers, look_ahead: false)
+        on = shape.percent_in_tests(candidates, strictest, workers, look_ahead: true)
+        Console.print(
+          "{shape.name}, rejecting up to {strictest / 10}%, {workers.with_noun("worker", "workers")}: {off}% off, {on}% on"
         )
       }
-
-      Console.print(line)
     }
   }
 }
