@@ -7,18 +7,21 @@
 import ./policy { Choice, Policy }
 import ./precedence { Mask, TestId, bit }
 
-pub type Choices { known: Map<Mask, Choice?> = Map() }
+// The box keeps this small, since every trip carries one whether or not it's used.
+pub type Choices { known: Box<Map<Mask, Choice?>>? }
 
-pub fn Choices.new() -> Choices { Choices {} }
+pub fn Choices.new(policy: Policy) -> Choices {
+  Choices { known: if policy.looks_ahead() { Box.of(Map()) } else { none } }
+}
 
 pub fn Choices.choose(edit self, policy: Policy, passed: Mask) -> Choice? {
-  if not policy.looks_ahead() { return policy.choose(passed) }
-  @known.get_or_insert_by(passed, () => policy.choose(passed))
+  edit known = @known else return policy.choose(passed)
+  known.get_or_insert_by(passed, () => policy.choose(passed))
 }
 
 // Unlike `choose`, this doesn't keep a choice that's new.
 pub fn Choices.best_test(self, policy: Policy, passed: Mask) -> TestId? {
-  if policy.looks_ahead() and @known.get(passed) is some(choice) { return choice?.test }
+  if @known is some(known) and known.get(passed) is some(choice) { return choice?.test }
   policy.best_test(passed)
 }
 

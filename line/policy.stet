@@ -13,7 +13,7 @@ const memory_in_batches = 4
 pub type Policy {
   pub readonly precedence: Precedence,
   // This is none unless the policy looks ahead.
-  paths: Paths?,
+  paths: Box<Paths>?,
   pub readonly gauges: List<Gauge>,
   // Each gauge's cost per rejection, which is read far more often than it changes.
   pub readonly scores: List<Score>,
@@ -54,7 +54,7 @@ pub spec fn Policy.is_best(self, test: TestId, passed: Mask) -> Bool {
 pub fn Policy.new(take precedence: Precedence, look_ahead: Bool = false) -> Policy {
   count = precedence.needs.size
   Policy {
-    paths: if look_ahead { Paths.new(precedence.needs) } else { none },
+    paths: if look_ahead { Box.of(Paths.new(precedence.needs)) } else { none },
     precedence,
     gauges: List.filled(count, Gauge.new()),
     scores: List.filled(count, 0.0),

@@ -2,7 +2,7 @@ import random
 import ./choices { Choices }
 import ./model
 
-fn Policy.preferred_order(self) -> List<u8> { Choices.new().preferred_order(self) }
+fn Policy.preferred_order(self) -> List<u8> { Choices.new(self).preferred_order(self) }
 
 fn Policy.record_thousand(edit self, test: TestId, rejected: Int, nanos_each: Int) {
   @record([Measurement { test, tally: Tally { tested: 1000, rejected, nanos: 1000 * nanos_each } }])

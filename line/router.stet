@@ -29,7 +29,7 @@ pub type Turn = run(Trip) | wait | finished
 pub type Router {
   pub readonly limits: Limits,
   pub readonly policy: Policy,
-  choices: Choices = Choices.new(),
+  choices: Choices,
   pub readonly history: History,
   pub readonly candidate_count: Size,
   // The candidates at positions below this have entered the line.
@@ -102,7 +102,8 @@ pub fn Router.new(
 
   history = History.new(candidate_count)
   queues = List.filled(precedence.needs.size, Queue.new())
-  Router { limits, policy: Policy.new(precedence, look_ahead), history, candidate_count, queues }
+  policy = Policy.new(precedence, look_ahead)
+  Router { limits, choices: Choices.new(policy), policy, history, candidate_count, queues }
 }
 
 // Says whether every candidate has been rejected or has survived.
@@ -162,7 +163,7 @@ pub fn Router.give_back(edit self, take report: Report) {
 
   Report { policy, choices, load, rejected, survivors, unfinished, measurements } = take report
   @policy.record(measurements)
-  @choices = Choices.new()
+  @choices = Choices.new(@policy)
   @with_workers -= load
   decided_before = @decided
   @decided += rejected + survivors.sum(parcel => parcel.count)

@@ -94,7 +94,7 @@ fn Referee.advance(edit self, take trip: Trip, nanos: Int) {
     trip.give_back(sifted, nanos, edit @explorer)
     @out.push(trip)
   } else {
-    order = Choices.new().preferred_order(trip.policy)
+    order = Choices.new(trip.policy).preferred_order(trip.policy)
     report = trip.end()
     expect report.measurements.size > 0
     @router.give_back(report)

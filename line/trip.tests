@@ -10,7 +10,7 @@ fn set_out(costs: [Int], take needs: List<Mask>) -> Trip {
     ])
   }
 
-  Trip.new(policy, Choices.new(), 1000, false, [Parcel.new(0, 1000)])
+  Trip.new(policy, Choices.new(policy), 1000, false, [Parcel.new(0, 1000)])
 }
 
 // Returns each batch's test and size. Every batch takes `nanos`, and passes those below
@@ -77,7 +77,7 @@ test "a turn waits for fresh candidates, unless it would be lost" {
 fn set_out_apart(take policy: Policy, passed: TestId) -> Trip {
   var ahead = Parcel.new(100, 200)
   sift(edit ahead, passed, _ => true)
-  Trip.new(policy, Choices.new(), 1000, false, [ahead, Parcel.new(0, 100)])
+  Trip.new(policy, Choices.new(policy), 1000, false, [ahead, Parcel.new(0, 100)])
 }
 
 test "looking ahead, a parcel stays out of a batch that it may take, if its best path is elsewhere" {
