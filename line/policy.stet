@@ -1,6 +1,6 @@
 // Decides which test comes next, from what has been measured so far.
 
-part look_ahead
+part look_ahead, proofs/search
 
 import ./gauge { Gauge, Tally }
 import ./parcel { Parcel }
@@ -28,6 +28,8 @@ pub type Policy {
     last_measured.size == gauges.size
   // No score is ever behind its gauge.
   claim every test, gauge in @gauges { @scores[test] == gauge.cost_per_rejection() }
+  claim if @paths is some(paths) { paths.are_those_of(@precedence.needs) }
+  claim @ranking.size == @scores.size and @ranking.all_distinct(test => test)
   claim every test in @ranking { test < @scores.size }
   claim every test in 0..@scores.size { @ranking.has(test) }
   claim every a in 0..@ranking.size {
@@ -44,14 +46,26 @@ pub type Score = F64 where it >= 0.0
 // A candidate's next test, and the cost per rejection that it was chosen for.
 pub data Choice { test: TestId, cost: Score }
 
-// Says that a candidate may take this test, and that none it may take has a lower score.
+// Says that this test is one that the policy's rule allows next.
 pub spec fn Policy.is_best(self, test: TestId, passed: Mask) -> Bool {
+  @precedence.is_eligible(test, passed)
+    and if @paths is some(paths) {
+      @starts_best_path(paths, test, passed)
+    } else {
+      @is_best_alone(test, passed)
+    }
+}
+
+// Says that a candidate may take this test, and that none it may take has a lower score.
+pub spec fn Policy.is_best_alone(self, test: TestId, passed: Mask) -> Bool {
   @precedence.is_eligible(test, passed) and every other in 0..@scores.size {
     if @precedence.is_eligible(other, passed) { @scores[test] <= @scores[other] }
   }
 }
 
 pub fn Policy.new(take precedence: Precedence, look_ahead: Bool = false) -> Policy {
+  claim identical(result.precedence, precedence) and result.looks_ahead() == look_ahead
+
   count = precedence.needs.size
   Policy {
     paths: if look_ahead { Box.of(Paths.new(precedence.needs)) } else { none },
@@ -67,6 +81,16 @@ pub fn Policy.looks_ahead(self) -> Bool { @paths is not none }
 
 // Returns none if every test has been passed.
 pub fn Policy.choose(self, passed: Mask) -> Choice? {
+  claim terminates
+  claim if result is some(choice) { @is_best(choice.test, passed) }
+  claim (result is none) == every test in 0..@scores.size { has(passed, test) }
+
+  // With no rules, looking ahead changes no choice.
+  claim if not @looks_ahead() or every needed in @precedence.needs { needed == 0 } {
+    result?.test == @best_alone(passed)
+      and if result is some(choice) { choice.cost == @scores[choice.test] }
+  }
+
   test = try @best_alone(passed)
   alone = Choice { test, cost: @scores[test] }
   if @paths is some(paths) { @best_path(paths, passed, alone) } else { alone }
@@ -77,7 +101,7 @@ pub fn Policy.best_test(self, passed: Mask) -> TestId? { @choose(passed)?.test }
 // Returns the eligible test whose own cost per rejection is lowest, or none if every test has been
 // passed.
 pub fn Policy.best_alone(self, passed: Mask) -> TestId? {
-  claim if result is some(test) { @is_best(test, passed) }
+  claim if result is some(test) { @is_best_alone(test, passed) }
   claim (result is none) == every test in 0..@scores.size { has(passed, test) }
   claim result == @ranking.first_where(test => @precedence.is_eligible(test, passed))
 
@@ -99,14 +123,14 @@ pub fn Policy.prefers(self, choice: Choice, other: Choice) -> Bool {
 pub fn Policy.best_test_for_any(self, parcels: [Parcel]) -> TestId? {
   claim if result is some(test) {
     every parcel in parcels {
-      if @precedence.is_eligible(test, parcel.passed) { @is_best(test, parcel.passed) }
+      if @precedence.is_eligible(test, parcel.passed) { @is_best_alone(test, parcel.passed) }
     }
   }
 
   claim if result is some(test) {
-    any parcel in parcels { @best_test(parcel.passed) == test }
+    any parcel in parcels { @best_alone(parcel.passed) == test }
   } else {
-    every parcel in parcels { @best_test(parcel.passed) is none }
+    every parcel in parcels { @best_alone(parcel.passed) is none }
   }
 
   var passed_by_all = ~Mask(0)

@@ -41,6 +41,7 @@ pub type Router {
   decided: Size = 0,
   pub readonly survivors: List<Cleared> = [],
 }
+  claim @choices.are_those_of(@policy)
   claim every parcel in @survivors {
     every test in 0..@policy.scores.size { has(parcel.passed, test) }
   }

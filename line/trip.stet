@@ -36,6 +36,7 @@ pub unique type Trip {
   pub readonly measurements: List<Measurement> = [],
   nanos: Int = 0,
 } where batch_size >= 1
+  claim @choices.are_those_of(@policy)
   claim every parcel in @parcels { parcel.members.size > 0 }
   claim @nanos == @measurements.sum(each => each.tally.nanos)
   claim every parcel in @survivors {
@@ -44,7 +45,7 @@ pub unique type Trip {
 
 // What a worker brings back to the router.
 pub unique data Report {
-  // The policy that the trip went by.
+  // The policy that the trip went by, and the choices that it made.
   policy: Policy,
   choices: Choices,
   load: Size,
@@ -79,6 +80,7 @@ pub fn Trip.new(
   take parcels: List<Parcel>,
 ) -> Trip {
   require batch_size >= 1
+  proved require choices.are_those_of(policy)
   proved require every parcel in parcels { parcel.members.size > 0 }
 
   Trip {
@@ -273,7 +275,7 @@ fn Trip.ordinary_batch(edit self) -> Batch? {
 
   claim if (old self).is_ready() { result is not none }
 
-  test = try @next_test()
+  test = try next_test(@parcels, @policy, edit @choices)
   full_size = @policy.gauges[test].batch_size(@batch_size)
   left = @parcels.sum(parcel => parcel.members.size)
   takers = count_takers(@parcels, test, @policy, @choices)
@@ -307,13 +309,39 @@ fn Trip.ordinary_batch(edit self) -> Batch? {
   batch
 }
 
-fn Trip.next_test(edit self) -> TestId? {
-  if not @policy.looks_ahead() { return @policy.best_test_for_any(@parcels) }
+fn next_test(parcels: [Parcel], policy: Policy, edit choices: Choices) -> TestId? {
+  proved require choices.are_those_of(policy)
+
+  claim choices.are_those_of(policy)
+  claim if result is some(test) {
+    every parcel in parcels {
+      if is_bound_for(test, parcel.passed, policy, choices) {
+        policy.is_best(test, parcel.passed)
+      } else {
+        policy.best_test(parcel.passed) != test
+      }
+    }
+  }
+
+  claim if result is some(test) {
+    any parcel in parcels { policy.best_test(parcel.passed) == test }
+  } else {
+    every parcel in parcels { policy.best_test(parcel.passed) is none }
+  }
+
+  if not policy.looks_ahead() { return policy.best_test_for_any(parcels) }
 
   var best: Choice? = none
-  for parcel in @parcels {
-    choice = @choices.choose(@policy, parcel.passed) else continue
-    if best is some(other) and not @policy.prefers(choice, other) { continue }
+  for at, parcel in parcels {
+    invariant choices.are_those_of(policy)
+    invariant if best is some(found) {
+      any seen in parcels[..at] { policy.best_test(seen.passed) == found.test }
+    } else {
+      every seen in parcels[..at] { policy.best_test(seen.passed) is none }
+    }
+
+    choice = choices.choose(policy, parcel.passed) else continue
+    if best is some(other) and not policy.prefers(choice, other) { continue }
     best = choice
   }
 
