@@ -86,7 +86,6 @@ fn Policy.best_path(self, paths: Paths, passed: Mask, alone: Choice) -> Choice? 
   var walk = Walk.new(self, passed)
   var search = Search { best: alone.test, lowest: alone.cost, open: walk.blocked }
   while search.open != 0 {
-    invariant walk.is_true_to(self)
     invariant search.is_true_to(self, paths, passed, walk.passed)
     invariant if every needed in @precedence.needs { needed == 0 } {
       search.open == 0 and search.best == alone.test and search.lowest == alone.cost
@@ -95,7 +94,6 @@ fn Policy.best_path(self, paths: Paths, passed: Mask, alone: Choice) -> Choice? 
     decreases u64.max_value() - walk.passed
 
     spec (walked, before) = (walk.passed, search)
-    proof some_test_is_left(self, paths, passed, walked, search)
     test = walk.next(self, paths) else panic("an open path has a test left")
     proof mask_grows(walked, test)
     goals = paths.through[test] & search.open
@@ -161,6 +159,7 @@ fn Search.add(edit self, test: TestId, gauge: Gauge, goals: Mask) {
 // each.
 type Walk {
   passed: Mask,
+  // The tests that were waiting for a prerequisite when the walk began.
   blocked: Mask,
   // Each test's place in the ranking, and the places of those that are eligible.
   places: [u8; max_tests],

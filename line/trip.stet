@@ -333,7 +333,6 @@ fn next_test(parcels: [Parcel], policy: Policy, edit choices: Choices) -> TestId
 
   var best: Choice? = none
   for at, parcel in parcels {
-    invariant choices.are_those_of(policy)
     invariant if best is some(found) {
       any seen in parcels[..at] { policy.best_test(seen.passed) == found.test }
     } else {

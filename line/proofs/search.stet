@@ -84,11 +84,6 @@ proof fn first_of_its_paths(
   claim policy.best_alone(passed | ~paths.to[goal]) == test
 
   eligible_on_path(policy, paths, passed, goal)
-  skipped = passed | ~paths.to[goal]
-  if policy.ranking.find_where(each => policy.precedence.is_eligible(each, passed)) is some(place) {
-    prove policy.ranking[place] == test
-    first_in_ranking(policy, skipped, place)
-  }
 }
 
 proof fn first_in_ranking(policy: Policy, passed: Mask, place: Int) {
@@ -141,23 +136,6 @@ proof fn path_goes_on(
   } else {
     prove ((walked | bit(test)) | ~paths.to[goal]) == skipped
   }
-}
-
-proof fn some_test_is_left(
-  policy: Policy,
-  paths: Paths,
-  passed: Mask,
-  walked: Mask,
-  search: Search,
-) {
-  require paths.to.size == policy.scores.size,
-    search.is_true_to(policy, paths, passed, walked),
-    search.open != 0
-
-  claim policy.best_alone(walked) is not none
-
-  goal = search.open.trailing_zeros()
-  prove has(search.open, goal) and search.is_true_of(goal, policy, paths, passed, walked)
 }
 
 spec fn Search.follows(self, before: Search, test: TestId, policy: Policy, paths: Paths) -> Bool {
@@ -239,7 +217,6 @@ proof fn search_ends(policy: Policy, paths: Paths, passed: Mask, walked: Mask, s
     and policy.starts_best_path(paths, test, passed)
 
   eligible_on_path(policy, paths, passed, search.best)
-  prove not has(passed | ~paths.to[search.best], search.best)
   prove every other in 0..paths.to.size {
     has(passed, other)
       or not (policy.path_cost(paths, other, passed) < policy.path_cost(paths, search.best, passed))
