@@ -31,7 +31,7 @@ None. The owner has decided these:
 - A test that has never run counts as the best, so each gets an early trial. Its first batch has one candidate, and later ones grow from there.
 - Cost is elapsed time, so it includes a test's waits, and time when its thread wasn't running.
 - Every test is credited with one extra rejection, so of those that reject nobody, the ones that are cheaper or have lately seen fewer candidates come first.
-- A path's cost uses the same hopeful estimates. So a test that has never run is taken to reject everyone at no cost, and a path's tests each bring their extra rejection.
+- A path's cost uses the same hopeful estimates. So a test that has never run is taken to reject everyone at no cost, and a path's tests each bring their extra rejection. A path that has stopped rejecting may therefore come first again for a moment, and the history can show that.
 - With `look_ahead` on, the test that would have been chosen without it keeps its place unless some path is strictly better than that test alone.
 - A test skips its exploratory turn until it has earned the time for one candidate, beyond what its samples have really taken. So after a sample that was far slower than expected, it may go a long time without one. If no test can take a turn, that batch is routed as usual.
 - Each worker has its own exploratory turns. A turn waits for candidates that have just become eligible for its test, so a few may be unused at the end of a run.

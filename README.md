@@ -49,8 +49,19 @@ To change these, pass a `screening.Options` after the candidates.
 | `batch_size` | 16,384 | The most candidates in a batch |
 | `capacity` | A batch for each test, and two for each worker | The most candidates in all of the queues and batches together |
 | `explore_every` | 16 | One batch in this many is exploratory. `none` turns that off |
+| `look_ahead` | Off | Whether a prerequisite is ranked together with the tests behind it |
 
-demo/main.stet is a longer example, and bench/main.stet and campaign/main.stet time the line. To run one, `stet build demo/main.stet -o tmp/demo && tmp/demo`.
+demo/main.stet is a longer example, and bench/main.stet, bench/choosing.stet and campaign/main.stet time the line. To run one, `stet build demo/main.stet -o tmp/demo && tmp/demo`.
+
+## When to turn on `look_ahead`
+Turn it on if a `Rule` puts a lenient step before a strict filter, as when a 3D shape has to be made before its fit can be tested. Otherwise the step is ranked by its own few rejections, and both come last. Say that shape takes 10 µs and rejects nobody, fit takes 5 µs and rejects 99%, and docking takes 500 µs and rejects 30%.
+
+| Options | Order | Time for each candidate |
+|-|-|-:|
+| `Options {}` | docking, shape, fit | 510 µs |
+| `Options { look_ahead: true }` | shape, fit, docking | 20 µs |
+
+With it on, each test that a candidate has yet to pass has a *path*: that test and its unpassed prerequisites, direct or indirect, in the order that they'd have with it off. The candidate goes to the first test of the path with the lowest cost per rejection, and the choice is made again after each test. The survivors are the same either way. A plan with no rules gains nothing, so leave it off there.
 
 ## How it works
 - Candidates stay in your list. Their positions travel in *parcels*, whose members share a bit mask of the tests that they've passed.
@@ -63,10 +74,11 @@ demo/main.stet is a longer example, and bench/main.stet and campaign/main.stet t
 ## Where it's slow
 A test has one cost and one rejection rate, wherever it comes in the order, and a batch is never interrupted. None of these affects the survivors.
 - **One test rejects the candidates that another is slowest on.** The second then looks cheap, and keeps being tried first. Add a `Rule` to keep it behind.
-- **A strict test has a lenient prerequisite,** even a cheap one. The prerequisite is ranked by its own rejections, so both come late. Make the two into one test.
+- **A strict test has a lenient prerequisite,** even a cheap one. The prerequisite is ranked by its own rejections, so both come late. Turn on `look_ahead`. That weighs one path at a time, so a shared step only comes forward if some one path through it is worth its cost.
 - **Tests reject much the same candidates.** Whichever comes second looks lenient, and may stay there though it's the cheaper. Add a `Rule` to put it first.
 - **A quick test suddenly becomes slow,** as it may in a sorted collection. The batch that meets the change was sized for the old cost, so it holds up its worker, and any deadline. Lower `batch_size`, or shuffle the collection.
 - **`explore_every` is 1.** Nearly every batch is then a small sample, which makes a plan of many quick tests up to ten times slower.
+- **`look_ahead` is on, and there's very little testing between choices.** With 64 tests, a choice can take a microsecond. If they take a few nanoseconds each, a `batch_size` of 1,000 or so, or a run of only 10 ms on four workers, can spend less than half of its time in the tests. Keep the default `batch_size`.
 
 ## Speed
 campaign/main.stet screens ten collections of 20 million compounds with each of three plans. These are the totals on four cores. Its peak is about 950 MB, of which one collection and its survivors are 890.
@@ -89,6 +101,15 @@ The next are from bench/main.stet. The plain loop has one core, and is given the
 
 One worker can beat the plain loop because the compiler runs several of a batch's candidates side by side, if a test's loop has the same length for each. These benchmarks' tests are like that, and others gain less.
 
+bench/choosing.stet gives 10 million candidates 64 tests of a few nanoseconds each, under nine sets of about 60 to 2,000 rules. This is the share of the workers' time that's spent in the tests, with one worker or four.
+
+| Each test rejects up to | `look_ahead` off | On |
+|-|-:|-:|
+| 4% | 91 to 97% | 89 to 94% |
+| 20% | 85 to 94% | 71 to 89% |
+| 40% | 79 to 93% | 60 to 88% |
+| Nearly everyone | 70 to 93% | 54 to 91% |
+
 ## What's proved
 No proof here rules out a panic, or a `passes` that never returns.
 
@@ -100,9 +121,11 @@ No proof here rules out a panic, or a `passes` that never returns.
 
 **Of each call,** on real threads too:
 - A batch makes as many calls of `ask`, its one-line wrapper for `passes`, as it has candidates. If `passes` has no side effects, the batch keeps exactly those that pass.
-- A plan's prerequisites are just those in your rules, and a plan is only refused for a fault that it has. The router starts with those prerequisites and your `capacity`, and they never change. Each worker gets your `explore_every`, and `workers` and `batch_size` are never exceeded.
+- A plan's prerequisites are just those in your rules, and a plan is only refused for a fault that it has. The router starts with those prerequisites and your `capacity` and `look_ahead`, and they never change. Each worker gets your `explore_every`, and `workers` and `batch_size` are never exceeded.
 - The queues and the workers never hold more candidates than the capacity, and every call of the router ends.
-- Unless a batch is exploratory, its test has the lowest cost per rejection of those that its candidates may take, by the router's estimates when its trip set out.
+- Unless a batch is exploratory, its test is the best for each of its candidates, by the router's estimates when its trip set out. With `look_ahead` off, it has the lowest cost per rejection of those that they may take. With it on, it's the first test of a path, and no other path has a lower cost per rejection. The arithmetic for a path's cost is only tested.
+- A path has just its own test and the direct and indirect prerequisites that haven't been passed, and its cost takes them in the order that they'd have with `look_ahead` off.
+- In a plan with no rules, the same estimates give a candidate the same next test, with `look_ahead` on or off.
 - A trip starts no batch once its batches have taken 5 ms by the clock. When it comes back, each batch's time and counts go into its own test's estimate, once, and the router's scores are those estimates.
 - A worker gets an exploratory turn after every `explore_every` batches, and at no other time, provided that some test which isn't already waiting has earned the time for one candidate. A trip that has time left takes a turn as soon as it has fresh candidates for a waiting test that can afford one. If every test is waiting, or every candidate has entered the line, any eligible candidates and any test that can afford one will do.
 - At most one in `explore_every` of a worker's batches is exploratory. Turns can be saved up and spent in a row, but only one for each test. So no part of a run has more exploratory batches than its own turns, plus the number of tests.
@@ -120,7 +143,8 @@ A run panics if one of these is false.
 ## What's only tested
 - Whole runs on simulated and real threads, against a plain loop and a log of every call, with capacities down to one candidate.
 - That `ask` calls `passes` once, and that nothing else calls it, since a claim can't count a closure's calls. "No test twice" rests on this.
-- The formulas for cost per rejection and for how many candidates fit in a given time, how quickly the estimates follow real costs and rates, and that testing takes little longer than in the best order.
+- That `look_ahead` settles on the expected orders, that it leaves most of the time for testing, and which parcels go first when a trip's are bound for different tests.
+- The formulas for a test's and a path's cost per rejection and for how many candidates fit in a given time, how quickly the estimates follow real costs and rates, and that testing takes little longer than in the best order.
 - That batches are repacked until they're full, that a slow test's are smaller, and that every worker gets a share.
 - The order of the exploratory turns, which candidates count as fresh, and how large a sample may be.
 - The history, the usage, and stopping at a failure or a deadline.
