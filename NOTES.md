@@ -14,8 +14,8 @@ None. The owner has decided these:
 
 ## Rules that must always hold
 1. The survivors are exactly the candidates that pass every test, each listed once.
-2. Nobody takes a test twice, and nobody takes another after failing one.
-3. Nobody takes a test before passing those that are required first.
+2. Nobody takes a test twice, and nobody takes another after failing one. A record's verdicts of the plan's tests count for this, and its others don't.
+3. Nobody takes a test before passing all of its prerequisites, direct or indirect. A new rule leaves a record's verdicts standing.
 4. Apart from a fixed share of exploratory batches, candidates are routed afresh after each test, by the estimates that their trip set out with. A trip starts no batch after 5 ms of testing.
    - With `look_ahead` off, they go to their eligible test with the lowest cost per rejection.
    - With it on, they go to the first test of a path with the lowest cost per rejection. Each test that they haven't passed has a *path*: that test and its direct or indirect prerequisites that they haven't passed, in the order that the rule for "off" would give to just those tests.
@@ -23,9 +23,15 @@ None. The owner has decided these:
    - In a plan with no rules, `look_ahead` changes no choice.
 5. The line never holds more candidates than its capacity, and never deadlocks.
 6. A run that's cut short fails. It never passes off some of the survivors as all of them.
-7. A survivor's history is the order in which it really took the tests.
+7. A survivor's history is the order in which it really took the plan's tests, in this run or in its record's earlier ones.
 8. A worker gets an exploratory turn only after every Nth batch, and always does if a test can take it. No test saves up more than one turn.
 9. The tests share an Nth of a worker's testing time equally, for their samples. A test that's over its share gets no sample.
+10. A record holds only verdicts that were really given, in the order given. A call that failed is no verdict, and nor is one that a cancel or a deadline may have interrupted.
+11. A record keeps its verdicts until it's told to forget their test. A run that's cut short loses those of one batch for each worker, at most.
+12. However many runs, stops, saves and changes of plan came before, a run that ends well has exactly the survivors of a fresh run of its plan, provided that every changed test was forgotten.
+13. A run is refused, before any test and with its record unchanged, if the collection's size isn't the record's, or two of its tests have the same name.
+14. A saved record that was cut short or damaged is refused with an error, never a crash.
+15. A record of 20 million candidates and 12 tests takes at most 8 bytes a candidate, in memory or saved.
 
 ## Other rules that a user would notice
 - A test that has never run counts as the best, so each gets an early trial. Its first batch has one candidate, and later ones grow from there.
@@ -38,6 +44,11 @@ None. The owner has decided these:
 - An exploratory batch has at most 256 candidates, unless that test's last one cost less than half of its estimate for each rejection. A lack of savings doesn't make it smaller than 20 microseconds of work.
 - The survivors are the same in every run, but the routes, the history and the usage depend on timing.
 - The history samples the order that a trip set out with, when that trip comes back. So it starts with the order from before any measurement, and with several workers it may go back and forth around a change.
-- If the capacity or the collection is too small to give every worker a batch, the batch size is lowered.
+- If the capacity or the collection is too small to give every worker a batch, the batch size is lowered. With a record, only the candidates that carry on count for that.
 - With no tests, every candidate survives. With no tests or no candidates, the history is empty.
 - After a failure or a cancel, the other workers finish the batches that they have, and start no more.
+- With a record, a batch in which a call fails loses all of its verdicts. So does one that ends after a cancel or a deadline, even if its test never waits.
+- With a record, the history counts and samples only the candidates that carry on, so its `decided` starts at 0. Its orders still list the whole plan, and a test that nobody needs ranks as one that has never run.
+- For an exploratory turn, a candidate that carries on counts as just eligible until it takes a test in this run.
+- Names are compared exactly, and any text is a name, even an empty one.
+- Looking up a position that's outside a record's collection panics, as it does for a list.
