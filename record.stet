@@ -1,0 +1,72 @@
+// Keeps a collection's verdicts from one run to the next. It's beside screening.stet so that only
+// this package can add to them.
+
+import parallel
+import ./record/page { Page, page_size }
+import ./record/rows { Mark, TestNumber, width_for }
+
+pub type Record {
+  // How many candidates its collection has.
+  pub readonly size: Size,
+  // A mark's test is a position in this list.
+  names: List<Text> = [],
+  pages: List<Page>,
+}
+
+// Says that a candidate passed the test of this name, or was rejected by it.
+pub data Verdict { test: Text, passed: Bool }
+
+// Returns a record with no verdicts, for a collection of this size.
+pub fn Record.new(size: Size) -> Record {
+  pages = List.filled_by(size.ceil_div(page_size), at => {
+    Page.new(min(page_size, size - at * page_size))
+  })
+
+  Record { size, pages }
+}
+
+// Returns the verdicts of the candidate at this position, in the order that they were given.
+pub fn Record.verdicts(self, index: Int) -> List<Verdict> {
+  require 0 <= index < @size
+
+  @pages[index / page_size].marks(index % page_size)
+    .map(mark => Verdict { test: @names[mark.test], passed: mark.passed })
+}
+
+// Drops every verdict of the test of this name, so that a later run gives it again.
+pub fn Record.forget(edit self, test: Str) {
+  forgotten = @names.find_where(name => name == test) else return
+  @names.remove(forgotten)
+  width = width_for(@names.size)
+  edit pages = @pages[..]
+  parallel.each_index(pages.size, at => {
+    pages[at] = pages[at].rewritten(width, mark => without_test(forgotten, mark))
+  })
+}
+
+// The later tests move down to fill the gap.
+fn without_test(forgotten: Size, mark: Mark) -> Mark? {
+  if mark.test == forgotten { return none }
+  Mark { ..mark, test: mark.test - Int(mark.test > forgotten) }
+}
+
+// Returns each of these tests' numbers, after adding those that are new.
+internal fn Record.enroll(edit self, names: [Text]) -> List<TestNumber> {
+  var numbers = List<TestNumber>()
+  for name in names {
+    numbers.push(@names.find(name) else @names.size)
+    @names.push_unique(name)
+  }
+
+  width = width_for(@names.size)
+  edit pages = @pages[..]
+  parallel.each_index(pages.size, at => pages[at].widen(width))
+  numbers
+}
+
+// Gives a mark to some candidates, who are counted from the start of their page.
+internal fn Record.add(edit self, origin: Size, members: [u16], mark: Mark) {
+  require origin % page_size == 0, mark.test < @names.size
+
+  @pages[origin / page_size].add(members, mark)
+}

@@ -1,0 +1,49 @@
+fn Record.give(edit self, index: Size, test: Str, passed: Bool) {
+  mark = Mark { test: @enroll([test])[0], passed }
+  @add(index - index % page_size, [u16(index % page_size)], mark)
+}
+
+// Writes a candidate's verdicts as in "+two -three".
+fn Record.story(self, index: Int) -> Text {
+  @verdicts(index)
+    .map(verdict => "{if verdict.passed { "+" } else { "-" }}{verdict.test}")
+    .join(" ")
+}
+
+fn sample() -> Record {
+  var record = Record.new(3)
+  for test in ["a", "b", "c"] { record.give(0, test, passed: true) }
+  record.give(2, "c", passed: true)
+  record.give(2, "b", passed: false)
+  record
+}
+
+test "each candidate has its own verdicts, on either side of a page's end" {
+  var record = Record.new(page_size + 1)
+  record.give(page_size - 1, "a", passed: true)
+  record.give(page_size, "b", passed: true)
+  record.give(page_size, "a", passed: false)
+  expect [0, page_size - 1, page_size].map(index => record.story(index)) == ["", "+a", "+b -a"]
+}
+
+test "a record may hold far more than 64 tests" {
+  var record = Record.new(8)
+  given = List.filled_by(300, n => Verdict { test: "test {n}", passed: n % 3 == 0 })
+  for verdict in given { record.give(5, verdict.test, verdict.passed) }
+  expect record.verdicts(5) == given
+}
+
+test "forgetting a test leaves the others in their order, and lets it come again" {
+  var record = sample()
+  record.forget("b")
+  expect record.story(0) == "+a +c" and record.story(2) == "+c"
+
+  record.give(0, "b", passed: false)
+  expect record.story(0) == "+a +c -b"
+}
+
+test "forgetting an unknown test changes nothing" {
+  var record = sample()
+  record.forget(each("B", "b ", ""))
+  expect record == sample()
+}
