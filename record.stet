@@ -1,6 +1,8 @@
 // Keeps a collection's verdicts from one run to the next. It's beside screening.stet so that only
 // this package can add to them.
 
+import bytes { Bytes }
+import crc
 import parallel
 import ./record/page { Page, page_size }
 import ./record/rows { Mark, TestNumber, width_for }
@@ -12,9 +14,23 @@ pub type Record {
   names: List<Text> = [],
   pages: List<Page>,
 }
+  claim @names.all_distinct(name => name)
+  claim @pages.size == @size.ceil_div(page_size)
+  claim every at, page in @pages { page.size() == min(page_size, @size - at * page_size) }
+
+Record is Bytes
 
 // Says that a candidate passed the test of this name, or was rejected by it.
 pub data Verdict { test: Text, passed: Bool }
+
+// The bytes aren't a saved record, or they were cut short or damaged.
+pub data DamagedRecord {}
+
+DamagedRecord is Shown {
+  fn text(self) -> Text {
+    "these bytes aren't a saved record, or were cut short or damaged"
+  }
+}
 
 // Returns a record with no verdicts, for a collection of this size.
 pub fn Record.new(size: Size) -> Record {
@@ -48,6 +64,26 @@ pub fn Record.forget(edit self, test: Str) {
 fn without_test(forgotten: Size, mark: Mark) -> Mark? {
   if mark.test == forgotten { return none }
   Mark { ..mark, test: mark.test - Int(mark.test > forgotten) }
+}
+
+// Returns bytes that `Record.from_bytes` reads back. They end with a checksum.
+pub fn Record.to_bytes(self) -> List<u8> {
+  var saved = bytes.encode(self)
+  saved.put_le32(crc.crc32(0, saved))
+  saved
+}
+
+pub fn Record.from_bytes(saved: [u8]) -> Record fails DamagedRecord {
+  body = saved.slice(0, saved.size - 4) else fail DamagedRecord {}
+  if saved.le32(body.size) != crc.crc32(0, body) { fail DamagedRecord {} }
+
+  // Bytes may have the right checksum and still be wrong, and nothing should panic on them later.
+  record = bytes.try_decode<Record>(body) else fail DamagedRecord {}
+  if parallel.find_where(record.pages, page => not page.is_whole(record.names.size)) is not none {
+    fail DamagedRecord {}
+  }
+
+  record
 }
 
 // Returns each of these tests' numbers, after adding those that are new.

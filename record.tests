@@ -47,3 +47,29 @@ test "forgetting an unknown test changes nothing" {
   record.forget(each("B", "b ", ""))
   expect record == sample()
 }
+
+test "a saved record reads back as it was" {
+  var wide = Record.new(page_size + 1)
+  for n in 0..70 { wide.give(page_size - n % 2, "tést {n}", passed: n % 3 == 0) }
+  for record in [Record.new(0), Record.new(1), sample(), wide] {
+    expect Record.from_bytes(record.to_bytes()) == record
+  }
+}
+
+test "other bytes are refused, even after a whole record" (other: List<u8>, extra: u8) {
+  expect Record.from_bytes(other) fails DamagedRecord {}
+  expect Record.from_bytes(sample().to_bytes() + [extra] + other) fails DamagedRecord {}
+}
+
+test "damage that comes with the right checksum causes no panic" (at: u16, byte: u8) {
+  var original = Record.new(each(3, 20))
+  for test in ["a", "b", "c", "d"] { original.give(1, test, passed: true) }
+  var saved = bytes.encode(original)
+  saved[at % saved.size] = byte
+  saved.put_le32(crc.crc32(0, saved))
+
+  var record = Record.from_bytes(saved) catch DamagedRecord {} { return }
+  for index in 0..record.size { record.give(index, "new test", passed: true) }
+  record.forget("a")
+  for index in 0..record.size { expect record.story(index).ends_with("+new test") }
+}

@@ -4,6 +4,7 @@
 // its row's number. But slow tests that are nearly tied can give almost everyone a different order.
 // The numbers would then only add to the size, so such a page gives each candidate its own row.
 
+import bytes { Bytes }
 import ./packing { Width }
 import ./rows { Mark, Rows }
 
@@ -15,6 +16,11 @@ pub type Page {
   // Each candidate's row. If this is none, candidate n has row n.
   picks: List<u16>?,
 }
+  claim if @picks is some(picks) {
+    every row in picks { row < @rows.count }
+  }
+
+pub Page is Bytes
 
 // Returns a page for this many candidates, who have no verdicts.
 pub fn Page.new(size: Size) -> Page {
@@ -92,4 +98,9 @@ fn Page.with_own_rows(self, width: Width, change: pure fn(Mark) -> Mark?) -> Pag
   for candidate in 0..@size() { rows.extend(candidate, @marks(candidate).filter_map(change)) }
 
   Page { rows, picks: none }
+}
+
+// Checks a page that was read from bytes.
+pub fn Page.is_whole(self, test_count: Size) -> Bool {
+  @rows.count <= page_size and @rows.are_whole(test_count)
 }

@@ -1,6 +1,7 @@
 // Lists of verdicts, in as few bits as their tests' numbers need. With 12 tests, a verdict takes
 // five.
 
+import bytes { Bytes }
 import ./packing { Width, pack, unpack, words_for }
 
 // A test's position among a record's names. A mark has to fit in 32 bits.
@@ -15,6 +16,8 @@ pub type Rows {
   // Column n has the code of each row's nth mark. A row ends at its first 0.
   columns: List<List<u64>> = [],
 }
+
+pub Rows is Bytes
 
 // Returns the width that the marks of this many tests need.
 pub fn width_for(test_count: Size) -> Width { 64 - u64(2 * test_count + 1).leading_zeros() }
@@ -64,4 +67,18 @@ fn Rows.end_with(edit self, row: Size, kept: Size, marks: [Mark]) {
 fn Rows.write(edit self, row: Size, column: Size, code: u64) {
   if column == @columns.size { @columns.push(List.filled(words_for(@count, @width), 0)) }
   pack(edit @columns[column], @width, row, code)
+}
+
+// Checks rows that were read from bytes: each is there in full, and has only these tests' marks.
+pub fn Rows.are_whole(self, test_count: Size) -> Bool {
+  for column in @columns {
+    if column.size != words_for(@count, @width) { return false }
+    for row in 0..@count {
+      if Mark.of(unpack(column, @width, row)) is some(mark) and mark.test >= test_count {
+        return false
+      }
+    }
+  }
+
+  true
 }
