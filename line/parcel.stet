@@ -12,11 +12,13 @@ pub spec data Stretch { start: Int, end: Int }
 
 pub spec fn Stretch.has(self, position: Int) -> Bool { @start <= position < @end }
 
-// Neighboring candidates that have passed the same tests in the same order, and so share one mask
-// and one route. Parcels are split but never mixed, so each has a stretch of the collection to
-// itself.
+// Neighboring candidates that have passed the same tests, and this run's in the same order, and so
+// share one mask and one route. Parcels are split but never mixed, so unless they carry on from a
+// record, each has a stretch of the collection to itself.
 pub type Parcel {
   pub readonly passed: Mask,
+  // The tests that were passed in earlier runs, which aren't on the route.
+  pub readonly carried: ProofOnly<Mask>,
   pub readonly route: List<u8>,
   pub readonly origin: Size,
   // Candidates are never moved, so these are their positions, counted from `origin`, in order.
@@ -26,8 +28,10 @@ pub type Parcel {
   claim is_ascending(@members)
   claim 0 <= @stretch.start <= @stretch.end <= @origin + max_span
   claim every member in @members { @stretch.has(@origin + member) }
-  // The mask has just the tests on the route, and none of them is there twice.
-  claim every test in 0..max_tests { has(@passed, test) == @route.has(u8(test)) }
+  // The mask has just the carried tests and those on the route, and none is on the route twice.
+  claim every test in 0..max_tests {
+    has(@passed, test) == (has(@carried, test) or @route.has(u8(test)))
+  }
   claim every a in 0..@route.size {
     every b in 0..a { @route[a] != @route[b] }
   }
@@ -91,10 +95,25 @@ pub fn Parcel.new(origin: Size, count: Size) -> Parcel {
   members = List.filled_by(count, n => u16(n))
   Parcel {
     passed: 0,
+    carried: proof_only(0),
     route: [],
     origin,
     members,
     stretch: proof_only(Stretch { start: origin, end: origin + count }),
+  }
+}
+
+// Returns candidates that passed these tests in earlier runs.
+pub fn Parcel.carrying_on(origin: Size, take members: List<u16>, passed: Mask) -> Parcel {
+  proved require is_ascending(members)
+
+  Parcel {
+    passed,
+    carried: proof_only(passed),
+    route: [],
+    origin,
+    members,
+    stretch: proof_only(Stretch { start: origin, end: origin + max_span }),
   }
 }
 
@@ -210,6 +229,7 @@ pub fn Parcel.split_off(edit self, count: Size) -> Parcel {
   @stretch = proof_only(Stretch { ..whole, end: cut })
   Parcel {
     passed: @passed,
+    carried: @carried,
     route: @route,
     origin: @origin,
     members,

@@ -31,9 +31,12 @@ pub type Router {
   pub readonly policy: Policy,
   choices: Choices,
   pub readonly history: History,
+  // How many candidates this run has to decide, and how many of them have entered the line.
   pub readonly candidate_count: Size,
-  // The candidates at positions below this have entered the line.
   admitted: Size = 0,
+  // Those who carry on from a record, and have yet to enter. With no record, the whole collection
+  // enters in order.
+  backlog: Queue?,
   queues: List<Queue>,
   // How many candidates are on trips that haven't come back.
   pub readonly with_workers: Size = 0,
@@ -96,7 +99,10 @@ pub fn Router.new(
   candidate_count: Size,
   limits: Limits,
   look_ahead: Bool,
+  take backlog: Queue? = none,
 ) -> Router {
+  require (backlog?.size else candidate_count) == candidate_count
+
   claim result.is_new(candidate_count)
   claim identical(result.policy.precedence, precedence)
   claim result.limits == limits and result.policy.looks_ahead() == look_ahead
@@ -104,7 +110,7 @@ pub fn Router.new(
   history = History.new(candidate_count)
   queues = List.filled(precedence.needs.size, Queue.new())
   policy = Policy.new(precedence, look_ahead)
-  Router { limits, choices: Choices.new(policy), policy, history, candidate_count, queues }
+  Router { limits, choices: Choices.new(policy), policy, history, candidate_count, backlog, queues }
 }
 
 // Says whether every candidate has been rejected or has survived.
@@ -217,7 +223,7 @@ fn Router.next_load(edit self) -> List<Parcel>? {
 
     full = @full_queue()
     if full is none and @can_admit(@limits.batch_size) {
-      @steer(@admit(@limits.batch_size))
+      @admit(@limits.batch_size)
       continue
     }
 
@@ -231,13 +237,25 @@ fn Router.can_admit(self, count: Size) -> Bool {
   waiting > 0 and @admitted - @decided + min(count, waiting) <= @limits.capacity
 }
 
-// Lets in the next `count` candidates, or as many as are left or fit in a parcel.
-fn Router.admit(edit self, count: Size) -> Parcel {
+// Lets in the next `count` candidates, or as many as are left. With no backlog, they're one parcel,
+// so there may only be room for fewer.
+fn Router.admit(edit self, count: Size) {
+  most = if @backlog is none { min(count, max_span) } else { count }
+  end = min(@admitted + most, @candidate_count)
+  while @admitted < end { @steer(@next_arrival(end - @admitted)) }
+}
+
+fn Router.next_arrival(edit self, limit: Size) -> Parcel {
   claim every quantity: Quantity {
     @amount(quantity) == (old self).amount(quantity) - in_parcel(quantity, result)
   }
 
-  parcel = Parcel.new(@admitted, min(min(count, max_span), @candidate_count - @admitted))
+  parcel = if edit @backlog is some(backlog) {
+    backlog.pop(limit)
+  } else {
+    Parcel.new(@admitted, limit)
+  }
+
   @admitted += parcel.members.size
   parcel
 }

@@ -193,3 +193,33 @@ test "thinned batches are repacked into full ones" {
   expect sizes[5..sizes.size - 1].all(size => size == 100)
   expect sizes.sum() == 3334
 }
+
+test "a backlog of thin parcels is packed into full batches, even with room for only one" {
+  var backlog = Queue.new()
+  for n in 0..1000 {
+    backlog.push(Parcel.carrying_on(100 * n, [1, 50, 99], passed: 0b01))
+  }
+
+  limits = Limits { batch_size: 100, capacity: each(100, 400) }
+  var router = Router.new(Precedence.new([0, 0b01]), 3000, limits, each(false, true), backlog)
+  var explorer = Explorer.new(none, 2), scratch = List<u16>(), sizes = List<Int>()
+  candidates = numbers(100_000)
+  while take router.next() is :run(given) {
+    var trip = given
+    while take trip.next(edit explorer) is some(batch) {
+      expect batch.test == 1
+      sizes.push(batch.size)
+      trip.give_back(batch.sift(candidates, edit scratch, _ => true), 1000, edit explorer)
+    }
+
+    router.give_back(trip.end())
+  }
+
+  // The first few are small because the test is new. More only come in when a whole batch can.
+  expect sizes
+    == if limits.capacity == 100 {
+      [1, 3, 9, 27, 60] + List.filled(29, 100)
+    } else {
+      [1, 3, 9, 27, 81] + List.filled(28, 100) + [79]
+    }
+}

@@ -441,7 +441,7 @@ fn Trip.sample(edit self, test: TestId, explorer: Explorer, only_fresh: Bool) ->
   batch
 }
 
-// Says whether a parcel has taken no other test since the last of this one's prerequisites.
+// Says whether a parcel has taken no other test in this run since this one's last prerequisite.
 fn Trip.is_fresh(self, parcel: Parcel, test: TestId) -> Bool {
   last = parcel.route.last() else return true
   has(@policy.precedence.needs[test], last)
