@@ -1,7 +1,7 @@
 // Says which tests are on the path to each test: that test, and its prerequisites, direct or
 // indirect.
 
-import ./precedence { Mask, TestId, bit, has, max_tests }
+import ./precedence { Mask, Precedence, TestId, bit, has, max_tests }
 
 pub type Paths {
   // For each test, the tests on its path.
@@ -50,6 +50,15 @@ pub fn Paths.new(needs: [Mask]) -> Paths {
   to = List.filled_by(needs.size, test => path_to(test, needs))
   through = List.filled_by(needs.size, test => sets_with(test, to))
   Paths { to, through, needed_by: List.filled_by(needs.size, test => sets_with(test, needs)) }
+}
+
+// Makes each test need its indirect prerequisites too. In a fresh run, a candidate that has passed
+// the direct ones has passed those. In a record it may not have, after a new rule or a forgotten
+// test.
+pub fn with_indirect_needs(precedence: Precedence) -> Precedence {
+  direct = precedence.needs
+  needs = List.filled_by(direct.size, test => path_to(test, direct) & ~bit(test))
+  Precedence.new(needs) catch _ { panic("indirect prerequisites make no new cycle") }
 }
 
 fn path_to(goal: TestId, needs: [Mask]) -> Mask {

@@ -13,3 +13,9 @@ test "a chain of 64 tests is one path, whichever way it's listed" {
   backward = Paths.new(List.filled_by(64, test => if test < 63 { bit(test + 1) } else { 0 }))
   expect backward.to[0] == ~Mask(0) and backward.through[63] == ~Mask(0)
 }
+
+test "with its indirect needs, a test waits for one that's behind a test that has been passed" {
+  precedence = with_indirect_needs(Precedence.new([0b0010, 0b0100, 0, 0]))
+  expect precedence.needs == [0b0110, 0b0100, 0, 0]
+  expect not precedence.is_eligible(0, 0b0010)
+}
