@@ -12,7 +12,7 @@ import ./rows { Mark, Rows }
 pub const page_size = 1 << 15
 
 pub type Page {
-  rows: Rows,
+  pub readonly rows: Rows,
   // Each candidate's row. If this is none, candidate n has row n.
   picks: List<u16>?,
 }
@@ -31,7 +31,7 @@ pub fn Page.new(size: Size) -> Page {
 
 pub fn Page.size(self) -> Size { @picks?.size else @rows.count }
 
-fn Page.row(self, candidate: Size) -> Size {
+pub fn Page.row(self, candidate: Size) -> Size {
   if @picks is some(picks) { picks[candidate] } else { candidate }
 }
 
