@@ -183,7 +183,7 @@ pub fn Plan.screen<Test: Copy + Owned, Candidate, E: Copy>(
   passes: concurrent fn(Test, Candidate) -> Bool fails E,
 ) -> Outcome<Test> fails E | tasks.CancelReason uses tasks, FineClock {
   // The workers are given the caller's plan, collection and options.
-  claim before workers.run<Test, Candidate>(router, count, period, tests, screened, _) {
+  claim before workers.run<Test, Candidate>(router, count, period, tests, screened, _, _) {
     @is_set_up(router, options, candidates.size)
       and (if options.workers is some(most) { count <= most })
       and period == options.explore_every
@@ -193,7 +193,7 @@ pub fn Plan.screen<Test: Copy + Owned, Candidate, E: Copy>(
 
   // The outcome is that of a router that has decided every candidate.
   claim if succeeds {
-    any workers.run<Test, Candidate>(_, _, _, _, _, _) returned ended {
+    any workers.run<Test, Candidate>(_, _, _, _, _, _, _) returned ended {
       ended.0.is_finished() and @is_outcome_of(result, ended.0)
     }
   } except [passes]
@@ -201,7 +201,7 @@ pub fn Plan.screen<Test: Copy + Owned, Candidate, E: Copy>(
   worker_count = min(options.workers else cores.count(), cores.count())
   router = @router(options, worker_count, candidates.size)
   (finished, explorers) =
-    workers.run(router, worker_count, options.explore_every, @tests, candidates, passes)
+    workers.run(router, worker_count, options.explore_every, @tests, candidates, passes, _ => {})
   @outcome(finished, explorers)
 }
 

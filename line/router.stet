@@ -113,6 +113,9 @@ pub fn Router.new(
   Router { limits, choices: Choices.new(policy), policy, history, candidate_count, backlog, queues }
 }
 
+// Says whether its candidates carry on from a record.
+pub fn Router.is_recorded(self) -> Bool { @backlog is not none }
+
 // Says whether every candidate has been rejected or has survived.
 pub fn Router.is_finished(self) -> Bool { @decided == @candidate_count }
 

@@ -11,6 +11,7 @@ import ./parcel { Parcel }
 import ./policy { has_recorded }
 import ./router { Router, Turn }
 import ./trip { Report, Trip }
+import ./verdicts { Verdicts }
 
 port Line {
   next() -> Turn
@@ -48,7 +49,8 @@ fn fail_if_canceled() fails tasks.CancelReason {
   if tasks.cancel_reason() is some(reason) { fail reason }
 }
 
-// Returns the router once it has finished, and each worker's explorer.
+// Returns the router once it has finished, and each worker's explorer. If the run is recorded,
+// `keep` is given each batch's verdicts before its worker starts another.
 pub fn run<Test, Candidate, E: Copy>(
   take router: Router,
   worker_count: Size,
@@ -56,6 +58,7 @@ pub fn run<Test, Candidate, E: Copy>(
   tests: [Test],
   candidates: [Candidate],
   passes: concurrent fn(Test, Candidate) -> Bool fails E,
+  keep: concurrent fn([Verdicts]),
 ) -> (Router, List<Explorer>) fails E | tasks.CancelReason {
   require worker_count >= 1
   proved require router.is_balanced()
@@ -67,6 +70,7 @@ pub fn run<Test, Candidate, E: Copy>(
   claim if succeeds { result.0.is_finished() and result.1.size == worker_count }
 
   changed = tasks.Notify.new()
+  is_recorded = router.is_recorded()
   var shared = SharedRouter { router, changed }
 
   // Unlike cores.each, a map can be called from any task. If it can't have the cores, the workers
@@ -74,7 +78,7 @@ pub fn run<Test, Candidate, E: Copy>(
   explorers = with Line = edit shared {
     cores.map(
       List.filled(worker_count, ()),
-      _ => work(changed, explore_every, tests, candidates, passes),
+      _ => work(changed, explore_every, is_recorded, tests, candidates, passes, keep),
     )
   }
 
@@ -86,9 +90,11 @@ pub fn run<Test, Candidate, E: Copy>(
 fn work<Test, Candidate, E: Copy>(
   changed: tasks.Notify,
   explore_every: Period?,
+  is_recorded: Bool,
   tests: [Test],
   candidates: [Candidate],
   passes: concurrent fn(Test, Candidate) -> Bool fails E,
+  keep: concurrent fn([Verdicts]),
 ) -> Explorer fails E | tasks.CancelReason {
   // A worker gives each trip back before it asks for another, and so before it can be told to wait.
   claim before Line.next() { has_returned_every_trip() } except [passes]
@@ -104,7 +110,8 @@ fn work<Test, Candidate, E: Copy>(
 
   var explorer = Explorer.new(explore_every, tests.size), scratch = List<u16>()
   while take changed.wait_for_item(next_turn) is :ok(:run(trip)) {
-    Line.give_back(travel(trip, edit explorer, edit scratch, tests, candidates, passes))
+    report = travel(trip, edit explorer, edit scratch, is_recorded, tests, candidates, passes, keep)
+    Line.give_back(report)
   }
 
   // Even if every batch was run, a cancel may have interrupted a test and spoiled its verdict.
@@ -120,9 +127,11 @@ fn travel<Test, Candidate, E: Copy>(
   take trip: Trip,
   edit explorer: Explorer,
   edit scratch: List<u16>,
+  is_recorded: Bool,
   tests: [Test],
   candidates: [Candidate],
   passes: concurrent fn(Test, Candidate) -> Bool fails E,
+  keep: concurrent fn([Verdicts]),
 ) -> Report fails E | tasks.CancelReason {
   claim if succeeds and trip.is_ready() { result.measurements.size > 0 }
 
@@ -134,7 +143,21 @@ fn travel<Test, Candidate, E: Copy>(
   }
 
   while take trip.next(edit explorer) is some(batch) {
-    _ = run_batch(batch, edit trip, edit explorer, edit scratch, tests, candidates, passes)
+    (verdicts, _) = run_batch(
+      batch,
+      edit trip,
+      edit explorer,
+      edit scratch,
+      is_recorded,
+      tests,
+      candidates,
+      passes,
+    )
+    if verdicts is some(given) {
+      // A cancel or a deadline may have interrupted the test, and spoiled a verdict.
+      fail_if_canceled()
+      keep(given)
+    }
 
     // A cancel, such as the one for another worker's failure, only arrives at a wait.
     if not tasks.yield_now() { fail_if_canceled() }
@@ -143,21 +166,23 @@ fn travel<Test, Candidate, E: Copy>(
   trip.end()
 }
 
-// Gives a batch its test, and hands what's left back to its trip. Proofs are shown what that was.
+// Gives a batch its test, and hands what's left back to its trip. Returns its verdicts if the run
+// is recorded, and shows proofs what was left.
 pub fn run_batch<Test, Candidate, E: Copy>(
   take batch: Batch,
   edit trip: Trip,
   edit explorer: Explorer,
   edit scratch: List<u16>,
+  is_recorded: Bool,
   tests: [Test],
   candidates: [Candidate],
   passes: concurrent fn(Test, Candidate) -> Bool fails E,
-) -> ProofOnly<List<Parcel>> fails E {
-  claim if succeeds { all_follow(result, batch.parcels, batch.test) }
+) -> (List<Verdicts>?, ProofOnly<List<Parcel>>) fails E {
+  claim if succeeds { all_follow(result.1, batch.parcels, batch.test) }
   claim if succeeds {
-    result.size == batch.parcels.size and every at, parcel in batch.parcels {
+    result.1.size == batch.parcels.size and every at, parcel in batch.parcels {
       every member in parcel.members {
-        result[at].members.has(member)
+        result.1[at].members.has(member)
           == is_passed(batch.test, parcel.origin + member, tests, candidates, passes)
       }
     }
@@ -168,7 +193,7 @@ pub fn run_batch<Test, Candidate, E: Copy>(
       is_kept(
         quantity,
         trip.amount(quantity),
-        (old trip).amount(quantity) + in_parcels(quantity, result),
+        (old trip).amount(quantity) + in_parcels(quantity, result.1),
       )
     }
   }
@@ -191,11 +216,17 @@ pub fn run_batch<Test, Candidate, E: Copy>(
   } except [passes]
 
   test = tests[batch.test]
+  tested: List<Parcel>? = if is_recorded { batch.parcels } else { none }
   start = FineClock.nanos()
   sifted = batch.sift(candidates, edit scratch, candidate => passes(test, candidate))
+  nanos = FineClock.nanos() - start
+  verdicts = tested.map(before => {
+    List.filled_by(before.size, at => Verdicts.new(sifted.test, before[at], sifted.parcels[at]))
+  })
+
   spec left = sifted.parcels
-  trip.give_back(sifted, FineClock.nanos() - start, edit explorer)
-  proof_only(left)
+  trip.give_back(sifted, nanos, edit explorer)
+  (verdicts, proof_only(left))
 }
 
 // Says that the candidate at this position passes the test at that one.

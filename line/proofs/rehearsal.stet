@@ -196,11 +196,12 @@ fn Rehearsal.run(edit self, at: Size, take batch: Batch, edit explorer: Explorer
   spec (before, taken) = (batch.parcels, @witness.taken)
   prove before.size > 0 and test < @tests.size
 
-  after = workers.run_batch(
+  (_, after) = workers.run_batch(
     batch,
     edit @trips[at],
     edit explorer,
     edit @scratch,
+    @router.is_recorded(),
     @tests,
     @candidates,
     passes,
