@@ -4,7 +4,9 @@
 import bytes { Bytes }
 import crc
 import parallel
+import ./line/verdicts { Verdicts }
 import ./record/page { Page, page_size }
+import ./record/roster { Roster }
 import ./record/rows { Mark, TestNumber, width_for }
 
 pub type Record {
@@ -12,7 +14,7 @@ pub type Record {
   pub readonly size: Size,
   // A mark's test is a position in this list.
   names: List<Text> = [],
-  pages: List<Page>,
+  internal readonly pages: List<Page>,
 }
   claim @names.all_distinct(name => name)
   claim @pages.size == @size.ceil_div(page_size)
@@ -86,8 +88,8 @@ pub fn Record.from_bytes(saved: [u8]) -> Record fails DamagedRecord {
   record
 }
 
-// Returns each of these tests' numbers, after adding those that are new.
-internal fn Record.enroll(edit self, names: [Text]) -> List<TestNumber> {
+// Returns the roster of a plan whose tests have these names, after adding those that are new.
+internal fn Record.enroll(edit self, names: [Text]) -> Roster {
   var numbers = List<TestNumber>()
   for name in names {
     numbers.push(@names.find(name) else @names.size)
@@ -97,11 +99,20 @@ internal fn Record.enroll(edit self, names: [Text]) -> List<TestNumber> {
   width = width_for(@names.size)
   edit pages = @pages[..]
   parallel.each_index(pages.size, at => pages[at].widen(width))
-  numbers
+  Roster.new(numbers, @names.size)
+}
+
+// Adds a batch's verdicts.
+internal fn Record.keep(edit self, roster: Roster, batch: [Verdicts]) {
+  for verdicts in batch {
+    test = roster.numbers[verdicts.test]
+    @add(verdicts.origin, verdicts.passed, Mark { test, passed: true })
+    @add(verdicts.origin, verdicts.rejected, Mark { test, passed: false })
+  }
 }
 
 // Gives a mark to some candidates, who are counted from the start of their page.
-internal fn Record.add(edit self, origin: Size, members: [u16], mark: Mark) {
+fn Record.add(edit self, origin: Size, members: [u16], mark: Mark) {
   require origin % page_size == 0, mark.test < @names.size
 
   @pages[origin / page_size].add(members, mark)

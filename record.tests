@@ -1,5 +1,5 @@
 fn Record.give(edit self, index: Size, test: Str, passed: Bool) {
-  mark = Mark { test: @enroll([test])[0], passed }
+  mark = Mark { test: @enroll([test]).numbers[0], passed }
   @add(index - index % page_size, [u16(index % page_size)], mark)
 }
 

@@ -7,10 +7,15 @@ import clock { FineClock }
 import cores
 import tasks
 import ./line/explorer { Explorer }
+import ./line/paths { with_indirect_needs }
 import ./line/precedence { Mask, Precedence, Unreachable, bit, has }
+import ./line/queue { Queue }
 import ./line/router { Limits, Router }
 import ./line/survivors
+import ./line/verdicts { Verdicts }
 import ./line/workers
+import ./record as records
+import ./record/roster { Roster }
 
 pub const max_tests = precedence.max_tests
 
@@ -198,11 +203,100 @@ pub fn Plan.screen<Test: Copy + Owned, Candidate, E: Copy>(
     }
   } except [passes]
 
-  worker_count = min(options.workers else cores.count(), cores.count())
+  worker_count = options.worker_count()
   router = @router(options, worker_count, candidates.size)
   (finished, explorers) =
     workers.run(router, worker_count, options.explore_every, @tests, candidates, passes, _ => {})
   @outcome(finished, explorers)
+}
+
+// The verdicts for one collection, which `Plan.screen_with_record` adds to and carries on from.
+pub type Record = records.Record
+pub type Verdict = records.Verdict
+pub type DamagedRecord = records.DamagedRecord
+
+// Why a run with a record was refused. `wrong_size` has the collection's size and then the
+// record's.
+pub type RecordError = wrong_size(Int, Int) | repeated_name(Text)
+
+RecordError is Shown {
+  fn text(self) -> Text {
+    match self {
+      :wrong_size(size, recorded) => "there are {size} candidates, and the record is for {recorded}"
+      :repeated_name(name) => "two tests are named \"{name}\""
+    }
+  }
+}
+
+port Keeper {
+  keep(batch: [Verdicts])
+}
+
+// The record has a lock of its own, so that adding to it doesn't hold up the router.
+locked type SharedRecord { record: Record, roster: Roster }
+
+SharedRecord is Keeper {
+  fn keep(edit self, batch: [Verdicts]) { @record.keep(@roster, batch) }
+}
+
+// Like `screen`, but each candidate carries on from its verdicts in the record, which knows a test
+// by the name that `name_of` gives it. The record gets this run's verdicts even if the run fails,
+// apart from those of one batch for each worker at most.
+//
+// The outcome has the whole collection's survivors and their routes, and the rest of it covers this
+// run alone.
+pub fn Plan.screen_with_record<Test: Copy + Owned, Candidate, E: Copy>(
+  self,
+  candidates: [Candidate],
+  edit record: Record,
+  options: Options = Options {},
+  name_of: fn(Test) -> Text,
+  passes: concurrent fn(Test, Candidate) -> Bool fails E,
+) -> Outcome<Test> fails E | RecordError | tasks.CancelReason uses tasks, FineClock {
+  roster = enroll(edit record, @tests.map(name_of), candidates.size)
+  worker_count = options.worker_count()
+  router = @router_for_backlog(options, worker_count, roster.backlog(record.pages))
+  var shared = SharedRecord { record: replace(edit record, Record.new(0)), roster }
+  (finished, explorers) = with Keeper = edit shared {
+    workers.run(
+      router,
+      worker_count,
+      options.explore_every,
+      @tests,
+      candidates,
+      passes,
+      batch => Keeper.keep(batch),
+    )
+  } catch failure {
+    record = take shared.record
+    fail failure
+  }
+
+  record = take shared.record
+  @outcome_with(roster.survivors(record.pages), finished, explorers)
+}
+
+internal fn enroll(edit record: Record, names: [Text], candidate_count: Size) -> Roster
+    fails RecordError {
+  if candidate_count != record.size { fail :wrong_size(candidate_count, record.size) }
+  for at, name in names {
+    if names[..at].has(name) { fail :repeated_name(name) }
+  }
+
+  record.enroll(names)
+}
+
+fn Options.worker_count(self) -> Count { min(@workers else cores.count(), cores.count()) }
+
+internal fn Plan.router_for_backlog(
+  self,
+  options: Options,
+  worker_count: Count,
+  take backlog: Queue,
+) -> Router {
+  count = backlog.size
+  limits = options.limits(@tests.size, worker_count, count)
+  Router.new(with_indirect_needs(@precedence), count, limits, options.look_ahead, backlog)
 }
 
 internal fn Plan.router(
@@ -269,7 +363,17 @@ internal spec fn Plan.names(self, tests: [Test], order: [u8]) -> Bool {
 internal fn Plan.outcome(self, router: Router, explorers: [Explorer]) -> Outcome<Test> {
   claim @is_outcome_of(result, router)
 
-  (in_order, routes) = survivors.collect(router.survivors)
+  @outcome_with(survivors.collect(router.survivors), router, explorers)
+}
+
+// `listed` is the survivors and their routes.
+internal fn Plan.outcome_with(
+  self,
+  take listed: (List<Survivor>, List<List<u8>>),
+  router: Router,
+  explorers: [Explorer],
+) -> Outcome<Test> {
+  (in_order, routes) = take listed
   usage = List.filled_by(@tests.size, at => {
     total = router.policy.gauges[at].total
     Usage { test: @tests[at], tested: total.tested, rejected: total.rejected, nanos: total.nanos }
