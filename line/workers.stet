@@ -79,7 +79,10 @@ pub fn run<Test, Candidate, E: Copy>(
     cores.map(
       List.filled(worker_count, ()),
       _ => work(changed, explore_every, is_recorded, tests, candidates, passes, keep),
-    )
+    ) catch tasks.CancelReason(reason) {
+      // The first worker to meet the caller's deadline cancels the others, which give that reason.
+      fail tasks.cancel_reason() else reason
+    }
   }
 
   // A proof can't see that the workers' waits only end early for a cancel.

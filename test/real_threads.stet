@@ -1,6 +1,7 @@
 // Runs the line on real threads and the real clock, which the other tests only simulate.
 
 import screening { Options, Outcome, Plan, Rule }
+import tasks
 
 // A candidate fails test n if it's a multiple of n.
 const divisors: List<Int> = [13, 11, 7, 5, 3, 2]
@@ -57,7 +58,20 @@ fn screen_in_tight_queues(capacity: Int, look_ahead: Bool) {
   }
 }
 
+// Any worker may be the first to meet the deadline.
+fn screen_past_a_deadline() {
+  _ = tasks.limit_waits(5ms, () => {
+    plan().screen(List.filled(1000, 0), passes: (_, _) => tasks.sleep(1ms) is :woke)
+  }) catch reason {
+    check(reason is :timed_out, "a late run fails with its deadline")
+    return
+  }
+
+  fail Broken { rule: "a late run fails" }
+}
+
 fn main() {
+  for _ in 0..20 { screen_past_a_deadline() }
   for look_ahead in [false, true] {
     screen_millions(look_ahead)
     for capacity in [1, 2, 5, 16, 100] { screen_in_tight_queues(capacity, look_ahead) }
