@@ -24,7 +24,7 @@ pub fn Roster.new(take numbers: List<TestNumber>, known: Size) -> Roster {
   var every_test: Mask = 0
   for test in 0..numbers.size { every_test |= bit(test) }
 
-  places = List<TestId?>.filled_by(known, number => numbers.find(number))
+  places = List<TestId?>.filled_by(known, number => numbers.find(TestNumber(number)))
   Roster { numbers, places, every_test }
 }
 

@@ -1,0 +1,220 @@
+// Runs with a record that are cut short, with several workers that the simulator interleaves.
+
+import random
+import screening { Options, Plan, Record, Rule, Verdict }
+import sim
+import tasks
+
+fn numbers(count: Size) -> List<Int> { List.filled_by(count, n => n) }
+
+fn name_of(test: Int) -> Text { "test {test}" }
+
+data Jammed {}
+
+// What the tests have really said, noted apart from the record.
+locked port Lab = Notebook { enter, take_entries }
+
+type Notebook { entries: List<(Int, Verdict)> = [] }
+
+// Returns how many verdicts there have been.
+fn Notebook.enter(edit self, candidate: Int, take verdict: Verdict) -> Int {
+  @entries.push((candidate, verdict))
+  @entries.size
+}
+
+fn Notebook.take_entries(edit self) -> List<(Int, Verdict)> { @entries.take() }
+
+test "a run in slices of time records no verdict that its deadline interrupted" {
+  options = Options { workers: 4, look_ahead: each(false, true) }
+  var record = Record.new(1000), slices = 0
+  loop {
+    slices += 1
+    expect slices < 100
+    outcome = tasks.limit_waits(50ms, () => {
+      some(
+        Plan.new([0]).screen_with_record(
+          numbers(1000),
+          edit record,
+          options,
+          name_of,
+          (_, _) => tasks.sleep(1ms) is :woke,
+        )
+      )
+    }) catch tasks.CancelReason.timed_out {
+      none
+    }
+
+    expect numbers(1000).all(index => record.verdicts(index).all(verdict => verdict.passed))
+    if outcome is some(ended) {
+      expect ended.survivors.size == 1000 and slices >= 5
+      return
+    }
+  }
+}
+
+test "a verdict that was interrupted by another worker's failure, or a cancel, isn't kept" {
+  is_canceled = each(false, true)
+  simulate(only: [], () => {
+    var record = Record.new(4)
+    _ = tasks.cancel_when(
+      () => {
+        expect Plan.new([0])
+          .screen_with_record(
+            numbers(4),
+            edit record,
+            Options { workers: 4 },
+            name_of,
+            (_, candidate) => {
+              if candidate == 0 and not is_canceled {
+                _ = tasks.sleep(1s)
+                fail Jammed {}
+              }
+
+              tasks.sleep(1h) is :woke
+            },
+          ) fails _
+      },
+      () => { _ = tasks.sleep(1m) },
+    )
+
+    expect numbers(4).all(index => record.verdicts(index) == [])
+  })
+}
+
+const collection_size = 24
+const batch_size = 3
+
+// One run of a generated campaign. A candidate fails test n if it's a multiple of `divisors[n]`.
+data Run {
+  divisors: List<Int>,
+  tests: List<Int>,
+  rules: List<Rule<Int>>,
+  options: Options,
+  stop: Stop,
+}
+
+type Stop = none_at_all | failure_at_call(Int) | deadline(Duration)
+
+fn Run.draw(edit rng: random.Rng, take divisors: List<Int>) -> Run {
+  var tests = numbers(divisors.size).filter(_ => rng.below(4) > 0), rules = List<Rule<Int>>()
+  rng.shuffle(edit tests)
+  for at in 1..tests.size {
+    if rng.below(3) > 0 {
+      rules.push(Rule { first: tests[rng.below(at)], then: tests[at] })
+    }
+  }
+
+  rng.shuffle(edit tests)
+  options = Options {
+    workers: rng.between(1, 4),
+    batch_size,
+    capacity: [1, 4, 30][rng.below(3)],
+    explore_every: [1, 3, 16][rng.below(3)],
+    look_ahead: rng.below(2) == 0,
+  }
+
+  stop: Stop = match rng.below(3) {
+    0 => :none_at_all
+    1 => :failure_at_call(rng.between(1, 40))
+    else => :deadline(1ms * rng.below(30))
+  }
+
+  Run { divisors, tests, rules, options, stop }
+}
+
+fn Run.passes(self, test: Int, candidate: Int) -> Bool { candidate % @divisors[test] != 0 }
+
+fn Run.has(self, verdict: Verdict) -> Bool { @tests.any(test => name_of(test) == verdict.test) }
+
+fn Run.has_prerequisites(self, earlier: [Verdict], name: Str) -> Bool {
+  @rules.filter(rule => name_of(rule.then) == name).all(rule => {
+    first = name_of(rule.first)
+    earlier.has(Verdict { test: first, passed: true }) and @has_prerequisites(earlier, first)
+  })
+}
+
+fn Run.may_give(self, earlier: [Verdict], name: Str) -> Bool {
+  earlier.all(verdict => verdict.test != name and (verdict.passed or not @has(verdict)))
+    and @has_prerequisites(earlier, name)
+}
+
+// Returns none if the run was cut short.
+fn Run.screen(self, edit record: Record) -> screening.Outcome<Int>? {
+  plan = Plan.new(@tests, @rules)
+  tasks.limit_waits(if @stop is :deadline(limit) { limit } else { 1h }, () => {
+    some(
+      plan.screen_with_record(
+        numbers(collection_size),
+        edit record,
+        @options,
+        name_of,
+        (test, candidate) => {
+          passed = @passes(test, candidate)
+          if tasks.sleep(1ms * Sim.below(3)) is not :woke { return not passed }
+          calls = Lab.enter(candidate, Verdict { test: name_of(test), passed })
+          if @stop == :failure_at_call(calls) { fail Jammed {} }
+          passed
+        },
+      )
+    )
+  }) catch _ {
+    none
+  }
+}
+
+// Compares a run with its own calls, and with a plain loop.
+fn Run.check(self, edit record: Record) {
+  before = List.filled_by(collection_size, index => record.verdicts(index))
+  outcome = @screen(edit record)
+  calls = Lab.take_entries()
+  var given = copy before
+  for (candidate, verdict) in calls {
+    expect @may_give(given[candidate], verdict.test)
+    given[candidate].push(verdict)
+  }
+
+  var lost = 0
+  for index, verdicts in given {
+    kept = record.verdicts(index)
+    expect kept.size >= before[index].size and kept == verdicts.first_items(kept.size)
+    lost += verdicts.size - kept.size
+  }
+
+  ended = outcome else {
+    expect @stop is not :none_at_all
+    expect @options.workers is some(workers) and lost <= workers * batch_size
+    return
+  }
+
+  expect lost == 0 and ended.usage.sum(usage => usage.tested) == calls.size
+  expect ended.history.is_empty() == calls.is_empty()
+  expect ended.survivors.map(survivor => survivor.index)
+    == numbers(collection_size).filter(candidate => @tests.all(test => @passes(test, candidate)))
+  expect Set.of(ended.survivors.map(each => ended.routes[each.route])).size == ended.routes.size
+  for survivor in ended.survivors {
+    expect ended.routes[survivor.route].map(name_of)
+      == given[survivor.index].filter(verdict => @has(verdict)).map(verdict => verdict.test)
+  }
+}
+
+test "every rule holds through any runs, stops, saves and changes" (seed: u32)
+    with Lab = Notebook {} {
+  simulate(only: [], () => {
+    var rng = random.new(seed), record = Record.new(collection_size)
+    var divisors = List.filled_by(5, _ => rng.between(2, 9))
+    for _ in 0..6 {
+      Run.draw(edit rng, divisors).check(edit record)
+      if rng.below(2) == 0 { record = Record.from_bytes(record.to_bytes()) }
+      if rng.below(2) == 0 {
+        changed = rng.below(divisors.size)
+        divisors[changed] = rng.between(2, 9)
+        left = List.filled_by(collection_size, index => {
+          record.verdicts(index).filter(verdict => verdict.test != name_of(changed))
+        })
+
+        record.forget(name_of(changed))
+        expect List.filled_by(collection_size, index => record.verdicts(index)) == left
+      }
+    }
+  })
+}
