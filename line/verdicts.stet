@@ -13,17 +13,12 @@ pub fn Verdicts.new(test: TestId, before: Parcel, after: Parcel) -> Verdicts {
   Verdicts { test, origin: before.origin, passed: after.members, rejected }
 }
 
-// `kept` has some of the members, in their order.
+// The members are in order, and `kept` has some of them.
 fn missing_from(kept: [u16], members: [u16]) -> List<u16> {
-  var missing = List<u16>.filled(members.size, 0), seen = 0, found = 0
-  while found < kept.size {
-    // This doesn't branch on a verdict, which the processor couldn't predict.
-    missing[seen - found] = members[seen]
-    found += Int(kept[found] == members[seen])
-    seen += 1
-  }
+  first = members.first() else return []
 
-  missing.truncate(seen - found)
-  missing.extend(members[seen..])
-  missing
+  // This is quicker than merging the two, where each step has to wait for the one before.
+  var is_kept = List.filled(members[members.size - 1] - Int(first) + 1, false)
+  for member in kept { is_kept[member - first] = true }
+  members.filter(member => not is_kept[member - first])
 }

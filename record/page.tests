@@ -53,3 +53,13 @@ test "candidates that nearly all differ get their own rows, until they're alike 
   alike = page.rewritten(width_for(8), mark => if mark.test < 2 { mark } else { none })
   expect alike.picks is not none and alike.rows.count == 4
 }
+
+test "12 tests take under 8 bytes a candidate, even if everyone has a different order" {
+  var rng = random.new(1), page = Page.new(page_size / 8), order = List.filled_by(12, test => test)
+  page.widen(width_for(12))
+  for member in everyone(page.size()) {
+    rng.shuffle(edit order)
+    for test in order { page.add([member], Mark { test, passed: rng.below(2) == 0 }) }
+    if member % 32 == 31 { expect bytes.encode(page).size < 8 * page.size() }
+  }
+}

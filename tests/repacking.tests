@@ -2,7 +2,7 @@
 // of tiny ones is slow even though its tests take no longer.
 
 import clock { FineClock }
-import screening { Count, Options, Plan, Rule }
+import screening { Count, Options, Plan, Record, Rule }
 
 port Lab {
   spend(nanos: Int)
@@ -55,4 +55,31 @@ test "frequent exploration doesn't cut the batches to shreds" {
 
   chain = List.filled_by(63, n => Rule { first: n, then: n + 1 })
   expect mean_batch_size(List.filled(64, 2), chain, explore_every: 1, look_ahead: look_ahead) >= 64
+}
+
+test "scattered candidates that carry on take no more batches than a collection of their own" {
+  candidates = numbers(200_000)
+  options = Options {
+    workers: 1,
+    batch_size: 50,
+    capacity: each(50, 1000),
+    explore_every: none,
+    look_ahead: each(false, true),
+  }
+
+  with Lab, FineClock = FakeLab {} {
+    var record = Record.new(candidates.size)
+    _ = Plan.new([0]).screen_with_record(
+      candidates,
+      edit record,
+      Options {},
+      test => "{test}",
+      (_, n) => n % 1000 == 0,
+    )
+
+    scattered = Plan.new([0, 1])
+      .screen_with_record(candidates, edit record, options, test => "{test}", (_, _) => true)
+    together = Plan.new([1]).screen(numbers(200), options, (_, _) => true)
+    expect scattered.usage[1].tested == 200 and scattered.batches == together.batches
+  }
 }
