@@ -57,7 +57,9 @@ fn move_to_new_rows(edit picks: [u16], edit rows: Rows, members: [u16], mark: Ma
   for member in members {
     row = picks[member]
     picks[member] = longer[row] else {
-      added = u16(rows.push(rows.marks(row) + [mark]))
+      var marks = rows.marks(row)
+      marks.push(mark)
+      added = u16(rows.push(marks))
       longer[row] = added
       added
     }
