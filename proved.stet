@@ -1,8 +1,12 @@
 // The rules of a whole run. Nothing imports this, and it's only here to be proved.
 
-import ./line/proofs/rehearsal { Faults, Rehearsal, Step, is_fair, passes }
+import ./line/paths { are_all_needs_of }
+import ./line/proofs/carrying { are_up_to_date, is_fair_after, true_verdicts }
+import ./line/proofs/rehearsal { Faults, Rehearsal, Step, Witness, is_fair, passes }
 import ./line/survivors { is_in_order }
-import ./screening { Count, Options, Outcome, Plan }
+import ./record as records { Record, Verdict, places_among }
+import ./record/page { listed_in }
+import ./screening { Count, Options, Outcome, Plan, RecordError }
 
 pub data Story {
   // The tests that the watched candidate was given, by their positions in the plan.
@@ -45,7 +49,7 @@ pub fn rehearse(
 
   // Nobody takes a test twice, or before its prerequisites, or after failing another.
   claim if candidates.get(watched) is some(candidate) {
-    is_fair(result.taken, plan.needs(), plan.tests, candidate)
+    is_fair(result.taken, 0, plan.needs(), plan.tests, candidate)
   }
 
   // Some worker can always take a step, and only so many steps can be taken.
@@ -65,11 +69,12 @@ pub fn rehearse(
     invariant line.tests == plan.tests
       and identical(line.candidates, candidates)
       and line.witness.position == watched
-    invariant line.router.policy.precedence.needs == plan.needs()
+    invariant line.witness.carried == if 0 <= watched < candidates.size { 0 } else { none }
+    invariant line.router.policy.precedence.needs == plan.needs() and not line.router.is_recorded()
 
     match step {
       :ask => progress = line.ask()
-      :advance(at, explorer) => line.advance(at, explorer)
+      :advance(at, explorer) => _ = line.advance(at, explorer)
     }
 
     if progress is not :going { break }
@@ -79,6 +84,114 @@ pub fn rehearse(
   Story {
     taken: line.witness.taken,
     outcome: if progress is :finished { plan.outcome(line.router, []) } else { none },
+    is_deadlocked: progress is :deadlocked,
+    batches_run: line.batches_run,
+    trips_ended: line.trips_ended,
+  }
+}
+
+// Does the same for `Plan.screen_with_record`, where the plan's tests have these names. Steps that
+// run out early stand for a run that's cut short.
+pub fn rehearse_with_record(
+  plan: Plan<Int>,
+  candidates: [Faults],
+  edit record: Record,
+  names: [Text],
+  options: Options,
+  worker_count: Count,
+  steps: [Step],
+  watched: Size,
+) -> Story fails RecordError {
+  require names.size == plan.tests.size, watched < candidates.size
+  proved require record.is_sound()
+
+  spec earlier = (old record).told(watched)
+  spec candidate = candidates[watched]
+
+  // The record keeps what it had, and gains just the verdicts that were given, in their order.
+  claim if succeeds {
+    record.told(watched) == earlier + true_verdicts(result.taken, names, plan, candidate)
+  }
+
+  // Nobody takes a test whose verdict is known, or before its prerequisites, or after failing one.
+  claim if succeeds { is_fair_after(earlier, result.taken, names, plan, candidate) }
+
+  // Unless a changed test wasn't forgotten, the survivors are exactly those that pass every test.
+  claim if succeeds
+      and result.outcome is some(outcome)
+      and are_up_to_date(earlier, names, plan, candidate) {
+    (any survivor in outcome.survivors { survivor.index == watched })
+      == every test in plan.tests { passes(test, candidate) }
+  }
+
+  claim if succeeds and result.outcome is some(outcome) {
+    is_in_order(outcome.survivors)
+      and every survivor in outcome.survivors { 0 <= survivor.index < candidates.size }
+  }
+
+  // A survivor's route is the plan's tests in the order of its verdicts.
+  claim if succeeds and result.outcome is some(outcome) {
+    every survivor in outcome.survivors {
+      if survivor.index == watched {
+        outcome.routes.get(survivor.route) is some(route)
+          and plan.names(route, places_among(names, record.told(watched)))
+      }
+    }
+  }
+
+  claim if succeeds { not result.is_deadlocked }
+  claim if succeeds {
+    result.trips_ended <= result.batches_run <= candidates.size * plan.tests.size
+  }
+
+  claim fails == (candidates.size != old record.size or not records.are_distinct(names))
+
+  roster = screening.enroll(edit record, names, candidates.size)
+  spec enrolled = record
+  marks = record.marks(watched)
+  backlog = roster.backlog(record.pages, record.size)
+  var line = Rehearsal.carrying_on(
+    plan.router_for_backlog(options, worker_count, backlog),
+    backlog,
+    plan.tests,
+    candidates,
+    Witness { position: watched, carried: roster.carried(marks) },
+  )
+  var progress = rehearsal.Progress.going
+  for step in steps {
+    invariant line.is_sound() and progress is :going
+    invariant line.tests == plan.tests
+      and identical(line.candidates, candidates)
+      and line.witness.position == watched
+    invariant line.witness.carried == roster.carried_of(marks)
+    invariant are_all_needs_of(line.router.policy.precedence.needs, plan.needs())
+      and line.router.is_recorded()
+    invariant record.is_sound()
+      and record.names == enrolled.names
+      and record.size == candidates.size
+    invariant listed_in(record.pages, watched) == marks + roster.marks_for(line.said())
+
+    match step {
+      :ask => progress = line.ask()
+      :advance(at, explorer) => record.keep(roster, line.advance(at, explorer))
+    }
+
+    if progress is not :going { break }
+  }
+
+  spec later = record.told(watched)
+  proof carrying.stands_by_name(enrolled, roster, names, watched)
+  proof carrying.stands_by_name(record, roster, names, watched)
+  proof carrying.verdicts_are_kept(line, record, enrolled, roster, names, plan)
+  proof carrying.tests_are_fair(line, earlier, names, plan)
+  proof if progress is :finished and are_up_to_date(earlier, names, plan, candidate) {
+    carrying.at_the_end(line, earlier, later, names, plan)
+  }
+
+  listed = roster.survivors(record.pages, record.size)
+  Story {
+    taken: line.witness.taken,
+    outcome: if progress is :finished { plan.outcome_with(listed, line.router, []) } else { none },
     is_deadlocked: progress is :deadlocked,
     batches_run: line.batches_run,
     trips_ended: line.trips_ended,

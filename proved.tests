@@ -44,3 +44,34 @@ test "a rehearsal finishes, given a step for each batch and trip that it may nee
   steps = rounds(2 * 3 * candidates.size + 1, workers)
   expect rehearse(chain(), candidates, options, 4, steps, watched: 0).outcome is not none
 }
+
+test "a rehearsal that's cut short carries on from its record" {
+  candidates: List<Faults> = [[], [2], [0]]
+  names: List<Text> = ["a", "b", "c"]
+  var record = Record.new(3)
+  first = rehearse_with_record(
+    chain(),
+    candidates,
+    edit record,
+    names,
+    Options {},
+    2,
+    rounds(each(0..12), [1]),
+    watched: 1,
+  )
+  second = rehearse_with_record(
+    chain(),
+    candidates,
+    edit record,
+    names,
+    Options {},
+    2,
+    rounds(20, [1]),
+    watched: 1,
+  )
+  expect first.taken + second.taken == [2, 0, 1]
+
+  outcome = second.outcome else panic("it didn't finish")
+  expect outcome.survivors.map(survivor => survivor.index) == [0, 2]
+  expect outcome.routes == [[3, 1, 2]]
+}

@@ -1,11 +1,15 @@
 // Keeps a collection's verdicts from one run to the next. It's beside screening.stet so that only
 // this package can add to them.
 
+part record/naming
+
 import bytes { Bytes }
 import crc
 import parallel
-import ./line/verdicts { Verdicts }
-import ./record/page { Page, page_size }
+import ./line/parcel { is_ascending }
+import ./line/survivors { is_among }
+import ./line/verdicts { Verdicts, said_of }
+import ./record/page { Page, are_pages_for, listed_in, page_size }
 import ./record/roster { Roster }
 import ./record/rows { Mark, TestNumber, width_for }
 
@@ -13,12 +17,15 @@ pub type Record {
   // How many candidates its collection has.
   pub readonly size: Size,
   // A mark's test is a position in this list.
-  names: List<Text> = [],
+  internal readonly names: List<Text> = [],
   internal readonly pages: List<Page>,
 }
-  claim @names.all_distinct(name => name)
-  claim @pages.size == @size.ceil_div(page_size)
-  claim every at, page in @pages { page.size() == min(page_size, @size - at * page_size) }
+  // allow(slow-guard): it compares tests, and not candidates.
+  claim are_distinct(@names)
+  claim are_pages_for(@pages, @size)
+  claim every method {
+    @size == old @size and if (old self).is_sound() { @is_sound() }
+  }
 
 Record is Bytes
 
@@ -34,8 +41,28 @@ DamagedRecord is Shown {
   }
 }
 
+internal spec fn are_distinct(names: [Text]) -> Bool {
+  every later in 0..names.size {
+    every earlier in 0..later { names[earlier] != names[later] }
+  }
+}
+
+// Says that every mark's test has a name. That's true of every record, but as a claim on the type
+// it would be slow to test when one is read back.
+internal spec fn Record.is_sound(self) -> Bool {
+  every index: Int { have_names(listed_in(@pages, index), @names) }
+}
+
+// What `verdicts` returns.
+internal spec fn Record.told(self, index: Int) -> [Verdict] {
+  named(listed_in(@pages, index), @names)
+}
+
 // Returns a record with no verdicts, for a collection of this size.
 pub fn Record.new(size: Size) -> Record {
+  claim result.size == size and result.is_sound()
+  claim every index: Int { result.told(index) == [] }
+
   pages = List.filled_by(size.ceil_div(page_size), at => {
     Page.new(min(page_size, size - at * page_size))
   })
@@ -47,12 +74,26 @@ pub fn Record.new(size: Size) -> Record {
 pub fn Record.verdicts(self, index: Int) -> List<Verdict> {
   require 0 <= index < @size
 
+  claim if @is_sound() { result == @told(index) }
+
+  @marks(index).map(mark => Verdict { test: @names[mark.test], passed: mark.passed })
+}
+
+internal fn Record.marks(self, index: Size) -> List<Mark> {
+  claim result == listed_in(@pages, index)
+
   @pages[index / page_size].marks(index % page_size)
-    .map(mark => Verdict { test: @names[mark.test], passed: mark.passed })
 }
 
 // Drops every verdict of the test of this name, so that a later run gives it again.
 pub fn Record.forget(edit self, test: Str) {
+  claim if (old self).is_sound() {
+    every index: Int {
+      @told(index) == (old self).told(index).filter(verdict => verdict.test != test)
+    }
+  }
+
+  proof if @is_sound() and not any name in @names { name == test } { none_to_forget(self, test) }
   forgotten = @names.find_where(name => name == test) else return
   @names.remove(forgotten)
   width = width_for(@names.size)
@@ -60,6 +101,13 @@ pub fn Record.forget(edit self, test: Str) {
   parallel.each_index(pages.size, at => {
     pages[at] = pages[at].rewritten(width, mark => without_test(forgotten, mark))
   })
+
+  prove every index: Int {
+    listed_in(@pages, index)
+      == listed_in(old @pages, index).filter_map(mark => without_test(forgotten, mark))
+  }
+
+  proof if (old self).is_sound() { all_forgotten(self, old self, forgotten) }
 }
 
 // The later tests move down to fill the gap.
@@ -70,12 +118,23 @@ fn without_test(forgotten: Size, mark: Mark) -> Mark? {
 
 // Returns bytes that `Record.from_bytes` reads back. They end with a checksum.
 pub fn Record.to_bytes(self) -> List<u8> {
+  claim result.size >= 4 and bytes.spells(result[..result.size - 4], self)
+
   var saved = bytes.encode(self)
   saved.put_le32(crc.crc32(0, saved))
   saved
 }
 
 pub fn Record.from_bytes(saved: [u8]) -> Record fails DamagedRecord {
+  claim if succeeds { result.is_sound() }
+
+  // Whatever is read back is the record that was saved.
+  claim if succeeds {
+    saved.size >= 4 and every original: Record {
+      if bytes.spells(saved[..saved.size - 4], original) { identical(result, original) }
+    }
+  }
+
   body = saved.slice(0, saved.size - 4) else fail DamagedRecord {}
   if saved.le32(body.size) != crc.crc32(0, body) { fail DamagedRecord {} }
 
@@ -90,8 +149,19 @@ pub fn Record.from_bytes(saved: [u8]) -> Record fails DamagedRecord {
 
 // Returns the roster of a plan whose tests have these names, after adding those that are new.
 internal fn Record.enroll(edit self, names: [Text]) -> Roster {
+  proved require are_distinct(names)
+
+  claim @has_roster(result, names)
+  claim if (old self).is_sound() {
+    every index: Int { @told(index) == (old self).told(index) }
+  }
+
   var numbers = List<TestNumber>()
-  for name in names {
+  for at, name in names {
+    invariant are_distinct(@names) and (old @names).is_prefix_of(@names)
+    invariant numbers.size == at
+      and every done, number in numbers { @names.get(number) == names[done] }
+
     numbers.push(@names.find(name) else @names.size)
     @names.push_unique(name)
   }
@@ -99,21 +169,53 @@ internal fn Record.enroll(edit self, names: [Text]) -> Roster {
   width = width_for(@names.size)
   edit pages = @pages[..]
   parallel.each_index(pages.size, at => pages[at].widen(width))
+  prove every index: Int { listed_in(@pages, index) == listed_in(old @pages, index) }
   Roster.new(numbers, @names.size)
+}
+
+// Says that the roster's tests have these names.
+internal spec fn Record.has_roster(self, roster: Roster, names: [Text]) -> Bool {
+  roster.numbers.size == names.size
+    and every test, number in roster.numbers { @names.get(number) == names[test] }
 }
 
 // Adds a batch's verdicts.
 internal fn Record.keep(edit self, roster: Roster, batch: [Verdicts]) {
-  for verdicts in batch {
+  claim @names == old @names and @has_kept(old self, roster, batch)
+
+  for at, verdicts in batch {
+    invariant @names == old @names
+      and @size == old @size
+      and if (old self).is_sound() { @is_sound() }
+    invariant @has_kept(old self, roster, batch[..at])
+
     test = roster.numbers[verdicts.test]
     @add(verdicts.origin, verdicts.passed, Mark { test, passed: true })
     @add(verdicts.origin, verdicts.rejected, Mark { test, passed: false })
   }
 }
 
+spec fn Record.has_kept(self, before: Record, roster: Roster, batch: [Verdicts]) -> Bool {
+  every index in 0..@size {
+    listed_in(@pages, index)
+      == listed_in(before.pages, index) + roster.marks_for(said_of(batch, index))
+  }
+}
+
 // Gives a mark to some candidates, who are counted from the start of their page.
 fn Record.add(edit self, origin: Size, members: [u16], mark: Mark) {
   require origin % page_size == 0, mark.test < @names.size
+  proved require is_ascending(members)
+
+  claim @names == old @names and every index: Int {
+    before = listed_in(old @pages, index)
+    listed_in(@pages, index)
+      == if 0 <= index < @size and is_among(index - origin, members) {
+        before + [mark]
+      } else {
+        before
+      }
+  }
 
   @pages[origin / page_size].add(members, mark)
 }

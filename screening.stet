@@ -7,7 +7,7 @@ import clock { FineClock }
 import cores
 import tasks
 import ./line/explorer { Explorer }
-import ./line/paths { with_indirect_needs }
+import ./line/paths { are_all_needs_of, with_indirect_needs }
 import ./line/precedence { Mask, Precedence, Unreachable, bit, has }
 import ./line/queue { Queue }
 import ./line/router { Limits, Router }
@@ -253,9 +253,26 @@ pub fn Plan.screen_with_record<Test: Copy + Owned, Candidate, E: Copy>(
   name_of: fn(Test) -> Text,
   passes: concurrent fn(Test, Candidate) -> Bool fails E,
 ) -> Outcome<Test> fails E | RecordError | tasks.CancelReason uses tasks, FineClock {
+  // The workers only start if the record fits, and are given those who carry on from it.
+  claim before workers.run<Test, Candidate>(router, count, period, tests, screened, _, _) {
+    enroll returned _
+      and (any Roster.backlog(_, _, _) returned backlog {
+        @is_set_up_for(backlog, router, options)
+      })
+      and (if options.workers is some(most) { count <= most })
+      and period == options.explore_every
+      and identical(tests, @tests)
+      and identical(screened, candidates)
+  } except [passes, name_of]
+
+  // There's only an outcome once all of those have been decided.
+  claim if succeeds {
+    any workers.run<Test, Candidate>(_, _, _, _, _, _, _) returned ended { ended.0.is_finished() }
+  } except [passes, name_of]
+
   roster = enroll(edit record, @tests.map(name_of), candidates.size)
   worker_count = options.worker_count()
-  router = @router_for_backlog(options, worker_count, roster.backlog(record.pages))
+  router = @router_for_backlog(options, worker_count, roster.backlog(record.pages, record.size))
   var shared = SharedRecord { record: replace(edit record, Record.new(0)), roster }
   (finished, explorers) = with Keeper = edit shared {
     workers.run(
@@ -273,11 +290,23 @@ pub fn Plan.screen_with_record<Test: Copy + Owned, Candidate, E: Copy>(
   }
 
   record = take shared.record
-  @outcome_with(roster.survivors(record.pages), finished, explorers)
+  @outcome_with(roster.survivors(record.pages, record.size), finished, explorers)
 }
 
 internal fn enroll(edit record: Record, names: [Text], candidate_count: Size) -> Roster
     fails RecordError {
+  // A run is only refused for a fault that it has, and the record is then unchanged.
+  claim fails == (candidate_count != old record.size or not records.are_distinct(names))
+  claim if fails { identical(record, old record) }
+
+  claim if succeeds {
+    record.size == candidate_count and record.has_roster(result, names)
+  }
+
+  claim if (old record).is_sound() {
+    record.is_sound() and every index: Int { record.told(index) == (old record).told(index) }
+  }
+
   if candidate_count != record.size { fail :wrong_size(candidate_count, record.size) }
   for at, name in names {
     if names[..at].has(name) { fail :repeated_name(name) }
@@ -294,6 +323,8 @@ internal fn Plan.router_for_backlog(
   worker_count: Count,
   take backlog: Queue,
 ) -> Router {
+  claim @is_set_up_for(backlog, result, options)
+
   count = backlog.size
   limits = options.limits(@tests.size, worker_count, count)
   Router.new(with_indirect_needs(@precedence), count, limits, options.look_ahead, backlog)
@@ -312,11 +343,21 @@ internal fn Plan.router(
 }
 
 spec fn Plan.is_set_up(self, router: Router, options: Options, candidate_count: Int) -> Bool {
-  router.is_new(candidate_count)
+  router.is_new(candidate_count, none)
     and router.policy.precedence.needs == @precedence.needs
-    and router.policy.looks_ahead() == options.look_ahead
-    and router.limits.batch_size <= options.batch_size
-    and if options.capacity is some(capacity) { router.limits.capacity == capacity }
+    and options.are_kept_by(router)
+}
+
+spec fn Plan.is_set_up_for(self, backlog: Queue, router: Router, options: Options) -> Bool {
+  router.is_new(backlog.size, backlog)
+    and are_all_needs_of(router.policy.precedence.needs, @precedence.needs)
+    and options.are_kept_by(router)
+}
+
+spec fn Options.are_kept_by(self, router: Router) -> Bool {
+  router.policy.looks_ahead() == @look_ahead
+    and router.limits.batch_size <= @batch_size
+    and if @capacity is some(capacity) { router.limits.capacity == capacity }
 }
 
 fn Options.limits(self, test_count: Size, worker_count: Count, candidate_count: Size) -> Limits {

@@ -3,8 +3,8 @@
 //
 // Only a sift changes these amounts. Whatever else handles parcels claims to conserve every one.
 
-import ./parcel { Parcel, Stretch }
-import ./precedence { count_passed, max_tests }
+import ./parcel { Parcel, Stretch, head_count }
+import ./precedence { Mask, count_passed, max_tests }
 import ./survivors { Cleared }
 
 pub type TestCount = Int where 0 <= it <= max_tests
@@ -14,8 +14,8 @@ pub spec type Quantity =
   | covering(Int)
   // The parcels that have this candidate as a member.
   | holding(Int)
-  // Those of them whose route isn't this one.
-  | off_route(Int, List<u8>)
+  // Those of them that didn't carry in just these tests, and then come by this route.
+  | off_route(Int, Mask, List<u8>)
   // The tests that members have yet to take, in a plan with this many.
   | tests_left(TestCount)
 
@@ -27,7 +27,8 @@ pub spec fn in_parcel(quantity: Quantity, parcel: Parcel) -> Int {
   match quantity {
     :covering(position) => Int(parcel.stretch.has(position))
     :holding(position) => Int(parcel.holds(position))
-    :off_route(position, route) => Int(parcel.holds(position) and parcel.route != route)
+    :off_route(position, carried, route) =>
+      Int(parcel.holds(position) and (parcel.carried != carried or parcel.route != route))
     :tests_left(count) => parcel.members.size * (count - count_passed(parcel.passed, count))
   }
 }
@@ -50,7 +51,8 @@ pub spec fn in_untested(quantity: Quantity, stretch: Stretch) -> Int {
 
   match quantity {
     :covering(position) | :holding(position) => Int(stretch.has(position))
-    :off_route(position, route) => Int(stretch.has(position) and route.size > 0)
+    :off_route(position, carried, route) =>
+      Int(stretch.has(position) and (carried != 0 or route.size > 0))
     :tests_left(count) => max(stretch.end - stretch.start, 0) * count
   }
 }
@@ -64,4 +66,10 @@ pub proof fn empty_parcel(parcel: Parcel) {
   require parcel.members.size == 0
 
   claim every quantity: Quantity { is_kept(quantity, 0, in_parcel(quantity, parcel)) }
+}
+
+pub proof fn most_tests_left(parcels: [Parcel], count: TestCount) {
+  claim in_parcels(:tests_left(count), parcels) <= head_count(parcels) * count
+
+  if parcels.size > 0 { most_tests_left(parcels[..parcels.size - 1], count) }
 }

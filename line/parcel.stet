@@ -52,6 +52,7 @@ pub spec fn head_count(parcels: [Parcel]) -> Int { parcels.sum(parcel => parcel.
 // Says that this is `before` with one more test behind it, and doesn't say who passed.
 pub spec fn Parcel.follows(self, before: Parcel, test: TestId) -> Bool {
   @route == before.route + [u8(test)]
+    and @carried == before.carried
     and @origin == before.origin
     and @stretch == before.stretch
     and @members.size <= before.members.size

@@ -52,13 +52,45 @@ pub fn Paths.new(needs: [Mask]) -> Paths {
   Paths { to, through, needed_by: List.filled_by(needs.size, test => sets_with(test, needs)) }
 }
 
+// Says that one test is a direct or indirect prerequisite of another.
+pub spec fn is_prerequisite(first: TestId, then: TestId, needs: [Mask]) -> Bool {
+  opaque
+
+  first != then and every set: Mask {
+    if has(set, then) and is_complete(set, needs) { has(set, first) }
+  }
+}
+
+pub spec fn are_all_needs_of(needs: [Mask], direct: [Mask]) -> Bool {
+  needs.size == direct.size and needs.size <= max_tests and every then, needed in needs {
+    every first in 0..max_tests { has(needed, first) == is_prerequisite(first, then, direct) }
+  }
+}
+
 // Makes each test need its indirect prerequisites too. In a fresh run, a candidate that has passed
 // the direct ones has passed those. In a record it may not have, after a new rule or a forgotten
 // test.
 pub fn with_indirect_needs(precedence: Precedence) -> Precedence {
+  claim are_all_needs_of(result.needs, precedence.needs)
+
   direct = precedence.needs
-  needs = List.filled_by(direct.size, test => path_to(test, direct) & ~bit(test))
+  needs = List.filled_by(direct.size, test => prerequisites(test, direct))
   Precedence.new(needs) catch _ { panic("indirect prerequisites make no new cycle") }
+}
+
+fn prerequisites(test: TestId, needs: [Mask]) -> Mask {
+  claim every first in 0..max_tests { has(result, first) == is_prerequisite(first, test, needs) }
+
+  path = path_to(test, needs)
+  prove every first in 0..max_tests {
+    every set: Mask {
+      if has(path, first) and has(set, test) and is_complete(set, needs) {
+        (path & ~set) == 0 and has(set, first)
+      }
+    }
+  }
+
+  path & ~bit(test)
 }
 
 fn path_to(goal: TestId, needs: [Mask]) -> Mask {

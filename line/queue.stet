@@ -1,8 +1,8 @@
 // The candidates that are waiting for one test. Thinned parcels gather here until they fill a
 // batch.
 
-import ./ledger { Quantity, in_parcel, in_parcels }
-import ./parcel { Parcel }
+import ./ledger { Quantity, TestCount, in_parcel, in_parcels }
+import ./parcel { Parcel, head_count }
 import ./precedence { Mask }
 
 // `size` counts candidates, and not parcels.
@@ -14,6 +14,23 @@ pub spec fn Queue.amount(self, quantity: Quantity) -> Int {
   claim result >= 0 and (@size > 0 or result == 0)
 
   in_parcels(quantity, @parcels.items())
+}
+
+// Says that the candidate is here once, with these tests carried in and no other taken, or if
+// that's none, that it isn't here.
+pub spec fn Queue.brings_in(self, position: Int, carried: Mask?) -> Bool {
+  @amount(:holding(position)) == Int(carried is not none) and every mask: Mask {
+    every route: List<u8> {
+      @amount(:off_route(position, mask, route))
+        == Int(carried is not none and (carried != mask or route.size > 0))
+    }
+  }
+}
+
+pub proof fn work_is_bounded(queue: Queue, count: TestCount) {
+  claim queue.amount(:tests_left(count)) <= queue.size * count
+
+  ledger.most_tests_left(queue.parcels.items(), count)
 }
 
 pub fn Queue.new() -> Queue { Queue {} }
@@ -29,6 +46,23 @@ pub fn Queue.push(edit self, take parcel: Parcel) {
 
   @size += parcel.members.size
   @parcels.push_back(parcel)
+}
+
+pub fn Queue.append(edit self, take parcels: List<Parcel>) {
+  claim @size == old @size + head_count(parcels)
+  claim every quantity: Quantity {
+    @amount(quantity) == (old self).amount(quantity) + in_parcels(quantity, parcels)
+  }
+
+  spec given = parcels
+  for at, parcel in take parcels {
+    invariant @size == old @size + head_count(given[..at])
+    invariant every quantity: Quantity {
+      @amount(quantity) == (old self).amount(quantity) + in_parcels(quantity, given[..at])
+    }
+
+    @push(parcel)
+  }
 }
 
 // Returns the tests that the first parcel has passed, or none if the queue is empty.

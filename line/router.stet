@@ -45,6 +45,7 @@ pub type Router {
   pub readonly survivors: List<Cleared> = [],
 }
   claim @choices.are_those_of(@policy)
+  claim if @backlog is some(backlog) { backlog.size == @candidate_count - @admitted }
   claim every parcel in @survivors {
     every test in 0..@policy.scores.size { has(parcel.passed, test) }
   }
@@ -59,6 +60,7 @@ pub spec fn Router.has_settings_of(self, other: Router) -> Bool {
     and @policy.looks_ahead() == other.policy.looks_ahead()
     and @limits == other.limits
     and @candidate_count == other.candidate_count
+    and @is_recorded() == other.is_recorded()
 }
 
 // Says that every candidate who came in is accounted for, and that the line isn't overfull.
@@ -79,18 +81,24 @@ pub spec fn Router.amount(self, quantity: Quantity) -> Int {
 
   claim result >= 0
 
-  in_untested(quantity, Stretch { start: @admitted, end: @candidate_count })
+  in_arrivals(quantity, @backlog, Stretch { start: @admitted, end: @candidate_count })
     + @queues.sum(queue => queue.amount(quantity))
     + in_cleared(quantity, @survivors)
 }
 
-// Says that it has a whole collection of this size ahead of it.
-pub spec fn Router.is_new(self, candidate_count: Int) -> Bool {
+spec fn in_arrivals(quantity: Quantity, backlog: Queue?, untested: Stretch) -> Int {
+  if backlog is some(queue) { queue.amount(quantity) } else { in_untested(quantity, untested) }
+}
+
+// Says that it has this many candidates ahead of it, who are the backlog or a whole collection.
+pub spec fn Router.is_new(self, candidate_count: Int, backlog: Queue?) -> Bool {
   @is_balanced()
     and @with_workers == 0
     and @candidate_count == candidate_count
+    and @is_recorded() == (backlog is not none)
     and every quantity: Quantity {
-      @amount(quantity) == in_untested(quantity, Stretch { start: 0, end: candidate_count })
+      @amount(quantity)
+        == in_arrivals(quantity, backlog, Stretch { start: 0, end: candidate_count })
     }
 }
 
@@ -103,7 +111,7 @@ pub fn Router.new(
 ) -> Router {
   require (backlog?.size else candidate_count) == candidate_count
 
-  claim result.is_new(candidate_count)
+  claim result.is_new(candidate_count, backlog)
   claim identical(result.policy.precedence, precedence)
   claim result.limits == limits and result.policy.looks_ahead() == look_ahead
 
@@ -207,6 +215,7 @@ fn Router.next_load(edit self) -> List<Parcel>? {
     any test in 0..@policy.gauges.size { is_batch_for(test, parcels, @policy, @limits.batch_size) }
   }
 
+  claim @is_recorded() == (old self).is_recorded()
   claim if result is none { @queued() == 0 and not @can_admit(@limits.batch_size) }
   claim @in_hand()
     == (old self).in_hand()
@@ -222,6 +231,7 @@ fn Router.next_load(edit self) -> List<Parcel>? {
     invariant every quantity: Quantity { @amount(quantity) == (old self).amount(quantity) }
     invariant @in_hand() == (old self).in_hand()
     invariant if (old self).is_within_bounds() { @is_within_bounds() }
+    invariant @is_recorded() == (old self).is_recorded()
     decreases (max(@candidate_count - @admitted, 0), @stale_queues())
 
     full = @full_queue()
@@ -243,12 +253,31 @@ fn Router.can_admit(self, count: Size) -> Bool {
 // Lets in the next `count` candidates, or as many as are left. With no backlog, they're one parcel,
 // so there may only be room for fewer.
 fn Router.admit(edit self, count: Size) {
+  proved require count > 0 and @can_admit(count)
+
+  claim terminates
+  claim @is_recorded() == (old self).is_recorded()
+  claim @admitted > old @admitted and @in_hand() == (old self).in_hand()
+  claim if (old self).is_within_bounds() { @is_within_bounds() }
+  claim every quantity: Quantity { @amount(quantity) == (old self).amount(quantity) }
+
   most = if @backlog is none { min(count, max_span) } else { count }
   end = min(@admitted + most, @candidate_count)
-  while @admitted < end { @steer(@next_arrival(end - @admitted)) }
+  while @admitted < end {
+    invariant old @admitted <= @admitted <= end and @decided >= old @decided
+    invariant @in_hand() == (old self).in_hand()
+    invariant every quantity: Quantity { @amount(quantity) == (old self).amount(quantity) }
+    decreases end - @admitted
+
+    @steer(@next_arrival(end - @admitted))
+  }
 }
 
 fn Router.next_arrival(edit self, limit: Size) -> Parcel {
+  proved require 0 < limit <= @candidate_count - @admitted
+
+  claim @is_recorded() == (old self).is_recorded()
+  claim 0 < result.members.size <= limit and @admitted == old @admitted + result.members.size
   claim every quantity: Quantity {
     @amount(quantity) == (old self).amount(quantity) - in_parcel(quantity, result)
   }

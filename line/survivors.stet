@@ -43,7 +43,7 @@ spec fn marks(words: [u64], members: [u16], first: Int) -> Bool {
   }
 }
 
-spec fn is_among(number: Int, members: [u16]) -> Bool {
+pub spec fn is_among(number: Int, members: [u16]) -> Bool {
   any member in members { member == number }
 }
 

@@ -1,24 +1,73 @@
 // What a batch found, for a run that keeps a record.
 
-import ./parcel { Parcel }
+import ./parcel { Parcel, is_ascending }
 import ./precedence { TestId }
+import ./survivors { is_among }
 
 // One test's verdicts on one parcel. Its members are counted from `origin`.
-pub data Verdicts { test: TestId, origin: Size, passed: List<u16>, rejected: List<u16> }
+pub type Verdicts {
+  pub readonly test: TestId,
+  pub readonly origin: Size,
+  pub readonly passed: List<u16>,
+  pub readonly rejected: List<u16>,
+}
+  claim is_ascending(@passed) and is_ascending(@rejected)
+
+// Each test that a batch's verdicts have for the candidate at this position, and whether it passed.
+pub spec fn said_of(batch: [Verdicts], position: Int) -> [(TestId, Bool)] {
+  last = batch.last() else return []
+  said_of(batch[..batch.size - 1], position)
+    + (if is_among(position - last.origin, last.passed) { [(last.test, true)] } else { [] })
+    + if is_among(position - last.origin, last.rejected) { [(last.test, false)] } else { [] }
+}
+
+// Says that those who are left have passed, and that the rest were rejected.
+spec fn Verdicts.are_those_of(self, test: TestId, before: Parcel, after: Parcel) -> Bool {
+  @test == test and every position: Int {
+    is_among(position - @origin, @passed) == after.holds(position)
+      and is_among(position - @origin, @rejected)
+        == (before.holds(position) and not after.holds(position))
+  }
+}
+
+pub spec fn are_verdicts_of(
+  batch: [Verdicts],
+  test: TestId,
+  before: [Parcel],
+  after: [Parcel],
+) -> Bool {
+  batch.size == before.size
+    and batch.size == after.size
+    and every at, verdicts in batch { verdicts.are_those_of(test, before[at], after[at]) }
+}
 
 // Works them out from a parcel before and after its test, so that sifting costs no more for a run
 // that keeps no record.
 pub fn Verdicts.new(test: TestId, before: Parcel, after: Parcel) -> Verdicts {
+  claim if after.origin == before.origin { result.are_those_of(test, before, after) }
+
   rejected = missing_from(after.members, before.members)
   Verdicts { test, origin: before.origin, passed: after.members, rejected }
 }
 
-// The members are in order, and `kept` has some of them.
+// `kept` has some of the members.
 fn missing_from(kept: [u16], members: [u16]) -> List<u16> {
+  proved require is_ascending(members)
+
+  claim is_ascending(result)
+  claim every number: Int {
+    is_among(number, result) == (is_among(number, members) and not is_among(number, kept))
+  }
+
   first = members.first() else return []
 
   // This is quicker than merging the two, where each step has to wait for the one before.
   var is_kept = List.filled(members[members.size - 1] - Int(first) + 1, false)
-  for member in kept { is_kept[member - first] = true }
+  for at, member in kept {
+    invariant every offset, is_set in is_kept { is_set == is_among(first + offset, kept[..at]) }
+
+    is_kept[member - first] = true
+  }
+
   members.filter(member => not is_kept[member - first])
 }

@@ -11,7 +11,7 @@ import ./parcel { Parcel }
 import ./policy { has_recorded }
 import ./router { Router, Turn }
 import ./trip { Report, Trip }
-import ./verdicts { Verdicts }
+import ./verdicts { Verdicts, are_verdicts_of }
 
 port Line {
   next() -> Turn
@@ -48,6 +48,9 @@ fn wake(changed: tasks.Notify) { changed.wake_all() }
 fn fail_if_canceled() fails tasks.CancelReason {
   if tasks.cancel_reason() is some(reason) { fail reason }
 }
+
+// Nor can they name a closure's.
+fn call_keep(batch: [Verdicts], keep: fn([Verdicts])) { keep(batch) }
 
 // Returns the router once it has finished, and each worker's explorer. If the run is recorded,
 // `keep` is given each batch's verdicts before its worker starts another.
@@ -145,6 +148,22 @@ fn travel<Test, Candidate, E: Copy>(
         == result.measurements.size - trip.measurements.size
   }
 
+  // Verdicts are only kept if there was still no cancel once they had been given. Each batch's are
+  // kept before the next begins, so a worker that's stopped loses those of one batch at most.
+  claim before call_keep(_, _) {
+    after run_batch returned _ { fail_if_canceled returned _ }
+  } except [passes, keep]
+
+  claim before run_batch<Test, Candidate>(_, _, _, _, _, _, _, _) {
+    if is_recorded {
+      after run_batch returned _ { call_keep called }
+    }
+  } except [passes, keep]
+
+  claim if succeeds and is_recorded {
+    after run_batch returned _ { call_keep called }
+  } except [passes, keep]
+
   while take trip.next(edit explorer) is some(batch) {
     (verdicts, _) = run_batch(
       batch,
@@ -159,7 +178,7 @@ fn travel<Test, Candidate, E: Copy>(
     if verdicts is some(given) {
       // A cancel or a deadline may have interrupted the test, and spoiled a verdict.
       fail_if_canceled()
-      keep(given)
+      call_keep(given, keep)
     }
 
     // A cancel, such as the one for another worker's failure, only arrives at a wait.
@@ -199,6 +218,11 @@ pub fn run_batch<Test, Candidate, E: Copy>(
         (old trip).amount(quantity) + in_parcels(quantity, result.1),
       )
     }
+  }
+
+  claim if succeeds { (result.0 is not none) == is_recorded }
+  claim if succeeds and result.0 is some(verdicts) {
+    are_verdicts_of(verdicts, batch.test, batch.parcels, result.1)
   }
 
   claim if succeeds { trip.measurements.size == old trip.measurements.size + 1 }

@@ -5,6 +5,8 @@
 // The numbers would then only add to the size, so such a page gives each candidate its own row.
 
 import bytes { Bytes }
+import /line/parcel { is_ascending }
+import /line/survivors { is_among }
 import ./packing { Width }
 import ./rows { Mark, Rows }
 
@@ -22,9 +24,26 @@ pub type Page {
 
 pub Page is Bytes
 
+// Says that these are the pages of a collection of this size.
+pub spec fn are_pages_for(pages: [Page], size: Size) -> Bool {
+  pages.size == size.ceil_div(page_size)
+    and every at, page in pages { page.size() == min(page_size, size - at * page_size) }
+}
+
+// The marks of the candidate at this position in the collection.
+pub spec fn listed_in(pages: [Page], position: Int) -> [Mark] {
+  if position >= 0 and pages.get(position / page_size) is some(page) {
+    page.listed(position % page_size)
+  } else {
+    []
+  }
+}
+
 // Returns a page for this many candidates, who have no verdicts.
 pub fn Page.new(size: Size) -> Page {
   require size <= page_size
+
+  claim result.size() == size and every candidate in 0..size { result.listed(candidate) == [] }
 
   Page { rows: Rows.new(1, 1), picks: List.filled(size, 0) }
 }
@@ -35,10 +54,24 @@ pub fn Page.row(self, candidate: Size) -> Size {
   if @picks is some(picks) { picks[candidate] } else { candidate }
 }
 
-pub fn Page.marks(self, candidate: Size) -> List<Mark> { @rows.marks(@row(candidate)) }
+// What `marks` returns.
+pub spec fn Page.listed(self, candidate: Int) -> [Mark] {
+  if 0 <= candidate < @size() { @rows.listed(@row(candidate)) } else { [] }
+}
+
+pub fn Page.marks(self, candidate: Size) -> List<Mark> {
+  claim result == @listed(candidate)
+
+  @rows.marks(@row(candidate))
+}
 
 // Gives each of these candidates one more mark.
 pub fn Page.add(edit self, members: [u16], mark: Mark) {
+  require if members.last() is some(last) { last < @size() }
+  proved require is_ascending(members)
+
+  claim @size() == (old self).size() and @has_added(old self, members, mark)
+
   if members.is_empty() { return }
 
   if edit @picks is some(picks) {
@@ -47,14 +80,44 @@ pub fn Page.add(edit self, members: [u16], mark: Mark) {
     // Tidying leaves at most two rows for eight candidates, so it's seldom needed again.
     if @rows.count > picks.size * 3 / 8 { self = @rewritten(@rows.width, same => same) }
   } else {
-    for member in members { @rows.extend(member, [mark]) }
+    for at, member in members {
+      invariant @picks is none and @rows.count == old @rows.count
+      invariant @has_added(old self, members[..at], mark)
+
+      @rows.extend(member, [mark])
+    }
+  }
+}
+
+pub spec fn Page.has_added(self, before: Page, members: [u16], mark: Mark) -> Bool {
+  every candidate in 0..@size() {
+    @listed(candidate)
+      == if is_among(candidate, members) {
+        before.listed(candidate) + [mark]
+      } else {
+        before.listed(candidate)
+      }
   }
 }
 
 // Members that shared a row share a longer one. Their old row stays, since others may have it too.
 fn move_to_new_rows(edit picks: [u16], edit rows: Rows, members: [u16], mark: Mark) {
+  proved require is_ascending(members) and every row in picks { row < rows.count }
+
+  claim have_moved(picks, rows, old picks, old rows, members, mark)
+
   var longer = List<u16?>.filled(rows.count, none)
-  for member in members {
+  for at, member in members {
+    invariant rows.count >= old rows.count and longer.size == old rows.count
+    invariant every row, moved in longer {
+      rows.listed(row) == (old rows).listed(row)
+        and if moved is some(added) {
+          added < rows.count and rows.listed(added) == (old rows).listed(row) + [mark]
+        }
+    }
+
+    invariant have_moved(picks, rows, old picks, old rows, members[..at], mark)
+
     row = picks[member]
     picks[member] = longer[row] else {
       var marks = rows.marks(row)
@@ -66,22 +129,67 @@ fn move_to_new_rows(edit picks: [u16], edit rows: Rows, members: [u16], mark: Ma
   }
 }
 
+spec fn have_moved(
+  picks: [u16],
+  rows: Rows,
+  old_picks: [u16],
+  old_rows: Rows,
+  members: [u16],
+  mark: Mark,
+) -> Bool {
+  picks.size == old_picks.size and every candidate, row in picks {
+    row < rows.count
+      and if is_among(candidate, members) {
+        rows.listed(row) == old_rows.listed(old_picks[candidate]) + [mark]
+      } else {
+        row == old_picks[candidate] and rows.listed(row) == old_rows.listed(row)
+      }
+  }
+}
+
 // Makes room for marks of this width.
 pub fn Page.widen(edit self, width: Width) {
+  claim @size() == (old self).size()
+  claim every candidate: Int { @listed(candidate) == (old self).listed(candidate) }
+
   if width > @rows.width { self = @rewritten(width, same => same) }
 }
 
 // Returns the page with each mark changed, or dropped if that gives none. Rows that nobody has are
 // left out, and equal ones are merged.
 pub fn Page.rewritten(self, width: Width, change: pure fn(Mark) -> Mark?) -> Page {
+  claim result.size() == @size() and every candidate in 0..@size() {
+    result.listed(candidate) == @listed(candidate).filter_map(change)
+  }
+
   @with_shared_rows(width, change) else @with_own_rows(width, change)
 }
 
 // Returns none if there would be more than a row for every four candidates.
 fn Page.with_shared_rows(self, width: Width, change: pure fn(Mark) -> Mark?) -> Page? {
+  claim if result is some(page) {
+    page.size() == @size() and every candidate in 0..@size() {
+      page.listed(candidate) == @listed(candidate).filter_map(change)
+    }
+  }
+
   var rows = Rows.new(width, 0), picks = List<u16>.filled(@size(), 0)
   var moved_to = List<u16?>.filled(@rows.count, none), numbers = Map<List<Mark>, u16>()
   for candidate in 0..@size() {
+    invariant every marks, number in numbers {
+      number < rows.count and rows.listed(number) == marks
+    }
+
+    invariant every row, moved in moved_to {
+      if moved is some(number) {
+        number < rows.count and rows.listed(number) == @rows.listed(row).filter_map(change)
+      }
+    }
+
+    invariant every done in 0..candidate {
+      picks[done] < rows.count and rows.listed(picks[done]) == @listed(done).filter_map(change)
+    }
+
     row = @row(candidate)
     picks[candidate] = moved_to[row] else {
       marks = @rows.marks(row).filter_map(change)
@@ -96,13 +204,29 @@ fn Page.with_shared_rows(self, width: Width, change: pure fn(Mark) -> Mark?) -> 
 }
 
 fn Page.with_own_rows(self, width: Width, change: pure fn(Mark) -> Mark?) -> Page {
+  claim result.size() == @size() and every candidate in 0..@size() {
+    result.listed(candidate) == @listed(candidate).filter_map(change)
+  }
+
   var rows = Rows.new(width, @size())
-  for candidate in 0..@size() { rows.extend(candidate, @marks(candidate).filter_map(change)) }
+  for candidate in 0..@size() {
+    invariant rows.count == @size() and every row in 0..@size() {
+      rows.listed(row) == if row < candidate { @listed(row).filter_map(change) } else { [] }
+    }
+
+    rows.extend(candidate, @marks(candidate).filter_map(change))
+  }
 
   Page { rows, picks: none }
 }
 
 // Checks a page that was read from bytes.
 pub fn Page.is_whole(self, test_count: Size) -> Bool {
+  claim if result {
+    every candidate: Int {
+      every mark in @listed(candidate) { mark.test < test_count }
+    }
+  }
+
   @rows.count <= page_size and @rows.are_whole(test_count)
 }

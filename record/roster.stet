@@ -1,11 +1,12 @@
 // Reads a record in one plan's terms: who has tests left to take, and who has survived.
 
 import parallel
-import /line/parcel { Parcel }
-import /line/precedence { Mask, TestId, bit, max_tests }
+import /line/parcel { Parcel, head_count, is_ascending }
+import /line/precedence { Mask, TestId, bit, has, max_tests }
+import /line/proofs/sifting { have_candidate }
 import /line/queue { Queue }
-import /line/survivors { Survivor }
-import ./page { Page, page_size }
+import /line/survivors { Survivor, is_among, is_in_order }
+import ./page { Page, are_pages_for, listed_in, page_size }
 import ./rows { Mark, TestNumber }
 
 // Which of a record's tests are in a plan.
@@ -16,13 +17,69 @@ pub type Roster {
   places: List<TestId?>,
   every_test: Mask,
 }
+  claim @numbers.size <= max_tests and @numbers.all_distinct(number => number)
+  claim every number, place in @places { place == @numbers.find_where(each => each == number) }
+  claim every test in 0..max_tests { has(@every_test, test) == (test < @numbers.size) }
+
+// Says that there's a mark with this verdict, of the test at this position in the plan.
+pub spec fn Roster.finds(self, marks: [Mark], test: Int, passed: Bool) -> Bool {
+  @numbers.get(test) is some(number) and marks.has(Mark { test: number, passed })
+}
+
+// What `standing` returns.
+spec fn Roster.standing_of(self, marks: [Mark]) -> Mask? {
+  opaque
+
+  claim (result is none) == any test in 0..@numbers.size { @finds(marks, test, false) }
+  claim if result is some(passed) {
+    every test in 0..max_tests { has(passed, test) == @finds(marks, test, true) }
+  }
+
+  last = marks.last() else return 0
+  earlier = try @standing_of(marks[..marks.size - 1])
+  test = @numbers.find(last.test) else return earlier
+  if last.passed { earlier | bit(test) } else { none }
+}
+
+// Says that every one of the plan's tests was passed, and that none rejected the candidate.
+pub spec fn Roster.is_cleared(self, marks: [Mark]) -> Bool {
+  opaque
+
+  claim result == every test in 0..@numbers.size {
+    @finds(marks, test, true) and not @finds(marks, test, false)
+  }
+
+  @standing_of(marks) == @every_test
+}
+
+// What `carried` returns.
+pub spec fn Roster.carried_of(self, marks: [Mark]) -> Mask? {
+  if @is_cleared(marks) { none } else { @standing_of(marks) }
+}
+
+// The marks for some verdicts of the plan's tests.
+pub spec fn Roster.marks_for(self, said: [(TestId, Bool)]) -> [Mark] {
+  said.map(verdict => Mark { test: @numbers.get(verdict.0) else 0, passed: verdict.1 })
+}
+
+// What `route` returns.
+pub spec fn Roster.route_of(self, marks: [Mark]) -> [u8] {
+  marks.filter_map(mark => u8(try @numbers.find(mark.test)))
+}
 
 // `known` is how many tests the record has.
 pub fn Roster.new(take numbers: List<TestNumber>, known: Size) -> Roster {
   require numbers.size <= max_tests
+  proved require numbers.all_distinct(number => number)
+
+  claim result.numbers == numbers
 
   var every_test: Mask = 0
-  for test in 0..numbers.size { every_test |= bit(test) }
+  for test in 0..numbers.size {
+    invariant every each in 0..max_tests { has(every_test, each) == (each < test) }
+
+    every_test |= bit(test)
+  }
 
   places = List<TestId?>.filled_by(known, number => numbers.find(TestNumber(number)))
   Roster { numbers, places, every_test }
@@ -30,8 +87,12 @@ pub fn Roster.new(take numbers: List<TestNumber>, known: Size) -> Roster {
 
 // Returns the plan's tests that a candidate has passed, or none if one of them rejected it.
 fn Roster.standing(self, marks: [Mark]) -> Mask? {
+  claim result == @standing_of(marks)
+
   var passed: Mask = 0
-  for mark in marks {
+  for at, mark in marks {
+    invariant @standing_of(marks[..at]) == passed
+
     test = @places[mark.test] else continue
     if not mark.passed { return none }
     passed |= bit(test)
@@ -40,52 +101,202 @@ fn Roster.standing(self, marks: [Mark]) -> Mask? {
   passed
 }
 
-fn Roster.standing_of_each_row(self, page: Page) -> List<Mask?> {
-  List.filled_by(page.rows.count, row => @standing(page.rows.marks(row)))
+// Returns the tests that a candidate carries into the line, or none if it's decided already.
+pub fn Roster.carried(self, marks: [Mark]) -> Mask? {
+  claim result == @carried_of(marks)
+
+  passed = try @standing(marks)
+  if passed == @every_test { none } else { passed }
 }
 
 fn Roster.route(self, marks: [Mark]) -> List<u8> {
+  claim result == @route_of(marks)
+
   marks.filter_map(mark => u8(try @places[mark.test]))
 }
 
 // Returns the candidates that haven't been rejected, and have tests left to take.
-pub fn Roster.backlog(self, pages: [Page]) -> Queue {
+pub fn Roster.backlog(self, pages: [Page], size: Size) -> Queue {
+  proved require are_pages_for(pages, size)
+
+  claim @is_backlog(result, pages, size)
+
+  found = parallel.filled_by(pages.size, at => @undecided(pages[at], at * page_size))
   var backlog = Queue.new()
-  for parcels in take parallel.filled_by(pages.size, at => @undecided(pages[at], at * page_size)) {
-    for parcel in take parcels { backlog.push(parcel) }
+  for at, parcels in take found {
+    invariant @is_backlog(backlog, pages, min(at * page_size, size))
+
+    prove @are_undecided(parcels, pages[at], at * page_size)
+    backlog.append(parcels)
   }
 
   backlog
 }
 
+// Says that it has just those who carry on, of the candidates before `end`.
+pub spec fn Roster.is_backlog(self, backlog: Queue, pages: [Page], end: Int) -> Bool {
+  backlog.size <= end and every position: Int {
+    backlog.brings_in(
+      position,
+      if 0 <= position < end { @carried_of(listed_in(pages, position)) } else { none },
+    )
+  }
+}
+
 // Those that have passed the same tests share a parcel, whatever order they took them in.
 fn Roster.undecided(self, page: Page, origin: Size) -> List<Parcel> {
-  standings = @standing_of_each_row(page)
+  claim @are_undecided(result, page, origin)
+
+  carried = List.filled_by(page.rows.count, row => @carried(page.rows.marks(row)))
   var groups = Map<Mask, List<u16>>()
   for candidate in 0..page.size() {
-    if standings[page.row(candidate)] is some(passed) and passed != @every_test {
+    invariant groups.values().sum(members => members.size) <= candidate
+    invariant every passed, members in groups {
+      is_ascending(members) and every member in members {
+        member < candidate and @carried_of(page.listed(member)) == passed
+      }
+    }
+
+    invariant every done in 0..candidate {
+      if @carried_of(page.listed(done)) is some(passed) {
+        groups.get(passed) is some(members) and is_among(done, members)
+      }
+    }
+
+    if carried[page.row(candidate)] is some(passed) {
       groups.get_or_insert(passed, []).push(u16(candidate))
     }
   }
 
-  groups.map((passed, members) => Parcel.carrying_on(origin, members, passed))
+  parcels = groups.map((passed, members) => Parcel.carrying_on(origin, members, passed))
+  proof groups_are_undecided(self, parcels, page, origin)
+  parcels
+}
+
+spec fn Roster.are_undecided(self, parcels: [Parcel], page: Page, origin: Int) -> Bool {
+  head_count(parcels) <= page.size()
+    and every position: Int { @has_if_undecided(parcels, page, origin, position) }
+}
+
+spec fn Roster.has_if_undecided(
+  self,
+  parcels: [Parcel],
+  page: Page,
+  origin: Int,
+  position: Int,
+) -> Bool {
+  carried = if 0 <= position - origin < page.size() {
+    @carried_of(page.listed(position - origin))
+  } else {
+    none
+  }
+
+  have_candidate(parcels, position, carried is not none, carried else 0, [])
+}
+
+proof fn groups_are_undecided(roster: Roster, parcels: [Parcel], page: Page, origin: Int) {
+  require parcels.all_distinct(parcel => parcel.passed)
+  require every parcel in parcels {
+    parcel.origin == origin
+      and parcel.route == []
+      and parcel.carried == parcel.passed
+      and every member in parcel.members {
+        member < page.size() and roster.carried_of(page.listed(member)) == parcel.passed
+      }
+  }
+
+  require every candidate in 0..page.size() {
+    roster.carried_of(page.listed(candidate)) is none
+      or any parcel in parcels { is_among(candidate, parcel.members) }
+  }
+
+  claim every position: Int { roster.has_if_undecided(parcels, page, origin, position) } by {
+    if parcels.find_where(parcel => parcel.holds(position)) is some(at) {
+      sifting.only_at(parcels, position, at)
+    } else {
+      sifting.absent(parcels, position)
+    }
+  }
 }
 
 // Returns the candidates that have passed every test, in order, and each of their routes once.
-pub fn Roster.survivors(self, pages: [Page]) -> (List<Survivor>, List<List<u8>>) {
-  var survivors = List<Survivor>(), route_numbers = Map<List<u8>, Int>()
-  for at, page in pages {
-    standings = @standing_of_each_row(page)
-    var routes = List<Int?>.filled(page.rows.count, none)
-    for candidate in 0..page.size() {
-      row = page.row(candidate)
-      if standings[row] != @every_test { continue }
-      route = routes[row]
-        else route_numbers.get_or_insert(@route(page.rows.marks(row)), route_numbers.size)
-      routes[row] = route
-      survivors.push(Survivor { index: at * page_size + candidate, route })
-    }
+pub fn Roster.survivors(self, pages: [Page], size: Size) -> (List<Survivor>, List<List<u8>>) {
+  proved require are_pages_for(pages, size)
+
+  claim @is_listing(result.0, result.1, pages, size)
+  claim result.1.all_distinct(route => route)
+
+  var survivors = List<Survivor>(), routes = Routes {}
+  for at in 0..pages.size {
+    invariant @is_listing(survivors, routes.numbers.keys(), pages, min(at * page_size, size))
+
+    @list_page(pages, at, edit survivors, edit routes)
   }
 
-  (survivors, route_numbers.keys())
+  (survivors, routes.numbers.keys())
+}
+
+// Says that these are just the survivors before `end`, in order, and that each has its own route.
+pub spec fn Roster.is_listing(
+  self,
+  survivors: [Survivor],
+  routes: [List<u8>],
+  pages: [Page],
+  end: Int,
+) -> Bool {
+  is_in_order(survivors)
+    and (every survivor in survivors {
+      marks = listed_in(pages, survivor.index)
+      0 <= survivor.index < end
+        and @is_cleared(marks)
+        and routes.get(survivor.route) == @route_of(marks)
+    })
+    and every position in 0..end {
+      if @is_cleared(listed_in(pages, position)) {
+        any survivor in survivors { survivor.index == position }
+      }
+    }
+}
+
+fn Roster.list_page(
+  self,
+  pages: [Page],
+  at: Size,
+  edit survivors: List<Survivor>,
+  edit routes: Routes,
+) {
+  proved require at < pages.size and pages[at].size() <= page_size
+  proved require @is_listing(survivors, routes.numbers.keys(), pages, at * page_size)
+
+  claim @is_listing(survivors, routes.numbers.keys(), pages, at * page_size + pages[at].size())
+
+  page = pages[at]
+  is_cleared =
+    List.filled_by(page.rows.count, row => @standing(page.rows.marks(row)) == @every_test)
+  var numbers = List<Int?>.filled(page.rows.count, none)
+  for candidate in 0..page.size() {
+    invariant @is_listing(survivors, routes.numbers.keys(), pages, at * page_size + candidate)
+    invariant every row, number in numbers {
+      if number is some(known) {
+        routes.numbers.keys().get(known) == @route_of(page.rows.listed(row))
+      }
+    }
+
+    row = page.row(candidate)
+    prove listed_in(pages, at * page_size + candidate) == page.rows.listed(row)
+    if not is_cleared[row] { continue }
+    route = numbers[row] else routes.number(@route(page.rows.marks(row)))
+    numbers[row] = route
+    survivors.push(Survivor { index: at * page_size + candidate, route })
+  }
+}
+
+// Numbers routes in the order that they're first seen.
+type Routes { numbers: Map<List<u8>, Int> = Map() }
+  claim every number, entry in @numbers.entry_list() { entry.value == number }
+
+fn Routes.number(edit self, route: [u8]) -> Int {
+  claim @numbers.keys().get(result) == route and (old @numbers).keys().is_prefix_of(@numbers.keys())
+
+  @numbers.get_or_insert(route, @numbers.size)
 }

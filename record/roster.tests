@@ -5,8 +5,8 @@ import ./rows { width_for }
 fn roster() -> Roster { Roster.new([2, 0], known: 3) }
 
 // The first page's candidates were all rejected.
-fn pages() -> List<Page> {
-  var first = Page.new(page_size), second = Page.new(each(7, 100))
+fn pages(size: Size) -> List<Page> {
+  var first = Page.new(page_size), second = Page.new(size - page_size)
   first.widen(width_for(3))
   first.add(List.filled_by(page_size, n => u16(n)), Mark { test: 0, passed: false })
 
@@ -22,7 +22,8 @@ fn pages() -> List<Page> {
 }
 
 test "the backlog has a parcel for each mask, whatever tests outside the plan said" {
-  var backlog = roster().backlog(pages()), found = List<(Mask, List<Int>)>()
+  size = page_size + each(7, 100)
+  var backlog = roster().backlog(pages(size), size), found = List<(Mask, List<Int>)>()
   while backlog.size > 0 {
     parcel = backlog.pop(100)
     found.push((parcel.passed, positions(parcel).map(position => position - page_size)))
@@ -32,7 +33,8 @@ test "the backlog has a parcel for each mask, whatever tests outside the plan sa
 }
 
 test "a survivor's route has the plan's tests in the order of its marks" {
-  (survivors, routes) = roster().survivors(pages())
+  size = page_size + each(7, 100)
+  (survivors, routes) = roster().survivors(pages(size), size)
   expect survivors.map(survivor => (survivor.index - page_size, survivor.route)) == [(2, 0), (5, 1)]
   expect routes == [[1, 0], [0, 1]]
 }

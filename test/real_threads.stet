@@ -63,7 +63,7 @@ fn screen_past_a_deadline() {
   _ = tasks.limit_waits(5ms, () => {
     plan().screen(List.filled(1000, 0), passes: (_, _) => tasks.sleep(1ms) is :woke)
   }) catch reason {
-    check(reason is :timed_out, "a late run fails with its deadline")
+    check(reason is tasks.CancelReason.timed_out, "a late run fails with its deadline")
     return
   }
 

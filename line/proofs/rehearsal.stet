@@ -6,10 +6,12 @@ import /line/batch { Batch }
 import /line/explorer { Explorer }
 import /line/ledger { Quantity, in_cleared, in_parcels, is_kept }
 import /line/parcel { Parcel }
-import /line/precedence { Mask, has, max_tests }
+import /line/precedence { Mask, Precedence, TestId, has, max_tests }
+import /line/queue { Queue }
 import /line/router { Router }
 import /line/survivors { Cleared, are_apart }
 import /line/trip { Trip }
+import /line/verdicts { Verdicts, said_of }
 import /line/workers
 import ./sifting
 
@@ -22,8 +24,16 @@ pub fn passes(test: Int, candidate: Faults) -> Bool { not candidate.has(test) }
 // explorer may be in any state.
 pub type Step = ask | advance(Size, Explorer)
 
-// What has really happened to the candidate at one position, noted outside the line.
-pub data Witness { position: Int, taken: List<u8>, is_rejected: Bool }
+// What has really happened in this run to the candidate at one position, noted outside the line.
+pub data Witness {
+  position: Int,
+  // The tests that it passed in earlier runs, or none if it isn't to enter the line.
+  carried: Mask?,
+  taken: List<u8> = [],
+  is_rejected: Bool = false,
+}
+
+pub spec fn Witness.is_in(self) -> Bool { @carried is not none and not @is_rejected }
 
 pub unique type Rehearsal {
   pub readonly tests: List<Int>,
@@ -39,18 +49,27 @@ pub unique type Rehearsal {
     @tests == old @tests
       and identical(@candidates, old @candidates)
       and @witness.position == old @witness.position
+      and @witness.carried == old @witness.carried
       and @router.has_settings_of(old @router)
   }
 
-// Says that no test is taken twice, before its prerequisites, or after one that was failed.
-pub spec fn is_fair(taken: [u8], needs: [Mask], tests: [Int], candidate: Faults) -> Bool {
+// Says that no test is taken twice, before its prerequisites, or after one that was failed. The
+// candidate passed those in `carried` before it took any of these.
+pub spec fn is_fair(
+  taken: [u8],
+  carried: Mask,
+  needs: [Mask],
+  tests: [Int],
+  candidate: Faults,
+) -> Bool {
   every at, test in taken {
-    test < needs.size
+    test < min(needs.size, max_tests)
+      and not has(carried, test)
       and (every earlier in taken[..at] {
         earlier != test and earlier < tests.size and passes(tests[earlier], candidate)
       })
       and every first in 0..max_tests {
-        if has(needs[test], first) { taken[..at].has(u8(first)) }
+        if has(needs[test], first) { has(carried, first) or taken[..at].has(u8(first)) }
       }
   }
 }
@@ -77,8 +96,9 @@ spec fn Rehearsal.is_in_step(self) -> Bool {
 }
 
 pub spec fn Rehearsal.is_witness_true(self) -> Bool {
-  candidate = @candidates.get(@witness.position) else return @witness.is_rejected
-  is_fair(@witness.taken, @router.policy.precedence.needs, @tests, candidate)
+  carried = @witness.carried else return @witness.taken == []
+  candidate = @candidates.get(@witness.position) else return false
+  is_fair(@witness.taken, carried, @router.policy.precedence.needs, @tests, candidate)
     and @witness.is_rejected
       == any test in @witness.taken { test < @tests.size and not passes(@tests[test], candidate) }
 }
@@ -100,14 +120,18 @@ spec fn Rehearsal.total(self, quantity: Quantity, tested: [Parcel]) -> Int {
   @amount(quantity) + in_parcels(quantity, tested)
 }
 
+// A recorded run's parcels may overlap, and its survivors are listed from the record.
 spec fn Rehearsal.has_no_overlap(self, tested: [Parcel]) -> Bool {
-  every position: Int { @total(:covering(position), tested) <= 1 }
+  @router.is_recorded() or every position: Int { @total(:covering(position), tested) <= 1 }
 }
 
 spec fn Rehearsal.has_witness(self, tested: [Parcel]) -> Bool {
-  is_in = not @witness.is_rejected
-  @total(:holding(@witness.position), tested) == Int(is_in) and every route: List<u8> {
-    @total(:off_route(@witness.position, route), tested) == Int(is_in and route != @witness.taken)
+  is_in = @witness.is_in()
+  @total(:holding(@witness.position), tested) == Int(is_in) and every mask: Mask {
+    every route: List<u8> {
+      @total(:off_route(@witness.position, mask, route), tested)
+        == Int(is_in and (@witness.carried != mask or route != @witness.taken))
+    }
   }
 }
 
@@ -122,13 +146,42 @@ pub fn Rehearsal.new(
   candidates: [Faults],
   position: Int,
 ) -> Rehearsal {
-  proved require router.is_new(candidates.size) and router.policy.scores.size == tests.size
+  proved require router.is_new(candidates.size, none) and router.policy.scores.size == tests.size
 
   claim result.is_sound()
 
-  // A position outside the collection counts as rejected from the start.
-  witness = Witness { position, taken: [], is_rejected: not (0 <= position < candidates.size) }
+  witness = Witness { position, carried: if 0 <= position < candidates.size { 0 } else { none } }
+
   Rehearsal { tests: copy tests, candidates: copy candidates, router, witness }
+}
+
+pub fn Rehearsal.carrying_on(
+  take router: Router,
+  backlog: Queue,
+  tests: [Int],
+  candidates: [Faults],
+  take witness: Witness,
+) -> Rehearsal {
+  proved require router.is_new(backlog.size, backlog) and router.policy.scores.size == tests.size
+  proved require backlog.size <= candidates.size
+    and backlog.brings_in(witness.position, witness.carried)
+  proved require witness.carried is none or 0 <= witness.position < candidates.size
+  proved require witness.taken == [] and not witness.is_rejected
+
+  claim result.is_sound()
+
+  proof queue.work_is_bounded(backlog, tests.size)
+  Rehearsal { tests: copy tests, candidates: copy candidates, router, witness }
+}
+
+// Each test that the witness has taken, and whether it passed.
+pub spec fn Rehearsal.said(self) -> [(TestId, Bool)] {
+  @witness.taken.map(
+    test => (
+      TestId(test % max_tests),
+      workers.is_passed(test, @witness.position, @tests, @candidates, passes),
+    )
+  )
 }
 
 pub type Progress = going | finished | deadlocked
@@ -155,15 +208,18 @@ pub spec fn Rehearsal.has_only_survivors(self) -> Bool {
   every quantity: Quantity { @amount(quantity) == in_cleared(quantity, @router.survivors) }
 }
 
-// Runs a trip's next batch, or else gives it back to the router.
-pub fn Rehearsal.advance(edit self, at: Size, take explorer: Explorer) {
+// Runs a trip's next batch, or else gives it back to the router. Returns any verdicts to keep.
+pub fn Rehearsal.advance(edit self, at: Size, take explorer: Explorer) -> List<Verdicts> {
   proved require @is_sound()
 
   claim @is_sound()
   claim @batches_run + @trips_ended
     == old @batches_run + old @trips_ended + Int(at < old @trips.size)
+  claim if @router.is_recorded() {
+    @said() == (old self).said() + said_of(result, @witness.position)
+  }
 
-  if at >= @trips.size { return }
+  if at >= @trips.size { return [] }
   if take @trips[at].next(edit explorer) is some(batch) {
     prove every quantity: Quantity {
       @total(quantity, batch.parcels) == (old self).amount(quantity)
@@ -174,10 +230,16 @@ pub fn Rehearsal.advance(edit self, at: Size, take explorer: Explorer) {
     @router.give_back(@trips.remove(at).end())
     @trips_ended += 1
     prove every quantity: Quantity { @amount(quantity) == (old self).amount(quantity) }
+    []
   }
 }
 
-fn Rehearsal.run(edit self, at: Size, take batch: Batch, edit explorer: Explorer) {
+fn Rehearsal.run(
+  edit self,
+  at: Size,
+  take batch: Batch,
+  edit explorer: Explorer,
+) -> List<Verdicts> {
   proved require at < @trips.size and batch.size > 0
   proved require @is_in_step() and @is_witness_true() and @is_ledger_true(batch.parcels)
   proved require every parcel in batch.parcels {
@@ -190,13 +252,18 @@ fn Rehearsal.run(edit self, at: Size, take batch: Batch, edit explorer: Explorer
   claim @batches_run == old @batches_run + 1 and @trips_begun() <= (old self).trips_begun() + 1
   claim @trips.size == old @trips.size and @trips[at].measurements.size > 0
   claim every other, trip in @trips { other == at or identical(trip, (old @trips)[other]) }
+  claim if @router.is_recorded() {
+    @said() == (old self).said() + said_of(result, @witness.position)
+  }
 
   (test, position) = (batch.test, @witness.position)
   is_present = includes(batch.parcels, position)
   spec (before, taken) = (batch.parcels, @witness.taken)
+  spec carried = @witness.carried else 0
   prove before.size > 0 and test < @tests.size
+  prove @total(:off_route(position, carried, taken), before) == 0
 
-  (_, after) = workers.run_batch(
+  (given, after) = workers.run_batch(
     batch,
     edit @trips[at],
     edit explorer,
@@ -219,8 +286,45 @@ fn Rehearsal.run(edit self, at: Size, take batch: Batch, edit explorer: Explorer
 
   proof sifting.stretches_stay(after, before, test)
   proof sifting.tests_left_fall(after, before, test, @tests.size)
-  proof sifting.candidate_is_sifted(after, before, test, position, taken, verdict)
-  prove if is_present { not old @witness.is_rejected }
+  proof sifting.candidate_is_sifted(after, before, test, position, carried, taken, verdict)
+  prove if is_present { (old @witness).is_in() }
+  proof if is_present {
+    fair_to_take(
+      test,
+      before,
+      taken,
+      carried,
+      @router.policy.precedence,
+      @tests,
+      @candidates[position],
+    )
+  }
+
+  proof if given is some(noted) {
+    sifting.candidate_is_noted(noted, after, before, test, position, verdict)
+  }
+
+  given else []
+}
+
+proof fn fair_to_take(
+  test: TestId,
+  parcels: [Parcel],
+  taken: [u8],
+  carried: Mask,
+  precedence: Precedence,
+  tests: [Int],
+  candidate: Faults,
+) {
+  require is_fair(taken, carried, precedence.needs, tests, candidate)
+  require every earlier in taken { earlier < tests.size and passes(tests[earlier], candidate) }
+  require any parcel in parcels {
+    parcel.carried == carried
+      and parcel.route == taken
+      and precedence.is_eligible(test, parcel.passed)
+  }
+
+  claim is_fair(taken + [u8(test)], carried, precedence.needs, tests, candidate)
 }
 
 fn includes(parcels: [Parcel], position: Int) -> Bool {
@@ -229,35 +333,48 @@ fn includes(parcels: [Parcel], position: Int) -> Bool {
   parcels.any(parcel => parcel.members.any(member => parcel.origin + member == position))
 }
 
-// At the end, the witness is among the survivors just if it would pass every test.
+// At the end, the witness is among the survivors just if it entered the line, and would pass
+// every test that it had left.
 pub proof fn at_the_end(line: Rehearsal) {
   require line.is_sound(), line.has_only_survivors()
 
   spec witness = line.witness
   spec cleared = line.router.survivors
 
-  claim are_apart(cleared)
+  claim line.router.is_recorded() or are_apart(cleared)
   claim every parcel in cleared {
     if parcel.source.holds(witness.position) { parcel.source.route == witness.taken }
   }
 
   claim (any parcel in cleared { parcel.source.holds(witness.position) })
-    == (line.candidates.get(witness.position) is some(candidate)
-      and every test in line.tests { passes(test, candidate) })
+    == (witness.carried is some(carried)
+      and line.candidates.get(witness.position) is some(candidate)
+      and every at, test in line.tests { has(carried, at) or passes(test, candidate) })
+
+  claim if witness.carried is some(carried) and not witness.is_rejected {
+    every test in 0..line.tests.size { has(carried, test) or witness.taken.has(u8(test)) }
+  }
 
   parcels = cleared.map(parcel => parcel.source)
-  prove every position: Int { in_parcels(:covering(position), parcels) <= 1 }
-  no_overlap(cleared, parcels)
+  if not line.router.is_recorded() {
+    prove every position: Int { in_parcels(:covering(position), parcels) <= 1 }
+    no_overlap(cleared, parcels)
+  }
+
   sifting.parts_of_total(:holding(witness.position), parcels)
-  sifting.parts_of_total(:off_route(witness.position, witness.taken), parcels)
+  sifting.parts_of_total(
+    :off_route(witness.position, witness.carried else 0, witness.taken),
+    parcels,
+  )
+  prove line.total(:off_route(witness.position, witness.carried else 0, witness.taken), []) == 0
   if parcels.first_where(parcel => parcel.holds(witness.position)) is some(found) {
-    prove found.route == witness.taken and not witness.is_rejected
+    prove found.route == witness.taken and found.carried == witness.carried and witness.is_in()
     prove every test in 0..line.tests.size {
-      has(found.passed, test) and witness.taken.has(u8(test))
+      has(found.passed, test) and (has(found.carried, test) or witness.taken.has(u8(test)))
     }
   } else {
     sifting.absent(parcels, witness.position)
-    prove witness.is_rejected
+    prove not witness.is_in()
   }
 }
 

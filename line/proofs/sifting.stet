@@ -4,6 +4,7 @@ import /line/batch { all_follow }
 import /line/ledger { TestCount, in_parcel, in_parcels }
 import /line/parcel { Parcel, head_count }
 import /line/precedence { Mask, TestId, count_passed, has, max_tests }
+import /line/verdicts { Verdicts, are_verdicts_of, said_of }
 
 pub proof fn stretches_stay(after: [Parcel], before: [Parcel], test: TestId) {
   require all_follow(after, before, test)
@@ -40,23 +41,27 @@ proof fn one_more_passed(after: Mask, before: Mask, test: TestId, count: TestCou
   claim count_passed(after, count) == count_passed(before, count) + Int(test < count)
 }
 
-// Says that just one of the parcels has the candidate and that it has come by the route `taken`, or
-// if it isn't present, that none of them has it.
+// Says that just one of the parcels has the candidate, and that it entered with `carried` and has
+// come by the route `taken`, or if it isn't present, that none of them has it.
 pub spec fn have_candidate(
   parcels: [Parcel],
   position: Int,
   is_present: Bool,
+  carried: Mask,
   taken: [u8],
 ) -> Bool {
-  in_parcels(:holding(position), parcels) == Int(is_present) and every route: List<u8> {
-    in_parcels(:off_route(position, route), parcels) == Int(is_present and route != taken)
+  in_parcels(:holding(position), parcels) == Int(is_present) and every mask: Mask {
+    every route: List<u8> {
+      in_parcels(:off_route(position, mask, route), parcels)
+        == Int(is_present and (mask != carried or route != taken))
+    }
   }
 }
 
 pub proof fn absent(parcels: [Parcel], position: Int) {
   require every parcel in parcels { not parcel.holds(position) }
 
-  claim have_candidate(parcels, position, false, [])
+  claim have_candidate(parcels, position, false, 0, [])
 
   if parcels.size > 0 { absent(parcels[..parcels.size - 1], position) }
 }
@@ -66,7 +71,13 @@ pub proof fn only_at(parcels: [Parcel], position: Int, at: Int) {
   require 0 <= at < parcels.size
   require every other, parcel in parcels { other == at or not parcel.holds(position) }
 
-  claim have_candidate(parcels, position, parcels[at].holds(position), parcels[at].route)
+  claim have_candidate(
+    parcels,
+    position,
+    parcels[at].holds(position),
+    parcels[at].carried,
+    parcels[at].route,
+  )
 
   last = parcels.size - 1
   if at < last { only_at(parcels[..last], position, at) }
@@ -95,22 +106,23 @@ pub proof fn candidate_is_sifted(
   before: [Parcel],
   test: TestId,
   position: Int,
+  carried: Mask,
   taken: [u8],
   verdict: Bool,
 ) {
   require all_follow(after, before, test)
   require in_parcels(:holding(position), before) <= 1
-  require in_parcels(:off_route(position, taken), before) == 0
+  require in_parcels(:off_route(position, carried, taken), before) == 0
   require every at, parcel in before {
     if parcel.holds(position) { after[at].holds(position) == verdict }
   }
 
   spec is_present = any parcel in before { parcel.holds(position) }
 
-  claim have_candidate(before, position, is_present, taken)
-  claim have_candidate(after, position, is_present and verdict, taken + [u8(test)])
+  claim have_candidate(before, position, is_present, carried, taken)
+  claim have_candidate(after, position, is_present and verdict, carried, taken + [u8(test)])
   claim if is_present {
-    any parcel in before { parcel.route == taken }
+    any parcel in before { parcel.carried == carried and parcel.route == taken }
   }
 
   prove every at, parcel in after {
@@ -121,5 +133,29 @@ pub proof fn candidate_is_sifted(
     parts_of_total(:holding(position), before)
     only_at(before, position, at)
     only_at(after, position, at)
+  }
+}
+
+// A batch's verdicts have just one for a candidate who's in it, and none for any other.
+pub proof fn candidate_is_noted(
+  verdicts: [Verdicts],
+  after: [Parcel],
+  before: [Parcel],
+  test: TestId,
+  position: Int,
+  verdict: Bool,
+) {
+  require are_verdicts_of(verdicts, test, before, after), all_follow(after, before, test)
+  require in_parcels(:holding(position), before) <= 1
+  require every at, parcel in before {
+    if parcel.holds(position) { after[at].holds(position) == verdict }
+  }
+
+  claim said_of(verdicts, position)
+    == if in_parcels(:holding(position), before) == 1 { [(test, verdict)] } else { [] }
+
+  if before.size > 0 {
+    last = before.size - 1
+    candidate_is_noted(verdicts[..last], after[..last], before[..last], test, position, verdict)
   }
 }

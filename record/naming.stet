@@ -1,0 +1,84 @@
+// The lemmas that turn facts about a record's marks into facts about its verdicts.
+
+part of record
+
+spec fn have_names(marks: [Mark], names: [Text]) -> Bool {
+  every mark in marks { mark.test < names.size }
+}
+
+internal spec fn named(marks: [Mark], names: [Text]) -> [Verdict] {
+  marks.map(mark => Verdict { test: names.get(mark.test) else "", passed: mark.passed })
+}
+
+proof fn none_to_forget(record: Record, test: Str) {
+  require record.is_sound(), every name in record.names { name != test }
+
+  claim every index: Int {
+    record.told(index) == record.told(index).filter(verdict => verdict.test != test)
+  } by {
+    prove every verdict in record.told(index) { verdict.test != test }
+  }
+}
+
+proof fn all_forgotten(after: Record, before: Record, forgotten: Size) {
+  require before.is_sound(),
+    forgotten < before.names.size,
+    after.names == before.names.without(forgotten)
+  require every index: Int {
+    listed_in(after.pages, index)
+      == listed_in(before.pages, index).filter_map(mark => without_test(forgotten, mark))
+  }
+
+  claim every index: Int {
+    have_names(listed_in(after.pages, index), after.names)
+      and after.told(index)
+        == before.told(index).filter(verdict => verdict.test != before.names[forgotten])
+  } by {
+    forgotten_by_one(listed_in(before.pages, index), before.names, forgotten)
+  }
+}
+
+proof fn forgotten_by_one(marks: [Mark], names: [Text], forgotten: Size) {
+  require have_names(marks, names), are_distinct(names), forgotten < names.size
+
+  spec left = marks.filter_map(mark => without_test(forgotten, mark))
+
+  claim have_names(left, names.without(forgotten))
+  claim named(left, names.without(forgotten))
+    == named(marks, names).filter(verdict => verdict.test != names[forgotten])
+
+  if marks.size > 0 { forgotten_by_one(marks[..marks.size - 1], names, forgotten) }
+}
+
+// The positions among `names` of the verdicts' tests, leaving out any that aren't there.
+internal spec fn places_among(names: [Text], verdicts: [Verdict]) -> [u8] {
+  verdicts.filter_map(verdict => u8.of(try names.find(verdict.test)))
+}
+
+// A roster reads a candidate's marks just as its tests' names would read the verdicts.
+internal proof fn reads_by_name(record: Record, roster: Roster, names: [Text], index: Int) {
+  require record.is_sound(), record.has_roster(roster, names)
+
+  spec marks = listed_in(record.pages, index)
+
+  claim every test, name in names {
+    every passed: Bool {
+      roster.finds(marks, test, passed) == record.told(index).has(Verdict { test: name, passed })
+    }
+  }
+
+  claim roster.route_of(marks) == places_among(names, record.told(index))
+
+  route_by_name(record, roster, names, marks)
+}
+
+proof fn route_by_name(record: Record, roster: Roster, names: [Text], marks: [Mark]) {
+  require have_names(marks, record.names), record.has_roster(roster, names)
+
+  claim roster.route_of(marks) == places_among(names, named(marks, record.names))
+
+  if marks.last() is some(last) {
+    route_by_name(record, roster, names, marks[..marks.size - 1])
+    prove roster.numbers.find(last.test) == names.find(record.names[last.test])
+  }
+}
