@@ -18,15 +18,14 @@ fn path_to(policy: Policy, goal: Int, passed: [Int]) -> List<Int> {
   var path: List<Int> = [goal], at = 0
   while at < path.size {
     for test in 0..policy.gauges.size {
-      if has(policy.precedence.needs[path[at]], test) and not passed.has(test) {
-        path.push_unique(test)
-      }
+      if has(policy.precedence.needs[path[at]], test) { path.push_unique(test) }
     }
 
     at += 1
   }
 
-  path
+  // With a record, a test may have been passed while its own prerequisites haven't.
+  path.filter(test => not passed.has(test))
 }
 
 // Orders just these tests, by the rule that doesn't look ahead.

@@ -1,6 +1,7 @@
 import random
 import ./choices { Choices }
 import ./model
+import ./paths { with_indirect_needs }
 
 fn Policy.preferred_order(self) -> List<u8> { Choices.new(self).preferred_order(self) }
 
@@ -94,6 +95,18 @@ test "looking ahead agrees with the slow model, whatever has been passed" (seed:
   }
 
   expect policy.best_test(passed) is none
+}
+
+test "looking ahead agrees with the slow model, even on tests that were passed out of order" (
+  seed: u32,
+  passed: u8,
+) {
+  var rng = random.new(seed)
+  needs = List.filled_by(9, test => if test > 0 { bit(rng.below(test)) } else { 0 })
+  var policy = Policy.new(with_indirect_needs(Precedence.new(needs)), look_ahead: true)
+  policy.record_at_random(seed)
+  earlier = List.filled_by(8, test => test).filter(test => has(passed, test))
+  expect policy.best_test(passed) is some(test) and model.starts_a_best_path(policy, test, earlier)
 }
 
 test "with no rules, looking ahead changes no choice, even in a tie" (seed: u32, passed: u8) {

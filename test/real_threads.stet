@@ -1,6 +1,6 @@
 // Runs the line on real threads and the real clock, which the other tests only simulate.
 
-import screening { Options, Outcome, Plan, Rule }
+import screening { Options, Outcome, Plan, Record, Rule }
 import tasks
 
 // A candidate fails test n if it's a multiple of n.
@@ -35,15 +35,25 @@ fn screen_millions(look_ahead: Bool) {
   check_survivors(outcome, candidates)
 }
 
+fn give(divisor: Int, candidate: Int) -> Bool {
+  Register.enter(candidate, divisor)
+  candidate % divisor != 0
+}
+
+fn name_of(divisor: Int) -> Text { "{divisor}" }
+
 // Small queues keep the workers waiting for each other, so a lost wakeup would hang this.
-fn screen_in_tight_queues(capacity: Int, look_ahead: Bool) {
+fn screen_in_tight_queues(capacity: Int, look_ahead: Bool, is_recorded: Bool) {
   candidates = List.filled_by(20_000, n => n)
   options = Options { batch_size: 4, capacity, explore_every: 3, look_ahead }
   with Register = TestsTaken { lists: List.filled(candidates.size, []) } {
-    outcome = plan().screen(candidates, options, (divisor, candidate) => {
-      Register.enter(candidate, divisor)
-      candidate % divisor != 0
-    })
+    outcome = if is_recorded {
+      var record = Record.new(candidates.size)
+      _ = Plan.new([3, 13]).screen_with_record(candidates, edit record, options, name_of, give)
+      plan().screen_with_record(candidates, edit record, options, name_of, give)
+    } else {
+      plan().screen(candidates, options, give)
+    }
 
     check_survivors(outcome, candidates)
     for candidate in candidates {
@@ -74,6 +84,8 @@ fn main() {
   for _ in 0..20 { screen_past_a_deadline() }
   for look_ahead in [false, true] {
     screen_millions(look_ahead)
-    for capacity in [1, 2, 5, 16, 100] { screen_in_tight_queues(capacity, look_ahead) }
+    for capacity in [1, 2, 5, 16, 100] {
+      for is_recorded in [false, true] { screen_in_tight_queues(capacity, look_ahead, is_recorded) }
+    }
   }
 }

@@ -2,7 +2,7 @@
 
 import clock { FineClock }
 import random
-import screening { Options, Plan, Rule }
+import screening { Options, Plan, Record, Rule }
 
 port Lab {
   enter(test: Int, candidate: Int, nanos: Int)
@@ -31,6 +31,13 @@ fn numbers(count: Size) -> List<Int> { List.filled_by(count, n => n) }
 
 fn one_of(edit rng: random.Rng, choices: [Int]) -> Int { choices[rng.below(choices.size)] }
 
+fn name_of(test: Int) -> Text { "{test}" }
+
+fn give(assays: [Assay], test: Int, candidate: Int) -> Bool {
+  Lab.enter(test, candidate, assays[test].nanos)
+  candidate % assays[test].divisor != 0
+}
+
 test "generated plans find a plain loop's survivors, by the routes that they report" (seed: u32) {
   var rng = random.new(seed), rules = List<Rule<Int>>()
   assays = List.filled_by(one_of(edit rng, [1, 4, 12, 64]), _ => Assay {
@@ -50,11 +57,28 @@ test "generated plans find a plain loop's survivors, by the routes that they rep
   }
 
   with Lab, FineClock = FakeLab { taken: List.filled(candidates.size, []) } {
-    outcome = Plan.new(numbers(assays.size), rules)
-      .screen(candidates, options, (test, candidate) => {
-        Lab.enter(test, candidate, assays[test].nanos)
-        candidate % assays[test].divisor != 0
-      })
+    plan = Plan.new(numbers(assays.size), rules)
+    outcome = if each(false, true) {
+      // A record carries on from a run of the first few tests, which need no later ones.
+      var record = Record.new(candidates.size)
+      few = rng.below(assays.size + 1)
+      _ = Plan.new(numbers(few), rules.filter(rule => rule.then < few)).screen_with_record(
+        candidates,
+        edit record,
+        options,
+        name_of,
+        (test, n) => give(assays, test, n),
+      )
+      plan.screen_with_record(
+        candidates,
+        edit record,
+        options,
+        name_of,
+        (test, n) => give(assays, test, n),
+      )
+    } else {
+      plan.screen(candidates, options, (test, n) => give(assays, test, n))
+    }
 
     expected = candidates.filter(candidate => assays.all(assay => candidate % assay.divisor != 0))
     expect outcome.survivors.map(survivor => survivor.index) == expected
