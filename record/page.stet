@@ -5,8 +5,8 @@
 // The numbers would then only add to the size, so such a page gives each candidate its own row.
 
 import bytes { Bytes }
-import /line/parcel { is_ascending }
-import /line/survivors { is_among }
+import ../line/parcel { is_ascending }
+import ../line/survivors { is_among }
 import ./packing { Width }
 import ./rows { Mark, Rows }
 

@@ -1,11 +1,11 @@
 // Reads a record in one plan's terms: who has tests left to take, and who has survived.
 
 import parallel
-import /line/parcel { Parcel, head_count, is_ascending }
-import /line/precedence { Mask, TestId, bit, has, max_tests }
-import /line/proofs/sifting { have_candidate }
-import /line/queue { Queue }
-import /line/survivors { Survivor, is_among, is_in_order }
+import ../line/parcel { Parcel, head_count, is_ascending }
+import ../line/precedence { Mask, TestId, bit, has, max_tests }
+import ../line/proofs/sifting { have_candidate }
+import ../line/queue { Queue }
+import ../line/survivors { Survivor, is_among, is_in_order }
 import ./page { Page, are_pages_for, listed_in, page_size }
 import ./rows { Mark, TestNumber }
 

@@ -1,4 +1,4 @@
-import /line/helpers { positions }
+import ../line/helpers { positions }
 import ./rows { width_for }
 
 // The plan has the record's tests 2 and 0, in that order, and leaves out test 1.

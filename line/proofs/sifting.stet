@@ -1,10 +1,10 @@
 // What sifting a batch does to the ledger's amounts.
 
-import /line/batch { all_follow }
-import /line/ledger { TestCount, in_parcel, in_parcels }
-import /line/parcel { Parcel, head_count }
-import /line/precedence { Mask, TestId, count_passed, has, max_tests }
-import /line/verdicts { Verdicts, are_verdicts_of, said_of }
+import ../batch { all_follow }
+import ../ledger { TestCount, in_parcel, in_parcels }
+import ../parcel { Parcel, head_count }
+import ../precedence { Mask, TestId, count_passed, has, max_tests }
+import ../verdicts { Verdicts, are_verdicts_of, said_of }
 
 pub proof fn stretches_stay(after: [Parcel], before: [Parcel], test: TestId) {
   require all_follow(after, before, test)
