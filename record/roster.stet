@@ -168,7 +168,10 @@ fn Roster.undecided(self, page: Page, origin: Size) -> List<Parcel> {
     }
   }
 
-  parcels = groups.map((passed, members) => Parcel.carrying_on(origin, members, passed))
+  // With a closure here, an importer's release can't prove that the members are in order.
+  var parcels = List<Parcel>()
+  for passed, members in groups { parcels.push(Parcel.carrying_on(origin, members, passed)) }
+
   proof groups_are_undecided(self, parcels, page, origin)
   parcels
 }
