@@ -32,6 +32,12 @@ Record is Bytes
 // Says that a candidate passed the test of this name, or was rejected by it.
 pub data Verdict { test: Text, passed: Bool }
 
+Verdict is Shown {
+  fn text(self) -> Text {
+    if @passed { "passed {@test}" } else { "rejected by {@test}" }
+  }
+}
+
 // The bytes aren't a saved record, or they were cut short or damaged.
 pub data DamagedRecord {}
 

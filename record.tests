@@ -1,3 +1,5 @@
+import codec
+
 fn Record.give(edit self, index: Size, test: Str, passed: Bool) {
   mark = Mark { test: @enroll([test]).numbers[0], passed }
   @add(index - index % page_size, [u16(index % page_size)], mark)
@@ -72,4 +74,14 @@ test "damage that comes with the right checksum causes no panic" (at: u16, byte:
   for index in 0..record.size { record.give(index, "new test", passed: true) }
   record.forget("a")
   for index in 0..record.size { expect record.story(index).ends_with("+new test") }
+}
+
+// saved/ only guards the saved types' fields, and not how marks are packed into them.
+test "a record that the first version saved still opens" {
+  saved = codec.from_base64(
+    "gy8+apf8+qECGXGvmVQAAQACAAEAAQACAAEAAQACAAEAAYOPkEXkmPtiQtoA6QIoAQAAAwNiQ3R3b0V0aHJlZRTTcATa"
+  )
+  record = Record.from_bytes(saved else panic("that's base64"))
+  expect record.size == 20 and record.story(10) == "-two" and record.story(19) == "+two +three"
+  expect "{record.verdicts(9)}" == "[passed two, rejected by three]"
 }
