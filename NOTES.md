@@ -1,7 +1,9 @@
 # Notes
 
 ## Open questions
-None. The owner has decided these:
+- **May a record add more than a second to a run that takes hours?** The ticket allows about a second for 20 million candidates and 12 tests, which holds for tests of up to a microsecond. But each batch's verdicts are kept as it ends, and slow tests have tiny batches. If all 12 are slow and lenient, a record adds more, though under 1% of the testing time. It also adds 2 or 3 s once neighbors have thousands of different lists of verdicts. This is taken as acceptable, and README.md gives the limit.
+
+The owner has decided these:
 - **A lenient prerequisite** is ranked together with the tests behind it if `look_ahead` is on. That's off by default, and SPEC.md's rule then stands.
 - **64 tests are enough.** The mask is one 64-bit word, and a plan with more is refused.
 - **A parcel may share one mask.** Its candidates have passed the same tests in the same order. A batch may hold parcels with different masks.

@@ -51,7 +51,59 @@ To change these, pass a `screening.Options` after the candidates.
 | `explore_every` | 16 | One batch in this many is exploratory. `none` turns that off |
 | `look_ahead` | Off | Whether a prerequisite is ranked together with the tests behind it |
 
-demo/main.stet is a longer example, and bench/main.stet, bench/choosing.stet and campaign/main.stet time the line. To run one, `stet build demo/main.stet -o tmp/demo && tmp/demo`.
+demo/main.stet is a longer example, and bench/main.stet, bench/choosing.stet, bench/record.stet and campaign/main.stet time the line. To run one, `stet build demo/main.stet -o tmp/demo && tmp/demo`.
+
+## Keeping the verdicts
+A `Record` holds one collection's verdicts: which tests each candidate passed or was rejected by, in order. `screen_with_record` has each candidate carry on from those, and adds its own, even if it then fails, is canceled or reaches its deadline. Such a run loses one batch's verdicts for each worker, at most. This runs a long screen in slices of ten minutes, and saves after each. demo/slices.stet has the whole program.
+
+```stet
+import io
+import lab/screening { Plan, Record }
+import tasks
+
+const file: Path = "screen.record"
+
+fn main() {
+  compounds = List.filled_by(1_000_000, n => n)
+  plan = Plan.new(Assay.all)
+  var record = if io.exists(file) {
+    Record.from_bytes(io.read(file))
+  } else {
+    Record.new(compounds.size)
+  }
+
+  loop {
+    outcome = tasks.limit_waits(10m, () => {
+      plan.screen_with_record(compounds, edit record, name_of: assay => assay.name, passes: passes)
+    }) catch failure {
+      // However the slice ended, the record has its verdicts. A cleanup can save after a cancel.
+      as_cleanup(() => io.save(file, record.to_bytes()))
+      if failure is tasks.CancelReason.timed_out and not tasks.is_canceled() { continue }
+      fail failure
+    }
+
+    io.save(file, record.to_bytes())
+    Console.print("{outcome.survivors.size} survivors")
+    Console.print("compound 7: {record.verdicts(7)}")
+    return
+  }
+}
+```
+
+| Call | What it does |
+|-|-|
+| `Record.new(size)` | Makes an empty record for a collection of that size |
+| `plan.screen_with_record(candidates, edit record, options, name_of, passes)` | Runs the plan. `name_of` gives the name that the record knows a test by. It fails with a `RecordError`, before any test or change, if the sizes differ or two tests have the same name |
+| `record.verdicts(index)` | Lists one candidate's verdicts, each with its `test` and whether it `passed` |
+| `record.forget(name)` | Drops one test's verdicts, and keeps the others in their order |
+| `record.to_bytes()`, `Record.from_bytes(bytes)` | Saves it, and reads it back. Bytes that were cut short or damaged fail with `DamagedRecord` |
+
+**A record can't tell that a compound or a test has changed.** It only knows positions and names. If you change a test, even just its threshold, `forget` it or give it a new name. If you change or reorder the compounds, start a new record. Otherwise the old verdicts stand, and the survivors may be wrong.
+
+- The plan and the options may change between runs, and a record may hold more than 64 tests. Verdicts of tests outside the plan are kept but don't count, so dropping a test brings back those that it rejected.
+- A new rule leaves old verdicts standing, but no test is given until all of its prerequisites, direct or indirect, have been passed.
+- The outcome has the whole collection's survivors, and a route is the plan's tests in the order of their verdicts. The usage, the batch counts and the history cover this run alone, and the estimates start afresh.
+- A batch that ends after the deadline isn't kept, since its test may have been interrupted. So make a slice much longer than your slowest call, or it may get nowhere.
 
 ## When to turn on `look_ahead`
 Turn it on if a `Rule` puts a lenient step before a strict filter, as when a 3D shape has to be made before its fit can be tested. Otherwise the step is ranked by its own few rejections, and both come last. Say that shape takes 10 µs and rejects nobody, fit takes 5 µs and rejects 99%, and docking takes 500 µs and rejects 30%.
@@ -70,6 +122,7 @@ With it on, each test that a candidate has yet to pass has a *path*: that test a
 - The queues share one capacity, and a candidate keeps its place in that until it's rejected or survives. So a batch that comes back never waits for room.
 - Old measurements fade, so the order follows a collection that changes partway through. The tests take turns at the exploratory batches, and pay for them out of the same share of the time. One whose sample was slower than expected waits until it has made that up. A test's samples are small until one does much better than its estimate.
 - Survivors are kept as bitmaps until the end. So a run needs little memory beyond its outcome, which takes 16 bytes for each survivor. A survivor that came through in a batch of one needs about 130 more until then.
+- A record has a *page* for each 32,768 candidates, in which those with the same verdicts share one list of them. If most differ, each has its own, at five bits a verdict for 12 tests. A run first puts those who carry on into parcels by their masks, and the router packs those like any others. Workers add each batch's verdicts as it ends, and the survivors are read from the record.
 
 ## Where it's slow
 A test has one cost and one rejection rate, wherever it comes in the order, and a batch is never interrupted. None of these affects the survivors.
@@ -79,6 +132,7 @@ A test has one cost and one rejection rate, wherever it comes in the order, and 
 - **A quick test suddenly becomes slow,** as it may in a sorted collection. The batch that meets the change was sized for the old cost, so it holds up its worker, and any deadline. Lower `batch_size`, or shuffle the collection.
 - **`explore_every` is 1.** Nearly every batch is then a small sample, which makes a plan of many quick tests up to ten times slower.
 - **`look_ahead` is on, and there's very little testing between choices.** With 64 tests, a choice can take a microsecond. If they take a few nanoseconds each, a `batch_size` of 1,000 or so, or a run of only 10 ms on four workers, can spend less than half of its time in the tests. Keep the default `batch_size`.
+- **A record is kept of very many batches, or of neighbors that differ widely.** Its cost grows with both. For 20 million candidates, 12 lenient tests that are tied at 10 µs add about 4 s to half an hour of testing, and at 1 ms about 40 s to two days. The last record also adds about 3 s to each later run. Those are scaled up from a million candidates. If 12 tests that reject 40% are each run on everyone, the last run takes 2 to 3 s.
 
 ## Speed
 campaign/main.stet screens ten collections of 20 million compounds with each of three plans. These are the totals on four cores. Its peak is about 950 MB, of which one collection and its survivors are 890.
@@ -110,6 +164,14 @@ bench/choosing.stet gives 10 million candidates 64 tests of a few nanoseconds ea
 | 40% | 79 to 93% | 60 to 88% |
 | Nearly everyone | 70 to 93% | 54 to 91% |
 
+bench/record.stet gives 20 million candidates 12 tests of a few nanoseconds each. The record takes about 2 bytes a candidate in memory and 1 saved, and 7.5 if every candidate has its own order. During a run, each candidate that has yet to enter the line takes 2 more. Saving it, reading it back and forgetting a test each take under 20 ms.
+
+| Each test rejects | 1 worker | With a record | 4 workers | With a record |
+|-|-:|-:|-:|-:|
+| Nobody | 0.44 s | 1.1 s | 0.13 s | 0.39 s |
+| 5% | 0.33 s | 1.0 s | 0.09 s | 0.44 s |
+| 40% | 0.09 s | 0.28 s | 0.03 s | 0.13 s |
+
 ## What's proved
 No proof here rules out a panic, or a `passes` that never returns.
 
@@ -119,9 +181,16 @@ No proof here rules out a panic, or a `passes` that never returns.
 - No candidate takes a test twice, or before its prerequisites, or after failing another.
 - A worker is only told to wait while another is on a trip. Every trip runs a batch, and there's at most one batch for each candidate and test, so nothing goes round forever.
 
+**Of a whole run with a record.** proved.stet plays that too, from any record and stopping after any step, and calls the real code that reads and adds to it.
+- The record keeps every verdict that it had, and gains just those that were given, in their order.
+- Nobody takes a test whose verdict the record holds, or takes one before passing its direct and indirect prerequisites, or after being rejected by one of the plan's.
+- If the plan's tests would still give their recorded verdicts, a run that ends has exactly the candidates that pass them all, each listed once and in order. A route is the plan's tests in the order of the survivor's verdicts.
+- There's no deadlock, and the same limit on batches and trips.
+- A run is refused just if the sizes differ or a name is repeated, and the record is then unchanged.
+
 **Of each call,** on real threads too:
 - A batch makes as many calls of `ask`, its one-line wrapper for `passes`, as it has candidates. If `passes` has no side effects, the batch keeps exactly those that pass.
-- A plan's prerequisites are just those in your rules, and a plan is only refused for a fault that it has. The router starts with those prerequisites and your `capacity` and `look_ahead`, and they never change. Each worker gets your `explore_every`, and `workers` and `batch_size` are never exceeded.
+- A plan's prerequisites are just those in your rules, and a plan is only refused for a fault that it has. The router starts with those prerequisites (and the indirect ones, if there's a record) and your `capacity` and `look_ahead`, and they never change. Each worker gets your `explore_every`, and `workers` and `batch_size` are never exceeded.
 - The queues and the workers never hold more candidates than the capacity, and every call of the router ends.
 - Unless a batch is exploratory, its test is the best for each of its candidates, by the router's estimates when its trip set out. With `look_ahead` off, it has the lowest cost per rejection of those that they may take. With it on, it's the first test of a path, and no other path has a lower cost per rejection. The arithmetic for a path's cost is only tested.
 - A path has just its own test and the direct and indirect prerequisites that haven't been passed, and its cost takes them in the order that they'd have with `look_ahead` off.
@@ -132,13 +201,16 @@ No proof here rules out a panic, or a `passes` that never returns.
 - A worker gives a test no sample while that test's samples have taken more than its share of the worker's testing time, by the clock. The tests share one part in `explore_every` equally. Nothing limits how far a single sample may go over.
 - A trip only cuts a parcel for a batch that has 256 candidates, or about 20 microseconds of work by its test's estimate, or that's a full batch for that test.
 - A worker gives each trip back before it asks for another, and a trip that comes back wakes the workers if any was told to wait.
+- With a record, a worker only hands over verdicts once it has checked for a cancel or a deadline since its batch ended, and starts no other batch until it has handed them over.
+- A new record has no verdicts. Forgetting a test drops just its verdicts, and leaves the others in their order.
+- If `from_bytes` accepts what `to_bytes` wrote, it returns the same record. That it does accept it is only tested.
 
-**Where the proofs stop.** A proof can't follow the router across its lock. So it's only tested that the threads in line/workers.stet take the same steps as proved.stet does, and that a wake reaches them. Generic code is proved for the types and closures that this package gives it. In proved.stet a test is a number, and a candidate is the list of those that it would fail, which stands for any `passes` whose verdicts don't change.
+**Where the proofs stop.** A proof can't follow the router across its lock. So it's only tested that the threads in line/workers.stet take the same steps as proved.stet does, that a wake reaches them, and that the verdicts which they hand over reach your record, whose survivors `screen_with_record` then returns. Generic code is proved for the types and closures that this package gives it. In proved.stet a test is a number, and a candidate is the list of those that it would fail, which stands for any `passes` whose verdicts don't change.
 
 ## What's checked on every run
 A run panics if one of these is false.
 - Each batch and trip that comes back accounts for all of its candidates, and a trip's survivors have every test in their masks.
-- Every candidate has been rejected or has survived, before `screen` returns an outcome.
+- Every candidate has been rejected or has survived, before a run returns an outcome.
 
 ## What's only tested
 - Whole runs on simulated and real threads, against a plain loop and a log of every call, with capacities down to one candidate.
@@ -148,3 +220,6 @@ A run panics if one of these is false.
 - That batches are repacked until they're full, that a slow test's are smaller, and that every worker gets a share.
 - The order of the exploratory turns, which candidates count as fresh, and how large a sample may be.
 - The history, the usage, and stopping at a failure or a deadline.
+- Series of runs with one record, through failures, deadlines, saves, forgotten tests and changes of plan, against a log of every call. An interrupted call leaves no verdict, and each worker loses one batch at most.
+- That saved bytes which were cut short or damaged are refused. That rests on a CRC-32, which catches any one changed byte and all but one in four billion of other accidents, but not a forgery.
+- A record's saved size and the time that it adds, and that scattered candidates fill their batches. Its size in memory was measured by hand.
