@@ -164,7 +164,6 @@ internal fn Record.enroll(edit self, names: [Text]) -> Roster {
 
   var numbers = List<TestNumber>()
   for at, name in names {
-    invariant are_distinct(@names) and (old @names).is_prefix_of(@names)
     invariant numbers.size == at
       and every done, number in numbers { @names.get(number) == names[done] }
 
@@ -175,7 +174,6 @@ internal fn Record.enroll(edit self, names: [Text]) -> Roster {
   width = width_for(@names.size)
   edit pages = @pages[..]
   parallel.each_index(pages.size, at => pages[at].widen(width))
-  prove every index: Int { listed_in(@pages, index) == listed_in(old @pages, index) }
   Roster.new(numbers, @names.size)
 }
 

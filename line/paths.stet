@@ -81,16 +81,7 @@ pub fn with_indirect_needs(precedence: Precedence) -> Precedence {
 fn prerequisites(test: TestId, needs: [Mask]) -> Mask {
   claim every first in 0..max_tests { has(result, first) == is_prerequisite(first, test, needs) }
 
-  path = path_to(test, needs)
-  prove every first in 0..max_tests {
-    every set: Mask {
-      if has(path, first) and has(set, test) and is_complete(set, needs) {
-        (path & ~set) == 0 and has(set, first)
-      }
-    }
-  }
-
-  path & ~bit(test)
+  path_to(test, needs) & ~bit(test)
 }
 
 fn path_to(goal: TestId, needs: [Mask]) -> Mask {

@@ -54,15 +54,7 @@ pub fn Queue.append(edit self, take parcels: List<Parcel>) {
     @amount(quantity) == (old self).amount(quantity) + in_parcels(quantity, parcels)
   }
 
-  spec given = parcels
-  for at, parcel in take parcels {
-    invariant @size == old @size + head_count(given[..at])
-    invariant every quantity: Quantity {
-      @amount(quantity) == (old self).amount(quantity) + in_parcels(quantity, given[..at])
-    }
-
-    @push(parcel)
-  }
+  for parcel in take parcels { @push(parcel) }
 }
 
 // Returns the tests that the first parcel has passed, or none if the queue is empty.

@@ -265,8 +265,6 @@ fn Router.admit(edit self, count: Size) {
   end = min(@admitted + most, @candidate_count)
   while @admitted < end {
     invariant old @admitted <= @admitted <= end and @decided >= old @decided
-    invariant @in_hand() == (old self).in_hand()
-    invariant every quantity: Quantity { @amount(quantity) == (old self).amount(quantity) }
     decreases end - @admitted
 
     @steer(@next_arrival(end - @admitted))

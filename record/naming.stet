@@ -6,7 +6,7 @@ spec fn have_names(marks: [Mark], names: [Text]) -> Bool {
   every mark in marks { mark.test < names.size }
 }
 
-internal spec fn named(marks: [Mark], names: [Text]) -> [Verdict] {
+spec fn named(marks: [Mark], names: [Text]) -> [Verdict] {
   marks.map(mark => Verdict { test: names.get(mark.test) else "", passed: mark.passed })
 }
 
@@ -15,8 +15,6 @@ proof fn none_to_forget(record: Record, test: Str) {
 
   claim every index: Int {
     record.told(index) == record.told(index).filter(verdict => verdict.test != test)
-  } by {
-    prove every verdict in record.told(index) { verdict.test != test }
   }
 }
 

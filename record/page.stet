@@ -80,12 +80,7 @@ pub fn Page.add(edit self, members: [u16], mark: Mark) {
     // Tidying leaves at most two rows for eight candidates, so it's seldom needed again.
     if @rows.count > picks.size * 3 / 8 { self = @rewritten(@rows.width, same => same) }
   } else {
-    for at, member in members {
-      invariant @picks is none and @rows.count == old @rows.count
-      invariant @has_added(old self, members[..at], mark)
-
-      @rows.extend(member, [mark])
-    }
+    for member in members { @rows.extend(member, [mark]) }
   }
 }
 
@@ -116,6 +111,7 @@ fn move_to_new_rows(edit picks: [u16], edit rows: Rows, members: [u16], mark: Ma
         }
     }
 
+    // The members so far have moved, and nobody else has.
     invariant have_moved(picks, rows, old picks, old rows, members[..at], mark)
 
     row = picks[member]

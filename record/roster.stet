@@ -75,11 +75,7 @@ pub fn Roster.new(take numbers: List<TestNumber>, known: Size) -> Roster {
   claim result.numbers == numbers
 
   var every_test: Mask = 0
-  for test in 0..numbers.size {
-    invariant every each in 0..max_tests { has(every_test, each) == (each < test) }
-
-    every_test |= bit(test)
-  }
+  for test in 0..numbers.size { every_test |= bit(test) }
 
   places = List<TestId?>.filled_by(known, number => numbers.find(TestNumber(number)))
   Roster { numbers, places, every_test }
@@ -216,8 +212,6 @@ proof fn groups_are_undecided(roster: Roster, parcels: [Parcel], page: Page, ori
   claim every position: Int { roster.has_if_undecided(parcels, page, origin, position) } by {
     if parcels.find_where(parcel => parcel.holds(position)) is some(at) {
       sifting.only_at(parcels, position, at)
-    } else {
-      sifting.absent(parcels, position)
     }
   }
 }

@@ -106,9 +106,7 @@ pub fn Rows.push(edit self, marks: [Mark]) -> Size {
   row = @count
   @count += 1
   for edit column in @columns { make_room(edit column, @width, @count) }
-  prove every other: Size { @listed(other) == (old self).listed(other) } by {
-    one_spelling(self, other, (old self).listed(other))
-  }
+  prove every other: Size { @listed(other) == (old self).listed(other) }
 
   @end_with(row, 0, marks)
   row

@@ -129,8 +129,6 @@ pub proof fn verdicts_are_kept(
       and marks[at].test == roster.numbers[test]
       and marks[at].passed == given[at].passed
   }
-
-  prove record.named(marks, before.names) == given
 }
 
 pub proof fn tests_are_fair(line: Rehearsal, earlier: [Verdict], names: [Text], plan: Plan<Int>) {
@@ -164,30 +162,8 @@ pub proof fn at_the_end(
   claim is_cleared(later, names) == every test in plan.tests { passes(test, candidate) }
 
   rehearsal.at_the_end(line)
-  stay_up_to_date(earlier, line.witness.taken, names, plan, candidate)
   prove every test in line.witness.taken { later.has(true_verdict(test, names, plan, candidate)) }
   if every test in plan.tests { passes(test, candidate) } {
     prove every name in names { not later.has(Verdict { test: name, passed: false }) }
-    prove every test, name in names {
-      earlier.has(Verdict { test: name, passed: true }) or line.witness.taken.has(u8(test))
-    }
   }
-}
-
-proof fn stay_up_to_date(
-  earlier: [Verdict],
-  taken: [u8],
-  names: [Text],
-  plan: Plan<Int>,
-  candidate: Faults,
-) {
-  require are_up_to_date(earlier, names, plan, candidate), record.are_distinct(names)
-  require every test in taken { test < names.size }
-
-  claim are_up_to_date(
-    earlier + true_verdicts(taken, names, plan, candidate),
-    names,
-    plan,
-    candidate,
-  )
 }

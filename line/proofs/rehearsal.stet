@@ -356,10 +356,7 @@ pub proof fn at_the_end(line: Rehearsal) {
   }
 
   parcels = cleared.map(parcel => parcel.source)
-  if not line.router.is_recorded() {
-    prove every position: Int { in_parcels(:covering(position), parcels) <= 1 }
-    no_overlap(cleared, parcels)
-  }
+  if not line.router.is_recorded() { no_overlap(cleared, parcels) }
 
   sifting.parts_of_total(:holding(witness.position), parcels)
   sifting.parts_of_total(
@@ -374,7 +371,6 @@ pub proof fn at_the_end(line: Rehearsal) {
     }
   } else {
     sifting.absent(parcels, witness.position)
-    prove not witness.is_in()
   }
 }
 
