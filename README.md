@@ -205,7 +205,7 @@ No proof here rules out a panic, or a `passes` that never returns.
 - A new record has no verdicts. Forgetting a test drops just its verdicts, and leaves the others in their order.
 - If `from_bytes` accepts what `to_bytes` wrote, it returns the same record. That it does accept it is only tested.
 
-**Where the proofs stop.** A proof can't follow the router across its lock. So it's only tested that the threads in line/workers.stet take the same steps as proved.stet does, that a wake reaches them, and that the verdicts which they hand over reach your record, whose survivors `screen_with_record` then returns. Generic code is proved for the types and closures that this package gives it. In proved.stet a test is a number, and a candidate is the list of those that it would fail, which stands for any `passes` whose verdicts don't change.
+**Where the proofs stop.** A proof can't follow the router across its lock. So it's only tested that the threads in line/workers.stet take the same steps as proved.stet does, that a wake reaches them, and that the verdicts which they hand over reach your record. Generic code is proved for the types and closures that this package gives it. In proved.stet a test is a number, and a candidate is the list of those that it would fail, which stands for any `passes` whose verdicts don't change.
 
 ## What's checked on every run
 A run panics if one of these is false.

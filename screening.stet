@@ -270,6 +270,16 @@ pub fn Plan.screen_with_record<Test: Copy + Owned, Candidate, E: Copy>(
     any workers.run<Test, Candidate>(_, _, _, _, _, _, _) returned ended { ended.0.is_finished() }
   } except [passes, name_of]
 
+  // It has the survivors of the record as the run leaves it.
+  claim if succeeds {
+    any Roster.survivors(used, _, _) returned listed {
+      (any enroll(_, _, _) returned enrolled { identical(enrolled, used) })
+        and used.is_listing(result.survivors, listed.1, record.pages, record.size)
+        and result.routes.size == listed.1.size
+        and every at, route in result.routes { @names(route, listed.1[at]) }
+    }
+  } except [passes, name_of]
+
   roster = enroll(edit record, @tests.map(name_of), candidates.size)
   worker_count = options.worker_count()
   router = @router_for_backlog(options, worker_count, roster.backlog(record.pages, record.size))
