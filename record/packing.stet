@@ -1,7 +1,5 @@
 // Keeps small numbers side by side in words, with `width` bits for each.
 
-import lemmas
-
 pub type Width = Int where 1 <= it <= 32
 
 // A number may straddle two words, so the last has a spare one after it.
@@ -57,7 +55,7 @@ pub fn pack(edit words: [u64], width: Width, at: Size, number: u64) {
       == if other == at { number } else { number_at(before, width, other) }
   } by {
     prove other == at or other * width + width <= start or other * width >= start + width
-    lemmas.same_bits_are_equal(
+    equal_by_bits(
       number_at(words, width, other),
       if other == at { number } else { number_at(before, width, other) },
     )
@@ -102,3 +100,9 @@ fn flip_window(low: u64, high: u64, shift: Shift, flips: u64) -> (u64, u64) {
 }
 
 fn ones(width: Width) -> u64 { (u64(1) << width) - 1 }
+
+proof fn equal_by_bits(a: u64, b: u64) {
+  require every n in 0..64 { has_bit(a, n) == has_bit(b, n) }
+
+  claim a == b
+}
