@@ -1,7 +1,7 @@
 # Notes
 
 ## Open questions
-- **May a record add more than a second to a run that takes hours?** The ticket allows about a second for 20 million candidates and 12 tests, which holds for tests of up to a microsecond. But each batch's verdicts are kept as it ends, and slow tests have tiny batches. If all 12 are slow and lenient, a record adds more, though under 1% of the testing time. It also adds 2 or 3 s once neighbors have thousands of different lists of verdicts. This is taken as acceptable, and README.md gives the limit.
+- **Should a record remember who was set aside?** The ticket has such a candidate drop out "as a rejected one does", but a call that failed is no verdict (rule 10). So the record doesn't remember. Each later run tries the candidate again, and if a call fails again, lists it and counts it against its own allowance. A mended test then needs no `forget`, but a slow failure is paid for in every run.
 
 The owner has decided these:
 - **A lenient prerequisite** is ranked together with the tests behind it if `look_ahead` is on. That's off by default, and SPEC.md's rule then stands.
@@ -13,10 +13,11 @@ The owner has decided these:
 - **Exploratory turns may be saved up,** one for each test at most. So a worker may explore several times in a row.
 - **A test has one estimate,** whatever came before it. README.md gives this limit and its cure.
 - **A batch isn't interrupted,** even if its test has become much slower. README.md gives this limit and its cure.
+- **A record may add more than a second** in the two cases that README.md gives.
 
 ## Rules that must always hold
-1. The survivors are exactly the candidates that pass every test, each listed once.
-2. Nobody takes a test twice, and nobody takes another after failing one. A record's verdicts of the plan's tests count for this, and its others don't.
+1. The survivors are exactly the candidates for which every test answers "passed", each listed once. That holds whatever the order and the options, if no more calls fail than are allowed.
+2. Nobody takes a test twice, and nobody takes another after being rejected or set aside. A record's verdicts of the plan's tests count for this. Its others don't, and nor does a call that failed in an earlier run.
 3. Nobody takes a test before passing all of its prerequisites, direct or indirect. A new rule leaves a record's verdicts standing.
 4. Apart from a fixed share of exploratory batches, candidates are routed afresh after each test, by the estimates that their trip set out with. A trip starts no batch after 5 ms of testing.
    - With `look_ahead` off, they go to their eligible test with the lowest cost per rejection.
@@ -28,12 +29,16 @@ The owner has decided these:
 7. A survivor's history is the order in which it really took the plan's tests, in this run or in its record's earlier ones.
 8. A worker gets an exploratory turn only after every Nth batch, and always does if a test can take it. No test saves up more than one turn.
 9. The tests share an Nth of a worker's testing time equally, for their samples. A test that's over its share gets no sample.
-10. A record holds only verdicts that were really given, in the order given. A call that failed is no verdict, and nor is one that a cancel or a deadline may have interrupted.
+10. A record holds only verdicts that were really given, in the order given. A call that failed is no verdict, even if its candidate was set aside, and nor is one that a cancel or a deadline may have interrupted.
 11. A record keeps its verdicts until it's told to forget their test. A run that's cut short loses those of one batch for each worker, at most.
 12. However many runs, stops, saves and changes of plan came before, a run that ends well has exactly the survivors of a fresh run of its plan, provided that every changed test was forgotten.
 13. A run is refused, before any test and with its record unchanged, if the collection's size isn't the record's, or two of its tests have the same name.
 14. A saved record that was cut short or damaged is refused with an error, never a crash.
 15. A record of 20 million candidates and 12 tests takes at most 8 bytes a candidate, in memory or saved.
+16. In a run that ends well, each candidate survived, was rejected or is listed as set aside, and just one of these. The list is in the candidates' order, and names the test whose call failed.
+17. The list is never longer than the allowance, which is for the whole run. The first failed call beyond it stops the run, which fails with the failure of one of those calls.
+18. The usage and the estimates count a call whose candidate was set aside as a rejection by that test.
+19. A run with no allowance is no slower or larger for the option.
 
 ## Other rules that a user would notice
 - A test that has never run counts as the best, so each gets an early trial. Its first batch has one candidate, and later ones grow from there.
@@ -48,8 +53,10 @@ The owner has decided these:
 - The history samples the order that a trip set out with, when that trip comes back. So it starts with the order from before any measurement, and with several workers it may go back and forth around a change.
 - If the capacity or the collection is too small to give every worker a batch, the batch size is lowered. With a record, only the candidates that carry on count for that.
 - With no tests, every candidate survives. With no tests or no candidates, the history is empty.
-- After a failure or a cancel, the other workers finish the batches that they have, and start no more.
-- With a record, a batch in which a call fails loses all of its verdicts. So does one that ends after a cancel or a deadline, even if its test never waits.
+- After a failure that stops the run, or a cancel, the other workers finish the batches that they have, and start no more.
+- In a run with an allowance, a call that fails after a cancel or a deadline may only have been interrupted. So it sets nobody aside, and the run fails with the cancel's reason. With no allowance, it fails with that call's failure.
+- The history counts a candidate that's set aside as decided.
+- With a record, a batch whose failed call stops the run loses all of its verdicts. So does one that ends after a cancel or a deadline, even if its test never waits.
 - With a record, the history counts and samples only the candidates that carry on, so its `decided` starts at 0. Its orders still list the whole plan, and a test that nobody needs ranks as one that has never run.
 - For an exploratory turn, a candidate that carries on counts as just eligible until it takes a test in this run.
 - Names are compared exactly, and any text is a name, even an empty one.
