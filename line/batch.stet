@@ -1,6 +1,6 @@
 // A piece of work for one worker.
 
-import ./parcel { Parcel, ask, head_count, is_passing }
+import ./parcel { Answer, Parcel, ask, head_count, is_passing }
 import ./precedence { TestId, has }
 
 // A loop's last few candidates can't be run side by side, and take several times as long as the
@@ -20,8 +20,14 @@ pub unique type Batch {
   claim @size == @parcels.sum(parcel => parcel.members.size)
 
 // What's left of a batch after its test. Some of the parcels may be empty.
-pub unique data Sifted { test: TestId, is_exploratory: Bool, parcels: List<Parcel>, tested: Size }
-  where parcels.sum(parcel => parcel.members.size) <= tested
+pub unique data Sifted {
+  test: TestId,
+  is_exploratory: Bool,
+  parcels: List<Parcel>,
+  tested: Size,
+  // The positions of those that got no answer, who have left their parcels as the rejected have.
+  set_aside: Set<Int>,
+} where parcels.sum(parcel => parcel.members.size) <= tested
 
 pub fn Batch.new(test: TestId, is_exploratory: Bool) -> Batch { Batch { test, is_exploratory } }
 
@@ -36,7 +42,7 @@ pub fn Batch.sift<Candidate, E>(
   take self,
   candidates: [Candidate],
   edit scratch: List<u16>,
-  passes: fn(Candidate) -> Bool fails E,
+  passes: fn(Candidate) -> Answer fails E,
 ) -> Sifted fails E {
   claim if succeeds {
     result.test == @test and result.is_exploratory == @is_exploratory and result.tested == @size
@@ -49,15 +55,15 @@ pub fn Batch.sift<Candidate, E>(
     all_have_those_passing(result.parcels, @parcels, candidates, passes)
   }
 
-  var parcels = take @parcels
+  var parcels = take @parcels, set_aside = Set<Int>()
   if parcels.size > 1 and @size / parcels.size < thin_parcel {
-    sift_together(edit parcels, @test, candidates, passes)
+    sift_together(edit parcels, @test, candidates, edit set_aside, passes)
   } else {
-    sift_each(edit parcels, @test, candidates, edit scratch, passes)
+    sift_each(edit parcels, @test, candidates, edit scratch, edit set_aside, passes)
   }
 
   // allow(slow-guard): it adds up parcels, and not candidates.
-  Sifted { test: @test, is_exploratory: @is_exploratory, parcels, tested: @size }
+  Sifted { test: @test, is_exploratory: @is_exploratory, parcels, tested: @size, set_aside }
 }
 
 pub spec fn all_follow(after: [Parcel], before: [Parcel], test: TestId) -> Bool {
@@ -68,7 +74,7 @@ pub spec fn all_have_those_passing<Candidate, E>(
   after: [Parcel],
   before: [Parcel],
   candidates: [Candidate],
-  passes: fn(Candidate) -> Bool fails E,
+  passes: fn(Candidate) -> Answer fails E,
 ) -> Bool {
   after.size == before.size
     and every at in 0..after.size { after[at].has_those_passing(before[at], candidates, passes) }
@@ -79,7 +85,8 @@ fn sift_each<Candidate, E>(
   test: TestId,
   candidates: [Candidate],
   edit scratch: List<u16>,
-  passes: fn(Candidate) -> Bool fails E,
+  edit set_aside: Set<Int>,
+  passes: fn(Candidate) -> Answer fails E,
 ) fails E {
   proved require every parcel in parcels { not has(parcel.passed, test) }
 
@@ -93,7 +100,7 @@ fn sift_each<Candidate, E>(
   for at, edit parcel in parcels {
     invariant ask.calls.size == head_count(given[..at])
 
-    parcel.sift(test, candidates, edit scratch, passes)
+    parcel.sift(test, candidates, edit scratch, edit set_aside, passes)
   }
 }
 
@@ -101,7 +108,8 @@ fn sift_together<Candidate, E>(
   edit parcels: [Parcel],
   test: TestId,
   candidates: [Candidate],
-  passes: fn(Candidate) -> Bool fails E,
+  edit set_aside: Set<Int>,
+  passes: fn(Candidate) -> Answer fails E,
 ) fails E {
   proved require every parcel in parcels { not has(parcel.passed, test) }
 
@@ -111,7 +119,7 @@ fn sift_together<Candidate, E>(
     all_have_those_passing(parcels, old parcels, candidates, passes)
   }
 
-  verdicts = test_together(positions_of(parcels), candidates, passes)
+  verdicts = test_together(positions_of(parcels), candidates, edit set_aside, passes)
   apply_all(edit parcels, test, verdicts)
 }
 
@@ -142,7 +150,8 @@ spec fn slot(parcels: [Parcel], at: Int, n: Int) -> Int {
 fn test_together<Candidate, E>(
   positions: [Int],
   candidates: [Candidate],
-  passes: fn(Candidate) -> Bool fails E,
+  edit set_aside: Set<Int>,
+  passes: fn(Candidate) -> Answer fails E,
 ) -> List<Bool> fails E {
   claim if succeeds { ask.calls.size == positions.size } except [passes]
   claim if succeeds { result.size == positions.size }
@@ -151,7 +160,11 @@ fn test_together<Candidate, E>(
   }
 
   var verdicts = List.filled(positions.size, false)
-  for at, position in positions { verdicts[at] = ask(candidates[position], passes) }
+  for at, position in positions {
+    answer = ask(candidates[position], passes)
+    if answer is none { set_aside.add(position) }
+    verdicts[at] = answer == true
+  }
 
   verdicts
 }

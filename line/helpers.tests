@@ -12,11 +12,12 @@ pub fn positions(parcel: Parcel) -> List<Int> {
 pub fn sift(edit parcel: Parcel, test: TestId, passes: fn(Int) -> Bool) {
   require not has(parcel.passed, test)
 
-  var scratch = List<u16>()
+  var scratch = List<u16>(), set_aside = Set<Int>()
   parcel.sift(
     test,
     numbers((positions(parcel).last() else parcel.origin) + 1),
     edit scratch,
-    passes,
+    edit set_aside,
+    position => passes(position),
   )
 }

@@ -7,6 +7,9 @@ import ./precedence { Mask, TestId, bit, has, max_tests }
 // batch just has several parcels.
 pub const max_span = 1 << 16
 
+// Whether a candidate passed a test, or none if the call failed and the candidate is set aside.
+pub type Answer = Bool?
+
 // The positions from `start` up to `end`.
 pub spec data Stretch { start: Int, end: Int }
 
@@ -64,7 +67,7 @@ pub spec fn Parcel.has_those_passing<Candidate, E>(
   self,
   before: Parcel,
   candidates: [Candidate],
-  passes: fn(Candidate) -> Bool fails E,
+  passes: fn(Candidate) -> Answer fails E,
 ) -> Bool {
   opaque
 
@@ -77,11 +80,11 @@ pub spec fn Parcel.has_those_passing<Candidate, E>(
 pub spec fn is_passing<Candidate, E>(
   position: Int,
   candidates: [Candidate],
-  passes: fn(Candidate) -> Bool fails E,
+  passes: fn(Candidate) -> Answer fails E,
 ) -> Bool {
   opaque
 
-  0 <= position < candidates.size and (passes(candidates[position]) catch _ { false })
+  0 <= position < candidates.size and (passes(candidates[position]) catch _ { none }) == true
 }
 
 // Returns the `count` candidates that begin at `origin`, who have taken no tests.
@@ -118,13 +121,15 @@ pub fn Parcel.carrying_on(origin: Size, take members: List<u16>, passed: Mask) -
   }
 }
 
-// Gives each member the test, and keeps those that pass it.
+// Gives each member the test, and keeps those that pass it. Adds the positions of any that get no
+// answer to `set_aside`.
 pub fn Parcel.sift<Candidate, E>(
   edit self,
   test: TestId,
   candidates: [Candidate],
   edit scratch: List<u16>,
-  passes: fn(Candidate) -> Bool fails E,
+  edit set_aside: Set<Int>,
+  passes: fn(Candidate) -> Answer fails E,
 ) fails E {
   proved require not has(@passed, test)
 
@@ -133,7 +138,14 @@ pub fn Parcel.sift<Candidate, E>(
   claim if succeeds { @has_those_passing(old self, candidates, passes) }
 
   scratch.grow_to(@members.size, 0)
-  kept = copy_passing(@members, edit scratch[..@members.size], candidates[@origin..], passes)
+  kept = copy_passing(
+    @members,
+    edit scratch[..@members.size],
+    edit set_aside,
+    @origin,
+    candidates[@origin..],
+    passes,
+  )
   @members.truncate(kept)
   @members.copy_from(scratch[..kept])
   @passed |= bit(test)
@@ -148,8 +160,10 @@ pub fn Parcel.sift<Candidate, E>(
 fn copy_passing<Candidate, E>(
   members: [u16],
   edit passing: [u16],
+  edit set_aside: Set<Int>,
+  origin: Size,
   candidates: [Candidate],
-  passes: fn(Candidate) -> Bool fails E,
+  passes: fn(Candidate) -> Answer fails E,
 ) -> Size fails E {
   require passing.size == members.size
   proved require is_ascending(members)
@@ -178,15 +192,19 @@ fn copy_passing<Candidate, E>(
     invariant every each in passing[..kept] { members[..at].has(each) }
 
     passing[kept] = member
-    kept += Int(ask(candidates[member], passes))
+    answer = ask(candidates[member], passes)
+    if answer is none { set_aside.add(origin + member) }
+    kept += Int(answer == true)
   }
 
   kept
 }
 
 // Gives one candidate the test. Claims can count a function's calls, but not a closure's.
-pub inline fn ask<Candidate, E>(candidate: Candidate, passes: fn(Candidate) -> Bool fails E) -> Bool
-    fails E {
+pub inline fn ask<Candidate, E>(
+  candidate: Candidate,
+  passes: fn(Candidate) -> Answer fails E,
+) -> Answer fails E {
   passes(candidate)
 }
 
