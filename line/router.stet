@@ -7,6 +7,7 @@
 // admitted until it's rejected or survives. A batch that comes back always has room.
 
 import ./choices { Choices }
+import ./failed_call { FailedCall }
 import ./history { History }
 import ./ledger { Quantity, in_cleared, in_parcel, in_parcels, in_untested }
 import ./parcel { Parcel, Stretch, max_span }
@@ -43,6 +44,8 @@ pub type Router {
   // How many candidates have been rejected or have survived.
   decided: Size = 0,
   pub readonly survivors: List<Cleared> = [],
+  // Their candidates count as rejected. These are in the order that they came back.
+  pub readonly failed_calls: List<FailedCall> = [],
 }
   claim @choices.are_those_of(@policy)
   claim if @backlog is some(backlog) { backlog.size == @candidate_count - @admitted }
@@ -179,13 +182,15 @@ pub fn Router.give_back(edit self, take report: Report) {
     @amount(quantity) == (old self).amount(quantity) + report.amount(quantity)
   }
 
-  Report { policy, choices, load, rejected, survivors, unfinished, measurements } = take report
+  Report { policy, choices, load, rejected, failed_calls, survivors, unfinished, measurements } =
+    take report
   @policy.record(measurements)
   @choices = Choices.new(@policy)
   @with_workers -= load
   decided_before = @decided
   @decided += rejected + survivors.sum(parcel => parcel.count)
   @survivors.append(survivors)
+  @failed_calls.append(failed_calls)
   spec (returned, before) = (unfinished, self)
   for at, parcel in take unfinished {
     invariant every quantity: Quantity {

@@ -223,3 +223,25 @@ test "a backlog of thin parcels is packed into full batches, even with room for 
       [1, 3, 9, 27, 81] + List.filled(28, 100) + [79]
     }
 }
+
+test "failed calls come back to the router, and count as their test's rejections" {
+  var router =
+    Router.new(Precedence.new([0b10, 0]), 9, Limits { batch_size: 4, capacity: 8 }, false)
+  var explorer = Explorer.new(none, 2), scratch = List<u16>()
+  while take router.next() is :run(given) {
+    var trip = given
+    while take trip.next(edit explorer) is some(batch) {
+      divisor = 2 + batch.test
+      sifted = batch.sift(numbers(9), edit scratch, n => if n % divisor == 0 { none } else { true })
+      trip.give_back(sifted, 1000, edit explorer)
+    }
+
+    router.give_back(trip.end())
+  }
+
+  expect router.is_finished()
+  expect router.failed_calls.map(call => (call.index, Int(call.test))).sorted()
+    == [(0, 1), (2, 0), (3, 1), (4, 0), (6, 1), (8, 0)]
+  expect router.policy.gauges.map(gauge => (gauge.total.tested, gauge.total.rejected))
+    == [(6, 3), (9, 3)]
+}

@@ -7,6 +7,7 @@
 import ./batch { Batch, Sifted }
 import ./choices { Choices }
 import ./explorer { Explorer, one_test_at_each_place, places_after }
+import ./failed_call { FailedCall }
 import ./gauge { Tally }
 import ./ledger { Quantity, in_cleared, in_parcels, is_kept }
 import ./parcel { Parcel, head_count }
@@ -32,7 +33,9 @@ pub unique type Trip {
   // Those that have tests left to take.
   pub readonly parcels: List<Parcel>,
   survivors: List<Cleared> = [],
+  // This counts those that were set aside too.
   rejected: Size = 0,
+  pub readonly failed_calls: List<FailedCall> = [],
   pub readonly measurements: List<Measurement> = [],
   nanos: Int = 0,
 } where batch_size >= 1
@@ -50,6 +53,7 @@ pub unique data Report {
   choices: Choices,
   load: Size,
   rejected: Size,
+  failed_calls: List<FailedCall>,
   survivors: List<Cleared>,
   unfinished: List<Parcel>,
   measurements: List<Measurement>,
@@ -219,6 +223,8 @@ pub fn Trip.give_back(edit self, take sifted: Sifted, nanos: Int, edit explorer:
   tally = Tally { tested: sifted.tested, rejected, nanos }
   @measurements.push(Measurement { test: sifted.test, tally })
   @rejected += rejected
+  for index in sifted.set_aside { @failed_calls.push(FailedCall { index, test: sifted.test }) }
+
   @nanos += nanos
   if sifted.is_exploratory {
     explorer.charge(sifted.test, nanos)
@@ -258,6 +264,7 @@ pub fn Trip.end(take self) -> Report {
     choices: take @choices,
     load: @load,
     rejected: @rejected,
+    failed_calls: take @failed_calls,
     survivors: take @survivors,
     unfinished: take @parcels,
     measurements: take @measurements,

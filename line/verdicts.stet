@@ -42,11 +42,15 @@ pub spec fn are_verdicts_of(
 }
 
 // Works them out from a parcel before and after its test, so that sifting costs no more for a run
-// that keeps no record.
-pub fn Verdicts.new(test: TestId, before: Parcel, after: Parcel) -> Verdicts {
+// that keeps no record. A call that failed is no verdict, so those in `set_aside` get none.
+pub fn Verdicts.new(test: TestId, before: Parcel, after: Parcel, set_aside: Set<Int>) -> Verdicts {
   claim if after.origin == before.origin { result.are_those_of(test, before, after) }
 
-  rejected = missing_from(after.members, before.members)
+  var rejected = missing_from(after.members, before.members)
+  if not set_aside.is_empty() {
+    rejected.retain(member => not set_aside.has(before.origin + member))
+  }
+
   Verdicts { test, origin: before.origin, passed: after.members, rejected }
 }
 

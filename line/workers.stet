@@ -248,7 +248,10 @@ pub fn run_batch<Test, Candidate, E: Copy>(
   sifted = batch.sift(candidates, edit scratch, candidate => passes(test, candidate))
   nanos = FineClock.nanos() - start
   verdicts = tested.map(before => {
-    List.filled_by(before.size, at => Verdicts.new(sifted.test, before[at], sifted.parcels[at]))
+    List.filled_by(
+      before.size,
+      at => Verdicts.new(sifted.test, before[at], sifted.parcels[at], sifted.set_aside),
+    )
   })
 
   spec left = sifted.parcels
