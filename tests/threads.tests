@@ -147,9 +147,26 @@ test "after a failure, the other workers don't finish the collection" with Calls
     expect Plan.new([2]).screen(numbers(2000), Options { batch_size: 2 }, (divisor, candidate) => {
       Calls.add(divisor, candidate)
       if candidate == 13 { fail Unreadable { candidate } }
+
+      // Some orders don't let the worker that's about to fail go on until the others all wait.
+      if candidate >= 100 { _ = tasks.sleep(1s) }
       passes(divisor, candidate)
     }) fails Unreadable { candidate: 13 }
   })
 
   expect Calls.all().size < 1000
+}
+
+test "once a failure has reached the other workers, each finishes one batch at most"
+    with Calls = CallLog {} {
+  options = Options { workers: 4, batch_size: 2 }
+  simulate(only: [], () => {
+    expect Plan.new([2]).screen(numbers(100), options, (divisor, candidate) => {
+      if tasks.is_canceled() { Calls.add(divisor, candidate) }
+      if candidate == 13 { fail Unreadable { candidate } }
+      passes(divisor, candidate)
+    }) fails Unreadable { candidate: 13 }
+  })
+
+  expect Calls.all().size <= 3 * 2
 }
