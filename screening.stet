@@ -148,6 +148,9 @@ pub data Options {
   // Ranks a prerequisite together with the tests behind it, and not just by its own rejections.
   // Turn it on if a strict test has to follow a lenient one.
   look_ahead: Bool = false,
+  // How many candidates the whole run may set aside because a call of `passes` failed for them. One
+  // more failure than that stops the run.
+  max_set_aside: Size = 0,
 }
 
 // A candidate that passed every test. `index` is its position among the candidates, and `route` is
@@ -158,14 +161,20 @@ pub type Survivor = survivors.Survivor
 // `decided` had been.
 pub data Preference<Test: Copy + Owned> { decided: Int, order: List<Test> }
 
-// What one test did over a whole run. `nanos` is the time that it took on all workers together.
+// What one test did over a whole run. `rejected` includes those that were set aside at it, and
+// `nanos` is the time that it took on all workers together.
 pub data Usage<Test: Copy + Owned> { test: Test, tested: Int, rejected: Int, nanos: Int }
+
+// A candidate for which a call of this test failed. `index` is its position among the candidates.
+pub data SetAside<Test: Copy + Owned> { index: Int, test: Test }
 
 pub data Outcome<Test: Copy + Owned> {
   // These are in the candidates' order.
   survivors: List<Survivor>,
   // Each order of the tests that some survivor took, listed once.
   routes: List<List<Test>>,
+  // The candidates that this run set aside, in their order.
+  set_aside: List<SetAside<Test>>,
   // The changes in the router's preferred order, which is sampled for every thousandth of the
   // candidates. The last is what it preferred at the end.
   history: List<Preference<Test>>,
@@ -179,8 +188,9 @@ pub data Outcome<Test: Copy + Owned> {
 // Finds the candidates that pass every test. `passes` gives one test to one candidate, and is
 // called from several threads at once. Its verdict shouldn't depend on when it's asked.
 //
-// If `passes` fails, the run stops and fails in the same way. If the caller is canceled or reaches
-// its deadline, the run fails with the reason.
+// If `passes` fails, the run stops and fails in the same way, unless `max_set_aside` still allows
+// that candidate to be set aside. If the caller is canceled or reaches its deadline, the run fails
+// with the reason.
 pub fn Plan.screen<Test: Copy + Owned, Candidate, E: Copy>(
   self,
   candidates: [Candidate],
@@ -188,25 +198,36 @@ pub fn Plan.screen<Test: Copy + Owned, Candidate, E: Copy>(
   passes: concurrent fn(Test, Candidate) -> Bool fails E,
 ) -> Outcome<Test> fails E | tasks.CancelReason uses tasks, FineClock {
   // The workers are given the caller's plan, collection and options.
-  claim before workers.run<Test, Candidate>(router, count, period, tests, screened, _, _) {
+  claim before workers.run<Test, Candidate>(
+    router, count, period, allowance, tests, screened, _, _,
+  ) {
     @is_set_up(router, options, candidates.size)
       and (if options.workers is some(most) { count <= most })
       and period == options.explore_every
+      and allowance == options.max_set_aside
       and identical(tests, @tests)
       and identical(screened, candidates)
   } except [passes]
 
   // The outcome is that of a router that has decided every candidate.
   claim if succeeds {
-    any workers.run<Test, Candidate>(_, _, _, _, _, _, _) returned ended {
+    any workers.run<Test, Candidate>(_, _, _, _, _, _, _, _) returned ended {
       ended.0.is_finished() and @is_outcome_of(result, ended.0)
     }
   } except [passes]
 
   worker_count = options.worker_count()
   router = @router(options, worker_count, candidates.size)
-  (finished, explorers) =
-    workers.run(router, worker_count, options.explore_every, @tests, candidates, passes, _ => {})
+  (finished, explorers) = workers.run(
+    router,
+    worker_count,
+    options.explore_every,
+    options.max_set_aside,
+    @tests,
+    candidates,
+    passes,
+    _ => {},
+  )
   @outcome(finished, explorers)
 }
 
@@ -241,7 +262,8 @@ SharedRecord is Keeper {
 
 // Like `screen`, but each candidate carries on from its verdicts in the record, which knows a test
 // by the name that `name_of` gives it. The record gets this run's verdicts even if the run fails,
-// apart from those of one batch for each worker at most.
+// apart from those of one batch for each worker at most. A call that failed is no verdict, so a
+// candidate that was set aside carries on in the next run.
 //
 // The outcome has the whole collection's survivors and their routes, and the rest of it covers this
 // run alone.
@@ -254,20 +276,25 @@ pub fn Plan.screen_with_record<Test: Copy + Owned, Candidate, E: Copy>(
   passes: concurrent fn(Test, Candidate) -> Bool fails E,
 ) -> Outcome<Test> fails E | RecordError | tasks.CancelReason uses tasks, FineClock {
   // The workers only start if the record fits, and are given those who carry on from it.
-  claim before workers.run<Test, Candidate>(router, count, period, tests, screened, _, _) {
+  claim before workers.run<Test, Candidate>(
+    router, count, period, allowance, tests, screened, _, _,
+  ) {
     enroll returned _
       and (any Roster.backlog(_, _, _) returned backlog {
         @is_set_up_for(backlog, router, options)
       })
       and (if options.workers is some(most) { count <= most })
       and period == options.explore_every
+      and allowance == options.max_set_aside
       and identical(tests, @tests)
       and identical(screened, candidates)
   } except [passes, name_of]
 
   // There's only an outcome once all of those have been decided.
   claim if succeeds {
-    any workers.run<Test, Candidate>(_, _, _, _, _, _, _) returned ended { ended.0.is_finished() }
+    any workers.run<Test, Candidate>(_, _, _, _, _, _, _, _) returned ended {
+      ended.0.is_finished()
+    }
   } except [passes, name_of]
 
   // It has the survivors of the record as the run leaves it.
@@ -289,6 +316,7 @@ pub fn Plan.screen_with_record<Test: Copy + Owned, Candidate, E: Copy>(
       router,
       worker_count,
       options.explore_every,
+      options.max_set_aside,
       @tests,
       candidates,
       passes,
@@ -433,6 +461,9 @@ internal fn Plan.outcome_with(
   Outcome {
     survivors: in_order,
     routes: routes.map(route => @tests_in(route)),
+    set_aside: router.failed_calls
+      .sorted_by(call => call.index)
+      .map(call => SetAside { index: call.index, test: @tests[call.test] }),
     history: router.history.entries.map(entry => Preference {
       decided: entry.decided,
       order: @tests_in(entry.order),

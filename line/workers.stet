@@ -7,7 +7,7 @@ import tasks
 import ./batch { Batch, all_follow }
 import ./explorer { Explorer, Period }
 import ./ledger { Quantity, in_parcels, is_kept }
-import ./parcel { Parcel }
+import ./parcel { Answer, Parcel }
 import ./policy { has_recorded }
 import ./router { Router, Turn }
 import ./trip { Report, Trip }
@@ -42,6 +42,19 @@ SharedRouter is Line {
   }
 }
 
+locked port Allowance = Places { take_one }
+
+// How many more candidates may be set aside, by all of the workers together.
+type Places { left: Size }
+
+fn Places.take_one(edit self) -> Bool {
+  claim result == (old @left > 0) and @left == old @left - Int(result)
+
+  if @left == 0 { return false }
+  @left -= 1
+  true
+}
+
 // Claims can name the calls of these two, but not those of `tasks`.
 fn wake(changed: tasks.Notify) { changed.wake_all() }
 
@@ -58,6 +71,7 @@ pub fn run<Test, Candidate, E: Copy>(
   take router: Router,
   worker_count: Size,
   explore_every: Period?,
+  max_set_aside: Size,
   tests: [Test],
   candidates: [Candidate],
   passes: concurrent fn(Test, Candidate) -> Bool fails E,
@@ -78,19 +92,56 @@ pub fn run<Test, Candidate, E: Copy>(
 
   // Unlike cores.each, a map can be called from any task. If it can't have the cores, the workers
   // run one after another. The first then does everything, and never has to wait.
-  explorers = with Line = edit shared {
-    cores.map(
-      List.filled(worker_count, ()),
-      _ => work(changed, explore_every, is_recorded, tests, candidates, passes, keep),
-    ) catch tasks.CancelReason(reason) {
+  explorers = with Line = edit shared, Allowance = Places { left: max_set_aside } {
+    cores.map(List.filled(worker_count, ()), _ => {
+      // Even unused, a catch in the sifts' loops makes the quickest tests a tenth slower.
+      if max_set_aside == 0 {
+        work(
+          changed,
+          explore_every,
+          is_recorded,
+          tests,
+          candidates,
+          (test, candidate) => some(passes(test, candidate)),
+          keep,
+        )
+      } else {
+        work(
+          changed,
+          explore_every,
+          is_recorded,
+          tests,
+          candidates,
+          (test, candidate) => answer(test, candidate, passes),
+          keep,
+        )
+      }
+    }) catch tasks.CancelReason(reason) {
       // The first worker to meet the caller's deadline cancels the others, which give that reason.
       fail tasks.cancel_reason() else reason
     }
   }
 
-  // A proof can't see that the workers' waits only end early for a cancel.
+  // A proof can't see that the workers' waits only end early for a cancel, or follow the allowance
+  // across its lock.
   if not shared.router.is_finished() { panic("the workers stopped with candidates undecided") }
+  if shared.router.failed_calls.size > max_set_aside { panic("too many candidates were set aside") }
   (take shared.router, explorers)
+}
+
+// Gives one candidate a test. If the call fails, that only ends the run once the allowance is
+// spent.
+inline fn answer<Test, Candidate, E>(
+  test: Test,
+  candidate: Candidate,
+  passes: fn(Test, Candidate) -> Bool fails E,
+) -> Answer fails E | tasks.CancelReason {
+  some(passes(test, candidate)) catch failure {
+    // A call that was only interrupted says nothing about its candidate.
+    fail_if_canceled()
+    if not Allowance.take_one() { fail failure }
+    none
+  }
 }
 
 fn work<Test, Candidate, E: Copy>(
@@ -99,7 +150,7 @@ fn work<Test, Candidate, E: Copy>(
   is_recorded: Bool,
   tests: [Test],
   candidates: [Candidate],
-  passes: concurrent fn(Test, Candidate) -> Bool fails E,
+  passes: concurrent fn(Test, Candidate) -> Answer fails E,
   keep: concurrent fn([Verdicts]),
 ) -> Explorer fails E | tasks.CancelReason {
   // A worker gives each trip back before it asks for another, and so before it can be told to wait.
@@ -136,7 +187,7 @@ fn travel<Test, Candidate, E: Copy>(
   is_recorded: Bool,
   tests: [Test],
   candidates: [Candidate],
-  passes: concurrent fn(Test, Candidate) -> Bool fails E,
+  passes: concurrent fn(Test, Candidate) -> Answer fails E,
   keep: concurrent fn([Verdicts]),
 ) -> Report fails E | tasks.CancelReason {
   claim if succeeds and trip.is_ready() { result.measurements.size > 0 }
@@ -198,7 +249,7 @@ pub fn run_batch<Test, Candidate, E: Copy>(
   is_recorded: Bool,
   tests: [Test],
   candidates: [Candidate],
-  passes: concurrent fn(Test, Candidate) -> Bool fails E,
+  passes: concurrent fn(Test, Candidate) -> Answer fails E,
 ) -> (List<Verdicts>?, ProofOnly<List<Parcel>>) fails E {
   claim if succeeds { all_follow(result.1, batch.parcels, batch.test) }
   claim if succeeds {
@@ -265,11 +316,11 @@ pub spec fn is_passed<Test, Candidate, E>(
   position: Int,
   tests: [Test],
   candidates: [Candidate],
-  passes: fn(Test, Candidate) -> Bool fails E,
+  passes: fn(Test, Candidate) -> Answer fails E,
 ) -> Bool {
   0 <= test < tests.size
     and 0 <= position < candidates.size
-    and (passes(tests[test], candidates[position]) catch _ { false })
+    and (passes(tests[test], candidates[position]) catch _ { none }) == true
 }
 
 fn next_turn() -> Turn? {

@@ -1,0 +1,114 @@
+// Whole runs in which some calls fail, and their candidates are set aside.
+
+import screening { Options, Outcome, Plan, Rule }
+
+// Each test rejects its number's multiples.
+table Sieve | divisor: Int {
+  two       | 2
+  three     | 3
+  five      | 5
+}
+
+data Malformed { sieve: Sieve, candidate: Int }
+
+// Fails for the calls that are listed.
+fn give(sieve: Sieve, candidate: Int, broken: [(Int, Sieve)]) -> Bool {
+  if broken.has((candidate, sieve)) { fail Malformed { sieve, candidate } }
+  candidate % sieve.divisor != 0
+}
+
+fn numbers(count: Size) -> List<Int> { List.filled_by(count, n => n) }
+
+fn chain() -> Plan<Sieve> {
+  Plan.new(Sieve.all, [Rule { first: :two, then: :three }, Rule { first: :three, then: :five }])
+}
+
+fn allowing(max_set_aside: Size) -> Options {
+  Options { max_set_aside, look_ahead: each(false, true) }
+}
+
+fn run_chain(options: Options, broken: [(Int, Sieve)]) -> Outcome<Sieve> {
+  chain().screen(numbers(1000), options, (sieve, candidate) => give(sieve, candidate, broken))
+}
+
+fn listed(outcome: Outcome<Sieve>) -> List<(Int, Sieve)> {
+  outcome.set_aside.map(entry => (entry.index, entry.test))
+}
+
+// How many times each of the plan's tests was given.
+fn given(outcome: Outcome<Sieve>) -> List<Int> { outcome.usage.map(usage => usage.tested) }
+
+const bad_at_three: List<(Int, Sieve)> = [(7, :three), (9, :three), (10, :three)]
+
+locked port Calls = CallLog { add, all }
+
+type CallLog { calls: List<(Int, Sieve)> = [] }
+
+fn CallLog.add(edit self, candidate: Int, sieve: Sieve) { @calls.push((candidate, sieve)) }
+
+fn CallLog.all(self) -> List<(Int, Sieve)> { @calls }
+
+test "a failed call sets its candidate aside, and counts as a rejection" {
+  outcome = run_chain(Options { ..allowing(2), capacity: each(none, 1) }, bad_at_three)
+  expect listed(outcome) == [(7, :three), (9, :three)] and outcome.survivors.size == 265
+  expect given(outcome) == [1000, 500, 332]
+  expect outcome.usage.map(usage => usage.rejected) == [500, 168, 67]
+}
+
+test "a run fails if more calls do than it allows, and by default it allows none" {
+  options = each(allowing(1), Options { look_ahead: each(false, true) })
+  expect run_chain(options, bad_at_three) fails Malformed { sieve: :three, candidate: 7 | 9 }
+}
+
+test "the list is in the candidates' order, and nobody on it takes another test" {
+  outcome = run_chain(allowing(10), [(49, :two), (999, :two), (1, :five), (49, :five)])
+  expect listed(outcome) == [(1, :five), (49, :two), (999, :two)]
+  expect outcome.survivors.size == 264 and given(outcome)[1] == 498
+}
+
+fn run_with_five_broken(options: Options) -> Outcome<Sieve> {
+  chain().screen(numbers(1000), options, (sieve, candidate) => {
+    Calls.add(candidate, sieve)
+    give(sieve, candidate, [(candidate, :five)])
+  })
+}
+
+test "a test that's broken for everyone needs an allowance for all that reach it"
+    with Calls = CallLog {} {
+  options = allowing(333)
+  outcome = run_with_five_broken(options)
+  expect outcome.survivors == [] and outcome.set_aside.size == 333
+  expect listed(outcome)
+    == numbers(1000).filter(n => n % 2 != 0 and n % 3 != 0).map(n => (n, Sieve.five))
+  expect run_with_five_broken(Options { ..options, max_set_aside: 332 }) fails Malformed {
+    sieve: :five,
+    ..,
+  }
+}
+
+test "a run stops at the first failure beyond its allowance" with Calls = CallLog {} {
+  expect run_with_five_broken(Options { ..allowing(5), workers: 1 }) fails Malformed {
+    sieve: :five,
+    ..,
+  }
+
+  expect Calls.all().count(call => call.1 == :five) == 6
+}
+
+test "a candidate is only set aside if it reaches the test that it breaks" with Calls = CallLog {} {
+  plan = Plan<Sieve>.new(each([:two, :three, :five], [:five, :three, :two]))
+  outcome = plan.screen(numbers(1000), allowing(2), (sieve, candidate) => {
+    Calls.add(candidate, sieve)
+    give(sieve, candidate, [(7, :three), (14, :three)])
+  })
+
+  first = Calls.all().first_where(call => call.0 == 14 and call.1 != :five) else panic("untested")
+  expect outcome.survivors.size == 265
+  expect listed(outcome)
+    == if first.1 == :three { [(7, :three), (14, :three)] } else { [(7, :three)] }
+}
+
+test "if no call fails, nobody is set aside" {
+  outcome = run_chain(allowing(10), [])
+  expect outcome.survivors.size == 266 and outcome.set_aside == []
+}
