@@ -1,6 +1,9 @@
 // Whole runs in which some calls fail, and their candidates are set aside.
 
-import screening { Options, Outcome, Plan, Rule }
+import random
+import screening { Options, Outcome, Plan, Record, Rule, Verdict }
+import sim
+import tasks
 
 // Each test rejects its number's multiples.
 table Sieve | divisor: Int {
@@ -111,4 +114,114 @@ test "a candidate is only set aside if it reaches the test that it breaks" with 
 test "if no call fails, nobody is set aside" {
   outcome = run_chain(allowing(10), [])
   expect outcome.survivors.size == 266 and outcome.set_aside == []
+}
+
+test "racing workers share one allowance, and each candidate has just one fate" (seed: u32)
+    with Calls = CallLog {} {
+  var rng = random.new(seed)
+  broken = List.filled_by(rng.below(16), _ => (rng.below(24), Sieve.all[rng.below(3)]))
+  options = Options {
+    workers: 4,
+    batch_size: 3,
+    capacity: [1, 4, 30][rng.below(3)],
+    explore_every: [1, 3, 16][rng.below(3)],
+    look_ahead: rng.below(2) == 0,
+    max_set_aside: rng.below(8),
+  }
+
+  plan = Plan<Sieve>.new(Sieve.all, [Rule { first: :five, then: :two }])
+  ended = simulate(only: [], () => {
+    some(plan.screen(numbers(24), options, (sieve, candidate) => {
+      _ = tasks.sleep(1ms * Sim.below(3))
+      Calls.add(candidate, sieve)
+      give(sieve, candidate, broken)
+    })) catch Malformed(failure) {
+      expect Calls.all().has((failure.candidate, failure.sieve))
+      none
+    }
+  })
+
+  calls = Calls.all()
+  failed = calls.filter(call => broken.has(call))
+  outcome = ended else {
+    expect options.max_set_aside < failed.size <= options.max_set_aside + 4
+    return
+  }
+
+  expect failed.size <= options.max_set_aside
+  expect listed(outcome) == failed.sorted_by(call => call.0)
+  survivors = outcome.survivors.map(survivor => survivor.index)
+  expect survivors == numbers(24).filter(n => n.gcd(30) == 1 and broken.all(call => call.0 != n))
+
+  dropped = calls.filter(call => broken.has(call) or call.0 % call.1.divisor == 0)
+  expect (survivors + dropped.map(call => call.0)).sorted() == numbers(24)
+  expect dropped.all(drop => calls.last_where(call => call.0 == drop.0) == drop)
+  for usage in outcome.usage {
+    expect usage.tested == calls.count(call => call.1 == usage.test)
+    expect usage.rejected == dropped.count(call => call.1 == usage.test)
+  }
+}
+
+fn fail_if_interrupted(sieve: Sieve, candidate: Int) -> Bool {
+  if tasks.sleep(1s) is not :woke { fail Malformed { sieve, candidate } }
+  true
+}
+
+test "a run whose deadline makes calls fail is late, whatever its allowance" {
+  candidates = numbers(each(1, 100))
+  options = allowing(each(1, 1000))
+  _ = tasks.within(500ms, () => {
+    expect chain()
+      .screen(candidates, options, fail_if_interrupted) fails tasks.CancelReason.timed_out
+  })
+}
+
+test "with no allowance, a call that its deadline makes fail still ends the run with its failure" {
+  _ = tasks.within(500ms, () => {
+    expect chain().screen(numbers(1), passes: fail_if_interrupted) fails Malformed { .. }
+  })
+}
+
+test "a test may set its own time limit, and have those that exceed it set aside" {
+  outcome = chain().screen(numbers(30), allowing(1), (sieve, candidate) => {
+    if candidate == 7 and tasks.limit_waits(1s, () => tasks.sleep(1h)) is not :woke {
+      fail tasks.CancelReason.timed_out
+    }
+
+    give(sieve, candidate, [])
+  })
+
+  expect listed(outcome) == [(7, :two)] and outcome.survivors.size == 7
+}
+
+fn carry_on(edit record: Record, options: Options, broken: [(Int, Sieve)]) -> Outcome<Sieve> {
+  chain().screen_with_record(
+    numbers(1000),
+    edit record,
+    options,
+    sieve => sieve.name,
+    (sieve, candidate) => give(sieve, candidate, broken),
+  )
+}
+
+test "a record has no verdict for a failed call, so the next run makes it again" {
+  options = allowing(2)
+  var record = Record.new(1000)
+  first = carry_on(edit record, options, bad_at_three)
+  expect listed(first) == [(7, :three), (9, :three)] and first.survivors.size == 265
+  expect given(first) == [1000, 500, 332]
+  expect [7, 9].all(index => record.verdicts(index) == [Verdict { test: "two", passed: true }])
+
+  record = Record.from_bytes(record.to_bytes())
+  again = carry_on(edit record, options, bad_at_three)
+  expect given(again) == [0, 2, 0]
+  expect again.set_aside == first.set_aside and again.survivors == first.survivors
+  expect carry_on(
+    edit record,
+    Options { ..options, max_set_aside: 1 },
+    bad_at_three,
+  ) fails Malformed { .. }
+
+  mended = carry_on(edit record, options, [])
+  expect given(mended) == [0, 2, 1] and mended.set_aside == [] and mended.survivors.size == 266
 }
