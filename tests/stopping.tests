@@ -87,6 +87,8 @@ const batch_size = 3
 // One run of a generated campaign. A candidate fails test n if it's a multiple of `divisors[n]`.
 data Run {
   divisors: List<Int>,
+  // The calls that always fail, each as a candidate and a test's name.
+  broken: List<(Int, Text)>,
   tests: List<Int>,
   rules: List<Rule<Int>>,
   options: Options,
@@ -95,7 +97,7 @@ data Run {
 
 type Stop = none_at_all | failure_at_call(Int) | deadline(Duration)
 
-fn Run.draw(edit rng: random.Rng, take divisors: List<Int>) -> Run {
+fn Run.draw(edit rng: random.Rng, take divisors: List<Int>, take broken: List<(Int, Text)>) -> Run {
   var tests = numbers(divisors.size).filter(_ => rng.below(4) > 0), rules = List<Rule<Int>>()
   rng.shuffle(edit tests)
   for at in 1..tests.size {
@@ -105,7 +107,7 @@ fn Run.draw(edit rng: random.Rng, take divisors: List<Int>) -> Run {
   }
 
   rng.shuffle(edit tests)
-  options = Options {
+  var options = Options {
     workers: rng.between(1, 4),
     batch_size,
     capacity: [1, 4, 30][rng.below(3)],
@@ -119,10 +121,15 @@ fn Run.draw(edit rng: random.Rng, take divisors: List<Int>) -> Run {
     else => :deadline(1ms * rng.below(30))
   }
 
-  Run { divisors, tests, rules, options, stop }
+  if stop is not :failure_at_call(_) { options.max_set_aside = rng.below(5) }
+  Run { divisors, broken, tests, rules, options, stop }
 }
 
-fn Run.passes(self, test: Int, candidate: Int) -> Bool { candidate % @divisors[test] != 0 }
+fn Run.passes(self, test: Int, candidate: Int) -> Bool {
+  candidate % @divisors[test] != 0 and not @breaks(candidate, name_of(test))
+}
+
+fn Run.breaks(self, candidate: Int, name: Str) -> Bool { @broken.has((candidate, name)) }
 
 fn Run.has(self, verdict: Verdict) -> Bool { @tests.any(test => name_of(test) == verdict.test) }
 
@@ -152,7 +159,10 @@ fn Run.screen(self, edit record: Record) -> screening.Outcome<Int>? {
           passed = @passes(test, candidate)
           if tasks.sleep(1ms * Sim.below(3)) is not :woke { return not passed }
           calls = Lab.enter(candidate, Verdict { test: name_of(test), passed })
-          if @stop == :failure_at_call(calls) { fail Jammed {} }
+          if @stop == :failure_at_call(calls) or @breaks(candidate, name_of(test)) {
+            fail Jammed {}
+          }
+
           passed
         },
       )
@@ -173,6 +183,10 @@ fn Run.check(self, edit record: Record) {
     given[candidate].push(verdict)
   }
 
+  // A call that failed ends its candidate's run, but is no verdict.
+  failed = calls.filter(call => @breaks(call.0, call.1.test)).map(call => (call.0, call.1.test))
+  for (candidate, _) in failed { _ = given[candidate].pop() }
+
   var lost = 0
   for index, verdicts in given {
     kept = record.verdicts(index)
@@ -181,12 +195,14 @@ fn Run.check(self, edit record: Record) {
   }
 
   ended = outcome else {
-    expect @stop is not :none_at_all
+    expect @stop is not :none_at_all or failed.size > @options.max_set_aside
     expect @options.workers is some(workers) and lost <= workers * batch_size
     return
   }
 
   expect lost == 0 and ended.usage.sum(usage => usage.tested) == calls.size
+  expect failed.size <= @options.max_set_aside
+  expect ended.set_aside.map(entry => (entry.index, name_of(entry.test))) == failed.sorted()
   expect ended.history.is_empty() == calls.is_empty()
   expect ended.survivors.map(survivor => survivor.index)
     == numbers(collection_size).filter(candidate => @tests.all(test => @passes(test, candidate)))
@@ -202,8 +218,12 @@ test "every rule holds through any runs, stops, saves and changes" (seed: u32)
   simulate(only: [], () => {
     var rng = random.new(seed), record = Record.new(collection_size)
     var divisors = List.filled_by(5, _ => rng.between(2, 9))
+    broken = List.filled_by(
+      [0, 0, 3, 8][rng.below(4)],
+      _ => (rng.below(collection_size), name_of(rng.below(divisors.size))),
+    )
     for _ in 0..6 {
-      Run.draw(edit rng, divisors).check(edit record)
+      Run.draw(edit rng, divisors, broken).check(edit record)
       if rng.below(2) == 0 { record = Record.from_bytes(record.to_bytes()) }
       if rng.below(2) == 0 {
         changed = rng.below(divisors.size)
