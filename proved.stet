@@ -1,8 +1,10 @@
 // The rules of a whole run. Nothing imports this, and it's only here to be proved.
 
 import ./line/paths { are_all_needs_of }
-import ./line/proofs/carrying { are_up_to_date, is_fair_after, true_verdicts }
-import ./line/proofs/rehearsal { Faults, Rehearsal, Step, Witness, is_fair, passes }
+import ./line/proofs/carrying { are_up_to_date, is_fair_after, is_rejected, true_verdicts }
+import ./line/proofs/rehearsal {
+  Faults, Rehearsal, Step, Witness, answer, ends_in_failure, is_fair, passes,
+}
 import ./line/survivors { is_in_order }
 import ./record as records { Record, Verdict, places_among }
 import ./record/page { listed_in }
@@ -16,6 +18,35 @@ pub data Story {
   is_deadlocked: Bool,
   batches_run: Size,
   trips_ended: Size,
+}
+
+spec fn has_survived(watched: Int, outcome: Outcome<Int>) -> Bool {
+  any survivor in outcome.survivors { survivor.index == watched }
+}
+
+spec fn times_set_aside(watched: Int, outcome: Outcome<Int>) -> Int {
+  outcome.set_aside.count(entry => entry.index == watched)
+}
+
+// Says that the list is in order, and that the watched candidate is on it just if a call really
+// failed for it, once and with that call's test.
+spec fn is_listed_truly(
+  outcome: Outcome<Int>,
+  watched: Int,
+  taken: [u8],
+  plan: Plan<Int>,
+  candidates: [Faults],
+) -> Bool {
+  listed = outcome.set_aside
+  (every at in 1..listed.size { listed[at - 1].index <= listed[at].index })
+    and times_set_aside(watched, outcome) == Int(
+      candidates.get(watched) is some(candidate) and ends_in_failure(taken, plan.tests, candidate)
+    )
+    and every entry in listed {
+      if entry.index == watched {
+        taken.last() is some(last) and plan.tests.get(last) == entry.test
+      }
+    }
 }
 
 // Does what `Plan.screen` does, by the same calls, but with the workers' steps in a given order and
@@ -47,7 +78,20 @@ pub fn rehearse(
     }
   }
 
-  // Nobody takes a test twice, or before its prerequisites, or after failing another.
+  claim if result.outcome is some(outcome) {
+    is_listed_truly(outcome, watched, result.taken, plan, candidates)
+  }
+
+  // Each candidate survived, was rejected or is listed as set aside, and just one of these.
+  claim if result.outcome is some(outcome) and candidates.get(watched) is some(candidate) {
+    was_rejected = any at in result.taken {
+      plan.tests.get(at) is some(test) and answer(test, candidate) == false
+    }
+
+    Int(has_survived(watched, outcome)) + Int(was_rejected) + times_set_aside(watched, outcome) == 1
+  }
+
+  // Nobody takes a test twice, or before its prerequisites, or after being rejected or set aside.
   claim if candidates.get(watched) is some(candidate) {
     is_fair(result.taken, 0, plan.needs(), plan.tests, candidate)
   }
@@ -81,6 +125,7 @@ pub fn rehearse(
   }
 
   proof if progress is :finished { rehearsal.at_the_end(line) }
+  proof if progress is :finished { rehearsal.listed_at_the_end(line) }
   Story {
     taken: line.witness.taken,
     outcome: if progress is :finished { plan.outcome(line.router, []) } else { none },
@@ -108,7 +153,8 @@ pub fn rehearse_with_record(
   spec earlier = (old record).told(watched)
   spec candidate = candidates[watched]
 
-  // The record keeps what it had, and gains just the verdicts that were given, in their order.
+  // The record keeps what it had, and gains just the verdicts that were given, in their order. A
+  // call that failed isn't one.
   claim if succeeds {
     record.told(watched) == earlier + true_verdicts(result.taken, names, plan, candidate)
   }
@@ -137,6 +183,18 @@ pub fn rehearse_with_record(
           and plan.names(route, places_among(names, record.told(watched)))
       }
     }
+  }
+
+  claim if succeeds and result.outcome is some(outcome) {
+    is_listed_truly(outcome, watched, result.taken, plan, candidates)
+  }
+
+  // Each candidate survived, has a rejection in the record or is listed, and just one of these.
+  claim if succeeds and result.outcome is some(outcome) {
+    Int(has_survived(watched, outcome))
+        + Int(is_rejected(record.told(watched), names))
+        + times_set_aside(watched, outcome)
+      == 1
   }
 
   claim if succeeds { not result.is_deadlocked }
@@ -188,6 +246,8 @@ pub fn rehearse_with_record(
     carrying.at_the_end(line, earlier, later, names, plan)
   }
 
+  proof if progress is :finished { rehearsal.listed_at_the_end(line) }
+  proof if progress is :finished { carrying.has_one_fate(line, earlier, later, names, plan) }
   listed = roster.survivors(record.pages, record.size)
   Story {
     taken: line.witness.taken,

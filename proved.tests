@@ -5,7 +5,7 @@ import ./line/explorer { Explorer }
 import ./screening { Rule }
 
 type Few = Int where 0 <= it < 4
-type Candidates = List<List<Few>> where it.size <= 12
+type Candidates = List<(List<Few>, List<Few>)> where it.size <= 12
 type Workers = List<Few> where it.size <= 8
 
 // In each round, every worker that's listed asks for a trip and moves one on, as does worker 0.
@@ -26,7 +26,7 @@ fn chain() -> Plan<Int> {
 }
 
 test "a rehearsal tells the watched candidate's story" {
-  candidates: List<Faults> = [[], [1, 2], [0]]
+  candidates = [Faults {}, Faults { rejected_by: [1, 2] }, Faults { rejected_by: [0] }]
   story = rehearse(chain(), candidates, Options {}, 2, rounds(20, [1]), watched: 1)
   expect story.taken == [2, 0]
 
@@ -40,13 +40,17 @@ test "a rehearsal finishes, given a step for each batch and trip that it may nee
   options: Options,
   workers: Workers,
 ) {
-  candidates = faults.map(failed => failed.map(test => Int(test)))
+  candidates = faults.map(((rejected_by, breaks)) => Faults {
+    rejected_by: rejected_by.map(test => Int(test)),
+    breaks: breaks.map(test => Int(test)),
+  })
+
   steps = rounds(2 * 3 * candidates.size + 1, workers)
   expect rehearse(chain(), candidates, options, 4, steps, watched: 0).outcome is not none
 }
 
 test "a rehearsal that's cut short carries on from its record" {
-  candidates: List<Faults> = [[], [2], [0]]
+  candidates = [Faults {}, Faults { rejected_by: [2] }, Faults { rejected_by: [0] }]
   names: List<Text> = ["a", "b", "c"]
   var record = Record.new(3)
   first = rehearse_with_record(
@@ -74,4 +78,14 @@ test "a rehearsal that's cut short carries on from its record" {
   outcome = second.outcome else panic("it didn't finish")
   expect outcome.survivors.map(survivor => survivor.index) == [0, 2]
   expect outcome.routes == [[3, 1, 2]]
+}
+
+test "a rehearsal sets aside a candidate that breaks a test" {
+  candidates = [Faults {}, Faults { breaks: [1, 2] }, Faults { rejected_by: [3], breaks: [1] }]
+  story = rehearse(chain(), candidates, Options {}, 2, rounds(20, [1]), watched: 1)
+  expect story.taken == [2, 0]
+
+  outcome = story.outcome else panic("it didn't finish")
+  expect outcome.survivors.map(survivor => survivor.index) == [0]
+  expect outcome.set_aside.map(entry => (entry.index, entry.test)) == [(1, 1)]
 }

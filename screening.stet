@@ -7,6 +7,7 @@ import clock { FineClock }
 import cores
 import tasks
 import ./line/explorer { Explorer }
+import ./line/failed_call { FailedCall, count_for }
 import ./line/paths { are_all_needs_of, with_indirect_needs }
 import ./line/precedence { Mask, Precedence, Unreachable, bit, has }
 import ./line/queue { Queue }
@@ -216,6 +217,8 @@ pub fn Plan.screen<Test: Copy + Owned, Candidate, E: Copy>(
     }
   } except [passes]
 
+  claim if succeeds { result.set_aside.size <= options.max_set_aside }
+
   worker_count = options.worker_count()
   router = @router(options, worker_count, candidates.size)
   (finished, explorers) = workers.run(
@@ -293,7 +296,7 @@ pub fn Plan.screen_with_record<Test: Copy + Owned, Candidate, E: Copy>(
   // There's only an outcome once all of those have been decided.
   claim if succeeds {
     any workers.run<Test, Candidate>(_, _, _, _, _, _, _, _) returned ended {
-      ended.0.is_finished()
+      ended.0.is_finished() and @lists(result.set_aside, ended.0.failed_calls)
     }
   } except [passes, name_of]
 
@@ -306,6 +309,8 @@ pub fn Plan.screen_with_record<Test: Copy + Owned, Candidate, E: Copy>(
         and every at, route in result.routes { @names(route, listed.1[at]) }
     }
   } except [passes, name_of]
+
+  claim if succeeds { result.set_aside.size <= options.max_set_aside }
 
   roster = enroll(edit record, @tests.map(name_of), candidates.size)
   worker_count = options.worker_count()
@@ -420,7 +425,8 @@ fn Options.limits(self, test_count: Size, worker_count: Count, candidate_count: 
   Limits { batch_size, capacity: @capacity else usual }
 }
 
-// Says that the outcome has the router's survivors and their routes, in the plan's own terms.
+// Says that the outcome has the router's survivors, their routes and its failed calls, in the
+// plan's own terms.
 spec fn Plan.is_outcome_of(self, outcome: Outcome<Test>, router: Router) -> Bool {
   (every survivor in outcome.survivors {
     any parcel in router.survivors {
@@ -429,6 +435,7 @@ spec fn Plan.is_outcome_of(self, outcome: Outcome<Test>, router: Router) -> Bool
         and @names(route, parcel.source.route)
     }
   })
+    and @lists(outcome.set_aside, router.failed_calls)
     and survivors.has_every_member(outcome.survivors, router.survivors)
     and if survivors.are_apart(router.survivors) { survivors.is_in_order(outcome.survivors) }
 }
@@ -461,9 +468,7 @@ internal fn Plan.outcome_with(
   Outcome {
     survivors: in_order,
     routes: routes.map(route => @tests_in(route)),
-    set_aside: router.failed_calls
-      .sorted_by(call => call.index)
-      .map(call => SetAside { index: call.index, test: @tests[call.test] }),
+    set_aside: @set_aside(router.failed_calls),
     history: router.history.entries.map(entry => Preference {
       decided: entry.decided,
       order: @tests_in(entry.order),
@@ -472,6 +477,30 @@ internal fn Plan.outcome_with(
     batches: explorers.sum(explorer => explorer.batches),
     exploratory_batches: explorers.sum(explorer => explorer.exploratory_batches),
   }
+}
+
+fn Plan.set_aside(self, calls: [FailedCall]) -> List<SetAside<Test>> {
+  claim @lists(result, calls)
+
+  calls
+    .sorted_by(call => call.index)
+    .map(call => SetAside { index: call.index, test: @tests[call.test] })
+}
+
+// Says that there's an entry for each of these calls, in the candidates' order.
+internal spec fn Plan.lists(self, set_aside: [SetAside<Test>], calls: [FailedCall]) -> Bool {
+  set_aside.size == calls.size
+    and (every at in 1..set_aside.size { set_aside[at - 1].index <= set_aside[at].index })
+    and (every position: Int {
+      set_aside.count(entry => entry.index == position) == count_for(position, none, calls)
+    })
+    and every entry in set_aside {
+      any call in calls {
+        call.index == entry.index
+          and call.test < @tests.size
+          and identical(entry.test, @tests[call.test])
+      }
+    }
 }
 
 fn Plan.tests_in(self, order: [u8]) -> List<Test> {

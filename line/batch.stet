@@ -1,6 +1,6 @@
 // A piece of work for one worker.
 
-import ./parcel { Answer, Parcel, ask, head_count, is_passing }
+import ./parcel { Answer, Parcel, ask, head_count, is_passing, is_unanswered }
 import ./precedence { TestId, has }
 
 // A loop's last few candidates can't be run side by side, and take several times as long as the
@@ -55,6 +55,13 @@ pub fn Batch.sift<Candidate, E>(
     all_have_those_passing(result.parcels, @parcels, candidates, passes)
   }
 
+  // Just those that get no answer are set aside.
+  claim if succeeds {
+    every position: Int {
+      result.set_aside.has(position) == is_unanswered_in(@parcels, position, candidates, passes)
+    }
+  }
+
   var parcels = take @parcels, set_aside = Set<Int>()
   if parcels.size > 1 and @size / parcels.size < thin_parcel {
     sift_together(edit parcels, @test, candidates, edit set_aside, passes)
@@ -80,6 +87,15 @@ pub spec fn all_have_those_passing<Candidate, E>(
     and every at in 0..after.size { after[at].has_those_passing(before[at], candidates, passes) }
 }
 
+spec fn is_unanswered_in<Candidate, E>(
+  parcels: [Parcel],
+  position: Int,
+  candidates: [Candidate],
+  passes: fn(Candidate) -> Answer fails E,
+) -> Bool {
+  (any parcel in parcels { parcel.holds(position) }) and is_unanswered(position, candidates, passes)
+}
+
 fn sift_each<Candidate, E>(
   edit parcels: [Parcel],
   test: TestId,
@@ -96,9 +112,22 @@ fn sift_each<Candidate, E>(
     all_have_those_passing(parcels, old parcels, candidates, passes)
   }
 
+  claim if succeeds {
+    every position: Int {
+      set_aside.has(position)
+        == ((old set_aside).has(position)
+          or is_unanswered_in(old parcels, position, candidates, passes))
+    }
+  }
+
   spec given = parcels
   for at, edit parcel in parcels {
     invariant ask.calls.size == head_count(given[..at])
+    invariant every position: Int {
+      set_aside.has(position)
+        == ((old set_aside).has(position)
+          or is_unanswered_in(given[..at], position, candidates, passes))
+    }
 
     parcel.sift(test, candidates, edit scratch, edit set_aside, passes)
   }
@@ -119,6 +148,14 @@ fn sift_together<Candidate, E>(
     all_have_those_passing(parcels, old parcels, candidates, passes)
   }
 
+  claim if succeeds {
+    every position: Int {
+      set_aside.has(position)
+        == ((old set_aside).has(position)
+          or is_unanswered_in(old parcels, position, candidates, passes))
+    }
+  }
+
   verdicts = test_together(positions_of(parcels), candidates, edit set_aside, passes)
   apply_all(edit parcels, test, verdicts)
 }
@@ -128,6 +165,10 @@ fn positions_of(parcels: [Parcel]) -> List<Int> {
   claim result.size == head_count(parcels)
   claim every at, parcel in parcels {
     every n, member in parcel.members { result.get(slot(parcels, at, n)) == parcel.origin + member }
+  }
+
+  claim every position: Int {
+    result.has(position) == any parcel in parcels { parcel.holds(position) }
   }
 
   var positions = List<Int>()
@@ -157,6 +198,14 @@ fn test_together<Candidate, E>(
   claim if succeeds { result.size == positions.size }
   claim if succeeds {
     every at, position in positions { result.get(at) == is_passing(position, candidates, passes) }
+  }
+
+  claim if succeeds {
+    every position: Int {
+      set_aside.has(position)
+        == ((old set_aside).has(position)
+          or (positions.has(position) and is_unanswered(position, candidates, passes)))
+    }
   }
 
   var verdicts = List.filled(positions.size, false)

@@ -2,6 +2,7 @@
 
 import ./ledger { Quantity, in_parcel, in_untested }
 import ./precedence { Mask, TestId, bit, has, max_tests }
+import ./survivors { is_among }
 
 // A parcel's members are all within this many positions, so that a u16 tells them apart. A larger
 // batch just has several parcels.
@@ -87,6 +88,17 @@ pub spec fn is_passing<Candidate, E>(
   0 <= position < candidates.size and (passes(candidates[position]) catch _ { none }) == true
 }
 
+// Says that there's a candidate at this position, and that `passes` returns none for it.
+pub spec fn is_unanswered<Candidate, E>(
+  position: Int,
+  candidates: [Candidate],
+  passes: fn(Candidate) -> Answer fails E,
+) -> Bool {
+  opaque
+
+  0 <= position < candidates.size and (passes(candidates[position]) catch _ { false }) is none
+}
+
 // Returns the `count` candidates that begin at `origin`, who have taken no tests.
 pub fn Parcel.new(origin: Size, count: Size) -> Parcel {
   require count <= max_span
@@ -136,6 +148,13 @@ pub fn Parcel.sift<Candidate, E>(
   claim if succeeds { @follows(old self, test) }
   claim if succeeds { ask.calls.size == old @members.size } except [passes]
   claim if succeeds { @has_those_passing(old self, candidates, passes) }
+  claim if succeeds {
+    every position: Int {
+      set_aside.has(position)
+        == ((old set_aside).has(position)
+          or ((old self).holds(position) and is_unanswered(position, candidates, passes)))
+    }
+  }
 
   scratch.grow_to(@members.size, 0)
   kept = copy_passing(
@@ -174,6 +193,15 @@ fn copy_passing<Candidate, E>(
     }
   }
 
+  claim if succeeds {
+    every position: Int {
+      set_aside.has(position)
+        == ((old set_aside).has(position)
+          or (is_among(position - origin, members)
+            and is_unanswered(position - origin, candidates, passes)))
+    }
+  }
+
   // These hold even if `passes` has effects, which a claim that calls it doesn't cover.
   claim if succeeds { ask.calls.size == members.size } except [passes]
   claim if succeeds { result <= members.size }
@@ -190,6 +218,12 @@ fn copy_passing<Candidate, E>(
     }
 
     invariant every each in passing[..kept] { members[..at].has(each) }
+    invariant every position: Int {
+      set_aside.has(position)
+        == ((old set_aside).has(position)
+          or (is_among(position - origin, members[..at])
+            and is_unanswered(position - origin, candidates, passes)))
+    }
 
     passing[kept] = member
     answer = ask(candidates[member], passes)

@@ -97,6 +97,7 @@ spec fn in_arrivals(quantity: Quantity, backlog: Queue?, untested: Stretch) -> I
 pub spec fn Router.is_new(self, candidate_count: Int, backlog: Queue?) -> Bool {
   @is_balanced()
     and @with_workers == 0
+    and @failed_calls == []
     and @candidate_count == candidate_count
     and @is_recorded() == (backlog is not none)
     and every quantity: Quantity {
@@ -140,7 +141,8 @@ pub fn Router.next(edit self) -> Turn {
     trip.batch_size == @limits.batch_size and trip.is_closing == (@admitted == @candidate_count)
   }
 
-  claim identical(@policy, old @policy)
+  claim identical(@policy, old @policy) and @failed_calls == old @failed_calls
+  claim if result is :run(trip) { trip.failed_calls == [] }
 
   // There's no deadlock. If no worker has a batch, there's one to run, or everyone is decided.
   claim @with_workers == old @with_workers + if result is :run(trip) { trip.load } else { 0 }
@@ -178,6 +180,7 @@ pub fn Router.give_back(edit self, take report: Report) {
   claim terminates
   claim @with_workers == old @with_workers - old report.load
   claim has_recorded(@policy.gauges, old @policy.gauges, report.measurements)
+  claim @failed_calls == old @failed_calls + report.failed_calls
   claim every quantity: Quantity {
     @amount(quantity) == (old self).amount(quantity) + report.amount(quantity)
   }

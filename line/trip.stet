@@ -125,6 +125,7 @@ pub fn Trip.next(edit self, edit explorer: Explorer) -> Batch? {
     == old explorer.exploratory_batches + Int(result?.is_exploratory else false)
   claim explorer.batches == old explorer.batches and explorer.continues(old explorer)
   claim identical(@policy, old @policy) and @measurements == old @measurements
+  claim @failed_calls == old @failed_calls
   claim every quantity: Quantity {
     @amount(quantity) == (old self).amount(quantity) - in_batch(quantity, result)
   }
@@ -203,6 +204,8 @@ pub fn Trip.give_back(edit self, take sifted: Sifted, nanos: Int, edit explorer:
     )
   }
 
+  claim failed_call.has_added(@failed_calls, old @failed_calls, sifted.test, sifted.set_aside)
+
   // A sample's time counts against its own test's share.
   claim explorer.nanos_spent == old explorer.nanos_spent + nanos
   claim every test, sampled in old explorer.nanos_sampled {
@@ -223,8 +226,7 @@ pub fn Trip.give_back(edit self, take sifted: Sifted, nanos: Int, edit explorer:
   tally = Tally { tested: sifted.tested, rejected, nanos }
   @measurements.push(Measurement { test: sifted.test, tally })
   @rejected += rejected
-  for index in sifted.set_aside { @failed_calls.push(FailedCall { index, test: sifted.test }) }
-
+  failed_call.add_all(edit @failed_calls, sifted.test, sifted.set_aside)
   @nanos += nanos
   if sifted.is_exploratory {
     explorer.charge(sifted.test, nanos)
@@ -254,6 +256,7 @@ pub fn Trip.give_back(edit self, take sifted: Sifted, nanos: Int, edit explorer:
 
 pub fn Trip.end(take self) -> Report {
   claim result.measurements == @measurements and result.load == @load
+  claim result.failed_calls == @failed_calls
   claim every quantity: Quantity { result.amount(quantity) == @amount(quantity) }
 
   for edit parcel in @parcels { parcel.shrink() }

@@ -21,12 +21,18 @@ pub spec fn said_of(batch: [Verdicts], position: Int) -> [(TestId, Bool)] {
     + if is_among(position - last.origin, last.rejected) { [(last.test, false)] } else { [] }
 }
 
-// Says that those who are left have passed, and that the rest were rejected.
-spec fn Verdicts.are_those_of(self, test: TestId, before: Parcel, after: Parcel) -> Bool {
+// Says that those who are left have passed, and that the rest were rejected or set aside.
+spec fn Verdicts.are_those_of(
+  self,
+  test: TestId,
+  before: Parcel,
+  after: Parcel,
+  set_aside: Set<Int>,
+) -> Bool {
   @test == test and every position: Int {
     is_among(position - @origin, @passed) == after.holds(position)
       and is_among(position - @origin, @rejected)
-        == (before.holds(position) and not after.holds(position))
+        == (before.holds(position) and not after.holds(position) and not set_aside.has(position))
   }
 }
 
@@ -35,16 +41,17 @@ pub spec fn are_verdicts_of(
   test: TestId,
   before: [Parcel],
   after: [Parcel],
+  set_aside: Set<Int>,
 ) -> Bool {
-  batch.size == before.size
-    and batch.size == after.size
-    and every at, verdicts in batch { verdicts.are_those_of(test, before[at], after[at]) }
+  batch.size == before.size and batch.size == after.size and every at, verdicts in batch {
+    verdicts.are_those_of(test, before[at], after[at], set_aside)
+  }
 }
 
 // Works them out from a parcel before and after its test, so that sifting costs no more for a run
 // that keeps no record. A call that failed is no verdict, so those in `set_aside` get none.
 pub fn Verdicts.new(test: TestId, before: Parcel, after: Parcel, set_aside: Set<Int>) -> Verdicts {
-  claim if after.origin == before.origin { result.are_those_of(test, before, after) }
+  claim if after.origin == before.origin { result.are_those_of(test, before, after, set_aside) }
 
   var rejected = missing_from(after.members, before.members)
   if not set_aside.is_empty() {

@@ -6,6 +6,7 @@ import cores
 import tasks
 import ./batch { Batch, all_follow }
 import ./explorer { Explorer, Period }
+import ./failed_call
 import ./ledger { Quantity, in_parcels, is_kept }
 import ./parcel { Answer, Parcel }
 import ./policy { has_recorded }
@@ -85,6 +86,7 @@ pub fn run<Test, Candidate, E: Copy>(
   } except [passes]
 
   claim if succeeds { result.0.is_finished() and result.1.size == worker_count }
+  claim if succeeds { result.0.failed_calls.size <= max_set_aside }
 
   changed = tasks.Notify.new()
   is_recorded = router.is_recorded()
@@ -136,6 +138,14 @@ inline fn answer<Test, Candidate, E>(
   candidate: Candidate,
   passes: fn(Test, Candidate) -> Bool fails E,
 ) -> Answer fails E | tasks.CancelReason {
+  claim if succeeds {
+    result == (some(passes(test, candidate)) catch _ { none })
+  }
+
+  // Each candidate that's set aside takes one place of the allowance.
+  claim Allowance.take_one.calls.size <= 1 except [passes]
+  claim if succeeds { (result is none) == (Allowance.take_one returned true) } except [passes]
+
   some(passes(test, candidate)) catch failure {
     // A call that was only interrupted says nothing about its candidate.
     fail_if_canceled()
@@ -216,7 +226,7 @@ fn travel<Test, Candidate, E: Copy>(
   } except [passes, keep]
 
   while take trip.next(edit explorer) is some(batch) {
-    (verdicts, _) = run_batch(
+    (verdicts, _, _) = run_batch(
       batch,
       edit trip,
       edit explorer,
@@ -240,7 +250,7 @@ fn travel<Test, Candidate, E: Copy>(
 }
 
 // Gives a batch its test, and hands what's left back to its trip. Returns its verdicts if the run
-// is recorded, and shows proofs what was left.
+// is recorded, and shows proofs what was left and who was set aside.
 pub fn run_batch<Test, Candidate, E: Copy>(
   take batch: Batch,
   edit trip: Trip,
@@ -250,7 +260,7 @@ pub fn run_batch<Test, Candidate, E: Copy>(
   tests: [Test],
   candidates: [Candidate],
   passes: concurrent fn(Test, Candidate) -> Answer fails E,
-) -> (List<Verdicts>?, ProofOnly<List<Parcel>>) fails E {
+) -> (List<Verdicts>?, ProofOnly<List<Parcel>>, ProofOnly<Set<Int>>) fails E {
   claim if succeeds { all_follow(result.1, batch.parcels, batch.test) }
   claim if succeeds {
     result.1.size == batch.parcels.size and every at, parcel in batch.parcels {
@@ -271,9 +281,21 @@ pub fn run_batch<Test, Candidate, E: Copy>(
     }
   }
 
+  claim if succeeds {
+    every position: Int {
+      result.2.has(position)
+        == ((any parcel in batch.parcels { parcel.holds(position) })
+          and is_set_aside(batch.test, position, tests, candidates, passes))
+    }
+  }
+
+  claim if succeeds {
+    failed_call.has_added(trip.failed_calls, old trip.failed_calls, batch.test, result.2)
+  }
+
   claim if succeeds { (result.0 is not none) == is_recorded }
   claim if succeeds and result.0 is some(verdicts) {
-    are_verdicts_of(verdicts, batch.test, batch.parcels, result.1)
+    are_verdicts_of(verdicts, batch.test, batch.parcels, result.1, result.2)
   }
 
   claim if succeeds { trip.measurements.size == old trip.measurements.size + 1 }
@@ -305,9 +327,9 @@ pub fn run_batch<Test, Candidate, E: Copy>(
     )
   })
 
-  spec left = sifted.parcels
+  spec (left, set_aside) = (sifted.parcels, sifted.set_aside)
   trip.give_back(sifted, nanos, edit explorer)
-  (verdicts, proof_only(left))
+  (verdicts, proof_only(left), proof_only(set_aside))
 }
 
 // Says that the candidate at this position passes the test at that one.
@@ -321,6 +343,19 @@ pub spec fn is_passed<Test, Candidate, E>(
   0 <= test < tests.size
     and 0 <= position < candidates.size
     and (passes(tests[test], candidates[position]) catch _ { none }) == true
+}
+
+// Says that it gets no answer from that test.
+pub spec fn is_set_aside<Test, Candidate, E>(
+  test: Int,
+  position: Int,
+  tests: [Test],
+  candidates: [Candidate],
+  passes: fn(Test, Candidate) -> Answer fails E,
+) -> Bool {
+  0 <= test < tests.size
+    and 0 <= position < candidates.size
+    and (passes(tests[test], candidates[position]) catch _ { false }) is none
 }
 
 fn next_turn() -> Turn? {

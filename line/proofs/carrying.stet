@@ -6,7 +6,7 @@ import /record { Record, Verdict, places_among }
 import /record/page { listed_in }
 import /record/roster { Roster }
 import /screening { Plan }
-import ./rehearsal { Faults, Rehearsal, passes }
+import ./rehearsal { Faults, Rehearsal, answered, passes }
 
 // What the test at this position in the plan says of the candidate.
 spec fn true_verdict(test: Int, names: [Text], plan: Plan<Int>, candidate: Faults) -> Verdict {
@@ -59,7 +59,7 @@ pub spec fn true_verdicts(
   plan: Plan<Int>,
   candidate: Faults,
 ) -> [Verdict] {
-  taken.map(test => true_verdict(test, names, plan, candidate))
+  answered(taken, plan.tests, candidate).map(test => true_verdict(test, names, plan, candidate))
 }
 
 // Says that the test of each name was passed, and that none rejected the candidate.
@@ -70,11 +70,14 @@ spec fn is_cleared(verdicts: [Verdict], names: [Text]) -> Bool {
   }
 }
 
+pub spec fn is_rejected(verdicts: [Verdict], names: [Text]) -> Bool {
+  any name in names { verdicts.has(Verdict { test: name, passed: false }) }
+}
+
 // Says that this is what a candidate has passed, or none if it's decided already.
 pub spec fn is_carried(carried: Mask?, earlier: [Verdict], names: [Text]) -> Bool {
-  is_rejected = any name in names { earlier.has(Verdict { test: name, passed: false }) }
-  mask = carried else return is_rejected or is_cleared(earlier, names)
-  not is_rejected and every test in 0..max_tests {
+  mask = carried else return is_rejected(earlier, names) or is_cleared(earlier, names)
+  not is_rejected(earlier, names) and every test in 0..max_tests {
     has(mask, test)
       == (test < names.size and earlier.has(Verdict { test: names[test], passed: true }))
   }
@@ -123,7 +126,7 @@ pub proof fn verdicts_are_kept(
   claim after.told(position) == before.told(position) + given
 
   marks = roster.marks_for(line.said())
-  prove every at, test in line.witness.taken {
+  prove every at, test in answered(line.witness.taken, plan.tests, line.candidates[position]) {
     line.said()[at].0 == test
       and line.said()[at].1 == given[at].passed
       and marks[at].test == roster.numbers[test]
@@ -162,8 +165,36 @@ pub proof fn at_the_end(
   claim is_cleared(later, names) == every test in plan.tests { passes(test, candidate) }
 
   rehearsal.at_the_end(line)
-  prove every test in line.witness.taken { later.has(true_verdict(test, names, plan, candidate)) }
+  prove every test in answered(line.witness.taken, plan.tests, candidate) {
+    later.has(true_verdict(test, names, plan, candidate))
+  }
+
   if every test in plan.tests { passes(test, candidate) } {
     prove every name in names { not later.has(Verdict { test: name, passed: false }) }
+  }
+}
+
+// At the end, a candidate has passed every test, been rejected or been set aside, and just one.
+pub proof fn has_one_fate(
+  line: Rehearsal,
+  earlier: [Verdict],
+  later: [Verdict],
+  names: [Text],
+  plan: Plan<Int>,
+) {
+  require line.is_sound(), line.has_only_survivors(), record.are_distinct(names)
+  require is_about(line, names, plan), is_carried(line.witness.carried, earlier, names)
+  require later
+    == earlier
+      + true_verdicts(line.witness.taken, names, plan, line.candidates[line.witness.position])
+
+  spec candidate = line.candidates[line.witness.position]
+
+  claim Int(is_cleared(later, names)) + Int(is_rejected(later, names)) + Int(line.is_set_aside())
+    == 1
+
+  rehearsal.at_the_end(line)
+  prove every test in answered(line.witness.taken, plan.tests, candidate) {
+    later.has(true_verdict(test, names, plan, candidate))
   }
 }

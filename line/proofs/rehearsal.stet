@@ -4,8 +4,9 @@
 
 import /line/batch { Batch }
 import /line/explorer { Explorer }
+import /line/failed_call { count_for }
 import /line/ledger { Quantity, in_cleared, in_parcels, is_kept }
-import /line/parcel { Parcel }
+import /line/parcel { Answer, Parcel }
 import /line/precedence { Mask, Precedence, TestId, has, max_tests }
 import /line/queue { Queue }
 import /line/router { Router }
@@ -15,10 +16,31 @@ import /line/verdicts { Verdicts, said_of }
 import /line/workers
 import ./sifting
 
-// A candidate is the list of the tests that it would fail, which can stand for any verdicts.
-pub type Faults = List<Int>
+// A candidate is the tests that would reject it and those whose calls would fail, which can stand
+// for any answers.
+pub data Faults { rejected_by: List<Int> = [], breaks: List<Int> = [] }
 
-pub fn passes(test: Int, candidate: Faults) -> Bool { not candidate.has(test) }
+// Every failure is allowed, since a run that has one too many just stops there.
+pub fn answer(test: Int, candidate: Faults) -> Answer {
+  if candidate.breaks.has(test) { none } else { not candidate.rejected_by.has(test) }
+}
+
+pub spec fn passes(test: Int, candidate: Faults) -> Bool { answer(test, candidate) == true }
+
+// Says that the call fails, for the test at this position in the plan.
+pub spec fn breaks(at: Int, tests: [Int], candidate: Faults) -> Bool {
+  tests.get(at) is some(test) and answer(test, candidate) is none
+}
+
+// Those of the tests taken that gave a verdict.
+pub spec fn answered(taken: [u8], tests: [Int], candidate: Faults) -> [u8] {
+  taken.filter(test => not breaks(test, tests, candidate))
+}
+
+// Says that the last of the tests taken is one whose call failed.
+pub spec fn ends_in_failure(taken: [u8], tests: [Int], candidate: Faults) -> Bool {
+  taken.last() is some(last) and breaks(last, tests, candidate)
+}
 
 // Either a worker asks for a trip, or one of those that have a trip moves it on. That worker's
 // explorer may be in any state.
@@ -30,10 +52,11 @@ pub data Witness {
   // The tests that it passed in earlier runs, or none if it isn't to enter the line.
   carried: Mask?,
   taken: List<u8> = [],
-  is_rejected: Bool = false,
+  // Whether it has been rejected or set aside.
+  is_dropped: Bool = false,
 }
 
-pub spec fn Witness.is_in(self) -> Bool { @carried is not none and not @is_rejected }
+pub spec fn Witness.is_in(self) -> Bool { @carried is not none and not @is_dropped }
 
 pub unique type Rehearsal {
   pub readonly tests: List<Int>,
@@ -53,7 +76,7 @@ pub unique type Rehearsal {
       and @router.has_settings_of(old @router)
   }
 
-// Says that no test is taken twice, before its prerequisites, or after one that was failed. The
+// Says that no test is taken twice, before its prerequisites, or after one that wasn't passed. The
 // candidate passed those in `carried` before it took any of these.
 pub spec fn is_fair(
   taken: [u8],
@@ -79,6 +102,7 @@ pub spec fn Rehearsal.is_sound(self) -> Bool {
   @is_in_step()
     and @is_witness_true()
     and @is_ledger_true([])
+    and @is_list_true()
     and @trips_ended + @trips_begun() <= @batches_run
     and every trip in @trips { trip.is_ready() or trip.measurements.size > 0 }
 }
@@ -99,8 +123,26 @@ pub spec fn Rehearsal.is_witness_true(self) -> Bool {
   carried = @witness.carried else return @witness.taken == []
   candidate = @candidates.get(@witness.position) else return false
   is_fair(@witness.taken, carried, @router.policy.precedence.needs, @tests, candidate)
-    and @witness.is_rejected
+    and @witness.is_dropped
       == any test in @witness.taken { test < @tests.size and not passes(@tests[test], candidate) }
+}
+
+// Says that the line has a failed call for the witness just if its last was one, and has no other.
+spec fn Rehearsal.is_list_true(self) -> Bool {
+  every left_out: TestId? {
+    @times_listed(left_out)
+      == Int(@is_set_aside() and not (left_out is some(test) and @witness.taken.last() == u8(test)))
+  }
+}
+
+pub spec fn Rehearsal.is_set_aside(self) -> Bool {
+  @candidates.get(@witness.position) is some(candidate)
+    and ends_in_failure(@witness.taken, @tests, candidate)
+}
+
+spec fn Rehearsal.times_listed(self, left_out: TestId?) -> Int {
+  count_for(@witness.position, left_out, @router.failed_calls)
+    + @trips.sum(trip => count_for(@witness.position, left_out, trip.failed_calls))
 }
 
 spec fn Rehearsal.amount(self, quantity: Quantity) -> Int {
@@ -166,7 +208,7 @@ pub fn Rehearsal.carrying_on(
   proved require backlog.size <= candidates.size
     and backlog.brings_in(witness.position, witness.carried)
   proved require witness.carried is none or 0 <= witness.position < candidates.size
-  proved require witness.taken == [] and not witness.is_rejected
+  proved require witness.taken == [] and not witness.is_dropped
 
   claim result.is_sound()
 
@@ -174,12 +216,13 @@ pub fn Rehearsal.carrying_on(
   Rehearsal { tests: copy tests, candidates: copy candidates, router, witness }
 }
 
-// Each test that the witness has taken, and whether it passed.
+// Each test that has given the witness a verdict, and whether it passed.
 pub spec fn Rehearsal.said(self) -> [(TestId, Bool)] {
-  @witness.taken.map(
+  candidate = @candidates.get(@witness.position) else return []
+  answered(@witness.taken, @tests, candidate).map(
     test => (
       TestId(test % max_tests),
-      workers.is_passed(test, @witness.position, @tests, @candidates, passes),
+      workers.is_passed(test, @witness.position, @tests, @candidates, answer),
     )
   )
 }
@@ -205,7 +248,8 @@ pub fn Rehearsal.ask(edit self) -> Progress {
 }
 
 pub spec fn Rehearsal.has_only_survivors(self) -> Bool {
-  every quantity: Quantity { @amount(quantity) == in_cleared(quantity, @router.survivors) }
+  @trips.size == 0
+    and every quantity: Quantity { @amount(quantity) == in_cleared(quantity, @router.survivors) }
 }
 
 // Runs a trip's next batch, or else gives it back to the router. Returns any verdicts to keep.
@@ -242,6 +286,7 @@ fn Rehearsal.run(
 ) -> List<Verdicts> {
   proved require at < @trips.size and batch.size > 0
   proved require @is_in_step() and @is_witness_true() and @is_ledger_true(batch.parcels)
+  proved require @is_list_true()
   proved require every parcel in batch.parcels {
     @router.policy.precedence.is_eligible(batch.test, parcel.passed)
   }
@@ -249,6 +294,7 @@ fn Rehearsal.run(
   claim @is_in_step()
   claim @is_witness_true()
   claim @is_ledger_true([])
+  claim @is_list_true()
   claim @batches_run == old @batches_run + 1 and @trips_begun() <= (old self).trips_begun() + 1
   claim @trips.size == old @trips.size and @trips[at].measurements.size > 0
   claim every other, trip in @trips { other == at or identical(trip, (old @trips)[other]) }
@@ -263,7 +309,7 @@ fn Rehearsal.run(
   prove before.size > 0 and test < @tests.size
   prove @total(:off_route(position, carried, taken), before) == 0
 
-  (given, after) = workers.run_batch(
+  (given, after, set_aside) = workers.run_batch(
     batch,
     edit @trips[at],
     edit explorer,
@@ -271,13 +317,13 @@ fn Rehearsal.run(
     @router.is_recorded(),
     @tests,
     @candidates,
-    passes,
+    answer,
   )
   @batches_run += 1
-  verdict = @candidates.get(position) is some(candidate) and passes(@tests[test], candidate)
+  verdict = @candidates.get(position) is some(candidate) and answer(@tests[test], candidate) == true
   if is_present {
     @witness.taken.push(u8(test))
-    @witness.is_rejected = not verdict
+    @witness.is_dropped = not verdict
   }
 
   prove every quantity: Quantity {
@@ -301,7 +347,7 @@ fn Rehearsal.run(
   }
 
   proof if given is some(noted) {
-    sifting.candidate_is_noted(noted, after, before, test, position, verdict)
+    sifting.candidate_is_noted(noted, after, before, test, set_aside, position, verdict)
   }
 
   given else []
@@ -351,7 +397,7 @@ pub proof fn at_the_end(line: Rehearsal) {
       and line.candidates.get(witness.position) is some(candidate)
       and every at, test in line.tests { has(carried, at) or passes(test, candidate) })
 
-  claim if witness.carried is some(carried) and not witness.is_rejected {
+  claim if witness.carried is some(carried) and not witness.is_dropped {
     every test in 0..line.tests.size { has(carried, test) or witness.taken.has(u8(test)) }
   }
 
@@ -372,6 +418,21 @@ pub proof fn at_the_end(line: Rehearsal) {
   } else {
     sifting.absent(parcels, witness.position)
   }
+}
+
+// At the end, the router has one failed call for the witness if its last was one, and else none.
+pub proof fn listed_at_the_end(line: Rehearsal) {
+  require line.is_sound(), line.has_only_survivors()
+
+  spec witness = line.witness
+
+  claim count_for(witness.position, none, line.router.failed_calls) == Int(line.is_set_aside())
+  claim every call in line.router.failed_calls {
+    if call.index == witness.position { witness.taken.last() == u8(call.test) }
+  }
+
+  prove line.times_listed(none) == Int(line.is_set_aside())
+  if witness.taken.last() is some(last) { prove line.times_listed(TestId(last)) == 0 }
 }
 
 proof fn no_overlap(cleared: [Cleared], parcels: [Parcel]) {

@@ -136,26 +136,41 @@ pub proof fn candidate_is_sifted(
   }
 }
 
-// A batch's verdicts have just one for a candidate who's in it, and none for any other.
+// A batch's verdicts have just one for a candidate who's in it and wasn't set aside, and none for
+// any other.
 pub proof fn candidate_is_noted(
   verdicts: [Verdicts],
   after: [Parcel],
   before: [Parcel],
   test: TestId,
+  set_aside: Set<Int>,
   position: Int,
   verdict: Bool,
 ) {
-  require are_verdicts_of(verdicts, test, before, after), all_follow(after, before, test)
+  require are_verdicts_of(verdicts, test, before, after, set_aside), all_follow(after, before, test)
+  require not (verdict and set_aside.has(position))
   require in_parcels(:holding(position), before) <= 1
   require every at, parcel in before {
     if parcel.holds(position) { after[at].holds(position) == verdict }
   }
 
   claim said_of(verdicts, position)
-    == if in_parcels(:holding(position), before) == 1 { [(test, verdict)] } else { [] }
+    == if in_parcels(:holding(position), before) == 1 and not set_aside.has(position) {
+      [(test, verdict)]
+    } else {
+      []
+    }
 
   if before.size > 0 {
     last = before.size - 1
-    candidate_is_noted(verdicts[..last], after[..last], before[..last], test, position, verdict)
+    candidate_is_noted(
+      verdicts[..last],
+      after[..last],
+      before[..last],
+      test,
+      set_aside,
+      position,
+      verdict,
+    )
   }
 }
