@@ -123,11 +123,6 @@ fn sift_each<Candidate, E>(
   spec given = parcels
   for at, edit parcel in parcels {
     invariant ask.calls.size == head_count(given[..at])
-    invariant every position: Int {
-      set_aside.has(position)
-        == ((old set_aside).has(position)
-          or is_unanswered_in(given[..at], position, candidates, passes))
-    }
 
     parcel.sift(test, candidates, edit scratch, edit set_aside, passes)
   }

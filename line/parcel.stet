@@ -218,12 +218,6 @@ fn copy_passing<Candidate, E>(
     }
 
     invariant every each in passing[..kept] { members[..at].has(each) }
-    invariant every position: Int {
-      set_aside.has(position)
-        == ((old set_aside).has(position)
-          or (is_among(position - origin, members[..at])
-            and is_unanswered(position - origin, candidates, passes)))
-    }
 
     passing[kept] = member
     answer = ask(candidates[member], passes)

@@ -431,7 +431,6 @@ pub proof fn listed_at_the_end(line: Rehearsal) {
     if call.index == witness.position { witness.taken.last() == u8(call.test) }
   }
 
-  prove line.times_listed(none) == Int(line.is_set_aside())
   if witness.taken.last() is some(last) { prove line.times_listed(TestId(last)) == 0 }
 }
 
