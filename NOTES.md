@@ -54,7 +54,7 @@ The owner has decided these:
 - If the capacity or the collection is too small to give every worker a batch, the batch size is lowered. With a record, only the candidates that carry on count for that.
 - With no tests, every candidate survives. With no tests or no candidates, the history is empty.
 - After a failure that stops the run, or a cancel, the other workers finish the batches that they have, and start no more.
-- In a run with an allowance, a call that fails after a cancel or a deadline may only have been interrupted. So it sets nobody aside, and the run fails with the cancel's reason. With no allowance, it fails with that call's failure.
+- With no allowance, a call that fails after a cancel or a deadline ends the run with its own failure, and not with the cancel's reason.
 - The history counts a candidate that's set aside as decided.
 - With a record, a batch whose failed call stops the run loses all of its verdicts. So does one that ends after a cancel or a deadline, even if its test never waits.
 - With a record, the history counts and samples only the candidates that carry on, so its `decided` starts at 0. Its orders still list the whole plan, and a test that nobody needs ranks as one that has never run.

@@ -31,12 +31,13 @@ fn main() {
 }
 ```
 
-`Plan.new` fails for a repeated test, a rule that names an unknown one, a cycle, or more than 64 tests. `passes` is called from several threads at once. It may wait or fail, and its failure ends the run. So does a cancel or a deadline, once the batches in progress have ended. Call `screen` from main's own task, since anywhere else it runs on one core.
+`Plan.new` fails for a repeated test, a rule that names an unknown one, a cycle, or more than 64 tests. `passes` is called from several threads at once. It may wait or fail, and its failure ends the run unless you [allow for it](#setting-candidates-aside). So does a cancel or a deadline, once the batches in progress have ended. Call `screen` from main's own task, since anywhere else it runs on one core.
 
 | The outcome has | Which is |
 |-|-|
 | `survivors` | Each survivor's position and route, in the candidates' order |
 | `routes` | Each order of the tests that some survivor took |
+| `set_aside` | The position of each candidate that was set aside, and the test whose call failed, in the candidates' order |
 | `history` | The changes in the router's preferred order, sampled for each thousandth of the candidates |
 | `usage` | How many candidates each test saw and rejected, and the time that it took |
 | `batches`, `exploratory_batches` | How many were run |
@@ -50,8 +51,28 @@ To change these, pass a `screening.Options` after the candidates.
 | `capacity` | A batch for each test, and two for each worker | The most candidates in all of the queues and batches together |
 | `explore_every` | 16 | One batch in this many is exploratory. `none` turns that off |
 | `look_ahead` | Off | Whether a prerequisite is ranked together with the tests behind it |
+| `max_set_aside` | 0 | How many failed calls the whole run may get past, by setting their candidates aside |
 
 demo/main.stet is a longer example, and bench/main.stet, bench/choosing.stet, bench/record.stet and campaign/main.stet time the line. To run one, `stet build demo/main.stet -o tmp/demo && tmp/demo`.
+
+## Setting candidates aside
+A big collection has a few malformed compounds, on which some test fails with an error. Give the run an allowance for those, with or without a record.
+
+```stet
+outcome = plan.screen(compounds, screening.Options { max_set_aside: 100 }, passes)
+for entry in outcome.set_aside {
+  Console.print("compound {entry.index} broke {entry.test}")
+}
+```
+
+When a call fails, its candidate is *set aside*. It takes no more tests and isn't a survivor, and the rest of its batch carries on. The usage and the router's estimates count that call as a rejection by its test. The failure itself isn't kept, so call the test again to see it.
+
+- **The allowance is for the whole run,** and not for each worker or test. If more calls fail, the run stops, and fails with the failure of one of them. So a test that's broken for everyone still stops the screen early.
+- **The list may depend on the order chosen.** A candidate that's rejected before it reaches the test that it would break is just rejected. So the list may differ from one run to the next, and so may whether the allowance is enough. The survivors of a run that ends well are always the same.
+- **A record has no verdict for a failed call.** The candidate keeps its earlier verdicts, and the next run carries on from those. If a call fails again, that run lists it and counts it against its own allowance. So a mended test gets its turn, but a slice has to be long enough to repeat the failed calls, or it may get nowhere.
+- **A cancel or a deadline sets nobody aside.** If a call fails after one, a run that has an allowance fails with the cancel's reason. A panic isn't a failure, and no allowance covers it.
+
+A run with no allowance costs what it would without the option. With one, a test of a nanosecond or so that can fail takes up to a fifth longer, and each failure takes about 150 ns, and up to 50 bytes.
 
 ## Keeping the verdicts
 A `Record` holds one collection's verdicts: which tests each candidate passed or was rejected by, in order. `screen_with_record` has each candidate carry on from those, and adds its own, even if it then fails, is canceled or reaches its deadline. Such a run loses one batch's verdicts for each worker, at most. This runs a long screen in slices of ten minutes, and saves after each. demo/slices.stet has the whole program.
@@ -175,21 +196,24 @@ bench/record.stet gives 20 million candidates 12 tests of a few nanoseconds each
 ## What's proved
 No proof here rules out a panic, or a `passes` that never returns.
 
-**Of a whole run.** proved.stet plays any number of workers on one thread, taking their steps in any order. It calls the real router, trips, sifts and listing. For any plan, options, verdicts and timings:
+**Of a whole run.** proved.stet plays any number of workers on one thread, taking their steps in any order. It calls the real router, trips, sifts and listing. For any plan, options, verdicts, failed calls and timings, with every failure allowed:
 - The survivors are exactly the candidates that pass every test, each listed once and in order.
 - Each survivor's route is the order in which it really took the tests.
-- No candidate takes a test twice, or before its prerequisites, or after failing another.
+- Each candidate survived, was rejected or is listed as set aside, and just one of these. It's listed just if a call failed for it, once and with that call's test, and the list is in order.
+- No candidate takes a test twice, or before its prerequisites, or after being rejected or set aside.
 - A worker is only told to wait while another is on a trip. Every trip runs a batch, and there's at most one batch for each candidate and test, so nothing goes round forever.
 
 **Of a whole run with a record.** proved.stet plays that too, from any record and stopping after any step, and calls the real code that reads and adds to it.
-- The record keeps every verdict that it had, and gains just those that were given, in their order.
-- Nobody takes a test whose verdict the record holds, or takes one before passing its direct and indirect prerequisites, or after being rejected by one of the plan's.
+- The record keeps every verdict that it had, and gains just those that were given, in their order. A failed call adds none.
+- Nobody takes a test whose verdict the record holds, or takes one before passing its direct and indirect prerequisites, or after being rejected by one of the plan's, or set aside in this run.
+- In a run that ends, each candidate survived, has a rejection by one of the plan's tests in the record, or is listed as set aside, and just one of these. The list is as it is with no record.
 - If the plan's tests would still give their recorded verdicts, a run that ends has exactly the candidates that pass them all, each listed once and in order. A route is the plan's tests in the order of the survivor's verdicts.
 - There's no deadlock, and the same limit on batches and trips.
 - A run is refused just if the sizes differ or a name is repeated, and the record is then unchanged.
 
 **Of each call,** on real threads too:
-- A batch makes as many calls of `ask`, its one-line wrapper for `passes`, as it has candidates. If `passes` has no side effects, the batch keeps exactly those that pass.
+- A batch makes as many calls of `ask`, its one-line wrapper for `passes`, as it has candidates. If `passes` has no side effects and there's no allowance, the batch keeps exactly those that pass.
+- In a run with an allowance, a call's candidate is set aside just if that call took one place of it, and no place is given once none is left. If `passes` has no side effects, that only happens to a call that failed, and a verdict is passed on unchanged.
 - A plan's prerequisites are just those in your rules, and a plan is only refused for a fault that it has. The router starts with those prerequisites (and the indirect ones, if there's a record) and your `capacity` and `look_ahead`, and they never change. Each worker gets your `explore_every`, and `workers` and `batch_size` are never exceeded.
 - The queues and the workers never hold more candidates than the capacity, and every call of the router ends.
 - Unless a batch is exploratory, its test is the best for each of its candidates, by the router's estimates when its trip set out. With `look_ahead` off, it has the lowest cost per rejection of those that they may take. With it on, it's the first test of a path, and no other path has a lower cost per rejection. The arithmetic for a path's cost is only tested.
@@ -205,12 +229,13 @@ No proof here rules out a panic, or a `passes` that never returns.
 - A new record has no verdicts. Forgetting a test drops just its verdicts, and leaves the others in their order.
 - If `from_bytes` accepts what `to_bytes` wrote, it returns the same record. That it does accept it is only tested.
 
-**Where the proofs stop.** A proof can't follow the router across its lock. So it's only tested that the threads in line/workers.stet take the same steps as proved.stet does, that a wake reaches them, and that the verdicts which they hand over reach your record. Generic code is proved for the types and closures that this package gives it. In proved.stet a test is a number, and a candidate is the list of those that it would fail, which stands for any `passes` whose verdicts don't change.
+**Where the proofs stop.** A proof can't follow the router across its lock. So it's only tested that the threads in line/workers.stet take the same steps as proved.stet does, that a wake reaches them, that they share one allowance and stop when it's spent, and that the verdicts which they hand over reach your record. Generic code is proved for the types and closures that this package gives it. In proved.stet a test is a number, and a candidate lists those that would reject it and those that it would break, which stands for any `passes` whose answers don't change.
 
 ## What's checked on every run
 A run panics if one of these is false.
 - Each batch and trip that comes back accounts for all of its candidates, and a trip's survivors have every test in their masks.
-- Every candidate has been rejected or has survived, before a run returns an outcome.
+- Every candidate has been rejected or set aside or has survived, before a run returns an outcome.
+- The list of those set aside is no longer than the allowance.
 
 ## What's only tested
 - Whole runs on simulated and real threads, against a plain loop and a log of every call, with capacities down to one candidate.
@@ -220,6 +245,7 @@ A run panics if one of these is false.
 - That batches are repacked until they're full, that a slow test's are smaller, and that every worker gets a share.
 - The order of the exploratory turns, which candidates count as fresh, and how large a sample may be.
 - The history, the usage, and stopping at a failure or a deadline.
-- Series of runs with one record, through failures, deadlines, saves, forgotten tests and changes of plan, against a log of every call. An interrupted call leaves no verdict, and each worker loses one batch at most.
+- That racing workers use the whole allowance and no more, which failure a run then ends with, and that the usage counts a failed call as a rejection.
+- Series of runs with one record, through failures, candidates set aside, deadlines, saves, forgotten tests and changes of plan, against a log of every call. An interrupted call leaves no verdict, and each worker loses one batch at most.
 - That saved bytes which were cut short or damaged are refused. That rests on a CRC-32, which catches any one changed byte and all but one in four billion of other accidents, but not a forgery.
 - A record's saved size and the time that it adds, and that scattered candidates fill their batches. Its size in memory was measured by hand.

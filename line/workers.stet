@@ -96,7 +96,7 @@ pub fn run<Test, Candidate, E: Copy>(
   // run one after another. The first then does everything, and never has to wait.
   explorers = with Line = edit shared, Allowance = Places { left: max_set_aside } {
     cores.map(List.filled(worker_count, ()), _ => {
-      // Even unused, a catch in the sifts' loops makes the quickest tests a tenth slower.
+      // Even unused, a catch in the sifts' loops makes the quickest tests up to a fifth slower.
       if max_set_aside == 0 {
         work(
           changed,
