@@ -196,27 +196,29 @@ bench/record.stet gives 20 million candidates 12 tests of a few nanoseconds each
 ## What's proved
 No proof here rules out a panic, or a `passes` that never returns.
 
-**Of a whole run.** proved.stet plays any number of workers on one thread, taking their steps in any order. It calls the real router, trips, sifts and listing. For any plan, options, verdicts, failed calls and timings, with every failure allowed:
+**Of a whole run.** proved.stet plays any number of workers on one thread, taking their steps in any order. It calls the real code that routes, tests and lists the candidates. It has no limit on failed calls, and sets each one's candidate aside. For any plan, options, verdicts, failed calls and timings:
 - The survivors are exactly the candidates that pass every test, each listed once and in order.
 - Each survivor's route is the order in which it really took the tests.
-- Each candidate survived, was rejected or is listed as set aside, and just one of these. It's listed just if a call failed for it, once and with that call's test, and the list is in order.
+- Each candidate survived, was rejected or is listed as set aside, and just one of these.
+- `set_aside` lists exactly the candidates for which a call failed, each once, in order and with that call's test.
 - No candidate takes a test twice, or before its prerequisites, or after being rejected or set aside.
 - A worker is only told to wait while another is on a trip. Every trip runs a batch, and there's at most one batch for each candidate and test, so nothing goes round forever.
 
-**Of a whole run with a record.** proved.stet plays that too, from any record and stopping after any step, and calls the real code that reads and adds to it.
+**Of a whole run with a record.** proved.stet plays that too, from any record, and calls the real code that reads and adds to it. It may stop between any two batches. A real run can also lose the batches that are in progress when it stops.
 - The record keeps every verdict that it had, and gains just those that were given, in their order. A failed call adds none.
-- Nobody takes a test whose verdict the record holds, or takes one before passing its direct and indirect prerequisites, or after being rejected by one of the plan's, or set aside in this run.
-- In a run that ends, each candidate survived, has a rejection by one of the plan's tests in the record, or is listed as set aside, and just one of these. The list is as it is with no record.
+- Nobody takes a test whose verdict the record holds, or takes one before passing its direct and indirect prerequisites.
+- Nobody takes a test after being rejected by one of the plan's tests, or after being set aside in this run.
+- In a run that ends, each candidate survived, has a rejection by one of the plan's tests in the record, or is listed as set aside, and just one of these. The list has just those for which a call failed in this run.
 - If the plan's tests would still give their recorded verdicts, a run that ends has exactly the candidates that pass them all, each listed once and in order. A route is the plan's tests in the order of the survivor's verdicts.
-- There's no deadlock, and the same limit on batches and trips.
+- There's no deadlock, and nothing goes round forever within one run. It isn't proved that a series of slices ever finishes.
 - A run is refused just if the sizes differ or a name is repeated, and the record is then unchanged.
 
-**Of each call,** on real threads too:
-- A batch makes as many calls of `ask`, its one-line wrapper for `passes`, as it has candidates. If `passes` has no side effects and there's no allowance, the batch keeps exactly those that pass.
-- In a run with an allowance, a call's candidate is set aside just if that call took one place of it, and no place is given once none is left. If `passes` has no side effects, that only happens to a call that failed, and a verdict is passed on unchanged.
+**Of each step,** on real threads too:
+- A batch asks for as many answers as it has candidates. If `passes` has no side effects and there's no allowance, the batch keeps exactly those whose answer is "passed".
+- With an allowance, each call that the run carries on from without a verdict uses up one place of it. A call with a verdict uses none, and no place is given once none is left. If `passes` has no side effects, only a failed call goes without a verdict, and a verdict is passed on unchanged.
 - A plan's prerequisites are just those in your rules, and a plan is only refused for a fault that it has. The router starts with those prerequisites (and the indirect ones, if there's a record) and your `capacity` and `look_ahead`, and they never change. Each worker gets your `explore_every`, and `workers` and `batch_size` are never exceeded.
 - The queues and the workers never hold more candidates than the capacity, and every call of the router ends.
-- Unless a batch is exploratory, its test is the best for each of its candidates, by the router's estimates when its trip set out. With `look_ahead` off, it has the lowest cost per rejection of those that they may take. With it on, it's the first test of a path, and no other path has a lower cost per rejection. The arithmetic for a path's cost is only tested.
+- Unless a batch is exploratory, its test is the best for each of its candidates, by the router's estimates when its trip set out. With `look_ahead` off, it has the lowest cost per rejection of those that they may take. With it on, it's the first test of a path, and no other path has a lower cost per rejection. The arithmetic for those costs is only tested.
 - A path has just its own test and the direct and indirect prerequisites that haven't been passed, and its cost takes them in the order that they'd have with `look_ahead` off.
 - In a plan with no rules, the same estimates give a candidate the same next test, with `look_ahead` on or off.
 - A trip starts no batch once its batches have taken 5 ms by the clock. When it comes back, each batch's time and counts go into its own test's estimate, once, and the router's scores are those estimates.
@@ -229,7 +231,12 @@ No proof here rules out a panic, or a `passes` that never returns.
 - A new record has no verdicts. Forgetting a test drops just its verdicts, and leaves the others in their order.
 - If `from_bytes` accepts what `to_bytes` wrote, it returns the same record. That it does accept it is only tested.
 
-**Where the proofs stop.** A proof can't follow the router across its lock. So it's only tested that the threads in line/workers.stet take the same steps as proved.stet does, that a wake reaches them, that they share one allowance and stop when it's spent, and that the verdicts which they hand over reach your record. Generic code is proved for the types and closures that this package gives it. In proved.stet a test is a number, and a candidate lists those that would reject it and those that it would break, which stands for any `passes` whose answers don't change.
+**Where the proofs stop.** A proof can't follow the workers across their locks. So in a real run, these are only tested:
+- The threads take the same steps as proved.stet does, and a waiting worker is really woken.
+- A failed call's candidate is set aside and listed while there's room in your `max_set_aside`, and the next failure stops the run.
+- Your record comes back with its old verdicts and the new ones, even if the run fails.
+
+Generic code is proved for the types and closures that this package gives it. In proved.stet a test is a number, and a candidate lists the tests that would reject it and those that it would break. That stands for any `passes` whose answers don't change.
 
 ## What's checked on every run
 A run panics if one of these is false.
@@ -239,7 +246,7 @@ A run panics if one of these is false.
 
 ## What's only tested
 - Whole runs on simulated and real threads, against a plain loop and a log of every call, with capacities down to one candidate.
-- That `ask` calls `passes` once, and that nothing else calls it, since a claim can't count a closure's calls. "No test twice" rests on this.
+- That each answer which a batch asks for is the result of one call of your `passes`, and that nothing else calls it, since a claim can't count a closure's calls. "No test twice" and the exact survivors rest on this.
 - That `look_ahead` settles on the expected orders, that it leaves most of the time for testing, and which parcels go first when a trip's are bound for different tests.
 - The formulas for a test's and a path's cost per rejection and for how many candidates fit in a given time, how quickly the estimates follow real costs and rates, and that testing takes little longer than in the best order.
 - That batches are repacked until they're full, that a slow test's are smaller, and that every worker gets a share.
