@@ -1,14 +1,12 @@
 // Runs a long screen in slices of time, and saves its record after each. README.md shows this.
 
 import io
-import screening { Plan, Record }
+import screening { Options, Outcome, Plan, Record }
 import tasks
 
-type Assay = docking | solubility | weight
+pub type Assay = docking | solubility | weight
 
-const file: Path = "screen.record"
-
-fn passes(assay: Assay, compound: Int) -> Bool {
+fn run_assay(assay: Assay, compound: Int) -> Bool {
   match assay {
     :docking => compound % 101 > 95
     :solubility => compound % 7 < 5
@@ -16,9 +14,14 @@ fn passes(assay: Assay, compound: Int) -> Bool {
   }
 }
 
-fn main() {
-  compounds = List.filled_by(1_000_000, n => n)
-  plan = Plan.new(Assay.all)
+pub fn screen_in_slices<E: Copy>(
+  plan: Plan<Assay>,
+  compounds: [Int],
+  options: Options,
+  file: Path,
+  slice: Duration,
+  passes: concurrent fn(Assay, Int) -> Bool fails E,
+) -> (Outcome<Assay>, Record) {
   var record = if io.exists(file) {
     Record.from_bytes(io.read(file))
   } else {
@@ -26,8 +29,8 @@ fn main() {
   }
 
   loop {
-    outcome = tasks.limit_waits(10m, () => {
-      plan.screen_with_record(compounds, edit record, name_of: assay => assay.name, passes: passes)
+    outcome = tasks.limit_waits(slice, () => {
+      plan.screen_with_record(compounds, edit record, options, assay => assay.name, passes)
     }) catch failure {
       // However the slice ended, the record has its verdicts. A cleanup can save after a cancel.
       as_cleanup(() => io.save(file, record.to_bytes()))
@@ -36,8 +39,14 @@ fn main() {
     }
 
     io.save(file, record.to_bytes())
-    Console.print("{outcome.survivors.size} survivors")
-    Console.print("compound 7: {record.verdicts(7)}")
-    return
+    return (outcome, record)
   }
+}
+
+fn main() {
+  compounds = List.filled_by(1_000_000, n => n)
+  plan = Plan.new(Assay.all)
+  (outcome, record) = screen_in_slices(plan, compounds, Options {}, "screen.record", 10m, run_assay)
+  Console.print("{outcome.survivors.size} survivors")
+  Console.print("compound 7: {record.verdicts(7)}")
 }

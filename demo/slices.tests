@@ -1,0 +1,50 @@
+// README.md's loop of slices, with a simulated disk and clock. Weight is the filter.
+
+import sim
+import system { FakeDisk }
+
+with Fs, Disk, FileInfo, FileControl = FakeDisk.new()
+
+const saved_at: Path = "screen.record"
+const readme: [u8] = embed "../README.md"
+const source: [u8] = embed "slices.stet"
+
+fn numbers(count: Size) -> List<Int> { List.filled_by(count, n => n) }
+
+fn run_loop<E: Copy>(
+  count: Size,
+  max_set_aside: Size,
+  slice: Duration,
+  passes: concurrent fn(Assay, Int) -> Bool fails E,
+) -> Outcome<Assay> {
+  sim.set_max_delay(0ms)
+  options = Options { workers: 4, max_set_aside }
+  screen_in_slices(
+    Plan.new([:weight, :docking]),
+    numbers(count),
+    options,
+    saved_at,
+    slice,
+    passes,
+  ).0
+}
+
+fn saved_record() -> Record { Record.from_bytes(io.read(saved_at)) }
+
+fn passes_sixths(assay: Assay, compound: Int) -> Bool {
+  compound % (if assay == :docking { 3 } else { 2 }) == 0
+}
+
+test "README.md has the loop that's tested here" {
+  expect source.find_bytes("pub fn screen_in_slices") is some(at) and readme.contains(source[at..])
+}
+
+test "the loop carries on from slice to slice, and saves at the end" {
+  outcome = run_loop(300, 0, 20ms, (assay, compound) => {
+    tasks.sleep(2ms) is :woke and passes_sixths(assay, compound)
+  })
+
+  record = saved_record()
+  expect outcome.survivors.size == 50 and outcome.usage.sum(usage => usage.tested) <= 40
+  expect numbers(300).all(index => record.verdicts(index).size > 0)
+}
