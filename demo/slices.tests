@@ -48,3 +48,14 @@ test "the loop carries on from slice to slice, and saves at the end" {
   expect outcome.survivors.size == 50 and outcome.usage.sum(usage => usage.tested) <= 40
   expect numbers(300).all(index => record.verdicts(index).size > 0)
 }
+
+data Stopped {}
+
+test "the loop carries on if the end of a slice makes calls fail" {
+  outcome = run_loop(3000, 0, 200ms, (assay, compound) => {
+    if assay == :docking and tasks.sleep(2ms) is not :woke { fail Stopped {} }
+    passes_sixths(assay, compound)
+  })
+
+  expect outcome.survivors.size == 500 and outcome.set_aside == []
+}

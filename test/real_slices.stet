@@ -1,0 +1,37 @@
+// Runs README.md's loop of slices with real threads, programs and files. Weight is the filter.
+
+import exec
+import io
+import screening { Options, Outcome, Plan }
+import /demo/slices { Assay, screen_in_slices }
+
+data Broken { rule: Text }
+
+fn check(holds: Bool, rule: Str) {
+  if not holds { fail Broken { rule } }
+}
+
+// Weight passes the even numbers, and docking passes the multiples of three once `dock` returns.
+fn run_loop<E: Copy>(
+  count: Size,
+  file: Path,
+  slice: Duration,
+  dock: concurrent fn(Int) fails E,
+) -> Outcome<Assay> {
+  plan = Plan<Assay>.new([:weight, :docking])
+  compounds = List.filled_by(count, n => n)
+  screen_in_slices(plan, compounds, Options { workers: 4 }, file, slice, (assay, compound) => {
+    if assay != :docking { return compound % 2 == 0 }
+    dock(compound)
+    compound % 3 == 0
+  }).0
+}
+
+fn dock_by_a_program(file: Path) {
+  outcome = run_loop(3000, file, 200ms, _ => { _ = exec.run("sleep 0.002") })
+  check(outcome.survivors.size == 500 and outcome.set_aside == [], "the survivors are exact")
+}
+
+fn main() {
+  io.with_temp_folder(folder => dock_by_a_program("{folder}/program.record"))
+}
