@@ -81,7 +81,29 @@ fn carry_on_after_deadlines(look_ahead: Bool) {
   fail Broken { rule: "slices make progress" }
 }
 
+// The call never waits, so nothing has brought the cancel to its thread by the time that it fails.
+fn fail_after_a_cancel(workers: screening.Count) {
+  is_canceled = tasks.cancel_when(
+    () => {
+      _ = Plan.new([2]).screen([0], Options { workers }, (_, _) => {
+        end = Clock.monotonic() + 500ms
+        while Clock.monotonic() < end {}
+        fail Jammed {}
+      }) catch failure {
+        return failure is tasks.CancelReason.by_sibling
+      }
+
+      false
+    },
+    () => { _ = tasks.sleep(50ms) },
+  )
+
+  check(is_canceled, "a call that fails after a cancel ends the run with the cancel's reason")
+}
+
 fn main() {
+  fail_after_a_cancel(workers: 1)
+  fail_after_a_cancel(workers: 4)
   for look_ahead in [false, true] {
     carry_on_after_a_failure(look_ahead)
     carry_on_after_deadlines(look_ahead)

@@ -238,3 +238,71 @@ test "every rule holds through any runs, stops, saves and changes" (seed: u32)
     }
   })
 }
+
+data Interrupted {}
+
+// What a call does when a cancel or a deadline ends its wait.
+type Reaction = fail_at_once | fail_much_later | time_out | reject
+
+fn Reaction.answer(self) -> Bool {
+  match self {
+    :fail_at_once => fail Interrupted {}
+    :fail_much_later => {
+      _ = as_cleanup(() => tasks.sleep(1s))
+      fail Interrupted {}
+    }
+    :time_out => fail tasks.CancelReason.timed_out
+    :reject => false
+  }
+}
+
+// Each call takes 10 ms, and those for the broken candidates then fail, and are noted.
+fn jams_or_passes(candidate: Int, broken: [Int], reaction: Reaction) -> Bool {
+  if tasks.sleep(10ms) is not :woke { return reaction.answer() }
+  if not broken.has(candidate) { return true }
+  _ = Lab.enter(candidate, Verdict { test: name_of(0), passed: false })
+  fail Jammed {}
+}
+
+fn screen_forty(options: Options, is_recorded: Bool, broken: [Int], reaction: Reaction) {
+  plan = Plan.new([0])
+  var record = Record.new(40)
+  _ = if is_recorded {
+    plan.screen_with_record(numbers(40), edit record, options, name_of, (_, candidate) => {
+      jams_or_passes(candidate, broken, reaction)
+    })
+  } else {
+    plan.screen(numbers(40), options, (_, candidate) => jams_or_passes(candidate, broken, reaction))
+  }
+}
+
+test "a run fails with whatever stopped it first, and not with what that interrupted" (
+  seed: u32,
+  reaction: Reaction,
+  is_recorded: Bool,
+  is_deadline: Bool,
+) with Lab = Notebook {} {
+  sim.set_max_delay(0ms)
+  var rng = random.new(seed)
+  broken = List.filled_by(rng.below(12), _ => rng.below(40))
+  options = Options { workers: rng.between(1, 4), max_set_aside: rng.below(3) }
+  stop = 5ms + 10ms * rng.below(10)
+  tasks.cancel_when(
+    () => tasks.limit_waits(if is_deadline { stop } else { 1h }, () => {
+      screen_forty(options, is_recorded, broken, reaction) catch failure {
+        if Lab.take_entries().size > options.max_set_aside {
+          expect failure is Jammed {}
+        } else {
+          expect failure is tasks.CancelReason(reason) and reason == tasks.cancel_reason()
+        }
+
+        return
+      }
+
+      panic("the run ended well")
+    }),
+    () => {
+      _ = tasks.sleep(if is_deadline { 1h } else { stop })
+    },
+  )
+}
