@@ -39,6 +39,7 @@ The owner has decided these:
 17. The list is never longer than the allowance, which is for the whole run. The first failed call beyond it stops the run, which fails with the failure of one of those calls.
 18. The usage and the estimates count a call whose candidate was set aside as a rejection by that test.
 19. A run with no allowance is no slower or larger for the option.
+20. A call that fails after a cancel or a deadline ends the run with the cancel's reason, with or without an allowance.
 
 ## Other rules that a user would notice
 - A test that has never run counts as the best, so each gets an early trial. Its first batch has one candidate, and later ones grow from there.
@@ -54,7 +55,6 @@ The owner has decided these:
 - If the capacity or the collection is too small to give every worker a batch, the batch size is lowered. With a record, only the candidates that carry on count for that.
 - With no tests, every candidate survives. With no tests or no candidates, the history is empty.
 - After a failure that stops the run, or a cancel, the other workers finish the batches that they have, and start no more.
-- With no allowance, a call that fails after a cancel or a deadline ends the run with its own failure, and not with the cancel's reason.
 - The history counts a candidate that's set aside as decided.
 - With a record, a batch whose failed call stops the run loses all of its verdicts. So does one that ends after a cancel or a deadline, even if its test never waits.
 - With a record, the history counts and samples only the candidates that carry on, so its `decided` starts at 0. Its orders still list the whole plan, and a test that nobody needs ranks as one that has never run.

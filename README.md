@@ -70,7 +70,7 @@ When a call fails, its candidate is *set aside*. It takes no more tests and isn'
 - **The allowance is for the whole run,** and not for each worker or test. If more calls fail, the run stops, and fails with the failure of one of them. So a test that's broken for everyone still stops the screen early.
 - **The list may depend on the order chosen.** A candidate that's rejected before it reaches the test that it would break is just rejected. So the list may differ from one run to the next, and so may whether the allowance is enough. The survivors of a run that ends well are always the same.
 - **A record has no verdict for a failed call.** The candidate keeps its earlier verdicts, and the next run carries on from those. If a call fails again, that run lists it and counts it against its own allowance. So a mended test gets its turn, but a slice has to be long enough to repeat the failed calls, or it may get nowhere.
-- **A cancel or a deadline sets nobody aside.** If a call fails after one, a run that has an allowance fails with the cancel's reason. A panic isn't a failure, and no allowance covers it.
+- **A cancel or a deadline sets nobody aside.** If a call fails after one, the run fails with the cancel's reason, with or without an allowance. A panic isn't a failure, and no allowance covers it.
 
 A run with no allowance costs what it would without the option. With one, a test of a nanosecond or so that can fail takes up to a fifth longer, and each failure takes about 150 ns, and up to 50 bytes.
 

@@ -66,6 +66,12 @@ fn fail_if_canceled() fails tasks.CancelReason {
 // Nor can they name a closure's.
 fn call_keep(batch: [Verdicts], keep: fn([Verdicts])) { keep(batch) }
 
+// Lets in any cancel that came due while this thread was computing. The task that sends it may be
+// on this thread, and then needs a turn first.
+fn receive_cancel() {
+  for _ in 0..2 { _ = tasks.sleep(0s) }
+}
+
 // Returns the router once it has finished, and each worker's explorer. If the run is recorded,
 // `keep` is given each batch's verdicts before its worker starts another.
 pub fn run<Test, Candidate, E: Copy>(
@@ -177,7 +183,22 @@ fn work<Test, Candidate, E: Copy>(
 
   var explorer = Explorer.new(explore_every, tests.size), scratch = List<u16>()
   while take changed.wait_for_item(next_turn) is :ok(:run(trip)) {
-    report = travel(trip, edit explorer, edit scratch, is_recorded, tests, candidates, passes, keep)
+    report = travel(
+      trip,
+      edit explorer,
+      edit scratch,
+      is_recorded,
+      tests,
+      candidates,
+      passes,
+      keep,
+    ) catch failure {
+      // A call may only have failed because it was interrupted.
+      receive_cancel()
+      fail_if_canceled()
+      fail failure
+    }
+
     Line.give_back(report)
   }
 

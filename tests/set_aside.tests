@@ -169,16 +169,10 @@ fn fail_if_interrupted(sieve: Sieve, candidate: Int) -> Bool {
 
 test "a run whose deadline makes calls fail is late, whatever its allowance" {
   candidates = numbers(each(1, 100))
-  options = allowing(each(1, 1000))
+  options = allowing(each(0, 1, 1000))
   _ = tasks.within(500ms, () => {
     expect chain()
       .screen(candidates, options, fail_if_interrupted) fails tasks.CancelReason.timed_out
-  })
-}
-
-test "with no allowance, a call that its deadline makes fail still ends the run with its failure" {
-  _ = tasks.within(500ms, () => {
-    expect chain().screen(numbers(1), passes: fail_if_interrupted) fails Malformed { .. }
   })
 }
 
