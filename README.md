@@ -88,7 +88,7 @@ pub fn screen_in_slices<E: Copy>(
   options: Options,
   file: Path,
   slice: Duration,
-  passes: concurrent fn(Assay, Int) -> Bool fails E,
+  passes: concurrent fn(Assay, Int) -> Bool fails E | tasks.CancelReason,
 ) -> (Outcome<Assay>, Record) {
   var record = if io.exists(file) {
     Record.from_bytes(io.read(file))

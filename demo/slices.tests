@@ -15,7 +15,7 @@ fn run_loop<E: Copy>(
   count: Size,
   max_set_aside: Size,
   slice: Duration,
-  passes: concurrent fn(Assay, Int) -> Bool fails E,
+  passes: concurrent fn(Assay, Int) -> Bool fails E | tasks.CancelReason,
 ) -> Outcome<Assay> {
   sim.set_max_delay(0ms)
   options = Options { workers: 4, max_set_aside }
@@ -58,4 +58,35 @@ test "the loop carries on if the end of a slice makes calls fail" {
   })
 
   expect outcome.survivors.size == 500 and outcome.set_aside == []
+}
+
+locked port Failures = Counter { count }
+
+type Counter { total: Int = 0 }
+
+// Returns how many there have been.
+fn Counter.count(edit self) -> Int {
+  @total += 1
+  @total
+}
+
+fn times_out_for_six(assay: Assay, compound: Int) -> Bool {
+  if assay == :docking and compound == 6 {
+    expect Failures.count() == 1
+    fail tasks.CancelReason.timed_out
+  }
+
+  passes_sixths(assay, compound)
+}
+
+test "the loop makes one run, saves and fails, if a test has a timeout of its own"
+    with Failures = Counter {} {
+  expect run_loop(1000, 0, 10m, times_out_for_six) fails tasks.CancelReason.timed_out
+  expect saved_record().verdicts(6).all(verdict => verdict.test != "docking")
+}
+
+test "an allowance covers a test's own timeout" with Failures = Counter {} {
+  outcome = run_loop(1000, 1, 10m, times_out_for_six)
+  expect outcome.survivors.size == 166
+  expect outcome.set_aside == [screening.SetAside { index: 6, test: Assay.docking }]
 }
