@@ -60,15 +60,17 @@ test "the loop carries on if the end of a slice makes calls fail" {
   expect outcome.survivors.size == 500 and outcome.set_aside == []
 }
 
-locked port Failures = Counter { count }
+locked port Failures = Counter { count, total }
 
-type Counter { total: Int = 0 }
+type Counter { so_far: Int = 0 }
 
 // Returns how many there have been.
 fn Counter.count(edit self) -> Int {
-  @total += 1
-  @total
+  @so_far += 1
+  @so_far
 }
+
+fn Counter.total(self) -> Int { @so_far }
 
 fn times_out_for_six(assay: Assay, compound: Int) -> Bool {
   if assay == :docking and compound == 6 {
@@ -89,4 +91,41 @@ test "an allowance covers a test's own timeout" with Failures = Counter {} {
   outcome = run_loop(1000, 1, 10m, times_out_for_six)
   expect outcome.survivors.size == 166
   expect outcome.set_aside == [screening.SetAside { index: 6, test: Assay.docking }]
+}
+
+// A cancel or a deadline from outside the loop.
+data Stop { is_deadline: Bool, after: Duration }
+
+fn Stop.limit<E>(self, work: fn() fails E) fails E {
+  if @is_deadline { return tasks.limit_waits(@after, work) }
+  tasks.cancel_when(work, () => { _ = tasks.sleep(@after) })
+}
+
+test "the loop goes round just if its slice ran out, and otherwise ends as its run did" (
+  broken: u8,
+  own_failure: tasks.CancelReason?,
+  slice_ms: u8,
+  is_deadline: Bool,
+  stop_ms: u8,
+) with Failures = Counter {} {
+  Stop { is_deadline, after: 1ms * stop_ms }.limit(() => {
+    outcome = run_loop(60, 0, 5ms + 1ms * slice_ms, (assay, compound) => {
+      if tasks.sleep(2ms) is not :woke or tasks.is_canceled() { fail Stopped {} }
+      if compound != broken { return passes_sixths(assay, compound) }
+      expect Failures.count() == 1
+      if own_failure is some(reason) { fail reason }
+      fail Stopped {}
+    }) catch failure {
+      reason = if failure is tasks.CancelReason(given) { some(given) } else { none }
+      if Failures.total() > 0 {
+        expect reason == own_failure
+      } else {
+        expect tasks.is_canceled() and reason == tasks.cancel_reason()
+      }
+
+      return
+    }
+
+    expect broken >= 60 and outcome.survivors.size == 10
+  })
 }
