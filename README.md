@@ -97,13 +97,18 @@ pub fn screen_in_slices<E: Copy>(
   }
 
   loop {
+    end = Clock.monotonic() + slice
     outcome = tasks.limit_waits(slice, () => {
       plan.screen_with_record(compounds, edit record, options, assay => assay.name, passes)
     }) catch failure {
       // However the slice ended, the record has its verdicts. A cleanup can save after a cancel.
       as_cleanup(() => io.save(file, record.to_bytes()))
-      if failure is tasks.CancelReason.timed_out and not tasks.is_canceled() { continue }
-      fail failure
+
+      // A test's own timeout is the same failure, but comes before the slice's end.
+      is_slice_over = failure is tasks.CancelReason.timed_out and Clock.monotonic() >= end
+      if not is_slice_over { fail failure }
+      if tasks.cancel_reason() is some(reason) { fail reason }
+      continue
     }
 
     io.save(file, record.to_bytes())
