@@ -129,3 +129,19 @@ test "the loop goes round just if its slice ran out, and otherwise ends as its r
     expect broken >= 60 and outcome.survivors.size == 10
   })
 }
+
+// Takes this long whatever happens, as a call that only computes does.
+fn compute(time: Duration) { _ = tasks.uncanceled(forever, () => tasks.sleep(time)) }
+
+test "the loop saves at a cancel, though a call has 7 s to go" {
+  Stop { is_deadline: false, after: 1s }.limit(() => {
+    expect run_loop(1000, 0, 10m, (assay, compound) => {
+      if assay == :docking and compound == 6 { compute(8s) }
+      passes_sixths(assay, compound)
+    }) fails tasks.CancelReason.by_sibling
+  })
+
+  expect io.exists(saved_at)
+  record = saved_record()
+  expect numbers(1000).count(index => record.verdicts(index).size > 0) >= 750
+}

@@ -2,7 +2,8 @@
 
 import exec
 import io
-import screening { Options, Outcome, Plan }
+import screening { Options, Outcome, Plan, Record }
+import tasks
 import /demo/slices { Assay, screen_in_slices }
 
 data Broken { rule: Text }
@@ -32,6 +33,33 @@ fn dock_by_a_program(file: Path) {
   check(outcome.survivors.size == 500 and outcome.set_aside == [], "the survivors are exact")
 }
 
+fn cancel_a_slow_call(file: Path) {
+  end = Clock.monotonic() + 8s
+  is_canceled = tasks.cancel_when(
+    () => {
+      _ = run_loop(1000, file, 10m, compound => {
+        // The wait lets the cancel come on time, whichever thread has this call.
+        if compound == 6 and tasks.sleep(1m) is :canceled {
+          while Clock.monotonic() < end {}
+        }
+      }) catch failure {
+        return failure is tasks.CancelReason.by_sibling
+      }
+
+      false
+    },
+    () => { _ = tasks.sleep(1s) },
+  )
+
+  check(is_canceled, "the loop ends with the cancel's reason")
+  record = Record.from_bytes(io.read(file))
+  tested = List.filled_by(1000, index => record.verdicts(index)).count(given => given.size > 0)
+  check(tested >= 750, "the saved record lacks one batch at most")
+}
+
 fn main() {
-  io.with_temp_folder(folder => dock_by_a_program("{folder}/program.record"))
+  io.with_temp_folder(folder => {
+    dock_by_a_program("{folder}/program.record")
+    cancel_a_slow_call("{folder}/slow.record")
+  })
 }
