@@ -60,7 +60,7 @@ test "the loop carries on if the end of a slice makes calls fail" {
   expect outcome.survivors.size == 500 and outcome.set_aside == []
 }
 
-locked port Failures = Counter { count, total }
+locked port Tally = Counter { count, total }
 
 type Counter { so_far: Int = 0 }
 
@@ -74,7 +74,7 @@ fn Counter.total(self) -> Int { @so_far }
 
 fn times_out_for_six(assay: Assay, compound: Int) -> Bool {
   if assay == :docking and compound == 6 {
-    expect Failures.count() == 1
+    expect Tally.count() == 1
     fail tasks.CancelReason.timed_out
   }
 
@@ -82,12 +82,12 @@ fn times_out_for_six(assay: Assay, compound: Int) -> Bool {
 }
 
 test "the loop makes one run, saves and fails, if a test has a timeout of its own"
-    with Failures = Counter {} {
+    with Tally = Counter {} {
   expect run_loop(1000, 0, 10m, times_out_for_six) fails tasks.CancelReason.timed_out
   expect saved_record().verdicts(6).all(verdict => verdict.test != "docking")
 }
 
-test "an allowance covers a test's own timeout" with Failures = Counter {} {
+test "an allowance covers a test's own timeout" with Tally = Counter {} {
   outcome = run_loop(1000, 1, 10m, times_out_for_six)
   expect outcome.survivors.size == 166
   expect outcome.set_aside == [screening.SetAside { index: 6, test: Assay.docking }]
@@ -107,17 +107,17 @@ test "the loop goes round just if its slice ran out, and otherwise ends as its r
   slice_ms: u8,
   is_deadline: Bool,
   stop_ms: u8,
-) with Failures = Counter {} {
+) with Tally = Counter {} {
   Stop { is_deadline, after: 1ms * stop_ms }.limit(() => {
     outcome = run_loop(60, 0, 5ms + 1ms * slice_ms, (assay, compound) => {
       if tasks.sleep(2ms) is not :woke or tasks.is_canceled() { fail Stopped {} }
       if compound != broken { return passes_sixths(assay, compound) }
-      expect Failures.count() == 1
+      expect Tally.count() == 1
       if own_failure is some(reason) { fail reason }
       fail Stopped {}
     }) catch failure {
       reason = if failure is tasks.CancelReason(given) { some(given) } else { none }
-      if Failures.total() > 0 {
+      if Tally.total() > 0 {
         expect reason == own_failure
       } else {
         expect tasks.is_canceled() and reason == tasks.cancel_reason()
@@ -144,4 +144,23 @@ test "the loop saves at a cancel, though a call has 7 s to go" {
   expect io.exists(saved_at)
   record = saved_record()
   expect numbers(1000).count(index => record.verdicts(index).size > 0) >= 750
+}
+
+test "the saved record has every verdict from before a stop, however long the calls take" (
+  seconds: u8,
+  is_deadline: Bool,
+  stop_seconds: u16,
+) with Tally = Counter {} {
+  Stop { is_deadline, after: 500ms + 1s * (stop_seconds % 1000) }.limit(() => {
+    _ = run_loop(20, 0, 10m, (assay, compound) => {
+      compute(1s + 1s * seconds)
+      if not tasks.is_canceled() { _ = Tally.count() }
+      passes_sixths(assay, compound)
+    }) catch failure {
+      expect failure is tasks.CancelReason(reason) and reason == tasks.cancel_reason()
+    }
+  })
+
+  record = saved_record()
+  expect numbers(20).sum(index => record.verdicts(index).size) == Tally.total()
 }
