@@ -54,7 +54,7 @@ The owner has decided these:
 - The history samples the order that a trip set out with, when that trip comes back. So it starts with the order from before any measurement, and with several workers it may go back and forth around a change.
 - If the capacity or the collection is too small to give every worker a batch, the batch size is lowered. With a record, only the candidates that carry on count for that.
 - With no tests, every candidate survives. With no tests or no candidates, the history is empty.
-- After a failure that stops the run, or a cancel, the other workers finish the batches that they have, and start no more.
+- Once a cancel or another worker's failure has reached a worker, it finishes the batch that it has, and starts no more.
 - The history counts a candidate that's set aside as decided.
 - With a record, a batch whose failed call stops the run loses all of its verdicts. So does one that ends after a cancel or a deadline, even if its test never waits.
 - With a record, the history counts and samples only the candidates that carry on, so its `decided` starts at 0. Its orders still list the whole plan, and a test that nobody needs ranks as one that has never run.

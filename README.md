@@ -31,7 +31,7 @@ fn main() {
 }
 ```
 
-`Plan.new` fails for a repeated test, a rule that names an unknown one, a cycle, or more than 64 tests. `passes` is called from several threads at once. It may wait or fail, and its failure ends the run unless you [allow for it](#setting-candidates-aside). So does a cancel or a deadline, once the batches in progress have ended. Call `screen` from main's own task, since anywhere else it runs on one core.
+`Plan.new` fails for a repeated test, a rule that names an unknown one, a cycle, or more than 64 tests. `passes` is called from several threads at once. It may wait or fail, and its failure ends the run unless you [allow for it](#setting-candidates-aside). So does a cancel or a deadline, though [not at once](#how-long-stopping-takes). Call `screen` from main's own task, since anywhere else it runs on one core.
 
 | The outcome has | Which is |
 |-|-|
@@ -101,8 +101,8 @@ pub fn screen_in_slices<E: Copy>(
     outcome = tasks.limit_waits(slice, () => {
       plan.screen_with_record(compounds, edit record, options, assay => assay.name, passes)
     }) catch failure {
-      // However the slice ended, the record has its verdicts. A cleanup can save after a cancel.
-      as_cleanup(() => io.save(file, record.to_bytes()))
+      // However the slice ended, the record has its verdicts.
+      save(record, file)
 
       // A test's own timeout is the same failure, but comes before the slice's end.
       is_slice_over = failure is tasks.CancelReason.timed_out and Clock.monotonic() >= end
@@ -111,9 +111,14 @@ pub fn screen_in_slices<E: Copy>(
       continue
     }
 
-    io.save(file, record.to_bytes())
+    save(record, file)
     return (outcome, record)
   }
+}
+
+// This works however long ago a cancel came. `as_cleanup` would give up after 5 s.
+fn save(record: Record, file: Path) {
+  tasks.uncanceled(forever, () => io.save(file, record.to_bytes()))
 }
 
 fn main() {
@@ -139,6 +144,12 @@ fn main() {
 - A new rule leaves old verdicts standing, but no test is given until all of its prerequisites, direct or indirect, have been passed.
 - The outcome has the whole collection's survivors, and a route is the plan's tests in the order of their verdicts. The usage, the batch counts and the history cover this run alone, and the estimates start afresh.
 - A batch that ends after the deadline isn't kept, since its test may have been interrupted. So make a slice much longer than your slowest call, or it may get nowhere.
+
+## How long stopping takes
+A cancel or a deadline ends a test's waits, but nothing interrupts a batch that's computing. A batch is about a millisecond of calls, or one call if that's longer. It can take far longer if its calls are [slower than expected](#where-its-slow), and at worst it's `batch_size` of the slowest.
+- **A deadline** stops the run once the batches in progress have ended.
+- **A cancel, a caught signal or another worker's failure can take several batches more.** A thread that's computing only hears of one between batches, and not after every batch, and a cancel has to pass through main's thread first. On four workers, a signal took up to five batches to stop a run, which is 40 s with calls of 8 s.
+- **An uncaught signal loses the slice in progress.** The loop above catches none, so Ctrl-C ends it at once, and the file stays as the last slice left it. To save first, run the loop inside `sockets.until_signal([:int, :term], grace, …)`. Make `grace` long enough to stop and save, since the program is killed when that runs out, or at a second Ctrl-C.
 
 ## When to turn on `look_ahead`
 Turn it on if a `Rule` puts a lenient step before a strict filter, as when a 3D shape has to be made before its fit can be tested. Otherwise the step is ranked by its own few rejections, and both come last. Say that shape takes 10 µs and rejects nobody, fit takes 5 µs and rejects 99%, and docking takes 500 µs and rejects 30%.

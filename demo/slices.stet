@@ -33,8 +33,8 @@ pub fn screen_in_slices<E: Copy>(
     outcome = tasks.limit_waits(slice, () => {
       plan.screen_with_record(compounds, edit record, options, assay => assay.name, passes)
     }) catch failure {
-      // However the slice ended, the record has its verdicts. A cleanup can save after a cancel.
-      as_cleanup(() => io.save(file, record.to_bytes()))
+      // However the slice ended, the record has its verdicts.
+      save(record, file)
 
       // A test's own timeout is the same failure, but comes before the slice's end.
       is_slice_over = failure is tasks.CancelReason.timed_out and Clock.monotonic() >= end
@@ -43,9 +43,14 @@ pub fn screen_in_slices<E: Copy>(
       continue
     }
 
-    io.save(file, record.to_bytes())
+    save(record, file)
     return (outcome, record)
   }
+}
+
+// This works however long ago a cancel came. `as_cleanup` would give up after 5 s.
+fn save(record: Record, file: Path) {
+  tasks.uncanceled(forever, () => io.save(file, record.to_bytes()))
 }
 
 fn main() {
