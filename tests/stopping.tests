@@ -12,9 +12,13 @@ fn name_of(test: Int) -> Text { "test {test}" }
 data Jammed {}
 
 // What the tests have really said, noted apart from the record.
-locked port Lab = Notebook { enter, take_entries }
+locked port Lab = Notebook { enter, take_entries, enter_failure, take_failures }
 
-type Notebook { entries: List<(Int, Verdict)> = [] }
+type Notebook {
+  entries: List<(Int, Verdict)> = [],
+  // The calls that failed before any cancel or deadline, each as a candidate and a test's name.
+  failures: List<(Int, Text)> = [],
+}
 
 // Returns how many verdicts there have been.
 fn Notebook.enter(edit self, candidate: Int, take verdict: Verdict) -> Int {
@@ -23,6 +27,10 @@ fn Notebook.enter(edit self, candidate: Int, take verdict: Verdict) -> Int {
 }
 
 fn Notebook.take_entries(edit self) -> List<(Int, Verdict)> { @entries.take() }
+
+fn Notebook.enter_failure(edit self, take call: (Int, Text)) { @failures.push(call) }
+
+fn Notebook.take_failures(edit self) -> List<(Int, Text)> { @failures.take() }
 
 test "a run in slices of time records no verdict that its deadline interrupted" {
   options = Options { workers: 4, look_ahead: each(false, true) }
@@ -145,38 +153,55 @@ fn Run.may_give(self, earlier: [Verdict], name: Str) -> Bool {
     and @has_prerequisites(earlier, name)
 }
 
-// Returns none if the run was cut short.
-fn Run.screen(self, edit record: Record) -> screening.Outcome<Int>? {
+fn Run.screen(self, edit record: Record) -> screening.Outcome<Int> {
   plan = Plan.new(@tests, @rules)
   tasks.limit_waits(if @stop is :deadline(limit) { limit } else { 1h }, () => {
-    some(
-      plan.screen_with_record(
-        numbers(collection_size),
-        edit record,
-        @options,
-        name_of,
-        (test, candidate) => {
-          passed = @passes(test, candidate)
-          if tasks.sleep(1ms * Sim.below(3)) is not :woke { return not passed }
-          calls = Lab.enter(candidate, Verdict { test: name_of(test), passed })
-          if @stop == :failure_at_call(calls) or @breaks(candidate, name_of(test)) {
-            fail Jammed {}
-          }
+    plan.screen_with_record(
+      numbers(collection_size),
+      edit record,
+      @options,
+      name_of,
+      (test, candidate) => {
+        passed = @passes(test, candidate)
+        if tasks.sleep(1ms * Sim.below(3)) is not :woke { return not passed }
+        calls = Lab.enter(candidate, Verdict { test: name_of(test), passed })
+        if @stop == :failure_at_call(calls) or @breaks(candidate, name_of(test)) {
+          if not tasks.is_canceled() { Lab.enter_failure((candidate, name_of(test))) }
+          fail Jammed {}
+        }
 
-          passed
-        },
-      )
+        passed
+      },
     )
-  }) catch _ {
-    none
-  }
+  })
 }
 
-// Compares a run with its own calls, and with a plain loop.
-fn Run.check(self, edit record: Record) {
+// Returns the marks that this run doesn't drop at its start.
+fn Run.heeded(self, marks: [(Int, Text)], record: Record) -> List<(Int, Text)> {
+  left = marks.filter(((candidate, name)) => {
+    @tests.map(name_of).has(name)
+      and record.verdicts(candidate).all(verdict => verdict.passed or not @has(verdict))
+  })
+
+  if left.size > @options.max_set_aside { [] } else { left }
+}
+
+// Compares a run with its own calls, and with a plain loop. `marks` is those that the record should
+// have.
+fn Run.check(self, edit record: Record, edit marks: List<(Int, Text)>) {
   before = List.filled_by(collection_size, index => record.verdicts(index))
-  outcome = @screen(edit record)
+  heeded = @heeded(marks.take(), record)
+  outcome = some(@screen(edit record)) catch failure {
+    if failure is tasks.CancelReason.timed_out {
+      marks = copy (heeded + Lab.take_failures()).first_items(@options.max_set_aside)
+    }
+
+    none
+  }
+
+  _ = Lab.take_failures()
   calls = Lab.take_entries()
+  expect calls.all(call => heeded.all(mark => mark.0 != call.0))
   var given = copy before
   for (candidate, verdict) in calls {
     expect @may_give(given[candidate], verdict.test)
@@ -195,14 +220,15 @@ fn Run.check(self, edit record: Record) {
   }
 
   ended = outcome else {
-    expect @stop is not :none_at_all or failed.size > @options.max_set_aside
+    expect @stop is not :none_at_all or heeded.size + failed.size > @options.max_set_aside
     expect @options.workers is some(workers) and lost <= workers * batch_size
     return
   }
 
   expect lost == 0 and ended.usage.sum(usage => usage.tested) == calls.size
-  expect failed.size <= @options.max_set_aside
-  expect ended.set_aside.map(entry => (entry.index, name_of(entry.test))) == failed.sorted()
+  expect heeded.size + failed.size <= @options.max_set_aside
+  expect ended.set_aside.map(entry => (entry.index, name_of(entry.test)))
+    == (heeded + failed).sorted()
   expect ended.history.is_empty() == calls.is_empty()
   expect ended.survivors.map(survivor => survivor.index)
     == numbers(collection_size).filter(candidate => @tests.all(test => @passes(test, candidate)))
@@ -222,8 +248,9 @@ test "every rule holds through any runs, stops, saves and changes" (seed: u32)
       [0, 0, 3, 8][rng.below(4)],
       _ => (rng.below(collection_size), name_of(rng.below(divisors.size))),
     )
+    var marks = List<(Int, Text)>()
     for _ in 0..6 {
-      Run.draw(edit rng, divisors, broken).check(edit record)
+      Run.draw(edit rng, divisors, broken).check(edit record, edit marks)
       if rng.below(2) == 0 { record = Record.from_bytes(record.to_bytes()) }
       if rng.below(2) == 0 {
         changed = rng.below(divisors.size)
@@ -233,6 +260,7 @@ test "every rule holds through any runs, stops, saves and changes" (seed: u32)
         })
 
         record.forget(name_of(changed))
+        marks.retain(mark => mark.1 != name_of(changed))
         expect List.filled_by(collection_size, index => record.verdicts(index)) == left
       }
     }
