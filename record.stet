@@ -1,7 +1,7 @@
 // Keeps a collection's verdicts from one run to the next. It's beside screening.stet so that only
 // this package can add to them.
 
-part record/naming
+part record/naming, record/set_aside
 
 import bytes { Bytes }
 import crc
@@ -10,6 +10,7 @@ import ./line/parcel { is_ascending }
 import ./line/survivors { is_among }
 import ./line/verdicts { Verdicts, said_of }
 import ./record/page { Page, are_pages_for, listed_in, page_size }
+import ./record/positions { Positions }
 import ./record/roster { Roster }
 import ./record/rows { Mark, TestNumber, width_for }
 
@@ -19,10 +20,13 @@ pub type Record {
   // A mark's test is a position in this list.
   internal readonly names: List<Text> = [],
   internal readonly pages: List<Page>,
+  // Those who were set aside at each test, if the last run was stopped by a cancel or a deadline.
+  set_aside: Map<Text, Positions> = Map(),
 }
   // allow(slow-guard): it compares tests, and not candidates.
   claim are_distinct(@names)
   claim are_pages_for(@pages, @size)
+  claim every _, positions in @set_aside { positions.are_below(@size) }
   claim every method {
     @size == old @size and if (old self).is_sound() { @is_sound() }
   }
@@ -91,7 +95,8 @@ internal fn Record.marks(self, index: Size) -> List<Mark> {
   @pages[index / page_size].marks(index % page_size)
 }
 
-// Drops every verdict of the test of this name, so that a later run gives it again.
+// Drops every verdict of the test of this name, and the marks of those who were set aside at it, so
+// that a later run gives it again.
 pub fn Record.forget(edit self, test: Str) {
   claim if (old self).is_sound() {
     every index: Int {
@@ -99,6 +104,7 @@ pub fn Record.forget(edit self, test: Str) {
     }
   }
 
+  _ = @set_aside.swap_remove(test)
   proof if @is_sound() and not any name in @names { name == test } { none_to_forget(self, test) }
   forgotten = @names.find_where(name => name == test) else return
   @names.remove(forgotten)
