@@ -200,7 +200,7 @@ pub fn Plan.screen<Test: Copy + Owned, Candidate, E: Copy>(
 ) -> Outcome<Test> fails E | tasks.CancelReason uses tasks, FineClock {
   // The workers are given the caller's plan, collection and options.
   claim before workers.run<Test, Candidate>(
-    router, count, period, allowance, tests, screened, _, _,
+    router, count, period, allowance, tests, screened, _, _, _,
   ) {
     @is_set_up(router, options, candidates.size)
       and (if options.workers is some(most) { count <= most })
@@ -212,7 +212,7 @@ pub fn Plan.screen<Test: Copy + Owned, Candidate, E: Copy>(
 
   // The outcome is that of a router that has decided every candidate.
   claim if succeeds {
-    any workers.run<Test, Candidate>(_, _, _, _, _, _, _, _) returned ended {
+    any workers.run<Test, Candidate>(_, _, _, _, _, _, _, _, _) returned ended {
       ended.0.is_finished() and @is_outcome_of(result, ended.0)
     }
   } except [passes]
@@ -229,7 +229,8 @@ pub fn Plan.screen<Test: Copy + Owned, Candidate, E: Copy>(
     @tests,
     candidates,
     passes,
-    _ => {},
+    keep: _ => {},
+    on_stop: _ => {},
   )
   @outcome(finished, explorers)
 }
@@ -280,7 +281,7 @@ pub fn Plan.screen_with_record<Test: Copy + Owned, Candidate, E: Copy>(
 ) -> Outcome<Test> fails E | RecordError | tasks.CancelReason uses tasks, FineClock {
   // The workers only start if the record fits, and are given those who carry on from it.
   claim before workers.run<Test, Candidate>(
-    router, count, period, allowance, tests, screened, _, _,
+    router, count, period, allowance, tests, screened, _, _, _,
   ) {
     enroll returned _
       and (any Roster.backlog(_, _, _) returned backlog {
@@ -295,7 +296,7 @@ pub fn Plan.screen_with_record<Test: Copy + Owned, Candidate, E: Copy>(
 
   // There's only an outcome once all of those have been decided.
   claim if succeeds {
-    any workers.run<Test, Candidate>(_, _, _, _, _, _, _, _) returned ended {
+    any workers.run<Test, Candidate>(_, _, _, _, _, _, _, _, _) returned ended {
       ended.0.is_finished() and @lists(result.set_aside, ended.0.failed_calls)
     }
   } except [passes, name_of]
@@ -325,7 +326,8 @@ pub fn Plan.screen_with_record<Test: Copy + Owned, Candidate, E: Copy>(
       @tests,
       candidates,
       passes,
-      batch => Keeper.keep(batch),
+      keep: batch => Keeper.keep(batch),
+      on_stop: _ => {},
     )
   } catch failure {
     record = take shared.record

@@ -38,12 +38,16 @@ pub fn Batch.add(edit self, take parcel: Parcel) {
   @parcels.push(parcel)
 }
 
+// If this fails, `set_aside` is left with the positions of those that had got no answer by then.
 pub fn Batch.sift<Candidate, E>(
   take self,
   candidates: [Candidate],
   edit scratch: List<u16>,
+  edit set_aside: Set<Int>,
   passes: fn(Candidate) -> Answer fails E,
 ) -> Sifted fails E {
+  proved require set_aside.is_empty()
+
   claim if succeeds {
     result.test == @test and result.is_exploratory == @is_exploratory and result.tested == @size
   }
@@ -62,7 +66,7 @@ pub fn Batch.sift<Candidate, E>(
     }
   }
 
-  var parcels = take @parcels, set_aside = Set<Int>()
+  var parcels = take @parcels
   if parcels.size > 1 and @size / parcels.size < thin_parcel {
     sift_together(edit parcels, @test, candidates, edit set_aside, passes)
   } else {
@@ -70,7 +74,13 @@ pub fn Batch.sift<Candidate, E>(
   }
 
   // allow(slow-guard): it adds up parcels, and not candidates.
-  Sifted { test: @test, is_exploratory: @is_exploratory, parcels, tested: @size, set_aside }
+  Sifted {
+    test: @test,
+    is_exploratory: @is_exploratory,
+    parcels,
+    tested: @size,
+    set_aside: replace(edit set_aside, Set()),
+  }
 }
 
 pub spec fn all_follow(after: [Parcel], before: [Parcel], test: TestId) -> Bool {

@@ -1,6 +1,7 @@
 // In these tests, a candidate is its own position.
 
-import ./parcel { Parcel }
+import ./batch { Batch, Sifted }
+import ./parcel { Answer, Parcel }
 import ./precedence { TestId, has }
 
 pub fn numbers(count: Size) -> List<Int> { List.filled_by(count, n => n) }
@@ -20,4 +21,9 @@ pub fn sift(edit parcel: Parcel, test: TestId, passes: fn(Int) -> Bool) {
     edit set_aside,
     position => passes(position),
   )
+}
+
+pub fn sift_batch(take batch: Batch, candidates: [Int], passes: fn(Int) -> Answer) -> Sifted {
+  var scratch = List<u16>(), set_aside = Set<Int>()
+  batch.sift(candidates, edit scratch, edit set_aside, passes)
 }

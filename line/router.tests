@@ -1,6 +1,6 @@
 import ./batch { Batch, Sifted }
 import ./explorer { Explorer }
-import ./helpers { numbers, positions }
+import ./helpers { numbers, positions, sift_batch }
 import ./model
 import ./precedence { Mask }
 import ./survivors { collect }
@@ -119,10 +119,9 @@ fn Referee.run(edit self, take batch: Batch, policy: Policy) -> Sifted {
     }
   }
 
-  var scratch = List<u16>()
-  batch.sift(
+  sift_batch(
+    batch,
     numbers(@taken.size),
-    edit scratch,
     candidate => not includes(@world.candidates[candidate], test),
   )
 }
@@ -175,13 +174,13 @@ test "every rule holds, however the workers interleave and whatever they measure
 test "thinned batches are repacked into full ones" {
   limits = Limits { batch_size: 100, capacity: 400 }
   var router = Router.new(Precedence.new([0, 0b01]), 100_000, limits, look_ahead: each(false, true))
-  var explorer = Explorer.new(none, 2), scratch = List<u16>(), sizes = List<Int>()
+  var explorer = Explorer.new(none, 2), sizes = List<Int>()
   candidates = numbers(100_000)
   while take router.next() is :run(given) {
     var trip = given
     while take trip.next(edit explorer) is some(batch) {
       if batch.test == 1 { sizes.push(batch.size) }
-      sifted = batch.sift(candidates, edit scratch, candidate => candidate % 30 == 0)
+      sifted = sift_batch(batch, candidates, candidate => candidate % 30 == 0)
       trip.give_back(sifted, 1000, edit explorer)
     }
 
@@ -202,14 +201,14 @@ test "a backlog of thin parcels is packed into full batches, even with room for 
 
   limits = Limits { batch_size: 100, capacity: each(100, 400) }
   var router = Router.new(Precedence.new([0, 0b01]), 3000, limits, each(false, true), backlog)
-  var explorer = Explorer.new(none, 2), scratch = List<u16>(), sizes = List<Int>()
+  var explorer = Explorer.new(none, 2), sizes = List<Int>()
   candidates = numbers(100_000)
   while take router.next() is :run(given) {
     var trip = given
     while take trip.next(edit explorer) is some(batch) {
       expect batch.test == 1
       sizes.push(batch.size)
-      trip.give_back(batch.sift(candidates, edit scratch, _ => true), 1000, edit explorer)
+      trip.give_back(sift_batch(batch, candidates, _ => true), 1000, edit explorer)
     }
 
     router.give_back(trip.end())
@@ -227,12 +226,12 @@ test "a backlog of thin parcels is packed into full batches, even with room for 
 test "failed calls come back to the router, and count as their test's rejections" {
   var router =
     Router.new(Precedence.new([0b10, 0]), 9, Limits { batch_size: 4, capacity: 8 }, false)
-  var explorer = Explorer.new(none, 2), scratch = List<u16>()
+  var explorer = Explorer.new(none, 2)
   while take router.next() is :run(given) {
     var trip = given
     while take trip.next(edit explorer) is some(batch) {
       divisor = 2 + batch.test
-      sifted = batch.sift(numbers(9), edit scratch, n => if n % divisor == 0 { none } else { true })
+      sifted = sift_batch(batch, numbers(9), n => if n % divisor == 0 { none } else { true })
       trip.give_back(sifted, 1000, edit explorer)
     }
 

@@ -254,6 +254,11 @@ pub fn Trip.give_back(edit self, take sifted: Sifted, nanos: Int, edit explorer:
   }
 }
 
+// A batch that a failure stopped has no verdicts, but may have set some candidates aside first.
+pub fn Trip.lose_batch(edit self, test: TestId, set_aside: Set<Int>) {
+  failed_call.add_all(edit @failed_calls, test, set_aside)
+}
+
 pub fn Trip.end(take self) -> Report {
   claim result.measurements == @measurements and result.load == @load
   claim result.failed_calls == @failed_calls

@@ -1,4 +1,4 @@
-import ./helpers { numbers, sift }
+import ./helpers { numbers, sift, sift_batch }
 import ./precedence { Mask, Precedence }
 
 // Sets out with 1,000 candidates. Test n has been measured at `costs[n]`, and rejecting half.
@@ -16,10 +16,10 @@ fn set_out(costs: [Int], take needs: List<Mask>) -> Trip {
 // Returns each batch's test and size. Every batch takes `nanos`, and passes those below
 // `pass_below`.
 fn Trip.play(edit self, edit explorer: Explorer, nanos: Int, pass_below: Int) -> List<(Int, Int)> {
-  var batches = List<(Int, Int)>(), scratch = List<u16>()
+  var batches = List<(Int, Int)>()
   while take @next(edit explorer) is some(batch) {
     batches.push((batch.test, batch.size))
-    @give_back(batch.sift(numbers(1000), edit scratch, n => n < pass_below), nanos, edit explorer)
+    @give_back(sift_batch(batch, numbers(1000), n => n < pass_below), nanos, edit explorer)
   }
 
   batches
@@ -55,9 +55,9 @@ test "a sample is drawn as soon as it's eligible, and then rejoins the load" {
 }
 
 test "a turn waits for fresh candidates, unless it would be lost" {
-  var trip = set_out([1, 2, 3], [0, 0, 0]), explorer = Explorer.new(10, 3), scratch = List<u16>()
+  var trip = set_out([1, 2, 3], [0, 0, 0]), explorer = Explorer.new(10, 3)
   first = trip.next(edit explorer) else panic("a trip has a batch")
-  trip.give_back(first.sift(numbers(1000), edit scratch, _ => true), 1_000_000, edit explorer)
+  trip.give_back(sift_batch(first, numbers(1000), _ => true), 1_000_000, edit explorer)
 
   for _ in 0..20 { explorer.count_batch(0, trip.policy.gauges) }
   expect explorer.waiting == [0, 1] and trip.exploratory_batch(edit explorer) is none

@@ -6,7 +6,7 @@ import cores
 import tasks
 import ./batch { Batch, all_follow }
 import ./explorer { Explorer, Period }
-import ./failed_call
+import ./failed_call { FailedCall }
 import ./ledger { Quantity, in_parcels, is_kept }
 import ./parcel { Answer, Parcel }
 import ./policy { has_recorded }
@@ -17,10 +17,17 @@ import ./verdicts { Verdicts, are_verdicts_of }
 port Line {
   next() -> Turn
   give_back(take report: Report)
+  abandon(failed_calls: [FailedCall])
 }
 
 // `changed` is woken whenever a worker that was told to wait might get another answer.
-locked type SharedRouter { router: Router, changed: tasks.Notify, has_waiters: Bool = false }
+locked type SharedRouter {
+  router: Router,
+  changed: tasks.Notify,
+  has_waiters: Bool = false,
+  // The failed calls of the trips that will never come back.
+  abandoned: List<FailedCall> = [],
+}
   claim @router.is_balanced()
   // While anyone waits, some trip has yet to come back.
   claim if @has_waiters { @router.with_workers > 0 }
@@ -41,6 +48,8 @@ SharedRouter is Line {
     @router.give_back(report)
     if replace(edit @has_waiters, false) { wake(@changed) }
   }
+
+  fn abandon(edit self, failed_calls: [FailedCall]) { @abandoned.extend(failed_calls) }
 }
 
 locked port Allowance = Places { take_one }
@@ -73,7 +82,8 @@ fn receive_cancel() {
 }
 
 // Returns the router once it has finished, and each worker's explorer. If the run is recorded,
-// `keep` is given each batch's verdicts before its worker starts another.
+// `keep` is given each batch's verdicts before its worker starts another. If a cancel or a deadline
+// stops the run, `on_stop` is given the calls whose candidates it had set aside.
 pub fn run<Test, Candidate, E: Copy>(
   take router: Router,
   worker_count: Size,
@@ -83,6 +93,7 @@ pub fn run<Test, Candidate, E: Copy>(
   candidates: [Candidate],
   passes: concurrent fn(Test, Candidate) -> Bool fails E,
   keep: concurrent fn([Verdicts]),
+  on_stop: fn([FailedCall]),
 ) -> (Router, List<Explorer>) fails E | tasks.CancelReason {
   require worker_count >= 1
   proved require router.is_balanced()
@@ -124,10 +135,13 @@ pub fn run<Test, Candidate, E: Copy>(
           keep,
         )
       }
-    }) catch tasks.CancelReason(reason) {
-      // The first worker to meet the caller's deadline cancels the others, which give that reason.
-      fail tasks.cancel_reason() else reason
-    }
+    })
+  } catch tasks.CancelReason(reason) {
+    // A test's own failure isn't caught here, even if it's a timeout.
+    on_stop(shared.router.failed_calls + shared.abandoned)
+
+    // The first worker to meet the caller's deadline cancels the others, which give that reason.
+    fail tasks.cancel_reason() else reason
   }
 
   // A proof can't see that the workers' waits only end early for a cancel, or follow the allowance
@@ -183,22 +197,7 @@ fn work<Test, Candidate, E: Copy>(
 
   var explorer = Explorer.new(explore_every, tests.size), scratch = List<u16>()
   while take changed.wait_for_item(next_turn) is :ok(:run(trip)) {
-    report = travel(
-      trip,
-      edit explorer,
-      edit scratch,
-      is_recorded,
-      tests,
-      candidates,
-      passes,
-      keep,
-    ) catch failure {
-      // A call may only have failed because it was interrupted.
-      receive_cancel()
-      fail_if_canceled()
-      fail failure
-    }
-
+    report = travel(trip, edit explorer, edit scratch, is_recorded, tests, candidates, passes, keep)
     Line.give_back(report)
   }
 
@@ -246,25 +245,34 @@ fn travel<Test, Candidate, E: Copy>(
     after run_batch returned _ { call_keep called }
   } except [passes, keep]
 
-  while take trip.next(edit explorer) is some(batch) {
-    (verdicts, _, _) = run_batch(
-      batch,
-      edit trip,
-      edit explorer,
-      edit scratch,
-      is_recorded,
-      tests,
-      candidates,
-      passes,
-    )
-    if verdicts is some(given) {
-      // A cancel or a deadline may have interrupted the test, and spoiled a verdict.
-      fail_if_canceled()
-      call_keep(given, keep)
-    }
+  {
+    while take trip.next(edit explorer) is some(batch) {
+      (verdicts, _, _) = run_batch(
+        batch,
+        edit trip,
+        edit explorer,
+        edit scratch,
+        is_recorded,
+        tests,
+        candidates,
+        passes,
+      )
+      if verdicts is some(given) {
+        // A cancel or a deadline may have interrupted the test, and spoiled a verdict.
+        fail_if_canceled()
+        call_keep(given, keep)
+      }
 
-    // A cancel, such as the one for another worker's failure, only arrives at a wait.
-    if not tasks.yield_now() { fail_if_canceled() }
+      // A cancel, such as the one for another worker's failure, only arrives at a wait.
+      if not tasks.yield_now() { fail_if_canceled() }
+    }
+  } catch failure {
+    Line.abandon(trip.failed_calls)
+
+    // A call may only have failed because it was interrupted.
+    receive_cancel()
+    fail_if_canceled()
+    fail failure
   }
 
   trip.end()
@@ -327,7 +335,7 @@ pub fn run_batch<Test, Candidate, E: Copy>(
   claim trip.load == old trip.load and identical(trip.policy, old trip.policy)
 
   // The trip is told the time between a reading of the clock before the test, and one after it.
-  claim before Batch.sift(_, _, _, _) { FineClock.nanos.calls.size == 1 } except [passes]
+  claim before Batch.sift(_, _, _, _, _) { FineClock.nanos.calls.size == 1 } except [passes]
   claim before Trip.give_back(_, _, nanos, _) {
     FineClock.nanos.calls.size == 2
       and FineClock.nanos.calls[0].result is some(began)
@@ -336,10 +344,18 @@ pub fn run_batch<Test, Candidate, E: Copy>(
       and after Batch.sift returned _ { FineClock.nanos called }
   } except [passes]
 
-  test = tests[batch.test]
+  test_id = batch.test
+  test = tests[test_id]
+  var unanswered = Set<Int>()
   tested: List<Parcel>? = if is_recorded { batch.parcels } else { none }
   start = FineClock.nanos()
-  sifted = batch.sift(candidates, edit scratch, candidate => passes(test, candidate))
+  sifted = batch.sift(candidates, edit scratch, edit unanswered, candidate => {
+    passes(test, candidate)
+  }) catch failure {
+    trip.lose_batch(test_id, unanswered)
+    fail failure
+  }
+
   nanos = FineClock.nanos() - start
   verdicts = tested.map(before => {
     List.filled_by(

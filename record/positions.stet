@@ -1,4 +1,5 @@
-// Some of a collection's candidates, at two bytes each. A test that's broken may set aside millions.
+// Some of a collection's candidates, at two bytes each. A test that's broken may set aside
+// millions.
 
 import bytes { Bytes }
 import ./page { page_size }
@@ -23,7 +24,9 @@ pub spec fn Positions.are_below(self, end: Int) -> Bool {
 pub fn Positions.new() -> Positions { Positions {} }
 
 pub fn Positions.add(edit self, added: Size) {
-  claim every position: Int { @has(position) == (position == added or (old self).has(position)) }
+  claim every position: Int {
+    @has(position) == (position == added or (old self).has(position))
+  }
 
   page = added / page_size
   @by_page.grow_to(page + 1, [])
@@ -31,7 +34,9 @@ pub fn Positions.add(edit self, added: Size) {
 }
 
 pub fn Positions.list(self) -> List<Size> {
-  claim every position: Int { (any each in result { each == position }) == @has(position) }
+  claim every position: Int {
+    (any each in result { each == position }) == @has(position)
+  }
 
   var positions = List<Size>()
   for page, members in @by_page {
