@@ -1,7 +1,7 @@
 # Notes
 
 ## Open questions
-- **Should a record remember who was set aside?** The ticket has such a candidate drop out "as a rejected one does", but a call that failed is no verdict (rule 10). So the record doesn't remember. Each later run tries the candidate again, and if a call fails again, lists it and counts it against its own allowance. A mended test then needs no `forget`, but a slow failure is paid for in every run.
+- **May marks take a record past rule 15's eight bytes?** A mark takes two. A record in which nearly everyone has their own order takes 7.5 without any, so it goes over if a quarter of its candidates are marked too. Other records have room to mark everyone. The marks are kept even then, since a screen in slices may never finish without them.
 
 The owner has decided these:
 - **A lenient prerequisite** is ranked together with the tests behind it if `look_ahead` is on. That's off by default, and SPEC.md's rule then stands.
@@ -17,7 +17,7 @@ The owner has decided these:
 
 ## Rules that must always hold
 1. The survivors are exactly the candidates for which every test answers "passed", each listed once. That holds whatever the order and the options, if no more calls fail than are allowed.
-2. Nobody takes a test twice, and nobody takes another after being rejected or set aside. A record's verdicts of the plan's tests count for this. Its others don't, and nor does a call that failed in an earlier run.
+2. Nobody takes a test twice, and nobody takes another after being rejected or set aside. A record's verdicts of the plan's tests count for this. Its others don't, and a call that failed in an earlier run only does while its mark stands.
 3. Nobody takes a test before passing all of its prerequisites, direct or indirect. A new rule leaves a record's verdicts standing.
 4. Apart from a fixed share of exploratory batches, candidates are routed afresh after each test, by the estimates that their trip set out with. A trip starts no batch after 5 ms of testing.
    - With `look_ahead` off, they go to their eligible test with the lowest cost per rejection.
@@ -31,15 +31,19 @@ The owner has decided these:
 9. The tests share an Nth of a worker's testing time equally, for their samples. A test that's over its share gets no sample.
 10. A record holds only verdicts that were really given, in the order given. A call that failed is no verdict, even if its candidate was set aside, and nor is one that a cancel or a deadline may have interrupted.
 11. A record keeps its verdicts until it's told to forget their test. A run that's cut short loses those of one batch for each worker, at most.
-12. However many runs, stops, saves and changes of plan came before, a run that ends well has exactly the survivors of a fresh run of its plan, provided that every changed test was forgotten.
+12. However many runs, stops, saves and changes of plan came before, a run that ends well has exactly the survivors of a fresh run of its plan, provided that every changed test was forgotten. A test that was only mended needn't be, once its marks have been dropped.
 13. A run is refused, before any test and with its record unchanged, if the collection's size isn't the record's, or two of its tests have the same name.
 14. A saved record that was cut short or damaged is refused with an error, never a crash.
 15. A record of 20 million candidates and 12 tests takes at most 8 bytes a candidate, in memory or saved.
 16. In a run that ends well, each candidate survived, was rejected or is listed as set aside, and just one of these. The list is in the candidates' order, and names the test whose call failed.
-17. The list is never longer than the allowance, which is for the whole run. The first failed call beyond it stops the run, which fails with the failure of one of those calls.
+17. The list is never longer than the allowance, which is for the whole run, and counts the marked candidates. The first failed call beyond it stops the run, which fails with the failure of one of those calls.
 18. The usage and the estimates count a call whose candidate was set aside as a rejection by that test.
 19. A run with no allowance is no slower or larger for the option.
 20. A call that fails after a cancel or a deadline ends the run with the cancel's reason, with or without an allowance.
+21. A run that a cancel or a deadline stops leaves a *mark* in its record for everyone who is set aside, with the test whose call failed. Marks are saved. A call that a cancel or a deadline may have interrupted gets none.
+22. A run gives a marked candidate no test. It lists the candidate and counts it against its allowance, but not in its usage. So a screen in slices has the survivors of an unbroken one, and lists everyone whom it set aside, once.
+23. A mark is dropped if its test is forgotten. A run drops one at its start if its test isn't in the plan, or a test in the plan has rejected its candidate, and then drops the rest if they outnumber its allowance. A run that ends well, or with a test's failure, leaves none.
+24. Records that earlier versions saved still open.
 
 ## Other rules that a user would notice
 - A test that has never run counts as the best, so each gets an early trial. Its first batch has one candidate, and later ones grow from there.
@@ -55,9 +59,10 @@ The owner has decided these:
 - If the capacity or the collection is too small to give every worker a batch, the batch size is lowered. With a record, only the candidates that carry on count for that.
 - With no tests, every candidate survives. With no tests or no candidates, the history is empty.
 - Once a cancel or another worker's failure has reached a worker, it finishes the batch that it has, and starts no more.
-- The history counts a candidate that's set aside as decided.
-- With a record, a batch whose failed call stops the run loses all of its verdicts. So does one that ends after a cancel or a deadline, even if its test never waits.
+- The history counts a candidate that's set aside as decided, and leaves out one that's marked.
+- With a record, a batch whose failed call stops the run loses all of its verdicts. So does one that ends after a cancel or a deadline, even if its test never waits. Its calls that failed before the cancel or the deadline are still marked.
 - With a record, the history counts and samples only the candidates that carry on, so its `decided` starts at 0. Its orders still list the whole plan, and a test that nobody needs ranks as one that has never run.
 - For an exploratory turn, a candidate that carries on counts as just eligible until it takes a test in this run.
 - Names are compared exactly, and any text is a name, even an empty one.
 - Looking up a position that's outside a record's collection panics, as it does for a list.
+- If a test's own timeout stops a run, but the other workers only finish after the slice's end, README.md's loop goes round again, and ends when it next meets that failure.

@@ -69,7 +69,9 @@ When a call fails, its candidate is *set aside*. It takes no more tests and isn'
 
 - **The allowance is for the whole run,** and not for each worker or test. If more calls fail, the run stops, and fails with the failure of one of them. So a test that's broken for everyone still stops the screen early.
 - **The list may depend on the order chosen.** A candidate that's rejected before it reaches the test that it would break is just rejected. So the list may differ from one run to the next, and so may whether the allowance is enough. The survivors of a run that ends well are always the same.
-- **A record has no verdict for a failed call.** The candidate keeps its earlier verdicts, and the next run carries on from those. If a call fails again, that run lists it and counts it against its own allowance. So a mended test gets its turn, but a slice has to be long enough to repeat the failed calls, or it may get nowhere.
+- **A record has no verdict for a failed call.** The candidate keeps its earlier verdicts. After a run that ends well or with a test's failure, the next one carries on from those, so a mended test gets its turn.
+- **A run that a cancel or a deadline stops leaves *marks* in its record,** of who was set aside and at which test. They're saved with it. The next run gives those candidates no test. It lists them and counts them against its allowance, but not in its usage. So the slices of a screen share one allowance and one list.
+- **A mark is dropped** if its test is forgotten or isn't in a run's plan, or if a test in the plan has rejected its candidate. The rest are all dropped if they outnumber a run's allowance at its start, and once a run ends well or with a test's failure. So if you mend a test partway through a screen, run once more after it ends.
 - **A cancel or a deadline sets nobody aside.** If a call fails after one, the run fails with the cancel's reason, with or without an allowance. A panic isn't a failure, and no allowance covers it.
 
 A run with no allowance costs what it would without the option. With one, a test of a nanosecond or so that can fail takes up to a fifth longer, and each failure takes about 150 ns, and up to 50 bytes.
@@ -135,7 +137,7 @@ fn main() {
 | `Record.new(size)` | Makes an empty record for a collection of that size |
 | `plan.screen_with_record(candidates, edit record, options, name_of, passes)` | Runs the plan. `name_of` gives the name that the record knows a test by. It fails with a `RecordError`, before any test or change, if the sizes differ or two tests have the same name |
 | `record.verdicts(index)` | Lists one candidate's verdicts, each with its `test` and whether it `passed` |
-| `record.forget(name)` | Drops one test's verdicts, and keeps the others in their order |
+| `record.forget(name)` | Drops one test's verdicts and marks, and keeps the others in their order |
 | `record.to_bytes()`, `Record.from_bytes(bytes)` | Saves it, and reads it back. Bytes that were cut short or damaged fail with `DamagedRecord` |
 
 **A record can't tell that a compound or a test has changed.** It only knows positions and names. If you change a test, even just its threshold, `forget` it or give it a new name. If you change or reorder the compounds, start a new record. Otherwise the old verdicts stand, and the survivors may be wrong.

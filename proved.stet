@@ -207,7 +207,8 @@ pub fn rehearse_with_record(
   roster = screening.enroll(edit record, names, candidates.size)
   spec enrolled = record
   marks = record.marks(watched)
-  backlog = roster.backlog(record.pages, record.size)
+  aside = record.take_set_aside(roster, names, options.max_set_aside)
+  backlog = roster.backlog(record.pages, record.size, aside.candidates)
   var line = Rehearsal.carrying_on(
     plan.router_for_backlog(options, worker_count, backlog),
     backlog,
@@ -251,7 +252,11 @@ pub fn rehearse_with_record(
   listed = roster.survivors(record.pages, record.size)
   Story {
     taken: line.witness.taken,
-    outcome: if progress is :finished { plan.outcome_with(listed, line.router, []) } else { none },
+    outcome: if progress is :finished {
+      plan.outcome_with(listed, aside.calls, line.router, [])
+    } else {
+      none
+    },
     is_deadlocked: progress is :deadlocked,
     batches_run: line.batches_run,
     trips_ended: line.trips_ended,

@@ -255,6 +255,7 @@ RecordError is Shown {
 
 port Keeper {
   keep(batch: [Verdicts])
+  keep_set_aside(names: [Text], calls: [FailedCall])
 }
 
 // The record has a lock of its own, so that adding to it doesn't hold up the router.
@@ -262,15 +263,22 @@ locked type SharedRecord { record: Record, roster: Roster }
 
 SharedRecord is Keeper {
   fn keep(edit self, batch: [Verdicts]) { @record.keep(@roster, batch) }
+
+  fn keep_set_aside(edit self, names: [Text], calls: [FailedCall]) {
+    @record.keep_set_aside(names, calls)
+  }
 }
 
 // Like `screen`, but each candidate carries on from its verdicts in the record, which knows a test
 // by the name that `name_of` gives it. The record gets this run's verdicts even if the run fails,
-// apart from those of one batch for each worker at most. A call that failed is no verdict, so a
-// candidate that was set aside carries on in the next run.
+// apart from those of one batch for each worker at most.
 //
-// The outcome has the whole collection's survivors and their routes, and the rest of it covers this
-// run alone.
+// A call that failed is no verdict. But if a cancel or a deadline stops the run, it leaves marks of
+// who was set aside. The next run lists those candidates and counts them against its allowance,
+// without testing them, unless they outnumber it. A run that ends in any other way leaves no marks.
+//
+// The outcome has the whole collection's survivors and their routes. Its history, usage and batches
+// cover this run alone.
 pub fn Plan.screen_with_record<Test: Copy + Owned, Candidate, E: Copy>(
   self,
   candidates: [Candidate],
@@ -284,12 +292,14 @@ pub fn Plan.screen_with_record<Test: Copy + Owned, Candidate, E: Copy>(
     router, count, period, allowance, tests, screened, _, _, _,
   ) {
     enroll returned _
-      and (any Roster.backlog(_, _, _) returned backlog {
+      and (any Roster.backlog(_, _, _, _) returned backlog {
         @is_set_up_for(backlog, router, options)
       })
       and (if options.workers is some(most) { count <= most })
       and period == options.explore_every
-      and allowance == options.max_set_aside
+      and (any records.Record.take_set_aside(_, _, _, _) returned marked {
+        marked.calls.size + allowance == options.max_set_aside
+      })
       and identical(tests, @tests)
       and identical(screened, candidates)
   } except [passes, name_of]
@@ -297,7 +307,9 @@ pub fn Plan.screen_with_record<Test: Copy + Owned, Candidate, E: Copy>(
   // There's only an outcome once all of those have been decided.
   claim if succeeds {
     any workers.run<Test, Candidate>(_, _, _, _, _, _, _, _, _) returned ended {
-      ended.0.is_finished() and @lists(result.set_aside, ended.0.failed_calls)
+      ended.0.is_finished() and any records.Record.take_set_aside(_, _, _, _) returned marked {
+        @lists(result.set_aside, marked.calls + ended.0.failed_calls)
+      }
     }
   } except [passes, name_of]
 
@@ -313,21 +325,24 @@ pub fn Plan.screen_with_record<Test: Copy + Owned, Candidate, E: Copy>(
 
   claim if succeeds { result.set_aside.size <= options.max_set_aside }
 
-  roster = enroll(edit record, @tests.map(name_of), candidates.size)
+  names = @tests.map(name_of)
+  roster = enroll(edit record, names, candidates.size)
+  aside = record.take_set_aside(roster, names, options.max_set_aside)
+  undecided = roster.backlog(record.pages, record.size, aside.candidates)
   worker_count = options.worker_count()
-  router = @router_for_backlog(options, worker_count, roster.backlog(record.pages, record.size))
+  router = @router_for_backlog(options, worker_count, undecided)
   var shared = SharedRecord { record: replace(edit record, Record.new(0)), roster }
   (finished, explorers) = with Keeper = edit shared {
     workers.run(
       router,
       worker_count,
       options.explore_every,
-      options.max_set_aside,
+      options.max_set_aside - aside.calls.size,
       @tests,
       candidates,
       passes,
       keep: batch => Keeper.keep(batch),
-      on_stop: _ => {},
+      on_stop: calls => Keeper.keep_set_aside(names, aside.calls + calls),
     )
   } catch failure {
     record = take shared.record
@@ -335,7 +350,7 @@ pub fn Plan.screen_with_record<Test: Copy + Owned, Candidate, E: Copy>(
   }
 
   record = take shared.record
-  @outcome_with(roster.survivors(record.pages, record.size), finished, explorers)
+  @outcome_with(roster.survivors(record.pages, record.size), aside.calls, finished, explorers)
 }
 
 internal fn enroll(edit record: Record, names: [Text], candidate_count: Size) -> Roster
@@ -451,13 +466,15 @@ internal spec fn Plan.names(self, tests: [Test], order: [u8]) -> Bool {
 internal fn Plan.outcome(self, router: Router, explorers: [Explorer]) -> Outcome<Test> {
   claim @is_outcome_of(result, router)
 
-  @outcome_with(survivors.collect(router.survivors), router, explorers)
+  @outcome_with(survivors.collect(router.survivors), [], router, explorers)
 }
 
-// `listed` is the survivors and their routes.
+// `listed` is the survivors and their routes, and `failed_earlier` is the calls of earlier runs
+// whose candidates are still set aside.
 internal fn Plan.outcome_with(
   self,
   take listed: (List<Survivor>, List<List<u8>>),
+  failed_earlier: [FailedCall],
   router: Router,
   explorers: [Explorer],
 ) -> Outcome<Test> {
@@ -470,7 +487,7 @@ internal fn Plan.outcome_with(
   Outcome {
     survivors: in_order,
     routes: routes.map(route => @tests_in(route)),
-    set_aside: @set_aside(router.failed_calls),
+    set_aside: @set_aside(failed_earlier + router.failed_calls),
     history: router.history.entries.map(entry => Preference {
       decided: entry.decided,
       order: @tests_in(entry.order),

@@ -1,5 +1,6 @@
 // Reads a record in one plan's terms: who has tests left to take, and who has survived.
 
+import bitset { BitSet }
 import parallel
 import ../line/parcel { Parcel, head_count, is_ascending }
 import ../line/precedence { Mask, TestId, bit, has, max_tests }
@@ -111,18 +112,19 @@ fn Roster.route(self, marks: [Mark]) -> List<u8> {
   marks.filter_map(mark => u8(try @places[mark.test]))
 }
 
-// Returns the candidates that haven't been rejected, and have tests left to take.
-pub fn Roster.backlog(self, pages: [Page], size: Size) -> Queue {
+// Returns the candidates that haven't been rejected, and have tests left to take, apart from those
+// in `aside`.
+pub fn Roster.backlog(self, pages: [Page], size: Size, aside: BitSet) -> Queue {
   proved require are_pages_for(pages, size)
 
-  claim @is_backlog(result, pages, size)
+  claim @is_backlog(result, pages, size, aside)
 
-  found = parallel.filled_by(pages.size, at => @undecided(pages[at], at * page_size))
+  found = parallel.filled_by(pages.size, at => @undecided(pages[at], at * page_size, aside))
   var backlog = Queue.new()
   for at, parcels in take found {
-    invariant @is_backlog(backlog, pages, min(at * page_size, size))
+    invariant @is_backlog(backlog, pages, min(at * page_size, size), aside)
 
-    prove @are_undecided(parcels, pages[at], at * page_size)
+    prove @are_undecided(parcels, pages[at], at * page_size, aside)
     backlog.append(parcels)
   }
 
@@ -130,18 +132,28 @@ pub fn Roster.backlog(self, pages: [Page], size: Size) -> Queue {
 }
 
 // Says that it has just those who carry on, of the candidates before `end`.
-pub spec fn Roster.is_backlog(self, backlog: Queue, pages: [Page], end: Int) -> Bool {
+pub spec fn Roster.is_backlog(
+  self,
+  backlog: Queue,
+  pages: [Page],
+  end: Int,
+  aside: BitSet,
+) -> Bool {
   backlog.size <= end and every position: Int {
     backlog.brings_in(
       position,
-      if 0 <= position < end { @carried_of(listed_in(pages, position)) } else { none },
+      if 0 <= position < end and not aside.has(position) {
+        @carried_of(listed_in(pages, position))
+      } else {
+        none
+      },
     )
   }
 }
 
 // Those that have passed the same tests share a parcel, whatever order they took them in.
-fn Roster.undecided(self, page: Page, origin: Size) -> List<Parcel> {
-  claim @are_undecided(result, page, origin)
+fn Roster.undecided(self, page: Page, origin: Size, aside: BitSet) -> List<Parcel> {
+  claim @are_undecided(result, page, origin, aside)
 
   carried = List.filled_by(page.rows.count, row => @carried(page.rows.marks(row)))
   var groups = Map<Mask, List<u16>>()
@@ -149,17 +161,19 @@ fn Roster.undecided(self, page: Page, origin: Size) -> List<Parcel> {
     invariant groups.values().sum(members => members.size) <= candidate
     invariant every passed, members in groups {
       is_ascending(members) and every member in members {
-        member < candidate and @carried_of(page.listed(member)) == passed
+        member < candidate
+          and not aside.has(origin + member)
+          and @carried_of(page.listed(member)) == passed
       }
     }
 
     invariant every done in 0..candidate {
-      if @carried_of(page.listed(done)) is some(passed) {
+      if @carried_of(page.listed(done)) is some(passed) and not aside.has(origin + done) {
         groups.get(passed) is some(members) and is_among(done, members)
       }
     }
 
-    if carried[page.row(candidate)] is some(passed) {
+    if carried[page.row(candidate)] is some(passed) and not aside.has(origin + candidate) {
       groups.get_or_insert(passed, []).push(u16(candidate))
     }
   }
@@ -168,13 +182,19 @@ fn Roster.undecided(self, page: Page, origin: Size) -> List<Parcel> {
   var parcels = List<Parcel>()
   for passed, members in groups { parcels.push(Parcel.carrying_on(origin, members, passed)) }
 
-  proof groups_are_undecided(self, parcels, page, origin)
+  proof groups_are_undecided(self, parcels, page, origin, aside)
   parcels
 }
 
-spec fn Roster.are_undecided(self, parcels: [Parcel], page: Page, origin: Int) -> Bool {
+spec fn Roster.are_undecided(
+  self,
+  parcels: [Parcel],
+  page: Page,
+  origin: Int,
+  aside: BitSet,
+) -> Bool {
   head_count(parcels) <= page.size()
-    and every position: Int { @has_if_undecided(parcels, page, origin, position) }
+    and every position: Int { @has_if_undecided(parcels, page, origin, aside, position) }
 }
 
 spec fn Roster.has_if_undecided(
@@ -182,9 +202,10 @@ spec fn Roster.has_if_undecided(
   parcels: [Parcel],
   page: Page,
   origin: Int,
+  aside: BitSet,
   position: Int,
 ) -> Bool {
-  carried = if 0 <= position - origin < page.size() {
+  carried = if 0 <= position - origin < page.size() and not aside.has(position) {
     @carried_of(page.listed(position - origin))
   } else {
     none
@@ -193,23 +214,34 @@ spec fn Roster.has_if_undecided(
   have_candidate(parcels, position, carried is not none, carried else 0, [])
 }
 
-proof fn groups_are_undecided(roster: Roster, parcels: [Parcel], page: Page, origin: Int) {
+proof fn groups_are_undecided(
+  roster: Roster,
+  parcels: [Parcel],
+  page: Page,
+  origin: Int,
+  aside: BitSet,
+) {
   require parcels.all_distinct(parcel => parcel.passed)
   require every parcel in parcels {
     parcel.origin == origin
       and parcel.route == []
       and parcel.carried == parcel.passed
       and every member in parcel.members {
-        member < page.size() and roster.carried_of(page.listed(member)) == parcel.passed
+        member < page.size()
+          and not aside.has(origin + member)
+          and roster.carried_of(page.listed(member)) == parcel.passed
       }
   }
 
   require every candidate in 0..page.size() {
     roster.carried_of(page.listed(candidate)) is none
+      or aside.has(origin + candidate)
       or any parcel in parcels { is_among(candidate, parcel.members) }
   }
 
-  claim every position: Int { roster.has_if_undecided(parcels, page, origin, position) } by {
+  claim every position: Int {
+    roster.has_if_undecided(parcels, page, origin, aside, position)
+  } by {
     if parcels.find_where(parcel => parcel.holds(position)) is some(at) {
       sifting.only_at(parcels, position, at)
     }

@@ -23,13 +23,19 @@ fn pages(size: Size) -> List<Page> {
 
 test "the backlog has a parcel for each mask, whatever tests outside the plan said" {
   size = page_size + each(7, 100)
-  var backlog = roster().backlog(pages(size), size), found = List<(Mask, List<Int>)>()
+  var backlog = roster().backlog(pages(size), size, BitSet.new()), found = List<(Mask, List<Int>)>()
   while backlog.size > 0 {
     parcel = backlog.pop(100)
     found.push((parcel.passed, positions(parcel).map(position => position - page_size)))
   }
 
   expect found == [(0b00, [0, 6]), (0b10, [1, 3])]
+}
+
+test "the backlog leaves out those who are still set aside" {
+  size = page_size + 7
+  var backlog = roster().backlog(pages(size), size, BitSet.of([page_size, page_size + 1, size - 1]))
+  expect backlog.size == 1 and positions(backlog.pop(100)) == [page_size + 3]
 }
 
 test "a survivor's route has the plan's tests in the order of its marks" {

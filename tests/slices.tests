@@ -140,3 +140,45 @@ test "marks are dropped if their test is forgotten or left out, or there's no al
   expect outcomes.map(outcome => outcome.survivors.size) == [6667, 6667, 20_000]
   expect outcomes.all(outcome => outcome.set_aside == [])
 }
+
+test "a cancel marks the calls that failed before it, even in the batch that it cuts short" {
+  var record = Record.new(100)
+  sim.set_max_delay(0ms)
+  plan = Plan<Assay>.new([:docking])
+  options = Options { workers: 1, max_set_aside: 2 }
+  tasks.cancel_when(
+    () => {
+      // The batches are sized for calls that take no time, so these two share one.
+      expect plan.screen_with_record(
+        numbers(100),
+        edit record,
+        options,
+        assay => assay.name,
+        (_, compound) => {
+          if compound == 21 { _ = tasks.sleep(1h) }
+          if compound is 20 | 21 { fail Malformed {} }
+          true
+        },
+      ) fails tasks.CancelReason.by_sibling
+    },
+    () => { _ = tasks.sleep(1m) },
+  )
+
+  expect record.verdicts(19) == []
+  outcome =
+    plan.screen_with_record(numbers(100), edit record, options, assay => assay.name, (_, _) => true)
+  expect outcome.set_aside == [SetAside { index: 20, test: Assay.docking }]
+  expect outcome.survivors.size == 99
+}
+
+test "a test's own timeout is a failure like any other, and drops the marks" {
+  var record = after_two_slices()
+  expect Plan.new(Assay.all).screen_with_record(
+    numbers(record.size),
+    edit record,
+    Options { max_set_aside: 200 },
+    assay => assay.name,
+    (assay, _) => if assay == :docking { fail tasks.CancelReason.timed_out } else { true },
+  ) fails _
+  expect Screen.mended.run(edit record, 200).set_aside == []
+}

@@ -12,12 +12,12 @@ fn name_of(test: Int) -> Text { "test {test}" }
 data Jammed {}
 
 // What the tests have really said, noted apart from the record.
-locked port Lab = Notebook { enter, take_entries, enter_failure, take_failures }
+locked port Lab = Notebook { enter, take_entries, enter_late, take_late }
 
 type Notebook {
   entries: List<(Int, Verdict)> = [],
-  // The calls that failed before any cancel or deadline, each as a candidate and a test's name.
-  failures: List<(Int, Text)> = [],
+  // The calls that failed after a cancel or a deadline, each as a candidate and a test's name.
+  late: List<(Int, Text)> = [],
 }
 
 // Returns how many verdicts there have been.
@@ -28,9 +28,9 @@ fn Notebook.enter(edit self, candidate: Int, take verdict: Verdict) -> Int {
 
 fn Notebook.take_entries(edit self) -> List<(Int, Verdict)> { @entries.take() }
 
-fn Notebook.enter_failure(edit self, take call: (Int, Text)) { @failures.push(call) }
+fn Notebook.enter_late(edit self, take call: (Int, Text)) { @late.push(call) }
 
-fn Notebook.take_failures(edit self) -> List<(Int, Text)> { @failures.take() }
+fn Notebook.take_late(edit self) -> List<(Int, Text)> { @late.take() }
 
 test "a run in slices of time records no verdict that its deadline interrupted" {
   options = Options { workers: 4, look_ahead: each(false, true) }
@@ -166,7 +166,7 @@ fn Run.screen(self, edit record: Record) -> screening.Outcome<Int> {
         if tasks.sleep(1ms * Sim.below(3)) is not :woke { return not passed }
         calls = Lab.enter(candidate, Verdict { test: name_of(test), passed })
         if @stop == :failure_at_call(calls) or @breaks(candidate, name_of(test)) {
-          if not tasks.is_canceled() { Lab.enter_failure((candidate, name_of(test))) }
+          if tasks.is_canceled() { Lab.enter_late((candidate, name_of(test))) }
           fail Jammed {}
         }
 
@@ -174,6 +174,20 @@ fn Run.screen(self, edit record: Record) -> screening.Outcome<Int> {
       },
     )
   })
+}
+
+// Finds a record's marks by the list of a run in which no call fails.
+fn Run.marks_in(self, take record: Record) -> List<(Int, Text)> {
+  options = Options { workers: 1, max_set_aside: collection_size }
+  Plan.new(@tests)
+    .screen_with_record(
+      numbers(collection_size),
+      edit record,
+      options,
+      name_of,
+      (_, _) => false,
+    ).set_aside
+    .map(entry => (entry.index, name_of(entry.test)))
 }
 
 // Returns the marks that this run doesn't drop at its start.
@@ -191,15 +205,10 @@ fn Run.heeded(self, marks: [(Int, Text)], record: Record) -> List<(Int, Text)> {
 fn Run.check(self, edit record: Record, edit marks: List<(Int, Text)>) {
   before = List.filled_by(collection_size, index => record.verdicts(index))
   heeded = @heeded(marks.take(), record)
-  outcome = some(@screen(edit record)) catch failure {
-    if failure is tasks.CancelReason.timed_out {
-      marks = copy (heeded + Lab.take_failures()).first_items(@options.max_set_aside)
-    }
-
-    none
+  (outcome, is_stopped) = (some(@screen(edit record)), false) catch failure {
+    (none, failure is tasks.CancelReason.timed_out)
   }
 
-  _ = Lab.take_failures()
   calls = Lab.take_entries()
   expect calls.all(call => heeded.all(mark => mark.0 != call.0))
   var given = copy before
@@ -211,6 +220,14 @@ fn Run.check(self, edit record: Record, edit marks: List<(Int, Text)>) {
   // A call that failed ends its candidate's run, but is no verdict.
   failed = calls.filter(call => @breaks(call.0, call.1.test)).map(call => (call.0, call.1.test))
   for (candidate, _) in failed { _ = given[candidate].pop() }
+
+  late = Lab.take_late()
+  if is_stopped {
+    due = heeded + failed.filter(call => not late.has(call))
+    marks = @marks_in(record)
+    expect heeded.all(mark => marks.has(mark)) and marks.all(mark => due.has(mark))
+    expect marks.size == min(due.size, @options.max_set_aside)
+  }
 
   var lost = 0
   for index, verdicts in given {
