@@ -3,7 +3,7 @@
 
 import clock { FineClock }
 import io
-import screening { Count, Options, Outcome, Plan }
+import screening { Count, Options, Outcome, Plan, Rule }
 import /demo/slices { Assay, screen_in_slices }
 
 data Malformed {}
@@ -62,7 +62,32 @@ fn Sliced.compare(self, file: Path) {
   check(sliced_time <= unbroken_time * 2, "slices take at most twice as long")
 }
 
+// Weight takes 10 microseconds. Docking takes one, or `slowest` for one compound in 997.
+fn compare_with_the_best_order(size: Size, slowest: Duration, survivors: Size) {
+  rule_sets: List<List<Rule<Assay>>> = [[], [Rule { first: :weight, then: :docking }]]
+  times = rule_sets.map(rules => {
+    plan = Plan<Assay>.new([:weight, :docking], rules)
+    outcome = plan.screen(numbers(size), Options { workers: 4 }, (assay, compound) => {
+      if assay != :docking {
+        compute(10us)
+        return compound % 1000 == 0
+      }
+
+      compute(if compound % 997 == 996 { slowest } else { 1us })
+      compound % 11 == 0
+    })
+
+    check(outcome.survivors.size == survivors, "the survivors are exact")
+    outcome.usage.sum(usage => usage.nanos) / 1_000_000
+  })
+
+  Console.print("rare calls of {slowest}: {times[0]} ms of testing, and {times[1]} ms with a rule")
+  check(times[0] <= 3 * times[1], "testing takes at most three times the best order's time")
+}
+
 fn main() {
+  compare_with_the_best_order(1_000_000, 300ms, survivors: 91)
+  compare_with_the_best_order(3_000_000, 1s, survivors: 273)
   io.with_temp_folder(folder => {
     for screen in Sliced.all { screen.compare("{folder}/{screen.name}") }
   })

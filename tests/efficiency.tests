@@ -183,3 +183,23 @@ test "the history shows the order that most candidates took, even if it never la
 
   expect shown > collection.candidates.size / 2
 }
+
+// In these, test 0 is a filter and test 1 is docking, which is far slower for a few candidates.
+fn with_rare_slow_calls(
+  filter: Assay,
+  docking: Assay,
+  slowest: Int,
+  period: Size,
+  size: Size,
+) -> Collection {
+  var collection = Collection.new([[filter, docking]], size), rng = random.new(period)
+  collection.parts.push([filter, assay(slowest, docking.rejects)])
+  for edit candidate in collection.candidates { candidate.part = Int(rng.below(period) == 0) }
+  collection
+}
+
+test "a test with rare slow calls doesn't keep being put first" {
+  collection =
+    with_rare_slow_calls(assay(10_000, 999), assay(1000, 909), 300_000_000, 997, 1_000_000)
+  expect collection.percent_of(collection.screen(batch_size: 16_384), [[0, 1], [0, 1]]) <= 200
+}
