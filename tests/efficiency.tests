@@ -203,3 +203,41 @@ test "a test with rare slow calls doesn't keep being put first" {
     with_rare_slow_calls(assay(10_000, 999), assay(1000, 909), 300_000_000, 997, 1_000_000)
   expect collection.percent_of(collection.screen(batch_size: 16_384), [[0, 1], [0, 1]]) <= 200
 }
+
+test "however rare and slow a test's worst calls are, they add at most half, and a few such calls" {
+  set_time_limit(120s)
+  nanos = each(10_000, 1_000_000)
+  period = Size(each(20, 300, 3000))
+  slowest = nanos * period * each(3, 10, 30)
+  size = 150_000
+  collection =
+    with_rare_slow_calls(assay(nanos, 999), assay(nanos / 10, 909), slowest, period, size)
+  outcome = collection.screen(batch_size: each(16, 16_384))
+  expect collection.percent_of(outcome, [[0, 1], [0, 1]])
+    <= 150 + 100 * 4 * slowest / (nanos * size)
+}
+
+test "the order follows a test that's slow for just part of a collection, always or rarely" {
+  (slowest, period) = each((100_000, 1), (3_000_000, 1), (100_000_000, 1), (100_000_000, 300))
+  var collection =
+    with_rare_slow_calls(assay(10_000, 990), assay(1000, 909), slowest, Size(period), 1_500_000)
+  collection.parts.push(collection.parts[0])
+  for at, edit candidate in collection.candidates {
+    if at / 500_000 != 1 { candidate.part = 2 }
+  }
+
+  outcome = collection.screen(batch_size: 16_384)
+  expect collection.percent_of(outcome, [[0, 1], [0, 1], [1, 0]]) <= 130
+
+  // Slow calls that come among quick ones look rare, so the filter may keep its place for the time
+  // of a few dozen.
+  latest = 1_050_000 + 36 * slowest / 10_000
+  expect outcome.history.last() is some(last) and last.order == [1, 0] and last.decided < latest
+}
+
+test "one stall, however long, doesn't cost the best test its place" {
+  var collection = Collection.new([[assay(10_000, 999), assay(1000, 909)]], 1_000_000)
+  collection.parts.push([assay(10_000, 999), assay(each(10_000_000, 1_000_000_000), 909)])
+  collection.candidates[each(5, 16_382, 300_000)].part = 1
+  expect collection.percent_of(collection.screen(batch_size: 16_384), [[1, 0], [1, 0]]) <= 110
+}

@@ -170,3 +170,16 @@ test "once a failure has reached the other workers, each finishes one batch at m
 
   expect Calls.all().size <= 3 * 2
 }
+
+test "workers that each meet a rare slow call don't keep going back for more" {
+  // In the best order, the filter takes 20 s and docking meets no slow call.
+  sim.set_max_delay(0ms)
+  outcome = Plan.new([0, 1]).screen(numbers(20_000), Options { workers: 4 }, (test, candidate) => {
+    if test == 0 { return tasks.sleep(1ms) is :woke and candidate % 100 == 0 }
+    if candidate % 100 == 99 { _ = tasks.sleep(500ms) }
+    candidate % 11 == 0
+  })
+
+  expect outcome.survivors.size == 19
+  expect outcome.usage.sum(usage => usage.nanos) <= 40_000_000_000
+}
