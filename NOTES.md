@@ -48,6 +48,8 @@ The owner has decided these:
 ## Other rules that a user would notice
 - A test that has never run counts as the best, so each gets an early trial. Its first batch has one candidate, and later ones grow from there.
 - Cost is elapsed time, so it includes a test's waits, and time when its thread wasn't running.
+- A batch that takes over 4 ms, and over four times its test's recent cost for one candidate, is an *overrun*. The test's batches are then sized by its overruns' time for each candidate, until it has gone without one for four times as many candidates as it took to meet them.
+- Until then, that time is also the least that the test is taken to cost, but only until the line has tested for four times as long as the overruns took. For a batch that was larger than the new size, just that size's share of its time counts.
 - Every test is credited with one extra rejection, so of those that reject nobody, the ones that are cheaper or have lately seen fewer candidates come first.
 - A path's cost uses the same hopeful estimates. So a test that has never run is taken to reject everyone at no cost, and a path's tests each bring their extra rejection. A path that has stopped rejecting may therefore come first again for a moment, and the history can show that.
 - With `look_ahead` on, the test that would have been chosen without it keeps its place unless some path is strictly better than that test alone.

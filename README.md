@@ -169,6 +169,7 @@ With it on, each test that a candidate has yet to pass has a *path*: that test a
 - A worker takes its batch on a *trip* from test to test, by a copy of the router's estimates, so the candidates stay in one core's cache. What's left goes back to the queues once it's thin, too much for a slow test, or 5 ms old.
 - The queues share one capacity, and a candidate keeps its place in that until it's rejected or survives. So a batch that comes back never waits for room.
 - Old measurements fade, so the order follows a collection that changes partway through. The tests take turns at the exploratory batches, and pay for them out of the same share of the time. One whose sample was slower than expected waits until it has made that up. A test's samples are small until one does much better than its estimate.
+- A batch that takes over four times as long as it was sized to is an *overrun*, and fades more slowly. Its test gets smaller batches. If those overrun too, it has rare slow calls, and they stay in its cost until the line has tested for four times as long as they took.
 - Survivors are kept as bitmaps until the end. So a run needs little memory beyond its outcome, which takes 16 bytes for each survivor. A survivor that came through in a batch of one needs about 130 more until then.
 - A record has a *page* for each 32,768 candidates, in which those with the same verdicts share one list of them. If most differ, each has its own, at five bits a verdict for 12 tests. A run first puts those who carry on into parcels by their masks, and the router packs those like any others. Workers add each batch's verdicts as it ends, and the survivors are read from the record.
 
@@ -178,6 +179,7 @@ A test has one cost and one rejection rate, wherever it comes in the order, and 
 - **A strict test has a lenient prerequisite,** even a cheap one. The prerequisite is ranked by its own rejections, so both come late. Turn on `look_ahead`. That weighs one path at a time, so a shared step only comes forward if some one path through it is worth its cost.
 - **Tests reject much the same candidates.** Whichever comes second looks lenient, and may stay there though it's the cheaper. Add a `Rule` to put it first.
 - **A quick test suddenly becomes slow,** as it may in a sorted collection. The batch that meets the change was sized for the old cost, so it holds up its worker, and any deadline. Lower `batch_size`, or shuffle the collection.
+- **A test has rare slow calls.** The router only learns of them by meeting them, and tries again now and then in case they've stopped. That adds up to a third to the best order's testing time, and a few slow batches for each worker in each run or slice. So it can take over three times the best order's if the whole screen is only as long as a few such batches for each worker. Slow calls are also missed if their batch takes under 4 ms, as it may with a low `batch_size`. If they do stop, the test may stay behind for four times as long as they took. Add a `Rule` to keep it behind from the start.
 - **`explore_every` is 1.** Nearly every batch is then a small sample, which makes a plan of many quick tests up to ten times slower.
 - **`look_ahead` is on, and there's very little testing between choices.** With 64 tests, a choice can take a microsecond. If they take a few nanoseconds each, a `batch_size` of 1,000 or so, or a run of only 10 ms on four workers, can spend less than half of its time in the tests. Keep the default `batch_size`.
 - **A record is kept of very many batches, or of neighbors that differ widely.** Its cost grows with both. For 20 million candidates, 12 lenient tests that are tied at 10 µs add about 4 s to half an hour of testing, and at 1 ms about 40 s to two days. The last record also adds about 3 s to each later run. Those are scaled up from a million candidates. If 12 tests that reject 40% are each run on everyone, the last run takes 2 to 3 s.

@@ -1,6 +1,6 @@
 fn costing(nanos: Int) -> Gauge {
   var gauge = Gauge.new()
-  gauge.record(Tally { tested: 1, nanos }, 0.5)
+  gauge.record(Tally { tested: 1, nanos }, 0.5, line_nanos: 0)
   gauge
 }
 

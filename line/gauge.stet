@@ -8,6 +8,13 @@ const batch_nanos = 1e6
 // sees only one or two in a batch, and a few batches of those say little about its rate.
 const min_evidence = 256.0
 
+// A batch is an overrun if it takes this many times as long as it was sized to.
+const overrun_factor = 4.0
+
+// How long overruns are remembered, as a multiple of their time, or of the candidates that it took
+// to meet them.
+const overrun_memory = 4.0
+
 // What a test did with some candidates.
 pub data Tally { tested: Int = 0, rejected: Int = 0, nanos: Int = 0 }
 
@@ -15,6 +22,45 @@ pub type Gauge {
   pub readonly total: Tally = Tally {},
   cost: FadingMean = FadingMean {},
   rejections: FadingMean = FadingMean {},
+  overruns: Overruns = Overruns {},
+}
+
+// If a test's slow calls are rare, its recent batches mostly have none, and it would keep looking
+// cheap. So its overruns are remembered for longer. They keep its batches small, until it has gone
+// far longer than usual without one. If those overrun too, they set a floor under its cost, until
+// the line has done enough other testing to afford another try.
+type Overruns {
+  // Their time for each candidate that's tested. Only another overrun makes this fade.
+  cost: FadingMean = FadingMean {},
+  // How many more candidates they're remembered for.
+  candidates_left: F64 = 0.0,
+  // The line's testing time at which the floor is lifted, or 0 if there's none.
+  floor_until: F64 = 0.0,
+}
+
+fn Overruns.add(edit self, batch: Tally, line_nanos: F64) {
+  @cost.add(batch.nanos, batch.tested, 0.75)
+  @candidates_left = overrun_memory * @cost.count
+
+  // A large batch may just have met a slow part of the collection, where a smaller one is the cure.
+  // So only the share of its time that a small one would have taken counts.
+  share = F64(@batch_size(batch.tested)) / F64(batch.tested)
+  @floor_until = max(@floor_until, line_nanos) + overrun_memory * share * F64(batch.nanos)
+}
+
+fn Overruns.add_ordinary_batch(edit self, tested: Int, line_nanos: F64) {
+  @cost.add(0, tested, 1.0)
+  @candidates_left -= F64(tested)
+  if @candidates_left <= 0.0 or line_nanos > @floor_until { @floor_until = 0.0 }
+}
+
+fn Overruns.floor(self) -> F64 {
+  if @floor_until > 0.0 { @cost.mean() } else { 0.0 }
+}
+
+fn Overruns.batch_size(self, limit: Int) -> Int {
+  if @candidates_left <= 0.0 { return limit }
+  max(1, (batch_nanos / @cost.mean()).to_int_clamped(0, limit))
 }
 
 // A mean in which earlier samples count for less.
@@ -25,6 +71,10 @@ fn FadingMean.add(edit self, sum: Int, count: Int, keep: F64) {
   @count = @count * keep + F64(count)
 }
 
+fn FadingMean.mean(self) -> F64 {
+  if @count > 0.0 { @sum / @count } else { 0.0 }
+}
+
 spec fn FadingMean.has_added(self, before: FadingMean, sum: Int, count: Int, keep: F64) -> Bool {
   identical(@sum, before.sum * keep + F64(sum))
     and identical(@count, before.count * keep + F64(count))
@@ -33,7 +83,8 @@ spec fn FadingMean.has_added(self, before: FadingMean, sum: Int, count: Int, kee
 pub fn Gauge.new() -> Gauge { Gauge {} }
 
 // Adds a batch's results. `keep`, from 0 to 1, is how much of their weight the earlier ones retain.
-pub fn Gauge.record(edit self, batch: Tally, keep: F64) {
+// `line_nanos` is the time that all of the tests have taken so far.
+pub fn Gauge.record(edit self, batch: Tally, keep: F64, line_nanos: Int) {
   // With a `keep` of 1, an estimate would never get over its past.
   proved require 0.0 <= keep < 1.0
 
@@ -53,6 +104,12 @@ pub fn Gauge.record(edit self, batch: Tally, keep: F64) {
   @total.tested += batch.tested
   @total.rejected += batch.rejected
   @total.nanos += batch.nanos
+  if F64(batch.nanos) > overrun_factor * max(batch_nanos, @cost.mean()) {
+    @overruns.add(batch, F64(line_nanos))
+  } else {
+    @overruns.add_ordinary_batch(batch.tested, F64(line_nanos))
+  }
+
   @cost.add(batch.nanos, batch.tested, keep)
 
   keep_for_evidence = min_evidence / max(@rejections.count, min_evidence)
@@ -75,7 +132,8 @@ pub fn Gauge.batch_size(self, limit: Int) -> Int {
 
   claim 1 <= result <= limit
 
-  max(1, @candidates_within(batch_nanos, min(limit, 2 * @total.tested + 1)))
+  most = @overruns.batch_size(min(limit, 2 * @total.tested + 1))
+  max(1, @candidates_within(batch_nanos, most))
 }
 
 // Returns how many candidates this test should get through in `nanos`, up to `limit`.
@@ -99,6 +157,4 @@ pub spec fn Gauge.is_one_within(self, nanos: F64) -> Bool {
 // Returns the chance that a candidate is rejected, with the same credit as `cost_per_rejection`.
 pub fn Gauge.rejection_rate(self) -> F64 { (@rejections.sum + 1.0) / (@rejections.count + 1.0) }
 
-pub fn Gauge.nanos_per_candidate(self) -> F64 {
-  if @cost.count > 0.0 { @cost.sum / @cost.count } else { 0.0 }
-}
+pub fn Gauge.nanos_per_candidate(self) -> F64 { max(@cost.mean(), @overruns.floor()) }

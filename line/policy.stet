@@ -20,6 +20,7 @@ pub type Policy {
   // Every test, from the lowest score up. Tests that are tied keep their places.
   ranking: List<TestId>,
   batches_measured: Int = 0,
+  nanos_measured: Int = 0,
   // The value of `batches_measured` at each test's latest batch.
   last_measured: List<Int>,
 }
@@ -180,7 +181,8 @@ pub fn Policy.record(edit self, measurements: [Measurement]) {
     age = @batches_measured - @last_measured[test]
     @last_measured[test] = @batches_measured
 
-    @gauges[test].record(tally, weight_left(memory, age))
+    @nanos_measured += tally.nanos
+    @gauges[test].record(tally, weight_left(memory, age), @nanos_measured)
     @scores[test] = @gauges[test].cost_per_rejection()
   }
 
