@@ -34,14 +34,10 @@ fn dock_by_a_program(file: Path) {
 }
 
 fn cancel_a_slow_call(file: Path) {
-  end = Clock.monotonic() + 8s
   is_canceled = tasks.cancel_when(
     () => {
       _ = run_loop(1000, file, 10m, compound => {
-        // The wait lets the cancel come on time, whichever thread has this call.
-        if compound == 6 and tasks.sleep(1m) is :canceled {
-          while Clock.monotonic() < end {}
-        }
+        if compound == 6 { _ = tasks.uncanceled(forever, () => tasks.sleep(8s)) }
       }) catch failure {
         return failure is tasks.CancelReason.by_sibling
       }
