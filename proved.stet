@@ -1,5 +1,6 @@
 // The rules of a whole run. Nothing imports this, and it's only here to be proved.
 
+import ./line/failed_call { count_for }
 import ./line/paths { are_all_needs_of }
 import ./line/proofs/carrying { are_up_to_date, is_fair_after, is_rejected, true_verdicts }
 import ./line/proofs/rehearsal {
@@ -13,6 +14,8 @@ import ./screening { Count, Options, Outcome, Plan, RecordError }
 pub data Story {
   // The tests that the watched candidate was given, by their positions in the plan.
   taken: List<u8>,
+  // The test at which it was set aside in an earlier run, if a mark kept it out of this one.
+  marked_at: u8? = none,
   // This is none if the steps ran out before the router finished.
   outcome: Outcome<Int>?,
   is_deadlocked: Bool,
@@ -28,24 +31,25 @@ spec fn times_set_aside(watched: Int, outcome: Outcome<Int>) -> Int {
   outcome.set_aside.count(entry => entry.index == watched)
 }
 
-// Says that the list is in order, and that the watched candidate is on it just if a call really
-// failed for it, once and with that call's test.
+// The test whose call really failed for the watched candidate, or that its mark names.
+spec fn Story.failed_test(self, watched: Int, plan: Plan<Int>, candidates: [Faults]) -> u8? {
+  candidate = try candidates.get(watched)
+  if ends_in_failure(@taken, plan.tests, candidate) { @taken.last() } else { @marked_at }
+}
+
+// Says that the list is in order, and that the watched candidate is on it just if it has a failed
+// test, once and with that test.
 spec fn is_listed_truly(
   outcome: Outcome<Int>,
   watched: Int,
-  taken: [u8],
+  failed_test: u8?,
   plan: Plan<Int>,
-  candidates: [Faults],
 ) -> Bool {
   listed = outcome.set_aside
   (every at in 1..listed.size { listed[at - 1].index <= listed[at].index })
-    and times_set_aside(watched, outcome) == Int(
-      candidates.get(watched) is some(candidate) and ends_in_failure(taken, plan.tests, candidate)
-    )
+    and times_set_aside(watched, outcome) == Int(failed_test is not none)
     and every entry in listed {
-      if entry.index == watched {
-        taken.last() is some(last) and plan.tests.get(last) == entry.test
-      }
+      if entry.index == watched { failed_test is some(at) and plan.tests.get(at) == entry.test }
     }
 }
 
@@ -79,7 +83,7 @@ pub fn rehearse(
   }
 
   claim if result.outcome is some(outcome) {
-    is_listed_truly(outcome, watched, result.taken, plan, candidates)
+    is_listed_truly(outcome, watched, result.failed_test(watched, plan, candidates), plan)
   }
 
   // Each candidate survived, was rejected or is listed as set aside, and just one of these.
@@ -136,7 +140,7 @@ pub fn rehearse(
 }
 
 // Does the same for `Plan.screen_with_record`, where the plan's tests have these names. Steps that
-// run out early stand for a run that's cut short.
+// run out early stand for a run that a cancel or a deadline stops.
 pub fn rehearse_with_record(
   plan: Plan<Int>,
   candidates: [Faults],
@@ -162,12 +166,39 @@ pub fn rehearse_with_record(
   // Nobody takes a test whose verdict is known, or before its prerequisites, or after failing one.
   claim if succeeds { is_fair_after(earlier, result.taken, names, plan, candidate) }
 
-  // Unless a changed test wasn't forgotten, the survivors are exactly those that pass every test.
+  // Only a mark keeps a candidate out of a run, and it then takes no test.
+  claim if succeeds and result.marked_at is some(at) {
+    names.get(at) is some(name) and (old record).is_set_aside(watched, name) and result.taken == []
+  }
+
+  // A run that's stopped marks just those whom it would have listed, and one that ends marks
+  // nobody.
+  claim if succeeds {
+    every name: Text {
+      record.is_set_aside(watched, name)
+        == (result.outcome is none
+          and result.failed_test(watched, plan, candidates) is some(at)
+          and names.get(at) == name)
+    }
+  }
+
+  // Unless a changed test wasn't forgotten, the survivors are exactly those that pass every test,
+  // and aren't kept out by a mark.
   claim if succeeds
       and result.outcome is some(outcome)
       and are_up_to_date(earlier, names, plan, candidate) {
     (any survivor in outcome.survivors { survivor.index == watched })
-      == every test in plan.tests { passes(test, candidate) }
+      == (result.marked_at is none and every test in plan.tests { passes(test, candidate) })
+  }
+
+  // So marks lose no survivor, unless their test has been mended since.
+  claim if succeeds
+      and result.outcome is some(outcome)
+      and are_up_to_date(earlier, names, plan, candidate)
+      and (every at, name in names {
+        if (old record).is_set_aside(watched, name) { rehearsal.breaks(at, plan.tests, candidate) }
+      }) {
+    has_survived(watched, outcome) == every test in plan.tests { passes(test, candidate) }
   }
 
   claim if succeeds and result.outcome is some(outcome) {
@@ -186,7 +217,7 @@ pub fn rehearse_with_record(
   }
 
   claim if succeeds and result.outcome is some(outcome) {
-    is_listed_truly(outcome, watched, result.taken, plan, candidates)
+    is_listed_truly(outcome, watched, result.failed_test(watched, plan, candidates), plan)
   }
 
   // Each candidate survived, has a rejection in the record or is listed, and just one of these.
@@ -208,13 +239,22 @@ pub fn rehearse_with_record(
   spec enrolled = record
   marks = record.marks(watched)
   aside = record.take_set_aside(roster, names, options.max_set_aside)
+  marked_at = aside.calls.first_where(call => call.index == watched).map(call => u8(call.test))
+  prove aside.candidates.has(watched) == (marked_at is not none)
+  prove every call in aside.calls {
+    if call.index == watched { marked_at == u8(call.test) }
+  }
+
   backlog = roster.backlog(record.pages, record.size, aside.candidates)
   var line = Rehearsal.carrying_on(
     plan.router_for_backlog(options, worker_count, backlog),
     backlog,
     plan.tests,
     candidates,
-    Witness { position: watched, carried: roster.carried(marks) },
+    Witness {
+      position: watched,
+      carried: if marked_at is none { roster.carried(marks) } else { none },
+    },
   )
   var progress = rehearsal.Progress.going
   for step in steps {
@@ -222,7 +262,9 @@ pub fn rehearse_with_record(
     invariant line.tests == plan.tests
       and identical(line.candidates, candidates)
       and line.witness.position == watched
-    invariant line.witness.carried == roster.carried_of(marks)
+    invariant line.witness.carried
+      == if marked_at is none { roster.carried_of(marks) } else { none }
+    invariant every name: Text { not record.is_set_aside(watched, name) }
     invariant are_all_needs_of(line.router.policy.precedence.needs, plan.needs())
       and line.router.is_recorded()
     invariant record.is_sound()
@@ -242,21 +284,42 @@ pub fn rehearse_with_record(
   proof carrying.stands_by_name(enrolled, roster, names, watched)
   proof carrying.stands_by_name(record, roster, names, watched)
   proof carrying.verdicts_are_kept(line, record, enrolled, roster, names, plan)
-  proof carrying.tests_are_fair(line, earlier, names, plan)
-  proof if progress is :finished and are_up_to_date(earlier, names, plan, candidate) {
+  proof if marked_at is none { carrying.tests_are_fair(line, earlier, names, plan) }
+  proof if progress is :finished
+      and marked_at is none
+      and are_up_to_date(earlier, names, plan, candidate) {
     carrying.at_the_end(line, earlier, later, names, plan)
   }
 
   proof if progress is :finished { rehearsal.listed_at_the_end(line) }
-  proof if progress is :finished { carrying.has_one_fate(line, earlier, later, names, plan) }
-  listed = roster.survivors(record.pages, record.size)
+  proof if progress is :finished and marked_at is none {
+    carrying.has_one_fate(line, earlier, later, names, plan)
+  }
+
+  prove if marked_at is not none {
+    line.witness.taken == []
+      and later == earlier
+      and not is_rejected(later, names)
+      and not roster.is_cleared(listed_in(record.pages, watched))
+  }
+
+  var outcome: Outcome<Int>? = none
+  if progress is :finished {
+    listed = roster.survivors(record.pages, record.size)
+    ended = plan.outcome_with(listed, aside.calls, line.router, [])
+    prove times_set_aside(watched, ended)
+      == count_for(watched, none, aside.calls + line.router.failed_calls)
+    prove times_set_aside(watched, ended) == Int(marked_at is not none) + Int(line.is_set_aside())
+    prove has_survived(watched, ended) == roster.is_cleared(listed_in(record.pages, watched))
+    outcome = ended
+  } else {
+    record.keep_set_aside(names, aside.calls + line.failed_calls())
+  }
+
   Story {
     taken: line.witness.taken,
-    outcome: if progress is :finished {
-      plan.outcome_with(listed, aside.calls, line.router, [])
-    } else {
-      none
-    },
+    marked_at,
+    outcome,
     is_deadlocked: progress is :deadlocked,
     batches_run: line.batches_run,
     trips_ended: line.trips_ended,

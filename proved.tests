@@ -89,3 +89,18 @@ test "a rehearsal sets aside a candidate that breaks a test" {
   expect outcome.survivors.map(survivor => survivor.index) == [0]
   expect outcome.set_aside.map(entry => (entry.index, entry.test)) == [(1, 1)]
 }
+
+test "a rehearsal that's stopped leaves a mark, which keeps its candidate out of the next" {
+  candidates = [Faults { breaks: [3] }]
+  names: List<Text> = ["a", "b", "c"]
+  options = Options { max_set_aside: 1 }
+  var record = Record.new(1)
+  first =
+    rehearse_with_record(chain(), candidates, edit record, names, options, 1, rounds(1, []), 0)
+  expect first.taken == [2] and first.outcome is none
+
+  next = rehearse_with_record(chain(), candidates, edit record, names, options, 1, rounds(1, []), 0)
+  outcome = next.outcome else panic("it didn't finish")
+  expect next.taken == [] and next.marked_at == 2
+  expect outcome.set_aside.map(entry => (entry.index, entry.test)) == [(0, 3)]
+}

@@ -104,6 +104,12 @@ pub fn Record.forget(edit self, test: Str) {
     }
   }
 
+  claim every index: Int {
+    every name: Text {
+      @is_set_aside(index, name) == (name != test and (old self).is_set_aside(index, name))
+    }
+  }
+
   _ = @set_aside.swap_remove(test)
   proof if @is_sound() and not any name in @names { name == test } { none_to_forget(self, test) }
   forgotten = @names.find_where(name => name == test) else return
@@ -147,6 +153,7 @@ pub fn Record.from_bytes(saved: [u8]) -> Record fails DamagedRecord {
     }
   }
 
+  proof maps_go_by_entries()
   body = saved.slice(0, saved.size - 4) else fail DamagedRecord {}
   if saved.le32(body.size) != crc.crc32(0, body) { fail DamagedRecord {} }
 

@@ -367,6 +367,10 @@ internal fn enroll(edit record: Record, names: [Text], candidate_count: Size) ->
     record.is_sound() and every index: Int { record.told(index) == (old record).told(index) }
   }
 
+  claim every index: Int {
+    every name: Text { record.is_set_aside(index, name) == (old record).is_set_aside(index, name) }
+  }
+
   if candidate_count != record.size { fail :wrong_size(candidate_count, record.size) }
   for at, name in names {
     if names[..at].has(name) { fail :repeated_name(name) }

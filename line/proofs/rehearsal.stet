@@ -4,7 +4,7 @@
 
 import /line/batch { Batch }
 import /line/explorer { Explorer }
-import /line/failed_call { count_for }
+import /line/failed_call { FailedCall, count_for }
 import /line/ledger { Quantity, in_cleared, in_parcels, is_kept }
 import /line/parcel { Answer, Parcel }
 import /line/precedence { Mask, Precedence, TestId, has, max_tests }
@@ -225,6 +225,35 @@ pub spec fn Rehearsal.said(self) -> [(TestId, Bool)] {
       workers.is_passed(test, @witness.position, @tests, @candidates, answer),
     )
   )
+}
+
+// Returns the failed calls so far, as a run does that stops here.
+pub fn Rehearsal.failed_calls(self) -> List<FailedCall> {
+  proved require @is_sound()
+
+  claim (any call in result { call.index == @witness.position }) == @is_set_aside()
+  claim every call in result {
+    if call.index == @witness.position { @witness.taken.last() == u8(call.test) }
+  }
+
+  var calls = copy @router.failed_calls
+  for at, trip in @trips {
+    invariant every left_out: TestId? {
+      count_for(@witness.position, left_out, calls)
+        == count_for(@witness.position, left_out, @router.failed_calls)
+          + @trips[..at].sum(each => count_for(@witness.position, left_out, each.failed_calls))
+    }
+
+    calls.extend(trip.failed_calls)
+  }
+
+  prove count_for(@witness.position, none, calls) == @times_listed(none)
+  proof if @witness.taken.last() is some(last) {
+    prove @times_listed(TestId(last)) == 0
+    prove count_for(@witness.position, TestId(last), calls) == 0
+  }
+
+  calls
 }
 
 pub type Progress = going | finished | deadlocked
