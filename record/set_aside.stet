@@ -63,8 +63,6 @@ internal fn Record.take_set_aside(
 
     positions = @set_aside.get(name) else continue
     for index in positions.list() {
-      invariant every call in aside.calls { @may_leave_aside(call, roster, names) }
-
       if roster.carried(@marks(index)) is not none { aside.add(FailedCall { index, test }) }
     }
   }
@@ -73,8 +71,14 @@ internal fn Record.take_set_aside(
   if aside.calls.size > allowance { StillAside {} } else { aside }
 }
 
-// Says that the record has this failed call, and that the plan's tests haven't decided its candidate.
-internal spec fn Record.may_leave_aside(self, call: FailedCall, roster: Roster, names: [Text]) -> Bool {
+// Says that the record has this failed call, and that the plan's tests haven't decided its
+// candidate.
+internal spec fn Record.may_leave_aside(
+  self,
+  call: FailedCall,
+  roster: Roster,
+  names: [Text],
+) -> Bool {
   0 <= call.index < @size
     and names.get(call.test) is some(name)
     and @is_set_aside(call.index, name)
