@@ -1,7 +1,7 @@
 # Notes
 
 ## Open questions
-- **May marks take a record past rule 15's eight bytes?** A mark takes two. A record in which nearly everyone has their own order takes 7.5 without any, so it goes over if a quarter of its candidates are marked too. Other records have room to mark everyone. The marks are kept even then, since a screen in slices may never finish without them.
+- **May marks take a record past rule 15's eight bytes?** A mark takes two. A record in which nearly everyone has their own order takes 7.5 without any, so it goes over if a quarter of its candidates are marked too. A usual record has room to mark everyone. The marks are kept even then, since a screen in slices may never finish without them.
 
 The owner has decided these:
 - **A lenient prerequisite** is ranked together with the tests behind it if `look_ahead` is on. That's off by default, and SPEC.md's rule then stands.

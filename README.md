@@ -53,7 +53,7 @@ To change these, pass a `screening.Options` after the candidates.
 | `look_ahead` | Off | Whether a prerequisite is ranked together with the tests behind it |
 | `max_set_aside` | 0 | How many failed calls the whole run may get past, by setting their candidates aside |
 
-demo/main.stet is a longer example, and bench/main.stet, bench/choosing.stet, bench/record.stet and campaign/main.stet time the line. To run one, `stet build demo/main.stet -o tmp/demo && tmp/demo`.
+demo/main.stet is a longer example, and bench/main.stet, bench/choosing.stet, bench/record.stet and campaign/main.stet time the line. slow/long_screens.stet checks the time of slices and of rare slow calls. To run one, `stet build demo/main.stet -o tmp/demo && tmp/demo`.
 
 ## Setting candidates aside
 A big collection has a few malformed compounds, on which some test fails with an error. Give the run an allowance for those, with or without a record.
@@ -214,7 +214,7 @@ bench/choosing.stet gives 10 million candidates 64 tests of a few nanoseconds ea
 | 40% | 79 to 93% | 60 to 88% |
 | Nearly everyone | 70 to 93% | 54 to 91% |
 
-bench/record.stet gives 20 million candidates 12 tests of a few nanoseconds each. The record takes about 2 bytes a candidate in memory and 1 saved, and 7.5 if every candidate has its own order. During a run, each candidate that has yet to enter the line takes 2 more. Saving it, reading it back and forgetting a test each take under 20 ms.
+bench/record.stet gives 20 million candidates 12 tests of a few nanoseconds each. The record takes about 2 bytes a candidate in memory and 1 saved, and 7.5 if every candidate has its own order. During a run, each candidate that has yet to enter the line takes 2 more. Saving it, reading it back and forgetting a test each take about 20 ms at most. A mark takes 2 bytes, and adds about 20 ns to each slice.
 
 | Each test rejects | 1 worker | With a record | 4 workers | With a record |
 |-|-:|-:|-:|-:|
@@ -237,14 +237,16 @@ No proof here rules out a panic, or a `passes` that never returns.
 - The record keeps every verdict that it had, and gains just those that were given, in their order. A failed call adds none.
 - Nobody takes a test whose verdict the record holds, or takes one before passing its direct and indirect prerequisites.
 - Nobody takes a test after being rejected by one of the plan's tests, or after being set aside in this run.
-- In a run that ends, each candidate survived, has a rejection by one of the plan's tests in the record, or is listed as set aside, and just one of these. The list has just those for which a call failed in this run.
-- If the plan's tests would still give their recorded verdicts, a run that ends has exactly the candidates that pass them all, each listed once and in order. A route is the plan's tests in the order of the survivor's verdicts.
+- In a run that ends, each candidate survived, has a rejection by one of the plan's tests in the record, or is listed as set aside, and just one of these. The list has just those for which a call failed in this run, and those that a mark kept out of it, each once and with that test.
+- A candidate that's kept out had a mark for one of the plan's tests, and takes no test. A run that stops marks just those whom it would have listed so far, and one that ends leaves no marks. That a run heeds every mark that it should is only tested.
+- If the plan's tests would still give their recorded verdicts, and fail for their marked candidates, a run that ends has exactly the candidates that pass them all, each listed once and in order. A route is the plan's tests in the order of the survivor's verdicts.
 - There's no deadlock, and nothing goes round forever within one run. It isn't proved that a series of slices ever finishes.
 - A run is refused just if the sizes differ or a name is repeated, and the record is then unchanged.
 
 **Of each step,** on real threads too:
 - A batch asks for as many answers as it has candidates. If `passes` has no side effects and there's no allowance, the batch keeps exactly those whose answer is "passed".
 - With an allowance, each call that the run carries on from without a verdict uses up one place of it. A call with a verdict uses none, and no place is given once none is left. If `passes` has no side effects, only a failed call goes without a verdict, and a verdict is passed on unchanged.
+- The workers' allowance is your `max_set_aside`, less the candidates that marks keep out.
 - A plan's prerequisites are just those in your rules, and a plan is only refused for a fault that it has. The router starts with those prerequisites (and the indirect ones, if there's a record) and your `capacity` and `look_ahead`, and they never change. Each worker gets your `explore_every`, and `workers` and `batch_size` are never exceeded.
 - The queues and the workers never hold more candidates than the capacity, and every call of the router ends.
 - Unless a batch is exploratory, its test is the best for each of its candidates, by the router's estimates when its trip set out. With `look_ahead` off, it has the lowest cost per rejection of those that they may take. With it on, it's the first test of a path, and no other path has a lower cost per rejection. The arithmetic for those costs is only tested.
@@ -257,13 +259,14 @@ No proof here rules out a panic, or a `passes` that never returns.
 - A trip only cuts a parcel for a batch that has 256 candidates, or about 20 microseconds of work by its test's estimate, or that's a full batch for that test.
 - A worker gives each trip back before it asks for another, and a trip that comes back wakes the workers if any was told to wait.
 - With a record, a worker only hands over verdicts once it has checked for a cancel or a deadline since its batch ended, and starts no other batch until it has handed them over.
-- A new record has no verdicts. Forgetting a test drops just its verdicts, and leaves the others in their order.
+- A new record has no verdicts. Forgetting a test drops just its verdicts and marks, and leaves the others in their order.
 - If `from_bytes` accepts what `to_bytes` wrote, it returns the same record. That it does accept it is only tested.
 
 **Where the proofs stop.** A proof can't follow the workers across their locks. So in a real run, these are only tested:
 - The threads take the same steps as proved.stet does, and a waiting worker is really woken.
 - A failed call's candidate is set aside and listed while there's room in your `max_set_aside`, and the next failure stops the run.
 - Your record comes back with its old verdicts and the new ones, even if the run fails.
+- A cancel or a deadline leaves a mark for each candidate that was set aside before it, and for no call that it interrupted. A test's failure leaves none.
 
 Generic code is proved for the types and closures that this package gives it. In proved.stet a test is a number, and a candidate lists the tests that would reject it and those that it would break. That stands for any `passes` whose answers don't change.
 
@@ -277,10 +280,11 @@ A run panics if one of these is false.
 - Whole runs on simulated and real threads, against a plain loop and a log of every call, with capacities down to one candidate.
 - That each answer which a batch asks for is the result of one call of your `passes`, and that nothing else calls it, since a claim can't count a closure's calls. "No test twice" and the exact survivors rest on this.
 - That `look_ahead` settles on the expected orders, that it leaves most of the time for testing, and which parcels go first when a trip's are bound for different tests.
-- The formulas for a test's and a path's cost per rejection and for how many candidates fit in a given time, how quickly the estimates follow real costs and rates, and that testing takes little longer than in the best order.
+- The formulas for a test's and a path's cost per rejection and for how many candidates fit in a given time, how quickly the estimates follow real costs and rates, and that testing takes little longer than in the best order, or what rare slow calls add to that.
 - That batches are repacked until they're full, that a slow test's are smaller, and that every worker gets a share.
 - The order of the exploratory turns, which candidates count as fresh, and how large a sample may be.
-- The history, the usage, and stopping at a failure or a deadline.
+- The history, the usage, stopping at a failure, a cancel or a deadline, and which of those the run then fails with.
+- The loop of slices, that it saves however it ends, and that slices take little longer than an unbroken run. How long a signal takes to stop a run was measured by hand.
 - That racing workers use the whole allowance and no more, which failure a run then ends with, and that the usage counts a failed call as a rejection.
 - Series of runs with one record, through failures, candidates set aside, deadlines, saves, forgotten tests and changes of plan, against a log of every call. An interrupted call leaves no verdict, and each worker loses one batch at most.
 - That saved bytes which were cut short or damaged are refused. That rests on a CRC-32, which catches any one changed byte and all but one in four billion of other accidents, but not a forgery.
