@@ -82,6 +82,7 @@ pub fn rehearse(
     }
   }
 
+  claim result.marked_at is none
   claim if result.outcome is some(outcome) {
     is_listed_truly(outcome, watched, result.failed_test(watched, plan, candidates), plan)
   }
