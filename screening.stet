@@ -368,7 +368,9 @@ internal fn enroll(edit record: Record, names: [Text], candidate_count: Size) ->
   }
 
   claim every index: Int {
-    every name: Text { record.is_set_aside(index, name) == (old record).is_set_aside(index, name) }
+    every name: Text {
+      record.is_set_aside(index, name) == (old record).is_set_aside(index, name)
+    }
   }
 
   if candidate_count != record.size { fail :wrong_size(candidate_count, record.size) }
