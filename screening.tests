@@ -1,6 +1,6 @@
-fn before(first: Int, then: Int) -> Rule<Int> { Rule { first, then } }
+import ./helpers/candidates { numbers }
 
-fn numbers(count: Size) -> List<Int> { List.filled_by(count, n => n) }
+fn before(first: Int, then: Int) -> Rule<Int> { Rule { first, then } }
 
 test "a plan says what's wrong with its tests or its rules" {
   expect Plan.new(numbers(64)) succeeds

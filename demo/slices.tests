@@ -2,14 +2,13 @@
 
 import sim
 import system { FakeDisk }
+import /helpers/candidates { numbers }
 
 with Fs, Disk, FileInfo, FileControl = FakeDisk.new()
 
 const saved_at: Path = "screen.record"
 const readme: [u8] = embed "../README.md"
 const source: [u8] = embed "slices.stet"
-
-fn numbers(count: Size) -> List<Int> { List.filled_by(count, n => n) }
 
 fn run_loop<E: Copy>(
   count: Size,

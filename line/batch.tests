@@ -1,4 +1,5 @@
-import ./helpers { numbers, sift_batch }
+import ./helpers { sift_batch }
+import ../helpers/candidates { numbers }
 
 test "each parcel keeps its own members, whether it's tested alone or with others" {
   size = each(1, 7, thin_parcel - 1, thin_parcel)

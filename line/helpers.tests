@@ -3,8 +3,7 @@
 import ./batch { Batch, Sifted }
 import ./parcel { Answer, Parcel }
 import ./precedence { TestId, has }
-
-pub fn numbers(count: Size) -> List<Int> { List.filled_by(count, n => n) }
+import ../helpers/candidates { numbers }
 
 pub fn positions(parcel: Parcel) -> List<Int> {
   parcel.members.map(member => parcel.origin + member)

@@ -1,5 +1,6 @@
-import ./helpers { numbers, sift }
+import ./helpers { sift }
 import ./parcel { max_span }
+import ../helpers/candidates { numbers }
 
 type Repeats = Int where 0 <= it < 4
 

@@ -5,23 +5,15 @@ import clock { FineClock }
 import io
 import screening { Count, Options, Outcome, Plan, Rule }
 import /demo/slices { Assay, screen_in_slices }
+import /helpers/candidates { numbers }
+import /helpers/checks { check }
+import /helpers/runs { indexes }
 
 data Malformed {}
-data Broken { rule: Text }
-
-fn check(holds: Bool, rule: Str) {
-  if not holds { fail Broken { rule } }
-}
-
-fn numbers(count: Size) -> List<Int> { List.filled_by(count, n => n) }
 
 fn compute(time: Duration) {
   end = FineClock.nanos() + 1000 * time.micros()
   while FineClock.nanos() < end {}
-}
-
-fn indexes(outcome: Outcome<Assay>) -> List<Int> {
-  outcome.survivors.map(survivor => survivor.index)
 }
 
 // Weight passes one compound in `light`. Docking fails for one in `bad` after `failing`, and takes

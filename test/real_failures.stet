@@ -1,13 +1,10 @@
 // Sets candidates aside on real threads, which share one allowance.
 
 import screening { Options, Outcome, Plan, Rule, SetAside }
+import /helpers/candidates { numbers }
+import /helpers/checks { Broken, check }
 
 data Malformed {}
-data Broken { rule: Text }
-
-fn check(holds: Bool, rule: Str) {
-  if not holds { fail Broken { rule } }
-}
 
 // Five fails for one candidate in every `period`. Returns none if that stops the run.
 fn screen(candidates: [Int], options: Options, period: Int) -> Outcome<Int>? {
@@ -21,7 +18,7 @@ fn screen(candidates: [Int], options: Options, period: Int) -> Outcome<Int>? {
 }
 
 fn screen_a_million(look_ahead: Bool, period: Int, failures: Size, survivors: Size) {
-  candidates = List.filled_by(1_000_000, n => n)
+  candidates = numbers(1_000_000)
   options = Options { workers: 4, look_ahead, max_set_aside: failures }
   outcome = screen(candidates, options, period) else fail Broken { rule: "the allowance is enough" }
   check(outcome.survivors.size == survivors, "the survivors are exact")

@@ -5,12 +5,8 @@ import io
 import screening { Options, Outcome, Plan, Record }
 import tasks
 import /demo/slices { Assay, screen_in_slices }
-
-data Broken { rule: Text }
-
-fn check(holds: Bool, rule: Str) {
-  if not holds { fail Broken { rule } }
-}
+import /helpers/candidates { numbers }
+import /helpers/checks { check }
 
 // Weight passes the even numbers, and docking passes the multiples of three once `dock` returns.
 fn run_loop<E: Copy>(
@@ -20,7 +16,7 @@ fn run_loop<E: Copy>(
   dock: concurrent fn(Int) fails E,
 ) -> Outcome<Assay> {
   plan = Plan<Assay>.new([:weight, :docking])
-  compounds = List.filled_by(count, n => n)
+  compounds = numbers(count)
   screen_in_slices(plan, compounds, Options { workers: 4 }, file, slice, (assay, compound) => {
     if assay != :docking { return compound % 2 == 0 }
     dock(compound)

@@ -2,6 +2,9 @@
 
 import screening { Options, Plan, Record, Rule }
 import tasks
+import /helpers/candidates { numbers }
+import /helpers/checks { Broken, check }
+import /helpers/runs { name_of }
 
 locked port Calls = Counts { count, total }
 
@@ -16,13 +19,6 @@ fn Counts.count(edit self, divisor: Int) -> Int {
 fn Counts.total(self) -> Int { @by_divisor.sum() }
 
 data Jammed {}
-data Broken { rule: Text }
-
-fn check(holds: Bool, rule: Str) {
-  if not holds { fail Broken { rule } }
-}
-
-fn name_of(divisor: Int) -> Text { "{divisor}" }
 
 fn passes_or_jams(divisor: Int, candidate: Int) -> Bool {
   if Calls.count(divisor) == 200_000 and divisor == 5 { fail Jammed {} }
@@ -30,7 +26,7 @@ fn passes_or_jams(divisor: Int, candidate: Int) -> Bool {
 }
 
 fn carry_on_after_a_failure(look_ahead: Bool) {
-  candidates = List.filled_by(1_000_000, n => n)
+  candidates = numbers(1_000_000)
   plan = Plan.new([2, 3, 5], [Rule { first: 2, then: 3 }, Rule { first: 3, then: 5 }])
   options = Options { workers: 4, batch_size: 100, look_ahead }
   var record = Record.new(candidates.size)
@@ -50,7 +46,7 @@ fn carry_on_after_a_failure(look_ahead: Bool) {
 }
 
 fn carry_on_after_deadlines(look_ahead: Bool) {
-  candidates = List.filled_by(1000, n => n)
+  candidates = numbers(1000)
   options = Options { workers: 4, look_ahead }
   var record = Record.new(candidates.size)
   for slice in 1..=1000 {

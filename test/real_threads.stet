@@ -2,6 +2,9 @@
 
 import screening { Options, Outcome, Plan, Record, Rule }
 import tasks
+import /helpers/candidates { numbers }
+import /helpers/checks { Broken, check }
+import /helpers/runs { indexes, name_of }
 
 // A candidate fails test n if it's a multiple of n.
 const divisors: List<Int> = [13, 11, 7, 5, 3, 2]
@@ -15,21 +18,15 @@ fn TestsTaken.enter(edit self, candidate: Int, divisor: Int) { @lists[candidate]
 
 fn TestsTaken.of(self, candidate: Int) -> List<Int> { @lists[candidate] }
 
-data Broken { rule: Text }
-
-fn check(holds: Bool, rule: Str) {
-  if not holds { fail Broken { rule } }
-}
-
 fn plan() -> Plan<Int> { Plan.new(divisors, [Rule { first: 7, then: 2 }]) }
 
 fn check_survivors(outcome: Outcome<Int>, candidates: [Int]) {
   expected = candidates.filter(candidate => candidate.gcd(product) == 1)
-  check(outcome.survivors.map(survivor => survivor.index) == expected, "the survivors are exact")
+  check(indexes(outcome) == expected, "the survivors are exact")
 }
 
 fn screen_millions(look_ahead: Bool) {
-  candidates = List.filled_by(10_000_000, n => n)
+  candidates = numbers(10_000_000)
   outcome = plan()
     .screen(candidates, Options { look_ahead }, (divisor, candidate) => candidate % divisor != 0)
   check_survivors(outcome, candidates)
@@ -40,11 +37,9 @@ fn give(divisor: Int, candidate: Int) -> Bool {
   candidate % divisor != 0
 }
 
-fn name_of(divisor: Int) -> Text { "{divisor}" }
-
 // Small queues keep the workers waiting for each other, so a lost wakeup would hang this.
 fn screen_in_tight_queues(capacity: Int, look_ahead: Bool, is_recorded: Bool) {
-  candidates = List.filled_by(20_000, n => n)
+  candidates = numbers(20_000)
   options = Options { batch_size: 4, capacity, explore_every: 3, look_ahead }
   with Register = TestsTaken { lists: List.filled(candidates.size, []) } {
     outcome = if is_recorded {

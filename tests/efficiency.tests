@@ -4,6 +4,7 @@
 import clock { FineClock }
 import random
 import screening { Options, Outcome, Plan, Rule }
+import /helpers/candidates { numbers }
 
 port Lab {
   spend(nanos: Int)
@@ -51,7 +52,7 @@ fn Collection.screen(
   explore_every: Size? = 16,
   batch_size: Size = 128,
 ) -> Outcome<Int> {
-  plan = Plan.new(List.filled_by(@parts[0].size, test => test), rules)
+  plan = Plan.new(numbers(@parts[0].size), rules)
   options = Options { workers: 1, batch_size, explore_every }
   with Lab, FineClock = FakeLab {} {
     plan.screen(@candidates, options, (test, candidate) => {

@@ -3,6 +3,8 @@
 import clock { FineClock }
 import random
 import screening { Options, Plan, Record, Rule }
+import /helpers/candidates { numbers }
+import /helpers/runs { indexes, name_of }
 
 port Lab {
   enter(test: Int, candidate: Int, nanos: Int)
@@ -27,11 +29,7 @@ FakeLab is FineClock {
 // A test rejects the multiples of its divisor.
 data Assay { divisor: Int, nanos: Int }
 
-fn numbers(count: Size) -> List<Int> { List.filled_by(count, n => n) }
-
 fn one_of(edit rng: random.Rng, choices: [Int]) -> Int { choices[rng.below(choices.size)] }
-
-fn name_of(test: Int) -> Text { "{test}" }
 
 fn give(assays: [Assay], test: Int, candidate: Int) -> Bool {
   Lab.enter(test, candidate, assays[test].nanos)
@@ -81,7 +79,7 @@ test "generated plans find a plain loop's survivors, by the routes that they rep
     }
 
     expected = candidates.filter(candidate => assays.all(assay => candidate % assay.divisor != 0))
-    expect outcome.survivors.map(survivor => survivor.index) == expected
+    expect indexes(outcome) == expected
     expect outcome.survivors.all(
       survivor => outcome.routes[survivor.route] == Lab.taken_by(survivor.index)
     )

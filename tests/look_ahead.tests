@@ -5,6 +5,8 @@ import clock { FineClock }
 import random
 import screening { Options, Outcome, Plan, Rule }
 import tasks
+import /helpers/candidates { numbers }
+import /helpers/runs { indexes }
 
 port Lab {
   spend(nanos: Int)
@@ -45,12 +47,11 @@ fn plan(assays: [Assay]) -> Plan<Int> {
     for first in assay.after { rules.push(Rule { first, then }) }
   }
 
-  Plan.new(List.filled_by(assays.size, test => test), rules)
+  Plan.new(numbers(assays.size), rules)
 }
 
 fn expect_exact_survivors(outcome: Outcome<Int>, candidates: [Int]) {
-  expect outcome.survivors.map(survivor => survivor.index)
-    == List.filled_by(candidates.size, at => at).filter(at => candidates[at] == 0)
+  expect indexes(outcome) == numbers(candidates.size).filter(at => candidates[at] == 0)
 }
 
 fn screen(assays: [Assay], candidates: [Int], look_ahead: Bool) -> Outcome<Int> {
@@ -167,7 +168,7 @@ fn TestsTaken.of(self, position: Int) -> List<Int> { @lists[position] }
 test "four workers that always explore keep the rules, with room for one candidate" {
   assays = two_prerequisites()
   candidates = draw(assays, 1000)
-  positions = List.filled_by(candidates.size, at => at)
+  positions = numbers(candidates.size)
   options = Options { workers: 4, capacity: 1, explore_every: 1, look_ahead: true }
   with Register = TestsTaken { lists: List.filled(candidates.size, []) } {
     outcome = plan(assays).screen(positions, options, (test, at) => {

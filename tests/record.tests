@@ -1,6 +1,8 @@
 // Whole runs that keep a record, and carry on from it.
 
 import screening { DamagedRecord, Options, Outcome, Plan, Record, RecordError, Rule }
+import /helpers/candidates { numbers }
+import /helpers/runs { times_given }
 
 // Each test rejects its number's multiples.
 table Sieve | divisor: Int {
@@ -13,8 +15,6 @@ table Sieve | divisor: Int {
 fn passes(sieve: Sieve, candidate: Int) -> Bool { candidate % sieve.divisor != 0 }
 
 fn name_of(sieve: Sieve) -> Text { sieve.name }
-
-fn numbers(count: Size) -> List<Int> { List.filled_by(count, n => n) }
 
 fn in_a_row(sieves: [Sieve]) -> Plan<Sieve> {
   Plan.new(sieves, List.filled_by(sieves.size - 1, at => Rule {
@@ -37,9 +37,6 @@ fn after_the_chain(options: Options) -> Record {
   record
 }
 
-// How many times each of the plan's tests was given.
-fn given(outcome: Outcome<Sieve>) -> List<Int> { outcome.usage.map(usage => usage.tested) }
-
 fn survivors_by(outcome: Outcome<Sieve>, route: [Sieve]) -> List<Int> {
   outcome.survivors.filter(each => outcome.routes[each.route] == route).map(each => each.index)
 }
@@ -52,7 +49,7 @@ fn story(record: Record, index: Int) -> Text {
 test "a record says why each candidate was dropped" {
   var record = Record.new(1000)
   outcome = run(chain(), edit record, either_way())
-  expect given(outcome) == [1000, 500, 333] and outcome.survivors.size == 266
+  expect times_given(outcome) == [1000, 500, 333] and outcome.survivors.size == 266
   expect story(record, 10) == "-two"
   expect story(record, 9) == "+two -three"
   expect story(record, 49) == "+two +three +five"
@@ -62,7 +59,7 @@ test "a record that's read back leaves nothing to do, however the plan lists its
   options = either_way()
   var record = Record.from_bytes(after_the_chain(options).to_bytes())
   outcome = run(Plan.new([:five, :three, :two]), edit record, options)
-  expect given(outcome) == [0, 0, 0] and outcome.batches == 0 and outcome.history == []
+  expect times_given(outcome) == [0, 0, 0] and outcome.batches == 0 and outcome.history == []
   expect outcome.survivors == chain().screen(numbers(1000), options, passes).survivors
   expect outcome.survivors.size == 266 and outcome.routes == [[:two, :three, :five]]
 }
@@ -107,7 +104,7 @@ test "a new test is only given to the survivors, even if a new rule puts it firs
   options = either_way()
   var record = after_the_chain(options)
   outcome = run(in_a_row([:seven, :two, :three, :five]), edit record, options)
-  expect given(outcome) == [266, 0, 0, 0]
+  expect times_given(outcome) == [266, 0, 0, 0]
   expect outcome.survivors.size == 228 and outcome.routes == [[:two, :three, :five, :seven]]
   expect outcome.history.map(preference => preference.decided) == [0]
 }
@@ -116,12 +113,12 @@ test "dropping a test brings back those that it rejected, and its verdicts are k
   options = either_way()
   var record = after_the_chain(options)
   outcome = run(Plan.new([:two, :five]), edit record, options)
-  expect given(outcome) == [0, 167]
+  expect times_given(outcome) == [0, 167]
   expect outcome.survivors.size == 400 and outcome.routes == [[:two, :five]]
   expect story(record, 15) == "+two -three -five"
 
   again = run(chain(), edit record, options)
-  expect given(again) == [0, 0, 0] and again.survivors.size == 266
+  expect times_given(again) == [0, 0, 0] and again.survivors.size == 266
 }
 
 test "a forgotten test is given again, to those that no other has rejected" {
@@ -132,7 +129,7 @@ test "a forgotten test is given again, to those that no other has rejected" {
     if sieve == :three { n % 9 != 0 } else { passes(sieve, n) }
   })
 
-  expect given(outcome) == [0, 433, 111] and outcome.survivors.size == 355
+  expect times_given(outcome) == [0, 433, 111] and outcome.survivors.size == 355
   kept = survivors_by(outcome, [:two, :five, :three])
   brought_back = survivors_by(outcome, [:two, :three, :five])
   expect kept.size == 266 and kept.has(49)
@@ -144,7 +141,7 @@ test "a test waits for an indirect prerequisite that was forgotten" {
   var record = after_the_chain(options)
   record.forget("two")
   outcome = run(in_a_row([:two, :three, :five, :seven]), edit record, options)
-  expect given(outcome) == [766, 0, 0, 266]
+  expect times_given(outcome) == [766, 0, 0, 266]
   expect outcome.survivors.size == 228 and outcome.routes == [[:three, :five, :two, :seven]]
   expect story(record, 14) == "-two" and story(record, 7) == "+three +five +two -seven"
 }

@@ -3,6 +3,8 @@
 
 import clock { FineClock }
 import screening { Count, Options, Plan, Record, Rule }
+import /helpers/candidates { numbers }
+import /helpers/runs { name_of }
 
 port Lab {
   spend(nanos: Int)
@@ -21,8 +23,6 @@ FakeLab is FineClock {
     @now
   }
 }
-
-fn numbers(count: Size) -> List<Int> { List.filled_by(count, n => n) }
 
 // Test n takes `costs[n]` nanoseconds, and rejects about one candidate in a hundred.
 fn mean_batch_size(
@@ -69,16 +69,11 @@ test "scattered candidates that carry on take no more batches than a collection 
 
   with Lab, FineClock = FakeLab {} {
     var record = Record.new(candidates.size)
-    _ = Plan.new([0]).screen_with_record(
-      candidates,
-      edit record,
-      Options {},
-      test => "{test}",
-      (_, n) => n % 1000 == 0,
-    )
+    _ = Plan.new([0])
+      .screen_with_record(candidates, edit record, Options {}, name_of, (_, n) => n % 1000 == 0)
 
-    scattered = Plan.new([0, 1])
-      .screen_with_record(candidates, edit record, options, test => "{test}", (_, _) => true)
+    scattered =
+      Plan.new([0, 1]).screen_with_record(candidates, edit record, options, name_of, (_, _) => true)
     together = Plan.new([1]).screen(numbers(200), options, (_, _) => true)
     expect scattered.usage[1].tested == 200 and scattered.batches == together.batches
   }

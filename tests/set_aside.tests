@@ -4,6 +4,8 @@ import random
 import screening { Options, Outcome, Plan, Record, Rule, Verdict }
 import sim
 import tasks
+import /helpers/candidates { numbers }
+import /helpers/runs { indexes, listed, times_given }
 
 // Each test rejects its number's multiples.
 table Sieve | divisor: Int {
@@ -20,8 +22,6 @@ fn give(sieve: Sieve, candidate: Int, broken: [(Int, Sieve)]) -> Bool {
   candidate % sieve.divisor != 0
 }
 
-fn numbers(count: Size) -> List<Int> { List.filled_by(count, n => n) }
-
 fn chain() -> Plan<Sieve> {
   Plan.new(Sieve.all, [Rule { first: :two, then: :three }, Rule { first: :three, then: :five }])
 }
@@ -33,13 +33,6 @@ fn allowing(max_set_aside: Size) -> Options {
 fn run_chain(options: Options, broken: [(Int, Sieve)]) -> Outcome<Sieve> {
   chain().screen(numbers(1000), options, (sieve, candidate) => give(sieve, candidate, broken))
 }
-
-fn listed(outcome: Outcome<Sieve>) -> List<(Int, Sieve)> {
-  outcome.set_aside.map(entry => (entry.index, entry.test))
-}
-
-// How many times each of the plan's tests was given.
-fn given(outcome: Outcome<Sieve>) -> List<Int> { outcome.usage.map(usage => usage.tested) }
 
 const bad_at_three: List<(Int, Sieve)> = [(7, :three), (9, :three), (10, :three)]
 
@@ -54,7 +47,7 @@ fn CallLog.all(self) -> List<(Int, Sieve)> { @calls }
 test "a failed call sets its candidate aside, and counts as a rejection" {
   outcome = run_chain(Options { ..allowing(2), capacity: each(none, 1) }, bad_at_three)
   expect listed(outcome) == [(7, :three), (9, :three)] and outcome.survivors.size == 265
-  expect given(outcome) == [1000, 500, 332]
+  expect times_given(outcome) == [1000, 500, 332]
   expect outcome.usage.map(usage => usage.rejected) == [500, 168, 67]
 }
 
@@ -66,7 +59,7 @@ test "a run fails if more calls do than it allows, and by default it allows none
 test "the list is in the candidates' order, and nobody on it takes another test" {
   outcome = run_chain(allowing(10), [(49, :two), (999, :two), (1, :five), (49, :five)])
   expect listed(outcome) == [(1, :five), (49, :two), (999, :two)]
-  expect outcome.survivors.size == 264 and given(outcome)[1] == 498
+  expect outcome.survivors.size == 264 and times_given(outcome)[1] == 498
 }
 
 fn run_with_five_broken(options: Options) -> Outcome<Sieve> {
@@ -150,7 +143,7 @@ test "racing workers share one allowance, and each candidate has just one fate" 
 
   expect failed.size <= options.max_set_aside
   expect listed(outcome) == failed.sorted_by(call => call.0)
-  survivors = outcome.survivors.map(survivor => survivor.index)
+  survivors = indexes(outcome)
   expect survivors == numbers(24).filter(n => n.gcd(30) == 1 and broken.all(call => call.0 != n))
 
   dropped = calls.filter(call => broken.has(call) or call.0 % call.1.divisor == 0)
@@ -203,12 +196,12 @@ test "a record has no verdict for a failed call, so the next run makes it again"
   var record = Record.new(1000)
   first = carry_on(edit record, options, bad_at_three)
   expect listed(first) == [(7, :three), (9, :three)] and first.survivors.size == 265
-  expect given(first) == [1000, 500, 332]
+  expect times_given(first) == [1000, 500, 332]
   expect [7, 9].all(index => record.verdicts(index) == [Verdict { test: "two", passed: true }])
 
   record = Record.from_bytes(record.to_bytes())
   again = carry_on(edit record, options, bad_at_three)
-  expect given(again) == [0, 2, 0]
+  expect times_given(again) == [0, 2, 0]
   expect again.set_aside == first.set_aside and again.survivors == first.survivors
   expect carry_on(
     edit record,
@@ -217,5 +210,7 @@ test "a record has no verdict for a failed call, so the next run makes it again"
   ) fails Malformed { .. }
 
   mended = carry_on(edit record, options, [])
-  expect given(mended) == [0, 2, 1] and mended.set_aside == [] and mended.survivors.size == 266
+  expect times_given(mended) == [0, 2, 1]
+    and mended.set_aside == []
+    and mended.survivors.size == 266
 }

@@ -3,12 +3,12 @@
 import screening { Options, Outcome, Plan, Record, SetAside }
 import sim
 import tasks
+import /helpers/candidates { numbers }
+import /helpers/runs { indexes }
 
 type Assay = filter | docking
 
 data Malformed {}
-
-fn numbers(count: Size) -> List<Int> { List.filled_by(count, n => n) }
 
 // Takes this long whatever happens, as a call that only computes does.
 fn compute(time: Duration) { _ = tasks.uncanceled(forever, () => tasks.sleep(time)) }
@@ -83,7 +83,7 @@ test "slices take at most twice an unbroken run's time, whether calls fail quick
   outcome = screen.run_slices(50, edit sliced, 200) else panic("it stalled")
   expect Clock.monotonic() - middle <= (middle - start) * 2
   expect outcome.survivors.size == survivors
-  expect outcome.survivors.map(each => each.index) == unbroken.survivors.map(each => each.index)
+  expect indexes(outcome) == indexes(unbroken)
   expect outcome.set_aside
     == List.filled_by(200, n => SetAside { index: n * screen.size / 200, test: Assay.docking })
 }

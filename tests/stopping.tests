@@ -4,10 +4,8 @@ import random
 import screening { Options, Plan, Record, Rule, Verdict }
 import sim
 import tasks
-
-fn numbers(count: Size) -> List<Int> { List.filled_by(count, n => n) }
-
-fn name_of(test: Int) -> Text { "test {test}" }
+import /helpers/candidates { numbers }
+import /helpers/runs { indexes, name_of }
 
 data Jammed {}
 
@@ -247,7 +245,7 @@ fn Run.check(self, edit record: Record, edit marks: List<(Int, Text)>) {
   expect ended.set_aside.map(entry => (entry.index, name_of(entry.test)))
     == (heeded + failed).sorted()
   expect ended.history.is_empty() == calls.is_empty()
-  expect ended.survivors.map(survivor => survivor.index)
+  expect indexes(ended)
     == numbers(collection_size).filter(candidate => @tests.all(test => @passes(test, candidate)))
   expect Set.of(ended.survivors.map(each => ended.routes[each.route])).size == ended.routes.size
   for survivor in ended.survivors {

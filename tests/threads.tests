@@ -3,13 +3,11 @@
 import screening { Options, Outcome, Plan, Rule }
 import sim
 import tasks
+import /helpers/candidates { numbers }
+import /helpers/runs { indexes }
 
 // A candidate fails test n if it's a multiple of n.
 fn passes(divisor: Int, candidate: Int) -> Bool { candidate % divisor != 0 }
-
-fn numbers(count: Size) -> List<Int> { List.filled_by(count, n => n) }
-
-fn indexes(outcome: Outcome<Int>) -> List<Int> { outcome.survivors.map(survivor => survivor.index) }
 
 // The plain version gives each candidate the tests in the order that they're listed.
 fn plain_survivors(divisors: [Int], candidates: [Int]) -> List<Int> {

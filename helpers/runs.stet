@@ -1,0 +1,21 @@
+// Helpers for tests and scripts that make whole runs.
+
+import screening { Outcome }
+
+// The name that a record knows a numbered test by.
+pub fn name_of(test: Int) -> Text { "test {test}" }
+
+// The survivors' positions.
+pub fn indexes<Test: Copy + Owned>(outcome: Outcome<Test>) -> List<Int> {
+  outcome.survivors.map(survivor => survivor.index)
+}
+
+// How many times each of the plan's tests was given.
+pub fn times_given<Test: Copy + Owned>(outcome: Outcome<Test>) -> List<Int> {
+  outcome.usage.map(usage => usage.tested)
+}
+
+// Each candidate that was set aside, and its test.
+pub fn listed<Test: Copy + Owned>(outcome: Outcome<Test>) -> List<(Int, Test)> {
+  outcome.set_aside.map(entry => (entry.index, entry.test))
+}
