@@ -5,18 +5,13 @@ import tasks
 import /helpers/candidates { numbers }
 import /helpers/checks { Broken, check }
 import /helpers/runs { indexes, name_of }
+import /helpers/call_log { CallLog }
 
 // A candidate fails test n if it's a multiple of n.
 const divisors: List<Int> = [13, 11, 7, 5, 3, 2]
 const product = 30_030
 
-locked port Register = TestsTaken { enter, of }
-
-type TestsTaken { lists: List<List<Int>> }
-
-fn TestsTaken.enter(edit self, candidate: Int, divisor: Int) { @lists[candidate].push(divisor) }
-
-fn TestsTaken.of(self, candidate: Int) -> List<Int> { @lists[candidate] }
+locked port Calls = CallLog<Int> { add, taken_by }
 
 fn plan() -> Plan<Int> { Plan.new(divisors, [Rule { first: 7, then: 2 }]) }
 
@@ -33,7 +28,7 @@ fn screen_millions(look_ahead: Bool) {
 }
 
 fn give(divisor: Int, candidate: Int) -> Bool {
-  Register.enter(candidate, divisor)
+  Calls.add(candidate, divisor)
   candidate % divisor != 0
 }
 
@@ -41,7 +36,7 @@ fn give(divisor: Int, candidate: Int) -> Bool {
 fn screen_in_tight_queues(capacity: Int, look_ahead: Bool, is_recorded: Bool) {
   candidates = numbers(20_000)
   options = Options { batch_size: 4, capacity, explore_every: 3, look_ahead }
-  with Register = TestsTaken { lists: List.filled(candidates.size, []) } {
+  with Calls = CallLog<Int>.new() {
     outcome = if is_recorded {
       var record = Record.new(candidates.size)
       _ = Plan.new([3, 13]).screen_with_record(candidates, edit record, options, name_of, give)
@@ -52,13 +47,13 @@ fn screen_in_tight_queues(capacity: Int, look_ahead: Bool, is_recorded: Bool) {
 
     check_survivors(outcome, candidates)
     for candidate in candidates {
-      taken = Register.of(candidate)
+      taken = Calls.taken_by(candidate)
       check(Set.of(taken).size == taken.size, "nobody takes a test twice")
       if taken.find(2) is some(at) { check(taken[..at].has(7), "prerequisites come first") }
     }
 
     for survivor in outcome.survivors {
-      check(outcome.routes[survivor.route] == Register.of(survivor.index), "routes are true")
+      check(outcome.routes[survivor.route] == Calls.taken_by(survivor.index), "routes are true")
     }
   }
 }

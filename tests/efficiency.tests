@@ -5,20 +5,7 @@ import clock { FineClock }
 import random
 import screening { Options, Outcome, Plan, Rule }
 import /helpers/candidates { numbers }
-
-port Lab {
-  spend(nanos: Int)
-}
-
-locked type FakeLab { now: Int = 0 }
-
-FakeLab is Lab {
-  fn spend(edit self, nanos: Int) { @now += nanos }
-}
-
-FakeLab is FineClock {
-  fn nanos(self) -> Int { @now }
-}
+import /helpers/lab { FakeLab, Lab }
 
 // What a test costs for each candidate, and how many in a thousand it rejects.
 data Assay { nanos: Int, rejects: Int }

@@ -5,26 +5,10 @@ import random
 import screening { Options, Plan, Record, Rule }
 import /helpers/candidates { numbers }
 import /helpers/runs { indexes, name_of }
+import /helpers/lab { FakeLab, Lab }
+import /helpers/call_log { CallLog }
 
-port Lab {
-  enter(test: Int, candidate: Int, nanos: Int)
-  taken_by(candidate: Int) -> List<Int>
-}
-
-locked type FakeLab { taken: List<List<Int>>, now: Int = 0 }
-
-FakeLab is Lab {
-  fn enter(edit self, test: Int, candidate: Int, nanos: Int) {
-    @taken[candidate].push(test)
-    @now += nanos
-  }
-
-  fn taken_by(self, candidate: Int) -> List<Int> { @taken[candidate] }
-}
-
-FakeLab is FineClock {
-  fn nanos(self) -> Int { @now }
-}
+locked port Calls = CallLog<Int> { add, taken_by }
 
 // A test rejects the multiples of its divisor.
 data Assay { divisor: Int, nanos: Int }
@@ -32,7 +16,8 @@ data Assay { divisor: Int, nanos: Int }
 fn one_of(edit rng: random.Rng, choices: [Int]) -> Int { choices[rng.below(choices.size)] }
 
 fn give(assays: [Assay], test: Int, candidate: Int) -> Bool {
-  Lab.enter(test, candidate, assays[test].nanos)
+  Calls.add(candidate, test)
+  Lab.spend(assays[test].nanos)
   candidate % assays[test].divisor != 0
 }
 
@@ -54,7 +39,7 @@ test "generated plans find a plain loop's survivors, by the routes that they rep
     look_ahead: each(false, true),
   }
 
-  with Lab, FineClock = FakeLab { taken: List.filled(candidates.size, []) } {
+  with Lab, FineClock = FakeLab {}, Calls = CallLog<Int>.new() {
     plan = Plan.new(numbers(assays.size), rules)
     outcome = if each(false, true) {
       // A record carries on from a run of the first few tests, which need no later ones.
@@ -81,10 +66,10 @@ test "generated plans find a plain loop's survivors, by the routes that they rep
     expected = candidates.filter(candidate => assays.all(assay => candidate % assay.divisor != 0))
     expect indexes(outcome) == expected
     expect outcome.survivors.all(
-      survivor => outcome.routes[survivor.route] == Lab.taken_by(survivor.index)
+      survivor => outcome.routes[survivor.route] == Calls.taken_by(survivor.index)
     )
     for candidate in candidates {
-      taken = Lab.taken_by(candidate)
+      taken = Calls.taken_by(candidate)
       expect Set.of(taken).size == taken.size
       expect taken[..taken.size - 1].all(test => candidate % assays[test].divisor != 0)
       for rule in rules {

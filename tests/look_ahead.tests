@@ -7,20 +7,8 @@ import screening { Options, Outcome, Plan, Rule }
 import tasks
 import /helpers/candidates { numbers }
 import /helpers/runs { indexes }
-
-port Lab {
-  spend(nanos: Int)
-}
-
-locked type FakeLab { now: Int = 0 }
-
-FakeLab is Lab {
-  fn spend(edit self, nanos: Int) { @now += nanos }
-}
-
-FakeLab is FineClock {
-  fn nanos(self) -> Int { @now }
-}
+import /helpers/lab { FakeLab, Lab }
+import /helpers/call_log { CallLog }
 
 // A test's cost for one candidate, the percentage that it rejects, and the tests that come first.
 data Assay { name: Text, micros: Int, percent: Int, after: List<Int> }
@@ -157,29 +145,23 @@ test "with no rules, the option makes no difference" {
     == screen(assays, candidates, look_ahead: false)
 }
 
-locked port Register = TestsTaken { enter, of }
-
-type TestsTaken { lists: List<List<Int>> }
-
-fn TestsTaken.enter(edit self, position: Int, test: Int) { @lists[position].push(test) }
-
-fn TestsTaken.of(self, position: Int) -> List<Int> { @lists[position] }
+locked port Calls = CallLog<Int> { add, taken_by }
 
 test "four workers that always explore keep the rules, with room for one candidate" {
   assays = two_prerequisites()
   candidates = draw(assays, 1000)
   positions = numbers(candidates.size)
   options = Options { workers: 4, capacity: 1, explore_every: 1, look_ahead: true }
-  with Register = TestsTaken { lists: List.filled(candidates.size, []) } {
+  with Calls = CallLog<Int>.new() {
     outcome = plan(assays).screen(positions, options, (test, at) => {
-      Register.enter(at, test)
+      Calls.add(at, test)
       _ = tasks.sleep(1us * assays[test].micros)
       passes(test, candidates[at])
     })
 
     expect_exact_survivors(outcome, candidates)
     for at in positions {
-      taken = Register.of(at)
+      taken = Calls.taken_by(at)
       if taken.find(2) is some(place) { expect taken[..place].has(0) and taken[..place].has(1) }
     }
   }

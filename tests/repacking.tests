@@ -5,24 +5,10 @@ import clock { FineClock }
 import screening { Count, Options, Plan, Record, Rule }
 import /helpers/candidates { numbers }
 import /helpers/runs { name_of }
+import /helpers/lab { FakeLab, Lab }
 
-port Lab {
-  spend(nanos: Int)
-}
-
-locked type FakeLab { now: Int = 0 }
-
-FakeLab is Lab {
-  fn spend(edit self, nanos: Int) { @now += nanos }
-}
-
-FakeLab is FineClock {
-  // Like a real clock, it takes time to read, which makes a small batch's candidates look costly.
-  fn nanos(edit self) -> Int {
-    @now += 40
-    @now
-  }
-}
+// Like a real clock, this takes time to read, which makes a small batch's candidates look costly.
+fn slow_to_read() -> FakeLab { FakeLab { nanos_to_read: 40 } }
 
 // Test n takes `costs[n]` nanoseconds, and rejects about one candidate in a hundred.
 fn mean_batch_size(
@@ -33,7 +19,7 @@ fn mean_batch_size(
 ) -> Int {
   plan = Plan.new(numbers(costs.size), rules)
   options = Options { workers: 1, batch_size: 4096, explore_every, look_ahead }
-  outcome = with Lab, FineClock = FakeLab {} {
+  outcome = with Lab, FineClock = slow_to_read() {
     plan.screen(numbers(20_000), options, (test, candidate) => {
       Lab.spend(costs[test])
       candidate % (100 + test) != 0
@@ -67,7 +53,7 @@ test "scattered candidates that carry on take no more batches than a collection 
     look_ahead: each(false, true),
   }
 
-  with Lab, FineClock = FakeLab {} {
+  with Lab, FineClock = slow_to_read() {
     var record = Record.new(candidates.size)
     _ = Plan.new([0])
       .screen_with_record(candidates, edit record, Options {}, name_of, (_, n) => n % 1000 == 0)

@@ -6,6 +6,7 @@ import sim
 import tasks
 import /helpers/candidates { numbers }
 import /helpers/runs { indexes, listed, times_given }
+import /helpers/call_log { CallLog }
 
 // Each test rejects its number's multiples.
 table Sieve | divisor: Int {
@@ -36,13 +37,7 @@ fn run_chain(options: Options, broken: [(Int, Sieve)]) -> Outcome<Sieve> {
 
 const bad_at_three: List<(Int, Sieve)> = [(7, :three), (9, :three), (10, :three)]
 
-locked port Calls = CallLog { add, all }
-
-type CallLog { calls: List<(Int, Sieve)> = [] }
-
-fn CallLog.add(edit self, candidate: Int, sieve: Sieve) { @calls.push((candidate, sieve)) }
-
-fn CallLog.all(self) -> List<(Int, Sieve)> { @calls }
+locked port Calls = CallLog<Sieve> { add, all }
 
 test "a failed call sets its candidate aside, and counts as a rejection" {
   outcome = run_chain(Options { ..allowing(2), capacity: each(none, 1) }, bad_at_three)
@@ -70,7 +65,7 @@ fn run_with_five_broken(options: Options) -> Outcome<Sieve> {
 }
 
 test "a test that's broken for everyone needs an allowance for all that reach it"
-    with Calls = CallLog {} {
+    with Calls = CallLog<Sieve>.new() {
   options = allowing(333)
   outcome = run_with_five_broken(options)
   expect outcome.survivors == [] and outcome.set_aside.size == 333
@@ -82,7 +77,7 @@ test "a test that's broken for everyone needs an allowance for all that reach it
   }
 }
 
-test "a run stops at the first failure beyond its allowance" with Calls = CallLog {} {
+test "a run stops at the first failure beyond its allowance" with Calls = CallLog<Sieve>.new() {
   expect run_with_five_broken(Options { ..allowing(5), workers: 1 }) fails Malformed {
     sieve: :five,
     ..,
@@ -91,7 +86,8 @@ test "a run stops at the first failure beyond its allowance" with Calls = CallLo
   expect Calls.all().count(call => call.1 == :five) == 6
 }
 
-test "a candidate is only set aside if it reaches the test that it breaks" with Calls = CallLog {} {
+test "a candidate is only set aside if it reaches the test that it breaks"
+    with Calls = CallLog<Sieve>.new() {
   plan = Plan<Sieve>.new(each([:two, :three, :five], [:five, :three, :two]))
   outcome = plan.screen(numbers(1000), allowing(2), (sieve, candidate) => {
     Calls.add(candidate, sieve)
@@ -110,7 +106,7 @@ test "if no call fails, nobody is set aside" {
 }
 
 test "racing workers share one allowance, and each candidate has just one fate" (seed: u32)
-    with Calls = CallLog {} {
+    with Calls = CallLog<Sieve>.new() {
   var rng = random.new(seed)
   broken = List.filled_by(rng.below(16), _ => (rng.below(24), Sieve.all[rng.below(3)]))
   options = Options {

@@ -6,29 +6,15 @@ import sim
 import tasks
 import /helpers/candidates { numbers }
 import /helpers/runs { indexes, name_of }
+import /helpers/call_log { CallLog }
 
 data Jammed {}
 
 // What the tests have really said, noted apart from the record.
-locked port Lab = Notebook { enter, take_entries, enter_late, take_late }
+locked port Calls = CallLog<Verdict> { add, add_and_count, take_all }
 
-type Notebook {
-  entries: List<(Int, Verdict)> = [],
-  // The calls that failed after a cancel or a deadline, each as a candidate and a test's name.
-  late: List<(Int, Text)> = [],
-}
-
-// Returns how many verdicts there have been.
-fn Notebook.enter(edit self, candidate: Int, take verdict: Verdict) -> Int {
-  @entries.push((candidate, verdict))
-  @entries.size
-}
-
-fn Notebook.take_entries(edit self) -> List<(Int, Verdict)> { @entries.take() }
-
-fn Notebook.enter_late(edit self, take call: (Int, Text)) { @late.push(call) }
-
-fn Notebook.take_late(edit self) -> List<(Int, Text)> { @late.take() }
+// The calls that failed after a cancel or a deadline, by their tests' names.
+locked port LateCalls = CallLog<Text> { add, take_all }
 
 test "a run in slices of time records no verdict that its deadline interrupted" {
   options = Options { workers: 4, look_ahead: each(false, true) }
@@ -162,9 +148,9 @@ fn Run.screen(self, edit record: Record) -> screening.Outcome<Int> {
       (test, candidate) => {
         passed = @passes(test, candidate)
         if tasks.sleep(1ms * Sim.below(3)) is not :woke { return not passed }
-        calls = Lab.enter(candidate, Verdict { test: name_of(test), passed })
+        calls = Calls.add_and_count(candidate, Verdict { test: name_of(test), passed })
         if @stop == :failure_at_call(calls) or @breaks(candidate, name_of(test)) {
-          if tasks.is_canceled() { Lab.enter_late((candidate, name_of(test))) }
+          if tasks.is_canceled() { LateCalls.add(candidate, name_of(test)) }
           fail Jammed {}
         }
 
@@ -207,7 +193,7 @@ fn Run.check(self, edit record: Record, edit marks: List<(Int, Text)>) {
     (none, failure is tasks.CancelReason.timed_out)
   }
 
-  calls = Lab.take_entries()
+  calls = Calls.take_all()
   expect calls.all(call => heeded.all(mark => mark.0 != call.0))
   var given = copy before
   for (candidate, verdict) in calls {
@@ -219,7 +205,7 @@ fn Run.check(self, edit record: Record, edit marks: List<(Int, Text)>) {
   failed = calls.filter(call => @breaks(call.0, call.1.test)).map(call => (call.0, call.1.test))
   for (candidate, _) in failed { _ = given[candidate].pop() }
 
-  late = Lab.take_late()
+  late = LateCalls.take_all()
   if is_stopped {
     due = heeded + failed.filter(call => not late.has(call))
     marks = @marks_in(record)
@@ -255,7 +241,7 @@ fn Run.check(self, edit record: Record, edit marks: List<(Int, Text)>) {
 }
 
 test "every rule holds through any runs, stops, saves and changes" (seed: u32)
-    with Lab = Notebook {} {
+    with Calls = CallLog<Verdict>.new(), LateCalls = CallLog<Text>.new() {
   simulate(only: [], () => {
     var rng = random.new(seed), record = Record.new(collection_size)
     var divisors = List.filled_by(5, _ => rng.between(2, 9))
@@ -303,7 +289,7 @@ fn Reaction.answer(self) -> Bool {
 fn jams_or_passes(candidate: Int, broken: [Int], reaction: Reaction) -> Bool {
   if tasks.sleep(10ms) is not :woke { return reaction.answer() }
   if not broken.has(candidate) { return true }
-  _ = Lab.enter(candidate, Verdict { test: name_of(0), passed: false })
+  Calls.add(candidate, Verdict { test: name_of(0), passed: false })
   fail Jammed {}
 }
 
@@ -324,7 +310,7 @@ test "a run fails with whatever stopped it first, and not with what that interru
   reaction: Reaction,
   is_recorded: Bool,
   is_deadline: Bool,
-) with Lab = Notebook {} {
+) with Calls = CallLog<Verdict>.new() {
   sim.set_max_delay(0ms)
   var rng = random.new(seed)
   broken = List.filled_by(rng.below(12), _ => rng.below(40))
@@ -333,7 +319,7 @@ test "a run fails with whatever stopped it first, and not with what that interru
   tasks.cancel_when(
     () => tasks.limit_waits(if is_deadline { stop } else { 1h }, () => {
       screen_forty(options, is_recorded, broken, reaction) catch failure {
-        if Lab.take_entries().size > options.max_set_aside {
+        if Calls.take_all().size > options.max_set_aside {
           expect failure is Jammed {}
         } else {
           expect failure is tasks.CancelReason(reason) and reason == tasks.cancel_reason()

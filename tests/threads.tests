@@ -5,6 +5,7 @@ import sim
 import tasks
 import /helpers/candidates { numbers }
 import /helpers/runs { indexes }
+import /helpers/call_log { CallLog }
 
 // A candidate fails test n if it's a multiple of n.
 fn passes(divisor: Int, candidate: Int) -> Bool { candidate % divisor != 0 }
@@ -14,19 +15,10 @@ fn plain_survivors(divisors: [Int], candidates: [Int]) -> List<Int> {
   numbers(candidates.size).filter(at => divisors.all(divisor => passes(divisor, candidates[at])))
 }
 
-locked port Calls = CallLog { add, all }
+locked port Calls = CallLog<Int> { add, all, taken_by }
 
-type CallLog { calls: List<(Int, Int)> = [] }
-
-fn CallLog.add(edit self, divisor: Int, candidate: Int) { @calls.push((divisor, candidate)) }
-
-fn CallLog.all(self) -> List<(Int, Int)> { @calls }
-
-fn tests_taken(candidate: Int) -> List<Int> {
-  Calls.all().filter(call => call.1 == candidate).map(call => call.0)
-}
-
-test "racing workers keep every rule, even with room for one candidate" with Calls = CallLog {} {
+test "racing workers keep every rule, even with room for one candidate"
+    with Calls = CallLog<Int>.new() {
   plan = Plan.new([2, 3, 5], [Rule { first: 5, then: 2 }])
   options = Options {
     batch_size: 3,
@@ -36,28 +28,28 @@ test "racing workers keep every rule, even with room for one candidate" with Cal
   }
 
   outcome = simulate(only: [], () => plan.screen(numbers(24), options, (divisor, candidate) => {
-    Calls.add(divisor, candidate)
+    Calls.add(candidate, divisor)
     _ = tasks.sleep(1ms * Sim.below(3))
     passes(divisor, candidate)
   }))
 
   expect indexes(outcome) == [1, 7, 11, 13, 17, 19, 23]
   for candidate in 0..24 {
-    taken = tests_taken(candidate)
+    taken = Calls.taken_by(candidate)
     expect Set.of(taken).size == taken.size
     expect taken[..taken.size - 1].all(divisor => passes(divisor, candidate))
     if taken.find(2) is some(at) { expect taken[..at].has(5) }
   }
 
   for survivor in outcome.survivors {
-    expect outcome.routes[survivor.route] == tests_taken(survivor.index)
+    expect outcome.routes[survivor.route] == Calls.taken_by(survivor.index)
   }
 
   expect Set.of(outcome.routes).size == outcome.routes.size
   for usage in outcome.usage {
-    calls = Calls.all().filter(call => call.0 == usage.test)
+    calls = Calls.all().filter(call => call.1 == usage.test)
     expect usage.tested == calls.size
-    expect usage.rejected == calls.count(call => not passes(call.0, call.1))
+    expect usage.rejected == calls.count(call => not passes(call.1, call.0))
   }
 }
 
@@ -140,10 +132,11 @@ test "a run that reaches its deadline fails, even if that's in its last test" {
   })
 }
 
-test "after a failure, the other workers don't finish the collection" with Calls = CallLog {} {
+test "after a failure, the other workers don't finish the collection"
+    with Calls = CallLog<Int>.new() {
   simulate(only: [], () => {
     expect Plan.new([2]).screen(numbers(2000), Options { batch_size: 2 }, (divisor, candidate) => {
-      Calls.add(divisor, candidate)
+      Calls.add(candidate, divisor)
       if candidate == 13 { fail Unreadable { candidate } }
 
       // Some orders don't let the worker that's about to fail go on until the others all wait.
@@ -156,11 +149,11 @@ test "after a failure, the other workers don't finish the collection" with Calls
 }
 
 test "once a failure has reached the other workers, each finishes one batch at most"
-    with Calls = CallLog {} {
+    with Calls = CallLog<Int>.new() {
   options = Options { workers: 4, batch_size: 2 }
   simulate(only: [], () => {
     expect Plan.new([2]).screen(numbers(100), options, (divisor, candidate) => {
-      if tasks.is_canceled() { Calls.add(divisor, candidate) }
+      if tasks.is_canceled() { Calls.add(candidate, divisor) }
       if candidate == 13 { fail Unreadable { candidate } }
       passes(divisor, candidate)
     }) fails Unreadable { candidate: 13 }

@@ -1,0 +1,22 @@
+// A clock that only moves by what the tests say that they cost, so that a run's timings are exact
+// and repeatable. Provide it by `with Lab, FineClock = FakeLab {}`.
+
+import clock { FineClock }
+
+pub port Lab {
+  spend(nanos: Int)
+}
+
+// `nanos_to_read` is how long each reading of the clock takes.
+pub locked data FakeLab { now: Int = 0, nanos_to_read: Int = 0 }
+
+pub FakeLab is Lab {
+  fn spend(edit self, nanos: Int) { @now += nanos }
+}
+
+pub FakeLab is FineClock {
+  fn nanos(edit self) -> Int {
+    @now += @nanos_to_read
+    @now
+  }
+}
