@@ -3,6 +3,7 @@
 import sim
 import system { FakeDisk }
 import /helpers/candidates { numbers }
+import /helpers/lab { compute }
 
 with Fs, Disk, FileInfo, FileControl = FakeDisk.new()
 
@@ -128,9 +129,6 @@ test "the loop goes round just if its slice ran out, and otherwise ends as its r
     expect broken >= 60 and outcome.survivors.size == 10
   })
 }
-
-// Takes this long whatever happens, as a call that only computes does.
-fn compute(time: Duration) { _ = tasks.uncanceled(forever, () => tasks.sleep(time)) }
 
 test "the loop saves at a cancel, though a call has 7 s to go" {
   Stop { is_deadline: false, after: 1s }.limit(() => {

@@ -3,27 +3,7 @@
 import screening { DamagedRecord, Options, Outcome, Plan, Record, RecordError, Rule }
 import /helpers/candidates { numbers }
 import /helpers/runs { times_given }
-
-// Each test rejects its number's multiples.
-table Sieve | divisor: Int {
-  two       | 2
-  three     | 3
-  five      | 5
-  seven     | 7
-}
-
-fn passes(sieve: Sieve, candidate: Int) -> Bool { candidate % sieve.divisor != 0 }
-
-fn name_of(sieve: Sieve) -> Text { sieve.name }
-
-fn in_a_row(sieves: [Sieve]) -> Plan<Sieve> {
-  Plan.new(sieves, List.filled_by(sieves.size - 1, at => Rule {
-    first: sieves[at],
-    then: sieves[at + 1],
-  }))
-}
-
-fn chain() -> Plan<Sieve> { in_a_row([:two, :three, :five]) }
+import /helpers/sieves { Sieve, chain, in_a_row, name_of, passes }
 
 fn either_way() -> Options { Options { look_ahead: each(false, true) } }
 

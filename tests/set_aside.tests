@@ -7,24 +7,14 @@ import tasks
 import /helpers/candidates { numbers }
 import /helpers/runs { indexes, listed, times_given }
 import /helpers/call_log { CallLog }
-
-// Each test rejects its number's multiples.
-table Sieve | divisor: Int {
-  two       | 2
-  three     | 3
-  five      | 5
-}
+import /helpers/sieves { Sieve, chain, name_of, passes }
 
 data Malformed { sieve: Sieve, candidate: Int }
 
 // Fails for the calls that are listed.
 fn give(sieve: Sieve, candidate: Int, broken: [(Int, Sieve)]) -> Bool {
   if broken.has((candidate, sieve)) { fail Malformed { sieve, candidate } }
-  candidate % sieve.divisor != 0
-}
-
-fn chain() -> Plan<Sieve> {
-  Plan.new(Sieve.all, [Rule { first: :two, then: :three }, Rule { first: :three, then: :five }])
+  passes(sieve, candidate)
 }
 
 fn allowing(max_set_aside: Size) -> Options {
@@ -108,7 +98,8 @@ test "if no call fails, nobody is set aside" {
 test "racing workers share one allowance, and each candidate has just one fate" (seed: u32)
     with Calls = CallLog<Sieve>.new() {
   var rng = random.new(seed)
-  broken = List.filled_by(rng.below(16), _ => (rng.below(24), Sieve.all[rng.below(3)]))
+  sieves = chain().tests
+  broken = List.filled_by(rng.below(16), _ => (rng.below(24), sieves[rng.below(3)]))
   options = Options {
     workers: 4,
     batch_size: 3,
@@ -118,7 +109,7 @@ test "racing workers share one allowance, and each candidate has just one fate" 
     max_set_aside: rng.below(8),
   }
 
-  plan = Plan<Sieve>.new(Sieve.all, [Rule { first: :five, then: :two }])
+  plan = Plan<Sieve>.new(sieves, [Rule { first: :five, then: :two }])
   ended = simulate(only: [], () => {
     some(plan.screen(numbers(24), options, (sieve, candidate) => {
       _ = tasks.sleep(1ms * Sim.below(3))
@@ -182,7 +173,7 @@ fn carry_on(edit record: Record, options: Options, broken: [(Int, Sieve)]) -> Ou
     numbers(1000),
     edit record,
     options,
-    sieve => sieve.name,
+    name_of,
     (sieve, candidate) => give(sieve, candidate, broken),
   )
 }

@@ -5,13 +5,11 @@ import sim
 import tasks
 import /helpers/candidates { numbers }
 import /helpers/runs { indexes }
+import /helpers/lab { compute }
 
 type Assay = filter | docking
 
 data Malformed {}
-
-// Takes this long whatever happens, as a call that only computes does.
-fn compute(time: Duration) { _ = tasks.uncanceled(forever, () => tasks.sleep(time)) }
 
 table Screen     | size: Size | workers: screening.Count | slice: Duration {
   quick_failures | 200_000    | 1                        | 100ms
