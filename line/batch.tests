@@ -1,5 +1,5 @@
-import ./helpers { sift_batch }
 import ../helpers/candidates { numbers }
+import ./helpers { sift_batch }
 
 test "each parcel keeps its own members, whether it's tested alone or with others" {
   size = each(1, 7, thin_parcel - 1, thin_parcel)

@@ -1,9 +1,9 @@
 // In these tests, a candidate is its own position.
 
+import ../helpers/candidates { numbers }
 import ./batch { Batch, Sifted }
 import ./parcel { Answer, Parcel }
 import ./precedence { TestId, has }
-import ../helpers/candidates { numbers }
 
 pub fn positions(parcel: Parcel) -> List<Int> {
   parcel.members.map(member => parcel.origin + member)

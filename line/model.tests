@@ -1,9 +1,9 @@
 // The rule for looking ahead, as NOTES.md words it, with no thought for speed. It takes only the
 // rules and each test's estimates from a policy.
 
+import ../helpers/candidates { numbers }
 import ./policy { Policy }
 import ./precedence { Mask, bit, has }
-import ../helpers/candidates { numbers }
 
 // Says that this is the first test of a path whose cost is the lowest, apart from rounding.
 pub fn starts_a_best_path(policy: Policy, test: Int, passed: [Int]) -> Bool {

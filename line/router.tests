@@ -1,10 +1,10 @@
+import ../helpers/candidates { numbers }
 import ./batch { Batch, Sifted }
 import ./explorer { Explorer }
 import ./helpers { positions, sift_batch }
 import ./model
 import ./precedence { Mask }
 import ./survivors { collect }
-import ../helpers/candidates { numbers }
 
 // A generated line has up to four tests. A candidate is the set of those that it would fail.
 type Nibble = Int where 0 <= it < 16

@@ -1,6 +1,6 @@
+import ../helpers/candidates { numbers }
 import ./helpers { sift }
 import ./parcel { max_span }
-import ../helpers/candidates { numbers }
 
 type Repeats = Int where 0 <= it < 4
 

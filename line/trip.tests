@@ -1,6 +1,6 @@
+import ../helpers/candidates { numbers }
 import ./helpers { sift, sift_batch }
 import ./precedence { Mask, Precedence }
-import ../helpers/candidates { numbers }
 
 // Sets out with 1,000 candidates. Test n has been measured at `costs[n]`, and rejecting half.
 fn set_out(costs: [Int], take needs: List<Mask>) -> Trip {

@@ -3,7 +3,7 @@
 
 import clock { FineClock }
 import io
-import screening { Count, Options, Outcome, Plan, Rule }
+import screening { Count, Options, Plan, Rule }
 import /demo/slices { Assay, screen_in_slices }
 import /helpers/candidates { numbers }
 import /helpers/checks { check }

@@ -2,10 +2,10 @@
 
 import screening { Options, Outcome, Plan, Record, Rule }
 import tasks
+import /helpers/call_log { CallLog }
 import /helpers/candidates { numbers }
 import /helpers/checks { Broken, check }
 import /helpers/runs { indexes, name_of }
-import /helpers/call_log { CallLog }
 
 // A candidate fails test n if it's a multiple of n.
 const divisors: List<Int> = [13, 11, 7, 5, 3, 2]

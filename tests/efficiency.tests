@@ -4,6 +4,8 @@
 import clock { FineClock }
 import random
 import screening { Options, Outcome, Plan, Rule }
+import sim
+import tasks
 import /helpers/candidates { numbers }
 import /helpers/lab { FakeLab, Lab }
 
@@ -203,6 +205,19 @@ test "however rare and slow a test's worst calls are, they add at most half, and
   outcome = collection.screen(batch_size: each(16, 16_384))
   expect collection.percent_of(outcome, [[0, 1], [0, 1]])
     <= 150 + 100 * 4 * slowest / (nanos * size)
+}
+
+test "workers that each meet a rare slow call don't keep going back for more" {
+  // In the best order, the filter takes 20 s and docking meets no slow call.
+  sim.set_max_delay(0ms)
+  outcome = Plan.new([0, 1]).screen(numbers(20_000), Options { workers: 4 }, (test, candidate) => {
+    if test == 0 { return tasks.sleep(1ms) is :woke and candidate % 100 == 0 }
+    if candidate % 100 == 99 { _ = tasks.sleep(500ms) }
+    candidate % 11 == 0
+  })
+
+  expect outcome.survivors.size == 19
+  expect outcome.usage.sum(usage => usage.nanos) <= 40_000_000_000
 }
 
 test "the order follows a test that's slow for just part of a collection, always or rarely" {

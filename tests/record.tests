@@ -1,6 +1,6 @@
 // Whole runs that keep a record, and carry on from it.
 
-import screening { DamagedRecord, Options, Outcome, Plan, Record, RecordError, Rule }
+import screening { DamagedRecord, Options, Outcome, Plan, Record, RecordError }
 import /helpers/candidates { numbers }
 import /helpers/runs { times_given }
 import /helpers/sieves { Sieve, chain, in_a_row, name_of, passes }

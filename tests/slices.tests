@@ -4,8 +4,8 @@ import screening { Options, Outcome, Plan, Record, SetAside }
 import sim
 import tasks
 import /helpers/candidates { numbers }
-import /helpers/runs { indexes }
 import /helpers/lab { compute }
+import /helpers/runs { indexes }
 
 type Assay = filter | docking
 

@@ -1,14 +1,11 @@
-// Whole runs, with several workers that the simulator interleaves.
+// Whole runs that end well, with several workers that the simulator interleaves.
 
-import screening { Options, Outcome, Plan, Rule }
+import screening { Options, Plan, Rule }
 import sim
 import tasks
-import /helpers/candidates { numbers }
-import /helpers/runs { indexes }
 import /helpers/call_log { CallLog }
-
-// A candidate fails test n if it's a multiple of n.
-fn passes(divisor: Int, candidate: Int) -> Bool { candidate % divisor != 0 }
+import /helpers/candidates { numbers, passes }
+import /helpers/runs { indexes }
 
 // The plain version gives each candidate the tests in the order that they're listed.
 fn plain_survivors(divisors: [Int], candidates: [Int]) -> List<Int> {
@@ -107,70 +104,4 @@ test "two tasks can each screen a collection at once" {
   }))
 
   expect outcomes.map(indexes) == [[1, 5], [1, 5, 7, 11]]
-}
-
-data Unreadable { candidate: Int }
-
-test "a test's failure ends the run, and wakes the workers that are waiting" {
-  options = Options { batch_size: 2, capacity: each(1, 8) }
-  simulate(only: [], () => {
-    expect Plan.new([2, 3]).screen(numbers(30), options, (divisor, candidate) => {
-      _ = tasks.sleep(1ms)
-      if candidate == 13 { fail Unreadable { candidate } }
-      passes(divisor, candidate)
-    }) fails Unreadable { candidate: 13 }
-  })
-}
-
-test "a run that reaches its deadline fails, even if that's in its last test" {
-  count = each(1, 100)
-  _ = tasks.within(500ms, () => {
-    expect Plan.new([2]).screen(
-      numbers(count),
-      passes: (_, _) => tasks.sleep(1s) is :woke,
-    ) fails tasks.CancelReason.timed_out
-  })
-}
-
-test "after a failure, the other workers don't finish the collection"
-    with Calls = CallLog<Int>.new() {
-  simulate(only: [], () => {
-    expect Plan.new([2]).screen(numbers(2000), Options { batch_size: 2 }, (divisor, candidate) => {
-      Calls.add(candidate, divisor)
-      if candidate == 13 { fail Unreadable { candidate } }
-
-      // Some orders don't let the worker that's about to fail go on until the others all wait.
-      if candidate >= 100 { _ = tasks.sleep(1s) }
-      passes(divisor, candidate)
-    }) fails Unreadable { candidate: 13 }
-  })
-
-  expect Calls.all().size < 1000
-}
-
-test "once a failure has reached the other workers, each finishes one batch at most"
-    with Calls = CallLog<Int>.new() {
-  options = Options { workers: 4, batch_size: 2 }
-  simulate(only: [], () => {
-    expect Plan.new([2]).screen(numbers(100), options, (divisor, candidate) => {
-      if tasks.is_canceled() { Calls.add(candidate, divisor) }
-      if candidate == 13 { fail Unreadable { candidate } }
-      passes(divisor, candidate)
-    }) fails Unreadable { candidate: 13 }
-  })
-
-  expect Calls.all().size <= 3 * 2
-}
-
-test "workers that each meet a rare slow call don't keep going back for more" {
-  // In the best order, the filter takes 20 s and docking meets no slow call.
-  sim.set_max_delay(0ms)
-  outcome = Plan.new([0, 1]).screen(numbers(20_000), Options { workers: 4 }, (test, candidate) => {
-    if test == 0 { return tasks.sleep(1ms) is :woke and candidate % 100 == 0 }
-    if candidate % 100 == 99 { _ = tasks.sleep(500ms) }
-    candidate % 11 == 0
-  })
-
-  expect outcome.survivors.size == 19
-  expect outcome.usage.sum(usage => usage.nanos) <= 40_000_000_000
 }
