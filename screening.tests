@@ -1,4 +1,5 @@
 import ./helpers/candidates { numbers }
+import ./helpers/runs { message_of }
 
 fn before(first: Int, then: Int) -> Rule<Int> { Rule { first, then } }
 
@@ -20,6 +21,10 @@ test "a rule may be repeated, and may go against the order of the list" {
 test "a refused plan has a message" {
   expect "{PlanError.too_many_tests(65)}" == "there are 65 tests, and a plan can have at most 64"
   expect "{PlanError.test_behind_cycle(1)}" == "a cycle in the rules blocks the test at position 1"
+  expect message_of(() => { _ = Plan.new([7, 8, 7]) })
+    == "the test at position 2 repeats an earlier one"
+  expect message_of(() => { _ = Plan.new([7, 8], [before(7, 9)]) })
+    == "the rule at position 0 names a test that isn't listed"
 }
 
 test "the capacity is the caller's, or else a batch for each test and two for each worker" {

@@ -4,6 +4,7 @@ import sim
 import system { FakeDisk }
 import /helpers/candidates { numbers }
 import /helpers/lab { compute }
+import /helpers/runs { indexes, message_of }
 
 with Fs, Disk, FileInfo, FileControl = FakeDisk.new()
 
@@ -47,6 +48,26 @@ test "the loop carries on from slice to slice, and saves at the end" {
   record = saved_record()
   expect outcome.survivors.size == 50 and outcome.usage.sum(usage => usage.tested) <= 40
   expect numbers(300).all(index => record.verdicts(index).size > 0)
+}
+
+test "the loop finds the same survivors in the file that it left, and calls no test" {
+  first = run_loop(1000, 0, 10m, passes_sixths)
+  again = run_loop(1000, 0, 10m, (_, _) => panic("a test was given"))
+  expect first.survivors.size == 167 and indexes(again) == indexes(first)
+}
+
+test "the loop refuses a file that's for another size or was cut short, and leaves it as it was" {
+  _ = run_loop(1000, 0, 10m, passes_sixths)
+  whole = io.read(saved_at)
+  expect message_of(() => { _ = run_loop(999, 0, 10m, passes_sixths) })
+    == "there are 999 candidates, and the record is for 1000"
+  expect io.read(saved_at) == whole
+
+  cut = whole[..whole.size - 1]
+  io.save(saved_at, cut)
+  expect message_of(() => { _ = run_loop(1000, 0, 10m, passes_sixths) })
+    == "these bytes aren't a saved record, or were cut short or damaged"
+  expect io.read(saved_at) == cut
 }
 
 data Stopped {}

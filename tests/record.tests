@@ -2,7 +2,7 @@
 
 import screening { DamagedRecord, Options, Outcome, Plan, Record, RecordError }
 import /helpers/candidates { numbers }
-import /helpers/runs { times_given }
+import /helpers/runs { indexes, times_given }
 import /helpers/sieves { Sieve, chain, in_a_row, name_of, passes }
 
 fn either_way() -> Options { Options { look_ahead: each(false, true) } }
@@ -133,4 +133,18 @@ test "with no tests everyone survives, and with no candidates nobody does" {
   expect survivors_by(outcome, []) == numbers(1000) and outcome.history == []
   expect chain().screen_with_record(numbers(0), edit empty, options, name_of, passes).survivors
     == []
+}
+
+fn odd_name(sieve: Sieve) -> Text { ["", "é", "É"][Int(sieve)] }
+
+test "a name may be empty, and names that differ only in case are different tests" {
+  options = either_way()
+  var record = Record.new(30)
+  first = chain().screen_with_record(numbers(30), edit record, options, odd_name, passes)
+  expect times_given(first) == [30, 15, 10] and first.survivors.size == 8
+
+  record = Record.from_bytes(record.to_bytes())
+  record.forget("")
+  again = chain().screen_with_record(numbers(30), edit record, options, odd_name, passes)
+  expect times_given(again) == [23, 0, 0] and indexes(again) == indexes(first)
 }
