@@ -238,7 +238,7 @@ pub fn rehearse_with_record(
 
   roster = screening.enroll(edit record, names, candidates.size)
   spec enrolled = record
-  marks = record.marks(watched)
+  packed = record.packed_verdicts(watched)
   aside = record.take_set_aside(roster, names, options.max_set_aside)
   marked_at = aside.calls.first_where(call => call.index == watched).map(call => u8(call.test))
   prove aside.candidates.has(watched) == (marked_at is not none)
@@ -254,7 +254,7 @@ pub fn rehearse_with_record(
     candidates,
     Witness {
       position: watched,
-      carried: if marked_at is none { roster.carried(marks) } else { none },
+      carried: if marked_at is none { roster.carried(packed) } else { none },
     },
   )
   var progress = rehearsal.Progress.going
@@ -264,14 +264,14 @@ pub fn rehearse_with_record(
       and identical(line.candidates, candidates)
       and line.witness.position == watched
     invariant line.witness.carried
-      == if marked_at is none { roster.carried_of(marks) } else { none }
+      == if marked_at is none { roster.carried_of(packed) } else { none }
     invariant every name: Text { not record.is_set_aside(watched, name) }
     invariant are_all_needs_of(line.router.policy.precedence.needs, plan.needs())
       and line.router.is_recorded()
     invariant record.is_sound()
       and record.names == enrolled.names
       and record.size == candidates.size
-    invariant listed_in(record.pages, watched) == marks + roster.marks_for(line.said())
+    invariant listed_in(record.pages, watched) == packed + roster.packed_for(line.said())
 
     match step {
       :ask => progress = line.ask()

@@ -12,12 +12,12 @@ import ./line/verdicts { Verdicts, said_of }
 import ./record/page { Page, are_pages_for, listed_in, page_size }
 import ./record/positions { Positions }
 import ./record/roster { Roster }
-import ./record/rows { Mark, TestNumber, width_for }
+import ./record/rows { PackedVerdict, TestNumber, width_for }
 
 pub type Record {
   // How many candidates its collection has.
   pub readonly size: Size,
-  // A mark's test is a position in this list.
+  // A packed verdict's test is a position in this list.
   internal readonly names: List<Text> = [],
   internal readonly pages: List<Page>,
   // Those who were set aside at each test, if the last run was stopped by a cancel or a deadline.
@@ -57,8 +57,8 @@ internal spec fn are_distinct(names: [Text]) -> Bool {
   }
 }
 
-// Says that every mark's test has a name. That's true of every record, but as a claim on the type
-// it would be slow to test when one is read back.
+// Says that every packed verdict's test has a name. That's true of every record, but as a claim on
+// the type it would be slow to test when one is read back.
 internal spec fn Record.is_sound(self) -> Bool {
   every index: Int { have_names(listed_in(@pages, index), @names) }
 }
@@ -86,13 +86,13 @@ pub fn Record.verdicts(self, index: Int) -> List<Verdict> {
 
   claim if @is_sound() { result == @told(index) }
 
-  @marks(index).map(mark => Verdict { test: @names[mark.test], passed: mark.passed })
+  @packed_verdicts(index).map(each => Verdict { test: @names[each.test], passed: each.passed })
 }
 
-internal fn Record.marks(self, index: Size) -> List<Mark> {
+internal fn Record.packed_verdicts(self, index: Size) -> List<PackedVerdict> {
   claim result == listed_in(@pages, index)
 
-  @pages[index / page_size].marks(index % page_size)
+  @pages[index / page_size].verdicts(index % page_size)
 }
 
 // Drops every verdict of the test of this name, and the marks of those who were set aside at it, so
@@ -117,21 +117,21 @@ pub fn Record.forget(edit self, test: Str) {
   width = width_for(@names.size)
   edit pages = @pages[..]
   parallel.each_index(pages.size, at => {
-    pages[at] = pages[at].rewritten(width, mark => without_test(forgotten, mark))
+    pages[at] = pages[at].rewritten(width, verdict => without_test(forgotten, verdict))
   })
 
   prove every index: Int {
     listed_in(@pages, index)
-      == listed_in(old @pages, index).filter_map(mark => without_test(forgotten, mark))
+      == listed_in(old @pages, index).filter_map(verdict => without_test(forgotten, verdict))
   }
 
   proof if (old self).is_sound() { all_forgotten(self, old self, forgotten) }
 }
 
 // The later tests move down to fill the gap.
-fn without_test(forgotten: Size, mark: Mark) -> Mark? {
-  if mark.test == forgotten { return none }
-  Mark { ..mark, test: mark.test - Int(mark.test > forgotten) }
+fn without_test(forgotten: Size, verdict: PackedVerdict) -> PackedVerdict? {
+  if verdict.test == forgotten { return none }
+  PackedVerdict { ..verdict, test: verdict.test - Int(verdict.test > forgotten) }
 }
 
 // Returns bytes that `Record.from_bytes` reads back. They end with a checksum.
@@ -207,32 +207,32 @@ internal fn Record.keep(edit self, roster: Roster, batch: [Verdicts]) {
     invariant @has_kept(old self, roster, batch[..at])
 
     test = roster.numbers[verdicts.test]
-    @add(verdicts.origin, verdicts.passed, Mark { test, passed: true })
-    @add(verdicts.origin, verdicts.rejected, Mark { test, passed: false })
+    @add(verdicts.origin, verdicts.passed, PackedVerdict { test, passed: true })
+    @add(verdicts.origin, verdicts.rejected, PackedVerdict { test, passed: false })
   }
 }
 
 spec fn Record.has_kept(self, before: Record, roster: Roster, batch: [Verdicts]) -> Bool {
   every index in 0..@size {
     listed_in(@pages, index)
-      == listed_in(before.pages, index) + roster.marks_for(said_of(batch, index))
+      == listed_in(before.pages, index) + roster.packed_for(said_of(batch, index))
   }
 }
 
-// Gives a mark to some candidates, who are counted from the start of their page.
-fn Record.add(edit self, origin: Size, members: [u16], mark: Mark) {
-  require origin % page_size == 0, mark.test < @names.size
+// Gives a verdict to some candidates, who are counted from the start of their page.
+fn Record.add(edit self, origin: Size, members: [u16], verdict: PackedVerdict) {
+  require origin % page_size == 0, verdict.test < @names.size
   proved require is_ascending(members)
 
   claim @names == old @names and every index: Int {
     before = listed_in(old @pages, index)
     listed_in(@pages, index)
       == if 0 <= index < @size and is_among(index - origin, members) {
-        before + [mark]
+        before + [verdict]
       } else {
         before
       }
   }
 
-  @pages[origin / page_size].add(members, mark)
+  @pages[origin / page_size].add(members, verdict)
 }

@@ -1,8 +1,8 @@
 import codec
 
 fn Record.give(edit self, index: Size, test: Str, passed: Bool) {
-  mark = Mark { test: @enroll([test]).numbers[0], passed }
-  @add(index - index % page_size, [u16(index % page_size)], mark)
+  verdict = PackedVerdict { test: @enroll([test]).numbers[0], passed }
+  @add(index - index % page_size, [u16(index % page_size)], verdict)
 }
 
 // Writes a candidate's verdicts as in "+two -three".
@@ -123,7 +123,7 @@ test "damage that comes with the right checksum causes no panic" (at: u16, byte:
   for index in 0..record.size { expect record.story(index).ends_with("+new test") }
 }
 
-// saved/ only guards the saved types' fields, and not how marks are packed into them.
+// saved/ only guards the saved types' fields, and not how verdicts are packed into them.
 test "a record that the first version saved still opens" {
   saved = codec.from_base64(
     "gy8+apf8+qECGXGvmVQAAQACAAEAAQACAAEAAQACAAEAAYOPkEXkmPtiQtoA6QIoAQAAAwNiQ3R3b0V0aHJlZRTTcATa"

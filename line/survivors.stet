@@ -32,10 +32,10 @@ spec fn is_bitmap_of(words: [u64], members: [u16]) -> Bool {
 
   members.size > 0
     and members[members.size - 1] - members[0] < 64 * words.size
-    and marks(words, members, members[0])
+    and has_bits_for(words, members, members[0])
 }
 
-spec fn marks(words: [u64], members: [u16], first: Int) -> Bool {
+spec fn has_bits_for(words: [u64], members: [u16], first: Int) -> Bool {
   every at in 0..words.size {
     every bit in 0..64 {
       has_bit(words[at], bit) == is_among(first + 64 * at + bit, members)

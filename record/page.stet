@@ -8,7 +8,7 @@ import bytes { Bytes }
 import ../line/parcel { is_ascending }
 import ../line/survivors { is_among }
 import ./packing { Width }
-import ./rows { Mark, Rows }
+import ./rows { PackedVerdict, Rows }
 
 // This leaves room in a u16 for a page's row numbers.
 pub const page_size = 1 << 15
@@ -30,8 +30,8 @@ pub spec fn are_pages_for(pages: [Page], size: Size) -> Bool {
     and every at, page in pages { page.size() == min(page_size, size - at * page_size) }
 }
 
-// The marks of the candidate at this position in the collection.
-pub spec fn listed_in(pages: [Page], position: Int) -> [Mark] {
+// The verdicts of the candidate at this position in the collection.
+pub spec fn listed_in(pages: [Page], position: Int) -> [PackedVerdict] {
   if position >= 0 and pages.get(position / page_size) is some(page) {
     page.listed(position % page_size)
   } else {
@@ -54,41 +54,41 @@ pub fn Page.row(self, candidate: Size) -> Size {
   if @picks is some(picks) { picks[candidate] } else { candidate }
 }
 
-// What `marks` returns.
-pub spec fn Page.listed(self, candidate: Int) -> [Mark] {
+// What `verdicts` returns.
+pub spec fn Page.listed(self, candidate: Int) -> [PackedVerdict] {
   if 0 <= candidate < @size() { @rows.listed(@row(candidate)) } else { [] }
 }
 
-pub fn Page.marks(self, candidate: Size) -> List<Mark> {
+pub fn Page.verdicts(self, candidate: Size) -> List<PackedVerdict> {
   claim result == @listed(candidate)
 
-  @rows.marks(@row(candidate))
+  @rows.verdicts(@row(candidate))
 }
 
-// Gives each of these candidates one more mark.
-pub fn Page.add(edit self, members: [u16], mark: Mark) {
+// Gives each of these candidates one more verdict.
+pub fn Page.add(edit self, members: [u16], verdict: PackedVerdict) {
   require if members.last() is some(last) { last < @size() }
   proved require is_ascending(members)
 
-  claim @size() == (old self).size() and @has_added(old self, members, mark)
+  claim @size() == (old self).size() and @has_added(old self, members, verdict)
 
   if members.is_empty() { return }
 
   if edit @picks is some(picks) {
-    move_to_new_rows(edit picks, edit @rows, members, mark)
+    move_to_new_rows(edit picks, edit @rows, members, verdict)
 
     // Tidying leaves at most two rows for eight candidates, so it's seldom needed again.
     if @rows.count > picks.size * 3 / 8 { self = @rewritten(@rows.width, same => same) }
   } else {
-    for member in members { @rows.extend(member, [mark]) }
+    for member in members { @rows.extend(member, [verdict]) }
   }
 }
 
-pub spec fn Page.has_added(self, before: Page, members: [u16], mark: Mark) -> Bool {
+pub spec fn Page.has_added(self, before: Page, members: [u16], verdict: PackedVerdict) -> Bool {
   every candidate in 0..@size() {
     @listed(candidate)
       == if is_among(candidate, members) {
-        before.listed(candidate) + [mark]
+        before.listed(candidate) + [verdict]
       } else {
         before.listed(candidate)
       }
@@ -96,10 +96,10 @@ pub spec fn Page.has_added(self, before: Page, members: [u16], mark: Mark) -> Bo
 }
 
 // Members that shared a row share a longer one. Their old row stays, since others may have it too.
-fn move_to_new_rows(edit picks: [u16], edit rows: Rows, members: [u16], mark: Mark) {
+fn move_to_new_rows(edit picks: [u16], edit rows: Rows, members: [u16], verdict: PackedVerdict) {
   proved require is_ascending(members) and every row in picks { row < rows.count }
 
-  claim have_moved(picks, rows, old picks, old rows, members, mark)
+  claim have_moved(picks, rows, old picks, old rows, members, verdict)
 
   var longer = List<u16?>.filled(rows.count, none)
   for at, member in members {
@@ -107,18 +107,18 @@ fn move_to_new_rows(edit picks: [u16], edit rows: Rows, members: [u16], mark: Ma
     invariant every row, moved in longer {
       rows.listed(row) == (old rows).listed(row)
         and if moved is some(added) {
-          added < rows.count and rows.listed(added) == (old rows).listed(row) + [mark]
+          added < rows.count and rows.listed(added) == (old rows).listed(row) + [verdict]
         }
     }
 
     // The members so far have moved, and nobody else has.
-    invariant have_moved(picks, rows, old picks, old rows, members[..at], mark)
+    invariant have_moved(picks, rows, old picks, old rows, members[..at], verdict)
 
     row = picks[member]
     picks[member] = longer[row] else {
-      var marks = rows.marks(row)
-      marks.push(mark)
-      added = u16(rows.push(marks))
+      var verdicts = rows.verdicts(row)
+      verdicts.push(verdict)
+      added = u16(rows.push(verdicts))
       longer[row] = added
       added
     }
@@ -131,19 +131,19 @@ spec fn have_moved(
   old_picks: [u16],
   old_rows: Rows,
   members: [u16],
-  mark: Mark,
+  verdict: PackedVerdict,
 ) -> Bool {
   picks.size == old_picks.size and every candidate, row in picks {
     row < rows.count
       and if is_among(candidate, members) {
-        rows.listed(row) == old_rows.listed(old_picks[candidate]) + [mark]
+        rows.listed(row) == old_rows.listed(old_picks[candidate]) + [verdict]
       } else {
         row == old_picks[candidate] and rows.listed(row) == old_rows.listed(row)
       }
   }
 }
 
-// Makes room for marks of this width.
+// Makes room for verdicts of this width.
 pub fn Page.widen(edit self, width: Width) {
   claim @size() == (old self).size()
   claim every candidate: Int { @listed(candidate) == (old self).listed(candidate) }
@@ -151,9 +151,13 @@ pub fn Page.widen(edit self, width: Width) {
   if width > @rows.width { self = @rewritten(width, same => same) }
 }
 
-// Returns the page with each mark changed, or dropped if that gives none. Rows that nobody has are
-// left out, and equal ones are merged.
-pub fn Page.rewritten(self, width: Width, change: pure fn(Mark) -> Mark?) -> Page {
+// Returns the page with each verdict changed, or dropped if that gives none. Rows that nobody has
+// are left out, and equal ones are merged.
+pub fn Page.rewritten(
+  self,
+  width: Width,
+  change: pure fn(PackedVerdict) -> PackedVerdict?,
+) -> Page {
   claim result.size() == @size() and every candidate in 0..@size() {
     result.listed(candidate) == @listed(candidate).filter_map(change)
   }
@@ -162,7 +166,11 @@ pub fn Page.rewritten(self, width: Width, change: pure fn(Mark) -> Mark?) -> Pag
 }
 
 // Returns none if there would be more than a row for every four candidates.
-fn Page.with_shared_rows(self, width: Width, change: pure fn(Mark) -> Mark?) -> Page? {
+fn Page.with_shared_rows(
+  self,
+  width: Width,
+  change: pure fn(PackedVerdict) -> PackedVerdict?,
+) -> Page? {
   claim if result is some(page) {
     page.size() == @size() and every candidate in 0..@size() {
       page.listed(candidate) == @listed(candidate).filter_map(change)
@@ -170,10 +178,10 @@ fn Page.with_shared_rows(self, width: Width, change: pure fn(Mark) -> Mark?) -> 
   }
 
   var rows = Rows.new(width, 0), picks = List<u16>.filled(@size(), 0)
-  var moved_to = List<u16?>.filled(@rows.count, none), numbers = Map<List<Mark>, u16>()
+  var moved_to = List<u16?>.filled(@rows.count, none), numbers = Map<List<PackedVerdict>, u16>()
   for candidate in 0..@size() {
-    invariant every marks, number in numbers {
-      number < rows.count and rows.listed(number) == marks
+    invariant every verdicts, number in numbers {
+      number < rows.count and rows.listed(number) == verdicts
     }
 
     invariant every row, moved in moved_to {
@@ -188,8 +196,8 @@ fn Page.with_shared_rows(self, width: Width, change: pure fn(Mark) -> Mark?) -> 
 
     row = @row(candidate)
     picks[candidate] = moved_to[row] else {
-      marks = @rows.marks(row).filter_map(change)
-      number = numbers.get_or_insert_by(marks, () => u16(rows.push(marks)))
+      verdicts = @rows.verdicts(row).filter_map(change)
+      number = numbers.get_or_insert_by(verdicts, () => u16(rows.push(verdicts)))
       if rows.count > @size() / 4 { return none }
       moved_to[row] = number
       number
@@ -199,7 +207,11 @@ fn Page.with_shared_rows(self, width: Width, change: pure fn(Mark) -> Mark?) -> 
   Page { rows, picks }
 }
 
-fn Page.with_own_rows(self, width: Width, change: pure fn(Mark) -> Mark?) -> Page {
+fn Page.with_own_rows(
+  self,
+  width: Width,
+  change: pure fn(PackedVerdict) -> PackedVerdict?,
+) -> Page {
   claim result.size() == @size() and every candidate in 0..@size() {
     result.listed(candidate) == @listed(candidate).filter_map(change)
   }
@@ -210,7 +222,7 @@ fn Page.with_own_rows(self, width: Width, change: pure fn(Mark) -> Mark?) -> Pag
       rows.listed(row) == if row < candidate { @listed(row).filter_map(change) } else { [] }
     }
 
-    rows.extend(candidate, @marks(candidate).filter_map(change))
+    rows.extend(candidate, @verdicts(candidate).filter_map(change))
   }
 
   Page { rows, picks: none }
@@ -220,7 +232,7 @@ fn Page.with_own_rows(self, width: Width, change: pure fn(Mark) -> Mark?) -> Pag
 pub fn Page.is_whole(self, test_count: Size) -> Bool {
   claim if result {
     every candidate: Int {
-      every mark in @listed(candidate) { mark.test < test_count }
+      every verdict in @listed(candidate) { verdict.test < test_count }
     }
   }
 

@@ -8,7 +8,7 @@ import ../line/proofs/sifting { have_candidate }
 import ../line/queue { Queue }
 import ../line/survivors { Survivor, is_among, is_in_order }
 import ./page { Page, are_pages_for, listed_in, page_size }
-import ./rows { Mark, TestNumber }
+import ./rows { PackedVerdict, TestNumber }
 
 // Which of a record's tests are in a plan.
 pub type Roster {
@@ -22,50 +22,50 @@ pub type Roster {
   claim every number, place in @places { place == @numbers.find_where(each => each == number) }
   claim every test in 0..max_tests { has(@every_test, test) == (test < @numbers.size) }
 
-// Says that there's a mark with this verdict, of the test at this position in the plan.
-pub spec fn Roster.finds(self, marks: [Mark], test: Int, passed: Bool) -> Bool {
-  @numbers.get(test) is some(number) and marks.has(Mark { test: number, passed })
+// Says that the test at this position in the plan gave this verdict.
+pub spec fn Roster.finds(self, verdicts: [PackedVerdict], test: Int, passed: Bool) -> Bool {
+  @numbers.get(test) is some(number) and verdicts.has(PackedVerdict { test: number, passed })
 }
 
 // What `standing` returns.
-spec fn Roster.standing_of(self, marks: [Mark]) -> Mask? {
+spec fn Roster.standing_of(self, verdicts: [PackedVerdict]) -> Mask? {
   opaque
 
-  claim (result is none) == any test in 0..@numbers.size { @finds(marks, test, false) }
+  claim (result is none) == any test in 0..@numbers.size { @finds(verdicts, test, false) }
   claim if result is some(passed) {
-    every test in 0..max_tests { has(passed, test) == @finds(marks, test, true) }
+    every test in 0..max_tests { has(passed, test) == @finds(verdicts, test, true) }
   }
 
-  last = marks.last() else return 0
-  earlier = try @standing_of(marks[..marks.size - 1])
+  last = verdicts.last() else return 0
+  earlier = try @standing_of(verdicts[..verdicts.size - 1])
   test = @numbers.find(last.test) else return earlier
   if last.passed { earlier | bit(test) } else { none }
 }
 
 // Says that every one of the plan's tests was passed, and that none rejected the candidate.
-pub spec fn Roster.is_cleared(self, marks: [Mark]) -> Bool {
+pub spec fn Roster.is_cleared(self, verdicts: [PackedVerdict]) -> Bool {
   opaque
 
   claim result == every test in 0..@numbers.size {
-    @finds(marks, test, true) and not @finds(marks, test, false)
+    @finds(verdicts, test, true) and not @finds(verdicts, test, false)
   }
 
-  @standing_of(marks) == @every_test
+  @standing_of(verdicts) == @every_test
 }
 
 // What `carried` returns.
-pub spec fn Roster.carried_of(self, marks: [Mark]) -> Mask? {
-  if @is_cleared(marks) { none } else { @standing_of(marks) }
+pub spec fn Roster.carried_of(self, verdicts: [PackedVerdict]) -> Mask? {
+  if @is_cleared(verdicts) { none } else { @standing_of(verdicts) }
 }
 
-// The marks for some verdicts of the plan's tests.
-pub spec fn Roster.marks_for(self, said: [(TestId, Bool)]) -> [Mark] {
-  said.map(verdict => Mark { test: @numbers.get(verdict.0) else 0, passed: verdict.1 })
+// What a record holds for some verdicts of the plan's tests.
+pub spec fn Roster.packed_for(self, said: [(TestId, Bool)]) -> [PackedVerdict] {
+  said.map(verdict => PackedVerdict { test: @numbers.get(verdict.0) else 0, passed: verdict.1 })
 }
 
 // What `route` returns.
-pub spec fn Roster.route_of(self, marks: [Mark]) -> [u8] {
-  marks.filter_map(mark => u8(try @numbers.find(mark.test)))
+pub spec fn Roster.route_of(self, verdicts: [PackedVerdict]) -> [u8] {
+  verdicts.filter_map(verdict => u8(try @numbers.find(verdict.test)))
 }
 
 // `known` is how many tests the record has.
@@ -83,15 +83,15 @@ pub fn Roster.new(take numbers: List<TestNumber>, known: Size) -> Roster {
 }
 
 // Returns the plan's tests that a candidate has passed, or none if one of them rejected it.
-fn Roster.standing(self, marks: [Mark]) -> Mask? {
-  claim result == @standing_of(marks)
+fn Roster.standing(self, verdicts: [PackedVerdict]) -> Mask? {
+  claim result == @standing_of(verdicts)
 
   var passed: Mask = 0
-  for at, mark in marks {
-    invariant @standing_of(marks[..at]) == passed
+  for at, verdict in verdicts {
+    invariant @standing_of(verdicts[..at]) == passed
 
-    test = @places[mark.test] else continue
-    if not mark.passed { return none }
+    test = @places[verdict.test] else continue
+    if not verdict.passed { return none }
     passed |= bit(test)
   }
 
@@ -99,17 +99,17 @@ fn Roster.standing(self, marks: [Mark]) -> Mask? {
 }
 
 // Returns the tests that a candidate carries into the line, or none if it's decided already.
-pub fn Roster.carried(self, marks: [Mark]) -> Mask? {
-  claim result == @carried_of(marks)
+pub fn Roster.carried(self, verdicts: [PackedVerdict]) -> Mask? {
+  claim result == @carried_of(verdicts)
 
-  passed = try @standing(marks)
+  passed = try @standing(verdicts)
   if passed == @every_test { none } else { passed }
 }
 
-fn Roster.route(self, marks: [Mark]) -> List<u8> {
-  claim result == @route_of(marks)
+fn Roster.route(self, verdicts: [PackedVerdict]) -> List<u8> {
+  claim result == @route_of(verdicts)
 
-  marks.filter_map(mark => u8(try @places[mark.test]))
+  verdicts.filter_map(verdict => u8(try @places[verdict.test]))
 }
 
 // Returns the candidates that haven't been rejected, and have tests left to take, apart from those
@@ -155,7 +155,7 @@ pub spec fn Roster.is_backlog(
 fn Roster.undecided(self, page: Page, origin: Size, aside: BitSet) -> List<Parcel> {
   claim @are_undecided(result, page, origin, aside)
 
-  carried = List.filled_by(page.rows.count, row => @carried(page.rows.marks(row)))
+  carried = List.filled_by(page.rows.count, row => @carried(page.rows.verdicts(row)))
   var groups = Map<Mask, List<u16>>()
   for candidate in 0..page.size() {
     invariant groups.values().sum(members => members.size) <= candidate
@@ -275,10 +275,10 @@ pub spec fn Roster.is_listing(
 ) -> Bool {
   is_in_order(survivors)
     and (every survivor in survivors {
-      marks = listed_in(pages, survivor.index)
+      verdicts = listed_in(pages, survivor.index)
       0 <= survivor.index < end
-        and @is_cleared(marks)
-        and routes.get(survivor.route) == @route_of(marks)
+        and @is_cleared(verdicts)
+        and routes.get(survivor.route) == @route_of(verdicts)
     })
     and every position in 0..end {
       if @is_cleared(listed_in(pages, position)) {
@@ -301,7 +301,7 @@ fn Roster.list_page(
 
   page = pages[at]
   is_cleared =
-    List.filled_by(page.rows.count, row => @standing(page.rows.marks(row)) == @every_test)
+    List.filled_by(page.rows.count, row => @standing(page.rows.verdicts(row)) == @every_test)
   var numbers = List<Int?>.filled(page.rows.count, none)
   for candidate in 0..page.size() {
     invariant @is_listing(survivors, routes.numbers.keys(), pages, at * page_size + candidate)
@@ -314,7 +314,7 @@ fn Roster.list_page(
     row = page.row(candidate)
     prove listed_in(pages, at * page_size + candidate) == page.rows.listed(row)
     if not is_cleared[row] { continue }
-    route = numbers[row] else routes.number(@route(page.rows.marks(row)))
+    route = numbers[row] else routes.number(@route(page.rows.verdicts(row)))
     numbers[row] = route
     survivors.push(Survivor { index: at * page_size + candidate, route })
   }

@@ -8,16 +8,20 @@ fn roster() -> Roster { Roster.new([2, 0], known: 3) }
 fn pages(size: Size) -> List<Page> {
   var first = Page.new(page_size), second = Page.new(size - page_size)
   first.widen(width_for(3))
-  first.add(List.filled_by(page_size, n => u16(n)), Mark { test: 0, passed: false })
+  first.add(List.filled_by(page_size, n => u16(n)), PackedVerdict { test: 0, passed: false })
 
   second.widen(width_for(3))
-  second.add([1], Mark { test: 1, passed: false })
-  second.add([1, 2, 3, 4], Mark { test: 0, passed: true })
-  second.add([2, 5], Mark { test: 2, passed: true })
-  second.add([4], Mark { test: 2, passed: false })
-  second.add([5], Mark { test: 1, passed: false })
-  second.add([5], Mark { test: 0, passed: true })
-  second.add(List.filled_by(second.size() - 7, n => u16(n + 7)), Mark { test: 2, passed: false })
+  second.add([1], PackedVerdict { test: 1, passed: false })
+  second.add([1, 2, 3, 4], PackedVerdict { test: 0, passed: true })
+  second.add([2, 5], PackedVerdict { test: 2, passed: true })
+  second.add([4], PackedVerdict { test: 2, passed: false })
+  second.add([5], PackedVerdict { test: 1, passed: false })
+  second.add([5], PackedVerdict { test: 0, passed: true })
+  second.add(List.filled_by(second.size() - 7, n => u16(n + 7)), PackedVerdict {
+    test: 2,
+    passed: false,
+  })
+
   [first, second]
 }
 
@@ -38,7 +42,7 @@ test "the backlog leaves out those who are still set aside" {
   expect backlog.size == 1 and positions(backlog.pop(100)) == [page_size + 3]
 }
 
-test "a survivor's route has the plan's tests in the order of its marks" {
+test "a survivor's route has the plan's tests in the order of its verdicts" {
   size = page_size + each(7, 100)
   (survivors, routes) = roster().survivors(pages(size), size)
   expect survivors.map(survivor => (survivor.index - page_size, survivor.route)) == [(2, 0), (5, 1)]

@@ -4,42 +4,46 @@
 import bytes { Bytes }
 import ./packing { Width, make_room, number_at, pack, unpack, words_for, zeros }
 
-// A test's position among a record's names. A mark has to fit in 32 bits.
+// A test's position among a record's names. A verdict has to fit in 32 bits.
 pub type TestNumber = Int where 0 <= it < (1 << 31) - 1
 
-// One verdict, of a test that's known by its number.
-pub data Mark { test: TestNumber, passed: Bool }
+// One verdict as a row holds it, of a test that's known by its number.
+pub data PackedVerdict { test: TestNumber, passed: Bool }
 
 pub type Rows {
   pub readonly width: Width,
   pub readonly count: Size,
-  // Column n has the code of each row's nth mark. A row ends at its first 0.
+  // Column n has the code of each row's nth verdict. A row ends at its first 0.
   columns: List<List<u64>> = [],
 }
 
 pub Rows is Bytes
 
-// Returns the width that the marks of this many tests need.
+// Returns the width that the verdicts of this many tests need.
 pub fn width_for(test_count: Size) -> Width { 64 - u64(2 * test_count + 1).leading_zeros() }
 
-fn Mark.code(self) -> u64 { u64(2 * (@test + 1) + Int(@passed)) }
+fn PackedVerdict.code(self) -> u64 { u64(2 * (@test + 1) + Int(@passed)) }
 
-fn Mark.of(code: u64) -> Mark? {
-  if code < 2 { none } else { Mark { test: Int(code / 2) - 1, passed: code % 2 == 1 } }
+fn PackedVerdict.of(code: u64) -> PackedVerdict? {
+  if code < 2 {
+    none
+  } else {
+    PackedVerdict { test: Int(code / 2) - 1, passed: code % 2 == 1 }
+  }
 }
 
-spec fn Rows.mark_at(self, row: Size, column: Int) -> Mark? {
-  Mark.of(number_at(try @columns.get(column), @width, row))
+spec fn Rows.verdict_at(self, row: Size, column: Int) -> PackedVerdict? {
+  PackedVerdict.of(number_at(try @columns.get(column), @width, row))
 }
 
-// Says that a row has these marks, and then ends.
-spec fn Rows.spells(self, row: Size, marks: [Mark]) -> Bool {
-  @mark_at(row, marks.size) is none
-    and every column, mark in marks { @mark_at(row, column) == mark }
+// Says that a row has these verdicts, and then ends.
+spec fn Rows.spells(self, row: Size, verdicts: [PackedVerdict]) -> Bool {
+  @verdict_at(row, verdicts.size) is none
+    and every column, verdict in verdicts { @verdict_at(row, column) == verdict }
 }
 
-// What `marks` returns.
-pub spec fn Rows.listed(self, row: Size) -> [Mark] {
+// What `verdicts` returns.
+pub spec fn Rows.listed(self, row: Size) -> [PackedVerdict] {
   opaque
 
   claim @spells(row, result)
@@ -47,20 +51,20 @@ pub spec fn Rows.listed(self, row: Size) -> [Mark] {
   @listed_from(row, 0)
 }
 
-spec fn Rows.listed_from(self, row: Size, from: Int) -> [Mark] {
+spec fn Rows.listed_from(self, row: Size, from: Int) -> [PackedVerdict] {
   decreases @columns.size - from
 
-  claim @mark_at(row, from + result.size) is none
-  claim every at, mark in result { @mark_at(row, from + at) == mark }
+  claim @verdict_at(row, from + result.size) is none
+  claim every at, verdict in result { @verdict_at(row, from + at) == verdict }
 
-  first = @mark_at(row, from) else return []
+  first = @verdict_at(row, from) else return []
   [first] + @listed_from(row, from + 1)
 }
 
-proof fn one_spelling(rows: Rows, row: Size, marks: [Mark]) {
-  require rows.spells(row, marks)
+proof fn one_spelling(rows: Rows, row: Size, verdicts: [PackedVerdict]) {
+  require rows.spells(row, verdicts)
 
-  claim rows.listed(row) == marks
+  claim rows.listed(row) == verdicts
 }
 
 // Returns this many empty rows.
@@ -70,45 +74,46 @@ pub fn Rows.new(width: Width, count: Size) -> Rows {
   Rows { width, count }
 }
 
-pub fn Rows.marks(self, row: Size) -> List<Mark> {
+pub fn Rows.verdicts(self, row: Size) -> List<PackedVerdict> {
   require row < @count
 
   claim result == @listed(row)
 
-  var marks = List<Mark>()
-  marks.reserve(@columns.size)
+  var verdicts = List<PackedVerdict>()
+  verdicts.reserve(@columns.size)
   for at, column in @columns {
-    invariant marks.size == at and every done, mark in marks { @mark_at(row, done) == mark }
+    invariant verdicts.size == at
+      and every done, verdict in verdicts { @verdict_at(row, done) == verdict }
 
-    marks.push(Mark.of(unpack(column, @width, row)) else break)
+    verdicts.push(PackedVerdict.of(unpack(column, @width, row)) else break)
   }
 
-  proof one_spelling(self, row, marks)
-  marks
+  proof one_spelling(self, row, verdicts)
+  verdicts
 }
 
-// Adds marks to the end of a row.
-pub fn Rows.extend(edit self, row: Size, marks: [Mark]) {
+// Adds verdicts to the end of a row.
+pub fn Rows.extend(edit self, row: Size, verdicts: [PackedVerdict]) {
   require row < @count
 
-  claim @count == old @count and @listed(row) == (old self).listed(row) + marks
+  claim @count == old @count and @listed(row) == (old self).listed(row) + verdicts
   claim @has_other_rows_of(old self, row)
 
-  end = @columns.find_where(column => Mark.of(unpack(column, @width, row)) is none)
-  @end_with(row, end else @columns.size, marks)
+  end = @columns.find_where(column => PackedVerdict.of(unpack(column, @width, row)) is none)
+  @end_with(row, end else @columns.size, verdicts)
 }
 
 // Adds a row, and returns its number.
-pub fn Rows.push(edit self, marks: [Mark]) -> Size {
+pub fn Rows.push(edit self, verdicts: [PackedVerdict]) -> Size {
   claim result == old @count and @count == old @count + 1
-  claim @listed(result) == marks and @has_other_rows_of(old self, result)
+  claim @listed(result) == verdicts and @has_other_rows_of(old self, result)
 
   row = @count
   @count += 1
   for edit column in @columns { make_room(edit column, @width, @count) }
   prove every other: Size { @listed(other) == (old self).listed(other) }
 
-  @end_with(row, 0, marks)
+  @end_with(row, 0, verdicts)
   row
 }
 
@@ -116,65 +121,70 @@ spec fn Rows.has_other_rows_of(self, before: Rows, row: Size) -> Bool {
   every other: Size { other == row or @listed(other) == before.listed(other) }
 }
 
-// Keeps a row's first marks, and puts these in place of the rest.
-fn Rows.end_with(edit self, row: Size, kept: Size, marks: [Mark]) {
+// Keeps a row's first verdicts, and puts these in place of the rest.
+fn Rows.end_with(edit self, row: Size, kept: Size, verdicts: [PackedVerdict]) {
   proved require kept <= @listed(row).size
 
-  claim @count == old @count and @listed(row) == (old self).listed(row)[..kept] + marks
+  claim @count == old @count and @listed(row) == (old self).listed(row)[..kept] + verdicts
   claim @has_other_rows_of(old self, row)
 
-  for at, mark in marks {
+  for at, verdict in verdicts {
     invariant every other: Size {
       every column: Int {
-        @mark_at(other, column)
+        @verdict_at(other, column)
           == if other == row and kept <= column < kept + at {
-            marks[column - kept]
+            verdicts[column - kept]
           } else {
-            (old self).mark_at(other, column)
+            (old self).verdict_at(other, column)
           }
       }
     }
 
-    @write(row, kept + at, mark)
+    @write(row, kept + at, verdict)
   }
 
-  if kept + marks.size < @columns.size { @write(row, kept + marks.size, none) }
-  proof one_spelling(self, row, (old self).listed(row)[..kept] + marks)
+  if kept + verdicts.size < @columns.size { @write(row, kept + verdicts.size, none) }
+  proof one_spelling(self, row, (old self).listed(row)[..kept] + verdicts)
   prove every other: Size { other == row or @listed(other) == (old self).listed(other) } by {
     if other != row { one_spelling(self, other, (old self).listed(other)) }
   }
 }
 
-fn Rows.write(edit self, row: Size, column: Size, mark: Mark?) {
+fn Rows.write(edit self, row: Size, column: Size, verdict: PackedVerdict?) {
   claim every other: Size {
     every each: Int {
-      @mark_at(other, each)
-        == if other == row and each == column { mark } else { (old self).mark_at(other, each) }
+      @verdict_at(other, each)
+        == if other == row and each == column {
+          verdict
+        } else {
+          (old self).verdict_at(other, each)
+        }
     }
   }
 
   if column == @columns.size { @columns.push(zeros(@width, @count)) }
-  pack(edit @columns[column], @width, row, mark?.code() else 0)
+  pack(edit @columns[column], @width, row, verdict?.code() else 0)
 }
 
-// Checks rows that were read from bytes: each is there in full, and has only these tests' marks.
+// Checks rows that were read from bytes: each is there in full, and has only these tests' verdicts.
 pub fn Rows.are_whole(self, test_count: Size) -> Bool {
   claim if result {
     every row in 0..@count {
-      every mark in @listed(row) { mark.test < test_count }
+      every verdict in @listed(row) { verdict.test < test_count }
     }
   }
 
   for at, column in @columns {
     invariant every row in 0..@count {
       every done in 0..at {
-        if @mark_at(row, done) is some(mark) { mark.test < test_count }
+        if @verdict_at(row, done) is some(verdict) { verdict.test < test_count }
       }
     }
 
     if column.size != words_for(@count, @width) { return false }
     for row in 0..@count {
-      if Mark.of(unpack(column, @width, row)) is some(mark) and mark.test >= test_count {
+      if PackedVerdict.of(unpack(column, @width, row)) is some(verdict)
+          and verdict.test >= test_count {
         return false
       }
     }

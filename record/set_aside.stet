@@ -1,5 +1,5 @@
 // Who was set aside and at which test, from a run that was stopped to the start of the next.
-// README.md calls these marks. They aren't verdicts, as a row's `Mark` is.
+// README.md calls these marks. They aren't verdicts, so they aren't in the rows.
 
 part of record
 
@@ -63,7 +63,9 @@ internal fn Record.take_set_aside(
 
     positions = @set_aside.get(name) else continue
     for index in positions.list() {
-      if roster.carried(@marks(index)) is not none { aside.add(FailedCall { index, test }) }
+      if roster.carried(@packed_verdicts(index)) is not none {
+        aside.add(FailedCall { index, test })
+      }
     }
   }
 

@@ -86,16 +86,16 @@ pub spec fn is_carried(carried: Mask?, earlier: [Verdict], names: [Text]) -> Boo
 pub proof fn stands_by_name(kept: Record, roster: Roster, names: [Text], index: Int) {
   require kept.is_sound(), kept.has_roster(roster, names)
 
-  spec marks = listed_in(kept.pages, index)
+  spec packed = listed_in(kept.pages, index)
 
-  claim roster.is_cleared(marks) == is_cleared(kept.told(index), names)
-  claim is_carried(roster.carried_of(marks), kept.told(index), names)
-  claim roster.route_of(marks) == places_among(names, kept.told(index))
+  claim roster.is_cleared(packed) == is_cleared(kept.told(index), names)
+  claim is_carried(roster.carried_of(packed), kept.told(index), names)
+  claim roster.route_of(packed) == places_among(names, kept.told(index))
 
   record.reads_by_name(kept, roster, names, index)
   prove every test, name in names {
-    roster.finds(marks, test, true) == kept.told(index).has(Verdict { test: name, passed: true })
-      and roster.finds(marks, test, false)
+    roster.finds(packed, test, true) == kept.told(index).has(Verdict { test: name, passed: true })
+      and roster.finds(packed, test, false)
         == kept.told(index).has(Verdict { test: name, passed: false })
   }
 }
@@ -118,19 +118,19 @@ pub proof fn verdicts_are_kept(
 ) {
   require is_about(line, names, plan), before.has_roster(roster, names), after.names == before.names
   require listed_in(after.pages, line.witness.position)
-    == listed_in(before.pages, line.witness.position) + roster.marks_for(line.said())
+    == listed_in(before.pages, line.witness.position) + roster.packed_for(line.said())
 
   spec position = line.witness.position
   spec given = true_verdicts(line.witness.taken, names, plan, line.candidates[position])
 
   claim after.told(position) == before.told(position) + given
 
-  marks = roster.marks_for(line.said())
+  packed = roster.packed_for(line.said())
   prove every at, test in answered(line.witness.taken, plan.tests, line.candidates[position]) {
     line.said()[at].0 == test
       and line.said()[at].1 == given[at].passed
-      and marks[at].test == roster.numbers[test]
-      and marks[at].passed == given[at].passed
+      and packed[at].test == roster.numbers[test]
+      and packed[at].passed == given[at].passed
   }
 }
 
