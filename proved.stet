@@ -169,14 +169,14 @@ pub fn rehearse_with_record(
 
   // Only a mark keeps a candidate out of a run, and it then takes no test.
   claim if succeeds and result.marked_at is some(at) {
-    names.get(at) is some(name) and (old record).is_set_aside(watched, name) and result.taken == []
+    names.get(at) is some(name) and (old record).is_marked(watched, name) and result.taken == []
   }
 
   // A run that's stopped marks just those whom it would have listed, and one that ends marks
   // nobody.
   claim if succeeds {
     every name: Text {
-      record.is_set_aside(watched, name)
+      record.is_marked(watched, name)
         == (result.outcome is none
           and result.failed_test(watched, plan, candidates) is some(at)
           and names.get(at) == name)
@@ -197,7 +197,7 @@ pub fn rehearse_with_record(
       and result.outcome is some(outcome)
       and are_up_to_date(earlier, names, plan, candidate)
       and (every at, name in names {
-        if (old record).is_set_aside(watched, name) { rehearsal.breaks(at, plan.tests, candidate) }
+        if (old record).is_marked(watched, name) { rehearsal.breaks(at, plan.tests, candidate) }
       }) {
     has_survived(watched, outcome) == every test in plan.tests { passes(test, candidate) }
   }
@@ -239,14 +239,14 @@ pub fn rehearse_with_record(
   roster = screening.enroll(edit record, names, candidates.size)
   spec enrolled = record
   packed = record.packed_verdicts(watched)
-  aside = record.take_set_aside(roster, names, options.max_set_aside)
-  marked_at = aside.calls.first_where(call => call.index == watched).map(call => u8(call.test))
-  prove aside.candidates.has(watched) == (marked_at is not none)
-  prove every call in aside.calls {
+  marks = record.take_marks(roster, names, options.max_set_aside)
+  marked_at = marks.calls.first_where(call => call.index == watched).map(call => u8(call.test))
+  prove marks.candidates.has(watched) == (marked_at is not none)
+  prove every call in marks.calls {
     if call.index == watched { marked_at == u8(call.test) }
   }
 
-  backlog = roster.backlog(record.pages, record.size, aside.candidates)
+  backlog = roster.backlog(record.pages, record.size, marks.candidates)
   var line = Rehearsal.carrying_on(
     plan.router_for_backlog(options, worker_count, backlog),
     backlog,
@@ -265,7 +265,7 @@ pub fn rehearse_with_record(
       and line.witness.position == watched
     invariant line.witness.carried
       == if marked_at is none { roster.carried_of(packed) } else { none }
-    invariant every name: Text { not record.is_set_aside(watched, name) }
+    invariant every name: Text { not record.is_marked(watched, name) }
     invariant are_all_needs_of(line.router.policy.precedence.needs, plan.needs())
       and line.router.is_recorded()
     invariant record.is_sound()
@@ -307,14 +307,14 @@ pub fn rehearse_with_record(
   var outcome: Outcome<Int>? = none
   if progress is :finished {
     listed = roster.survivors(record.pages, record.size)
-    ended = plan.outcome_with(listed, aside.calls, line.router, [])
+    ended = plan.outcome_with(listed, marks.calls, line.router, [])
     prove times_set_aside(watched, ended)
-      == count_for(watched, none, aside.calls + line.router.failed_calls)
+      == count_for(watched, none, marks.calls + line.router.failed_calls)
     prove times_set_aside(watched, ended) == Int(marked_at is not none) + Int(line.is_set_aside())
     prove has_survived(watched, ended) == roster.is_cleared(listed_in(record.pages, watched))
     outcome = ended
   } else {
-    record.keep_set_aside(names, aside.calls + line.failed_calls())
+    record.add_marks(names, marks.calls + line.failed_calls())
   }
 
   Story {

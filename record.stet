@@ -1,7 +1,7 @@
 // Keeps a collection's verdicts from one run to the next. It's beside screening.stet so that only
 // this package can add to them.
 
-part record/naming, record/set_aside
+part record/naming, record/marks
 
 import bytes { Bytes }
 import crc
@@ -20,18 +20,19 @@ pub type Record {
   // A packed verdict's test is a position in this list.
   internal readonly names: List<Text> = [],
   internal readonly pages: List<Page>,
-  // Those who were set aside at each test, if the last run was stopped by a cancel or a deadline.
-  set_aside: Map<Text, Positions> = Map(),
+  // Those who are marked, by the name of the test whose call failed.
+  marks: Map<Text, Positions> = Map(),
 }
   // allow(slow-guard): it compares tests, and not candidates.
   claim are_distinct(@names)
   claim are_pages_for(@pages, @size)
-  claim every _, positions in @set_aside { positions.are_below(@size) }
+  claim every _, positions in @marks { positions.are_below(@size) }
   claim every method {
     @size == old @size and if (old self).is_sound() { @is_sound() }
   }
 
-Record is Bytes
+// Saved records know the marks by this name.
+Record is Bytes { marks as "set_aside" }
 
 // Says that a candidate passed the test of this name, or was rejected by it.
 pub data Verdict { test: Text, passed: Bool }
@@ -95,8 +96,7 @@ internal fn Record.packed_verdicts(self, index: Size) -> List<PackedVerdict> {
   @pages[index / page_size].verdicts(index % page_size)
 }
 
-// Drops every verdict of the test of this name, and the marks of those who were set aside at it, so
-// that a later run gives it again.
+// Drops the verdicts and the marks of the test of this name, so that a later run gives it again.
 pub fn Record.forget(edit self, test: Str) {
   claim if (old self).is_sound() {
     every index: Int {
@@ -106,11 +106,11 @@ pub fn Record.forget(edit self, test: Str) {
 
   claim every index: Int {
     every name: Text {
-      @is_set_aside(index, name) == (name != test and (old self).is_set_aside(index, name))
+      @is_marked(index, name) == (name != test and (old self).is_marked(index, name))
     }
   }
 
-  _ = @set_aside.swap_remove(test)
+  _ = @marks.swap_remove(test)
   proof if @is_sound() and not any name in @names { name == test } { none_to_forget(self, test) }
   forgotten = @names.find_where(name => name == test) else return
   @names.remove(forgotten)

@@ -17,19 +17,19 @@ fn sample() -> Record {
   for test in ["a", "b", "c"] { record.give(0, test, passed: true) }
   record.give(2, "c", passed: true)
   record.give(2, "b", passed: false)
-  record.put_aside(1, "a")
-  record.put_aside(2, "d")
+  record.mark(1, "a")
+  record.mark(2, "d")
   record
 }
 
-fn Record.put_aside(edit self, index: Size, test: Str) {
-  @keep_set_aside([test], [FailedCall { index, test: 0 }])
+fn Record.mark(edit self, index: Size, test: Str) {
+  @add_marks([test], [FailedCall { index, test: 0 }])
 }
 
-// Starts a run of these tests, and writes who it leaves aside as in "7 at two, 9 at three".
+// Starts a run of these tests, and writes the marks that it heeds as in "7 at two, 9 at three".
 fn Record.start(edit self, tests: [Text], allowance: Size) -> Text {
   roster = @enroll(tests)
-  @take_set_aside(roster, tests, allowance).calls
+  @take_marks(roster, tests, allowance).calls
     .map(call => "{call.index} at {tests[call.test]}")
     .join(", ")
 }
@@ -64,35 +64,35 @@ test "forgetting an unknown test changes nothing" {
   expect record == sample()
 }
 
-test "a run leaves aside those whose test it has, unless one of its tests has rejected them" {
+test "a run heeds the marks of its tests, unless one of its tests has rejected their candidates" {
   var both = sample(), one = sample(), rejecting = sample()
   expect both.start(["a", "d"], 2) == "1 at a, 2 at d"
   expect one.start(["d", "c"], 1) == "2 at d"
   expect rejecting.start(["d", "b", "a"], 1) == "1 at a"
 }
 
-test "nobody is left aside if they outnumber the allowance, then or later" {
+test "no marks are heeded if they outnumber the allowance, then or later" {
   var record = sample()
   expect record.start(["a", "d"], 1) == ""
   expect record.start(["a", "d"], 2) == ""
 }
 
-test "forgetting a test brings back just those who were set aside at it" {
+test "forgetting a test drops just its own marks" {
   var record = sample()
   record.forget("a")
   expect record.start(["a", "d"], 2) == "2 at d"
 }
 
-test "those set aside are saved in two bytes each, on either side of a page's end" {
+test "marks are saved in two bytes each, on either side of a page's end" {
   var record = Record.new(page_size + 1000)
   empty_size = record.to_bytes().size
   calls = List.filled_by(2000, n => FailedCall { index: page_size - 1000 + n, test: 0 })
-  record.keep_set_aside(["a"], calls)
+  record.add_marks(["a"], calls)
   expect record.to_bytes().size <= empty_size + 2 * calls.size + 100
 
   record = Record.from_bytes(record.to_bytes())
   roster = record.enroll(["a"])
-  expect record.take_set_aside(roster, ["a"], 2000).calls == calls
+  expect record.take_marks(roster, ["a"], 2000).calls == calls
 }
 
 test "a saved record reads back as it was" {
@@ -111,7 +111,7 @@ test "other bytes are refused, even after a whole record" (other: List<u8>, extr
 test "damage that comes with the right checksum causes no panic" (at: u16, byte: u8) {
   var original = Record.new(each(3, 20))
   for test in ["a", "b", "c", "d"] { original.give(1, test, passed: true) }
-  original.put_aside(2, "b")
+  original.mark(2, "b")
   var saved = bytes.encode(original)
   saved[at % saved.size] = byte
   saved.put_le32(crc.crc32(0, saved))

@@ -255,7 +255,7 @@ RecordError is Shown {
 
 port Keeper {
   keep(batch: [Verdicts])
-  keep_set_aside(names: [Text], calls: [FailedCall])
+  add_marks(names: [Text], calls: [FailedCall])
 }
 
 // The record has a lock of its own, so that adding to it doesn't hold up the router.
@@ -264,9 +264,7 @@ locked type SharedRecord { record: Record, roster: Roster }
 SharedRecord is Keeper {
   fn keep(edit self, batch: [Verdicts]) { @record.keep(@roster, batch) }
 
-  fn keep_set_aside(edit self, names: [Text], calls: [FailedCall]) {
-    @record.keep_set_aside(names, calls)
-  }
+  fn add_marks(edit self, names: [Text], calls: [FailedCall]) { @record.add_marks(names, calls) }
 }
 
 // Like `screen`, but each candidate carries on from its verdicts in the record, which knows a test
@@ -297,8 +295,8 @@ pub fn Plan.screen_with_record<Test: Copy + Owned, Candidate, E: Copy>(
       })
       and (if options.workers is some(most) { count <= most })
       and period == options.explore_every
-      and (any records.Record.take_set_aside(_, _, _, _) returned marked {
-        marked.calls.size + allowance == options.max_set_aside
+      and (any records.Record.take_marks(_, _, _, _) returned marks {
+        marks.calls.size + allowance == options.max_set_aside
       })
       and identical(tests, @tests)
       and identical(screened, candidates)
@@ -307,8 +305,8 @@ pub fn Plan.screen_with_record<Test: Copy + Owned, Candidate, E: Copy>(
   // There's only an outcome once all of those have been decided.
   claim if succeeds {
     any workers.run<Test, Candidate>(_, _, _, _, _, _, _, _, _) returned ended {
-      ended.0.is_finished() and any records.Record.take_set_aside(_, _, _, _) returned marked {
-        @lists(result.set_aside, marked.calls + ended.0.failed_calls)
+      ended.0.is_finished() and any records.Record.take_marks(_, _, _, _) returned marks {
+        @lists(result.set_aside, marks.calls + ended.0.failed_calls)
       }
     }
   } except [passes, name_of]
@@ -327,8 +325,8 @@ pub fn Plan.screen_with_record<Test: Copy + Owned, Candidate, E: Copy>(
 
   names = @tests.map(name_of)
   roster = enroll(edit record, names, candidates.size)
-  aside = record.take_set_aside(roster, names, options.max_set_aside)
-  undecided = roster.backlog(record.pages, record.size, aside.candidates)
+  marks = record.take_marks(roster, names, options.max_set_aside)
+  undecided = roster.backlog(record.pages, record.size, marks.candidates)
   worker_count = options.worker_count()
   router = @router_for_backlog(options, worker_count, undecided)
   var shared = SharedRecord { record: replace(edit record, Record.new(0)), roster }
@@ -337,12 +335,12 @@ pub fn Plan.screen_with_record<Test: Copy + Owned, Candidate, E: Copy>(
       router,
       worker_count,
       options.explore_every,
-      options.max_set_aside - aside.calls.size,
+      options.max_set_aside - marks.calls.size,
       @tests,
       candidates,
       passes,
       keep: batch => Keeper.keep(batch),
-      on_stop: calls => Keeper.keep_set_aside(names, aside.calls + calls),
+      on_stop: calls => Keeper.add_marks(names, marks.calls + calls),
     )
   } catch failure {
     record = take shared.record
@@ -350,7 +348,7 @@ pub fn Plan.screen_with_record<Test: Copy + Owned, Candidate, E: Copy>(
   }
 
   record = take shared.record
-  @outcome_with(roster.survivors(record.pages, record.size), aside.calls, finished, explorers)
+  @outcome_with(roster.survivors(record.pages, record.size), marks.calls, finished, explorers)
 }
 
 internal fn enroll(edit record: Record, names: [Text], candidate_count: Size) -> Roster
@@ -369,7 +367,7 @@ internal fn enroll(edit record: Record, names: [Text], candidate_count: Size) ->
 
   claim every index: Int {
     every name: Text {
-      record.is_set_aside(index, name) == (old record).is_set_aside(index, name)
+      record.is_marked(index, name) == (old record).is_marked(index, name)
     }
   }
 

@@ -113,18 +113,18 @@ fn Roster.route(self, verdicts: [PackedVerdict]) -> List<u8> {
 }
 
 // Returns the candidates that haven't been rejected, and have tests left to take, apart from those
-// in `aside`.
-pub fn Roster.backlog(self, pages: [Page], size: Size, aside: BitSet) -> Queue {
+// who are `marked`.
+pub fn Roster.backlog(self, pages: [Page], size: Size, marked: BitSet) -> Queue {
   proved require are_pages_for(pages, size)
 
-  claim @is_backlog(result, pages, size, aside)
+  claim @is_backlog(result, pages, size, marked)
 
-  found = parallel.filled_by(pages.size, at => @undecided(pages[at], at * page_size, aside))
+  found = parallel.filled_by(pages.size, at => @undecided(pages[at], at * page_size, marked))
   var backlog = Queue.new()
   for at, parcels in take found {
-    invariant @is_backlog(backlog, pages, min(at * page_size, size), aside)
+    invariant @is_backlog(backlog, pages, min(at * page_size, size), marked)
 
-    prove @are_undecided(parcels, pages[at], at * page_size, aside)
+    prove @are_undecided(parcels, pages[at], at * page_size, marked)
     backlog.append(parcels)
   }
 
@@ -137,12 +137,12 @@ pub spec fn Roster.is_backlog(
   backlog: Queue,
   pages: [Page],
   end: Int,
-  aside: BitSet,
+  marked: BitSet,
 ) -> Bool {
   backlog.size <= end and every position: Int {
     backlog.brings_in(
       position,
-      if 0 <= position < end and not aside.has(position) {
+      if 0 <= position < end and not marked.has(position) {
         @carried_of(listed_in(pages, position))
       } else {
         none
@@ -152,8 +152,8 @@ pub spec fn Roster.is_backlog(
 }
 
 // Those that have passed the same tests share a parcel, whatever order they took them in.
-fn Roster.undecided(self, page: Page, origin: Size, aside: BitSet) -> List<Parcel> {
-  claim @are_undecided(result, page, origin, aside)
+fn Roster.undecided(self, page: Page, origin: Size, marked: BitSet) -> List<Parcel> {
+  claim @are_undecided(result, page, origin, marked)
 
   carried = List.filled_by(page.rows.count, row => @carried(page.rows.verdicts(row)))
   var groups = Map<Mask, List<u16>>()
@@ -162,18 +162,18 @@ fn Roster.undecided(self, page: Page, origin: Size, aside: BitSet) -> List<Parce
     invariant every passed, members in groups {
       is_ascending(members) and every member in members {
         member < candidate
-          and not aside.has(origin + member)
+          and not marked.has(origin + member)
           and @carried_of(page.listed(member)) == passed
       }
     }
 
     invariant every done in 0..candidate {
-      if @carried_of(page.listed(done)) is some(passed) and not aside.has(origin + done) {
+      if @carried_of(page.listed(done)) is some(passed) and not marked.has(origin + done) {
         groups.get(passed) is some(members) and is_among(done, members)
       }
     }
 
-    if carried[page.row(candidate)] is some(passed) and not aside.has(origin + candidate) {
+    if carried[page.row(candidate)] is some(passed) and not marked.has(origin + candidate) {
       groups.get_or_insert(passed, []).push(u16(candidate))
     }
   }
@@ -182,7 +182,7 @@ fn Roster.undecided(self, page: Page, origin: Size, aside: BitSet) -> List<Parce
   var parcels = List<Parcel>()
   for passed, members in groups { parcels.push(Parcel.carrying_on(origin, members, passed)) }
 
-  proof groups_are_undecided(self, parcels, page, origin, aside)
+  proof groups_are_undecided(self, parcels, page, origin, marked)
   parcels
 }
 
@@ -191,10 +191,10 @@ spec fn Roster.are_undecided(
   parcels: [Parcel],
   page: Page,
   origin: Int,
-  aside: BitSet,
+  marked: BitSet,
 ) -> Bool {
   head_count(parcels) <= page.size()
-    and every position: Int { @has_if_undecided(parcels, page, origin, aside, position) }
+    and every position: Int { @has_if_undecided(parcels, page, origin, marked, position) }
 }
 
 spec fn Roster.has_if_undecided(
@@ -202,10 +202,10 @@ spec fn Roster.has_if_undecided(
   parcels: [Parcel],
   page: Page,
   origin: Int,
-  aside: BitSet,
+  marked: BitSet,
   position: Int,
 ) -> Bool {
-  carried = if 0 <= position - origin < page.size() and not aside.has(position) {
+  carried = if 0 <= position - origin < page.size() and not marked.has(position) {
     @carried_of(page.listed(position - origin))
   } else {
     none
@@ -219,7 +219,7 @@ proof fn groups_are_undecided(
   parcels: [Parcel],
   page: Page,
   origin: Int,
-  aside: BitSet,
+  marked: BitSet,
 ) {
   require parcels.all_distinct(parcel => parcel.passed)
   require every parcel in parcels {
@@ -228,19 +228,19 @@ proof fn groups_are_undecided(
       and parcel.carried == parcel.passed
       and every member in parcel.members {
         member < page.size()
-          and not aside.has(origin + member)
+          and not marked.has(origin + member)
           and roster.carried_of(page.listed(member)) == parcel.passed
       }
   }
 
   require every candidate in 0..page.size() {
     roster.carried_of(page.listed(candidate)) is none
-      or aside.has(origin + candidate)
+      or marked.has(origin + candidate)
       or any parcel in parcels { is_among(candidate, parcel.members) }
   }
 
   claim every position: Int {
-    roster.has_if_undecided(parcels, page, origin, aside, position)
+    roster.has_if_undecided(parcels, page, origin, marked, position)
   } by {
     if parcels.find_where(parcel => parcel.holds(position)) is some(at) {
       sifting.only_at(parcels, position, at)

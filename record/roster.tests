@@ -36,7 +36,7 @@ test "the backlog has a parcel for each mask, whatever tests outside the plan sa
   expect found == [(0b00, [0, 6]), (0b10, [1, 3])]
 }
 
-test "the backlog leaves out those who are still set aside" {
+test "the backlog leaves out those who are marked" {
   size = page_size + 7
   var backlog = roster().backlog(pages(size), size, BitSet.of([page_size, page_size + 1, size - 1]))
   expect backlog.size == 1 and positions(backlog.pop(100)) == [page_size + 3]
