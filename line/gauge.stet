@@ -1,8 +1,11 @@
 // Estimates one test's cost and rejection rate from its recent batches.
 
+import ./fading_mean { FadingMean }
+import ./overruns { Overruns }
+
 // A batch is sized to take no longer than this. So slow tests are shared evenly among the workers,
 // and little time is lost when the router has misjudged one.
-const batch_nanos = 1e6
+pub const batch_nanos = 1e6
 
 // A rejection rate is taken from at least this many candidates, however old they are. A slow test
 // sees only one or two in a batch, and a few batches of those say little about its rate.
@@ -11,73 +14,14 @@ const min_evidence = 256.0
 // A batch is an overrun if it takes this many times as long as it was sized to.
 const overrun_factor = 4.0
 
-// How long overruns are remembered, as a multiple of their time, or of the candidates that it took
-// to meet them.
-const overrun_memory = 4.0
-
 // What a test did with some candidates.
 pub data Tally { tested: Int = 0, rejected: Int = 0, nanos: Int = 0 }
 
 pub type Gauge {
   pub readonly total: Tally = Tally {},
-  cost: FadingMean = FadingMean {},
-  rejections: FadingMean = FadingMean {},
-  overruns: Overruns = Overruns {},
-}
-
-// If a test's slow calls are rare, its recent batches mostly have none, and it would keep looking
-// cheap. So its overruns are remembered for longer. They keep its batches small, until it has gone
-// far longer than usual without one. If those overrun too, they set a floor under its cost, until
-// the line has done enough other testing to afford another try.
-type Overruns {
-  // Their time for each candidate that's tested. Only another overrun makes this fade.
-  cost: FadingMean = FadingMean {},
-  // How many more candidates they're remembered for.
-  candidates_left: F64 = 0.0,
-  // The line's testing time at which the floor is lifted, or 0 if there's none.
-  floor_until: F64 = 0.0,
-}
-
-fn Overruns.add(edit self, batch: Tally, line_nanos: F64) {
-  @cost.add(batch.nanos, batch.tested, 0.75)
-  @candidates_left = overrun_memory * @cost.count
-
-  // A large batch may just have met a slow part of the collection, where a smaller one is the cure.
-  // So only the share of its time that a small one would have taken counts.
-  share = F64(@batch_size(batch.tested)) / F64(batch.tested)
-  @floor_until = max(@floor_until, line_nanos) + overrun_memory * share * F64(batch.nanos)
-}
-
-fn Overruns.add_ordinary_batch(edit self, tested: Int, line_nanos: F64) {
-  @cost.add(0, tested, 1.0)
-  @candidates_left -= F64(tested)
-  if @candidates_left <= 0.0 or line_nanos > @floor_until { @floor_until = 0.0 }
-}
-
-fn Overruns.floor(self) -> F64 {
-  if @floor_until > 0.0 { @cost.mean() } else { 0.0 }
-}
-
-fn Overruns.batch_size(self, limit: Int) -> Int {
-  if @candidates_left <= 0.0 { return limit }
-  max(1, (batch_nanos / @cost.mean()).to_int_clamped(0, limit))
-}
-
-// A mean in which earlier samples count for less.
-type FadingMean { sum: F64 = 0.0, count: F64 = 0.0 }
-
-fn FadingMean.add(edit self, sum: Int, count: Int, keep: F64) {
-  @sum = @sum * keep + F64(sum)
-  @count = @count * keep + F64(count)
-}
-
-fn FadingMean.mean(self) -> F64 {
-  if @count > 0.0 { @sum / @count } else { 0.0 }
-}
-
-spec fn FadingMean.has_added(self, before: FadingMean, sum: Int, count: Int, keep: F64) -> Bool {
-  identical(@sum, before.sum * keep + F64(sum))
-    and identical(@count, before.count * keep + F64(count))
+  cost: FadingMean = FadingMean.new(),
+  rejections: FadingMean = FadingMean.new(),
+  overruns: Overruns = Overruns.new(),
 }
 
 pub fn Gauge.new() -> Gauge { Gauge {} }
@@ -116,23 +60,24 @@ pub fn Gauge.record(edit self, batch: Tally, keep: F64, line_nanos: Int) {
   @rejections.add(batch.rejected, batch.tested, max(keep, keep_for_evidence))
 }
 
-// Returns the expected nanoseconds of testing for each candidate that's rejected.
+// Returns the expected nanoseconds of testing for each candidate that's rejected. That's by
+// `assumed_nanos`, so recent overruns may raise it.
 //
 // The estimate is hopeful where there's little to go on. A test that has never run costs nothing,
 // and every test is credited with one extra rejection. So a test has to show that it's a poor
 // choice, and has to show it again as that evidence fades.
 pub fn Gauge.cost_per_rejection(self) -> F64 {
-  @nanos_per_candidate() * (@rejections.count + 1.0) / (@rejections.sum + 1.0)
+  @assumed_nanos() * (@rejections.count + 1.0) / (@rejections.sum + 1.0)
 }
 
 // Returns how many candidates make a full batch for this test. That starts at one and grows with
-// what has been measured, since a single candidate may take minutes.
+// what has been measured, since a single candidate may take minutes. Recent overruns cap it.
 pub fn Gauge.batch_size(self, limit: Int) -> Int {
   require limit >= 1
 
   claim 1 <= result <= limit
 
-  most = @overruns.batch_size(min(limit, 2 * @total.tested + 1))
+  most = @overruns.capped_size(min(limit, 2 * @total.tested + 1))
   max(1, @candidates_within(batch_nanos, most))
 }
 
@@ -142,7 +87,7 @@ pub fn Gauge.candidates_within(self, nanos: F64, limit: Int) -> Int {
 
   claim 0 <= result <= limit and (result > 0) == (limit > 0 and @is_one_within(nanos))
 
-  cost = @nanos_per_candidate()
+  cost = @assumed_nanos()
   if cost > 0.0 { (nanos / cost).to_int_clamped(0, limit) } else { limit }
 }
 
@@ -150,11 +95,13 @@ pub fn Gauge.candidates_within(self, nanos: F64, limit: Int) -> Int {
 pub spec fn Gauge.is_one_within(self, nanos: F64) -> Bool {
   opaque
 
-  cost = @nanos_per_candidate()
+  cost = @assumed_nanos()
   if cost > 0.0 { nanos / cost >= 1.0 }
 }
 
 // Returns the chance that a candidate is rejected, with the same credit as `cost_per_rejection`.
 pub fn Gauge.rejection_rate(self) -> F64 { (@rejections.sum + 1.0) / (@rejections.count + 1.0) }
 
-pub fn Gauge.nanos_per_candidate(self) -> F64 { max(@cost.mean(), @overruns.floor()) }
+// Returns what one candidate is taken to cost. That's the mean of the recent batches, unless
+// overruns have put a higher floor under it.
+pub fn Gauge.assumed_nanos(self) -> F64 { max(@cost.mean(), @overruns.least_cost()) }

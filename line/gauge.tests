@@ -61,22 +61,22 @@ test "a rare slow call stays in the cost until the line has tested for four time
   var gauge = Gauge.new()
   gauge.meet_slow_call(batch_size: 1)
   gauge.run_quickly(1000, line_nanos: 4_000_000_000)
-  expect gauge.nanos_per_candidate() == 500_000.0
+  expect gauge.assumed_nanos() == 500_000.0
 
   gauge.run_quickly(1000, line_nanos: 4_000_000_001)
-  expect gauge.nanos_per_candidate() == 1000.0 and gauge.batch_size(4096) == 3
+  expect gauge.assumed_nanos() == 1000.0 and gauge.batch_size(4096) == 3
 }
 
 test "a slow call is forgotten once four times as many candidates have had none" {
   var gauge = Gauge.new()
   gauge.meet_slow_call(batch_size: 1)
   gauge.run_quickly(4000, line_nanos: 0)
-  expect gauge.nanos_per_candidate() == 1000.0 and gauge.batch_size(4096) == 1000
+  expect gauge.assumed_nanos() == 1000.0 and gauge.batch_size(4096) == 1000
 }
 
 test "a large batch that overruns does little but make the next ones small" {
   var gauge = Gauge.new()
   gauge.meet_slow_call(batch_size: 700)
   gauge.run_quickly(1000, line_nanos: 10_000_000)
-  expect gauge.nanos_per_candidate() == 1000.0 and gauge.batch_size(4096) == 2
+  expect gauge.assumed_nanos() == 1000.0 and gauge.batch_size(4096) == 2
 }

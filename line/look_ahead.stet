@@ -40,7 +40,7 @@ spec fn Policy.outlook_to(self, goal: TestId, so_far: Outlook, skipped: Mask) ->
   test = @best_alone(skipped) else return so_far
 
   // A spec needs a value even for an estimate that's out of range, where the code would panic.
-  nanos = Nanos.of(@gauges[test].nanos_per_candidate()) else return so_far
+  nanos = Nanos.of(@gauges[test].assumed_nanos()) else return so_far
   rejection_rate = Chance.of(@gauges[test].rejection_rate()) else return so_far
   @outlook_to(goal, so_far.after(nanos, rejection_rate), skipped | bit(test))
 }
@@ -123,7 +123,7 @@ fn Search.add(edit self, test: TestId, gauge: Gauge, goals: Mask) {
   claim terminates
   claim @has_added(old self, test, gauge, goals)
 
-  nanos: Nanos = gauge.nanos_per_candidate()
+  nanos: Nanos = gauge.assumed_nanos()
   rejection_rate: Chance = gauge.rejection_rate()
   var left = goals, hopeless: Mask = 0
   while left != 0 {

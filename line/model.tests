@@ -44,7 +44,7 @@ fn cost_per_rejection(policy: Policy, path: [Int]) -> F64 {
   var nanos = 0.0, rejected = 0.0
   for test in path {
     reaching = 1.0 - rejected
-    nanos += reaching * policy.gauges[test].nanos_per_candidate()
+    nanos += reaching * policy.gauges[test].assumed_nanos()
     rejected += reaching * policy.gauges[test].rejection_rate()
   }
 

@@ -38,7 +38,7 @@ spec fn Search.is_true_of(
 }
 
 spec fn Outlook.follows(self, before: Outlook, gauge: Gauge) -> Bool {
-  Nanos.of(gauge.nanos_per_candidate()) is some(nanos)
+  Nanos.of(gauge.assumed_nanos()) is some(nanos)
     and Chance.of(gauge.rejection_rate()) is some(rejection_rate)
     and identical(self, before.after(nanos, rejection_rate))
 }
