@@ -12,9 +12,10 @@ import ./line/paths { are_all_needs_of, with_indirect_needs }
 import ./line/precedence { Mask, Precedence, Unreachable, bit, has }
 import ./line/queue { Queue }
 import ./line/router { Limits, Router }
+import ./line/running { Job }
 import ./line/survivors
 import ./line/verdicts { Verdicts }
-import ./line/workers
+import ./line/workers { Crew }
 import ./record as records
 import ./record/roster { Roster }
 
@@ -199,39 +200,28 @@ pub fn Plan.screen<Test: Copy + Owned, Candidate, E: Copy>(
   passes: concurrent fn(Test, Candidate) -> Bool fails E,
 ) -> Outcome<Test> fails E | tasks.CancelReason uses tasks, FineClock {
   // The workers are given the caller's plan, collection and options.
-  claim before workers.run<Test, Candidate>(
-    router, count, period, allowance, tests, screened, _, _, _,
-  ) {
+  claim before workers.run<Test, Candidate>(router, crew, job, _, _, _) {
     @is_set_up(router, options, candidates.size)
-      and (if options.workers is some(most) { count <= most })
-      and period == options.explore_every
-      and allowance == options.max_set_aside
-      and identical(tests, @tests)
-      and identical(screened, candidates)
+      and (if options.workers is some(most) { crew.size <= most })
+      and crew.explore_every == options.explore_every
+      and crew.max_set_aside == options.max_set_aside
+      and identical(job.tests, @tests)
+      and identical(job.candidates, candidates)
   } except [passes]
 
   // The outcome is that of a router that has decided every candidate.
   claim if succeeds {
-    any workers.run<Test, Candidate>(_, _, _, _, _, _, _, _, _) returned ended {
+    any workers.run<Test, Candidate>(_, _, _, _, _, _) returned ended {
       ended.0.is_finished() and @is_outcome_of(result, ended.0)
     }
   } except [passes]
 
   claim if succeeds { result.set_aside.size <= options.max_set_aside }
 
-  worker_count = options.worker_count()
-  router = @router(options, worker_count, candidates.size)
-  (finished, explorers) = workers.run(
-    router,
-    worker_count,
-    options.explore_every,
-    options.max_set_aside,
-    @tests,
-    candidates,
-    passes,
-    keep: _ => {},
-    on_stop: _ => {},
-  )
+  crew = options.crew(marked: 0)
+  router = @router(options, crew.size, candidates.size)
+  job = Job { tests: @tests, candidates }
+  (finished, explorers) = workers.run(router, crew, job, passes, keep: _ => {}, on_stop: _ => {})
   @outcome(finished, explorers)
 }
 
@@ -286,25 +276,23 @@ pub fn Plan.screen_with_record<Test: Copy + Owned, Candidate, E: Copy>(
   passes: concurrent fn(Test, Candidate) -> Bool fails E,
 ) -> Outcome<Test> fails E | RecordError | tasks.CancelReason uses tasks, FineClock {
   // The workers only start if the record fits, and are given those who carry on from it.
-  claim before workers.run<Test, Candidate>(
-    router, count, period, allowance, tests, screened, _, _, _,
-  ) {
+  claim before workers.run<Test, Candidate>(router, crew, job, _, _, _) {
     enroll returned _
       and (any Roster.backlog(_, _, _, _) returned backlog {
         @is_set_up_for(backlog, router, options)
       })
-      and (if options.workers is some(most) { count <= most })
-      and period == options.explore_every
+      and (if options.workers is some(most) { crew.size <= most })
+      and crew.explore_every == options.explore_every
       and (any records.Record.take_marks(_, _, _, _) returned marks {
-        marks.calls.size + allowance == options.max_set_aside
+        marks.calls.size + crew.max_set_aside == options.max_set_aside
       })
-      and identical(tests, @tests)
-      and identical(screened, candidates)
+      and identical(job.tests, @tests)
+      and identical(job.candidates, candidates)
   } except [passes, name_of]
 
   // There's only an outcome once all of those have been decided.
   claim if succeeds {
-    any workers.run<Test, Candidate>(_, _, _, _, _, _, _, _, _) returned ended {
+    any workers.run<Test, Candidate>(_, _, _, _, _, _) returned ended {
       ended.0.is_finished() and any records.Record.take_marks(_, _, _, _) returned marks {
         @lists(result.set_aside, marks.calls + ended.0.failed_calls)
       }
@@ -327,17 +315,14 @@ pub fn Plan.screen_with_record<Test: Copy + Owned, Candidate, E: Copy>(
   roster = enroll(edit record, names, candidates.size)
   marks = record.take_marks(roster, names, options.max_set_aside)
   undecided = roster.backlog(record.pages, record.size, marks.candidates)
-  worker_count = options.worker_count()
-  router = @router_for_backlog(options, worker_count, undecided)
+  crew = options.crew(marked: marks.calls.size)
+  router = @router_for_backlog(options, crew.size, undecided)
   var shared = SharedRecord { record: replace(edit record, Record.new(0)), roster }
   (finished, explorers) = with Keeper = edit shared {
     workers.run(
       router,
-      worker_count,
-      options.explore_every,
-      options.max_set_aside - marks.calls.size,
-      @tests,
-      candidates,
+      crew,
+      Job { tests: @tests, candidates },
       passes,
       keep: batch => Keeper.keep(batch),
       on_stop: calls => Keeper.add_marks(names, marks.calls + calls),
@@ -379,7 +364,14 @@ internal fn enroll(edit record: Record, names: [Text], candidate_count: Size) ->
   record.enroll(names)
 }
 
-fn Options.worker_count(self) -> Count { min(@workers else cores.count(), cores.count()) }
+// `marked` is how many places of the allowance are taken already.
+fn Options.crew(self, marked: Size) -> Crew {
+  Crew {
+    size: min(@workers else cores.count(), cores.count()),
+    explore_every: @explore_every,
+    max_set_aside: @max_set_aside - marked,
+  }
+}
 
 internal fn Plan.router_for_backlog(
   self,

@@ -1,18 +1,19 @@
 // Runs a router's batches on several cores. A worker takes the router's lock twice for each trip,
 // and never holds it during a test.
 
-import clock { FineClock }
 import cores
 import tasks
-import ./batch { Batch, all_follow }
 import ./explorer { Explorer, Period }
 import ./failed_call { FailedCall }
-import ./ledger { Quantity, in_parcels, is_kept }
-import ./parcel { Answer, Parcel }
+import ./parcel { Answer }
 import ./policy { has_recorded }
 import ./router { Router, Turn }
+import ./running { Job, Worker, run_batch }
 import ./trip { Report, Trip }
-import ./verdicts { Verdicts, are_verdicts_of }
+import ./verdicts { Verdicts }
+
+// How many workers there are, and the options that they go by.
+pub data Crew { size: Size, explore_every: Period?, max_set_aside: Size }
 
 port Line {
   next() -> Turn
@@ -86,54 +87,37 @@ fn receive_cancel() {
 // stops the run, `on_stop` is given the calls whose candidates it had set aside.
 pub fn run<Test, Candidate, E: Copy>(
   take router: Router,
-  worker_count: Size,
-  explore_every: Period?,
-  max_set_aside: Size,
-  tests: [Test],
-  candidates: [Candidate],
+  crew: Crew,
+  job: Job<Test, Candidate>,
   passes: concurrent fn(Test, Candidate) -> Bool fails E,
   keep: concurrent fn([Verdicts]),
   on_stop: fn([FailedCall]),
 ) -> (Router, List<Explorer>) fails E | tasks.CancelReason {
-  require worker_count >= 1
+  require crew.size >= 1
   proved require router.is_balanced()
 
   claim before Explorer.new(period, test_count) {
-    period == explore_every and test_count == tests.size
+    period == crew.explore_every and test_count == job.tests.size
   } except [passes]
 
-  claim if succeeds { result.0.is_finished() and result.1.size == worker_count }
-  claim if succeeds { result.0.failed_calls.size <= max_set_aside }
+  claim if succeeds { result.0.is_finished() and result.1.size == crew.size }
+  claim if succeeds { result.0.failed_calls.size <= crew.max_set_aside }
 
   changed = tasks.Notify.new()
-  is_recorded = router.is_recorded()
+  is_recording = router.is_recorded()
   var shared = SharedRouter { router, changed }
 
   // Unlike cores.each, a map can be called from any task. If it can't have the cores, the workers
   // run one after another. The first then does everything, and never has to wait.
-  explorers = with Line = edit shared, Allowance = Places { left: max_set_aside } {
-    cores.map(List.filled(worker_count, ()), _ => {
+  explorers = with Line = edit shared, Allowance = Places { left: crew.max_set_aside } {
+    cores.map(List.filled(crew.size, ()), _ => {
+      worker = Worker { explorer: Explorer.new(crew.explore_every, job.tests.size), is_recording }
+
       // Even unused, a catch in the sifts' loops makes the quickest tests up to a fifth slower.
-      if max_set_aside == 0 {
-        work(
-          changed,
-          explore_every,
-          is_recorded,
-          tests,
-          candidates,
-          (test, candidate) => some(passes(test, candidate)),
-          keep,
-        )
+      if crew.max_set_aside == 0 {
+        work(worker, changed, job, (test, candidate) => some(passes(test, candidate)), keep)
       } else {
-        work(
-          changed,
-          explore_every,
-          is_recorded,
-          tests,
-          candidates,
-          (test, candidate) => answer(test, candidate, passes),
-          keep,
-        )
+        work(worker, changed, job, (test, candidate) => answer(test, candidate, passes), keep)
       }
     })
   } catch tasks.CancelReason(reason) {
@@ -147,7 +131,10 @@ pub fn run<Test, Candidate, E: Copy>(
   // A proof can't see that the workers' waits only end early for a cancel, or follow the allowance
   // across its lock.
   if not shared.router.is_finished() { panic("the workers stopped with candidates undecided") }
-  if shared.router.failed_calls.size > max_set_aside { panic("too many candidates were set aside") }
+  if shared.router.failed_calls.size > crew.max_set_aside {
+    panic("too many candidates were set aside")
+  }
+
   (take shared.router, explorers)
 }
 
@@ -175,11 +162,9 @@ inline fn answer<Test, Candidate, E>(
 }
 
 fn work<Test, Candidate, E: Copy>(
+  take worker: Worker,
   changed: tasks.Notify,
-  explore_every: Period?,
-  is_recorded: Bool,
-  tests: [Test],
-  candidates: [Candidate],
+  job: Job<Test, Candidate>,
   passes: concurrent fn(Test, Candidate) -> Answer fails E,
   keep: concurrent fn([Verdicts]),
 ) -> Explorer fails E | tasks.CancelReason {
@@ -195,15 +180,13 @@ fn work<Test, Candidate, E: Copy>(
     after Line.give_back returned _ { fail_if_canceled returned _ }
   } except [passes]
 
-  var explorer = Explorer.new(explore_every, tests.size), scratch = List<u16>()
   while take changed.wait_for_item(next_turn) is :ok(:run(trip)) {
-    report = travel(trip, edit explorer, edit scratch, is_recorded, tests, candidates, passes, keep)
-    Line.give_back(report)
+    Line.give_back(travel(edit worker, trip, job, passes, keep))
   }
 
   // Even if every batch was run, a cancel may have interrupted a test and spoiled its verdict.
   fail_if_canceled()
-  explorer
+  take worker.explorer
 }
 
 spec fn has_returned_every_trip() -> Bool {
@@ -211,12 +194,9 @@ spec fn has_returned_every_trip() -> Bool {
 }
 
 fn travel<Test, Candidate, E: Copy>(
+  edit worker: Worker,
   take trip: Trip,
-  edit explorer: Explorer,
-  edit scratch: List<u16>,
-  is_recorded: Bool,
-  tests: [Test],
-  candidates: [Candidate],
+  job: Job<Test, Candidate>,
   passes: concurrent fn(Test, Candidate) -> Answer fails E,
   keep: concurrent fn([Verdicts]),
 ) -> Report fails E | tasks.CancelReason {
@@ -224,8 +204,8 @@ fn travel<Test, Candidate, E: Copy>(
 
   // The explorer only earns turns from batches that were really run.
   claim if succeeds {
-    explorer.continues(old explorer)
-      and explorer.batches - old explorer.batches
+    worker.explorer.continues(old worker.explorer)
+      and worker.explorer.batches - old worker.explorer.batches
         == result.measurements.size - trip.measurements.size
   }
 
@@ -235,28 +215,19 @@ fn travel<Test, Candidate, E: Copy>(
     after run_batch returned _ { fail_if_canceled returned _ }
   } except [passes, keep]
 
-  claim before run_batch<Test, Candidate>(_, _, _, _, _, _, _, _) {
-    if is_recorded {
+  claim before run_batch<Test, Candidate>(_, _, _, _, _) {
+    if old worker.is_recording {
       after run_batch returned _ { call_keep called }
     }
   } except [passes, keep]
 
-  claim if succeeds and is_recorded {
+  claim if succeeds and old worker.is_recording {
     after run_batch returned _ { call_keep called }
   } except [passes, keep]
 
   {
-    while take trip.next(edit explorer) is some(batch) {
-      (verdicts, _, _) = run_batch(
-        batch,
-        edit trip,
-        edit explorer,
-        edit scratch,
-        is_recorded,
-        tests,
-        candidates,
-        passes,
-      )
+    while take trip.next(edit worker.explorer) is some(batch) {
+      (verdicts, _, _) = run_batch(edit worker, batch, edit trip, job, passes)
       if verdicts is some(given) {
         // A cancel or a deadline may have interrupted the test, and spoiled a verdict.
         fail_if_canceled()
@@ -276,123 +247,6 @@ fn travel<Test, Candidate, E: Copy>(
   }
 
   trip.end()
-}
-
-// Gives a batch its test, and hands what's left back to its trip. Returns its verdicts if the run
-// is recorded, and shows proofs what was left and who was set aside.
-pub fn run_batch<Test, Candidate, E: Copy>(
-  take batch: Batch,
-  edit trip: Trip,
-  edit explorer: Explorer,
-  edit scratch: List<u16>,
-  is_recorded: Bool,
-  tests: [Test],
-  candidates: [Candidate],
-  passes: concurrent fn(Test, Candidate) -> Answer fails E,
-) -> (List<Verdicts>?, ProofOnly<List<Parcel>>, ProofOnly<Set<Int>>) fails E {
-  claim if succeeds { all_follow(result.1, batch.parcels, batch.test) }
-  claim if succeeds {
-    result.1.size == batch.parcels.size and every at, parcel in batch.parcels {
-      every member in parcel.members {
-        result.1[at].members.has(member)
-          == is_passed(batch.test, parcel.origin + member, tests, candidates, passes)
-      }
-    }
-  }
-
-  claim if succeeds {
-    every quantity: Quantity {
-      is_kept(
-        quantity,
-        trip.amount(quantity),
-        (old trip).amount(quantity) + in_parcels(quantity, result.1),
-      )
-    }
-  }
-
-  claim if succeeds {
-    every position: Int {
-      result.2.has(position)
-        == ((any parcel in batch.parcels { parcel.holds(position) })
-          and is_set_aside(batch.test, position, tests, candidates, passes))
-    }
-  }
-
-  claim if succeeds {
-    failed_call.has_added(trip.failed_calls, old trip.failed_calls, batch.test, result.2)
-  }
-
-  claim if succeeds { (result.0 is not none) == is_recorded }
-  claim if succeeds and result.0 is some(verdicts) {
-    are_verdicts_of(verdicts, batch.test, batch.parcels, result.1, result.2)
-  }
-
-  claim if succeeds { trip.measurements.size == old trip.measurements.size + 1 }
-  claim if succeeds {
-    explorer.batches == old explorer.batches + 1 and explorer.continues(old explorer)
-  }
-
-  claim trip.load == old trip.load and identical(trip.policy, old trip.policy)
-
-  // The trip is told the time between a reading of the clock before the test, and one after it.
-  claim before Batch.sift(_, _, _, _, _) { FineClock.nanos.calls.size == 1 } except [passes]
-  claim before Trip.give_back(_, _, nanos, _) {
-    FineClock.nanos.calls.size == 2
-      and FineClock.nanos.calls[0].result is some(began)
-      and FineClock.nanos.calls[1].result is some(ended)
-      and nanos == ended - began
-      and after Batch.sift returned _ { FineClock.nanos called }
-  } except [passes]
-
-  test_id = batch.test
-  test = tests[test_id]
-  var unanswered = Set<Int>()
-  tested: List<Parcel>? = if is_recorded { batch.parcels } else { none }
-  start = FineClock.nanos()
-  sifted = batch.sift(candidates, edit scratch, edit unanswered, candidate => {
-    passes(test, candidate)
-  }) catch failure {
-    trip.lose_batch(test_id, unanswered)
-    fail failure
-  }
-
-  nanos = FineClock.nanos() - start
-  verdicts = tested.map(before => {
-    List.filled_by(
-      before.size,
-      at => Verdicts.new(sifted.test, before[at], sifted.parcels[at], sifted.set_aside),
-    )
-  })
-
-  spec (left, set_aside) = (sifted.parcels, sifted.set_aside)
-  trip.give_back(sifted, nanos, edit explorer)
-  (verdicts, proof_only(left), proof_only(set_aside))
-}
-
-// Says that the candidate at this position passes the test at that one.
-pub spec fn is_passed<Test, Candidate, E>(
-  test: Int,
-  position: Int,
-  tests: [Test],
-  candidates: [Candidate],
-  passes: fn(Test, Candidate) -> Answer fails E,
-) -> Bool {
-  0 <= test < tests.size
-    and 0 <= position < candidates.size
-    and (passes(tests[test], candidates[position]) catch _ { none }) == true
-}
-
-// Says that it gets no answer from that test.
-pub spec fn is_set_aside<Test, Candidate, E>(
-  test: Int,
-  position: Int,
-  tests: [Test],
-  candidates: [Candidate],
-  passes: fn(Test, Candidate) -> Answer fails E,
-) -> Bool {
-  0 <= test < tests.size
-    and 0 <= position < candidates.size
-    and (passes(tests[test], candidates[position]) catch _ { false }) is none
 }
 
 fn next_turn() -> Turn? {

@@ -10,10 +10,10 @@ import /line/parcel { Answer, Parcel }
 import /line/precedence { Mask, Precedence, TestId, has, max_tests }
 import /line/queue { Queue }
 import /line/router { Router }
+import /line/running { Job, Worker }
 import /line/survivors { Cleared, are_apart }
 import /line/trip { Trip }
 import /line/verdicts { Verdicts, said_of }
-import /line/workers
 import ./sifting
 
 // A candidate is the tests that would reject it and those whose calls would fail, which can stand
@@ -64,7 +64,6 @@ pub unique type Rehearsal {
   pub readonly router: Router,
   pub readonly witness: Witness,
   trips: List<Trip> = [],
-  scratch: List<u16> = [],
   pub readonly batches_run: Size = 0,
   pub readonly trips_ended: Size = 0,
 }
@@ -222,7 +221,7 @@ pub spec fn Rehearsal.said(self) -> [(TestId, Bool)] {
   answered(@witness.taken, @tests, candidate).map(
     test => (
       TestId(test % max_tests),
-      workers.is_passed(test, @witness.position, @tests, @candidates, answer),
+      running.is_passed(test, @witness.position, @tests, @candidates, answer),
     )
   )
 }
@@ -298,7 +297,7 @@ pub fn Rehearsal.advance(edit self, at: Size, take explorer: Explorer) -> List<V
       @total(quantity, batch.parcels) == (old self).amount(quantity)
     }
 
-    @run(at, batch, edit explorer)
+    @run(at, batch, explorer)
   } else {
     @router.give_back(@trips.remove(at).end())
     @trips_ended += 1
@@ -311,7 +310,7 @@ fn Rehearsal.run(
   edit self,
   at: Size,
   take batch: Batch,
-  edit explorer: Explorer,
+  take explorer: Explorer,
 ) -> List<Verdicts> {
   proved require at < @trips.size and batch.size > 0
   proved require @is_in_step() and @is_witness_true() and @is_ledger_true(batch.parcels)
@@ -338,16 +337,9 @@ fn Rehearsal.run(
   prove before.size > 0 and test < @tests.size
   prove @total(:off_route(position, carried, taken), before) == 0
 
-  (given, after, set_aside) = workers.run_batch(
-    batch,
-    edit @trips[at],
-    edit explorer,
-    edit @scratch,
-    @router.is_recorded(),
-    @tests,
-    @candidates,
-    answer,
-  )
+  var worker = Worker { explorer, is_recording: @router.is_recorded() }
+  job = Job { tests: @tests, candidates: @candidates }
+  (given, after, set_aside) = running.run_batch(edit worker, batch, edit @trips[at], job, answer)
   @batches_run += 1
   verdict = @candidates.get(position) is some(candidate) and answer(@tests[test], candidate) == true
   if is_present {
