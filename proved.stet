@@ -130,10 +130,9 @@ pub fn rehearse(
   }
 
   proof if progress is :finished { rehearsal.at_the_end(line) }
-  proof if progress is :finished { rehearsal.listed_at_the_end(line) }
   Story {
     taken: line.witness.taken,
-    outcome: if progress is :finished { plan.outcome(line.router, []) } else { none },
+    outcome: if progress is :finished { plan.outcome(line.results()) } else { none },
     is_deadlocked: progress is :deadlocked,
     batches_run: line.batches_run,
     trips_ended: line.trips_ended,
@@ -292,7 +291,6 @@ pub fn rehearse_with_record(
     carrying.at_the_end(line, earlier, later, names, plan)
   }
 
-  proof if progress is :finished { rehearsal.listed_at_the_end(line) }
   proof if progress is :finished and marked_at is none {
     carrying.has_one_fate(line, earlier, later, names, plan)
   }
@@ -307,14 +305,13 @@ pub fn rehearse_with_record(
   var outcome: Outcome<Int>? = none
   if progress is :finished {
     listed = roster.survivors(record.pages, record.size)
-    ended = plan.outcome_with(listed, marks.calls, line.router, [])
-    prove times_set_aside(watched, ended)
-      == count_for(watched, none, marks.calls + line.router.failed_calls)
+    ended = plan.outcome_with(listed, marks.calls, line.results())
+    prove times_set_aside(watched, ended) == count_for(watched, marks.calls + line.failed_calls)
     prove times_set_aside(watched, ended) == Int(marked_at is not none) + Int(line.is_set_aside())
     prove has_survived(watched, ended) == roster.is_cleared(listed_in(record.pages, watched))
     outcome = ended
   } else {
-    record.add_marks(names, marks.calls + line.failed_calls())
+    record.add_marks(names, marks.calls + line.failed_calls)
   }
 
   Story {

@@ -6,7 +6,7 @@ pub module
 import clock { FineClock }
 import cores
 import tasks
-import ./line/explorer { Explorer }
+import ./line/explorer
 import ./line/failed_call { FailedCall, count_for }
 import ./line/paths { are_all_needs_of, with_indirect_needs }
 import ./line/precedence { Mask, Precedence, Unreachable, bit, has }
@@ -15,7 +15,7 @@ import ./line/router { Limits, Router }
 import ./line/running { Job }
 import ./line/survivors
 import ./line/verdicts { Verdicts }
-import ./line/workers { Crew }
+import ./line/workers { Crew, Results }
 import ./record as records
 import ./record/roster { Roster }
 
@@ -212,7 +212,7 @@ pub fn Plan.screen<Test: Copy + Owned, Candidate, E: Copy>(
   // The outcome is that of a router that has decided every candidate.
   claim if succeeds {
     any workers.run<Test, Candidate>(_, _, _, _, _, _) returned ended {
-      ended.0.is_finished() and @is_outcome_of(result, ended.0)
+      ended.router.is_finished() and @is_outcome_of(result, ended)
     }
   } except [passes]
 
@@ -221,8 +221,8 @@ pub fn Plan.screen<Test: Copy + Owned, Candidate, E: Copy>(
   crew = options.crew(marked: 0)
   router = @router(options, crew.size, candidates.size)
   job = Job { tests: @tests, candidates }
-  (finished, explorers) = workers.run(router, crew, job, passes, keep: _ => {}, on_stop: _ => {})
-  @outcome(finished, explorers)
+  results = workers.run(router, crew, job, passes, keep: _ => {}, on_stop: _ => {})
+  @outcome(results)
 }
 
 // The verdicts for one collection, which `Plan.screen_with_record` adds to and carries on from.
@@ -293,8 +293,8 @@ pub fn Plan.screen_with_record<Test: Copy + Owned, Candidate, E: Copy>(
   // There's only an outcome once all of those have been decided.
   claim if succeeds {
     any workers.run<Test, Candidate>(_, _, _, _, _, _) returned ended {
-      ended.0.is_finished() and any records.Record.take_marks(_, _, _, _) returned marks {
-        @lists(result.set_aside, marks.calls + ended.0.failed_calls)
+      ended.router.is_finished() and any records.Record.take_marks(_, _, _, _) returned marks {
+        @lists(result.set_aside, marks.calls + ended.failed_calls)
       }
     }
   } except [passes, name_of]
@@ -318,7 +318,7 @@ pub fn Plan.screen_with_record<Test: Copy + Owned, Candidate, E: Copy>(
   crew = options.crew(marked: marks.calls.size)
   router = @router_for_backlog(options, crew.size, undecided)
   var shared = SharedRecord { record: replace(edit record, Record.new(0)), roster }
-  (finished, explorers) = with Keeper = edit shared {
+  results = with Keeper = edit shared {
     workers.run(
       router,
       crew,
@@ -333,7 +333,7 @@ pub fn Plan.screen_with_record<Test: Copy + Owned, Candidate, E: Copy>(
   }
 
   record = take shared.record
-  @outcome_with(roster.survivors(record.pages, record.size), marks.calls, finished, explorers)
+  @outcome_with(roster.survivors(record.pages, record.size), marks.calls, results)
 }
 
 internal fn enroll(edit record: Record, names: [Text], candidate_count: Size) -> Roster
@@ -438,9 +438,10 @@ fn Options.limits(self, test_count: Size, worker_count: Count, candidate_count: 
   Limits { batch_size, capacity: @capacity else usual }
 }
 
-// Says that the outcome has the router's survivors, their routes and its failed calls, in the
+// Says that the outcome has the run's survivors, their routes and its failed calls, in the
 // plan's own terms.
-spec fn Plan.is_outcome_of(self, outcome: Outcome<Test>, router: Router) -> Bool {
+spec fn Plan.is_outcome_of(self, outcome: Outcome<Test>, results: Results) -> Bool {
+  router = results.router
   (every survivor in outcome.survivors {
     any parcel in router.survivors {
       parcel.source.holds(survivor.index)
@@ -448,7 +449,7 @@ spec fn Plan.is_outcome_of(self, outcome: Outcome<Test>, router: Router) -> Bool
         and @names(route, parcel.source.route)
     }
   })
-    and @lists(outcome.set_aside, router.failed_calls)
+    and @lists(outcome.set_aside, results.failed_calls)
     and survivors.has_every_member(outcome.survivors, router.survivors)
     and if survivors.are_apart(router.survivors) { survivors.is_in_order(outcome.survivors) }
 }
@@ -459,10 +460,10 @@ internal spec fn Plan.names(self, tests: [Test], order: [u8]) -> Bool {
     and every at, test in order { test < @tests.size and identical(tests[at], @tests[test]) }
 }
 
-internal fn Plan.outcome(self, router: Router, explorers: [Explorer]) -> Outcome<Test> {
-  claim @is_outcome_of(result, router)
+internal fn Plan.outcome(self, results: Results) -> Outcome<Test> {
+  claim @is_outcome_of(result, results)
 
-  @outcome_with(survivors.collect(router.survivors), [], router, explorers)
+  @outcome_with(survivors.collect(results.router.survivors), [], results)
 }
 
 // `listed` is the survivors and their routes, and `failed_earlier` is the calls of earlier runs
@@ -471,26 +472,25 @@ internal fn Plan.outcome_with(
   self,
   take listed: (List<Survivor>, List<List<u8>>),
   failed_earlier: [FailedCall],
-  router: Router,
-  explorers: [Explorer],
+  results: Results,
 ) -> Outcome<Test> {
   (in_order, routes) = take listed
   usage = List.filled_by(@tests.size, at => {
-    total = router.policy.gauges[at].total
+    total = results.router.policy.gauges[at].total
     Usage { test: @tests[at], tested: total.tested, rejected: total.rejected, nanos: total.nanos }
   })
 
   Outcome {
     survivors: in_order,
     routes: routes.map(route => @tests_in(route)),
-    set_aside: @set_aside(failed_earlier + router.failed_calls),
-    history: router.history.entries.map(entry => Preference {
+    set_aside: @set_aside(failed_earlier + results.failed_calls),
+    history: results.router.history.entries.map(entry => Preference {
       decided: entry.decided,
       order: @tests_in(entry.order),
     }),
     usage,
-    batches: explorers.sum(explorer => explorer.batches),
-    exploratory_batches: explorers.sum(explorer => explorer.exploratory_batches),
+    batches: results.explorers.sum(explorer => explorer.batches),
+    exploratory_batches: results.explorers.sum(explorer => explorer.exploratory_batches),
   }
 }
 
@@ -507,7 +507,7 @@ internal spec fn Plan.lists(self, set_aside: [SetAside<Test>], calls: [FailedCal
   set_aside.size == calls.size
     and (every at in 1..set_aside.size { set_aside[at - 1].index <= set_aside[at].index })
     and (every position: Int {
-      set_aside.count(entry => entry.index == position) == count_for(position, none, calls)
+      set_aside.count(entry => entry.index == position) == count_for(position, calls)
     })
     and every entry in set_aside {
       any call in calls {

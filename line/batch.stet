@@ -20,14 +20,8 @@ pub unique type Batch {
   claim @size == @parcels.sum(parcel => parcel.members.size)
 
 // What's left of a batch after its test. Some of the parcels may be empty.
-pub unique data Sifted {
-  test: TestId,
-  is_exploratory: Bool,
-  parcels: List<Parcel>,
-  tested: Size,
-  // The positions of those that got no answer, who have left their parcels as the rejected have.
-  set_aside: Set<Int>,
-} where parcels.sum(parcel => parcel.members.size) <= tested
+pub unique data Sifted { test: TestId, is_exploratory: Bool, parcels: List<Parcel>, tested: Size }
+  where parcels.sum(parcel => parcel.members.size) <= tested
 
 pub fn Batch.new(test: TestId, is_exploratory: Bool) -> Batch { Batch { test, is_exploratory } }
 
@@ -38,7 +32,8 @@ pub fn Batch.add(edit self, take parcel: Parcel) {
   @parcels.push(parcel)
 }
 
-// If this fails, `set_aside` is left with the positions of those that had got no answer by then.
+// Those that get no answer leave their parcels as the rejected do. Their positions go in
+// `set_aside`, which has them even if a later call makes this fail.
 pub fn Batch.sift<Candidate, E>(
   take self,
   candidates: [Candidate],
@@ -62,7 +57,7 @@ pub fn Batch.sift<Candidate, E>(
   // Just those that get no answer are set aside.
   claim if succeeds {
     every position: Int {
-      result.set_aside.has(position) == is_unanswered_in(@parcels, position, candidates, passes)
+      set_aside.has(position) == is_unanswered_in(@parcels, position, candidates, passes)
     }
   }
 
@@ -74,13 +69,7 @@ pub fn Batch.sift<Candidate, E>(
   }
 
   // allow(slow-guard): it adds up parcels, and not candidates.
-  Sifted {
-    test: @test,
-    is_exploratory: @is_exploratory,
-    parcels,
-    tested: @size,
-    set_aside: replace(edit set_aside, Set()),
-  }
+  Sifted { test: @test, is_exploratory: @is_exploratory, parcels, tested: @size }
 }
 
 pub spec fn all_follow(after: [Parcel], before: [Parcel], test: TestId) -> Bool {

@@ -5,9 +5,9 @@ import ./precedence { TestId }
 // `index` is the candidate's position in the collection.
 pub data FailedCall { index: Int, test: TestId }
 
-// How many of the calls were for the candidate at this position, leaving out any of one test.
-pub spec fn count_for(position: Int, left_out: TestId?, calls: [FailedCall]) -> Int {
-  calls.count(call => call.index == position and left_out != call.test)
+// How many of the calls were for the candidate at this position.
+pub spec fn count_for(position: Int, calls: [FailedCall]) -> Int {
+  calls.count(call => call.index == position)
 }
 
 // Says that there's one more call of this test for each of these candidates, and no other.
@@ -17,12 +17,13 @@ pub spec fn has_added(
   test: TestId,
   set_aside: Set<Int>,
 ) -> Bool {
-  every position: Int {
-    every left_out: TestId? {
-      count_for(position, left_out, calls)
-        == count_for(position, left_out, before) + Int(set_aside.has(position) and left_out != test)
+  before.is_prefix_of(calls)
+    and (every at in before.size..calls.size {
+      calls[at].test == test and set_aside.has(calls[at].index)
+    })
+    and every position: Int {
+      count_for(position, calls) == count_for(position, before) + Int(set_aside.has(position))
     }
-  }
 }
 
 pub fn add_all(edit calls: List<FailedCall>, test: TestId, set_aside: Set<Int>) {

@@ -7,7 +7,6 @@
 // admitted until it's rejected or survives. A batch that comes back always has room.
 
 import ./choices { Choices }
-import ./failed_call { FailedCall }
 import ./history { History }
 import ./ledger { Quantity, in_cleared, in_parcel, in_parcels, in_untested }
 import ./parcel { Parcel, Stretch, max_span }
@@ -44,8 +43,6 @@ pub type Router {
   // How many candidates have been rejected or have survived.
   decided: Size = 0,
   pub readonly survivors: List<Cleared> = [],
-  // Their candidates count as rejected. These are in the order that they came back.
-  pub readonly failed_calls: List<FailedCall> = [],
 }
   claim @choices.are_those_of(@policy)
   claim if @backlog is some(backlog) { backlog.size == @candidate_count - @admitted }
@@ -97,7 +94,6 @@ spec fn in_arrivals(quantity: Quantity, backlog: Queue?, untested: Stretch) -> I
 pub spec fn Router.is_new(self, candidate_count: Int, backlog: Queue?) -> Bool {
   @is_balanced()
     and @with_workers == 0
-    and @failed_calls == []
     and @candidate_count == candidate_count
     and @is_recorded() == (backlog is not none)
     and every quantity: Quantity {
@@ -141,8 +137,7 @@ pub fn Router.next(edit self) -> Turn {
     trip.batch_size == @limits.batch_size and trip.is_closing == (@admitted == @candidate_count)
   }
 
-  claim identical(@policy, old @policy) and @failed_calls == old @failed_calls
-  claim if result is :run(trip) { trip.failed_calls == [] }
+  claim identical(@policy, old @policy)
 
   // There's no deadlock. If no worker has a batch, there's one to run, or everyone is decided.
   claim @with_workers == old @with_workers + if result is :run(trip) { trip.load } else { 0 }
@@ -180,20 +175,17 @@ pub fn Router.give_back(edit self, take report: Report) {
   claim terminates
   claim @with_workers == old @with_workers - old report.load
   claim has_recorded(@policy.gauges, old @policy.gauges, report.measurements)
-  claim @failed_calls == old @failed_calls + report.failed_calls
   claim every quantity: Quantity {
     @amount(quantity) == (old self).amount(quantity) + report.amount(quantity)
   }
 
-  Report { policy, choices, load, rejected, failed_calls, survivors, unfinished, measurements } =
-    take report
+  Report { policy, choices, load, rejected, survivors, unfinished, measurements } = take report
   @policy.record(measurements)
   @choices = Choices.new(@policy)
   @with_workers -= load
   decided_before = @decided
   @decided += rejected + survivors.sum(parcel => parcel.count)
   @survivors.append(survivors)
-  @failed_calls.append(failed_calls)
   spec (returned, before) = (unfinished, self)
   for at, parcel in take unfinished {
     invariant every quantity: Quantity {

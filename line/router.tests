@@ -4,6 +4,7 @@ import ./explorer { Explorer }
 import ./helpers { positions, sift_batch }
 import ./model
 import ./precedence { Mask }
+import ./running { Job, Worker, run_batch }
 import ./survivors { collect }
 
 // A generated line has up to four tests. A candidate is the set of those that it would fail.
@@ -224,23 +225,25 @@ test "a backlog of thin parcels is packed into full batches, even with room for 
     }
 }
 
-test "failed calls come back to the router, and count as their test's rejections" {
+test "a worker keeps its failed calls, which count as their test's rejections" {
   var router =
     Router.new(Precedence.new([0b10, 0]), 9, Limits { batch_size: 4, capacity: 8 }, false)
-  var explorer = Explorer.new(none, 2)
+  var worker = Worker { explorer: Explorer.new(none, 2), is_recording: false }
+  (divisors, candidates) = ([2, 3], numbers(9))
+  job = Job { tests: divisors[..], candidates: candidates[..] }
   while take router.next() is :run(given) {
     var trip = given
-    while take trip.next(edit explorer) is some(batch) {
-      divisor = 2 + batch.test
-      sifted = sift_batch(batch, numbers(9), n => if n % divisor == 0 { none } else { true })
-      trip.give_back(sifted, 1000, edit explorer)
+    while take trip.next(edit worker.explorer) is some(batch) {
+      _ = run_batch(edit worker, batch, edit trip, job, (divisor, n) => {
+        if n % divisor == 0 { none } else { true }
+      })
     }
 
     router.give_back(trip.end())
   }
 
   expect router.is_finished()
-  expect router.failed_calls.map(call => (call.index, Int(call.test))).sorted()
+  expect worker.failed_calls.map(call => (call.index, Int(call.test))).sorted()
     == [(0, 1), (2, 0), (3, 1), (4, 0), (6, 1), (8, 0)]
   expect router.policy.gauges.map(gauge => (gauge.total.tested, gauge.total.rejected))
     == [(6, 3), (9, 3)]

@@ -3,7 +3,7 @@
 import clock { FineClock }
 import ./batch { Batch, all_follow }
 import ./explorer { Explorer }
-import ./failed_call
+import ./failed_call { FailedCall }
 import ./ledger { Quantity, in_parcels, is_kept }
 import ./parcel { Answer, Parcel }
 import ./trip { Trip }
@@ -18,6 +18,8 @@ pub data Worker {
   // Whether it works out each batch's verdicts, which costs a copy of the batch.
   is_recording: Bool,
   scratch: List<u16> = [],
+  // The calls whose candidates it has set aside, even in a batch that then failed.
+  failed_calls: List<FailedCall> = [],
 }
 
 // Gives a batch its test, and hands what's left back to its trip. Returns its verdicts if the
@@ -58,7 +60,7 @@ pub fn run_batch<Test, Candidate, E: Copy>(
   }
 
   claim if succeeds {
-    failed_call.has_added(trip.failed_calls, old trip.failed_calls, batch.test, result.2)
+    failed_call.has_added(worker.failed_calls, old worker.failed_calls, batch.test, result.2)
   }
 
   claim if succeeds { (result.0 is not none) == worker.is_recording }
@@ -72,6 +74,7 @@ pub fn run_batch<Test, Candidate, E: Copy>(
       and worker.explorer.continues(old worker.explorer)
   }
 
+  claim (old worker.failed_calls).is_prefix_of(worker.failed_calls)
   claim worker.is_recording == old worker.is_recording
   claim trip.load == old trip.load and identical(trip.policy, old trip.policy)
 
@@ -87,25 +90,26 @@ pub fn run_batch<Test, Candidate, E: Copy>(
 
   test_id = batch.test
   test = job.tests[test_id]
-  var unanswered = Set<Int>()
+  var set_aside = Set<Int>()
   tested: List<Parcel>? = if worker.is_recording { batch.parcels } else { none }
   start = FineClock.nanos()
-  sifted = batch.sift(job.candidates, edit worker.scratch, edit unanswered, candidate => {
+  sifted = batch.sift(job.candidates, edit worker.scratch, edit set_aside, candidate => {
     passes(test, candidate)
   }) catch failure {
-    trip.lose_batch(test_id, unanswered)
+    failed_call.add_all(edit worker.failed_calls, test_id, set_aside)
     fail failure
   }
 
   nanos = FineClock.nanos() - start
+  failed_call.add_all(edit worker.failed_calls, test_id, set_aside)
   verdicts = tested.map(before => {
     List.filled_by(
       before.size,
-      at => Verdicts.new(sifted.test, before[at], sifted.parcels[at], sifted.set_aside),
+      at => Verdicts.new(sifted.test, before[at], sifted.parcels[at], set_aside),
     )
   })
 
-  spec (left, set_aside) = (sifted.parcels, sifted.set_aside)
+  spec left = sifted.parcels
   trip.give_back(sifted, nanos, edit worker.explorer)
   (verdicts, proof_only(left), proof_only(set_aside))
 }

@@ -7,7 +7,6 @@
 import ./batch { Batch, Sifted }
 import ./choices { Choices }
 import ./explorer { Explorer, one_test_at_each_place, places_after }
-import ./failed_call { FailedCall }
 import ./gauge { Tally }
 import ./ledger { Quantity, in_cleared, in_parcels, is_kept }
 import ./parcel { Parcel, head_count }
@@ -35,7 +34,6 @@ pub unique type Trip {
   survivors: List<Cleared> = [],
   // This counts those that were set aside too.
   rejected: Size = 0,
-  pub readonly failed_calls: List<FailedCall> = [],
   pub readonly measurements: List<Measurement> = [],
   nanos: Int = 0,
 } where batch_size >= 1
@@ -53,7 +51,6 @@ pub unique data Report {
   choices: Choices,
   load: Size,
   rejected: Size,
-  failed_calls: List<FailedCall>,
   survivors: List<Cleared>,
   unfinished: List<Parcel>,
   measurements: List<Measurement>,
@@ -125,7 +122,6 @@ pub fn Trip.next(edit self, edit explorer: Explorer) -> Batch? {
     == old explorer.exploratory_batches + Int(result?.is_exploratory else false)
   claim explorer.batches == old explorer.batches and explorer.continues(old explorer)
   claim identical(@policy, old @policy) and @measurements == old @measurements
-  claim @failed_calls == old @failed_calls
   claim every quantity: Quantity {
     @amount(quantity) == (old self).amount(quantity) - in_batch(quantity, result)
   }
@@ -204,8 +200,6 @@ pub fn Trip.give_back(edit self, take sifted: Sifted, nanos: Int, edit explorer:
     )
   }
 
-  claim failed_call.has_added(@failed_calls, old @failed_calls, sifted.test, sifted.set_aside)
-
   // A sample's time counts against its own test's share.
   claim explorer.nanos_spent == old explorer.nanos_spent + nanos
   claim every test, sampled in old explorer.nanos_sampled {
@@ -226,7 +220,6 @@ pub fn Trip.give_back(edit self, take sifted: Sifted, nanos: Int, edit explorer:
   tally = Tally { tested: sifted.tested, rejected, nanos }
   @measurements.push(Measurement { test: sifted.test, tally })
   @rejected += rejected
-  failed_call.add_all(edit @failed_calls, sifted.test, sifted.set_aside)
   @nanos += nanos
   if sifted.is_exploratory {
     explorer.charge(sifted.test, nanos)
@@ -254,14 +247,8 @@ pub fn Trip.give_back(edit self, take sifted: Sifted, nanos: Int, edit explorer:
   }
 }
 
-// A batch that a failure stopped has no verdicts, but may have set some candidates aside first.
-pub fn Trip.lose_batch(edit self, test: TestId, set_aside: Set<Int>) {
-  failed_call.add_all(edit @failed_calls, test, set_aside)
-}
-
 pub fn Trip.end(take self) -> Report {
   claim result.measurements == @measurements and result.load == @load
-  claim result.failed_calls == @failed_calls
   claim every quantity: Quantity { result.amount(quantity) == @amount(quantity) }
 
   for edit parcel in @parcels { parcel.shrink() }
@@ -272,7 +259,6 @@ pub fn Trip.end(take self) -> Report {
     choices: take @choices,
     load: @load,
     rejected: @rejected,
-    failed_calls: take @failed_calls,
     survivors: take @survivors,
     unfinished: take @parcels,
     measurements: take @measurements,

@@ -3,6 +3,8 @@
 
 import cores
 import tasks
+import ./allowance { Allowance, Places, answer }
+import ./cancels { fail_if_canceled, receive_cancel }
 import ./explorer { Explorer, Period }
 import ./failed_call { FailedCall }
 import ./parcel { Answer }
@@ -15,20 +17,16 @@ import ./verdicts { Verdicts }
 // How many workers there are, and the options that they go by.
 pub data Crew { size: Size, explore_every: Period?, max_set_aside: Size }
 
+// What a run that ends well leaves. The failed calls are those whose candidates it set aside.
+pub data Results { router: Router, explorers: List<Explorer>, failed_calls: List<FailedCall> }
+
 port Line {
   next() -> Turn
   give_back(take report: Report)
-  abandon(failed_calls: [FailedCall])
 }
 
 // `changed` is woken whenever a worker that was told to wait might get another answer.
-locked type SharedRouter {
-  router: Router,
-  changed: tasks.Notify,
-  has_waiters: Bool = false,
-  // The failed calls of the trips that will never come back.
-  abandoned: List<FailedCall> = [],
-}
+locked type SharedRouter { router: Router, changed: tasks.Notify, has_waiters: Bool = false }
   claim @router.is_balanced()
   // While anyone waits, some trip has yet to come back.
   claim if @has_waiters { @router.with_workers > 0 }
@@ -49,40 +47,15 @@ SharedRouter is Line {
     @router.give_back(report)
     if replace(edit @has_waiters, false) { wake(@changed) }
   }
-
-  fn abandon(edit self, failed_calls: [FailedCall]) { @abandoned.extend(failed_calls) }
 }
 
-locked port Allowance = Places { take_one }
-
-// How many more candidates may be set aside, by all of the workers together.
-type Places { left: Size }
-
-fn Places.take_one(edit self) -> Bool {
-  claim result == (old @left > 0) and @left == old @left - Int(result)
-
-  if @left == 0 { return false }
-  @left -= 1
-  true
-}
-
-// Claims can name the calls of these two, but not those of `tasks`.
+// Claims can name the calls of this, but not those of `tasks`.
 fn wake(changed: tasks.Notify) { changed.wake_all() }
-
-fn fail_if_canceled() fails tasks.CancelReason {
-  if tasks.cancel_reason() is some(reason) { fail reason }
-}
 
 // Nor can they name a closure's.
 fn call_keep(batch: [Verdicts], keep: fn([Verdicts])) { keep(batch) }
 
-// Lets in any cancel that came due while this thread was computing. The task that sends it may be
-// on this thread, and then needs a turn first.
-fn receive_cancel() {
-  for _ in 0..2 { _ = tasks.sleep(0s) }
-}
-
-// Returns the router once it has finished, and each worker's explorer. If the run is recorded,
+// Returns once the router has finished. If the run is recorded,
 // `keep` is given each batch's verdicts before its worker starts another. If a cancel or a deadline
 // stops the run, `on_stop` is given the calls whose candidates it had set aside.
 pub fn run<Test, Candidate, E: Copy>(
@@ -92,7 +65,7 @@ pub fn run<Test, Candidate, E: Copy>(
   passes: concurrent fn(Test, Candidate) -> Bool fails E,
   keep: concurrent fn([Verdicts]),
   on_stop: fn([FailedCall]),
-) -> (Router, List<Explorer>) fails E | tasks.CancelReason {
+) -> Results fails E | tasks.CancelReason {
   require crew.size >= 1
   proved require router.is_balanced()
 
@@ -100,16 +73,19 @@ pub fn run<Test, Candidate, E: Copy>(
     period == crew.explore_every and test_count == job.tests.size
   } except [passes]
 
-  claim if succeeds { result.0.is_finished() and result.1.size == crew.size }
-  claim if succeeds { result.0.failed_calls.size <= crew.max_set_aside }
+  claim if succeeds {
+    result.router.is_finished() and result.explorers.size == crew.size
+  }
+
+  claim if succeeds { result.failed_calls.size <= crew.max_set_aside }
 
   changed = tasks.Notify.new()
   is_recording = router.is_recorded()
-  var shared = SharedRouter { router, changed }
+  var shared = SharedRouter { router, changed }, places = Places { left: crew.max_set_aside }
 
   // Unlike cores.each, a map can be called from any task. If it can't have the cores, the workers
   // run one after another. The first then does everything, and never has to wait.
-  explorers = with Line = edit shared, Allowance = Places { left: crew.max_set_aside } {
+  explorers = with Line = edit shared, Allowance = edit places {
     cores.map(List.filled(crew.size, ()), _ => {
       worker = Worker { explorer: Explorer.new(crew.explore_every, job.tests.size), is_recording }
 
@@ -122,7 +98,7 @@ pub fn run<Test, Candidate, E: Copy>(
     })
   } catch tasks.CancelReason(reason) {
     // A test's own failure isn't caught here, even if it's a timeout.
-    on_stop(shared.router.failed_calls + shared.abandoned)
+    on_stop(places.failed_calls)
 
     // The first worker to meet the caller's deadline cancels the others, which give that reason.
     fail tasks.cancel_reason() else reason
@@ -131,34 +107,9 @@ pub fn run<Test, Candidate, E: Copy>(
   // A proof can't see that the workers' waits only end early for a cancel, or follow the allowance
   // across its lock.
   if not shared.router.is_finished() { panic("the workers stopped with candidates undecided") }
-  if shared.router.failed_calls.size > crew.max_set_aside {
-    panic("too many candidates were set aside")
-  }
+  if places.failed_calls.size > crew.max_set_aside { panic("too many candidates were set aside") }
 
-  (take shared.router, explorers)
-}
-
-// Gives one candidate a test. If the call fails, that only ends the run once the allowance is
-// spent.
-inline fn answer<Test, Candidate, E>(
-  test: Test,
-  candidate: Candidate,
-  passes: fn(Test, Candidate) -> Bool fails E,
-) -> Answer fails E | tasks.CancelReason {
-  claim if succeeds {
-    result == (some(passes(test, candidate)) catch _ { none })
-  }
-
-  // Each candidate that's set aside takes one place of the allowance.
-  claim Allowance.take_one.calls.size <= 1 except [passes]
-  claim if succeeds { (result is none) == (Allowance.take_one returned true) } except [passes]
-
-  some(passes(test, candidate)) catch failure {
-    // A call that was only interrupted says nothing about its candidate.
-    fail_if_canceled()
-    if not Allowance.take_one() { fail failure }
-    none
-  }
+  Results { router: take shared.router, explorers, failed_calls: take places.failed_calls }
 }
 
 fn work<Test, Candidate, E: Copy>(
@@ -174,15 +125,29 @@ fn work<Test, Candidate, E: Copy>(
     after travel returned _ { Line.give_back called }
   } except [passes]
 
+  // However it ends, it hands in its failed calls.
+  claim Allowance.hand_in called except [passes]
+
   // A worker that was cut short fails.
   claim if succeeds { fail_if_canceled returned _ } except [passes]
   claim if succeeds {
     after Line.give_back returned _ { fail_if_canceled returned _ }
   } except [passes]
 
-  while take changed.wait_for_item(next_turn) is :ok(:run(trip)) {
-    Line.give_back(travel(edit worker, trip, job, passes, keep))
+  {
+    while take changed.wait_for_item(next_turn) is :ok(:run(trip)) {
+      Line.give_back(travel(edit worker, trip, job, passes, keep))
+    }
+  } catch failure {
+    Allowance.hand_in(worker.failed_calls)
+
+    // A call may only have failed because it was interrupted.
+    receive_cancel()
+    fail_if_canceled()
+    fail failure
   }
+
+  Allowance.hand_in(worker.failed_calls)
 
   // Even if every batch was run, a cancel may have interrupted a test and spoiled its verdict.
   fail_if_canceled()
@@ -209,6 +174,8 @@ fn travel<Test, Candidate, E: Copy>(
         == result.measurements.size - trip.measurements.size
   }
 
+  claim (old worker.failed_calls).is_prefix_of(worker.failed_calls)
+
   // Verdicts are only kept if there was still no cancel once they had been given. Each batch's are
   // kept before the next begins, so a worker that's stopped loses those of one batch at most.
   claim before call_keep(_, _) {
@@ -225,25 +192,16 @@ fn travel<Test, Candidate, E: Copy>(
     after run_batch returned _ { call_keep called }
   } except [passes, keep]
 
-  {
-    while take trip.next(edit worker.explorer) is some(batch) {
-      (verdicts, _, _) = run_batch(edit worker, batch, edit trip, job, passes)
-      if verdicts is some(given) {
-        // A cancel or a deadline may have interrupted the test, and spoiled a verdict.
-        fail_if_canceled()
-        call_keep(given, keep)
-      }
-
-      // A cancel, such as the one for another worker's failure, only arrives at a wait.
-      if not tasks.yield_now() { fail_if_canceled() }
+  while take trip.next(edit worker.explorer) is some(batch) {
+    (verdicts, _, _) = run_batch(edit worker, batch, edit trip, job, passes)
+    if verdicts is some(given) {
+      // A cancel or a deadline may have interrupted the test, and spoiled a verdict.
+      fail_if_canceled()
+      call_keep(given, keep)
     }
-  } catch failure {
-    Line.abandon(trip.failed_calls)
 
-    // A call may only have failed because it was interrupted.
-    receive_cancel()
-    fail_if_canceled()
-    fail failure
+    // A cancel, such as the one for another worker's failure, only arrives at a wait.
+    if not tasks.yield_now() { fail_if_canceled() }
   }
 
   trip.end()

@@ -12,9 +12,7 @@ internal type Marks {
   internal readonly calls: List<FailedCall> = [],
   internal readonly candidates: BitSet = BitSet.new(),
 }
-  claim every index: Int {
-    count_for(index, none, @calls) == Int(@candidates.has(index))
-  }
+  claim every index: Int { count_for(index, @calls) == Int(@candidates.has(index)) }
   claim @calls.all_distinct(call => call.index)
 
 fn Marks.add(edit self, call: FailedCall) {

@@ -14,6 +14,7 @@ import /line/running { Job, Worker }
 import /line/survivors { Cleared, are_apart }
 import /line/trip { Trip }
 import /line/verdicts { Verdicts, said_of }
+import /line/workers { Results }
 import ./sifting
 
 // A candidate is the tests that would reject it and those whose calls would fail, which can stand
@@ -64,6 +65,8 @@ pub unique type Rehearsal {
   pub readonly router: Router,
   pub readonly witness: Witness,
   trips: List<Trip> = [],
+  // All of the workers' together. Real ones keep their own until they end.
+  pub readonly failed_calls: List<FailedCall> = [],
   pub readonly batches_run: Size = 0,
   pub readonly trips_ended: Size = 0,
 }
@@ -127,21 +130,16 @@ pub spec fn Rehearsal.is_witness_true(self) -> Bool {
 }
 
 // Says that the line has a failed call for the witness just if its last was one, and has no other.
-spec fn Rehearsal.is_list_true(self) -> Bool {
-  every left_out: TestId? {
-    @times_listed(left_out)
-      == Int(@is_set_aside() and not (left_out is some(test) and @witness.taken.last() == u8(test)))
-  }
+pub spec fn Rehearsal.is_list_true(self) -> Bool {
+  count_for(@witness.position, @failed_calls) == Int(@is_set_aside())
+    and every call in @failed_calls {
+      if call.index == @witness.position { @witness.taken.last() == u8(call.test) }
+    }
 }
 
 pub spec fn Rehearsal.is_set_aside(self) -> Bool {
   @candidates.get(@witness.position) is some(candidate)
     and ends_in_failure(@witness.taken, @tests, candidate)
-}
-
-spec fn Rehearsal.times_listed(self, left_out: TestId?) -> Int {
-  count_for(@witness.position, left_out, @router.failed_calls)
-    + @trips.sum(trip => count_for(@witness.position, left_out, trip.failed_calls))
 }
 
 spec fn Rehearsal.amount(self, quantity: Quantity) -> Int {
@@ -226,33 +224,9 @@ pub spec fn Rehearsal.said(self) -> [(TestId, Bool)] {
   )
 }
 
-// Returns the failed calls so far, as a run does that stops here.
-pub fn Rehearsal.failed_calls(self) -> List<FailedCall> {
-  proved require @is_sound()
-
-  claim (any call in result { call.index == @witness.position }) == @is_set_aside()
-  claim every call in result {
-    if call.index == @witness.position { @witness.taken.last() == u8(call.test) }
-  }
-
-  var calls = copy @router.failed_calls
-  for at, trip in @trips {
-    invariant every left_out: TestId? {
-      count_for(@witness.position, left_out, calls)
-        == count_for(@witness.position, left_out, @router.failed_calls)
-          + @trips[..at].sum(each => count_for(@witness.position, left_out, each.failed_calls))
-    }
-
-    calls.extend(trip.failed_calls)
-  }
-
-  prove count_for(@witness.position, none, calls) == @times_listed(none)
-  proof if @witness.taken.last() is some(last) {
-    prove @times_listed(TestId(last)) == 0
-    prove count_for(@witness.position, TestId(last), calls) == 0
-  }
-
-  calls
+// What `workers.run` would return, apart from the explorers.
+pub fn Rehearsal.results(self) -> Results {
+  Results { router: @router, explorers: [], failed_calls: @failed_calls }
 }
 
 pub type Progress = going | finished | deadlocked
@@ -337,9 +311,15 @@ fn Rehearsal.run(
   prove before.size > 0 and test < @tests.size
   prove @total(:off_route(position, carried, taken), before) == 0
 
-  var worker = Worker { explorer, is_recording: @router.is_recorded() }
+  var worker = Worker {
+    explorer,
+    is_recording: @router.is_recorded(),
+    failed_calls: @failed_calls.take(),
+  }
+
   job = Job { tests: @tests, candidates: @candidates }
   (given, after, set_aside) = running.run_batch(edit worker, batch, edit @trips[at], job, answer)
+  @failed_calls = take worker.failed_calls
   @batches_run += 1
   verdict = @candidates.get(position) is some(candidate) and answer(@tests[test], candidate) == true
   if is_present {
@@ -439,20 +419,6 @@ pub proof fn at_the_end(line: Rehearsal) {
   } else {
     sifting.absent(parcels, witness.position)
   }
-}
-
-// At the end, the router has one failed call for the witness if its last was one, and else none.
-pub proof fn listed_at_the_end(line: Rehearsal) {
-  require line.is_sound(), line.has_only_survivors()
-
-  spec witness = line.witness
-
-  claim count_for(witness.position, none, line.router.failed_calls) == Int(line.is_set_aside())
-  claim every call in line.router.failed_calls {
-    if call.index == witness.position { witness.taken.last() == u8(call.test) }
-  }
-
-  if witness.taken.last() is some(last) { prove line.times_listed(TestId(last)) == 0 }
 }
 
 proof fn no_overlap(cleared: [Cleared], parcels: [Parcel]) {
