@@ -119,7 +119,7 @@ pub fn rehearse(
       and identical(line.candidates, candidates)
       and line.witness.position == watched
     invariant line.witness.carried == if 0 <= watched < candidates.size { 0 } else { none }
-    invariant line.router.policy.precedence.needs == plan.needs() and not line.router.is_recorded()
+    invariant line.router.policy.precedence.needs == plan.needs() and not line.router.has_backlog()
 
     match step {
       :ask => progress = line.ask()
@@ -266,7 +266,7 @@ pub fn rehearse_with_record(
       == if marked_at is none { roster.carried_of(packed) } else { none }
     invariant every name: Text { not record.is_marked(watched, name) }
     invariant are_all_needs_of(line.router.policy.precedence.needs, plan.needs())
-      and line.router.is_recorded()
+      and line.is_recording
     invariant record.is_sound()
       and record.names == enrolled.names
       and record.size == candidates.size

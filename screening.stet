@@ -11,6 +11,7 @@ import ./line/failed_call { FailedCall, count_for }
 import ./line/paths { are_all_needs_of, with_indirect_needs }
 import ./line/precedence { Mask, Precedence, Unreachable, bit, has }
 import ./line/queue { Queue }
+import ./line/recorder { NoRecord, Recorder }
 import ./line/router { Limits, Router }
 import ./line/running { Job }
 import ./line/survivors
@@ -200,7 +201,7 @@ pub fn Plan.screen<Test: Copy + Owned, Candidate, E: Copy>(
   passes: concurrent fn(Test, Candidate) -> Bool fails E,
 ) -> Outcome<Test> fails E | tasks.CancelReason uses tasks, FineClock {
   // The workers are given the caller's plan, collection and options.
-  claim before workers.run<Test, Candidate>(router, crew, job, _, _, _) {
+  claim before workers.run<Test, Candidate>(router, crew, job, _) {
     @is_set_up(router, options, candidates.size)
       and (if options.workers is some(most) { crew.size <= most })
       and crew.explore_every == options.explore_every
@@ -211,7 +212,7 @@ pub fn Plan.screen<Test: Copy + Owned, Candidate, E: Copy>(
 
   // The outcome is that of a router that has decided every candidate.
   claim if succeeds {
-    any workers.run<Test, Candidate>(_, _, _, _, _, _) returned ended {
+    any workers.run<Test, Candidate>(_, _, _, _) returned ended {
       ended.router.is_finished() and @is_outcome_of(result, ended)
     }
   } except [passes]
@@ -221,7 +222,7 @@ pub fn Plan.screen<Test: Copy + Owned, Candidate, E: Copy>(
   crew = options.crew(marked: 0)
   router = @router(options, crew.size, candidates.size)
   job = Job { tests: @tests, candidates }
-  results = workers.run(router, crew, job, passes, keep: _ => {}, on_stop: _ => {})
+  results = with Recorder = NoRecord {} { workers.run(router, crew, job, passes) }
   @outcome(results)
 }
 
@@ -243,18 +244,20 @@ RecordError is Shown {
   }
 }
 
-port Keeper {
-  keep(batch: [Verdicts])
-  add_marks(names: [Text], calls: [FailedCall])
+// The record has a lock of its own, so that adding to it doesn't hold up the router.
+locked type SharedRecord {
+  record: Record,
+  roster: Roster,
+  names: List<Text>,
+  heeded: List<FailedCall>,
 }
 
-// The record has a lock of its own, so that adding to it doesn't hold up the router.
-locked type SharedRecord { record: Record, roster: Roster }
+SharedRecord is Recorder {
+  fn is_on(self) -> Bool { true }
 
-SharedRecord is Keeper {
   fn keep(edit self, batch: [Verdicts]) { @record.keep(@roster, batch) }
 
-  fn add_marks(edit self, names: [Text], calls: [FailedCall]) { @record.add_marks(names, calls) }
+  fn mark(edit self, calls: [FailedCall]) { @record.add_marks(@names, @heeded + calls) }
 }
 
 // Like `screen`, but each candidate carries on from its verdicts in the record, which knows a test
@@ -276,7 +279,7 @@ pub fn Plan.screen_with_record<Test: Copy + Owned, Candidate, E: Copy>(
   passes: concurrent fn(Test, Candidate) -> Bool fails E,
 ) -> Outcome<Test> fails E | RecordError | tasks.CancelReason uses tasks, FineClock {
   // The workers only start if the record fits, and are given those who carry on from it.
-  claim before workers.run<Test, Candidate>(router, crew, job, _, _, _) {
+  claim before workers.run<Test, Candidate>(router, crew, job, _) {
     enroll returned _
       and (any Roster.backlog(_, _, _, _) returned backlog {
         @is_set_up_for(backlog, router, options)
@@ -292,7 +295,7 @@ pub fn Plan.screen_with_record<Test: Copy + Owned, Candidate, E: Copy>(
 
   // There's only an outcome once all of those have been decided.
   claim if succeeds {
-    any workers.run<Test, Candidate>(_, _, _, _, _, _) returned ended {
+    any workers.run<Test, Candidate>(_, _, _, _) returned ended {
       ended.router.is_finished() and any records.Record.take_marks(_, _, _, _) returned marks {
         @lists(result.set_aside, marks.calls + ended.failed_calls)
       }
@@ -317,16 +320,15 @@ pub fn Plan.screen_with_record<Test: Copy + Owned, Candidate, E: Copy>(
   undecided = roster.backlog(record.pages, record.size, marks.candidates)
   crew = options.crew(marked: marks.calls.size)
   router = @router_for_backlog(options, crew.size, undecided)
-  var shared = SharedRecord { record: replace(edit record, Record.new(0)), roster }
-  results = with Keeper = edit shared {
-    workers.run(
-      router,
-      crew,
-      Job { tests: @tests, candidates },
-      passes,
-      keep: batch => Keeper.keep(batch),
-      on_stop: calls => Keeper.add_marks(names, marks.calls + calls),
-    )
+  var shared = SharedRecord {
+    record: replace(edit record, Record.new(0)),
+    roster,
+    names,
+    heeded: marks.calls,
+  }
+
+  results = with Recorder = edit shared {
+    workers.run(router, crew, Job { tests: @tests, candidates }, passes)
   } catch failure {
     record = take shared.record
     fail failure

@@ -60,7 +60,7 @@ pub spec fn Router.has_settings_of(self, other: Router) -> Bool {
     and @policy.looks_ahead() == other.policy.looks_ahead()
     and @limits == other.limits
     and @candidate_count == other.candidate_count
-    and @is_recorded() == other.is_recorded()
+    and @has_backlog() == other.has_backlog()
 }
 
 // Says that every candidate who came in is accounted for, and that the line isn't overfull.
@@ -95,7 +95,7 @@ pub spec fn Router.is_new(self, candidate_count: Int, backlog: Queue?) -> Bool {
   @is_balanced()
     and @with_workers == 0
     and @candidate_count == candidate_count
-    and @is_recorded() == (backlog is not none)
+    and @has_backlog() == (backlog is not none)
     and every quantity: Quantity {
       @amount(quantity)
         == in_arrivals(quantity, backlog, Stretch { start: 0, end: candidate_count })
@@ -121,8 +121,7 @@ pub fn Router.new(
   Router { limits, choices: Choices.new(policy), policy, history, candidate_count, backlog, queues }
 }
 
-// Says whether its candidates carry on from a record.
-pub fn Router.is_recorded(self) -> Bool { @backlog is not none }
+pub spec fn Router.has_backlog(self) -> Bool { @backlog is not none }
 
 // Says whether every candidate has been rejected or has survived.
 pub fn Router.is_finished(self) -> Bool { @decided == @candidate_count }
@@ -215,7 +214,7 @@ fn Router.next_load(edit self) -> List<Parcel>? {
     any test in 0..@policy.gauges.size { is_batch_for(test, parcels, @policy, @limits.batch_size) }
   }
 
-  claim @is_recorded() == (old self).is_recorded()
+  claim @has_backlog() == (old self).has_backlog()
   claim if result is none { @queued() == 0 and not @can_admit(@limits.batch_size) }
   claim @in_hand()
     == (old self).in_hand()
@@ -231,7 +230,7 @@ fn Router.next_load(edit self) -> List<Parcel>? {
     invariant every quantity: Quantity { @amount(quantity) == (old self).amount(quantity) }
     invariant @in_hand() == (old self).in_hand()
     invariant if (old self).is_within_bounds() { @is_within_bounds() }
-    invariant @is_recorded() == (old self).is_recorded()
+    invariant @has_backlog() == (old self).has_backlog()
     decreases (max(@candidate_count - @admitted, 0), @stale_queues())
 
     full = @full_queue()
@@ -256,7 +255,7 @@ fn Router.admit(edit self, count: Size) {
   proved require count > 0 and @can_admit(count)
 
   claim terminates
-  claim @is_recorded() == (old self).is_recorded()
+  claim @has_backlog() == (old self).has_backlog()
   claim @admitted > old @admitted and @in_hand() == (old self).in_hand()
   claim if (old self).is_within_bounds() { @is_within_bounds() }
   claim every quantity: Quantity { @amount(quantity) == (old self).amount(quantity) }
@@ -274,7 +273,7 @@ fn Router.admit(edit self, count: Size) {
 fn Router.next_arrival(edit self, limit: Size) -> Parcel {
   proved require 0 < limit <= @candidate_count - @admitted
 
-  claim @is_recorded() == (old self).is_recorded()
+  claim @has_backlog() == (old self).has_backlog()
   claim 0 < result.members.size <= limit and @admitted == old @admitted + result.members.size
   claim every quantity: Quantity {
     @amount(quantity) == (old self).amount(quantity) - in_parcel(quantity, result)

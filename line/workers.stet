@@ -9,10 +9,10 @@ import ./explorer { Explorer, Period }
 import ./failed_call { FailedCall }
 import ./parcel { Answer }
 import ./policy { has_recorded }
+import ./recorder { Recorder }
 import ./router { Router, Turn }
 import ./running { Job, Worker, run_batch }
 import ./trip { Report, Trip }
-import ./verdicts { Verdicts }
 
 // How many workers there are, and the options that they go by.
 pub data Crew { size: Size, explore_every: Period?, max_set_aside: Size }
@@ -52,19 +52,12 @@ SharedRouter is Line {
 // Claims can name the calls of this, but not those of `tasks`.
 fn wake(changed: tasks.Notify) { changed.wake_all() }
 
-// Nor can they name a closure's.
-fn call_keep(batch: [Verdicts], keep: fn([Verdicts])) { keep(batch) }
-
-// Returns once the router has finished. If the run is recorded,
-// `keep` is given each batch's verdicts before its worker starts another. If a cancel or a deadline
-// stops the run, `on_stop` is given the calls whose candidates it had set aside.
+// Returns once the router has finished.
 pub fn run<Test, Candidate, E: Copy>(
   take router: Router,
   crew: Crew,
   job: Job<Test, Candidate>,
   passes: concurrent fn(Test, Candidate) -> Bool fails E,
-  keep: concurrent fn([Verdicts]),
-  on_stop: fn([FailedCall]),
 ) -> Results fails E | tasks.CancelReason {
   require crew.size >= 1
   proved require router.is_balanced()
@@ -80,7 +73,7 @@ pub fn run<Test, Candidate, E: Copy>(
   claim if succeeds { result.failed_calls.size <= crew.max_set_aside }
 
   changed = tasks.Notify.new()
-  is_recording = router.is_recorded()
+  is_recording = Recorder.is_on()
   var shared = SharedRouter { router, changed }, places = Places { left: crew.max_set_aside }
 
   // Unlike cores.each, a map can be called from any task. If it can't have the cores, the workers
@@ -91,14 +84,14 @@ pub fn run<Test, Candidate, E: Copy>(
 
       // Even unused, a catch in the sifts' loops makes the quickest tests up to a fifth slower.
       if crew.max_set_aside == 0 {
-        work(worker, changed, job, (test, candidate) => some(passes(test, candidate)), keep)
+        work(worker, changed, job, (test, candidate) => some(passes(test, candidate)))
       } else {
-        work(worker, changed, job, (test, candidate) => answer(test, candidate, passes), keep)
+        work(worker, changed, job, (test, candidate) => answer(test, candidate, passes))
       }
     })
   } catch tasks.CancelReason(reason) {
     // A test's own failure isn't caught here, even if it's a timeout.
-    on_stop(places.failed_calls)
+    Recorder.mark(places.failed_calls)
 
     // The first worker to meet the caller's deadline cancels the others, which give that reason.
     fail tasks.cancel_reason() else reason
@@ -117,7 +110,6 @@ fn work<Test, Candidate, E: Copy>(
   changed: tasks.Notify,
   job: Job<Test, Candidate>,
   passes: concurrent fn(Test, Candidate) -> Answer fails E,
-  keep: concurrent fn([Verdicts]),
 ) -> Explorer fails E | tasks.CancelReason {
   // A worker gives each trip back before it asks for another, and so before it can be told to wait.
   claim before Line.next() { has_returned_every_trip() } except [passes]
@@ -136,7 +128,7 @@ fn work<Test, Candidate, E: Copy>(
 
   {
     while take changed.wait_for_item(next_turn) is :ok(:run(trip)) {
-      Line.give_back(travel(edit worker, trip, job, passes, keep))
+      Line.give_back(travel(edit worker, trip, job, passes))
     }
   } catch failure {
     Allowance.hand_in(worker.failed_calls)
@@ -163,7 +155,6 @@ fn travel<Test, Candidate, E: Copy>(
   take trip: Trip,
   job: Job<Test, Candidate>,
   passes: concurrent fn(Test, Candidate) -> Answer fails E,
-  keep: concurrent fn([Verdicts]),
 ) -> Report fails E | tasks.CancelReason {
   claim if succeeds and trip.is_ready() { result.measurements.size > 0 }
 
@@ -178,26 +169,26 @@ fn travel<Test, Candidate, E: Copy>(
 
   // Verdicts are only kept if there was still no cancel once they had been given. Each batch's are
   // kept before the next begins, so a worker that's stopped loses those of one batch at most.
-  claim before call_keep(_, _) {
+  claim before Recorder.keep(_) {
     after run_batch returned _ { fail_if_canceled returned _ }
-  } except [passes, keep]
+  } except [passes]
 
   claim before run_batch<Test, Candidate>(_, _, _, _, _) {
     if old worker.is_recording {
-      after run_batch returned _ { call_keep called }
+      after run_batch returned _ { Recorder.keep called }
     }
-  } except [passes, keep]
+  } except [passes]
 
   claim if succeeds and old worker.is_recording {
-    after run_batch returned _ { call_keep called }
-  } except [passes, keep]
+    after run_batch returned _ { Recorder.keep called }
+  } except [passes]
 
   while take trip.next(edit worker.explorer) is some(batch) {
     (verdicts, _, _) = run_batch(edit worker, batch, edit trip, job, passes)
     if verdicts is some(given) {
       // A cancel or a deadline may have interrupted the test, and spoiled a verdict.
       fail_if_canceled()
-      call_keep(given, keep)
+      Recorder.keep(given)
     }
 
     // A cancel, such as the one for another worker's failure, only arrives at a wait.

@@ -64,6 +64,7 @@ pub unique type Rehearsal {
   pub readonly candidates: List<Faults>,
   pub readonly router: Router,
   pub readonly witness: Witness,
+  pub readonly is_recording: Bool,
   trips: List<Trip> = [],
   // All of the workers' together. Real ones keep their own until they end.
   pub readonly failed_calls: List<FailedCall> = [],
@@ -73,6 +74,7 @@ pub unique type Rehearsal {
   claim every method {
     @tests == old @tests
       and identical(@candidates, old @candidates)
+      and @is_recording == old @is_recording
       and @witness.position == old @witness.position
       and @witness.carried == old @witness.carried
       and @router.has_settings_of(old @router)
@@ -159,9 +161,9 @@ spec fn Rehearsal.total(self, quantity: Quantity, tested: [Parcel]) -> Int {
   @amount(quantity) + in_parcels(quantity, tested)
 }
 
-// A recorded run's parcels may overlap, and its survivors are listed from the record.
+// A backlog's parcels may overlap, but then the survivors are listed from the record.
 spec fn Rehearsal.has_no_overlap(self, tested: [Parcel]) -> Bool {
-  @router.is_recorded() or every position: Int { @total(:covering(position), tested) <= 1 }
+  @router.has_backlog() or every position: Int { @total(:covering(position), tested) <= 1 }
 }
 
 spec fn Rehearsal.has_witness(self, tested: [Parcel]) -> Bool {
@@ -191,7 +193,7 @@ pub fn Rehearsal.new(
 
   witness = Witness { position, carried: if 0 <= position < candidates.size { 0 } else { none } }
 
-  Rehearsal { tests: copy tests, candidates: copy candidates, router, witness }
+  Rehearsal { tests: copy tests, candidates: copy candidates, router, witness, is_recording: false }
 }
 
 pub fn Rehearsal.carrying_on(
@@ -210,7 +212,7 @@ pub fn Rehearsal.carrying_on(
   claim result.is_sound()
 
   proof queue.work_is_bounded(backlog, tests.size)
-  Rehearsal { tests: copy tests, candidates: copy candidates, router, witness }
+  Rehearsal { tests: copy tests, candidates: copy candidates, router, witness, is_recording: true }
 }
 
 // Each test that has given the witness a verdict, and whether it passed.
@@ -261,7 +263,7 @@ pub fn Rehearsal.advance(edit self, at: Size, take explorer: Explorer) -> List<V
   claim @is_sound()
   claim @batches_run + @trips_ended
     == old @batches_run + old @trips_ended + Int(at < old @trips.size)
-  claim if @router.is_recorded() {
+  claim if @is_recording {
     @said() == (old self).said() + said_of(result, @witness.position)
   }
 
@@ -300,7 +302,7 @@ fn Rehearsal.run(
   claim @batches_run == old @batches_run + 1 and @trips_begun() <= (old self).trips_begun() + 1
   claim @trips.size == old @trips.size and @trips[at].measurements.size > 0
   claim every other, trip in @trips { other == at or identical(trip, (old @trips)[other]) }
-  claim if @router.is_recorded() {
+  claim if @is_recording {
     @said() == (old self).said() + said_of(result, @witness.position)
   }
 
@@ -311,11 +313,7 @@ fn Rehearsal.run(
   prove before.size > 0 and test < @tests.size
   prove @total(:off_route(position, carried, taken), before) == 0
 
-  var worker = Worker {
-    explorer,
-    is_recording: @router.is_recorded(),
-    failed_calls: @failed_calls.take(),
-  }
+  var worker = Worker { explorer, is_recording: @is_recording, failed_calls: @failed_calls.take() }
 
   job = Job { tests: @tests, candidates: @candidates }
   (given, after, set_aside) = running.run_batch(edit worker, batch, edit @trips[at], job, answer)
@@ -388,7 +386,7 @@ pub proof fn at_the_end(line: Rehearsal) {
   spec witness = line.witness
   spec cleared = line.router.survivors
 
-  claim line.router.is_recorded() or are_apart(cleared)
+  claim line.router.has_backlog() or are_apart(cleared)
   claim every parcel in cleared {
     if parcel.source.holds(witness.position) { parcel.source.route == witness.taken }
   }
@@ -403,7 +401,7 @@ pub proof fn at_the_end(line: Rehearsal) {
   }
 
   parcels = cleared.map(parcel => parcel.source)
-  if not line.router.is_recorded() { no_overlap(cleared, parcels) }
+  if not line.router.has_backlog() { no_overlap(cleared, parcels) }
 
   sifting.parts_of_total(:holding(witness.position), parcels)
   sifting.parts_of_total(
