@@ -3,22 +3,16 @@
 
 pub module
 
+part screening/outcome, screening/recording, screening/rules, screening/setup
+
 import clock { FineClock }
-import cores
 import tasks
-import ./line/explorer
-import ./line/failed_call { FailedCall, count_for }
-import ./line/paths { are_all_needs_of, with_indirect_needs }
 import ./line/precedence { Mask, Precedence, Unreachable, bit, has }
-import ./line/queue { Queue }
 import ./line/recorder { NoRecord, Recorder }
-import ./line/router { Limits, Router }
 import ./line/running { Job }
 import ./line/survivors
-import ./line/verdicts { Verdicts }
-import ./line/workers { Crew, Results }
+import ./line/workers
 import ./record as records
-import ./record/roster { Roster }
 
 pub const max_tests = precedence.max_tests
 
@@ -26,9 +20,6 @@ pub const max_tests = precedence.max_tests
 // is whatever you name your tests by, such as a variant or a Text.
 pub type Plan<Test: Copy + Owned> { pub readonly tests: List<Test>, precedence: Precedence }
   claim @precedence.needs.size == @tests.size
-
-// Each test's prerequisites, which `Plan.new` claims to be just those in the rules.
-internal spec fn Plan.needs(self) -> [Mask] { @precedence.needs }
 
 // Requires that no candidate takes `then` until it has passed `first`.
 pub data Rule<Test: Copy + Owned> { first: Test, then: Test }
@@ -95,46 +86,6 @@ pub fn Plan.new<Test: Copy + Owned + Equal>(tests: [Test], rules: [Rule<Test>] =
   }
 }
 
-// Says that each test needs those that the rules put before it, and no others.
-spec fn are_needs_of<Test: Copy + Owned + Equal>(
-  needs: [Mask],
-  tests: [Test],
-  rules: [Rule<Test>],
-) -> Bool {
-  needs.size == tests.size
-    and tests.size <= max_tests
-    and (every rule in rules {
-      tests.find(rule.first) is some(first)
-        and tests.find(rule.then) is some(then)
-        and has(needs[then], first)
-    })
-    and every then, needed in needs {
-      every first in 0..max_tests {
-        if has(needed, first) {
-          any rule in rules {
-            tests.find(rule.first) == first and tests.find(rule.then) == then
-          }
-        }
-      }
-    }
-}
-
-// Says that each test outside `reached` has to come after another that's outside it too, which
-// takes a cycle.
-spec fn is_dead_end<Test: Copy + Owned + Equal>(
-  reached: Mask,
-  tests: [Test],
-  rules: [Rule<Test>],
-) -> Bool {
-  tests.size <= max_tests and every then in 0..tests.size {
-    has(reached, then) or any rule in rules {
-      tests.find(rule.then) == then
-        and tests.find(rule.first) is some(first)
-        and not has(reached, first)
-    }
-  }
-}
-
 pub type Count = Size where it >= 1
 
 pub data Options {
@@ -176,7 +127,8 @@ pub data Outcome<Test: Copy + Owned> {
   survivors: List<Survivor>,
   // Each order of the tests that some survivor took, listed once.
   routes: List<List<Test>>,
-  // The candidates that this run set aside, in their order.
+  // The candidates that are set aside, in their order. With a record, that includes those whose
+  // marks kept them out of this run.
   set_aside: List<SetAside<Test>>,
   // The changes in the router's preferred order, which is sampled for every thousandth of the
   // candidates. The last is what it preferred at the end.
@@ -244,22 +196,6 @@ RecordError is Shown {
   }
 }
 
-// The record has a lock of its own, so that adding to it doesn't hold up the router.
-locked type SharedRecord {
-  record: Record,
-  roster: Roster,
-  names: List<Text>,
-  heeded: List<FailedCall>,
-}
-
-SharedRecord is Recorder {
-  fn is_on(self) -> Bool { true }
-
-  fn keep(edit self, batch: [Verdicts]) { @record.keep(@roster, batch) }
-
-  fn mark(edit self, calls: [FailedCall]) { @record.add_marks(@names, @heeded + calls) }
-}
-
 // Like `screen`, but each candidate carries on from its verdicts in the record, which knows a test
 // by the name that `name_of` gives it. The record gets this run's verdicts even if the run fails,
 // apart from those of one batch for each worker at most.
@@ -320,208 +256,8 @@ pub fn Plan.screen_with_record<Test: Copy + Owned, Candidate, E: Copy>(
   undecided = roster.backlog(record.pages, record.size, marks.candidates)
   crew = options.crew(marked: marks.calls.size)
   router = @router_for_backlog(options, crew.size, undecided)
-  var shared = SharedRecord {
-    record: replace(edit record, Record.new(0)),
-    roster,
-    names,
-    heeded: marks.calls,
-  }
-
-  results = with Recorder = edit shared {
-    workers.run(router, crew, Job { tests: @tests, candidates }, passes)
-  } catch failure {
-    record = take shared.record
-    fail failure
-  }
-
-  record = take shared.record
+  job = Job { tests: @tests, candidates }
+  recording = Recording { roster, names, heeded: marks.calls }
+  results = recording.run(edit record, router, crew, job, passes)
   @outcome_with(roster.survivors(record.pages, record.size), marks.calls, results)
-}
-
-internal fn enroll(edit record: Record, names: [Text], candidate_count: Size) -> Roster
-    fails RecordError {
-  // A run is only refused for a fault that it has, and the record is then unchanged.
-  claim fails == (candidate_count != old record.size or not records.are_distinct(names))
-  claim if fails { identical(record, old record) }
-
-  claim if succeeds {
-    record.size == candidate_count and record.has_roster(result, names)
-  }
-
-  claim if (old record).is_sound() {
-    record.is_sound() and every index: Int { record.told(index) == (old record).told(index) }
-  }
-
-  claim every index: Int {
-    every name: Text {
-      record.is_marked(index, name) == (old record).is_marked(index, name)
-    }
-  }
-
-  if candidate_count != record.size { fail :wrong_size(candidate_count, record.size) }
-  for at, name in names {
-    if names[..at].has(name) { fail :repeated_name(name) }
-  }
-
-  record.enroll(names)
-}
-
-// `marked` is how many places of the allowance are taken already.
-fn Options.crew(self, marked: Size) -> Crew {
-  Crew {
-    size: min(@workers else cores.count(), cores.count()),
-    explore_every: @explore_every,
-    max_set_aside: @max_set_aside - marked,
-  }
-}
-
-internal fn Plan.router_for_backlog(
-  self,
-  options: Options,
-  worker_count: Count,
-  take backlog: Queue,
-) -> Router {
-  claim @is_set_up_for(backlog, result, options)
-
-  count = backlog.size
-  limits = options.limits(@tests.size, worker_count, count)
-  Router.new(with_indirect_needs(@precedence), count, limits, options.look_ahead, backlog)
-}
-
-internal fn Plan.router(
-  self,
-  options: Options,
-  worker_count: Count,
-  candidate_count: Size,
-) -> Router {
-  claim @is_set_up(result, options, candidate_count)
-
-  limits = options.limits(@tests.size, worker_count, candidate_count)
-  Router.new(@precedence, candidate_count, limits, options.look_ahead)
-}
-
-spec fn Plan.is_set_up(self, router: Router, options: Options, candidate_count: Int) -> Bool {
-  router.is_new(candidate_count, none)
-    and router.policy.precedence.needs == @precedence.needs
-    and options.are_kept_by(router)
-}
-
-spec fn Plan.is_set_up_for(self, backlog: Queue, router: Router, options: Options) -> Bool {
-  router.is_new(backlog.size, backlog)
-    and are_all_needs_of(router.policy.precedence.needs, @precedence.needs)
-    and options.are_kept_by(router)
-}
-
-spec fn Options.are_kept_by(self, router: Router) -> Bool {
-  router.policy.looks_ahead() == @look_ahead
-    and router.limits.batch_size <= @batch_size
-    and if @capacity is some(capacity) { router.limits.capacity == capacity }
-}
-
-fn Options.limits(self, test_count: Size, worker_count: Count, candidate_count: Size) -> Limits {
-  claim never panics
-  claim result.capacity
-    == (@capacity
-      else min(result.batch_size * (test_count + 2 * worker_count), max(candidate_count, 1)))
-
-  // The batch size is only lowered if some worker would otherwise go without a batch.
-  claim result.batch_size <= @batch_size
-  claim if @batch_size * worker_count <= min(candidate_count, @capacity else candidate_count) {
-    result.batch_size == @batch_size
-  }
-
-  // The line has no use for more room than all of the candidates would take.
-  enough = max(candidate_count, 1)
-  room = min(@capacity else enough, enough)
-
-  // One batch mustn't fill the line, and leave the other workers idle.
-  batch_size = min(@batch_size, max(room / worker_count, 1))
-  usual = Int(min(i128(batch_size) * (test_count + 2 * worker_count), enough))
-  Limits { batch_size, capacity: @capacity else usual }
-}
-
-// Says that the outcome has the run's survivors, their routes and its failed calls, in the
-// plan's own terms.
-spec fn Plan.is_outcome_of(self, outcome: Outcome<Test>, results: Results) -> Bool {
-  router = results.router
-  (every survivor in outcome.survivors {
-    any parcel in router.survivors {
-      parcel.source.holds(survivor.index)
-        and outcome.routes.get(survivor.route) is some(route)
-        and @names(route, parcel.source.route)
-    }
-  })
-    and @lists(outcome.set_aside, results.failed_calls)
-    and survivors.has_every_member(outcome.survivors, router.survivors)
-    and if survivors.are_apart(router.survivors) { survivors.is_in_order(outcome.survivors) }
-}
-
-// Says that these are the tests at those positions in the plan.
-internal spec fn Plan.names(self, tests: [Test], order: [u8]) -> Bool {
-  tests.size == order.size
-    and every at, test in order { test < @tests.size and identical(tests[at], @tests[test]) }
-}
-
-internal fn Plan.outcome(self, results: Results) -> Outcome<Test> {
-  claim @is_outcome_of(result, results)
-
-  @outcome_with(survivors.collect(results.router.survivors), [], results)
-}
-
-// `listed` is the survivors and their routes, and `failed_earlier` is the calls of earlier runs
-// whose candidates are still set aside.
-internal fn Plan.outcome_with(
-  self,
-  take listed: (List<Survivor>, List<List<u8>>),
-  failed_earlier: [FailedCall],
-  results: Results,
-) -> Outcome<Test> {
-  (in_order, routes) = take listed
-  usage = List.filled_by(@tests.size, at => {
-    total = results.router.policy.gauges[at].total
-    Usage { test: @tests[at], tested: total.tested, rejected: total.rejected, nanos: total.nanos }
-  })
-
-  Outcome {
-    survivors: in_order,
-    routes: routes.map(route => @tests_in(route)),
-    set_aside: @set_aside(failed_earlier + results.failed_calls),
-    history: results.router.history.entries.map(entry => Preference {
-      decided: entry.decided,
-      order: @tests_in(entry.order),
-    }),
-    usage,
-    batches: results.explorers.sum(explorer => explorer.batches),
-    exploratory_batches: results.explorers.sum(explorer => explorer.exploratory_batches),
-  }
-}
-
-fn Plan.set_aside(self, calls: [FailedCall]) -> List<SetAside<Test>> {
-  claim @lists(result, calls)
-
-  calls
-    .sorted_by(call => call.index)
-    .map(call => SetAside { index: call.index, test: @tests[call.test] })
-}
-
-// Says that there's an entry for each of these calls, in the candidates' order.
-internal spec fn Plan.lists(self, set_aside: [SetAside<Test>], calls: [FailedCall]) -> Bool {
-  set_aside.size == calls.size
-    and (every at in 1..set_aside.size { set_aside[at - 1].index <= set_aside[at].index })
-    and (every position: Int {
-      set_aside.count(entry => entry.index == position) == count_for(position, calls)
-    })
-    and every entry in set_aside {
-      any call in calls {
-        call.index == entry.index
-          and call.test < @tests.size
-          and identical(entry.test, @tests[call.test])
-      }
-    }
-}
-
-fn Plan.tests_in(self, order: [u8]) -> List<Test> {
-  claim @names(result, order)
-
-  order.map(test => @tests[test])
 }
