@@ -1,13 +1,12 @@
 // The rules of a whole run. Nothing imports this, and it's only here to be proved.
 
 import ./line/failed_call { count_for }
-import ./line/paths { are_all_needs_of }
 import ./line/proofs/carrying { are_up_to_date, is_fair_after, is_rejected, true_verdicts }
 import ./line/proofs/rehearsal {
-  Faults, Rehearsal, Step, Witness, answer, ends_in_failure, is_fair, passes,
+  Faults, Progress, Rehearsal, Step, answer, ends_in_failure, is_fair, passes,
 }
 import ./line/survivors { is_in_order }
-import ./record as records { Record, Verdict, places_among }
+import ./record as records { Record, places_among }
 import ./record/page { listed_in }
 import ./screening { Count, Options, Outcome, Plan, RecordError }
 
@@ -21,6 +20,17 @@ pub data Story {
   is_deadlocked: Bool,
   batches_run: Size,
   trips_ended: Size,
+}
+
+fn Story.new(line: Rehearsal, progress: Progress, take outcome: Outcome<Int>?) -> Story {
+  Story {
+    taken: line.witness.taken,
+    marked_at: line.witness.marked_at,
+    outcome,
+    is_deadlocked: progress is :deadlocked,
+    batches_run: line.batches_run,
+    trips_ended: line.trips_ended,
+  }
 }
 
 spec fn has_survived(watched: Int, outcome: Outcome<Int>) -> Bool {
@@ -66,7 +76,7 @@ pub fn rehearse(
 ) -> Story {
   // The survivors are exactly those that pass every test, each listed once and in order.
   claim if result.outcome is some(outcome) {
-    (any survivor in outcome.survivors { survivor.index == watched })
+    has_survived(watched, outcome)
       == (candidates.get(watched) is some(candidate)
         and every test in plan.tests { passes(test, candidate) })
   }
@@ -111,15 +121,12 @@ pub fn rehearse(
     candidates,
     watched,
   )
-  var progress = rehearsal.Progress.going
+  spec start = line
+  var progress = Progress.going
   for step in steps {
     // After every step, the line agrees with what has happened to the watched candidate.
     invariant line.is_sound() and progress is :going
-    invariant line.tests == plan.tests
-      and identical(line.candidates, candidates)
-      and line.witness.position == watched
-    invariant line.witness.carried == if 0 <= watched < candidates.size { 0 } else { none }
-    invariant line.router.policy.precedence.needs == plan.needs() and not line.router.has_backlog()
+    invariant line.has_settings_of(start)
 
     match step {
       :ask => progress = line.ask()
@@ -130,13 +137,8 @@ pub fn rehearse(
   }
 
   proof if progress is :finished { rehearsal.at_the_end(line) }
-  Story {
-    taken: line.witness.taken,
-    outcome: if progress is :finished { plan.outcome(line.results()) } else { none },
-    is_deadlocked: progress is :deadlocked,
-    batches_run: line.batches_run,
-    trips_ended: line.trips_ended,
-  }
+  outcome = if progress is :finished { some(plan.outcome(line.results())) } else { none }
+  Story.new(line, progress, outcome)
 }
 
 // Does the same for `Plan.screen_with_record`, where the plan's tests have these names. Steps that
@@ -187,7 +189,7 @@ pub fn rehearse_with_record(
   claim if succeeds
       and result.outcome is some(outcome)
       and are_up_to_date(earlier, names, plan, candidate) {
-    (any survivor in outcome.survivors { survivor.index == watched })
+    has_survived(watched, outcome)
       == (result.marked_at is none and every test in plan.tests { passes(test, candidate) })
   }
 
@@ -236,90 +238,34 @@ pub fn rehearse_with_record(
   claim fails == (candidates.size != old record.size or not records.are_distinct(names))
 
   roster = screening.enroll(edit record, names, candidates.size)
-  spec enrolled = record
-  packed = record.packed_verdicts(watched)
   marks = record.take_marks(roster, names, options.max_set_aside)
-  marked_at = marks.calls.first_where(call => call.index == watched).map(call => u8(call.test))
-  prove marks.candidates.has(watched) == (marked_at is not none)
-  prove every call in marks.calls {
-    if call.index == watched { marked_at == u8(call.test) }
-  }
-
   backlog = roster.backlog(record.pages, record.size, marks.candidates)
-  var line = Rehearsal.carrying_on(
-    plan.router_for_backlog(options, worker_count, backlog),
-    backlog,
-    plan.tests,
-    candidates,
-    Witness {
-      position: watched,
-      carried: if marked_at is none { roster.carried(packed) } else { none },
-    },
-  )
-  var progress = rehearsal.Progress.going
-  for step in steps {
-    invariant line.is_sound() and progress is :going
-    invariant line.tests == plan.tests
-      and identical(line.candidates, candidates)
-      and line.witness.position == watched
-    invariant line.witness.carried
-      == if marked_at is none { roster.carried_of(packed) } else { none }
-    invariant every name: Text { not record.is_marked(watched, name) }
-    invariant are_all_needs_of(line.router.policy.precedence.needs, plan.needs())
-      and line.is_recording
-    invariant record.is_sound()
-      and record.names == enrolled.names
-      and record.size == candidates.size
-    invariant listed_in(record.pages, watched) == packed + roster.packed_for(line.said())
-
-    match step {
-      :ask => progress = line.ask()
-      :advance(at, explorer) => record.keep(roster, line.advance(at, explorer))
-    }
-
-    if progress is not :going { break }
-  }
+  router = plan.router_for_backlog(options, worker_count, backlog)
+  witness = carrying.witness_in(record, roster, names, marks, watched)
+  var line = Rehearsal.carrying_on(router, backlog, plan.tests, candidates, witness)
+  spec start = record
+  progress = carrying.play(edit line, steps, edit record, roster)
 
   spec later = record.told(watched)
-  proof carrying.stands_by_name(enrolled, roster, names, watched)
+  proof carrying.verdicts_are_kept(line, record, start, roster, names, plan)
+  proof carrying.tests_are_fair(line, earlier, names, plan)
+  proof carrying.is_listed_once(line, marks.calls, earlier, names)
+  if progress is not :finished {
+    calls = marks.calls + line.failed_calls
+    prove if line.failed_test() is some(at) {
+      any call in calls { call.index == watched and call.test == at }
+    }
+
+    record.add_marks(names, calls)
+    return Story.new(line, progress, none)
+  }
+
   proof carrying.stands_by_name(record, roster, names, watched)
-  proof carrying.verdicts_are_kept(line, record, enrolled, roster, names, plan)
-  proof if marked_at is none { carrying.tests_are_fair(line, earlier, names, plan) }
-  proof if progress is :finished
-      and marked_at is none
-      and are_up_to_date(earlier, names, plan, candidate) {
-    carrying.at_the_end(line, earlier, later, names, plan)
-  }
-
-  proof if progress is :finished and marked_at is none {
-    carrying.has_one_fate(line, earlier, later, names, plan)
-  }
-
-  prove if marked_at is not none {
-    line.witness.taken == []
-      and later == earlier
-      and not is_rejected(later, names)
-      and not roster.is_cleared(listed_in(record.pages, watched))
-  }
-
-  var outcome: Outcome<Int>? = none
-  if progress is :finished {
-    listed = roster.survivors(record.pages, record.size)
-    ended = plan.outcome_with(listed, marks.calls, line.results())
-    prove times_set_aside(watched, ended) == count_for(watched, marks.calls + line.failed_calls)
-    prove times_set_aside(watched, ended) == Int(marked_at is not none) + Int(line.is_set_aside())
-    prove has_survived(watched, ended) == roster.is_cleared(listed_in(record.pages, watched))
-    outcome = ended
-  } else {
-    record.add_marks(names, marks.calls + line.failed_calls)
-  }
-
-  Story {
-    taken: line.witness.taken,
-    marked_at,
-    outcome,
-    is_deadlocked: progress is :deadlocked,
-    batches_run: line.batches_run,
-    trips_ended: line.trips_ended,
-  }
+  proof carrying.at_the_end(line, earlier, later, names, plan)
+  proof carrying.has_one_fate(line, earlier, later, names, plan)
+  outcome =
+    plan.outcome_with(roster.survivors(record.pages, record.size), marks.calls, line.results())
+  prove times_set_aside(watched, outcome) == count_for(watched, marks.calls + line.failed_calls)
+  prove has_survived(watched, outcome) == roster.is_cleared(listed_in(record.pages, watched))
+  Story.new(line, progress, outcome)
 }

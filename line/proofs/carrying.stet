@@ -1,12 +1,13 @@
 // What a rehearsal means for a candidate that carries on from a record.
 
+import /line/failed_call { FailedCall }
 import /line/paths { are_all_needs_of, is_prerequisite }
 import /line/precedence { Mask, has, max_tests }
-import /record { Record, Verdict, places_among }
+import /record { Marks, Record, Verdict, places_among }
 import /record/page { listed_in }
 import /record/roster { Roster }
 import /screening { Plan }
-import ./rehearsal { Faults, Rehearsal, answered, passes }
+import ./rehearsal { Faults, Progress, Rehearsal, Step, Witness, answered, has_just, passes }
 
 // What the test at this position in the plan says of the candidate.
 spec fn true_verdict(test: Int, names: [Text], plan: Plan<Int>, candidate: Faults) -> Verdict {
@@ -75,12 +76,93 @@ pub spec fn is_rejected(verdicts: [Verdict], names: [Text]) -> Bool {
 }
 
 // Says that this is what a candidate has passed, or none if it's decided already.
-pub spec fn is_carried(carried: Mask?, earlier: [Verdict], names: [Text]) -> Bool {
+spec fn is_carried(carried: Mask?, earlier: [Verdict], names: [Text]) -> Bool {
   mask = carried else return is_rejected(earlier, names) or is_cleared(earlier, names)
   not is_rejected(earlier, names) and every test in 0..max_tests {
     has(mask, test)
       == (test < names.size and earlier.has(Verdict { test: names[test], passed: true }))
   }
+}
+
+// Says that the witness starts from these verdicts. A mark only keeps out one that's undecided.
+spec fn starts_from(witness: Witness, earlier: [Verdict], names: [Text]) -> Bool {
+  if witness.marked_at is none { return is_carried(witness.carried, earlier, names) }
+  witness.carried is none and not is_rejected(earlier, names) and not is_cleared(earlier, names)
+}
+
+// Returns the witness of the candidate at this position, in a run that heeds these marks.
+pub fn witness_in(
+  kept: Record,
+  roster: Roster,
+  names: [Text],
+  marks: Marks,
+  position: Size,
+) -> Witness {
+  proved require kept.is_sound() and kept.has_roster(roster, names) and position < kept.size
+  proved require every call in marks.calls {
+    roster.carried_of(listed_in(kept.pages, call.index)) is not none
+  }
+
+  claim result.position == position and result.taken == [] and not result.is_dropped
+  claim starts_from(result, kept.told(position), names)
+  claim has_just(marks.calls, position, result.marked_at)
+  claim result.carried
+    == if marks.candidates.has(position) {
+      none
+    } else {
+      roster.carried_of(listed_in(kept.pages, position))
+    }
+
+  proof stands_by_name(kept, roster, names, position)
+  if marks.calls.first_where(call => call.index == position) is some(mark) {
+    Witness { position, carried: none, marked_at: u8(mark.test) }
+  } else {
+    Witness { position, carried: roster.carried(kept.packed_verdicts(position)) }
+  }
+}
+
+// Takes the steps until the router finishes, and keeps each batch's verdicts as a worker does.
+pub fn play(edit line: Rehearsal, steps: [Step], edit kept: Record, roster: Roster) -> Progress {
+  proved require line.is_sound() and line.is_recording and line.witness.taken == []
+  proved require kept.is_sound() and 0 <= line.witness.position < kept.size
+
+  claim has_played(line, old line, kept, old kept, roster)
+  claim result is not :deadlocked and if result is :finished { line.has_only_survivors() }
+
+  for step in steps {
+    invariant has_played(line, old line, kept, old kept, roster)
+
+    match step {
+      :ask => {
+        progress = line.ask()
+        if progress is not :going { return progress }
+      }
+      :advance(at, explorer) => kept.keep(roster, line.advance(at, explorer))
+    }
+  }
+
+  :going
+}
+
+// Says that the line is still sound, and that the record has gained just what the witness was told.
+spec fn has_played(
+  line: Rehearsal,
+  start: Rehearsal,
+  after: Record,
+  before: Record,
+  roster: Roster,
+) -> Bool {
+  position = line.witness.position
+  line.is_sound()
+    and line.has_settings_of(start)
+    and after.is_sound()
+    and after.names == before.names
+    and after.size == before.size
+    and (every name: Text {
+      after.is_marked(position, name) == before.is_marked(position, name)
+    })
+    and listed_in(after.pages, position)
+      == listed_in(before.pages, position) + roster.packed_for(line.said())
 }
 
 pub proof fn stands_by_name(kept: Record, roster: Roster, names: [Text], index: Int) {
@@ -135,7 +217,7 @@ pub proof fn verdicts_are_kept(
 }
 
 pub proof fn tests_are_fair(line: Rehearsal, earlier: [Verdict], names: [Text], plan: Plan<Int>) {
-  require is_about(line, names, plan), is_carried(line.witness.carried, earlier, names)
+  require is_about(line, names, plan), starts_from(line.witness, earlier, names)
 
   claim is_fair_after(
     earlier,
@@ -146,6 +228,7 @@ pub proof fn tests_are_fair(line: Rehearsal, earlier: [Verdict], names: [Text], 
   )
 }
 
+// At the end, a candidate has passed every test just if it would pass them afresh and has no mark.
 pub proof fn at_the_end(
   line: Rehearsal,
   earlier: [Verdict],
@@ -154,22 +237,25 @@ pub proof fn at_the_end(
   plan: Plan<Int>,
 ) {
   require line.is_sound(), line.has_only_survivors(), record.are_distinct(names)
-  require is_about(line, names, plan), is_carried(line.witness.carried, earlier, names)
-  require are_up_to_date(earlier, names, plan, line.candidates[line.witness.position])
+  require is_about(line, names, plan), starts_from(line.witness, earlier, names)
   require later
     == earlier
       + true_verdicts(line.witness.taken, names, plan, line.candidates[line.witness.position])
 
   spec candidate = line.candidates[line.witness.position]
 
-  claim is_cleared(later, names) == every test in plan.tests { passes(test, candidate) }
+  claim if are_up_to_date(earlier, names, plan, candidate) {
+    is_cleared(later, names)
+      == (line.witness.marked_at is none and every test in plan.tests { passes(test, candidate) })
+  }
 
   rehearsal.at_the_end(line)
   prove every test in answered(line.witness.taken, plan.tests, candidate) {
     later.has(true_verdict(test, names, plan, candidate))
   }
 
-  if every test in plan.tests { passes(test, candidate) } {
+  if are_up_to_date(earlier, names, plan, candidate)
+      and every test in plan.tests { passes(test, candidate) } {
     prove every name in names { not later.has(Verdict { test: name, passed: false }) }
   }
 }
@@ -183,18 +269,33 @@ pub proof fn has_one_fate(
   plan: Plan<Int>,
 ) {
   require line.is_sound(), line.has_only_survivors(), record.are_distinct(names)
-  require is_about(line, names, plan), is_carried(line.witness.carried, earlier, names)
+  require is_about(line, names, plan), starts_from(line.witness, earlier, names)
   require later
     == earlier
       + true_verdicts(line.witness.taken, names, plan, line.candidates[line.witness.position])
 
   spec candidate = line.candidates[line.witness.position]
 
-  claim Int(is_cleared(later, names)) + Int(is_rejected(later, names)) + Int(line.is_set_aside())
+  claim Int(is_cleared(later, names))
+      + Int(is_rejected(later, names))
+      + Int(line.failed_test() is not none)
     == 1
 
   rehearsal.at_the_end(line)
   prove every test in answered(line.witness.taken, plan.tests, candidate) {
     later.has(true_verdict(test, names, plan, candidate))
   }
+}
+
+// The marks and the run's own failed calls together have the witness's failed test, and no other.
+pub proof fn is_listed_once(
+  line: Rehearsal,
+  heeded: [FailedCall],
+  earlier: [Verdict],
+  names: [Text],
+) {
+  require line.is_sound(), starts_from(line.witness, earlier, names)
+  require has_just(heeded, line.witness.position, line.witness.marked_at)
+
+  claim has_just(heeded + line.failed_calls, line.witness.position, line.failed_test())
 }

@@ -52,6 +52,8 @@ pub data Witness {
   position: Int,
   // The tests that it passed in earlier runs, or none if it isn't to enter the line.
   carried: Mask?,
+  // The test that its mark names, if a mark keeps it out of the line.
+  marked_at: u8? = none,
   taken: List<u8> = [],
   // Whether it has been rejected or set aside.
   is_dropped: Bool = false,
@@ -71,14 +73,18 @@ pub unique type Rehearsal {
   pub readonly batches_run: Size = 0,
   pub readonly trips_ended: Size = 0,
 }
-  claim every method {
-    @tests == old @tests
-      and identical(@candidates, old @candidates)
-      and @is_recording == old @is_recording
-      and @witness.position == old @witness.position
-      and @witness.carried == old @witness.carried
-      and @router.has_settings_of(old @router)
-  }
+  claim every method { @has_settings_of(old self) }
+
+// Says that it's the same run, with the same witness.
+pub spec fn Rehearsal.has_settings_of(self, other: Rehearsal) -> Bool {
+  @tests == other.tests
+    and identical(@candidates, other.candidates)
+    and @is_recording == other.is_recording
+    and @witness.position == other.witness.position
+    and @witness.carried == other.witness.carried
+    and @witness.marked_at == other.witness.marked_at
+    and @router.has_settings_of(other.router)
+}
 
 // Says that no test is taken twice, before its prerequisites, or after one that wasn't passed. The
 // candidate passed those in `carried` before it took any of these.
@@ -133,10 +139,23 @@ pub spec fn Rehearsal.is_witness_true(self) -> Bool {
 
 // Says that the line has a failed call for the witness just if its last was one, and has no other.
 pub spec fn Rehearsal.is_list_true(self) -> Bool {
-  count_for(@witness.position, @failed_calls) == Int(@is_set_aside())
-    and every call in @failed_calls {
-      if call.index == @witness.position { @witness.taken.last() == u8(call.test) }
-    }
+  has_just(
+    @failed_calls,
+    @witness.position,
+    if @is_set_aside() { @witness.taken.last() } else { none },
+  )
+}
+
+// Says that the only call for this candidate is of this test, or that there's none.
+pub spec fn has_just(calls: [FailedCall], position: Int, test: u8?) -> Bool {
+  count_for(position, calls) == Int(test is not none) and every call in calls {
+    if call.index == position { test == u8(call.test) }
+  }
+}
+
+// The test whose call failed for the witness, in this run or in the one that marked it.
+pub spec fn Rehearsal.failed_test(self) -> u8? {
+  if @is_set_aside() { @witness.taken.last() } else { @witness.marked_at }
 }
 
 pub spec fn Rehearsal.is_set_aside(self) -> Bool {
