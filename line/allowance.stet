@@ -13,7 +13,7 @@ pub port Allowance {
 pub locked data Places {
   // How many more candidates may be set aside, by all of the workers together.
   left: Size,
-  // The calls that have taken a place. Each worker hands in its own as it ends.
+  // The calls that have taken a place. A worker hands in its own after each trip.
   failed_calls: List<FailedCall> = [],
 }
 

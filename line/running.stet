@@ -18,7 +18,7 @@ pub data Worker {
   // Whether it works out each batch's verdicts, which costs a copy of the batch.
   is_recording: Bool,
   scratch: List<u16> = [],
-  // The calls whose candidates it has set aside, even in a batch that then failed.
+  // The calls whose candidates it has set aside on this trip, even in a batch that then failed.
   failed_calls: List<FailedCall> = [],
 }
 

@@ -117,8 +117,9 @@ fn work<Test, Candidate, E: Copy>(
     after travel returned _ { Line.give_back called }
   } except [passes]
 
-  // However it ends, it hands in its failed calls.
-  claim Allowance.hand_in called except [passes]
+  // However a trip ends, its failed calls are handed in.
+  claim after travel returned _ { hand_in_failed_calls called } except [passes]
+  claim after travel failed { hand_in_failed_calls called } except [passes]
 
   // A worker that was cut short fails.
   claim if succeeds { fail_if_canceled returned _ } except [passes]
@@ -126,24 +127,33 @@ fn work<Test, Candidate, E: Copy>(
     after Line.give_back returned _ { fail_if_canceled returned _ }
   } except [passes]
 
-  {
-    while take changed.wait_for_item(next_turn) is :ok(:run(trip)) {
-      Line.give_back(travel(edit worker, trip, job, passes))
+  while take changed.wait_for_item(next_turn) is :ok(:run(trip)) {
+    report = travel(edit worker, trip, job, passes) catch failure {
+      hand_in_failed_calls(edit worker)
+
+      // A call may only have failed because it was interrupted.
+      receive_cancel()
+      fail_if_canceled()
+      fail failure
     }
-  } catch failure {
-    Allowance.hand_in(worker.failed_calls)
 
-    // A call may only have failed because it was interrupted.
-    receive_cancel()
-    fail_if_canceled()
-    fail failure
+    hand_in_failed_calls(edit worker)
+    Line.give_back(report)
   }
-
-  Allowance.hand_in(worker.failed_calls)
 
   // Even if every batch was run, a cancel may have interrupted a test and spoiled its verdict.
   fail_if_canceled()
   take worker.explorer
+}
+
+// Most trips have none, and then needn't take the allowance's lock.
+fn hand_in_failed_calls(edit worker: Worker) {
+  claim worker.failed_calls == []
+  claim if old worker.failed_calls != [] { Allowance.hand_in(old worker.failed_calls) called }
+
+  if worker.failed_calls.is_empty() { return }
+  Allowance.hand_in(worker.failed_calls)
+  worker.failed_calls.clear()
 }
 
 spec fn has_returned_every_trip() -> Bool {

@@ -68,7 +68,7 @@ pub unique type Rehearsal {
   pub readonly witness: Witness,
   pub readonly is_recording: Bool,
   trips: List<Trip> = [],
-  // All of the workers' together. Real ones keep their own until they end.
+  // All of the workers' together. Real ones keep their own until a trip ends.
   pub readonly failed_calls: List<FailedCall> = [],
   pub readonly batches_run: Size = 0,
   pub readonly trips_ended: Size = 0,
