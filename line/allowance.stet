@@ -1,37 +1,20 @@
-// Decides which failed calls a run gets past, and gathers those calls from its workers.
+// Decides which failed calls a run gets past.
 
 import tasks
 import ./cancels { fail_if_canceled }
-import ./failed_call { FailedCall }
 import ./parcel { Answer }
 
-pub port Allowance {
-  take_one() -> Bool
-  hand_in(calls: [FailedCall])
-}
+pub locked port Allowance = Places { take_one }
 
-pub locked data Places {
-  // How many more candidates may be set aside, by all of the workers together.
-  left: Size,
-  // The calls that have taken a place. A worker hands in its own after each trip.
-  failed_calls: List<FailedCall> = [],
-}
+// How many more candidates may be set aside, by all of the workers together.
+pub data Places { left: Size }
 
-pub Places is Allowance {
-  fn take_one(edit self) -> Bool {
-    claim result == (old @left > 0) and @left == old @left - Int(result)
-    claim @failed_calls == old @failed_calls
+pub fn Places.take_one(edit self) -> Bool {
+  claim result == (old @left > 0) and @left == old @left - Int(result)
 
-    if @left == 0 { return false }
-    @left -= 1
-    true
-  }
-
-  fn hand_in(edit self, calls: [FailedCall]) {
-    claim @failed_calls == old @failed_calls + calls and @left == old @left
-
-    @failed_calls.extend(calls)
-  }
+  if @left == 0 { return false }
+  @left -= 1
+  true
 }
 
 // Gives one candidate a test. If the call fails, that only ends the run once the allowance is

@@ -1,5 +1,5 @@
 // Runs a router's batches on several cores. A worker takes the router's lock twice for each trip,
-// and never holds it during a test.
+// or three times if calls failed, and never holds it during a test.
 
 import cores
 import tasks
@@ -23,10 +23,17 @@ pub data Results { router: Router, explorers: List<Explorer>, failed_calls: List
 port Line {
   next() -> Turn
   give_back(take report: Report)
+  hand_in(calls: [FailedCall])
 }
 
 // `changed` is woken whenever a worker that was told to wait might get another answer.
-locked type SharedRouter { router: Router, changed: tasks.Notify, has_waiters: Bool = false }
+locked type SharedRouter {
+  router: Router,
+  changed: tasks.Notify,
+  has_waiters: Bool = false,
+  // Those of every trip that has ended, even if a failure or a cancel ended it.
+  failed_calls: List<FailedCall> = [],
+}
   claim @router.is_balanced()
   // While anyone waits, some trip has yet to come back.
   claim if @has_waiters { @router.with_workers > 0 }
@@ -46,6 +53,12 @@ SharedRouter is Line {
 
     @router.give_back(report)
     if replace(edit @has_waiters, false) { wake(@changed) }
+  }
+
+  fn hand_in(edit self, calls: [FailedCall]) {
+    claim @failed_calls == old @failed_calls + calls
+
+    @failed_calls.extend(calls)
   }
 }
 
@@ -74,11 +87,11 @@ pub fn run<Test, Candidate, E: Copy>(
 
   changed = tasks.Notify.new()
   is_recording = Recorder.is_on()
-  var shared = SharedRouter { router, changed }, places = Places { left: crew.max_set_aside }
+  var shared = SharedRouter { router, changed }
 
   // Unlike cores.each, a map can be called from any task. If it can't have the cores, the workers
   // run one after another. The first then does everything, and never has to wait.
-  explorers = with Line = edit shared, Allowance = edit places {
+  explorers = with Line = edit shared, Allowance = Places { left: crew.max_set_aside } {
     cores.map(List.filled(crew.size, ()), _ => {
       worker = Worker { explorer: Explorer.new(crew.explore_every, job.tests.size), is_recording }
 
@@ -91,7 +104,7 @@ pub fn run<Test, Candidate, E: Copy>(
     })
   } catch tasks.CancelReason(reason) {
     // A test's own failure isn't caught here, even if it's a timeout.
-    Recorder.mark(places.failed_calls)
+    Recorder.mark(shared.failed_calls)
 
     // The first worker to meet the caller's deadline cancels the others, which give that reason.
     fail tasks.cancel_reason() else reason
@@ -100,9 +113,9 @@ pub fn run<Test, Candidate, E: Copy>(
   // A proof can't see that the workers' waits only end early for a cancel, or follow the allowance
   // across its lock.
   if not shared.router.is_finished() { panic("the workers stopped with candidates undecided") }
-  if places.failed_calls.size > crew.max_set_aside { panic("too many candidates were set aside") }
+  if shared.failed_calls.size > crew.max_set_aside { panic("too many candidates were set aside") }
 
-  Results { router: take shared.router, explorers, failed_calls: take places.failed_calls }
+  Results { router: take shared.router, explorers, failed_calls: take shared.failed_calls }
 }
 
 fn work<Test, Candidate, E: Copy>(
@@ -146,13 +159,13 @@ fn work<Test, Candidate, E: Copy>(
   take worker.explorer
 }
 
-// Most trips have none, and then needn't take the allowance's lock.
+// Most trips have none, and then needn't take the lock for them.
 fn hand_in_failed_calls(edit worker: Worker) {
   claim worker.failed_calls == []
-  claim if old worker.failed_calls != [] { Allowance.hand_in(old worker.failed_calls) called }
+  claim if old worker.failed_calls != [] { Line.hand_in(old worker.failed_calls) called }
 
   if worker.failed_calls.is_empty() { return }
-  Allowance.hand_in(worker.failed_calls)
+  Line.hand_in(worker.failed_calls)
   worker.failed_calls.clear()
 }
 
