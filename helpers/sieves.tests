@@ -1,6 +1,6 @@
 // Tests with names, for the numbers that helpers/candidates.stet makes.
 
-import screening { Plan, Rule }
+import ../screening { Plan, Rule }
 
 // Each test rejects its number's multiples.
 pub table Sieve | divisor: Int {

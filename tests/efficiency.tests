@@ -6,8 +6,8 @@ import random
 import screening { Options, Outcome, Plan, Rule }
 import sim
 import tasks
-import /helpers/candidates { numbers }
-import /helpers/lab { FakeLab, Lab }
+import ../helpers/candidates { numbers }
+import ../helpers/lab { FakeLab, Lab }
 
 // What a test costs for each candidate, and how many in a thousand it rejects.
 data Assay { nanos: Int, rejects: Int }

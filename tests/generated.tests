@@ -3,10 +3,10 @@
 import clock { FineClock }
 import random
 import screening { Options, Plan, Record, Rule }
-import /helpers/call_log { CallLog }
-import /helpers/candidates { numbers }
-import /helpers/lab { FakeLab, Lab }
-import /helpers/runs { indexes, name_of }
+import ../helpers/call_log { CallLog }
+import ../helpers/candidates { numbers }
+import ../helpers/lab { FakeLab, Lab }
+import ../helpers/runs { indexes, name_of }
 
 locked port Calls = CallLog<Int> { add, taken_by }
 

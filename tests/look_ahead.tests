@@ -5,10 +5,10 @@ import clock { FineClock }
 import random
 import screening { Options, Outcome, Plan, Rule }
 import tasks
-import /helpers/call_log { CallLog }
-import /helpers/candidates { numbers }
-import /helpers/lab { FakeLab, Lab }
-import /helpers/runs { indexes }
+import ../helpers/call_log { CallLog }
+import ../helpers/candidates { numbers }
+import ../helpers/lab { FakeLab, Lab }
+import ../helpers/runs { indexes }
 
 // A test's cost for one candidate, the percentage that it rejects, and the tests that come first.
 data Assay { name: Text, micros: Int, percent: Int, after: List<Int> }

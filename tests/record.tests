@@ -1,9 +1,9 @@
 // Whole runs that keep a record, and carry on from it.
 
 import screening { DamagedRecord, Options, Outcome, Plan, Record, RecordError }
-import /helpers/candidates { numbers }
-import /helpers/runs { indexes, times_given }
-import /helpers/sieves { Sieve, chain, in_a_row, name_of, passes }
+import ../helpers/candidates { numbers }
+import ../helpers/runs { indexes, times_given }
+import ../helpers/sieves { Sieve, chain, in_a_row, name_of, passes }
 
 fn either_way() -> Options { Options { look_ahead: each(false, true) } }
 

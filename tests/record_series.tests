@@ -5,9 +5,9 @@ import random
 import screening { Options, Plan, Record, Rule, Verdict }
 import sim
 import tasks
-import /helpers/call_log { CallLog }
-import /helpers/candidates { numbers }
-import /helpers/runs { indexes, name_of }
+import ../helpers/call_log { CallLog }
+import ../helpers/candidates { numbers }
+import ../helpers/runs { indexes, name_of }
 
 data Jammed {}
 

@@ -3,9 +3,9 @@
 
 import clock { FineClock }
 import screening { Count, Options, Plan, Record, Rule }
-import /helpers/candidates { numbers }
-import /helpers/lab { FakeLab, Lab }
-import /helpers/runs { name_of }
+import ../helpers/candidates { numbers }
+import ../helpers/lab { FakeLab, Lab }
+import ../helpers/runs { name_of }
 
 // Like a real clock, this takes time to read, which makes a small batch's candidates look costly.
 fn slow_to_read() -> FakeLab { FakeLab { nanos_to_read: 40 } }

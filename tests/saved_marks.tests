@@ -4,10 +4,10 @@
 
 import codec
 import screening { Options, Outcome, Plan, Record, Verdict }
-import /helpers/call_log { CallLog }
-import /helpers/candidates { numbers }
-import /helpers/runs { indexes, listed, message_of }
-import /helpers/sieves { Sieve, name_of, passes }
+import ../helpers/call_log { CallLog }
+import ../helpers/candidates { numbers }
+import ../helpers/runs { indexes, listed, message_of }
+import ../helpers/sieves { Sieve, name_of, passes }
 
 locked port Calls = CallLog<Sieve> { add, take_all }
 

@@ -4,10 +4,10 @@ import random
 import screening { Options, Outcome, Plan, Record, Rule, Verdict }
 import sim
 import tasks
-import /helpers/call_log { CallLog }
-import /helpers/candidates { numbers }
-import /helpers/runs { indexes, listed, times_given }
-import /helpers/sieves { Sieve, chain, name_of, passes }
+import ../helpers/call_log { CallLog }
+import ../helpers/candidates { numbers }
+import ../helpers/runs { indexes, listed, times_given }
+import ../helpers/sieves { Sieve, chain, name_of, passes }
 
 data Malformed { sieve: Sieve, candidate: Int }
 

@@ -3,9 +3,9 @@
 import screening { Options, Outcome, Plan, Record, SetAside }
 import sim
 import tasks
-import /helpers/candidates { numbers }
-import /helpers/lab { compute }
-import /helpers/runs { indexes }
+import ../helpers/candidates { numbers }
+import ../helpers/lab { compute }
+import ../helpers/runs { indexes }
 
 type Assay = filter | docking
 

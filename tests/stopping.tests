@@ -5,9 +5,9 @@ import random
 import screening { Options, Plan, Record }
 import sim
 import tasks
-import /helpers/call_log { CallLog }
-import /helpers/candidates { numbers, passes }
-import /helpers/runs { name_of }
+import ../helpers/call_log { CallLog }
+import ../helpers/candidates { numbers, passes }
+import ../helpers/runs { name_of }
 
 data Jammed {}
 

@@ -3,9 +3,9 @@
 import screening { Options, Plan, Rule }
 import sim
 import tasks
-import /helpers/call_log { CallLog }
-import /helpers/candidates { numbers, passes }
-import /helpers/runs { indexes }
+import ../helpers/call_log { CallLog }
+import ../helpers/candidates { numbers, passes }
+import ../helpers/runs { indexes }
 
 // The plain version gives each candidate the tests in the order that they're listed.
 fn plain_survivors(divisors: [Int], candidates: [Int]) -> List<Int> {
