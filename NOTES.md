@@ -29,6 +29,7 @@
 16. A record of 20 million candidates and 12 tests takes at most 8 bytes a candidate, in memory or saved. Each mark's 2 bytes may come on top of that.
 
 ## Other rules that a user would notice
+SPEC.md, README.md and its pages in docs/ give the rest.
 - A test that has never run counts as the best, so each gets an early trial. Its first batch has one candidate, and later ones grow from there.
 - Cost is elapsed time, so it includes a test's waits, and time when its thread wasn't running.
 - A batch that takes over 4 ms, and over four times its test's recent cost for one candidate, is an *overrun*. The test's batches are then sized by its overruns' time for each candidate, until it has gone without one for four times as many candidates as it took to meet them.

@@ -37,7 +37,7 @@ fn passes_sixths(assay: Assay, compound: Int) -> Bool {
 }
 
 test "README.md has the loop that's tested here" {
-  expect source.find_bytes("pub fn screen_in_slices") is some(at) and readme.contains(source[at..])
+  expect source.find_bytes("pub type Assay") is some(at) and readme.contains(source[at..])
 }
 
 test "the loop carries on from slice to slice, and saves at the end" {
