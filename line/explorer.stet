@@ -173,7 +173,6 @@ fn Explorer.next_in_line(edit self, gauges: [Gauge]) -> TestId? {
       if @wants_turn(other, gauges) { places_after(@first_in_line, other, gauges.size) >= place }
     }
 
-    proof one_test_at_each_place(@first_in_line, place, gauges.size)
     test = TestId((@first_in_line + place) % gauges.size)
     if not @waiting.has(test) and @sample_size(test, gauges[test], 1) > 0 {
       @first_in_line = test + 1

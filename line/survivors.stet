@@ -202,13 +202,16 @@ fn Cleared.list(self, route: Int, edit survivors: [Survivor]) {
       invariant every n in 0..count { members[n] < base + 64 }
       invariant every n in count..members.size { members[n] >= base }
       invariant every bit in 0..64 { has_bit(left, bit) == is_among(base + bit, members[count..]) }
+
+      // The members so far have been listed.
       invariant every n in 0..count {
         survivors[n].index == @source.origin + members[n] and survivors[n].route == route
       }
 
-      // The lowest bit that's left stands for the next member.
       proof lowest_bit(left)
       prove has_bit(left, members[count] - base)
+
+      // The lowest bit that's left stands for the next member.
       prove members[count] == base + left.trailing_zeros()
       survivors[count] = Survivor { index: start + left.trailing_zeros(), route }
       count += 1

@@ -130,7 +130,6 @@ pub proof fn candidate_is_sifted(
   }
 
   if before.find_where(parcel => parcel.holds(position)) is some(at) {
-    parts_of_total(:holding(position), before)
     only_at(before, position, at)
     only_at(after, position, at)
   }
